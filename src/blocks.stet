@@ -1,0 +1,75 @@
+// How a file is divided into blocks, and the checksums that stand for its contents.
+//
+// Blocks start at 512 bytes, and grow with the offset until they reach 1 MiB. So a small file gets
+// fine ranges, and a terabyte needs just 8 MB of sums. The boundaries don't depend on the file's
+// size, so two versions of a file can be compared block by block. Saved manifests rely on them.
+import xxh
+
+const min_length = 512
+pub const max_length = 1 << 20
+const blocks_per_doubling = 4
+
+// Blocks have `max_length` from this offset on, and each multiple of `max_length` starts a block.
+const steady_from = blocks_per_doubling * max_length
+const growing_starts: List<Size> = list_growing_starts()
+
+// How many of a file's last bytes `Contents.ending` covers.
+pub const ending_length = 32
+
+pub data Contents {
+  size: Size,
+  sums: List<u64>,  // the XXH64 of each block, of which the last may be short
+  ending: u32,      // the XXH32 of the last bytes, which tells a cut from an edit near the end
+}
+
+fn list_growing_starts() -> List<Size> {
+  var starts = List<Size>(), offset = 0, length = min_length
+  while offset < steady_from {
+    starts.push(offset)
+    offset += length
+    if offset == 2 * blocks_per_doubling * length { length *= 2 }
+  }
+
+  starts
+}
+
+// Returns the offset of the first byte of a block.
+pub fn start(block: Size) -> Int {
+  if block < growing_starts.size { return growing_starts[block] }
+  steady_from + (block - growing_starts.size) * max_length
+}
+
+// Returns how many blocks a file of this size has.
+pub fn count(size: Size) -> Size {
+  if size < steady_from {
+    return growing_starts.partition_point(offset => offset < size)
+  }
+
+  growing_starts.size + (size - steady_from).ceil_div(max_length)
+}
+
+// Appends the sums of `bytes`, which begin at a block's start, and end at a block's or the file's.
+pub fn add_sums(edit sums: List<u64>, offset: Size, bytes: [u8]) {
+  require start(count(offset)) == offset
+
+  for block in count(offset)..count(offset + bytes.size) {
+    end = min(start(block + 1) - offset, bytes.size)
+    sums.push(xxh.xxh64(bytes[start(block) - offset..end]))
+  }
+}
+
+// `bytes` is the whole file, or at least its last `ending_length` bytes.
+pub fn ending_sum(bytes: [u8]) -> u32 { xxh.xxh32(bytes.last_items(ending_length)) }
+
+pub fn Contents.of(bytes: [u8]) -> Contents {
+  var sums = List<u64>()
+  add_sums(edit sums, 0, bytes)
+  Contents { size: bytes.size, sums, ending: ending_sum(bytes) }
+}
+
+// Returns one number for the whole file, to look it up by.
+pub fn Contents.fingerprint(self) -> u64 {
+  var hash = xxh.Xxh64.new(u64(@size))
+  for sum in @sums { hash.add(sum.le_bytes()) }
+  hash.digest()
+}
