@@ -16,31 +16,40 @@ const growing_starts: List<Size> = list_growing_starts()
 // How many of a file's last bytes `Contents.ending` covers.
 pub const ending_length = 32
 
+// A block's number, or a count of blocks. The largest file has fewer than this.
+pub type Block = Int where 0 <= it <= 1 << 37
+
 pub data Contents {
   size: Size,
   sums: List<u64>,  // the XXH64 of each block, of which the last may be short
   ending: u32,      // the XXH32 of the last bytes, which tells a cut from an edit near the end
 }
 
+// Returns the length of the block that holds this offset, if the file doesn't end in it.
+pub fn length_at(offset: Int) -> Size {
+  if offset >= steady_from { return max_length }
+  if offset < blocks_per_doubling * min_length { return min_length }
+  (1 << (u64(offset).bit_width() - 1)) / blocks_per_doubling
+}
+
 fn list_growing_starts() -> List<Size> {
-  var starts = List<Size>(), offset = 0, length = min_length
+  var starts = List<Size>(), offset = 0
   while offset < steady_from {
     starts.push(offset)
-    offset += length
-    if offset == 2 * blocks_per_doubling * length { length *= 2 }
+    offset += length_at(offset)
   }
 
   starts
 }
 
 // Returns the offset of the first byte of a block.
-pub fn start(block: Size) -> Int {
+pub fn start(block: Block) -> Int {
   if block < growing_starts.size { return growing_starts[block] }
   steady_from + (block - growing_starts.size) * max_length
 }
 
 // Returns how many blocks a file of this size has.
-pub fn count(size: Size) -> Size {
+pub fn count(size: Size) -> Block {
   if size < steady_from {
     return growing_starts.partition_point(offset => offset < size)
   }
@@ -50,11 +59,11 @@ pub fn count(size: Size) -> Size {
 
 // Appends the sums of `bytes`, which begin at a block's start, and end at a block's or the file's.
 pub fn add_sums(edit sums: List<u64>, offset: Size, bytes: [u8]) {
-  require start(count(offset)) == offset
-
-  for block in count(offset)..count(offset + bytes.size) {
-    end = min(start(block + 1) - offset, bytes.size)
-    sums.push(xxh.xxh64(bytes[start(block) - offset..end]))
+  var done: Size = 0
+  while done < bytes.size {
+    block = bytes[done..].first_items(length_at(offset + done))
+    sums.push(xxh.xxh64(block))
+    done += block.size
   }
 }
 

@@ -1,0 +1,71 @@
+import codec
+import ./samples { flipped, noise }
+
+fn sample() -> List<Entry> {
+  [
+    Entry { path: "a/é", modified: FileTime.from_seconds(-1, 5), contents: Contents.of("abc") },
+    Entry {
+      path: "a/ê",
+      modified: FileTime.from_seconds(9),
+      contents: Contents.of([]),
+      suspect: 7,
+    },
+  ]
+}
+
+// Adds a checksum that's right, so that a test reaches the code behind that check.
+fn sealed(body: [u8]) -> List<u8> { concat([body, xxh.xxh64(body).le_bytes()]) }
+
+// Manifests last for years, so these bytes have to stay readable.
+test "version 1 has these bytes" {
+  fields = [
+    "524f54434845434b 01",
+    "00 04 612fc3a9 01 05 03 ff53d132 990977adf52cbc44 00",
+    "03 01 aa 12 00 00 055dcc02 01 0700000000000000",
+  ]
+
+  saved = sealed(codec.from_hex(fields.join("").replace(" ", "")) else panic("it's hex"))
+  expect encode(sample()) == saved
+  expect decode(saved) == sample()
+}
+
+data Drawn { path: Text, seconds: Int, nanos: u16, size: u16, suspect: u64? }
+
+test "what is written reads back" (drawn: List<Drawn>) {
+  var entries = drawn.map(file => Entry {
+    path: "dir/{file.path}",
+    modified: FileTime.from_seconds(file.seconds, Int(file.nanos) * 15_259),
+    contents: Contents.of(noise(file.size % 5_000)),
+    suspect: file.suspect,
+  })
+
+  entries.sort_by(entry => entry.path[..])
+  entries.dedup_by(entry => copy entry.path)
+  expect decode(encode(entries)) == entries
+}
+
+test "a manifest with any byte changed, or cut short anywhere, is refused" {
+  saved = encode(sample())
+  for offset in 0..saved.size {
+    expected: Invalid = if offset < magic.size { :foreign } else { :damaged }
+    for bad in [flipped(saved, [offset]), copy saved[..offset]] {
+      _ = decode(bad) catch e {
+        expect e == expected
+        continue
+      }
+
+      panic("damage at {offset} wasn't noticed")
+    }
+  }
+}
+
+expect decode(sealed(concat([magic, [2]]))) fails :newer
+expect decode(encode(sample().reversed())) fails :damaged
+expect decode(encode([sample()[0], sample()[0]])) fails :damaged
+
+test "a huge size is refused before memory is set aside for its sums" {
+  var body = concat([magic, [1, 0, 1, 'a', 0, 0]])
+  leb128.put(edit body, 1 << 55)
+  body.put_le32(0)
+  expect decode(sealed(body)) fails :damaged
+}
