@@ -76,6 +76,12 @@ pub fn Contents.of(bytes: [u8]) -> Contents {
   Contents { size: bytes.size, sums, ending: ending_sum(bytes) }
 }
 
+// Returns how many blocks have their full length.
+pub fn Contents.whole_blocks(self) -> Size {
+  all = count(@size)
+  if start(all) == @size { all } else { all - 1 }
+}
+
 // Returns one number for the whole file, to look it up by.
 pub fn Contents.fingerprint(self) -> u64 {
   var hash = xxh.Xxh64.new(u64(@size))

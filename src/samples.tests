@@ -1,5 +1,9 @@
-// File contents for the other tests.
+// Files and entries for the other tests.
 import random
+import system { FileTime }
+import ./blocks { Contents }
+import ./manifest { Entry }
+import ./reading { Fault, File, Stamp }
 
 // Returns bytes that don't repeat. The same seed gives the same ones.
 pub fn noise(size: Size, seed: u64 = 1) -> List<u8> {
@@ -11,4 +15,22 @@ pub fn noise(size: Size, seed: u64 = 1) -> List<u8> {
 pub fn flipped(take bytes: List<u8>, offsets: [Int]) -> List<u8> {
   for offset in offsets { bytes[offset] ^= 1 }
   bytes
+}
+
+pub fn entry(path: Str, bytes: [u8], time: Int = 1) -> Entry {
+  Entry { path, modified: FileTime.from_seconds(time), contents: Contents.of(bytes) }
+}
+
+// Returns the entry of a file that had `good`, and was last seen with `bad`.
+pub fn suspect_entry(path: Str, good: [u8], bad: [u8]) -> Entry {
+  Entry { ..entry(path, good), suspect: Contents.of(bad).fingerprint() }
+}
+
+pub fn file(path: Str, bytes: [u8], time: Int = 1) -> File {
+  stamp = Stamp { size: bytes.size, modified: FileTime.from_seconds(time) }
+  File { path, stamp, reading: :summed(Contents.of(bytes)) }
+}
+
+pub fn unreadable_file(path: Str, bytes: [u8]) -> File {
+  File { ..file(path, bytes), reading: :failed(Fault { reason: :other }) }
 }

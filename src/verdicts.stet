@@ -1,0 +1,88 @@
+// Says what has happened to one file, given its entry in the manifest and what was read now.
+import ./blocks { Contents }
+import ./manifest { Entry }
+import ./reading { File }
+
+// A verdict that `is_damage` puts a file under suspicion, until the user accepts it.
+pub table Verdict | is_damage: Bool {
+  unchanged       | false
+  touched         | false
+  moved           | false
+  restored        | false
+  edited          | false
+  cut_short       | true
+  damaged         | true
+  unreadable      | false
+}
+
+pub spec fn changed_silently(entry: Entry, file: File) -> Bool {
+  file.reading is :summed(now)
+    and now.sums != entry.contents.sums
+    and now.size == entry.contents.size
+    and file.stamp.modified == entry.modified
+}
+
+pub spec fn has_good_contents(entry: Entry, file: File) -> Bool {
+  file.reading is :summed(now) and now == entry.contents
+}
+
+pub fn judge(entry: Entry, file: File) -> Verdict {
+  claim (result is :unreadable) == (file.reading is :failed(_))
+
+  // Other sums with the same size and time are suspected damage.
+  claim if changed_silently(entry, file) { result is :damaged }
+
+  // A file is called intact just if it has the recorded contents.
+  claim (result is :unchanged | :touched | :moved | :restored) == has_good_contents(entry, file)
+
+  // Nothing but the good contents lifts a suspicion.
+  claim if entry.suspect is not none { result.is_damage or result is :restored | :unreadable }
+
+  // A write that gave a file a new time, and didn't shorten it, raises no alarm.
+  claim if file.reading is :summed(now) and now.size >= entry.contents.size {
+    if entry.suspect is none and file.stamp.modified != entry.modified { not result.is_damage }
+  }
+
+  :summed(now) = file.reading else return :unreadable
+  has_same_time = file.stamp.modified == entry.modified
+  if now == entry.contents {
+    if entry.suspect is not none { return :restored }
+    if file.path != entry.path { return :moved }
+    return if has_same_time { :unchanged } else { :touched }
+  }
+
+  if could_be_cut(entry.contents, now) and (has_same_time or is_likely_cut(entry.contents, now)) {
+    return :cut_short
+  }
+
+  if has_same_time or entry.suspect is not none { :damaged } else { :edited }
+}
+
+// Whether the file is shorter, and all of its whole blocks are as they were.
+fn could_be_cut(was: Contents, now: Contents) -> Bool {
+  whole = now.whole_blocks()
+  now.size < was.size and now.sums[..whole] == was.sums[..whole]
+}
+
+// The block that a shortened file ends in can't be compared, so an edit there could pass for a cut.
+// It's taken for an edit if that's the only block, or if the file lost little and ends as it did.
+fn is_likely_cut(was: Contents, now: Contents) -> Bool {
+  whole = now.whole_blocks()
+  if whole == now.sums.size { return true }
+  whole > 0 and (now.ending != was.ending or was.size - now.size >= blocks.length_at(now.size))
+}
+
+// Returns what to remember about the file from now on.
+pub fn next_entry(entry: Entry, file: File, verdict: Verdict) -> Entry {
+  claim result.path == file.path
+  claim if verdict.is_damage or file.reading is :failed(_) {
+    result.contents == entry.contents and result.modified == entry.modified
+  }
+
+  :summed(now) = file.reading else return Entry { ..entry, path: file.path }
+  if verdict.is_damage {
+    return Entry { ..entry, path: file.path, suspect: now.fingerprint() }
+  }
+
+  Entry { path: file.path, modified: file.stamp.modified, contents: now }
+}

@@ -1,0 +1,46 @@
+import ./samples { entry, file, flipped, noise, suspect_entry, unreadable_file }
+
+fn verdict_on(was: [u8], now: [u8], time: Int) -> Verdict {
+  judge(entry("a", was), file("a", now, time))
+}
+
+expect verdict_on("good", "good", time: 1) == :unchanged
+expect verdict_on("good", "good", time: 2) == :touched
+expect verdict_on("good", "gold", time: 2) == :edited
+expect verdict_on("good", "gold", time: 0) == :edited
+expect verdict_on("good", "gold", time: 1) == :damaged
+expect verdict_on("good", "goods", time: 1) == :damaged
+expect judge(entry("a", "good"), file("b", "good")) == :moved
+expect judge(entry("a", "good"), unreadable_file("a", "good")) == :unreadable
+expect judge(suspect_entry("a", "good", "gold"), file("a", "good", time: 2)) == :restored
+expect judge(suspect_entry("a", "good", "gold"), file("a", "gold", time: 2)) == :damaged
+
+test "a cut is recognized wherever it falls, if the file's time stayed or a block is left" {
+  bytes = noise(9_000)
+  size = each(0, 1, 511, 512, 513, 4_096, 8_191, 8_999)
+  expect verdict_on(bytes, bytes[..size], time: 1) == :cut_short
+  expect verdict_on(bytes, bytes[..size], time: 2)
+    == if 0 < size < 512 { :edited } else { :cut_short }
+}
+
+test "a file that repeats itself is cut short if it lost a block's length" {
+  expect verdict_on("a".repeat(9_000), "a".repeat(5_000), time: 2) == :cut_short
+}
+
+test "deleting a word is an edit, even in the last block" {
+  bytes = noise(9_000)
+  offset = each(0, 4_000, 8_200, 8_900)
+  expect verdict_on(bytes, concat([bytes[..offset], bytes[offset + 5..]]), time: 2) == :edited
+}
+
+test "a shorter file that differs earlier on wasn't just cut" {
+  bytes = noise(9_000)
+  expect verdict_on(bytes, flipped(bytes, [7])[..5_000], time: 1) == :damaged
+  expect verdict_on(bytes, flipped(bytes, [7])[..5_000], time: 2) == :edited
+}
+
+test "damage keeps the good sums under the file's new path, and an edit replaces them" {
+  good = entry("a", "good")
+  expect next_entry(good, file("b", "gold"), :damaged) == suspect_entry("b", "good", "gold")
+  expect next_entry(good, file("a", "gold", time: 2), :edited) == entry("a", "gold", time: 2)
+}
