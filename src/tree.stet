@@ -3,7 +3,8 @@ import cores
 import file_trees
 import io
 import system { FsError }
-import ./reading { File, Listed, Stamp }
+import ./manifest { Entry }
+import ./reading { Fault, File, Listed, Stamp }
 
 pub const manifest_name = ".rotcheck"
 
@@ -20,12 +21,34 @@ data Listing {
   skipped: Size = 0,
 }
 
-pub fn read(root: io.Folder) -> Tree {
+// Each of the `known` files that's in a blind spot is returned as unreadable, so that it isn't
+// taken for one that was deleted.
+pub fn read(root: io.Folder, known: [Entry]) -> Tree {
   listing = list_tree(root)
-  Tree {
-    files: reading.read_files(root, listing.files),
-    blind_spots: listing.blind_spots,
-    skipped: listing.skipped,
+  var files = reading.read_files(root, listing.files)
+  if not listing.blind_spots.is_empty() {
+    files.append(hidden_files(known, listing.blind_spots))
+    files.sort_by(file => file.path[..])
+  }
+
+  Tree { files, blind_spots: listing.blind_spots, skipped: listing.skipped }
+}
+
+fn hidden_files(known: [Entry], blind_spots: [BlindSpot]) -> List<File> {
+  reasons = Map.of(blind_spots, spot => (copy spot.path, spot.reason))
+  known.filter_map(entry => {
+    reason = try reason_at_or_above(entry.path, reasons)
+    stamp = Stamp { size: entry.contents.size, modified: entry.modified }
+    File { path: entry.path, stamp, reading: :failed(Fault { reason }) }
+  })
+}
+
+fn reason_at_or_above(path: Str, reasons: Map<Text, FsError>) -> FsError? {
+  var place = path
+  loop {
+    if reasons.get(place) is some(reason) { return reason }
+    (parent, some(_)) = place.cut_last('/') else return none
+    place = parent
   }
 }
 

@@ -1,11 +1,12 @@
 import file_details
 import system { FakeDisk }
+import ./samples { entry }
 
 with Fs, Disk, FileInfo, FileControl = FakeDisk.new()
 
-fn read_with(paths: [Str]) -> Tree {
+fn read_with(paths: [Str], known: [Entry] = []) -> Tree {
   for path in paths { Fs.files["top/{path}"] = copy path.bytes }
-  read(io.Folder.open_to_read("top"))
+  read(io.Folder.open_to_read("top"), known)
 }
 
 fn Tree.paths(self) -> List<Text> { @files.map(file => copy file.path) }
@@ -35,4 +36,12 @@ test "a folder that can't be listed is a blind spot, and the rest is still read"
 test "a draft of the manifest is left out, but not another program's draft" {
   tree = read_with(["..rotcheck.7d1ef5fa3d9d6ee2.saving~", ".notes.7d1ef5fa3d9d6ee2.saving~"])
   expect tree.paths() == [".notes.7d1ef5fa3d9d6ee2.saving~"]
+}
+
+test "known files in a blind spot are unreadable, and others that are gone aren't" {
+  _ = read_with(["a/b/c", "z"])
+  file_details.chmod("top/a", 0)
+  tree = read_with([], known: [entry("a/b/c", "1"), entry("ab", "2")])
+  expect tree.paths() == ["a/b/c", "z"]
+  expect tree.files[0].reading == :failed(Fault { reason: :denied })
 }

@@ -1,0 +1,50 @@
+// Compares the manifest with the folder, and works out the next manifest.
+import ./manifest { Entry }
+import ./matching
+import ./reading { File }
+import ./verdicts { Verdict }
+
+// `entry` and `file` are positions in the lists that were compared.
+pub type Finding =
+  | paired(entry: Size, file: Size, verdict: Verdict)
+  | missing(entry: Size)
+  | added(file: Size)
+
+// Both lists are in order of path.
+pub fn compare(entries: [Entry], files: [File]) -> List<Finding> {
+  pairs = matching.pair_up(entries, files)
+  var found = List<Finding>()
+  for file, partner in pairs.entry_of {
+    found.push(match partner {
+      some(entry) => :paired(entry, file, verdicts.judge(entries[entry], files[file]))
+      none => :added(file)
+    })
+  }
+
+  for entry, partner in pairs.file_of {
+    if partner is none { found.push(:missing(entry)) }
+  }
+
+  found
+}
+
+// Returns the entries to save, in order of path.
+pub fn next_manifest(entries: [Entry], files: [File], found: [Finding]) -> List<Entry> {
+  var next = found.filter_map(finding => remembered(entries, files, finding))
+  next.sort_by(entry => entry.path[..])
+  next
+}
+
+fn remembered(entries: [Entry], files: [File], finding: Finding) -> Entry? {
+  match finding {
+    :paired(entry, file, verdict) => verdicts.next_entry(entries[entry], files[file], verdict)
+    :missing(entry) => if entries[entry].suspect is none { none } else { entries[entry] }
+    :added(file) => first_entry(files[file])
+  }
+}
+
+// Returns none if the file couldn't be read.
+pub fn first_entry(file: File) -> Entry? {
+  :summed(contents) = file.reading else return none
+  Entry { path: file.path, modified: file.stamp.modified, contents }
+}

@@ -1,0 +1,25 @@
+// Which present file each old entry has become. Both are given by their positions in their lists.
+
+pub type Pairing { pub readonly file_of: List<Size?>, pub readonly entry_of: List<Size?> }
+  // No entry has two files, and no file has two entries.
+  claim every entry, partner in @file_of {
+    if partner is some(file) { file < @entry_of.size and @entry_of[file] == entry }
+  }
+  claim every file, partner in @entry_of {
+    if partner is some(entry) { entry < @file_of.size and @file_of[entry] == file }
+  }
+
+pub fn Pairing.new(entries: Size, files: Size) -> Pairing {
+  Pairing { file_of: List<Size?>.filled(entries, none), entry_of: List<Size?>.filled(files, none) }
+}
+
+pub fn Pairing.are_free(self, entry: Size, file: Size) -> Bool {
+  @file_of[entry] is none and @entry_of[file] is none
+}
+
+pub fn Pairing.add(edit self, entry: Size, file: Size) {
+  require @are_free(entry, file)
+
+  @file_of[entry] = file
+  @entry_of[file] = entry
+}
