@@ -1,0 +1,128 @@
+// Puts the findings into words.
+import system
+import ./findings { Finding }
+import ./manifest { Entry }
+import ./reading { Fault, File }
+import ./tree { Tree }
+import ./verdicts { Verdict }
+
+pub table Outcome | exit_code: u8 {
+  intact          | 0
+  damaged         | 1
+  incomplete      | 3
+}
+
+pub data Report { text: Text, outcome: Outcome }
+
+// The report lists these in order, so that trouble ends up at the bottom of the screen.
+table Label  | word: Str    | outcome: Outcome {
+  unchanged  | "unchanged"  | :intact
+  new        | "new"        | :intact
+  moved      | "moved"      | :intact
+  touched    | "touched"    | :intact
+  edited     | "edited"     | :intact
+  restored   | "restored"   | :intact
+  missing    | "missing"    | :intact
+  unreadable | "unreadable" | :incomplete
+  lost       | "lost"       | :damaged
+  cut_short  | "cut short"  | :damaged
+  damaged    | "damaged"    | :damaged
+}
+
+const label_width = 12
+
+table label_of_verdict(verdict: Verdict) -> Label {
+  :unchanged  => :unchanged
+  :touched    => :touched
+  :moved      => :moved
+  :restored   => :restored
+  :edited     => :edited
+  :cut_short  => :cut_short
+  :damaged    => :damaged
+  :unreadable => :unreadable
+}
+
+fn label_of(finding: Finding, entries: [Entry], files: [File]) -> Label {
+  match finding {
+    :paired(_, _, verdict) => label_of_verdict(verdict)
+    :missing(entry) => if entries[entry].suspect is none { :missing } else { :lost }
+    :added(file) => if files[file].reading is :failed(_) { :unreadable } else { :new }
+  }
+}
+
+// Unchanged files are only counted, and so are new ones unless `lists_new` is true.
+pub fn describe(entries: [Entry], seen: Tree, found: [Finding], lists_new: Bool) -> Report {
+  labels = found.map(finding => label_of(finding, entries, seen.files))
+  var text = "", counts = List<Text>()
+  for spot in seen.blind_spots {
+    text.add(heading("UNSEEN", "{shown(spot.path)}: {spot.reason}"))
+  }
+
+  for label in Label.all {
+    count = labels.count(each => each == label)
+    if count > 0 { counts.push("{count.with_commas()} {label.word}") }
+    if label is :unchanged or (label is :new and not lists_new) { continue }
+    for i, finding in found {
+      if labels[i] == label { text.add(lines_for(finding, label, entries, seen.files)) }
+    }
+  }
+
+  text.add(summary(entries.size, seen, counts))
+  Report { text, outcome: outcome_of(labels, sees_all: seen.blind_spots.is_empty()) }
+}
+
+fn outcome_of(labels: [Label], sees_all: Bool) -> Outcome {
+  if labels.any(label => label.outcome is :damaged) { return :damaged }
+  if sees_all and labels.all(label => label.outcome is :intact) { :intact } else { :incomplete }
+}
+
+fn summary(entry_count: Size, seen: Tree, counts: [Text]) -> Text {
+  var text = "{seen.files.size.with_noun("file", "files")} now, {entry_count.with_commas()} before"
+  if not counts.is_empty() { text.add(": {counts.join(", ")}") }
+  if seen.skipped > 0 {
+    text.add(" ({seen.skipped.with_commas()} not regular, and skipped)")
+  }
+
+  text + "\n"
+}
+
+fn lines_for(finding: Finding, label: Label, entries: [Entry], files: [File]) -> Text {
+  word: Text = if label.outcome is :intact { label.word } else { label.word.upper_ascii() }
+  match finding {
+    :paired(_, file, _) | :added(file) =>
+      heading(word, shown(files[file].path)) + fault_line(files[file])
+    :missing(entry) => heading(word, shown(entries[entry].path))
+  }
+}
+
+fn heading(word: Str, subject: Str) -> Text { "{word.pad_end(label_width)}{subject}\n" }
+fn detail(text: Str) -> Text { heading("", "  {text}") }
+
+fn fault_line(file: File) -> Text {
+  :failed(fault) = file.reading else return ""
+  detail(match fault {
+    Fault { reason: :changed, .. } => "it kept changing while it was read"
+    Fault { reason, offset: some(offset) } => "{reason}, in a read from byte {offset}"
+    Fault { reason, offset: none } => "{reason}"
+  })
+}
+
+// A name that could garble the terminal or forge a line is quoted as $'…', which a shell reads
+// back.
+pub fn shown(path: Str) -> Text {
+  if not path.chars.any(char => char.is_unsafe_to_print()) { return path }
+  var text = "$'"
+  for char in path.chars {
+    if char.is_unsafe_to_print() or char is '\'' | '\\' {
+      for byte in system.raw_name_bytes("{char}") { text.add("\\x{Int(byte).hex(2)}") }
+    } else {
+      text.push_char(char)
+    }
+  }
+
+  text + "'"
+}
+
+expect shown("a b/é's.txt") == "a b/é's.txt"
+expect shown("it's\na") == `$'it\x27s\x0aa'`
+expect shown(system.decode_file_name([0xff, 'a'])) == `$'\xffa'`
