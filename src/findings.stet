@@ -8,16 +8,22 @@ import ./verdicts { Verdict }
 pub type Finding =
   | paired(entry: Size, file: Size, verdict: Verdict)
   | missing(entry: Size)
+  | copied(file: Size, source: Size)  // The source is an entry that has a finding of its own.
   | added(file: Size)
 
 // Both lists are in order of path.
 pub fn compare(entries: [Entry], files: [File]) -> List<Finding> {
   pairs = matching.pair_up(entries, files)
+  originals = if pairs.entry_of.has(none) { by_fingerprint(entries) } else { Map() }
   var found = List<Finding>()
   for file, partner in pairs.entry_of {
     found.push(match partner {
       some(entry) => :paired(entry, file, verdicts.judge(entries[entry], files[file]))
-      none => :added(file)
+      none => if source_of(files[file], entries, originals) is some(source) {
+        :copied(file, source)
+      } else {
+        :added(file)
+      }
     })
   }
 
@@ -26,6 +32,22 @@ pub fn compare(entries: [Entry], files: [File]) -> List<Finding> {
   }
 
   found
+}
+
+// Returns the first entry that has each fingerprint. Empty files are nobody's original.
+fn by_fingerprint(entries: [Entry]) -> Map<u64, Size> {
+  var originals = Map<u64, Size>()
+  for position, entry in reverse entries {
+    if entry.contents.size > 0 { originals[entry.contents.fingerprint()] = position }
+  }
+
+  originals
+}
+
+fn source_of(file: File, entries: [Entry], originals: Map<u64, Size>) -> Size? {
+  :summed(contents) = file.reading else return none
+  source = try originals.get(contents.fingerprint())
+  if entries[source].contents == contents { source } else { none }
 }
 
 // Returns the entries to save, in order of path.
@@ -39,7 +61,7 @@ fn remembered(entries: [Entry], files: [File], finding: Finding) -> Entry? {
   match finding {
     :paired(entry, file, verdict) => verdicts.next_entry(entries[entry], files[file], verdict)
     :missing(entry) => if entries[entry].suspect is none { none } else { entries[entry] }
-    :added(file) => first_entry(files[file])
+    :added(file) | :copied(file, _) => first_entry(files[file])
   }
 }
 

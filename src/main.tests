@@ -53,6 +53,19 @@ test "a scan reports ordinary changes once, and a check records nothing" with sc
   })
 }
 
+test "moves and copies say where they came from" with scenarios {
+  with_recorded_folder(() => {
+    remove_file("top/pics/a.jpg")
+    put("album/a.jpg", photo)
+    put("notes.bak", "first", time: 2)
+    expect run_command("scan top") == prints(0, [
+      "copied      notes.bak (from notes)",
+      "moved       album/a.jpg (from pics/a.jpg)",
+      "3 files now, 2 before: 1 unchanged, 1 copied, 1 moved",
+    ])
+  })
+}
+
 test "damage is reported by every scan until the good bytes are back" with scenarios {
   with_recorded_folder(() => {
     for time in [1, 1, 2] {

@@ -1,16 +1,34 @@
 // Matches old entries to present files.
 import ./manifest { Entry }
+import ./moves
 import ./pairing { Pairing }
 import ./reading { File }
 
 // Both lists are in order of path.
 pub fn pair_up(entries: [Entry], files: [File]) -> Pairing {
   var pairs = Pairing.new(entries.size, files.size)
-  for entry, occupant in find_occupants(entries, files) {
-    if occupant is some(file) { pairs.add(entry, file) }
+  occupants = find_occupants(entries, files)
+  for entry, occupant in occupants {
+    if occupant is some(file) and has_stayed(entries[entry], files[file]) { pairs.add(entry, file) }
+  }
+
+  moves.follow(edit pairs, entries, files, occupants)
+
+  // What still shares a path was changed in place.
+  for entry, occupant in occupants {
+    if occupant is some(file) and pairs.are_free(entry, file) { pairs.add(entry, file) }
   }
 
   pairs
+}
+
+// Whether the file at an entry's path is that entry's, whatever else is in the folder. So no move
+// can explain damage away, or put another entry at the path of one that's under suspicion.
+fn has_stayed(entry: Entry, file: File) -> Bool {
+  :summed(now) = file.reading else return true
+  entry.suspect is not none
+    or (now.size == entry.contents.size and file.stamp.modified == entry.modified)
+    or now == entry.contents
 }
 
 // Returns the file that's now at each entry's path.

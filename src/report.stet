@@ -18,6 +18,7 @@ pub data Report { text: Text, outcome: Outcome }
 table Label  | word: Str    | outcome: Outcome {
   unchanged  | "unchanged"  | :intact
   new        | "new"        | :intact
+  copied     | "copied"     | :intact
   moved      | "moved"      | :intact
   touched    | "touched"    | :intact
   edited     | "edited"     | :intact
@@ -46,6 +47,7 @@ fn label_of(finding: Finding, entries: [Entry], files: [File]) -> Label {
   match finding {
     :paired(_, _, verdict) => label_of_verdict(verdict)
     :missing(entry) => if entries[entry].suspect is none { :missing } else { :lost }
+    :copied(_, _) => :copied
     :added(file) => if files[file].reading is :failed(_) { :unreadable } else { :new }
   }
 }
@@ -89,8 +91,14 @@ fn summary(entry_count: Size, seen: Tree, counts: [Text]) -> Text {
 fn lines_for(finding: Finding, label: Label, entries: [Entry], files: [File]) -> Text {
   word: Text = if label.outcome is :intact { label.word } else { label.word.upper_ascii() }
   match finding {
-    :paired(_, file, _) | :added(file) =>
-      heading(word, shown(files[file].path)) + fault_line(files[file])
+    :paired(entry, file, _) => {
+      has_moved = entries[entry].path != files[file].path
+      origin = if has_moved { " (from {shown(entries[entry].path)})" } else { "" }
+      heading(word, shown(files[file].path) + origin) + fault_line(files[file])
+    }
+    :copied(file, source) =>
+      heading(word, "{shown(files[file].path)} (from {shown(entries[source].path)})")
+    :added(file) => heading(word, shown(files[file].path)) + fault_line(files[file])
     :missing(entry) => heading(word, shown(entries[entry].path))
   }
 }

@@ -1,0 +1,124 @@
+// Finds where files have gone, among the entries and files that have no partner yet.
+import system { FileTime }
+import xxh
+import ./manifest { Entry }
+import ./pairing { Pairing }
+import ./reading { File, Stamp }
+
+type Sums = last_seen | good | ignored
+
+// What an entry and a file have to share to be paired. The rows are tried in order. Those that go
+// by size and time come before those that go by sums alone, since otherwise a healthy twin could
+// take the entry of a file that was both moved and damaged.
+table Clue         | sums: Sums | by_size: Bool | by_time: Bool | by_name: Bool {
+  suspect_and_name | :last_seen | false         | false         | true
+  suspect          | :last_seen | false         | false         | false
+  everything       | :good      | true          | true          | true
+  sums_and_stamp   | :good      | true          | true          | false
+  stamp_and_name   | :ignored   | true          | true          | true
+  stamp            | :ignored   | true          | true          | false
+  sums_and_name    | :good      | true          | false         | true
+  sums_alone       | :good      | true          | false         | false
+  time_and_name    | :ignored   | false         | true          | true
+}
+
+// An entry or a file, reduced to what the clues look at. The u64s are fingerprints.
+data Candidate { position: Size, stamp: Stamp, name: u64, good: u64?, last_seen: u64? }
+data Match { sums: u64?, size: Size?, time: FileTime?, name: u64? }
+
+fn Candidate.of_entry(position: Size, entry: Entry) -> Candidate {
+  Candidate {
+    position,
+    stamp: Stamp { size: entry.contents.size, modified: entry.modified },
+    name: name_fingerprint(entry.path),
+    good: entry.contents.fingerprint(),
+    last_seen: entry.suspect,
+  }
+}
+
+fn Candidate.of_file(position: Size, file: File) -> Candidate {
+  sums: u64? = if file.reading is :summed(contents) { contents.fingerprint() } else { none }
+  Candidate {
+    position,
+    stamp: file.stamp,
+    name: name_fingerprint(file.path),
+    good: sums,
+    last_seen: sums,
+  }
+}
+
+fn name_fingerprint(path: Str) -> u64 {
+  (before, after) = path.cut_last('/')
+  xxh.xxh64(after else before)
+}
+
+// Returns none if the clue doesn't apply to this candidate.
+fn Candidate.seen_by(self, clue: Clue) -> Match? {
+  // All empty files have the same sums, so those alone say nothing.
+  if @stamp.size == 0 and not clue.by_time and not clue.by_name { return none }
+  sums: u64? = match clue.sums {
+    :last_seen => try @last_seen
+    :good => try @good
+    :ignored => none
+  }
+
+  Match {
+    sums,
+    size: if clue.by_size { @stamp.size } else { none },
+    time: if clue.by_time { @stamp.modified } else { none },
+    name: if clue.by_name { @name } else { none },
+  }
+}
+
+// `occupants` has the file that's now at each entry's path.
+pub fn follow(edit pairs: Pairing, entries: [Entry], files: [File], occupants: [Size?]) {
+  var sources = movable_entries(pairs, entries, files, occupants)
+  if sources.is_empty() { return }
+
+  var targets = List<Candidate>()
+  for file, partner in pairs.entry_of {
+    if partner is none { targets.push(Candidate.of_file(file, files[file])) }
+  }
+
+  for clue in Clue.all {
+    pair_by(edit pairs, clue, sources, targets)
+    sources.retain(source => pairs.file_of[source.position] is none)
+    targets.retain(target => pairs.entry_of[target.position] is none)
+  }
+}
+
+// An entry can have moved if its path is vacant, or if another entry's file has taken it, as in a
+// swap. If something else is at its path, then it was changed there, and any twin is a copy.
+fn movable_entries(
+  pairs: Pairing,
+  entries: [Entry],
+  files: [File],
+  occupants: [Size?],
+) -> List<Candidate> {
+  var free = List<Candidate>()
+  for entry, partner in pairs.file_of {
+    if partner is none { free.push(Candidate.of_entry(entry, entries[entry])) }
+  }
+
+  signs: [Clue; 2] = [:stamp, :sums_alone]
+  known = Set.of(signs.flat_map(clue => free.filter_map(entry => entry.seen_by(clue))))
+  free.filter(entry => {
+    file = occupants[entry.position] else return true
+    occupant = Candidate.of_file(file, files[file])
+    signs.any(clue => occupant.seen_by(clue) is some(sign) and known.has(sign))
+  })
+}
+
+// Where several match, they're paired in order of path.
+fn pair_by(edit pairs: Pairing, clue: Clue, sources: [Candidate], targets: [Candidate]) {
+  var waiting = Map<Match, List<Size>>()
+  for source in reverse sources {
+    if source.seen_by(clue) is some(key) { waiting.get_or_insert(key, []).push(source.position) }
+  }
+
+  for target in targets {
+    key = target.seen_by(clue) else continue
+    edit group = waiting.get(key) else continue
+    if group.pop() is some(entry) { pairs.add(entry, target.position) }
+  }
+}

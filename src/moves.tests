@@ -1,0 +1,66 @@
+import ./findings
+import ./samples { entry, file, suspect_entry, unreadable_file }
+
+// Returns the findings in short, as in "a>b moved".
+fn story(entries: [Entry], files: [File]) -> Text {
+  findings.compare(entries, files)
+    .map(finding => match finding {
+      :paired(was, now, verdict) => "{entries[was].path}>{files[now].path} {verdict.name}"
+      :copied(now, source) => "{files[now].path} copies {entries[source].path}"
+      :added(now) => "{files[now].path} new"
+      :missing(was) => "{entries[was].path} missing"
+    })
+    .join(", ")
+}
+
+test "a move is found with or without its time, and further twins are copies" {
+  expect story([entry("a", "A")], [file("b", "A", time: each(1, 2))]) == "a>b moved"
+  expect story([entry("a", "A")], [file("b", "A", time: 2), file("c", "A")])
+    == "b copies a, a>c moved"
+}
+
+test "files can swap, or move along a chain, or replace one another" {
+  before = [entry("a", "A"), entry("b", "B", time: 2)]
+  expect story(before, [file("a", "B", time: 2), file("b", "A")]) == "b>a moved, a>b moved"
+  expect story(before, [file("b", "A"), file("c", "B", time: 2)]) == "a>b moved, b>c moved"
+  expect story(before, [file("b", "A")]) == "a>b moved, b missing"
+}
+
+test "a backup doesn't hide what then happened to the original" {
+  before = [entry("a", "good")]
+  expect story(before, [file("a", "gold", time: 2), file("b", "good")]) == "a>a edited, b copies a"
+  expect story(before, [file("a", "gold"), file("b", "good")]) == "a>a damaged, b copies a"
+  expect story(before, [file("a", "", time: 2), file("b", "good")]) == "a>a cut_short, b copies a"
+}
+
+test "damage is found in a file that has also moved" {
+  expect story([entry("a", "good")], [file("b", "gold")]) == "a>b damaged"
+  expect story([entry("a", "good")], [unreadable_file("b", "good")]) == "a>b unreadable"
+  expect story([entry("x/a", "good")], [file("y/a", "go")]) == "x/a>y/a cut_short"
+  expect story(
+    [entry("a", "good"), entry("b", "B", time: 2)],
+    [file("b", "gold"), file("c", "B", time: 2)],
+  ) == "a>b damaged, b>c moved"
+}
+
+test "a healthy twin doesn't take the entry of a file that was moved and damaged" {
+  before = [entry("x/1/a", "good"), entry("x/2/a", "good", time: 2)]
+  expect story(before, [file("y/1/a", "gold"), file("y/2/a", "good", time: 2)])
+    == "x/1/a>y/1/a damaged, x/2/a>y/2/a moved"
+}
+
+test "suspicion follows a file that moves, and is lifted if only a good copy is left" {
+  before = [suspect_entry("a", "good", "gold")]
+  expect story(before, [file("b", "good"), file("c", "gold", time: 2)]) == "b copies a, a>c damaged"
+  expect story(before, [file("b", "good", time: 2)]) == "a>b restored"
+}
+
+test "twins in a renamed folder keep their names" {
+  expect story([entry("x/a", "A"), entry("x/b", "A")], [file("y/b", "A"), file("z/a", "A")])
+    == "x/b>y/b moved, x/a>z/a moved"
+}
+
+test "an empty file needs its time or its name to count as moved, and is never a copy" {
+  expect story([entry("a", "")], [file("b", "")]) == "a>b moved"
+  expect story([entry("a", "")], [file("b", "", time: 2)]) == "b new, a missing"
+}
