@@ -70,13 +70,38 @@ test "damage is reported by every scan until the good bytes are back" with scena
   with_recorded_folder(() => {
     for time in [1, 1, 2] {
       put("pics/a.jpg", flipped(photo, [600]), time)
-      expect run_command("scan top")
-        == prints(1, ["DAMAGED     pics/a.jpg", "2 files now, 2 before: 1 unchanged, 1 damaged"])
+      expect run_command("scan top") == prints(1, [
+        "DAMAGED     pics/a.jpg",
+        "              bytes 512-1023 changed",
+        "2 files now, 2 before: 1 unchanged, 1 damaged",
+      ])
     }
 
     put("pics/a.jpg", photo, time: 3)
     expect run_command("scan top")
       == prints(0, ["restored    pics/a.jpg", "2 files now, 2 before: 1 unchanged, 1 restored"])
+  })
+}
+
+test "a file that's cut short, and then lost, is shown with its healthy duplicate" with scenarios {
+  with_recorded_folder(() => {
+    put("spare.jpg", photo)
+    put("pics/a.jpg", photo[..5_000], time: 2)
+    expect run_command("scan top") == prints(1, [
+      "copied      spare.jpg (from pics/a.jpg)",
+      "CUT SHORT   pics/a.jpg",
+      "              bytes 4096-4999 unchecked",
+      "              bytes 5000-8999 missing",
+      "              healthy duplicate: spare.jpg",
+      "3 files now, 2 before: 1 unchanged, 1 copied, 1 cut short",
+    ])
+
+    remove_file("top/pics/a.jpg")
+    expect run_command("scan top") == prints(1, [
+      "LOST        pics/a.jpg",
+      "              healthy duplicate: spare.jpg",
+      "2 files now, 3 before: 2 unchanged, 1 lost",
+    ])
   })
 }
 

@@ -1,5 +1,7 @@
 // Puts the findings into words.
 import system
+import ./blocks { Contents }
+import ./damage { Duplicates }
 import ./findings { Finding }
 import ./manifest { Entry }
 import ./reading { Fault, File }
@@ -31,6 +33,7 @@ table Label  | word: Str    | outcome: Outcome {
 }
 
 const label_width = 12
+const max_duplicates_listed = 5
 
 table label_of_verdict(verdict: Verdict) -> Label {
   :unchanged  => :unchanged
@@ -52,9 +55,22 @@ fn label_of(finding: Finding, entries: [Entry], files: [File]) -> Label {
   }
 }
 
+// Returns the finding's entry, if the user may need another copy of that file.
+fn entry_in_trouble(finding: Finding, entries: [Entry]) -> Size? {
+  match finding {
+    :paired(entry, _, verdict) if verdict.is_damage or verdict is :unreadable => entry
+    :missing(entry) if entries[entry].suspect is not none => entry
+    else => none
+  }
+}
+
 // Unchanged files are only counted, and so are new ones unless `lists_new` is true.
 pub fn describe(entries: [Entry], seen: Tree, found: [Finding], lists_new: Bool) -> Report {
   labels = found.map(finding => label_of(finding, entries, seen.files))
+  troubled = found.filter_map(finding => entry_in_trouble(finding, entries))
+  wanted = Set.of(troubled.map(entry => entries[entry].contents.fingerprint()))
+  duplicates = Duplicates.new(seen.files, wanted)
+
   var text = "", counts = List<Text>()
   for spot in seen.blind_spots {
     text.add(heading("UNSEEN", "{shown(spot.path)}: {spot.reason}"))
@@ -65,7 +81,11 @@ pub fn describe(entries: [Entry], seen: Tree, found: [Finding], lists_new: Bool)
     if count > 0 { counts.push("{count.with_commas()} {label.word}") }
     if label is :unchanged or (label is :new and not lists_new) { continue }
     for i, finding in found {
-      if labels[i] == label { text.add(lines_for(finding, label, entries, seen.files)) }
+      if labels[i] != label { continue }
+      text.add(lines_for(finding, label, entries, seen.files))
+      if entry_in_trouble(finding, entries) is some(entry) {
+        text.add(duplicate_lines(entries[entry].contents, seen.files, duplicates))
+      }
     }
   }
 
@@ -91,10 +111,11 @@ fn summary(entry_count: Size, seen: Tree, counts: [Text]) -> Text {
 fn lines_for(finding: Finding, label: Label, entries: [Entry], files: [File]) -> Text {
   word: Text = if label.outcome is :intact { label.word } else { label.word.upper_ascii() }
   match finding {
-    :paired(entry, file, _) => {
+    :paired(entry, file, verdict) => {
       has_moved = entries[entry].path != files[file].path
       origin = if has_moved { " (from {shown(entries[entry].path)})" } else { "" }
-      heading(word, shown(files[file].path) + origin) + fault_line(files[file])
+      ranges = if verdict.is_damage { range_lines(entries[entry], files[file]) } else { "" }
+      heading(word, shown(files[file].path) + origin) + ranges + fault_line(files[file])
     }
     :copied(file, source) =>
       heading(word, "{shown(files[file].path)} (from {shown(entries[source].path)})")
@@ -105,6 +126,20 @@ fn lines_for(finding: Finding, label: Label, entries: [Entry], files: [File]) ->
 
 fn heading(word: Str, subject: Str) -> Text { "{word.pad_end(label_width)}{subject}\n" }
 fn detail(text: Str) -> Text { heading("", "  {text}") }
+
+fn range_lines(entry: Entry, file: File) -> Text {
+  :summed(now) = file.reading else return ""
+  damage.ranges(entry.contents, now)
+    .map(range => detail("bytes {range.from}-{range.to - 1} {range.harm.name}"))
+    .join("")
+}
+
+fn duplicate_lines(good: Contents, files: [File], duplicates: Duplicates) -> Text {
+  (first, more) = duplicates.of(good, files, limit: max_duplicates_listed)
+  var text = first.map(file => detail("healthy duplicate: {shown(files[file].path)}")).join("")
+  if more > 0 { text.add(detail("and {more.with_commas()} more")) }
+  text
+}
 
 fn fault_line(file: File) -> Text {
   :failed(fault) = file.reading else return ""

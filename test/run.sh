@@ -36,5 +36,6 @@ rot "top/$odd" 1
 expect 1 scan top <<'END'
 edited      notes
 DAMAGED     $'odd\x0a\xff'
+              bytes 0-3 changed
 3 files now, 3 before: 1 unchanged, 1 edited, 1 damaged
 END
