@@ -2,6 +2,7 @@
 import cli
 import error
 import io
+import ./accepting
 import ./findings
 import ./manifest { Entry }
 import ./report { Outcome }
@@ -21,6 +22,10 @@ type Command =
   | init(folder: cli.File)   // record a folder for the first time
   | scan(folder: cli.File)   // report what changed, and record all of it but damage
   | check(folder: cli.File)  // report what changed, and record nothing
+  // take damaged files as they are now. Name them, or their folders, as the report does
+  | accept(folder: cli.File, paths: Paths)
+
+type Paths = List<Text> where it.size > 0
 
 Options is cli.Cli { manifest as "-m --manifest FILE", command as "COMMAND" }
 
@@ -69,6 +74,23 @@ fn scan(place: Place) -> Outcome {
   survey(place, place.load(), :scan)
 }
 
+// The files are read again, in case they were restored after the last scan.
+fn accept(place: Place, names: [Text]) -> Outcome {
+  _lock = place.lock()
+  entries = place.load()
+  paths = entries.filter(entry => accepting.is_chosen(entry, names)).map(entry => copy entry.path)
+  for name in names {
+    if not paths.any(path => accepting.covers(name, path)) {
+      fail error.other("no scan has recorded damage at {name}, so nothing was accepted")
+    }
+  }
+
+  present = tree.read_paths(io.Folder.open_to_read(place.folder), paths)
+  place.save(accepting.accept(entries, names, present))
+  io.write_stdout(report.describe_accepted(paths, present))
+  :intact
+}
+
 type Mode = init | scan | check
 
 fn survey(place: Place, entries: [Entry], mode: Mode) -> Outcome {
@@ -90,6 +112,7 @@ fn run(options: Options) -> Outcome {
   match options.command {
     :init(folder) => init(Place(folder.path(), elsewhere))
     :scan(folder) => scan(Place(folder.path(), elsewhere))
+    :accept(folder, paths) => accept(Place(folder.path(), elsewhere), paths)
     :check(folder) => {
       place = Place(folder.path(), elsewhere)
       survey(place, place.load(), :check)

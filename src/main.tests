@@ -105,6 +105,48 @@ test "a file that's cut short, and then lost, is shown with its healthy duplicat
   })
 }
 
+// Both files are damaged, and a scan has recorded that.
+fn with_damaged_folder(scene: fn()) {
+  with_recorded_folder(() => {
+    put("notes", "fist!")
+    put("pics/a.jpg", flipped(photo, [600]))
+    expect run_command("scan top").exit_code == 1
+    scene()
+  })
+}
+
+test "accept takes just the files that are named, or none if a name is wrong" with scenarios {
+  with_damaged_folder(() => {
+    expect run_command("accept top notes pic")
+      == refuses("no scan has recorded damage at pic, so nothing was accepted")
+
+    expect run_command("accept top pics") == prints(0, ["accepted    pics/a.jpg"])
+    expect run_command("scan top") == prints(1, [
+      "DAMAGED     notes",
+      "              bytes 0-4 changed",
+      "2 files now, 2 before: 1 unchanged, 1 damaged",
+    ])
+  })
+}
+
+test "accept takes files as they are now, and forgets those that are gone" with scenarios {
+  with_damaged_folder(() => {
+    remove_file("top/notes")
+    put("pics/a.jpg", photo)
+    expect run_command("accept top .") == prints(0, ["forgotten   notes", "accepted    pics/a.jpg"])
+    expect run_command("scan top") == prints(0, ["1 file now, 1 before: 1 unchanged"])
+  })
+}
+
+test "a file that can't be read isn't accepted" with scenarios {
+  with_damaged_folder(() => {
+    saved = read_file_bytes("top/.rotcheck")
+    main_host().run_function(() => file_details.chmod("top/notes", 0))
+    expect run_command("accept top .") == refuses(`"top/notes": access is denied`)
+    expect read_file_bytes("top/.rotcheck") == saved
+  })
+}
+
 test "the files in a folder that can't be read keep their sums" with scenarios {
   with_recorded_folder(() => {
     put("pics/a.jpg", flipped(photo, [600]))
@@ -158,15 +200,16 @@ test "nothing is recorded if the report can't be written" with scenarios {
 table Concurrent | arguments: Str {
   scan           | "scan top"
   check          | "check top"
+  accept_notes   | "accept top notes"
+  accept_pics    | "accept top pics"
 }
 
 test "two commands at once act as if one ran after the other" (
   first: Concurrent,
   second: Concurrent,
 ) with scenarios {
-  with_recorded_folder(() => {
-    put("notes", "second", time: 2)
-    put("pics/a.jpg", flipped(photo, [600]))
+  with_damaged_folder(() => {
+    put("todo", "new")
     check_concurrent(first.arguments, second.arguments, reads: ["check top"])
   })
 }
@@ -176,4 +219,8 @@ test "whatever fails in a scan, the manifest is the old one or the new one" with
     put("notes", "second", time: 2)
     check_all_or_nothing("scan top", reads: ["check top"])
   })
+}
+
+test "whatever fails in an accept, the manifest is the old one or the new one" with scenarios {
+  with_damaged_folder(() => check_all_or_nothing("accept top notes", reads: ["check top"]))
 }

@@ -124,6 +124,14 @@ fn lines_for(finding: Finding, label: Label, entries: [Entry], files: [File]) ->
   }
 }
 
+// `present` has those of the accepted paths that still exist.
+pub fn describe_accepted(paths: [Text], present: [File]) -> Text {
+  kept = Set.of(present.map(file => copy file.path))
+  paths
+    .map(path => heading(if kept.has(path) { "accepted" } else { "forgotten" }, shown(path)))
+    .join("")
+}
+
 fn heading(word: Str, subject: Str) -> Text { "{word.pad_end(label_width)}{subject}\n" }
 fn detail(text: Str) -> Text { heading("", "  {text}") }
 

@@ -34,6 +34,24 @@ pub fn read(root: io.Folder, known: [Entry]) -> Tree {
   Tree { files, blind_spots: listing.blind_spots, skipped: listing.skipped }
 }
 
+// Reads those of the paths that are still regular files. Fails if any of them can't be read.
+pub fn read_paths(root: io.Folder, paths: [Text]) -> List<File> {
+  var listed = List<Listed>()
+  for path in paths {
+    stat = root.stat(path) catch io.Error { reason: :link, .. } { continue }
+    if stat is some(found) and found.kind is :file {
+      listed.push(Listed { path, stamp: Stamp.of(found) })
+    }
+  }
+
+  files = reading.read_files(root, listed)
+  for file in files {
+    if file.reading is :failed(fault) { fail root.error(file.path, fault.reason) }
+  }
+
+  files
+}
+
 fn hidden_files(known: [Entry], blind_spots: [BlindSpot]) -> List<File> {
   reasons = Map.of(blind_spots, spot => (copy spot.path, spot.reason))
   known.filter_map(entry => {
