@@ -29,15 +29,16 @@ type Paths = List<Text> where it.size > 0
 
 Options is cli.Cli { manifest as "-m --manifest FILE", command as "COMMAND" }
 
-data Place { folder: Path, manifest: Path }
+data Place { folder: Path, manifest: Path, holds_manifest: Bool }
 
 fn Place.new(folder: Path, elsewhere: Path?) -> Place {
-  manifest = elsewhere else return Place { folder, manifest: "{folder}/{tree.manifest_name}" }
+  manifest = elsewhere
+    else return Place { folder, manifest: "{folder}/{tree.manifest_name}", holds_manifest: true }
   if io.is_within(manifest, folder) {
     fail error.other("--manifest has to be outside the folder. To keep it inside, leave that out")
   }
 
-  Place { folder, manifest }
+  Place { folder, manifest, holds_manifest: false }
 }
 
 // Runs that write take turns, so that none saves over what another has just recorded.
@@ -101,6 +102,10 @@ fn survey(place: Place, entries: [Entry], mode: Mode) -> Outcome {
   // The report goes first, so that nothing is forgotten before the user has been told of it.
   io.write_stdout(described.text)
   if mode is not :check {
+    if seen.files.is_empty() and not entries.is_empty() and not place.holds_manifest {
+      fail error.other("{place.folder} has no files, so nothing was recorded. Is its disk mounted?")
+    }
+
     place.save(findings.next_manifest(entries, seen.files, found))
   }
 

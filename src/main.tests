@@ -187,6 +187,18 @@ test "a manifest can be kept outside the folder" with scenarios {
   })
 }
 
+test "a disk that isn't mounted doesn't empty a manifest that's kept elsewhere" with scenarios {
+  with_recorded_folder(() => {
+    expect run_command("init top -m sums").exit_code == 0
+    saved = read_file_bytes("sums")
+    for path in ["notes", "pics/a.jpg"] { remove_file("top/{path}") }
+    result = run_command("scan top -m sums")
+    expect result.exit_code == 2 and result.stderr.contains("Is its disk mounted?")
+    expect read_file_bytes("sums") == saved
+    expect run_command("scan top").exit_code == 0
+  })
+}
+
 test "nothing is recorded if the report can't be written" with scenarios {
   with_recorded_folder(() => {
     remove_file("top/notes")
