@@ -11,12 +11,33 @@ pub type Finding =
   | copied(file: Size, source: Size)  // The source is an entry that has a finding of its own.
   | added(file: Size)
 
+spec fn is_about_entry(finding: Finding, position: Int) -> Bool {
+  finding is :paired(entry, _, _) | :missing(entry) and entry == position
+}
+
+spec fn is_about_file(finding: Finding, position: Int) -> Bool {
+  finding is :paired(_, file, _) | :copied(file, _) | :added(file) and file == position
+}
+
 // Both lists are in order of path.
 pub fn compare(entries: [Entry], files: [File]) -> List<Finding> {
+  // Every old entry and every present file is accounted for exactly once.
+  claim every entry in 0..entries.size { result.count(each => is_about_entry(each, entry)) == 1 }
+  claim every file in 0..files.size { result.count(each => is_about_file(each, file)) == 1 }
+
   pairs = matching.pair_up(entries, files)
   originals = if pairs.entry_of.has(none) { by_fingerprint(entries) } else { Map() }
   var found = List<Finding>()
   for file, partner in pairs.entry_of {
+    invariant every other in 0..files.size {
+      found.count(each => is_about_file(each, other)) == Int(other < file)
+    }
+
+    invariant every entry in 0..entries.size {
+      found.count(each => is_about_entry(each, entry))
+        == Int(pairs.file_of[entry] is some(other) and other < file)
+    }
+
     found.push(match partner {
       some(entry) => :paired(entry, file, verdicts.judge(entries[entry], files[file]))
       none => if source_of(files[file], entries, originals) is some(source) {
@@ -28,6 +49,12 @@ pub fn compare(entries: [Entry], files: [File]) -> List<Finding> {
   }
 
   for entry, partner in pairs.file_of {
+    invariant every file in 0..files.size { found.count(each => is_about_file(each, file)) == 1 }
+    invariant every other in 0..entries.size {
+      found.count(each => is_about_entry(each, other))
+        == Int(other < entry or pairs.file_of[other] is not none)
+    }
+
     if partner is none { found.push(:missing(entry)) }
   }
 

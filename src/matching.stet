@@ -6,6 +6,8 @@ import ./reading { File }
 
 // Both lists are in order of path.
 pub fn pair_up(entries: [Entry], files: [File]) -> Pairing {
+  claim result.file_of.size == entries.size and result.entry_of.size == files.size
+
   var pairs = Pairing.new(entries.size, files.size)
   occupants = find_occupants(entries, files)
   for entry, occupant in occupants {
