@@ -1,6 +1,7 @@
 // Compares the manifest with the folder, and works out the next manifest.
 import ./manifest { Entry }
 import ./matching
+import ./pairing { Pairing }
 import ./reading { File }
 import ./verdicts { Verdict }
 
@@ -19,13 +20,46 @@ spec fn is_about_file(finding: Finding, position: Int) -> Bool {
   finding is :paired(_, file, _) | :copied(file, _) | :added(file) and file == position
 }
 
-// Both lists are in order of path.
+spec fn is_judged(finding: Finding, entries: [Entry], files: [File]) -> Bool {
+  :paired(entry, file, verdict) = finding else return true
+  entry < entries.size
+    and file < files.size
+    and verdicts.is_fair(verdict, entries[entry], files[file])
+}
+
+// Both lists are in order of path. The result has a finding for each file in turn, and then one for
+// each entry that's missing.
 pub fn compare(entries: [Entry], files: [File]) -> List<Finding> {
   // Every old entry and every present file is accounted for exactly once.
   claim every entry in 0..entries.size { result.count(each => is_about_entry(each, entry)) == 1 }
   claim every file in 0..files.size { result.count(each => is_about_file(each, file)) == 1 }
+  claim every finding in result { is_judged(finding, entries, files) }
 
-  pairs = matching.pair_up(entries, files)
+  // Whatever else is in the folder, a file that changed silently is reported as damaged.
+  claim if matching.are_in_order(entries, files) {
+    every e, entry in entries {
+      every f, file in files {
+        if entry.path == file.path and verdicts.changed_silently(entry, file) {
+          result[f] == :paired(e, f, :damaged)
+        }
+      }
+    }
+  }
+
+  account_for(matching.pair_up(entries, files), entries, files)
+}
+
+fn account_for(pairs: Pairing, entries: [Entry], files: [File]) -> List<Finding> {
+  require pairs.file_of.size == entries.size, pairs.entry_of.size == files.size
+  claim every entry in 0..entries.size { result.count(each => is_about_entry(each, entry)) == 1 }
+  claim every file in 0..files.size { result.count(each => is_about_file(each, file)) == 1 }
+  claim every finding in result { is_judged(finding, entries, files) }
+  claim result.size >= files.size and every f, partner in pairs.entry_of {
+    if partner is some(e) {
+      result[f] is :paired(entry, file, _) and entry == e and file == f
+    }
+  }
+
   originals = if pairs.entry_of.has(none) { by_fingerprint(entries) } else { Map() }
   var found = List<Finding>()
   for file, partner in pairs.entry_of {
@@ -77,8 +111,27 @@ fn source_of(file: File, entries: [Entry], originals: Map<u64, Size>) -> Size? {
   if entries[source].contents == contents { source } else { none }
 }
 
+spec fn has_sums_of(next: [Entry], entry: Entry, is_suspect: Bool) -> Bool {
+  any kept in next {
+    kept.contents == entry.contents
+      and kept.modified == entry.modified
+      and (kept.suspect is not none) == is_suspect
+  }
+}
+
 // Returns the entries to save, in order of path.
 pub fn next_manifest(entries: [Entry], files: [File], found: [Finding]) -> List<Entry> {
+  // The good sums are kept for a file that's damaged, unreadable, or gone while under suspicion.
+  claim every finding in found {
+    match finding {
+      :paired(e, f, _) if files[f].reading is :failed(_) =>
+        has_sums_of(result, entries[e], entries[e].suspect is not none)
+      :paired(e, _, verdict) if verdict.is_damage => has_sums_of(result, entries[e], true)
+      :missing(e) if entries[e].suspect is not none => has_sums_of(result, entries[e], true)
+      else => true
+    }
+  }
+
   var next = found.filter_map(finding => remembered(entries, files, finding))
   next.sort_by(entry => entry.path[..])
   next
@@ -96,4 +149,20 @@ fn remembered(entries: [Entry], files: [File], finding: Finding) -> Entry? {
 pub fn first_entry(file: File) -> Entry? {
   :summed(contents) = file.reading else return none
   Entry { path: file.path, modified: file.stamp.modified, contents }
+}
+
+// No scan loses a suspect file's good sums, unless it has just read a file that has them.
+pub proof fn suspicion_lasts(entries: [Entry], files: [File], e: Size) {
+  require e < entries.size and entries[e].suspect is not none
+  claim if compare(entries, files) returns found
+      and next_manifest(entries, files, found) returns next {
+    has_sums_of(next, entries[e], true)
+      or any file in files { verdicts.has_good_contents(entries[e], file) }
+  }
+
+  if compare(entries, files) returns found {
+    count_range(found, each => is_about_entry(each, e))
+    spec at = found.find_where(each => is_about_entry(each, e)) else 0
+    prove is_about_entry(found[at], e) and is_judged(found[at], entries, files)
+  }
 }

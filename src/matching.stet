@@ -3,10 +3,29 @@ import ./manifest { Entry }
 import ./moves
 import ./pairing { Pairing }
 import ./reading { File }
+import ./verdicts
+
+pub spec fn are_in_order(entries: [Entry], files: [File]) -> Bool {
+  (every i in 0..entries.size {
+    every j in 0..i { entries[j].path < entries[i].path }
+  })
+    and every i in 0..files.size {
+      every j in 0..i { files[j].path < files[i].path }
+    }
+}
 
 // Both lists are in order of path.
 pub fn pair_up(entries: [Entry], files: [File]) -> Pairing {
   claim result.file_of.size == entries.size and result.entry_of.size == files.size
+  claim if are_in_order(entries, files) {
+    every e, entry in entries {
+      every f, file in files {
+        if entry.path == file.path and verdicts.changed_silently(entry, file) {
+          result.file_of[e] == f
+        }
+      }
+    }
+  }
 
   var pairs = Pairing.new(entries.size, files.size)
   occupants = find_occupants(entries, files)
@@ -35,9 +54,34 @@ fn has_stayed(entry: Entry, file: File) -> Bool {
 
 // Returns the file that's now at each entry's path.
 fn find_occupants(entries: [Entry], files: [File]) -> List<Size?> {
+  claim result.size == entries.size
+  claim if are_in_order(entries, files) {
+    every e, entry in entries {
+      every f, file in files { (entry.path == file.path) == (result[e] == f) }
+    }
+  }
+
   var occupants = List<Size?>(), next: Size = 0
-  for entry in entries {
-    while next < files.size and files[next].path < entry.path { next += 1 }
+  for done, entry in entries {
+    invariant occupants.size == done and next <= files.size
+    invariant if are_in_order(entries, files) and done < entries.size {
+      every f in 0..next { files[f].path < entries[done].path }
+    }
+
+    invariant if are_in_order(entries, files) {
+      every e in 0..done {
+        every f, file in files { (entries[e].path == file.path) == (occupants[e] == f) }
+      }
+    }
+
+    while next < files.size and files[next].path < entry.path {
+      invariant if are_in_order(entries, files) {
+        every f in 0..next { files[f].path < entry.path }
+      }
+
+      next += 1
+    }
+
     occupants.push(if next < files.size and files[next].path == entry.path { next } else { none })
   }
 

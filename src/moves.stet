@@ -72,6 +72,8 @@ fn Candidate.seen_by(self, clue: Clue) -> Match? {
 
 // `occupants` has the file that's now at each entry's path.
 pub fn follow(edit pairs: Pairing, entries: [Entry], files: [File], occupants: [Size?]) {
+  claim pairs.extends(old pairs)
+
   var sources = movable_entries(pairs, entries, files, occupants)
   if sources.is_empty() { return }
 
@@ -111,6 +113,8 @@ fn movable_entries(
 
 // Where several match, they're paired in order of path.
 fn pair_by(edit pairs: Pairing, clue: Clue, sources: [Candidate], targets: [Candidate]) {
+  claim pairs.extends(old pairs)
+
   var waiting = Map<Match, List<Size>>()
   for source in reverse sources {
     if source.seen_by(clue) is some(key) { waiting.get_or_insert(key, []).push(source.position) }

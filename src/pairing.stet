@@ -23,3 +23,10 @@ pub fn Pairing.add(edit self, entry: Size, file: Size) {
   @file_of[entry] = file
   @entry_of[file] = entry
 }
+
+// Whether this has all of the earlier pairs.
+pub spec fn Pairing.extends(self, earlier: Pairing) -> Bool {
+  @file_of.size == earlier.file_of.size
+    and @entry_of.size == earlier.entry_of.size
+    and every entry, partner in earlier.file_of { partner is none or @file_of[entry] == partner }
+}

@@ -26,22 +26,22 @@ pub spec fn has_good_contents(entry: Entry, file: File) -> Bool {
   file.reading is :summed(now) and now == entry.contents
 }
 
-pub fn judge(entry: Entry, file: File) -> Verdict {
-  claim (result is :unreadable) == (file.reading is :failed(_))
-
-  // Other sums with the same size and time are suspected damage.
-  claim if changed_silently(entry, file) { result is :damaged }
+pub spec fn is_fair(verdict: Verdict, entry: Entry, file: File) -> Bool {
+  :summed(now) = file.reading else return verdict is :unreadable
 
   // A file is called intact just if it has the recorded contents.
-  claim (result is :unchanged | :touched | :moved | :restored) == has_good_contents(entry, file)
+  if has_good_contents(entry, file) { return verdict is :unchanged | :touched | :moved | :restored }
+  if changed_silently(entry, file) { return verdict is :damaged }
 
-  // Nothing but the good contents lifts a suspicion.
-  claim if entry.suspect is not none { result.is_damage or result is :restored | :unreadable }
+  // Nothing but the good contents lifts a suspicion, and no edit leaves the time as it was.
+  if entry.suspect is not none or file.stamp.modified == entry.modified { return verdict.is_damage }
 
-  // A write that gave a file a new time, and didn't shorten it, raises no alarm.
-  claim if file.reading is :summed(now) and now.size >= entry.contents.size {
-    if entry.suspect is none and file.stamp.modified != entry.modified { not result.is_damage }
-  }
+  // A write that gave a file a new time raises no alarm, unless it shortened the file.
+  verdict is :edited or (verdict is :cut_short and now.size < entry.contents.size)
+}
+
+pub fn judge(entry: Entry, file: File) -> Verdict {
+  claim is_fair(result, entry, file)
 
   :summed(now) = file.reading else return :unreadable
   has_same_time = file.stamp.modified == entry.modified
