@@ -74,14 +74,17 @@ fn Candidate.seen_by(self, clue: Clue) -> Match? {
 pub fn follow(edit pairs: Pairing, entries: [Entry], files: [File], occupants: [Size?]) {
   claim pairs.extends(old pairs)
 
-  var sources = movable_entries(pairs, entries, files, occupants)
-  if sources.is_empty() { return }
+  var free = List<Candidate>(), targets = List<Candidate>()
+  for entry, partner in pairs.file_of {
+    if partner is none { free.push(Candidate.of_entry(entry, entries[entry])) }
+  }
 
-  var targets = List<Candidate>()
+  if free.is_empty() { return }
   for file, partner in pairs.entry_of {
     if partner is none { targets.push(Candidate.of_file(file, files[file])) }
   }
 
+  var sources = movable(free, targets, files, occupants)
   for clue in Clue.all {
     pair_by(edit pairs, clue, sources, targets)
     sources.retain(source => pairs.file_of[source.position] is none)
@@ -89,26 +92,37 @@ pub fn follow(edit pairs: Pairing, entries: [Entry], files: [File], occupants: [
   }
 }
 
-// An entry can have moved if its path is vacant, or if another entry's file has taken it, as in a
-// swap. If something else is at its path, then it was changed there, and any twin is a copy.
-fn movable_entries(
-  pairs: Pairing,
-  entries: [Entry],
+// An entry can have moved if its path is vacant, if another entry's file has taken it, as in a
+// swap, or if its size and time turn up elsewhere with other sums. Otherwise it was changed in
+// place, and any twin is a copy.
+fn movable(
+  free: [Candidate],
+  targets: [Candidate],
   files: [File],
   occupants: [Size?],
 ) -> List<Candidate> {
-  var free = List<Candidate>()
-  for entry, partner in pairs.file_of {
-    if partner is none { free.push(Candidate.of_entry(entry, entries[entry])) }
-  }
+  if free.all(entry => occupants[entry.position] is none) { return free }
 
-  signs: [Clue; 2] = [:stamp, :sums_alone]
-  known = Set.of(signs.flat_map(clue => free.filter_map(entry => entry.seen_by(clue))))
+  stamps = Sightings(free, :stamp)
+  sums = Sightings(free, :sums_alone)
+  intact = Sightings(free, :sums_and_stamp)
+  altered = Sightings(targets.filter(target => not intact.has(target)), :stamp)
   free.filter(entry => {
     file = occupants[entry.position] else return true
     occupant = Candidate.of_file(file, files[file])
-    signs.any(clue => occupant.seen_by(clue) is some(sign) and known.has(sign))
+    stamps.has(occupant) or sums.has(occupant) or altered.has(entry)
   })
+}
+
+// What one clue sees in some candidates.
+type Sightings { clue: Clue, matches: Set<Match> }
+
+fn Sightings.new(candidates: [Candidate], clue: Clue) -> Sightings {
+  Sightings { clue, matches: Set.of(candidates.filter_map(candidate => candidate.seen_by(clue))) }
+}
+
+fn Sightings.has(self, candidate: Candidate) -> Bool {
+  candidate.seen_by(@clue) is some(key) and @matches.has(key)
 }
 
 // Where several match, they're paired in order of path.

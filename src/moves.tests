@@ -43,6 +43,11 @@ test "damage is found in a file that has also moved" {
   ) == "a>b damaged, b>c moved"
 }
 
+test "damage is found in a file that was moved aside for a new one" {
+  expect story([entry("a", "good")], [file("a", "next", time: 2), file("b", "gold")])
+    == "a new, a>b damaged"
+}
+
 test "a healthy twin doesn't take the entry of a file that was moved and damaged" {
   before = [entry("x/1/a", "good"), entry("x/2/a", "good", time: 2)]
   expect story(before, [file("y/1/a", "gold"), file("y/2/a", "good", time: 2)])
