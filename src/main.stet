@@ -8,6 +8,9 @@ import ./manifest { Entry }
 import ./report { Outcome }
 import ./tree
 
+// The user's files are never changed.
+claim never uses files except [files.read, Place.lock, Place.save]
+
 const failure_exit_code: u8 = 2
 
 // Keeps checksums for a folder, and tells edits, moves and copies apart from silent damage.
@@ -43,7 +46,8 @@ fn Place.new(folder: Path, elsewhere: Path?) -> Place {
 
 // Runs that write take turns, so that none saves over what another has just recorded.
 fn Place.lock(self) -> io.Lock {
-  _ = io.Folder.open_to_read(@folder)
+  claim never uses files except [files.read, io.lock]
+
   io.lock("{@folder}/")
 }
 
@@ -57,6 +61,8 @@ fn Place.load(self) -> List<Entry> {
 
 fn Place.save(self, entries: [Entry]) {
   require manifest.is_in_order(entries)
+  claim never uses files except [io.save]
+  claim before io.save(path, _, _) { identical(path, @manifest) }
 
   io.save(@manifest, manifest.encode(entries))
 }
@@ -95,6 +101,8 @@ fn accept(place: Place, names: [Text]) -> Outcome {
 type Mode = init | scan | check
 
 fn survey(place: Place, entries: [Entry], mode: Mode) -> Outcome {
+  claim if mode is :check { Place.save never called }
+
   seen = tree.read(io.Folder.open_to_read(place.folder), entries)
   found = findings.compare(entries, seen.files)
   described = report.describe(entries, seen, found, lists_new: mode is not :init)

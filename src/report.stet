@@ -66,6 +66,13 @@ fn entry_in_trouble(finding: Finding, entries: [Entry]) -> Size? {
 
 // Unchanged files are only counted, and so are new ones unless `lists_new` is true.
 pub fn describe(entries: [Entry], seen: Tree, found: [Finding], lists_new: Bool) -> Report {
+  // The exit code is 1 just if a file is damaged, cut short, or gone while under suspicion.
+  claim (result.outcome.exit_code == 1) == found.any(finding => match finding {
+    :paired(_, _, verdict) => verdict.is_damage
+    :missing(entry) => entries[entry].suspect is not none
+    else => false
+  })
+
   labels = found.map(finding => label_of(finding, entries, seen.files))
   troubled = found.filter_map(finding => entry_in_trouble(finding, entries))
   wanted = Set.of(troubled.map(entry => entries[entry].contents.fingerprint()))
