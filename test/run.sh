@@ -39,3 +39,53 @@ DAMAGED     $'odd\x0a\xff'
               bytes 0-3 changed
 3 files now, 3 before: 1 unchanged, 1 edited, 1 damaged
 END
+
+expect 0 accept top "$odd" <<'END'
+accepted    $'odd\x0a\xff'
+END
+
+cp top/pics/a.jpg top/spare.jpg
+mv top/pics top/album
+rot top/album/a.jpg 300000
+expect 1 scan top <<'END'
+copied      spare.jpg (from pics/a.jpg)
+DAMAGED     album/a.jpg (from pics/a.jpg)
+              bytes 262144-327679 changed
+              healthy duplicate: spare.jpg
+4 files now, 3 before: 2 unchanged, 1 copied, 1 damaged
+END
+
+cp top/spare.jpg top/album/a.jpg
+expect 0 scan top <<'END'
+restored    album/a.jpg
+4 files now, 4 before: 3 unchanged, 1 restored
+END
+
+# A file that's rewritten just after a scan has a new time, however quickly that happens.
+for round in 1 2 3 4 5 6 7 8 9; do
+  echo "take $round" > top/notes
+  "$PROGRAM" scan top > out
+  grep -qx 'edited      notes' out
+done
+
+# This file is shared among the cores, and has offsets that don't fit in 32 bits. It's sparse.
+mkdir large
+truncate -s 5G large/disk.img
+"$PROGRAM" init large > out
+rot large/disk.img 4300000000
+expect 1 check large <<'END'
+DAMAGED     disk.img
+              bytes 4299161600-4300210175 changed
+1 file now, 1 before: 1 damaged
+END
+
+# These files have the same contents, and many have the same name or time.
+mkdir many
+for folder in $(seq 50); do
+  mkdir "many/$folder"
+  yes | head -n 1000 | (cd "many/$folder" && split -l 1 -a 3)
+done
+"$PROGRAM" init many > out
+for folder in $(seq 50); do mv "many/$folder" "many/$folder-renamed"; done
+"$PROGRAM" scan many > out
+grep -qx '50,000 files now, 50,000 before: 50,000 moved' out
