@@ -15,7 +15,31 @@ SPEC.md leaves these open. Each has the answer that the program gives today.
 2. A damaged file's good sums are kept until I accept it or put the good bytes back, whatever else
    happens to it. A file that can't be read keeps its sums too.
 3. Every old entry and every present file is accounted for exactly once.
-4. A file whose bytes are intact is never called damaged, and nor is one that I rewrote.
+4. A file whose bytes are intact is never called damaged, and nor is a healthy one that I edited.
 5. Every damaged byte is inside a listed range, and a healthy duplicate has the good sums.
 6. My files are never changed. Only the manifest is written, whole or not at all, and a manifest
    that is itself damaged is never trusted or replaced.
+
+## Other rules
+- Only regular files are checked. Links aren't followed, and are counted as skipped, like pipes,
+  devices and a top-level lost+found that can't be entered. Each hard link is a file of its own.
+- The top-level .rotcheck and its drafts are never checked, even with `--manifest`.
+- Only `init` makes a manifest, so a lost one is noticed. It never replaces one.
+- A scan records nothing if its report can't be written, or if the manifest is kept elsewhere and
+  the folder has no files, as when its disk isn't mounted. It then exits with 2.
+- Runs that write to the same folder's manifest wait for each other.
+- A file that has just been written is read after a wait of 20 ms, or 2 s if its time has no
+  fraction. One that changes during three reads in a row is unreadable.
+- A shortened file with a new time is an edit if it has 1 to 511 bytes left, or if it ends inside a
+  block, lost less than that block's length, and has the same last 32 bytes as before.
+- A file that turns up with a vanished entry's size and time, or its name and time, is taken to be
+  that file, and so is damaged if its sums differ. That isn't noticed if a good copy has taken its
+  old path, or also has its time.
+- A file that was both moved and edited, or moved into a folder that can't be read, is missing.
+- If a file was copied and then changed in place, the twin is a copy and not a move.
+- Any file at the path of one that's under suspicion is taken to be that file.
+- An empty file is never a copy, and has only moved if it kept its name or its time.
+- At most five healthy duplicates are listed for a file, and the rest are counted.
+- `accept` reads the files again, and forgets those that are gone. It changes nothing if one can't
+  be read, or if a name covers no file under suspicion.
+- A name with control characters, or that isn't UTF-8, is printed as `$'…'`, to paste into a shell.

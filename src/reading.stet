@@ -25,7 +25,7 @@ pub fn Stamp.of(stat: io.Stat) -> Stamp { Stamp { size: stat.size, modified: sta
 // Returns a File for each one that was listed, in the same order.
 pub fn read_files(root: io.Folder, listed: [Listed], large: Size = large_size) -> List<File> {
   // A map inside another runs on one core. So the small files are spread over the cores first,
-  // and then each large file's pieces are.
+  // and then each large file's pieces are. Until its turn, a large file counts as unread.
   var files = cores.map(listed, file => {
     if file.stamp.size <= large {
       read_file(root, file)
@@ -41,7 +41,7 @@ pub fn read_files(root: io.Folder, listed: [Listed], large: Size = large_size) -
   files
 }
 
-pub fn unread(file: Listed, fault: Fault) -> File {
+fn unread(file: Listed, fault: Fault) -> File {
   File { path: file.path, stamp: file.stamp, reading: :failed(fault) }
 }
 
