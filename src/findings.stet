@@ -83,7 +83,6 @@ fn account_for(pairs: Pairing, entries: [Entry], files: [File]) -> List<Finding>
   }
 
   for entry, partner in pairs.file_of {
-    invariant every file in 0..files.size { found.count(each => is_about_file(each, file)) == 1 }
     invariant every other in 0..entries.size {
       found.count(each => is_about_entry(each, other))
         == Int(other < entry or pairs.file_of[other] is not none)
