@@ -18,6 +18,7 @@ pub fn is_chosen(entry: Entry, names: [Text]) -> Bool {
 pub fn accept(entries: [Entry], names: [Text], present: [File]) -> List<Entry> {
   // An entry is only given up if it's under suspicion, and the user named it.
   claim every entry in entries { is_chosen(entry, names) or result.has(entry) }
+  claim every entry in entries { entry.suspect is not none or result.has(entry) }
 
   var next = entries.filter(entry => not is_chosen(entry, names))
   next.append(present.filter_map(file => findings.first_entry(file)))
