@@ -57,22 +57,49 @@ pub fn count(size: Size) -> Block {
   growing_starts.size + (size - steady_from).ceil_div(max_length)
 }
 
-// Appends the sums of `bytes`, which begin at a block's start, and end at a block's or the file's.
-pub fn add_sums(edit sums: List<u64>, offset: Size, bytes: [u8]) {
-  var done: Size = 0
-  while done < bytes.size {
-    block = bytes[done..].first_items(length_at(offset + done))
-    sums.push(xxh.xxh64(block))
-    done += block.size
+// Works out the sums of bytes that arrive in pieces of any length.
+pub type Summer {
+  sums: List<u64> = [],
+  hash: xxh.Xxh64 = xxh.Xxh64.new(),
+  block_start: Size,
+  offset: Size,
+}
+
+// `offset` is the start of a block.
+pub fn Summer.new(offset: Size) -> Summer { Summer { block_start: offset, offset } }
+
+pub fn Summer.add(edit self, bytes: [u8]) {
+  var rest = bytes
+  while not rest.is_empty() {
+    block_end = @block_start + length_at(@block_start)
+    part = rest.first_items(block_end - @offset)
+    rest = rest[part.size..]
+    @hash.add(part)
+    @offset += part.size
+    if @offset == block_end { @end_block() }
   }
+}
+
+fn Summer.end_block(edit self) {
+  @sums.push(@hash.digest())
+  @hash = xxh.Xxh64.new()
+  @block_start = @offset
+}
+
+// The bytes have ended with a block, or with the file.
+pub fn Summer.finish(take self) -> List<u64> {
+  if @offset > @block_start { @end_block() }
+  @sums
 }
 
 // `bytes` is the whole file, or at least its last `ending_length` bytes.
 pub fn ending_sum(bytes: [u8]) -> u32 { xxh.xxh32(bytes.last_items(ending_length)) }
 
 pub fn Contents.of(bytes: [u8]) -> Contents {
-  var sums = List<u64>()
-  add_sums(edit sums, 0, bytes)
+  sums = List.filled_by(count(bytes.size), block => {
+    xxh.xxh64(bytes[start(block)..min(start(block + 1), bytes.size)])
+  })
+
   Contents { size: bytes.size, sums, ending: ending_sum(bytes) }
 }
 

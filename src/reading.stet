@@ -1,10 +1,11 @@
-// Reads files on all cores. Each core holds at most one buffer of a block's largest length.
+// Reads files on all cores. Each core holds at most one buffer.
 import cores
 import io
 import system { FileTime, FsError }
 import tasks
 import ./blocks { Contents }
 
+const buffer_length = 128 << 10  // This stays in a core's own cache between the read and the sum.
 const piece_length = 8 * blocks.max_length
 const large_size = 8 * piece_length  // Several cores share a file that's larger than this.
 const attempts = 3
@@ -79,7 +80,7 @@ fn time_to_settle(modified: FileTime, now: Moment) -> Duration {
 }
 
 fn read_contents(file: io.File, size: Size) -> Contents {
-  if size <= blocks.max_length { return Contents.of(read_range(file, 0, size)) }
+  if size <= buffer_length { return Contents.of(read_range(file, 0, size)) }
 
   offsets: List<Size> = List.filled_by(size.ceil_div(piece_length), i => i * piece_length)
   pieces = cores.map(offsets, offset => sum_piece(file, offset, min(offset + piece_length, size)))
@@ -87,16 +88,20 @@ fn read_contents(file: io.File, size: Size) -> Contents {
   Contents { size, sums: pieces.flatten(), ending: blocks.ending_sum(ending) }
 }
 
+// A fault is placed at the start of its mebibyte, whatever the buffer's length.
 fn sum_piece(file: io.File, from: Size, to: Size) -> List<u64> {
-  var sums = List<u64>(), buffer = List.filled(blocks.max_length, u8(0))
-  for offset in from..to by blocks.max_length {
-    edit part = buffer[..min(to - offset, blocks.max_length)]
-    length = file.read_at(offset, edit part) catch e { fail Fault { reason: e.reason, offset } }
+  var summer = blocks.Summer(from), buffer = List.filled(buffer_length, u8(0))
+  for offset in from..to by buffer_length {
+    edit part = buffer[..min(to - offset, buffer_length)]
+    length = file.read_at(offset, edit part) catch e {
+      fail Fault { reason: e.reason, offset: offset - offset % blocks.max_length }
+    }
+
     if length < part.size { fail Fault { reason: :changed } }
-    blocks.add_sums(edit sums, offset, part)
+    summer.add(part)
   }
 
-  sums
+  summer.finish()
 }
 
 fn read_range(file: io.File, offset: Size, length: Size) -> List<u8> {

@@ -13,7 +13,8 @@ fn read_one(path: Str) -> Reading {
 }
 
 test "a file read in pieces has the sums of the whole" {
-  size = each(0, 1, 513, blocks.max_length, blocks.max_length + 1, piece_length + 5)
+  size =
+    each(0, 1, 513, buffer_length + 1, blocks.max_length, blocks.max_length + 1, piece_length + 5)
   bytes = noise(1_001).repeat(size / 1_001 + 1)[..size]
   Fs.files["top/a"] = bytes
   expect read_one("a") == :summed(Contents.of(bytes))
