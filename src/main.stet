@@ -7,6 +7,7 @@ import ./findings
 import ./manifest { Entry }
 import ./report { Outcome }
 import ./tree
+import ./walking
 
 // The user's files are never changed.
 claim never uses files except [files.read, Place.lock, Place.save]
@@ -36,7 +37,7 @@ data Place { folder: Path, manifest: Path, holds_manifest: Bool }
 
 fn Place.new(folder: Path, elsewhere: Path?) -> Place {
   manifest = elsewhere
-    else return Place { folder, manifest: "{folder}/{tree.manifest_name}", holds_manifest: true }
+    else return Place { folder, manifest: "{folder}/{walking.manifest_name}", holds_manifest: true }
   if io.is_within(manifest, folder) {
     fail error.other("--manifest has to be outside the folder. To keep it inside, leave that out")
   }

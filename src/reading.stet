@@ -1,4 +1,4 @@
-// Reads files on all cores. Each core holds at most one buffer.
+// Reads and sums one file. Each core holds at most one buffer.
 import cores
 import io
 import system { FileTime, FsError }
@@ -7,7 +7,6 @@ import ./blocks { Contents }
 
 const buffer_length = 128 << 10  // This stays in a core's own cache between the read and the sum.
 const piece_length = 8 * blocks.max_length
-const large_size = 8 * piece_length  // Several cores share a file that's larger than this.
 const attempts = 3
 
 pub data Stamp { size: Size, modified: FileTime }
@@ -19,52 +18,59 @@ pub type Reading = summed(Contents) | failed(Fault)
 pub data Fault { reason: FsError, offset: Size? = none }
 
 // A file as its folder's listing showed it.
-pub data Listed { path: Text, stamp: Stamp }
+pub data Listed { name: Text, stat: io.Stat }
 
 pub fn Stamp.of(stat: io.Stat) -> Stamp { Stamp { size: stat.size, modified: stat.modified } }
 
-// Returns a File for each one that was listed, in the same order.
-pub fn read_files(root: io.Folder, listed: [Listed], large: Size = large_size) -> List<File> {
-  // A map inside another runs on one core. So the small files are spread over the cores first,
-  // and then each large file's pieces are. Until its turn, a large file counts as unread.
-  var files = cores.map(listed, file => {
-    if file.stamp.size <= large {
-      read_file(root, file)
-    } else {
-      unread(file, Fault { reason: :busy })
-    }
-  })
-
-  for i, file in listed {
-    if file.stamp.size > large { files[i] = read_file(root, file) }
+// `path` is what to call the file. Several cores share a large one, unless this is inside a map.
+pub fn read_file(folder: io.Folder, listed: Listed, take path: Text) -> File {
+  if read_small(folder, listed) is some(contents) and is_as_listed(folder, listed) {
+    return File { path, stamp: Stamp.of(listed.stat), reading: :summed(contents) }
   }
 
-  files
+  read_with_handle(folder, listed, path)
 }
 
-fn unread(file: Listed, fault: Fault) -> File {
-  File { path: file.path, stamp: file.stamp, reading: :failed(fault) }
+// Reads a small file in one call. That's about twice as fast on several cores as opening it, since
+// they would all wait for the runtime's table of handles. Returns none if anything is unusual, and
+// leaves it to `read_with_handle` to say what.
+fn read_small(folder: io.Folder, listed: Listed) -> Contents? {
+  size = listed.stat.size
+  if size > buffer_length or time_to_settle(listed.stat.modified, Clock.now()) > 0s { return none }
+  bytes = folder.read(listed.name, max_bytes: size) catch _ { return none }
+  if bytes.size == size { Contents.of(bytes) } else { none }
 }
 
-fn read_file(root: io.Folder, listed: Listed) -> File {
-  read_while_unchanged(root, listed.path) catch e {
-    match e {
-      Fault(fault) => unread(listed, fault)
-      io.Error(error) => unread(listed, Fault { reason: error.reason })
+// Whether the name still has the same file, with the same size and time.
+fn is_as_listed(folder: io.Folder, listed: Listed) -> Bool {
+  (folder.stat(listed.name) catch _ { return false }) == listed.stat
+}
+
+fn read_with_handle(folder: io.Folder, listed: Listed, take path: Text) -> File {
+  (stamp, contents) = read_while_unchanged(folder, listed.name) catch e {
+    return match e {
+      Fault(fault) => unread(listed, path, fault)
+      io.Error(error) => unread(listed, path, Fault { reason: error.reason })
     }
   }
+
+  File { path, stamp, reading: :summed(contents) }
+}
+
+pub fn unread(listed: Listed, take path: Text, fault: Fault) -> File {
+  File { path, stamp: Stamp.of(listed.stat), reading: :failed(fault) }
 }
 
 // Sums that mixed two versions, or went with the wrong time, would later look like damage.
-fn read_while_unchanged(root: io.Folder, path: Str) -> File {
+fn read_while_unchanged(folder: io.Folder, name: Str) -> (Stamp, Contents) {
   for _ in 0..attempts {
-    file = root.open(path)
+    file = folder.open(name)
     stamp = Stamp.of(file.stat())
     pause = time_to_settle(stamp.modified, Clock.now())
     if pause > 0s { _ = tasks.sleep(pause) }
 
     contents = read_contents(file, stamp.size) catch Fault { reason: :changed, .. } { continue }
-    if Stamp.of(file.stat()) == stamp { return File { path, stamp, reading: :summed(contents) } }
+    if Stamp.of(file.stat()) == stamp { return (stamp, contents) }
   }
 
   fail Fault { reason: :changed }

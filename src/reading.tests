@@ -3,13 +3,15 @@ import ./samples { noise }
 
 with Fs, Disk, FileInfo, FileControl = FakeDisk.new()
 
-fn listing(root: io.Folder, path: Str) -> Listed {
-  Listed { path, stamp: Stamp.of(root.stat(path) else panic("the test made it")) }
+fn listing(root: io.Folder, name: Str) -> Listed {
+  Listed { name, stat: root.stat(name) else panic("the test made it") }
 }
 
-fn read_one(path: Str) -> Reading {
+// A file that has just been written takes a slower way, so by default this waits first.
+fn read_one(name: Str, wait: Duration = 1m) -> Reading {
+  if wait > 0s { _ = tasks.sleep(wait) }
   root = io.Folder.open_to_read("top")
-  read_files(root, [listing(root, path)])[0].reading
+  read_file(root, listing(root, name), name).reading
 }
 
 test "a file read in pieces has the sums of the whole" {
@@ -17,27 +19,33 @@ test "a file read in pieces has the sums of the whole" {
     each(0, 1, 513, buffer_length + 1, blocks.max_length, blocks.max_length + 1, piece_length + 5)
   bytes = noise(1_001).repeat(size / 1_001 + 1)[..size]
   Fs.files["top/a"] = bytes
-  expect read_one("a") == :summed(Contents.of(bytes))
-}
-
-test "small and large files come back in the listing's order" {
-  for (path, size) in [("a", 900), ("b", 5), ("c", 700)] { Fs.files["top/{path}"] = noise(size) }
-  root = io.Folder.open_to_read("top")
-  files = read_files(root, ["a", "b", "c"].map(path => listing(root, path)), large: 100)
-  expect files.map(file => file.reading)
-    == [900, 5, 700].map(size => Reading.summed(Contents.of(noise(size))))
+  expect read_one("a", wait: each(0s, 1m)) == :summed(Contents.of(bytes))
 }
 
 test "a failing disk is reported with the offset" {
   Fs.files["top/a"] = noise(600)
+  Fs.read.answer_next(:failed(:other))
   Disk.read_at.answer_next(:failed(:other))
   expect read_one("a") == :failed(Fault { reason: :other, offset: 0 })
 }
 
 test "a file that's rewritten during the read is read again" {
   Fs.files["top/a"] = noise(600)
-  (reading, _) = tasks.all(() => read_one("a"), () => io.open_to_write("top/a").add("more"))
+  (reading, _) =
+    tasks.all(() => read_one("a", wait: 0s), () => io.open_to_write("top/a").add("more"))
   expect reading == :summed(Contents.of(concat([noise(600), "more"])))
+}
+
+test "a file that's replaced after its listing gets its new time with its new sums" {
+  Fs.files["top/a"] = noise(600)
+  root = io.Folder.open_to_read("top")
+  _ = tasks.sleep(1m)
+  listed = listing(root, "a")
+  bytes = noise(each(599, 600, 601), seed: 2)
+  io.save("top/a", bytes)
+  file = read_file(root, listed, "a")
+  expect file.stamp == Stamp.of(listing(root, "a").stat) and file.stamp != Stamp.of(listed.stat)
+  expect file.reading == :summed(Contents.of(bytes))
 }
 
 test "only a file that has just been written is waited for" {

@@ -1,9 +1,11 @@
 // Files and entries for the other tests.
 import random
+import sim
 import system { FileTime }
 import ./blocks { Contents }
 import ./manifest { Entry }
 import ./reading { Fault, File, Stamp }
+import ./walking { Pace }
 
 // Returns bytes that don't repeat. The same seed gives the same ones.
 pub fn noise(size: Size, seed: u64 = 1) -> List<u8> {
@@ -33,4 +35,29 @@ pub fn file(path: Str, bytes: [u8], time: Int = 1) -> File {
 
 pub fn unreadable_file(path: Str, bytes: [u8]) -> File {
   File { ..file(path, bytes), reading: :failed(Fault { reason: :other }) }
+}
+
+// Places for files. Some share a name, and some sort differently by name than by path.
+pub table Spot | path: Str | folder: Str {
+  a_txt        | "a.txt"   | "a.txt"
+  a_x          | "a/x"     | "a"
+  a_b_x        | "a/b/x"   | "a/b"
+  a_b_y        | "a/b/y"   | "a/b"
+  a_y          | "a/y"     | "a"
+  a0           | "a0"      | "a0"
+  a_dash_x     | "a-/x"    | "a-"
+  c_x          | "c/x"     | "c"
+  c_y          | "c/y"     | "c"
+  c_e          | "c/é"     | "c"
+  x            | "x"       | "x"
+}
+
+// Returns a pace at which a few small files take several jobs and rounds.
+pub fn any_pace() -> Pace {
+  Pace {
+    jobs_per_round: 1 + Sim.below(4),
+    files_per_job: 1 + Sim.below(4),
+    bytes_per_job: 100 * Sim.below(20),
+    shared_size: 100 * Sim.below(20),
+  }
 }

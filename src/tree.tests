@@ -1,6 +1,9 @@
 import file_details
 import system { FakeDisk }
-import ./samples { entry }
+import tasks
+import ./blocks
+import ./plain
+import ./samples { Spot, any_pace, entry, noise }
 
 with Fs, Disk, FileInfo, FileControl = FakeDisk.new()
 
@@ -44,4 +47,28 @@ test "known files in a blind spot are unreadable, and others that are gone aren'
   tree = read_with([], known: [entry("a/b/c", "1"), entry("ab", "2")])
   expect tree.paths() == ["a/b/c", "z"]
   expect tree.files[0].reading == :failed(Fault { reason: :denied })
+}
+
+test "small and large files come back in order" {
+  for (path, size) in [("a", 900), ("b", 5), ("c", 700)] { Fs.files["top/{path}"] = noise(size) }
+  root = io.Folder.open_to_read("top")
+  expect read(root, [], Pace { bytes_per_job: 100, shared_size: 100 }).files
+      .map(file => file.reading)
+    == [900, 5, 700].map(size => reading.Reading.summed(blocks.Contents.of(noise(size))))
+}
+
+test "at any pace, a tree is read as the plain version reads it" (
+  files: List<(Spot, u8)>,
+  locked: Spot?,
+) {
+  io.make_folders("top")
+  for (spot, size) in files { Fs.files["top/{spot.path}"] = noise(size) }
+  root = io.Folder.open_to_edit("top")
+  if locked is some(spot) and root.exists(spot.folder) {
+    file_details.set_metadata(root, spot.folder, mode: 0)
+  }
+
+  _ = tasks.sleep(each(0s, 1m))
+  known = Spot.all.map(spot => entry(spot.path, "old"))
+  expect read(root, known, any_pace()) == plain.read_tree(root, known)
 }

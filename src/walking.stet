@@ -1,0 +1,198 @@
+// Lists and reads a folder tree on all cores, and hands over what it finds in order of path.
+//
+// The work goes in rounds. Each does the first jobs that are left, and a job can leave others in
+// its place, such as one for each subfolder. So only a small part of the tree is held at a time.
+import cores
+import file_trees
+import io
+import system { FsError }
+import ./reading { Fault, File, Listed }
+
+pub const manifest_name = ".rotcheck"
+
+// A folder that couldn't be listed, or a name that couldn't be looked up.
+pub data BlindSpot { path: Text, reason: FsError }
+
+// What one job found. `skipped` counts links, pipes and devices.
+pub data Batch { files: List<File> = [], blind_spots: List<BlindSpot> = [], skipped: Size = 0 }
+
+// How the work is divided, which never changes what's found.
+pub data Pace {
+  jobs_per_round: Positive = 512,
+  files_per_job: Positive = 64,
+  bytes_per_job: Size = 2 << 20,  // unless it's a single file
+  shared_size: Size = 64 << 20,   // Several cores share a file that's larger than this.
+}
+
+pub type Positive = Size where it > 0
+
+// A prefix is a folder's path with a slash after it, or "" for the top.
+type Job = list(prefix: Text) | read(prefix: Text, files: List<Listed>)
+type Step = to_do(Job) | done(Batch)
+
+// Fails if the top folder can't be listed.
+pub fn walk<E>(root: io.Folder, pace: Pace, receive: fn(take Batch) fails E | io.Error) {
+  var agenda = List<Step>()  // This is in reverse, so the first step is at its end.
+  push_in_reverse(edit agenda, visit(root, "", pace))
+  while agenda.pop() is some(step) {
+    match take step {
+      :done(batch) => receive(batch)
+      :to_do(job) => {
+        agenda.push(:to_do(job))
+        do_round(root, edit agenda, pace)
+      }
+    }
+  }
+}
+
+fn push_in_reverse(edit agenda: List<Step>, take steps: List<Step>) {
+  steps.reverse()
+  agenda.append(steps)
+}
+
+// Replaces the first jobs with the steps that they lead to.
+fn do_round(root: io.Folder, edit agenda: List<Step>, pace: Pace) {
+  var jobs = List<read Job>(), from = agenda.size
+  while from > 0 and jobs.size < pace.jobs_per_round {
+    from -= 1
+    if agenda[from] is :to_do(job) { jobs.push(job) }
+  }
+
+  var results = map_on_cores(jobs, job => is_shared(job, pace), job => run(root, job, pace))
+  for step in take agenda.split_off(from) {
+    if step is :done(_) {
+      agenda.push(step)
+    } else {
+      push_in_reverse(edit agenda, results.pop() else panic("each job has a result"))
+    }
+  }
+}
+
+// A map inside another runs on one core. So the items that start cores of their own, which are
+// those that are shared, run in turn after the rest.
+pub inline fn map_on_cores<T: Any, R: Copy + Owned>(
+  items: [T],
+  is_shared: concurrent fn(T) -> Bool,
+  run: concurrent fn(T) -> R,
+) -> List<R> {
+  var early: List<R?> = cores.map(items, item => if is_shared(item) { none } else { run(item) })
+  List.filled_by(items.size, i => early[i].take() else run(items[i]))
+}
+
+fn is_shared(job: Job, pace: Pace) -> Bool {
+  job is :read(_, files) and files[0].stat.size > pace.shared_size
+}
+
+fn run(root: io.Folder, job: Job, pace: Pace) -> List<Step> {
+  match job {
+    :list(prefix) => visit(root.subfolder(prefix.trim_suffix("/")), prefix, pace) catch e {
+      [:done(unlisted(prefix.trim_suffix("/"), e.reason))]
+    }
+    :read(prefix, files) => [:done(read_later(root, prefix, files))]
+  }
+}
+
+fn unlisted(path: Str, reason: FsError) -> Batch {
+  // The top of a disk has a lost+found that only root may enter.
+  if path == "lost+found" and reason is :denied { return Batch { skipped: 1 } }
+  Batch { blind_spots: [BlindSpot { path, reason }] }
+}
+
+// Lists a folder. Its files are read at once, while it's open, if they're no more than one job.
+fn visit(folder: io.Folder, prefix: Str, pace: Pace) -> List<Step> {
+  var others = Batch {}
+  children = list_children(folder, prefix, edit others)
+  var load = Load {}
+  for child in children {
+    if child.stat.kind is :file { load.add(child) }
+  }
+
+  var steps = List<Step>()
+  if others.skipped > 0 or not others.blind_spots.is_empty() { steps.push(:done(others)) }
+  var rest = children[..]
+  while rest.first() is some(first) {
+    files = first_files(rest, pace)
+    steps.push(
+      if files.is_empty() {
+        :to_do(:list(prefix + first.name))
+      } else if load.fits(pace) {
+        :done(read_batch(folder, prefix, files))
+      } else {
+        :to_do(:read(prefix, files))
+      }
+    )
+
+    rest = rest[max(files.size, 1)..]
+  }
+
+  steps
+}
+
+// Returns the files and folders, in order of path. A folder's name is given a slash, which puts
+// "a.txt" before all that's in "a", and "a0" after it.
+//
+// Each name is looked up by itself, so that one bad inode doesn't hide the rest of its folder.
+fn list_children(folder: io.Folder, prefix: Str, edit others: Batch) -> List<Listed> {
+  var children = List<Listed>()
+  for name in take folder.list_names() {
+    if prefix.is_empty() and is_ours(name) { continue }
+    stat = (folder.stat(name) else fail folder.error(name, :missing)) catch e {
+      others.blind_spots.push(BlindSpot { path: prefix + name, reason: e.reason })
+      continue
+    }
+
+    match stat.kind {
+      :file => children.push(Listed { name, stat })
+      :folder => children.push(Listed { name: name + "/", stat })
+      else => others.skipped += 1
+    }
+  }
+
+  children.sort_by(child => child.name[..])
+  children
+}
+
+// A killed run can leave a draft of the manifest beside it.
+fn is_ours(name: Str) -> Bool {
+  name == manifest_name
+    or (file_trees.is_unfinished(name) and name.starts_with(".{manifest_name}."))
+}
+
+data Load { files: Size = 0, bytes: i128 = 0 }
+
+fn Load.add(edit self, file: Listed) {
+  @files += 1
+  @bytes += file.stat.size
+}
+
+fn Load.fits(self, pace: Pace) -> Bool {
+  @files <= pace.files_per_job and @bytes <= pace.bytes_per_job
+}
+
+// Returns as many files from the start as make one job, which is none if a folder is first.
+fn first_files(children: [Listed], pace: Pace) -> [Listed] {
+  var load = Load {}
+  for count, child in children {
+    load.add(child)
+    if child.stat.kind is :folder or (count > 0 and not load.fits(pace)) {
+      return children[..count]
+    }
+  }
+
+  children
+}
+
+// Reads files whose folder was closed after its listing.
+fn read_later(root: io.Folder, prefix: Str, files: [Listed]) -> Batch {
+  if prefix.is_empty() { return read_batch(root, prefix, files) }
+  folder = root.subfolder(prefix.trim_suffix("/")) catch e {
+    fault = Fault { reason: e.reason }
+    return Batch { files: files.map(file => reading.unread(file, prefix + file.name, fault)) }
+  }
+
+  read_batch(folder, prefix, files)
+}
+
+fn read_batch(folder: io.Folder, prefix: Str, files: [Listed]) -> Batch {
+  Batch { files: files.map(file => reading.read_file(folder, file, prefix + file.name)) }
+}
