@@ -22,7 +22,7 @@ FOLDERS = [
     f"{WORDS[a]}-{a}/{2000 + b}-{WORDS[b + 3]}/{WORDS[c + 5]}-{c:02}/{WORDS[d % 16]}-{d:02}"
     for a in range(10) for b in range(10) for c in range(10) for d in range(20)
 ]
-ROUNDS = 7
+ROUNDS = 5
 rng = random.Random(1)
 
 

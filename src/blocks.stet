@@ -5,7 +5,8 @@
 // size, so two versions of a file can be compared block by block. Saved manifests rely on them.
 import xxh
 
-const min_length = 512
+const min_length_bits = 9
+const min_length = 1 << min_length_bits
 pub const max_length = 1 << 20
 const blocks_per_doubling = 4
 
@@ -50,8 +51,11 @@ pub fn start(block: Block) -> Int {
 
 // Returns how many blocks a file of this size has.
 pub fn count(size: Size) -> Block {
+  if size == 0 { return 0 }
   if size < steady_from {
-    return growing_starts.partition_point(offset => offset < size)
+    // The last byte is in a block of `1 << shift` bytes. Each shorter length came before it.
+    shift = max(u64(size - 1).bit_width() - 3, min_length_bits)
+    return blocks_per_doubling * (shift - min_length_bits) + ((size - 1) >> shift) + 1
   }
 
   growing_starts.size + (size - steady_from).ceil_div(max_length)

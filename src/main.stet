@@ -5,6 +5,7 @@ import io
 import ./accepting
 import ./findings
 import ./manifest { Entry }
+import ./packing
 import ./report { Outcome }
 import ./tree
 import ./walking
@@ -61,11 +62,10 @@ fn Place.load(self) -> List<Entry> {
 }
 
 fn Place.save(self, entries: [Entry]) {
-  require manifest.is_in_order(entries)
-  claim never uses files except [io.save]
-  claim before io.save(path, _, _) { identical(path, @manifest) }
+  claim never uses files except [io.save_with]
+  claim before io.save_with(path, _, _) { identical(path, @manifest) }
 
-  io.save(@manifest, manifest.encode(entries))
+  io.save_with(@manifest, write => packing.write_all(entries, write))
 }
 
 fn init(place: Place) -> Outcome {

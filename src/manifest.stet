@@ -14,13 +14,12 @@
 must not panic
 
 import cursor { Cursor }
-import leb128
 import system { FileTime }
 import xxh
 import ./blocks { Contents }
 
-const magic = "ROTCHECK"
-const version: u8 = 1
+pub const magic = "ROTCHECK"
+pub const version: u8 = 1
 const checksum_size = 8
 
 pub data Entry {
@@ -38,39 +37,6 @@ pub table Invalid | message: LogLine {
   damaged         | "the manifest itself is damaged"
 }
 
-pub fn is_in_order(entries: [Entry]) -> Bool {
-  every i in 1..entries.size { entries[i - 1].path < entries[i].path }
-}
-
-pub fn encode(entries: [Entry]) -> List<u8> {
-  var out = copy magic.bytes
-  out.push(version)
-  for i, entry in entries {
-    put_path(edit out, entry.path, if i == 0 { "" } else { entries[i - 1].path })
-    put_details(edit out, entry)
-  }
-
-  out.put_le64(xxh.xxh64(out))
-  out
-}
-
-fn put_path(edit out: List<u8>, path: [u8], previous: [u8]) {
-  var shared: Size = 0
-  while shared < min(path.size, previous.size) and path[shared] == previous[shared] { shared += 1 }
-  leb128.put(edit out, u64(shared))
-  cursor.put_length_prefixed(edit out, path[shared..])
-}
-
-fn put_details(edit out: List<u8>, entry: Entry) {
-  leb128.put_zigzag(edit out, entry.modified.seconds)
-  leb128.put(edit out, u64.wrap(entry.modified.subsecond_nanos))
-  leb128.put(edit out, u64(entry.contents.size))
-  out.put_le32(entry.contents.ending)
-  for sum in entry.contents.sums { out.put_le64(sum) }
-  out.push(if entry.suspect is none { 0 } else { 1 })
-  if entry.suspect is some(fingerprint) { out.put_le64(fingerprint) }
-}
-
 pub fn decode(saved: [u8]) -> List<Entry> {
   // A manifest is only trusted if its own checksum is right.
   claim if succeeds {
@@ -83,38 +49,85 @@ pub fn decode(saved: [u8]) -> List<Entry> {
   if end <= magic.size or saved.le64(end) != xxh.xxh64(saved[..end]) { fail Invalid.damaged }
   if saved[magic.size] != version { fail Invalid.newer }
 
-  var input = cursor.new(saved[magic.size + 1..end]), entries = List<Entry>()
-  while not input.is_at_end() {
-    previous: Str = if entries.last() is some(last) { last.path } else { "" }
-    entry = read_entry(edit input, previous) catch cursor.Error(_) { fail Invalid.damaged }
-    if entry.path <= previous { fail Invalid.damaged }
-    entries.push(entry)
-  }
-
+  var reader = Reader(saved[magic.size + 1..end]), entries = List<Entry>()
+  while reader.advance() { entries.push(reader.entry()) }
+  if not reader.is_at_end() { fail Invalid.damaged }
   entries
 }
 
-fn read_entry(edit input: Cursor, previous: [u8]) -> Entry {
-  shared = previous.slice(0, input.varint_size()) else fail Invalid.damaged
-  path = concat([shared, input.length_prefixed()]).into_text() else fail Invalid.damaged
+// Steps through packed entries, and allocates nothing for those that are only looked at.
+pub type Reader { bytes: List<u8>, pub readonly path: List<u8>, pub readonly details: Details }
+  where details.to <= bytes.size
+
+// All that follows an entry's path, which is at `from..to`.
+pub data Details {
+  modified: FileTime = FileTime { seconds: 0, subsecond_nanos: 0 },
+  size: Size = 0,
+  ending: u32 = 0,
+  suspect: u64? = none,
+  from: Size = 0,
+  sums_from: Size = 0,
+  sums_to: Size = 0,
+  to: Size = 0,
+} where from <= sums_from <= sums_to <= to
+
+// `previous` is the path of the entry before these.
+pub fn Reader.new(take bytes: List<u8>, take previous: List<u8> = []) -> Reader {
+  Reader { bytes, path: previous, details: Details {} }
+}
+
+// Moves to the next entry. Returns false, and stays where it is, unless there's one that's whole,
+// valid and in order.
+pub fn Reader.advance(edit self) -> Bool {
+  var input = cursor.new(@bytes[@details.to..])
+  shared = input.varint_size() catch _ { return false }
+  own = input.length_prefixed() catch _ { return false }
+  details = read_details(edit input, @bytes.size) catch _ { return false }
+  if shared > @path.size or own <= @path[shared..] { return false }
+
+  @path.truncate(shared)
+  @path.extend(own)
+  @details = details
+  true
+}
+
+// The input ends at the offset `end`.
+inline fn read_details(edit input: Cursor, end: Size) -> Details {
+  require input.rest.size <= end
+
+  from = end - input.rest.size
   seconds = input.zigzag_varint()
   nanos = input.varint_size()
   if nanos >= 1_000_000_000 { fail Invalid.damaged }
 
-  contents = read_contents(edit input)
+  size = input.varint_size()
+  ending = input.le32()
+  sums_from = end - input.rest.size
+  _ = input.bytes(blocks.count(size) * 8)
+  sums_to = end - input.rest.size
   suspect: u64? = match input.u8() {
     0 => none
     1 => input.le64()
     else => fail Invalid.damaged
   }
 
-  Entry { path, modified: FileTime.from_seconds(seconds, nanos), contents, suspect }
+  modified = FileTime { seconds, subsecond_nanos: nanos }
+  Details { modified, size, ending, suspect, from, sums_from, sums_to, to: end - input.rest.size }
 }
 
-fn read_contents(edit input: Cursor) -> Contents {
-  size = input.varint_size()
-  ending = input.le32()
-  count = blocks.count(size)
-  sums = input.bytes(count * 8)
-  Contents { size, sums: List.filled_by(count, block => sums.load_le64(block * 8)), ending }
+pub fn Reader.is_at_end(self) -> Bool { @details.to == @bytes.size }
+
+fn Reader.packed_sums(self) -> [u8] { @bytes[@details.sums_from..@details.sums_to] }
+
+pub fn Reader.path_text(self) -> Str { @path.utf8() else fail Invalid.damaged }
+
+pub fn Reader.entry(self) -> Entry {
+  packed = @packed_sums()
+  sums = List.filled_by(packed.size / 8, block => packed.load_le64(block * 8))
+  Entry {
+    path: @path_text(),
+    modified: @details.modified,
+    contents: Contents { size: @details.size, sums, ending: @details.ending },
+    suspect: @details.suspect,
+  }
 }

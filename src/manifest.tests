@@ -1,4 +1,7 @@
 import codec
+import leb128
+import ./packing
+import ./plain
 import ./samples { flipped, noise }
 
 fn sample() -> List<Entry> {
@@ -11,6 +14,13 @@ fn sample() -> List<Entry> {
       suspect: 7,
     },
   ]
+}
+
+fn encode(entries: [Entry]) -> List<u8> {
+  var saved = List<u8>()
+  packing.write_all(entries, piece => saved.extend(piece))
+  expect saved == plain.encode(entries)
+  saved
 }
 
 // Adds a checksum that's right, so that a test reaches the code behind that check.
@@ -44,6 +54,11 @@ test "what is written reads back" (drawn: List<Drawn>) {
   expect decode(encode(entries)) == entries
 }
 
+test "a manifest of several pieces reads back" {
+  entries = List.filled_by(3_000, i => samples.entry("a/long/way/down/{i.zero_pad(4)}/é", "{i}"))
+  expect decode(encode(entries)) == entries
+}
+
 test "a manifest with any byte changed, or cut short anywhere, is refused" {
   saved = encode(sample())
   for offset in 0..saved.size {
@@ -60,8 +75,8 @@ test "a manifest with any byte changed, or cut short anywhere, is refused" {
 }
 
 expect decode(sealed(concat([magic, [2]]))) fails :newer
-expect decode(encode(sample().reversed())) fails :damaged
-expect decode(encode([sample()[0], sample()[0]])) fails :damaged
+expect decode(plain.encode(sample().reversed())) fails :damaged
+expect decode(plain.encode([sample()[0], sample()[0]])) fails :damaged
 
 test "a huge size is refused before memory is set aside for its sums" {
   var body = concat([magic, [1, 0, 1, 'a', 0, 0]])

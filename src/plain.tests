@@ -1,5 +1,8 @@
 // Slow and obvious versions of the program's fast parts, for the tests to compare them with.
+import cursor
 import io
+import leb128
+import xxh
 import ./blocks { Contents }
 import ./manifest { Entry }
 import ./reading { Fault, File, Stamp }
@@ -43,4 +46,33 @@ fn read_folder(root: io.Folder, folder: Str, edit seen: Tree) {
 
 fn sum(root: io.Folder, path: Str) -> reading.Reading {
   :summed(Contents.of(root.read(path) catch e { return :failed(Fault { reason: e.reason }) }))
+}
+
+pub fn encode(entries: [Entry]) -> List<u8> {
+  var out = copy "ROTCHECK".bytes
+  out.push(1)
+  for i, entry in entries {
+    put_path(edit out, entry.path, if i == 0 { "" } else { entries[i - 1].path })
+    put_details(edit out, entry)
+  }
+
+  out.put_le64(xxh.xxh64(out))
+  out
+}
+
+fn put_path(edit out: List<u8>, path: [u8], previous: [u8]) {
+  var shared: Size = 0
+  while shared < min(path.size, previous.size) and path[shared] == previous[shared] { shared += 1 }
+  leb128.put(edit out, u64(shared))
+  cursor.put_length_prefixed(edit out, path[shared..])
+}
+
+fn put_details(edit out: List<u8>, entry: Entry) {
+  leb128.put_zigzag(edit out, entry.modified.seconds)
+  leb128.put(edit out, u64.wrap(entry.modified.subsecond_nanos))
+  leb128.put(edit out, u64(entry.contents.size))
+  out.put_le32(entry.contents.ending)
+  for sum in entry.contents.sums { out.put_le64(sum) }
+  out.push(if entry.suspect is none { 0 } else { 1 })
+  if entry.suspect is some(fingerprint) { out.put_le64(fingerprint) }
 }
