@@ -6,6 +6,7 @@ import ./accepting
 import ./findings
 import ./manifest { Entry }
 import ./packing
+import ./pages { Pages }
 import ./report { Outcome }
 import ./tree
 import ./walking
@@ -53,12 +54,10 @@ fn Place.lock(self) -> io.Lock {
   io.lock("{@folder}/")
 }
 
-fn Place.load(self) -> List<Entry> {
-  saved = io.read(@manifest) catch io.Error { reason: :missing, .. } {
+fn Place.load(self) -> Pages {
+  Pages.open(@manifest) catch io.Error { reason: :missing, .. } {
     fail error.other("there's no manifest at {@manifest}. To make one, run rotcheck init")
   }
-
-  manifest.decode(saved) catch problem { fail error.other("{@manifest}: {problem.message}") }
 }
 
 fn Place.save(self, entries: [Entry]) {
@@ -79,13 +78,13 @@ fn init(place: Place) -> Outcome {
 
 fn scan(place: Place) -> Outcome {
   _lock = place.lock()
-  survey(place, place.load(), :scan)
+  survey(place, place.load().entries(), :scan)
 }
 
 // The files are read again, in case they were restored after the last scan.
 fn accept(place: Place, names: [Text]) -> Outcome {
   _lock = place.lock()
-  entries = place.load()
+  entries = place.load().entries()
   paths = entries.filter(entry => accepting.is_chosen(entry, names)).map(entry => copy entry.path)
   for name in names {
     if not paths.any(path => accepting.covers(name, path)) {
@@ -122,15 +121,15 @@ fn survey(place: Place, entries: [Entry], mode: Mode) -> Outcome {
 }
 
 fn run(options: Options) -> Outcome {
-  elsewhere = options.manifest?.path()
+  :init(folder) | :scan(folder) | :check(folder) | :accept(folder, _) = options.command
+  place = Place(folder.path(), options.manifest?.path())
   match options.command {
-    :init(folder) => init(Place(folder.path(), elsewhere))
-    :scan(folder) => scan(Place(folder.path(), elsewhere))
-    :accept(folder, paths) => accept(Place(folder.path(), elsewhere), paths)
-    :check(folder) => {
-      place = Place(folder.path(), elsewhere)
-      survey(place, place.load(), :check)
-    }
+    :init(_) => init(place)
+    :scan(_) => scan(place)
+    :check(_) => survey(place, place.load().entries(), :check)
+    :accept(_, paths) => accept(place, paths)
+  } catch manifest.Invalid(problem) {
+    fail error.other("{place.manifest}: {problem.message}")
   }
 }
 

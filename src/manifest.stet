@@ -15,12 +15,11 @@ must not panic
 
 import cursor { Cursor }
 import system { FileTime }
-import xxh
 import ./blocks { Contents }
 
 pub const magic = "ROTCHECK"
 pub const version: u8 = 1
-const checksum_size = 8
+pub const checksum_size = 8
 
 pub data Entry {
   path: Text,  // relative to the folder
@@ -37,27 +36,12 @@ pub table Invalid | message: LogLine {
   damaged         | "the manifest itself is damaged"
 }
 
-pub fn decode(saved: [u8]) -> List<Entry> {
-  // A manifest is only trusted if its own checksum is right.
-  claim if succeeds {
-    saved.size >= checksum_size
-      and saved.le64(saved.size - checksum_size) == xxh.xxh64(saved[..saved.size - checksum_size])
-  }
-
-  if not saved.starts_with(magic) { fail Invalid.foreign }
-  end = saved.size - checksum_size
-  if end <= magic.size or saved.le64(end) != xxh.xxh64(saved[..end]) { fail Invalid.damaged }
-  if saved[magic.size] != version { fail Invalid.newer }
-
-  var reader = Reader(saved[magic.size + 1..end]), entries = List<Entry>()
-  while reader.advance() { entries.push(reader.entry()) }
-  if not reader.is_at_end() { fail Invalid.damaged }
-  entries
-}
-
 // Steps through packed entries, and allocates nothing for those that are only looked at.
-pub type Reader { bytes: List<u8>, pub readonly path: List<u8>, pub readonly details: Details }
-  where details.to <= bytes.size
+pub type Reader {
+  pub readonly bytes: List<u8>,
+  pub readonly path: List<u8>,
+  pub readonly details: Details,
+} where details.to <= bytes.size
 
 // All that follows an entry's path, which is at `from..to`.
 pub data Details {
@@ -114,8 +98,6 @@ inline fn read_details(edit input: Cursor, end: Size) -> Details {
   modified = FileTime { seconds, subsecond_nanos: nanos }
   Details { modified, size, ending, suspect, from, sums_from, sums_to, to: end - input.rest.size }
 }
-
-pub fn Reader.is_at_end(self) -> Bool { @details.to == @bytes.size }
 
 fn Reader.packed_sums(self) -> [u8] { @bytes[@details.sums_from..@details.sums_to] }
 

@@ -1,6 +1,8 @@
 import codec
 import leb128
+import xxh
 import ./packing
+import ./pages { Pages }
 import ./plain
 import ./samples { flipped, noise }
 
@@ -22,6 +24,8 @@ fn encode(entries: [Entry]) -> List<u8> {
   expect saved == plain.encode(entries)
   saved
 }
+
+fn decode(saved: [u8]) -> List<Entry> { Pages.of(saved).entries() }
 
 // Adds a checksum that's right, so that a test reaches the code behind that check.
 fn sealed(body: [u8]) -> List<u8> { concat([body, xxh.xxh64(body).le_bytes()]) }
@@ -64,7 +68,7 @@ test "a manifest with any byte changed, or cut short anywhere, is refused" {
   for offset in 0..saved.size {
     expected: Invalid = if offset < magic.size { :foreign } else { :damaged }
     for bad in [flipped(saved, [offset]), copy saved[..offset]] {
-      _ = decode(bad) catch e {
+      _ = decode(bad) catch Invalid(e) {
         expect e == expected
         continue
       }

@@ -2,9 +2,10 @@
 import cursor
 import io
 import leb128
+import system { FileTime }
 import xxh
 import ./blocks { Contents }
-import ./manifest { Entry }
+import ./manifest { Entry, Invalid }
 import ./reading { Fault, File, Stamp }
 import ./tree { Tree }
 import ./walking { BlindSpot }
@@ -75,4 +76,46 @@ fn put_details(edit out: List<u8>, entry: Entry) {
   for sum in entry.contents.sums { out.put_le64(sum) }
   out.push(if entry.suspect is none { 0 } else { 1 })
   if entry.suspect is some(fingerprint) { out.put_le64(fingerprint) }
+}
+
+pub fn decode(saved: [u8]) -> List<Entry> {
+  if not saved.starts_with("ROTCHECK") { fail Invalid.foreign }
+  end = saved.size - 8
+  if end <= 8 or saved.le64(end) != xxh.xxh64(saved[..end]) { fail Invalid.damaged }
+  if saved[8] != 1 { fail Invalid.newer }
+
+  var input = cursor.new(saved[9..end]), entries = List<Entry>()
+  while not input.is_at_end() {
+    previous: Str = if entries.last() is some(last) { last.path } else { "" }
+    entry = read_entry(edit input, previous) catch cursor.Error(_) { fail Invalid.damaged }
+    if entry.path <= previous { fail Invalid.damaged }
+    entries.push(entry)
+  }
+
+  entries
+}
+
+fn read_entry(edit input: cursor.Cursor, previous: [u8]) -> Entry {
+  shared = previous.slice(0, input.varint_size()) else fail Invalid.damaged
+  path = concat([shared, input.length_prefixed()]).into_text() else fail Invalid.damaged
+  seconds = input.zigzag_varint()
+  nanos = input.varint_size()
+  if nanos >= 1_000_000_000 { fail Invalid.damaged }
+
+  contents = read_contents(edit input)
+  suspect: u64? = match input.u8() {
+    0 => none
+    1 => input.le64()
+    else => fail Invalid.damaged
+  }
+
+  Entry { path, modified: FileTime.from_seconds(seconds, nanos), contents, suspect }
+}
+
+fn read_contents(edit input: cursor.Cursor) -> Contents {
+  size = input.varint_size()
+  ending = input.le32()
+  count = blocks.count(size)
+  sums = input.bytes(count * 8)
+  Contents { size, sums: List.filled_by(count, block => sums.load_le64(block * 8)), ending }
 }

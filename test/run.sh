@@ -61,6 +61,10 @@ restored    album/a.jpg
 4 files now, 4 before: 3 unchanged, 1 restored
 END
 
+# A manifest can come through a pipe.
+cat top/.rotcheck | "$PROGRAM" check top --manifest /dev/stdin > out
+grep -qx '4 files now, 4 before: 4 unchanged' out
+
 # A file that's rewritten just after a scan has a new time, however quickly that happens.
 for round in 1 2 3 4 5 6 7 8 9; do
   echo "take $round" > top/notes

@@ -1,0 +1,148 @@
+// A saved manifest, which stays on the disk and is read a page at a time.
+//
+// The format has no pages. Opening a manifest checks all of it, and notes where each run of a few
+// kilobytes starts, and its sum. So a page that's read again is only trusted if it's still the
+// same.
+import io
+import xxh
+import ./manifest { Entry, Invalid, Reader, checksum_size, magic }
+
+const usual_page_length = 8 << 10
+const header_size = magic.size + 1
+
+type Positive = Size where it > 0
+
+// Entries are numbered from 0, in order of path. `count` is how many there are.
+pub type Pages { source: Source, pub readonly all: List<Page>, pub readonly count: Size }
+
+// It has the entries whose numbers are `from..to`.
+pub type Page {
+  pub readonly from: Size,
+  pub readonly to: Size,
+  first_path: List<u8>,
+  offset: Size,
+  length: Size,
+  sum: u64,
+}
+
+type Source = file(io.File) | memory(List<u8>)
+
+fn Source.read(self, offset: Size, length: Size) -> List<u8> {
+  match self {
+    :file(file) => file.read_exact(offset, length) else fail Invalid.damaged
+    :memory(bytes) => bytes[offset..offset + length]
+  }
+}
+
+pub fn Pages.empty() -> Pages { Pages { source: :memory([]), all: [], count: 0 } }
+
+pub fn Pages.open(path: Path) -> Pages {
+  // A pipe can only be read once.
+  if io.stat(path)?.kind != :file { return Pages.of(io.read(path)) }
+  file = io.open(path)
+  size = file.size()
+  check(:file(file), size, usual_page_length)
+}
+
+pub fn Pages.of(take saved: List<u8>, page_length: Positive = usual_page_length) -> Pages {
+  size = saved.size
+  check(:memory(saved), size, page_length)
+}
+
+// A manifest is only trusted if its own checksum is right, and all of its entries are valid.
+fn check(take source: Source, size: Size, page_length: Positive) -> Pages {
+  header = source.read(0, min(size, header_size))
+  if not header.starts_with(magic) { fail Invalid.foreign }
+  end = size - checksum_size
+  if end < header_size { fail Invalid.damaged }
+
+  var hash = xxh.Xxh64.new(), all = List<Page>()
+  hash.add(header)
+  is_newer = header[magic.size] != manifest.version
+  if is_newer {
+    for at in header_size..end by page_length {
+      hash.add(source.read(at, min(page_length, end - at)))
+    }
+  } else {
+    all = divide(source, end, page_length, edit hash)
+  }
+
+  if source.read(end, checksum_size).le64(0) != hash.digest() { fail Invalid.damaged }
+  if is_newer { fail Invalid.newer }
+  count = all.last()?.to else 0
+  Pages { source, all, count }
+}
+
+// A page has as many entries as fit in `page_length`, or just one that's longer.
+fn divide(source: Source, end: Size, page_length: Size, edit hash: xxh.Xxh64) -> List<Page> {
+  var all = List<Page>(), offset: Size = header_size, count: Size = 0, previous = List<u8>()
+  while offset < end {
+    var reader = read_first(source, offset, end, page_length, previous)
+    first_path: List<u8> = copy reader.path_text().bytes
+    from = count
+    count += 1
+    while reader.bytes.size <= page_length and reader.advance() {
+      _ = reader.path_text()
+      count += 1
+    }
+
+    bytes = reader.bytes[..reader.details.to]
+    hash.add(bytes)
+    all.push(Page {
+      from,
+      to: count,
+      first_path,
+      offset,
+      length: bytes.size,
+      sum: xxh.xxh64(bytes),
+    })
+
+    offset += bytes.size
+    previous = reader.path
+  }
+
+  all
+}
+
+// Returns a reader that's on the entry at this offset, however long that is.
+fn read_first(
+  source: Source,
+  offset: Size,
+  end: Size,
+  page_length: Size,
+  previous: [u8],
+) -> Reader {
+  var length = page_length
+  loop {
+    var reader = Reader(source.read(offset, min(length, end - offset)), previous)
+    if reader.advance() { return reader }
+    if length >= end - offset { fail Invalid.damaged }
+    length *= 2
+  }
+}
+
+// Returns a reader that's on the page's first entry.
+fn Pages.read(self, page: Page) -> Reader {
+  bytes = @source.read(page.offset, page.length)
+  if xxh.xxh64(bytes) != page.sum { fail Invalid.damaged }
+
+  // This comes before the first path, and has all that it shares with the real one before it.
+  var reader = Reader(bytes, page.first_path[..page.first_path.size - 1])
+  if not reader.advance() { fail Invalid.damaged }
+  reader
+}
+
+// Passes each of the page's entries to `visit`, with its number.
+pub fn Pages.for_each<E>(self, page: Page, visit: fn(Size, Reader) fails E | Invalid | io.Error) {
+  var reader = @read(page)
+  for number in page.from..page.to {
+    visit(number, reader)
+    _ = reader.advance()
+  }
+}
+
+pub fn Pages.entries(self) -> List<Entry> {
+  var entries = List<Entry>()
+  for page in @all { @for_each(page, (_, reader) => entries.push(reader.entry())) }
+  entries
+}

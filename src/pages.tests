@@ -1,0 +1,67 @@
+import system { FakeDisk }
+import ./plain
+import ./samples { entry, flipped, noise, suspect_entry }
+
+with Fs, Disk, FileInfo, FileControl = FakeDisk.new()
+
+fn sample() -> List<Entry> {
+  [
+    entry("a", ""),
+    entry("a/large", noise(9_000)),
+    suspect_entry("a/é", "good", "gold"),
+    entry("a/ê", "2", time: -5),
+    entry("b", "3"),
+    entry("bb", "4"),
+  ]
+}
+
+type Decoded = taken(List<Entry>) | refused(Invalid)
+
+fn decode(saved: [u8], page_length: Positive) -> Decoded {
+  :taken(Pages.of(saved, page_length).entries() catch Invalid(problem) { return :refused(problem) })
+}
+
+fn plain_decode(saved: [u8]) -> Decoded {
+  :taken(plain.decode(saved) catch problem { return :refused(problem) })
+}
+
+test "pages of any length have all of the entries" {
+  for length in 1..300 {
+    expect decode(plain.encode(sample()), length) == :taken(sample())
+  }
+
+  expect decode(plain.encode([]), 1) == :taken([])
+}
+
+test "altered bytes with a good checksum are taken or refused as by the plain version" (
+  changes: List<(u8, u8)>,
+  cut: u8?,
+  length: u8,
+) {
+  var body = plain.encode(sample())
+  body.truncate(min(body.size - checksum_size, Int(cut else 255)))
+  for (place, byte) in changes.first_items(2) {
+    if place < body.size { body[place] = byte }
+  }
+
+  body.put_le64(xxh.xxh64(body))
+  expect decode(body, 1 + Int(length)) == plain_decode(body)
+}
+
+test "a manifest that's damaged or cut short after it was opened isn't trusted" {
+  saved = plain.encode(sample())
+  io.save("sums", saved)
+  pages = Pages.open("sums")
+  expect pages.entries() == sample()
+
+  file = io.open_to_write("sums")
+  if each(true, false) { file.write_at(0, flipped(saved, [50])) } else { file.resize(50) }
+  expect pages.entries() fails Invalid.damaged
+}
+
+test "a manifest can still be read once another run has replaced it" {
+  io.save("sums", plain.encode(sample()))
+  pages = Pages.open("sums")
+  io.save("sums", plain.encode([]))
+  expect pages.entries() == sample()
+}
