@@ -8,6 +8,7 @@ import ./manifest { Entry }
 import ./packing
 import ./pages { Pages }
 import ./report { Outcome }
+import ./sifting
 import ./tree
 import ./walking
 
@@ -60,11 +61,11 @@ fn Place.load(self) -> Pages {
   }
 }
 
-fn Place.save(self, entries: [Entry]) {
-  claim never uses files except [io.save_with]
+fn Place.save<E>(self, fill: fn(fn([u8]) fails io.Error) fails E | io.Error) {
+  claim never uses files except [files.read, io.save_with]
   claim before io.save_with(path, _, _) { identical(path, @manifest) }
 
-  io.save_with(@manifest, write => packing.write_all(entries, write))
+  io.save_with(@manifest, fill)
 }
 
 fn init(place: Place) -> Outcome {
@@ -73,12 +74,12 @@ fn init(place: Place) -> Outcome {
     fail error.other("{place.manifest} already exists. To bring it up to date, run rotcheck scan")
   }
 
-  survey(place, [], :init)
+  survey(place, Pages.empty(), :init)
 }
 
 fn scan(place: Place) -> Outcome {
   _lock = place.lock()
-  survey(place, place.load().entries(), :scan)
+  survey(place, place.load(), :scan)
 }
 
 // The files are read again, in case they were restored after the last scan.
@@ -93,28 +94,33 @@ fn accept(place: Place, names: [Text]) -> Outcome {
   }
 
   present = tree.read_paths(io.Folder.open_to_read(place.folder), paths)
-  place.save(accepting.accept(entries, names, present))
+  next = accepting.accept(entries, names, present)
+  place.save(write => packing.write_all(next, write))
   io.write_stdout(report.describe_accepted(paths, present))
   :intact
 }
 
 type Mode = init | scan | check
 
-fn survey(place: Place, entries: [Entry], mode: Mode) -> Outcome {
+fn survey(place: Place, known: Pages, mode: Mode) -> Outcome {
   claim if mode is :check { Place.save never called }
 
-  seen = tree.read(io.Folder.open_to_read(place.folder), entries)
+  sifted = sifting.sift(io.Folder.open_to_read(place.folder), known)
+  entries = sifted.entries
+  seen = sifted.seen
+  aside = sifted.aside()
   found = findings.compare(entries, seen.files)
-  described = report.describe(entries, seen, found, lists_new: mode is not :init)
+  described = report.describe(entries, seen, found, aside, lists_new: mode is not :init)
 
   // The report goes first, so that nothing is forgotten before the user has been told of it.
   io.write_stdout(described.text)
   if mode is not :check {
-    if seen.files.is_empty() and not entries.is_empty() and not place.holds_manifest {
+    if seen.files.size + aside.unchanged == 0 and known.count > 0 and not place.holds_manifest {
       fail error.other("{place.folder} has no files, so nothing was recorded. Is its disk mounted?")
     }
 
-    place.save(findings.next_manifest(entries, seen.files, found))
+    next = findings.next_manifest(entries, seen.files, found)
+    place.save(write => sifted.write_manifest(known, next, write))
   }
 
   described.outcome
@@ -126,7 +132,7 @@ fn run(options: Options) -> Outcome {
   match options.command {
     :init(_) => init(place)
     :scan(_) => scan(place)
-    :check(_) => survey(place, place.load().entries(), :check)
+    :check(_) => survey(place, place.load(), :check)
     :accept(_, paths) => accept(place, paths)
   } catch manifest.Invalid(problem) {
     fail error.other("{place.manifest}: {problem.message}")

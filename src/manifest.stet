@@ -15,6 +15,7 @@ must not panic
 
 import cursor { Cursor }
 import system { FileTime }
+import xxh
 import ./blocks { Contents }
 
 pub const magic = "ROTCHECK"
@@ -101,7 +102,24 @@ inline fn read_details(edit input: Cursor, end: Size) -> Details {
 
 fn Reader.packed_sums(self) -> [u8] { @bytes[@details.sums_from..@details.sums_to] }
 
+// The entry as it's saved, apart from its path.
+pub fn Reader.packed_details(self) -> [u8] { @bytes[@details.from..@details.to] }
+
 pub fn Reader.path_text(self) -> Str { @path.utf8() else fail Invalid.damaged }
+
+// This is `Contents.fingerprint` of the entry's good contents.
+pub fn Reader.fingerprint(self) -> u64 { xxh.xxh64(@packed_sums(), u64(@details.size)) }
+
+// Whether the entry has just this time and these contents, and isn't under suspicion.
+pub fn Reader.describes(self, modified: FileTime, contents: Contents) -> Bool {
+  packed = @packed_sums()
+  @details.suspect is none
+    and @details.modified == modified
+    and @details.size == contents.size
+    and @details.ending == contents.ending
+    and packed.size == contents.sums.size * 8
+    and every block, sum in contents.sums { packed.load_le64(block * 8) == sum }
+}
 
 pub fn Reader.entry(self) -> Entry {
   packed = @packed_sums()

@@ -2,7 +2,7 @@
 import cursor
 import leb128
 import xxh
-import ./manifest { Entry }
+import ./manifest { Entry, Reader }
 
 const spill_length = 64 << 10
 
@@ -20,6 +20,12 @@ pub fn Packer.add(edit self, entry: Entry) {
   for sum in entry.contents.sums { @bytes.put_le64(sum) }
   @bytes.push(if entry.suspect is none { 0 } else { 1 })
   if entry.suspect is some(fingerprint) { @bytes.put_le64(fingerprint) }
+}
+
+// Adds the entry that the reader is on.
+pub fn Packer.add_packed(edit self, reader: Reader) {
+  @put_path(reader.path)
+  @bytes.extend(reader.packed_details())
 }
 
 fn Packer.put_path(edit self, path: [u8]) {

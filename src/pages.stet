@@ -3,11 +3,13 @@
 // The format has no pages. Opening a manifest checks all of it, and notes where each run of a few
 // kilobytes starts, and its sum. So a page that's read again is only trusted if it's still the
 // same.
+import cores
 import io
 import xxh
 import ./manifest { Entry, Invalid, Reader, checksum_size, magic }
 
 const usual_page_length = 8 << 10
+const pages_per_job = 32
 const header_size = magic.size + 1
 
 type Positive = Size where it > 0
@@ -141,8 +143,59 @@ pub fn Pages.for_each<E>(self, page: Page, visit: fn(Size, Reader) fails E | Inv
   }
 }
 
-pub fn Pages.entries(self) -> List<Entry> {
-  var entries = List<Entry>()
-  for page in @all { @for_each(page, (_, reader) => entries.push(reader.entry())) }
-  entries
+// Returns what `pick` makes of the entries of some pages, in order. It runs on all cores.
+pub inline fn Pages.gather<R: Copy + Owned>(
+  self,
+  wants: concurrent fn(Page) -> Bool,
+  pick: concurrent fn(Size, Reader) -> R? fails Invalid,
+) -> List<R> {
+  jobs = @all.chunks(pages_per_job).list()
+  cores.fold(
+    jobs,
+    :in_order,
+    List<R>(),
+    job => {
+      var picked = List<R>()
+      for page in job {
+        if not wants(page) { continue }
+        @for_each(page, (number, reader) => if pick(number, reader) is some(it) { picked.push(it) })
+      }
+
+      picked
+    },
+    (edit all, take picked) => all.append(picked),
+  )
+}
+
+pub fn Pages.entries(self) -> List<Entry> { @gather(_ => true, (_, reader) => reader.entry()) }
+
+// Looks up entries, and keeps the page that it read last. `reader` is on the entry `number`.
+pub type Finder { page: Size? = none, number: Size = 0, pub readonly reader: Reader }
+
+pub fn Finder.new() -> Finder { Finder { reader: Reader([]) } }
+
+// Goes to the entry that has this path, if there is one, and returns its number. The paths have to
+// be asked for in order.
+pub fn Finder.find(edit self, pages: Pages, path: [u8]) -> Size? {
+  if not (@page is some(page) and pages.ends_after(page, path)) {
+    page = try Size.of(pages.all.partition_point(each => each.first_path <= path) - 1)
+
+    // A huge file's entry has a page to itself, which isn't read for each of its neighbors.
+    if pages.all[page].to - pages.all[page].from == 1 and pages.all[page].first_path != path {
+      return none
+    }
+
+    @turn_to(pages, page)
+  }
+
+  while @reader.path < path and @reader.advance() { @number += 1 }
+  if @reader.path == path { @number } else { none }
+}
+
+fn Pages.ends_after(self, page: Size, path: [u8]) -> Bool {
+  page + 1 == @all.size or path < @all[page + 1].first_path
+}
+
+fn Finder.turn_to(edit self, pages: Pages, page: Size) {
+  self = Finder { page, number: pages.all[page].from, reader: pages.read(pages.all[page]) }
 }

@@ -33,6 +33,21 @@ test "pages of any length have all of the entries" {
   expect decode(plain.encode([]), 1) == :taken([])
 }
 
+test "a finder finds each path that has an entry, and no other" (length: u8, skips: u16) {
+  entries = sample()
+  pages = Pages.of(plain.encode(entries), 1 + Int(length))
+  var finder = Finder()
+  for i, path in [".", "a", "a/l", "a/large", "a/larger", "a/é", "a/ê", "b", "ba", "bb", "c"] {
+    if (skips >> i) % 2 == 1 { continue }
+    number = finder.find(pages, path)
+    expect number == entries.find_where(each => each.path == path)
+    if number is some(found) {
+      expect finder.reader.entry() == entries[found]
+      expect finder.reader.fingerprint() == entries[found].contents.fingerprint()
+    }
+  }
+}
+
 test "altered bytes with a good checksum are taken or refused as by the plain version" (
   changes: List<(u8, u8)>,
   cut: u8?,

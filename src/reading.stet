@@ -23,8 +23,17 @@ pub data Listed { name: Text, stat: io.Stat }
 pub fn Stamp.of(stat: io.Stat) -> Stamp { Stamp { size: stat.size, modified: stat.modified } }
 
 // `path` is what to call the file. Several cores share a large one, unless this is inside a map.
-pub fn read_file(folder: io.Folder, listed: Listed, take path: Text) -> File {
-  if read_small(folder, listed) is some(contents) and is_as_listed(folder, listed) {
+//
+// A file is looked up again after it's read, so that new sums are never saved with the wrong time.
+// If `is_recorded` says that the manifest has this time and these sums already, none are new.
+pub fn read_file(
+  folder: io.Folder,
+  listed: Listed,
+  take path: Text,
+  is_recorded: fn(FileTime, Contents) -> Bool,
+) -> File {
+  if read_small(folder, listed) is some(contents)
+      and (is_recorded(listed.stat.modified, contents) or is_as_listed(folder, listed)) {
     return File { path, stamp: Stamp.of(listed.stat), reading: :summed(contents) }
   }
 

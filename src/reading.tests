@@ -11,7 +11,7 @@ fn listing(root: io.Folder, name: Str) -> Listed {
 fn read_one(name: Str, wait: Duration = 1m) -> Reading {
   if wait > 0s { _ = tasks.sleep(wait) }
   root = io.Folder.open_to_read("top")
-  read_file(root, listing(root, name), name).reading
+  read_file(root, listing(root, name), name, (_, _) => false).reading
 }
 
 test "a file read in pieces has the sums of the whole" {
@@ -43,7 +43,7 @@ test "a file that's replaced after its listing gets its new time with its new su
   listed = listing(root, "a")
   bytes = noise(each(599, 600, 601), seed: 2)
   io.save("top/a", bytes)
-  file = read_file(root, listed, "a")
+  file = read_file(root, listed, "a", (_, _) => false)
   expect file.stamp == Stamp.of(listing(root, "a").stat) and file.stamp != Stamp.of(listed.stat)
   expect file.reading == :summed(Contents.of(bytes))
 }

@@ -5,6 +5,7 @@ import ./damage { Duplicates }
 import ./findings { Finding }
 import ./manifest { Entry }
 import ./reading { Fault, File }
+import ./sifting { Aside }
 import ./tree { Tree }
 import ./verdicts { Verdict }
 
@@ -65,7 +66,13 @@ fn entry_in_trouble(finding: Finding, entries: [Entry]) -> Size? {
 }
 
 // Unchanged files are only counted, and so are new ones unless `lists_new` is true.
-pub fn describe(entries: [Entry], seen: Tree, found: [Finding], lists_new: Bool) -> Report {
+pub fn describe(
+  entries: [Entry],
+  seen: Tree,
+  found: [Finding],
+  aside: Aside,
+  lists_new: Bool,
+) -> Report {
   // The exit code is 1 just if a file is damaged, cut short, or gone while under suspicion.
   claim (result.outcome.exit_code == 1) == found.any(finding => match finding {
     :paired(_, _, verdict) => verdict.is_damage
@@ -85,6 +92,7 @@ pub fn describe(entries: [Entry], seen: Tree, found: [Finding], lists_new: Bool)
 
   for label in Label.all {
     count = labels.count(each => each == label)
+      + if label is :unchanged { aside.unchanged } else { 0 }
     if count > 0 { counts.push("{count.with_commas()} {label.word}") }
     if label is :unchanged or (label is :new and not lists_new) { continue }
     for i, finding in found {
@@ -96,7 +104,7 @@ pub fn describe(entries: [Entry], seen: Tree, found: [Finding], lists_new: Bool)
     }
   }
 
-  text.add(summary(entries.size, seen, counts))
+  text.add(summary(entries.size, seen, aside, counts))
   Report { text, outcome: outcome_of(labels, sees_all: seen.blind_spots.is_empty()) }
 }
 
@@ -105,8 +113,10 @@ fn outcome_of(labels: [Label], sees_all: Bool) -> Outcome {
   if sees_all and labels.all(label => label.outcome is :intact) { :intact } else { :incomplete }
 }
 
-fn summary(entry_count: Size, seen: Tree, counts: [Text]) -> Text {
-  var text = "{seen.files.size.with_noun("file", "files")} now, {entry_count.with_commas()} before"
+fn summary(entry_count: Size, seen: Tree, aside: Aside, counts: [Text]) -> Text {
+  now = seen.files.size + aside.unchanged
+  before = entry_count + aside.unchanged
+  var text = "{now.with_noun("file", "files")} now, {before.with_commas()} before"
   if not counts.is_empty() { text.add(": {counts.join(", ")}") }
   if seen.skipped > 0 {
     text.add(" ({seen.skipped.with_commas()} not regular, and skipped)")

@@ -1,4 +1,4 @@
-// Finds and reads the regular files below a folder.
+// The files that were seen below a folder, and the places that couldn't be seen.
 import io
 import system { FsError }
 import ./manifest { Entry }
@@ -6,25 +6,14 @@ import ./reading { Fault, File, Listed, Stamp }
 import ./walking { BlindSpot, Pace }
 
 // `files` and `blind_spots` are in order of path. `skipped` counts links, pipes and devices.
-pub data Tree { files: List<File>, blind_spots: List<BlindSpot>, skipped: Size }
+pub data Tree { files: List<File> = [], blind_spots: List<BlindSpot> = [], skipped: Size = 0 }
 
-// Each of the `known` files that's in a blind spot is returned as unreadable, so that it isn't
-// taken for one that was deleted.
-pub fn read(root: io.Folder, known: [Entry], pace: Pace = Pace {}) -> Tree {
-  var seen = Tree { files: [], blind_spots: [], skipped: 0 }
-  walking.walk(root, pace, (take batch) => {
-    seen.files.append(take batch.files)
-    seen.blind_spots.append(take batch.blind_spots)
-    seen.skipped += batch.skipped
-  })
-
-  if not seen.blind_spots.is_empty() {
-    seen.blind_spots.sort_by(spot => spot.path[..])
-    seen.files.append(hidden_files(known, seen.blind_spots))
-    seen.files.sort_by(file => file.path[..])
-  }
-
-  seen
+// Adds each of the `known` files that's in a blind spot as unreadable, so that it isn't taken for
+// one that was deleted. Then puts the tree in order.
+pub fn Tree.complete(edit self, known: [Entry]) {
+  if not @blind_spots.is_empty() { @files.append(hidden_files(known, @blind_spots)) }
+  @blind_spots.sort_by(spot => spot.path[..])
+  @files.sort_by(file => file.path[..])
 }
 
 // Reads those of the paths that are still regular files. Fails if any of them can't be read.
@@ -38,7 +27,7 @@ pub fn read_paths(root: io.Folder, paths: [Text]) -> List<File> {
   files = walking.map_on_cores(
     listed,
     is_shared: file => file.stat.size > Pace {}.shared_size,
-    run: file => reading.read_file(root, file, file.name),
+    run: file => reading.read_file(root, file, file.name, (_, _) => false),
   )
 
   for file in files {

@@ -2,10 +2,17 @@ import file_details
 import system { FakeDisk }
 import tasks
 import ./blocks
+import ./pages { Pages }
 import ./plain
 import ./samples { Spot, any_pace, entry, noise }
+import ./sifting
 
 with Fs, Disk, FileInfo, FileControl = FakeDisk.new()
+
+// No file here is as its entry says, so none is set aside.
+fn read(root: io.Folder, known: [Entry], pace: Pace = Pace {}) -> Tree {
+  sifting.sift(root, Pages.of(plain.encode(known.sorted_by(each => each.path[..]))), pace).seen
+}
 
 fn read_with(paths: [Str], known: [Entry] = []) -> Tree {
   for path in paths { Fs.files["top/{path}"] = copy path.bytes }

@@ -6,6 +6,8 @@ import cores
 import file_trees
 import io
 import system { FsError }
+import ./manifest { Invalid }
+import ./pages { Finder, Pages }
 import ./reading { Fault, File, Listed }
 
 pub const manifest_name = ".rotcheck"
@@ -13,8 +15,13 @@ pub const manifest_name = ".rotcheck"
 // A folder that couldn't be listed, or a name that couldn't be looked up.
 pub data BlindSpot { path: Text, reason: FsError }
 
-// What one job found. `skipped` counts links, pipes and devices.
-pub data Batch { files: List<File> = [], blind_spots: List<BlindSpot> = [], skipped: Size = 0 }
+// What one job found. Entries are given by their numbers in the manifest.
+pub data Batch {
+  unchanged: List<Size> = [],  // the entries whose files are just as they were recorded
+  files: List<File> = [],      // all of the other files
+  blind_spots: List<BlindSpot> = [],
+  skipped: Size = 0,  // links, pipes and devices
+}
 
 // How the work is divided, which never changes what's found.
 pub data Pace {
@@ -30,16 +37,24 @@ pub type Positive = Size where it > 0
 type Job = list(prefix: Text) | read(prefix: Text, files: List<Listed>)
 type Step = to_do(Job) | done(Batch)
 
-// Fails if the top folder can't be listed.
-pub fn walk<E>(root: io.Folder, pace: Pace, receive: fn(take Batch) fails E | io.Error) {
+type Walk { root: read io.Folder, known: read Pages, pace: Pace }
+
+// Fails if the top folder can't be listed, or if the manifest can't be read.
+pub fn walk<E>(
+  root: io.Folder,
+  known: Pages,
+  pace: Pace,
+  receive: fn(take Batch) fails E | io.Error | Invalid,
+) {
+  walker = Walk { root, known, pace }
   var agenda = List<Step>()  // This is in reverse, so the first step is at its end.
-  push_in_reverse(edit agenda, visit(root, "", pace))
+  push_in_reverse(edit agenda, walker.visit(root, "", list_children(root, "")))
   while agenda.pop() is some(step) {
     match take step {
       :done(batch) => receive(batch)
       :to_do(job) => {
         agenda.push(:to_do(job))
-        do_round(root, edit agenda, pace)
+        walker.do_round(edit agenda)
       }
     }
   }
@@ -51,14 +66,14 @@ fn push_in_reverse(edit agenda: List<Step>, take steps: List<Step>) {
 }
 
 // Replaces the first jobs with the steps that they lead to.
-fn do_round(root: io.Folder, edit agenda: List<Step>, pace: Pace) {
+fn Walk.do_round(self, edit agenda: List<Step>) {
   var jobs = List<read Job>(), from = agenda.size
-  while from > 0 and jobs.size < pace.jobs_per_round {
+  while from > 0 and jobs.size < @pace.jobs_per_round {
     from -= 1
     if agenda[from] is :to_do(job) { jobs.push(job) }
   }
 
-  var results = map_on_cores(jobs, job => is_shared(job, pace), job => run(root, job, pace))
+  var results = map_on_cores(jobs, job => is_shared(job, @pace), job => @run(job))
   for step in take agenda.split_off(from) {
     if step is :done(_) {
       agenda.push(step)
@@ -70,10 +85,10 @@ fn do_round(root: io.Folder, edit agenda: List<Step>, pace: Pace) {
 
 // A map inside another runs on one core. So the items that start cores of their own, which are
 // those that are shared, run in turn after the rest.
-pub inline fn map_on_cores<T: Any, R: Copy + Owned>(
+pub inline fn map_on_cores<T: Any, R: Copy + Owned, E: Copy>(
   items: [T],
   is_shared: concurrent fn(T) -> Bool,
-  run: concurrent fn(T) -> R,
+  run: concurrent fn(T) -> R fails E,
 ) -> List<R> {
   var early: List<R?> = cores.map(items, item => if is_shared(item) { none } else { run(item) })
   List.filled_by(items.size, i => early[i].take() else run(items[i]))
@@ -83,12 +98,15 @@ fn is_shared(job: Job, pace: Pace) -> Bool {
   job is :read(_, files) and files[0].stat.size > pace.shared_size
 }
 
-fn run(root: io.Folder, job: Job, pace: Pace) -> List<Step> {
+fn Walk.run(self, job: Job) -> List<Step> {
   match job {
-    :list(prefix) => visit(root.subfolder(prefix.trim_suffix("/")), prefix, pace) catch e {
-      [:done(unlisted(prefix.trim_suffix("/"), e.reason))]
+    :list(prefix) => {
+      path = prefix.trim_suffix("/")
+      folder = @root.subfolder(path) catch e { return [:done(unlisted(path, e.reason))] }
+      listing = list_children(folder, prefix) catch e { return [:done(unlisted(path, e.reason))] }
+      @visit(folder, prefix, listing)
     }
-    :read(prefix, files) => [:done(read_later(root, prefix, files))]
+    :read(prefix, files) => [:done(@read_later(prefix, files))]
   }
 }
 
@@ -98,29 +116,25 @@ fn unlisted(path: Str, reason: FsError) -> Batch {
   Batch { blind_spots: [BlindSpot { path, reason }] }
 }
 
-// Lists a folder. Its files are read at once, while it's open, if they're no more than one job.
-fn visit(folder: io.Folder, prefix: Str, pace: Pace) -> List<Step> {
-  var others = Batch {}
-  children = list_children(folder, prefix, edit others)
+// A folder's files are read at once, while it's open, if they're no more than one job.
+fn Walk.visit(self, folder: io.Folder, prefix: Str, take listing: Listing) -> List<Step> {
+  Listing { children, others } = take listing
   var load = Load {}
   for child in children {
     if child.stat.kind is :file { load.add(child) }
   }
 
-  var steps = List<Step>()
+  var steps = List<Step>(), finder = Finder(), rest = children[..]
   if others.skipped > 0 or not others.blind_spots.is_empty() { steps.push(:done(others)) }
-  var rest = children[..]
   while rest.first() is some(first) {
-    files = first_files(rest, pace)
-    steps.push(
-      if files.is_empty() {
-        :to_do(:list(prefix + first.name))
-      } else if load.fits(pace) {
-        :done(read_batch(folder, prefix, files))
-      } else {
-        :to_do(:read(prefix, files))
-      }
-    )
+    files = first_files(rest, @pace)
+    if files.is_empty() {
+      steps.push(:to_do(:list(prefix + first.name)))
+    } else if load.fits(@pace) {
+      steps.push(:done(@read_batch(folder, prefix, files, edit finder)))
+    } else {
+      steps.push(:to_do(:read(prefix, files)))
+    }
 
     rest = rest[max(files.size, 1)..]
   }
@@ -128,12 +142,13 @@ fn visit(folder: io.Folder, prefix: Str, pace: Pace) -> List<Step> {
   steps
 }
 
-// Returns the files and folders, in order of path. A folder's name is given a slash, which puts
-// "a.txt" before all that's in "a", and "a0" after it.
-//
+// `children` has the files and folders, in order of path. A folder's name is given a slash, which
+// puts "a.txt" before all that's in "a", and "a0" after it.
+data Listing { children: List<Listed>, others: Batch }
+
 // Each name is looked up by itself, so that one bad inode doesn't hide the rest of its folder.
-fn list_children(folder: io.Folder, prefix: Str, edit others: Batch) -> List<Listed> {
-  var children = List<Listed>()
+fn list_children(folder: io.Folder, prefix: Str) -> Listing {
+  var children = List<Listed>(), others = Batch {}
   for name in take folder.list_names() {
     if prefix.is_empty() and is_ours(name) { continue }
     stat = (folder.stat(name) else fail folder.error(name, :missing)) catch e {
@@ -149,7 +164,7 @@ fn list_children(folder: io.Folder, prefix: Str, edit others: Batch) -> List<Lis
   }
 
   children.sort_by(child => child.name[..])
-  children
+  Listing { children, others }
 }
 
 // A killed run can leave a draft of the manifest beside it.
@@ -183,16 +198,40 @@ fn first_files(children: [Listed], pace: Pace) -> [Listed] {
 }
 
 // Reads files whose folder was closed after its listing.
-fn read_later(root: io.Folder, prefix: Str, files: [Listed]) -> Batch {
-  if prefix.is_empty() { return read_batch(root, prefix, files) }
-  folder = root.subfolder(prefix.trim_suffix("/")) catch e {
+fn Walk.read_later(self, prefix: Str, files: [Listed]) -> Batch {
+  var finder = Finder()
+  if prefix.is_empty() { return @read_batch(@root, prefix, files, edit finder) }
+  folder = @root.subfolder(prefix.trim_suffix("/")) catch e {
     fault = Fault { reason: e.reason }
     return Batch { files: files.map(file => reading.unread(file, prefix + file.name, fault)) }
   }
 
-  read_batch(folder, prefix, files)
+  @read_batch(folder, prefix, files, edit finder)
 }
 
-fn read_batch(folder: io.Folder, prefix: Str, files: [Listed]) -> Batch {
-  Batch { files: files.map(file => reading.read_file(folder, file, prefix + file.name)) }
+fn Walk.read_batch(
+  self,
+  folder: io.Folder,
+  prefix: Str,
+  files: [Listed],
+  edit finder: Finder,
+) -> Batch {
+  var batch = Batch {}
+  for listed in files {
+    path = prefix + listed.name
+    number = finder.find(@known, path)
+    file = reading.read_file(folder, listed, path, (modified, contents) => {
+      number is not none and finder.reader.describes(modified, contents)
+    })
+
+    if number is some(entry)
+        and file.reading is :summed(contents)
+        and finder.reader.describes(file.stamp.modified, contents) {
+      batch.unchanged.push(entry)
+    } else {
+      batch.files.push(file)
+    }
+  }
+
+  batch
 }

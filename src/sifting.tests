@@ -1,0 +1,113 @@
+// Plays random histories on a fake disk. Each scan has to give the report and the manifest that
+// come of comparing every entry with every file.
+import file_details
+import sim
+import system { FakeDisk, FileTime }
+import ./findings
+import ./plain
+import ./report
+import ./samples { Spot, any_pace, flipped, noise }
+
+with Fs, Disk, FileInfo, FileControl = FakeDisk.new()
+
+// There are few of each, so that files often share their contents, their size or their time.
+type Version = empty | small | same_size | long | rotten | cut | unique
+type Time = early | late | fresh
+
+type Step =
+  | write(Spot, Version, Time)
+  | rewrite(Spot, Version)
+  | move(Spot, Spot)
+  | move_folder
+  | duplicate(Spot, Spot, keeps_time: Bool)
+  | remove(Spot)
+  | scan(locked: Spot?)
+
+type World { root: io.Folder, saved: List<u8>, clock: Int = 10 }
+
+fn World.put(edit self, path: Str, version: Version, modified: FileTime) {
+  @clock += 1
+  @put_bytes(path, modified, match version {
+    :empty => []
+    :small => noise(9)
+    :same_size => noise(9, seed: 2)
+    :long => noise(700)
+    :rotten => flipped(noise(700), [600])
+    :cut => noise(512)
+    :unique => noise(9, seed: u64(@clock))
+  })
+}
+
+fn World.put_bytes(self, path: Str, modified: FileTime, bytes: [u8]) {
+  Fs.files["top/{path}"] = bytes
+  file_details.set_metadata(@root, path, modified: modified)
+}
+
+fn World.time(self, time: Time) -> FileTime {
+  FileTime.from_seconds(if time is :fresh { @clock } else { Int(time) })
+}
+
+fn World.duplicate(self, from: Str, to: Str, keeps_time: Bool) {
+  stat = @root.stat(from) else return
+  @put_bytes(to, if keeps_time { stat.modified } else { @time(:fresh) }, @root.read(from))
+}
+
+fn World.move(self, from: Str, to: Str) {
+  @duplicate(from, to, keeps_time: true)
+  @root.remove(from)
+}
+
+fn World.apply(edit self, step: Step) {
+  match step {
+    :write(spot, version, time) => @put(spot.path, version, @time(time))
+    :rewrite(spot, version) => if @root.stat(spot.path) is some(stat) {
+      @put(spot.path, version, stat.modified)
+    }
+    :move(from, to) => @move(from.path, to.path)
+    :move_folder => {
+      (from, to) = sim.one_of([("a/b", "c"), ("c", "a/b"), ("a", "c"), ("c", "d"), ("a", "a-")])
+      for name in ["x", "y"] { @move("{from}/{name}", "{to}/{name}") }
+    }
+    :duplicate(from, to, keeps_time) => @duplicate(from.path, to.path, keeps_time)
+    :remove(spot) => @root.remove(spot.path)
+    :scan(some(spot)) if @root.exists(spot.folder) => {
+      file_details.set_metadata(@root, spot.folder, mode: 0)
+      @scan()
+      file_details.set_metadata(@root, spot.folder, mode: 0o755)
+    }
+    :scan(_) => @scan()
+  }
+}
+
+fn World.scan(edit self) {
+  entries = plain.decode(@saved)
+  seen = plain.read_tree(@root, entries)
+  found = findings.compare(entries, seen.files)
+
+  known = Pages.of(@saved, 1 + 20 * Sim.below(10))
+  sifted = sift(@root, known, any_pace())
+  left = findings.compare(sifted.entries, sifted.seen.files)
+  expect report.describe(sifted.entries, sifted.seen, left, sifted.aside(), lists_new: true)
+    == report.describe(entries, seen, found, Aside {}, lists_new: true)
+
+  var saved = List<u8>()
+  next = findings.next_manifest(sifted.entries, sifted.seen.files, left)
+  sifted.write_manifest(known, next, piece => saved.extend(piece))
+  expect saved == plain.encode(findings.next_manifest(entries, seen.files, found))
+  @saved = saved
+}
+
+fn play(steps: [Step]) {
+  var world = World { root: io.Folder.open_or_create("top"), saved: plain.encode([]) }
+  for spot in Spot.all {
+    if Sim.below(3) > 0 { world.apply(:write(spot, :unique, sim.one_of(Time.all))) }
+  }
+
+  world.scan()
+  for step in steps { world.apply(step) }
+  world.scan()
+}
+
+test "setting files aside changes neither the report nor the manifest" (steps: List<Step>) {
+  play(steps)
+}
