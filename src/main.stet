@@ -74,7 +74,30 @@ fn init(place: Place) -> Outcome {
     fail error.other("{place.manifest} already exists. To bring it up to date, run rotcheck scan")
   }
 
-  survey(place, Pages.empty(), :init)
+  root = io.Folder.open_to_read(place.folder)
+  var has_begun = false, outcome = Outcome.intact
+  place.save(write => {
+    has_begun = true
+
+    // The report is owed even if a write fails, which then fails the save as a whole.
+    outcome = record(root, piece => write(piece) catch _ {})
+  }) catch e {
+    if not has_begun {
+      _ = record(root, _ => {})
+    }
+
+    fail e
+  }
+
+  outcome
+}
+
+// Reads a folder that has no manifest, passes on the bytes of its first, and prints the report.
+fn record(root: io.Folder, write: fn([u8])) -> Outcome {
+  (seen, aside) = sifting.record(root, walking.Pace {}, write)
+  described = report.describe([], seen, findings.compare([], seen.files), aside)
+  io.write_stdout(described.text)
+  described.outcome
 }
 
 fn scan(place: Place) -> Outcome {
@@ -100,7 +123,7 @@ fn accept(place: Place, names: [Text]) -> Outcome {
   :intact
 }
 
-type Mode = init | scan | check
+type Mode = scan | check
 
 fn survey(place: Place, known: Pages, mode: Mode) -> Outcome {
   claim if mode is :check { Place.save never called }
@@ -110,11 +133,11 @@ fn survey(place: Place, known: Pages, mode: Mode) -> Outcome {
   seen = sifted.seen
   aside = sifted.aside()
   found = findings.compare(entries, seen.files)
-  described = report.describe(entries, seen, found, aside, lists_new: mode is not :init)
+  described = report.describe(entries, seen, found, aside)
 
   // The report goes first, so that nothing is forgotten before the user has been told of it.
   io.write_stdout(described.text)
-  if mode is not :check {
+  if mode is :scan {
     if seen.files.size + aside.unchanged == 0 and known.count > 0 and not place.holds_manifest {
       fail error.other("{place.folder} has no files, so nothing was recorded. Is its disk mounted?")
     }

@@ -209,6 +209,23 @@ test "nothing is recorded if the report can't be written" with scenarios {
   })
 }
 
+test "init lists what it can't read, even if it then can't save" with scenarios {
+  scenarios.run(main, autostart: false, () => {
+    put("notes", "first")
+    put("secret", "second")
+    main_host().run_function(() => file_details.chmod("top/secret", 0))
+    listed = prints(3, [
+      "UNREADABLE  secret",
+      "              access is denied",
+      "2 files now, 0 before: 1 new, 1 unreadable",
+    ])
+
+    result = run_command("init top -m nowhere/sums")
+    expect result.exit_code == 2 and result.stdout == listed.stdout
+    expect run_command("init top") == listed
+  })
+}
+
 table Concurrent | arguments: Str {
   scan           | "scan top"
   check          | "check top"
@@ -235,4 +252,14 @@ test "whatever fails in a scan, the manifest is the old one or the new one" with
 
 test "whatever fails in an accept, the manifest is the old one or the new one" with scenarios {
   with_damaged_folder(() => check_all_or_nothing("accept top notes", reads: ["check top"]))
+}
+
+test "whatever fails in an init, there's a whole manifest or none" with scenarios {
+  scenarios.run(main, autostart: false, () => {
+    put("notes", "first")
+
+    // A file that fails to be read is rightly left out of the manifest, which `check` would show.
+    // This refusal only tells a whole manifest from a missing or a damaged one.
+    check_all_or_nothing("init top", reads: ["accept top notes"])
+  })
 }

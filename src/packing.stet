@@ -1,31 +1,57 @@
 // Writes entries in the format that manifest.stet describes.
 import cursor
 import leb128
+import system { FileTime }
 import xxh
+import ./blocks { Contents }
 import ./manifest { Entry, Reader }
 
 const spill_length = 64 << 10
 
 // Packed entries, which have to be added in order of path.
-pub type Packer { pub readonly bytes: List<u8> = [], last_path: List<u8> = [] }
+pub type Packer {
+  pub readonly bytes: List<u8> = [],
+  pub readonly count: Size = 0,
+  last_path: List<u8> = [],
+}
 
 pub fn Packer.new() -> Packer { Packer {} }
 
-pub fn Packer.add(edit self, entry: Entry) {
-  @put_path(entry.path)
-  leb128.put_zigzag(edit @bytes, entry.modified.seconds)
-  leb128.put(edit @bytes, u64(entry.modified.subsecond_nanos))
-  leb128.put(edit @bytes, u64(entry.contents.size))
-  @bytes.put_le32(entry.contents.ending)
-  for sum in entry.contents.sums { @bytes.put_le64(sum) }
-  @bytes.push(if entry.suspect is none { 0 } else { 1 })
-  if entry.suspect is some(fingerprint) { @bytes.put_le64(fingerprint) }
+pub fn Packer.add(
+  edit self,
+  path: Str,
+  modified: FileTime,
+  contents: Contents,
+  suspect: u64? = none,
+) {
+  @put_path(path)
+  leb128.put_zigzag(edit @bytes, modified.seconds)
+  leb128.put(edit @bytes, u64(modified.subsecond_nanos))
+  leb128.put(edit @bytes, u64(contents.size))
+  @bytes.put_le32(contents.ending)
+  for sum in contents.sums { @bytes.put_le64(sum) }
+  @bytes.push(if suspect is none { 0 } else { 1 })
+  if suspect is some(fingerprint) { @bytes.put_le64(fingerprint) }
+}
+
+pub fn Packer.add_entry(edit self, entry: Entry) {
+  @add(entry.path, entry.modified, entry.contents, entry.suspect)
 }
 
 // Adds the entry that the reader is on.
 pub fn Packer.add_packed(edit self, reader: Reader) {
   @put_path(reader.path)
   @bytes.extend(reader.packed_details())
+}
+
+// Adds all of another's entries. Only the first has to be packed again.
+pub fn Packer.append(edit self, take other: Packer) {
+  var reader = Reader(take other.bytes)
+  if not reader.advance() { return }
+  @add_packed(reader)
+  @bytes.extend(reader.bytes[reader.details.to..])
+  @count += other.count - 1
+  @last_path = take other.last_path
 }
 
 fn Packer.put_path(edit self, path: [u8]) {
@@ -36,6 +62,7 @@ fn Packer.put_path(edit self, path: [u8]) {
   cursor.put_length_prefixed(edit @bytes, path[shared..])
   @last_path.truncate(shared)
   @last_path.extend(path[shared..])
+  @count += 1
 }
 
 // Returns how many bytes are the same at the start of both.
@@ -77,7 +104,7 @@ pub fn Draft.finish<E>(take self, write: fn([u8]) fails E) {
 pub fn write_all<E>(entries: [Entry], write: fn([u8]) fails E) {
   var draft = Draft()
   for entry in entries {
-    draft.packer.add(entry)
+    draft.packer.add_entry(entry)
     draft.spill(write)
   }
 

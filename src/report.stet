@@ -65,14 +65,8 @@ fn entry_in_trouble(finding: Finding, entries: [Entry]) -> Size? {
   }
 }
 
-// Unchanged files are only counted, and so are new ones unless `lists_new` is true.
-pub fn describe(
-  entries: [Entry],
-  seen: Tree,
-  found: [Finding],
-  aside: Aside,
-  lists_new: Bool,
-) -> Report {
+// Unchanged files are only counted, and so are new ones that were set aside.
+pub fn describe(entries: [Entry], seen: Tree, found: [Finding], aside: Aside) -> Report {
   // The exit code is 1 just if a file is damaged, cut short, or gone while under suspicion.
   claim (result.outcome.exit_code == 1) == found.any(finding => match finding {
     :paired(_, _, verdict) => verdict.is_damage
@@ -91,10 +85,9 @@ pub fn describe(
   }
 
   for label in Label.all {
-    count = labels.count(each => each == label)
-      + if label is :unchanged { aside.unchanged } else { 0 }
+    count = labels.count(each => each == label) + count_aside(aside, label)
     if count > 0 { counts.push("{count.with_commas()} {label.word}") }
-    if label is :unchanged or (label is :new and not lists_new) { continue }
+    if label is :unchanged { continue }
     for i, finding in found {
       if labels[i] != label { continue }
       text.add(lines_for(finding, label, entries, seen.files))
@@ -108,13 +101,21 @@ pub fn describe(
   Report { text, outcome: outcome_of(labels, sees_all: seen.blind_spots.is_empty()) }
 }
 
+fn count_aside(aside: Aside, label: Label) -> Size {
+  match label {
+    :unchanged => aside.unchanged
+    :new => aside.new
+    else => 0
+  }
+}
+
 fn outcome_of(labels: [Label], sees_all: Bool) -> Outcome {
   if labels.any(label => label.outcome is :damaged) { return :damaged }
   if sees_all and labels.all(label => label.outcome is :intact) { :intact } else { :incomplete }
 }
 
 fn summary(entry_count: Size, seen: Tree, aside: Aside, counts: [Text]) -> Text {
-  now = seen.files.size + aside.unchanged
+  now = seen.files.size + aside.unchanged + aside.new
   before = entry_count + aside.unchanged
   var text = "{now.with_noun("file", "files")} now, {before.with_commas()} before"
   if not counts.is_empty() { text.add(": {counts.join(", ")}") }

@@ -3,7 +3,7 @@
 // Leaving those out changes no other finding, unless one has the same contents as a file or an
 // entry that's left. It may then be a copy's original or a healthy duplicate, so it's put back.
 import io
-import ./manifest { Entry, Invalid }
+import ./manifest { Entry, Invalid, Reader }
 import ./packing { Draft }
 import ./pages { Page, Pages }
 import ./reading { File, Stamp }
@@ -14,15 +14,15 @@ import ./walking { Pace }
 pub type Sifted { pub readonly entries: List<Entry>, pub readonly seen: Tree, is_aside: List<Bool> }
 
 // How many files were set aside.
-pub data Aside { unchanged: Size = 0 }
+pub data Aside { unchanged: Size = 0, new: Size = 0 }
 
 pub fn sift(root: io.Folder, known: Pages, pace: Pace = Pace {}) -> Sifted {
   var seen = Tree {}, is_aside = List.filled(known.count, false)
   walking.walk(root, known, pace, (take batch) => {
     for number in batch.unchanged { is_aside[number] = true }
-    seen.files.append(take batch.files)
-    seen.blind_spots.append(take batch.blind_spots)
-    seen.skipped += batch.skipped
+    seen.add(batch)
+    var reader = Reader(batch.arrivals.bytes)
+    while reader.advance() { seen.files.push(file_of(reader.entry())) }
   })
 
   wanted = fingerprints_left(known, is_aside, seen.files)
@@ -37,7 +37,7 @@ pub fn sift(root: io.Folder, known: Pages, pace: Pace = Pace {}) -> Sifted {
       }
     },
   ) {
-    if replace(edit is_aside[number], false) { seen.files.push(unchanged_file(entry)) }
+    if replace(edit is_aside[number], false) { seen.files.push(file_of(entry)) }
     entries.push(entry)
   }
 
@@ -60,7 +60,7 @@ fn fingerprints_left(known: Pages, is_aside: [Bool], files: [File]) -> Set<u64> 
   found
 }
 
-fn unchanged_file(entry: Entry) -> File {
+fn file_of(entry: Entry) -> File {
   stamp = Stamp { size: entry.contents.size, modified: entry.modified }
   File { path: entry.path, stamp, reading: :summed(entry.contents) }
 }
@@ -79,7 +79,7 @@ pub fn Sifted.write_manifest<E>(
     known.for_each(page, (number, reader) => {
       if not @is_aside[number] { return }
       while rest.first() is some(entry) and entry.path.bytes < reader.path {
-        draft.packer.add(entry)
+        draft.packer.add_entry(entry)
         draft.spill(write)
         rest = rest[1..]
       }
@@ -90,9 +90,28 @@ pub fn Sifted.write_manifest<E>(
   }
 
   for entry in rest {
-    draft.packer.add(entry)
+    draft.packer.add_entry(entry)
     draft.spill(write)
   }
 
   draft.finish(write)
+}
+
+// Writes a folder's first manifest as its files are read, and sets aside all that go into it.
+pub fn record<E>(
+  root: io.Folder,
+  pace: Pace,
+  write: fn([u8]) fails E | io.Error | Invalid,
+) -> (Tree, Aside) {
+  var seen = Tree {}, draft = Draft()
+  walking.walk(root, Pages.empty(), pace, (take batch) => {
+    seen.add(batch)
+    draft.packer.append(take batch.arrivals)
+    draft.spill(write)
+  })
+
+  aside = Aside { new: draft.packer.count }
+  draft.finish(write)
+  seen.complete([])
+  (seen, aside)
 }

@@ -87,14 +87,23 @@ fn World.scan(edit self) {
   known = Pages.of(@saved, 1 + 20 * Sim.below(10))
   sifted = sift(@root, known, any_pace())
   left = findings.compare(sifted.entries, sifted.seen.files)
-  expect report.describe(sifted.entries, sifted.seen, left, sifted.aside(), lists_new: true)
-    == report.describe(entries, seen, found, Aside {}, lists_new: true)
+  expect report.describe(sifted.entries, sifted.seen, left, sifted.aside())
+    == report.describe(entries, seen, found, Aside {})
 
   var saved = List<u8>()
   next = findings.next_manifest(sifted.entries, sifted.seen.files, left)
   sifted.write_manifest(known, next, piece => saved.extend(piece))
   expect saved == plain.encode(findings.next_manifest(entries, seen.files, found))
   @saved = saved
+}
+
+fn World.record(self) {
+  files = plain.read_tree(@root, []).files
+  var saved = List<u8>()
+  expect record(@root, any_pace(), piece => saved.extend(piece))
+    == (Tree {}, Aside { new: files.size })
+
+  expect saved == plain.encode(files.filter_map(file => findings.first_entry(file)))
 }
 
 fn play(steps: [Step]) {
@@ -106,6 +115,7 @@ fn play(steps: [Step]) {
   world.scan()
   for step in steps { world.apply(step) }
   world.scan()
+  world.record()
 }
 
 test "setting files aside changes neither the report nor the manifest" (steps: List<Step>) {

@@ -7,6 +7,7 @@ import file_trees
 import io
 import system { FsError }
 import ./manifest { Invalid }
+import ./packing { Packer }
 import ./pages { Finder, Pages }
 import ./reading { Fault, File, Listed }
 
@@ -17,8 +18,9 @@ pub data BlindSpot { path: Text, reason: FsError }
 
 // What one job found. Entries are given by their numbers in the manifest.
 pub data Batch {
-  unchanged: List<Size> = [],  // the entries whose files are just as they were recorded
-  files: List<File> = [],      // all of the other files
+  unchanged: List<Size> = [],       // the entries whose files are just as they were recorded
+  arrivals: Packer = Packer.new(),  // the files that were read at a path that has no entry
+  files: List<File> = [],           // all of the other files
   blind_spots: List<BlindSpot> = [],
   skipped: Size = 0,  // links, pipes and devices
 }
@@ -224,12 +226,11 @@ fn Walk.read_batch(
       number is not none and finder.reader.describes(modified, contents)
     })
 
-    if number is some(entry)
-        and file.reading is :summed(contents)
-        and finder.reader.describes(file.stamp.modified, contents) {
-      batch.unchanged.push(entry)
-    } else {
-      batch.files.push(file)
+    match (number, file.reading) {
+      (some(entry), :summed(contents)) if finder.reader.describes(file.stamp.modified, contents) =>
+        batch.unchanged.push(entry)
+      (none, :summed(contents)) => batch.arrivals.add(file.path, file.stamp.modified, contents)
+      else => batch.files.push(file)
     }
   }
 
