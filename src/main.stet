@@ -95,9 +95,8 @@ fn init(place: Place) -> Outcome {
 // Reads a folder that has no manifest, passes on the bytes of its first, and prints the report.
 fn record(root: io.Folder, write: fn([u8])) -> Outcome {
   (seen, aside) = sifting.record(root, walking.Pace {}, write)
-  described = report.describe([], seen, findings.compare([], seen.files), aside)
-  io.write_stdout(described.text)
-  described.outcome
+  found = findings.compare([], seen.files)
+  report.write([], seen, found, aside, () => none, text => io.write_stdout(text))
 }
 
 fn scan(place: Place) -> Outcome {
@@ -125,7 +124,7 @@ fn accept(place: Place, names: [Text]) -> Outcome {
 
 type Mode = scan | check
 
-fn survey(place: Place, known: Pages, mode: Mode) -> Outcome {
+fn survey(place: Place, take known: Pages, mode: Mode) -> Outcome {
   claim if mode is :check { Place.save never called }
 
   sifted = sifting.sift(io.Folder.open_to_read(place.folder), known)
@@ -133,20 +132,28 @@ fn survey(place: Place, known: Pages, mode: Mode) -> Outcome {
   seen = sifted.seen
   aside = sifted.aside()
   found = findings.compare(entries, seen.files)
-  described = report.describe(entries, seen, found, aside)
 
   // The report goes first, so that nothing is forgotten before the user has been told of it.
-  io.write_stdout(described.text)
+  var moves = sifting.MoveReader()
+  outcome = report.write(
+    entries,
+    seen,
+    found,
+    aside,
+    () => moves.next(sifted),
+    text => io.write_stdout(text),
+  )
   if mode is :scan {
-    if seen.files.size + aside.unchanged == 0 and known.count > 0 and not place.holds_manifest {
+    has_files = seen.files.size + aside.unchanged + aside.moved > 0
+    if not has_files and sifted.known.count > 0 and not place.holds_manifest {
       fail error.other("{place.folder} has no files, so nothing was recorded. Is its disk mounted?")
     }
 
     next = findings.next_manifest(entries, seen.files, found)
-    place.save(write => sifted.write_manifest(known, next, write))
+    place.save(write => sifted.write_manifest(next, write))
   }
 
-  described.outcome
+  outcome
 }
 
 fn run(options: Options) -> Outcome {

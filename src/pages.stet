@@ -192,6 +192,17 @@ pub fn Finder.find(edit self, pages: Pages, path: [u8]) -> Size? {
   if @reader.path == path { @number } else { none }
 }
 
+// Goes to the entry that has this number. That's quickest if it's just after the last.
+pub fn Finder.go_to(edit self, pages: Pages, number: Size) {
+  require number < pages.count
+
+  if not (@page is some(page) and @number <= number < pages.all[page].to) {
+    @turn_to(pages, pages.all.partition_point(each => each.to <= number))
+  }
+
+  while @number < number and @reader.advance() { @number += 1 }
+}
+
 fn Pages.ends_after(self, page: Size, path: [u8]) -> Bool {
   page + 1 == @all.size or path < @all[page + 1].first_path
 }

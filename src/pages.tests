@@ -48,6 +48,16 @@ test "a finder finds each path that has an entry, and no other" (length: u8, ski
   }
 }
 
+test "a finder goes to entries in any order" (length: u8, numbers: List<u8>) {
+  entries = sample()
+  pages = Pages.of(plain.encode(entries), 1 + Int(length))
+  var finder = Finder()
+  for number in numbers.map(each => Int(each) % entries.size) {
+    finder.go_to(pages, number)
+    expect finder.reader.entry() == entries[number]
+  }
+}
+
 test "altered bytes with a good checksum are taken or refused as by the plain version" (
   changes: List<(u8, u8)>,
   cut: u8?,

@@ -15,8 +15,6 @@ pub table Outcome | exit_code: u8 {
   incomplete      | 3
 }
 
-pub data Report { text: Text, outcome: Outcome }
-
 // The report lists these in order, so that trouble ends up at the bottom of the screen.
 table Label  | word: Str    | outcome: Outcome {
   unchanged  | "unchanged"  | :intact
@@ -34,6 +32,8 @@ table Label  | word: Str    | outcome: Outcome {
 }
 
 const label_width = 12
+const piece_length = 64 << 10
+const printable_ascii = ascii_set_where(byte => byte is ' '..='~')
 const max_duplicates_listed = 5
 
 table label_of_verdict(verdict: Verdict) -> Label {
@@ -65,21 +65,31 @@ fn entry_in_trouble(finding: Finding, entries: [Entry]) -> Size? {
   }
 }
 
-// Unchanged files are only counted, and so are new ones that were set aside.
-pub fn describe(entries: [Entry], seen: Tree, found: [Finding], aside: Aside) -> Report {
+// Prints the report in pieces. Unchanged files are only counted, and so are new ones that were set
+// aside. `next_move` gives the old and new paths of each move that was, in order of the new.
+pub fn write<E>(
+  entries: [Entry],
+  seen: Tree,
+  found: [Finding],
+  aside: Aside,
+  next_move: fn() -> (Text, Text)? fails E,
+  print: fn(Str) fails E,
+) -> Outcome {
   // The exit code is 1 just if a file is damaged, cut short, or gone while under suspicion.
-  claim (result.outcome.exit_code == 1) == found.any(finding => match finding {
-    :paired(_, _, verdict) => verdict.is_damage
-    :missing(entry) => entries[entry].suspect is not none
-    else => false
-  })
+  claim if succeeds {
+    (result.exit_code == 1) == found.any(finding => match finding {
+      :paired(_, _, verdict) => verdict.is_damage
+      :missing(entry) => entries[entry].suspect is not none
+      else => false
+    })
+  }
 
   labels = found.map(finding => label_of(finding, entries, seen.files))
   troubled = found.filter_map(finding => entry_in_trouble(finding, entries))
   wanted = Set.of(troubled.map(entry => entries[entry].contents.fingerprint()))
   duplicates = Duplicates.new(seen.files, wanted)
 
-  var text = "", counts = List<Text>()
+  var text = "", counts = List<Text>(), waiting = next_move()
   for spot in seen.blind_spots {
     text.add(heading("UNSEEN", "{shown(spot.path)}: {spot.reason}"))
   }
@@ -90,21 +100,52 @@ pub fn describe(entries: [Entry], seen: Tree, found: [Finding], aside: Aside) ->
     if label is :unchanged { continue }
     for i, finding in found {
       if labels[i] != label { continue }
+      if finding is :paired(_, file, :moved) {
+        add_moves(edit text, edit waiting, seen.files[file].path, next_move, print)
+      }
+
       text.add(lines_for(finding, label, entries, seen.files))
       if entry_in_trouble(finding, entries) is some(entry) {
         text.add(duplicate_lines(entries[entry].contents, seen.files, duplicates))
       }
+
+      spill(edit text, print)
     }
+
+    if label is :moved { add_moves(edit text, edit waiting, none, next_move, print) }
   }
 
-  text.add(summary(entries.size, seen, aside, counts))
-  Report { text, outcome: outcome_of(labels, sees_all: seen.blind_spots.is_empty()) }
+  print(text + summary(entries.size, seen, aside, counts))
+  outcome_of(labels, sees_all: seen.blind_spots.is_empty())
+}
+
+// Lists the moves that were set aside, from the one that's `waiting` until the path `before`.
+fn add_moves<E>(
+  edit text: Text,
+  edit waiting: (Text, Text)?,
+  before: Str?,
+  next_move: fn() -> (Text, Text)? fails E,
+  print: fn(Str) fails E,
+) {
+  start = Label.moved.word.pad_end(label_width)
+  while waiting is some((from, to)) and not (before is some(limit) and limit < to) {
+    text.add("{start}{shown(to)} (from {shown(from)})\n")
+    spill(edit text, print)
+    waiting = next_move()
+  }
+}
+
+fn spill<E>(edit text: Text, print: fn(Str) fails E) {
+  if text.size < piece_length { return }
+  print(text)
+  text.clear()
 }
 
 fn count_aside(aside: Aside, label: Label) -> Size {
   match label {
     :unchanged => aside.unchanged
     :new => aside.new
+    :moved => aside.moved
     else => 0
   }
 }
@@ -115,8 +156,8 @@ fn outcome_of(labels: [Label], sees_all: Bool) -> Outcome {
 }
 
 fn summary(entry_count: Size, seen: Tree, aside: Aside, counts: [Text]) -> Text {
-  now = seen.files.size + aside.unchanged + aside.new
-  before = entry_count + aside.unchanged
+  now = seen.files.size + aside.unchanged + aside.moved + aside.new
+  before = entry_count + aside.unchanged + aside.moved
   var text = "{now.with_noun("file", "files")} now, {before.with_commas()} before"
   if not counts.is_empty() { text.add(": {counts.join(", ")}") }
   if seen.skipped > 0 {
@@ -179,7 +220,11 @@ fn fault_line(file: File) -> Text {
 // A name that could garble the terminal or forge a line is quoted as $'…', which a shell reads
 // back.
 pub fn shown(path: Str) -> Text {
-  if not path.chars.any(char => char.is_unsafe_to_print()) { return path }
+  if path.skip(0, printable_ascii) == path.size
+      or not path.chars.any(char => char.is_unsafe_to_print()) {
+    return path
+  }
+
   var text = "$'"
   for char in path.chars {
     if char.is_unsafe_to_print() or char is '\'' | '\\' {
@@ -192,6 +237,7 @@ pub fn shown(path: Str) -> Text {
   text + "'"
 }
 
+expect List.filled_by(95, i => 32 + i).all(code => not Char(u8(code)).is_unsafe_to_print())
 expect shown("a b/é's.txt") == "a b/é's.txt"
 expect shown("it's\na") == `$'it\x27s\x0aa'`
 expect shown(system.decode_file_name([0xff, 'a'])) == `$'\xffa'`

@@ -1,100 +1,57 @@
-// Sets aside the files that are unchanged, so that only the rest are held in memory and compared.
+// Sets aside the files that are unchanged or have simply moved, so that only the rest are unpacked
+// and compared.
 //
-// Leaving those out changes no other finding, unless one has the same contents as a file or an
-// entry that's left. It may then be a copy's original or a healthy duplicate, so it's put back.
+// Leaving those out changes no other finding, unless an unchanged file has the same contents as a
+// file or an entry that's left. It may then be a copy's original or a healthy duplicate, so it
+// stays.
 import io
 import ./manifest { Entry, Invalid, Reader }
 import ./packing { Draft }
-import ./pages { Page, Pages }
+import ./pages { Finder, Pages }
 import ./reading { File, Stamp }
+import ./simple_moves { Leads }
 import ./tree { Tree }
 import ./walking { Pace }
 
-// `entries` and `seen` are what's left to compare. `is_aside` has a place for each old entry.
-pub type Sifted { pub readonly entries: List<Entry>, pub readonly seen: Tree, is_aside: List<Bool> }
+pub type Sifted {
+  // These are left to compare.
+  pub readonly entries: List<Entry>,
+  pub readonly seen: Tree,
+
+  pub readonly known: Pages,
+  is_kept: List<Bool>,  // whether each of the known entries was set aside as unchanged
+  arrivals: Pages,      // the files that were read at new paths
+  moves: List<Move>,    // in order of their new paths
+}
+
+// The numbers of a known entry and an arrival.
+data Move { from: Size, to: Size }
 
 // How many files were set aside.
-pub data Aside { unchanged: Size = 0, new: Size = 0 }
+pub data Aside { unchanged: Size = 0, moved: Size = 0, new: Size = 0 }
 
-pub fn sift(root: io.Folder, known: Pages, pace: Pace = Pace {}) -> Sifted {
-  var seen = Tree {}, is_aside = List.filled(known.count, false)
-  walking.walk(root, known, pace, (take batch) => {
-    for number in batch.unchanged { is_aside[number] = true }
-    seen.add(batch)
-    var reader = Reader(batch.arrivals.bytes)
-    while reader.advance() { seen.files.push(file_of(reader.entry())) }
-  })
+pub fn sift(root: io.Folder, take known: Pages, pace: Pace = Pace {}) -> Sifted {
+  var is_kept = List.filled(known.count, false), packed = List<u8>()
+  var seen =
+    read(root, known, pace, number => is_kept[number] = true, piece => packed.extend(piece)).0
+  arrivals = Pages.of(packed)
+  leads = Leads(known, is_kept, arrivals, seen)
 
-  wanted = fingerprints_left(known, is_aside, seen.files)
-  var entries = List<Entry>()
-  for (number, entry) in take known.gather(
-    _ => not wanted.is_empty(),
-    (number, reader) => {
-      if not is_aside[number] or wanted.has(reader.fingerprint()) {
-        (number, reader.entry())
-      } else {
-        none
-      }
-    },
-  ) {
-    if replace(edit is_aside[number], false) { seen.files.push(file_of(entry)) }
+  var moves = List<Move>(), entries = List<Entry>()
+  for page in arrivals.all {
+    arrivals.for_each(page, (to, reader) => match leads.origin(reader.fingerprint()) {
+      some(from) => moves.push(Move { from, to })
+      none => seen.files.push(file_of(reader.entry()))
+    })
+  }
+
+  for (number, entry) in take entries_left(known, is_kept, leads) {
+    if replace(edit is_kept[number], false) { seen.files.push(file_of(entry)) }
     entries.push(entry)
   }
 
   seen.complete(entries)
-  Sifted { entries, seen, is_aside }
-}
-
-fn fingerprints_left(known: Pages, is_aside: [Bool], files: [File]) -> Set<u64> {
-  var found = Set.of(
-    known.gather(
-      page => is_aside[page.from..page.to].has(false),
-      (number, reader) => if is_aside[number] { none } else { reader.fingerprint() },
-    )
-  )
-
-  for file in files {
-    if file.reading is :summed(contents) { _ = found.add(contents.fingerprint()) }
-  }
-
-  found
-}
-
-fn file_of(entry: Entry) -> File {
-  stamp = Stamp { size: entry.contents.size, modified: entry.modified }
-  File { path: entry.path, stamp, reading: :summed(entry.contents) }
-}
-
-pub fn Sifted.aside(self) -> Aside { Aside { unchanged: @is_aside.count(each => each) } }
-
-// Writes a manifest of the entries that were set aside, and those in `next`.
-pub fn Sifted.write_manifest<E>(
-  self,
-  known: Pages,
-  next: [Entry],
-  write: fn([u8]) fails E | io.Error | Invalid,
-) {
-  var draft = Draft(), rest = next
-  for page in known.all {
-    known.for_each(page, (number, reader) => {
-      if not @is_aside[number] { return }
-      while rest.first() is some(entry) and entry.path.bytes < reader.path {
-        draft.packer.add_entry(entry)
-        draft.spill(write)
-        rest = rest[1..]
-      }
-
-      draft.packer.add_packed(reader)
-      draft.spill(write)
-    })
-  }
-
-  for entry in rest {
-    draft.packer.add_entry(entry)
-    draft.spill(write)
-  }
-
-  draft.finish(write)
+  Sifted { entries, seen, known, is_kept, arrivals, moves }
 }
 
 // Writes a folder's first manifest as its files are read, and sets aside all that go into it.
@@ -103,15 +60,116 @@ pub fn record<E>(
   pace: Pace,
   write: fn([u8]) fails E | io.Error | Invalid,
 ) -> (Tree, Aside) {
+  var (seen, new) = read(root, Pages.empty(), pace, _ => {}, write)
+  seen.complete([])
+  (seen, Aside { new })
+}
+
+// Passes on the numbers of the unchanged entries, and a manifest of the files that were read at new
+// paths. Returns the rest of the tree, and how many files that manifest has.
+fn read<E>(
+  root: io.Folder,
+  known: Pages,
+  pace: Pace,
+  unchanged: fn(Size),
+  write: fn([u8]) fails E | io.Error | Invalid,
+) -> (Tree, Size) {
   var seen = Tree {}, draft = Draft()
-  walking.walk(root, Pages.empty(), pace, (take batch) => {
+  walking.walk(root, known, pace, (take batch) => {
+    for number in batch.unchanged { unchanged(number) }
     seen.add(batch)
     draft.packer.append(take batch.arrivals)
     draft.spill(write)
   })
 
-  aside = Aside { new: draft.packer.count }
+  count = draft.packer.count
   draft.finish(write)
-  seen.complete([])
-  (seen, aside)
+  (seen, count)
 }
+
+// Returns the entries that can't be set aside, with their numbers.
+fn entries_left(known: Pages, is_unchanged: [Bool], leads: Leads) -> List<(Size, Entry)> {
+  has_open = leads.has_open()
+  known.gather(
+    page => has_open or is_unchanged[page.from..page.to].has(false),
+    (number, reader) => {
+      fingerprint = reader.fingerprint()
+      is_left = if is_unchanged[number] {
+        leads.is_open(fingerprint)
+      } else {
+        leads.origin(fingerprint) is none
+      }
+
+      if is_left { (number, reader.entry()) } else { none }
+    },
+  )
+}
+
+fn file_of(entry: Entry) -> File {
+  stamp = Stamp { size: entry.contents.size, modified: entry.modified }
+  File { path: entry.path, stamp, reading: :summed(entry.contents) }
+}
+
+pub fn Sifted.aside(self) -> Aside {
+  Aside { unchanged: @is_kept.count(each => each), moved: @moves.size }
+}
+
+// Goes through the moves that were set aside.
+pub type MoveReader { done: Size = 0, from: Finder = Finder(), to: Finder = Finder() }
+
+pub fn MoveReader.new() -> MoveReader { MoveReader {} }
+
+// Returns the next move's old path and its new one.
+pub fn MoveReader.next(edit self, sifted: Sifted) -> (Text, Text)? {
+  move = try sifted.moves.get(@done)
+  @done += 1
+  @from.go_to(sifted.known, move.from)
+  @to.go_to(sifted.arrivals, move.to)
+  (@from.reader.path_text(), @to.reader.path_text())
+}
+
+// Writes a manifest of the files that were set aside, and the entries in `next`.
+pub fn Sifted.write_manifest<E>(self, next: [Entry], write: fn([u8]) fails E | io.Error | Invalid) {
+  var merge = Merge { entries: next, moves: @moves, arrivals: @arrivals }
+  for page in @known.all {
+    @known.for_each(page, (number, reader) => {
+      if not @is_kept[number] { return }
+      while merge.add_one_before(reader.path) { merge.draft.spill(write) }
+      merge.draft.packer.add_packed(reader)
+      merge.draft.spill(write)
+    })
+  }
+
+  while merge.add_one_before(none) { merge.draft.spill(write) }
+  merge.draft.finish(write)
+}
+
+// A draft, and the entries and moves that have yet to go into it.
+type Merge {
+  draft: Draft = Draft(),
+  entries: [Entry],
+  moves: [Move],
+  arrivals: read Pages,
+  finder: Finder = Finder(),
+}
+
+// Adds the first of those in order of path. Returns false if there's none before `limit`.
+fn Merge.add_one_before(edit self, limit: [u8]?) -> Bool {
+  if @moves.first() is some(move) {
+    @finder.go_to(@arrivals, move.to)
+    path = @finder.reader.path
+    if is_before(path, limit) and is_before(path, @entries.first()?.path.bytes) {
+      @draft.packer.add_packed(@finder.reader)
+      @moves = @moves[1..]
+      return true
+    }
+  }
+
+  entry = @entries.first() else return false
+  if not is_before(entry.path, limit) { return false }
+  @draft.packer.add_entry(entry)
+  @entries = @entries[1..]
+  true
+}
+
+fn is_before(path: [u8], limit: [u8]?) -> Bool { path < (limit else return true) }

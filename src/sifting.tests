@@ -84,15 +84,24 @@ fn World.scan(edit self) {
   seen = plain.read_tree(@root, entries)
   found = findings.compare(entries, seen.files)
 
-  known = Pages.of(@saved, 1 + 20 * Sim.below(10))
-  sifted = sift(@root, known, any_pace())
+  var expected = "", printed = "", moves = MoveReader()
+  outcome = report.write(entries, seen, found, Aside {}, () => none, text => expected.add(text))
+
+  sifted = sift(@root, Pages.of(@saved, 1 + 20 * Sim.below(10)), any_pace())
   left = findings.compare(sifted.entries, sifted.seen.files)
-  expect report.describe(sifted.entries, sifted.seen, left, sifted.aside())
-    == report.describe(entries, seen, found, Aside {})
+  expect outcome == report.write(
+    sifted.entries,
+    sifted.seen,
+    left,
+    sifted.aside(),
+    () => moves.next(sifted),
+    text => printed.add(text),
+  )
+  expect printed == expected
 
   var saved = List<u8>()
   next = findings.next_manifest(sifted.entries, sifted.seen.files, left)
-  sifted.write_manifest(known, next, piece => saved.extend(piece))
+  sifted.write_manifest(next, piece => saved.extend(piece))
   expect saved == plain.encode(findings.next_manifest(entries, seen.files, found))
   @saved = saved
 }
@@ -109,7 +118,8 @@ fn World.record(self) {
 fn play(steps: [Step]) {
   var world = World { root: io.Folder.open_or_create("top"), saved: plain.encode([]) }
   for spot in Spot.all {
-    if Sim.below(3) > 0 { world.apply(:write(spot, :unique, sim.one_of(Time.all))) }
+    version = if Sim.below(2) == 0 { Version.unique } else { sim.one_of(Version.all) }
+    if Sim.below(3) > 0 { world.apply(:write(spot, version, sim.one_of(Time.all))) }
   }
 
   world.scan()
@@ -120,4 +130,40 @@ fn play(steps: [Step]) {
 
 test "setting files aside changes neither the report nor the manifest" (steps: List<Step>) {
   play(steps)
+}
+
+test "a renamed folder's files are set aside, but not one that was also copied" {
+  var world = World { root: io.Folder.open_or_create("top"), saved: plain.encode([]) }
+  for path in ["a/w", "a/x", "a/y", "b"] { world.put(path, :unique, world.time(:early)) }
+  world.scan()
+  for name in ["w", "x", "y"] { world.move("a/{name}", "c/{name}") }
+  world.duplicate("c/x", "d", keeps_time: false)
+
+  sifted = sift(world.root, Pages.of(world.saved))
+  expect sifted.aside() == Aside { unchanged: 1, moved: 2 }
+  expect sifted.seen.files.map(file => copy file.path) == ["c/x", "d"]
+  world.scan()
+}
+
+test "a move isn't set aside if a file that changed in place has its size and time" {
+  var world = World { root: io.Folder.open_or_create("top"), saved: plain.encode([]) }
+  world.put("a/x", :small, world.time(:early))
+  world.put("b", :long, world.time(:late))
+  world.scan()
+  world.move("a/x", "c/x")
+  world.move("b", "d")
+  world.put("b", :same_size, world.time(:early))
+  expect sift(world.root, Pages.of(world.saved)).aside() == Aside {}
+  world.scan()
+}
+
+test "a file that has moved and rotted is shown with its unchanged duplicate" {
+  var world = World { root: io.Folder.open_or_create("top"), saved: plain.encode([]) }
+  world.put("a", :long, world.time(:early))
+  world.put("b", :long, world.time(:late))
+  world.scan()
+  world.move("a", "c")
+  world.put("c", :rotten, world.time(:early))
+  expect sift(world.root, Pages.of(world.saved)).aside() == Aside {}
+  world.scan()
 }

@@ -45,18 +45,27 @@ pub fn read_paths(root: io.Folder, paths: [Text]) -> List<File> {
 }
 
 fn hidden_files(known: [Entry], blind_spots: [BlindSpot]) -> List<File> {
-  reasons = Map.of(blind_spots, spot => (copy spot.path, spot.reason))
+  hidden = Hidden(blind_spots)
   known.filter_map(entry => {
-    reason = try reason_at_or_above(entry.path, reasons)
+    reason = try hidden.reason(entry.path)
     stamp = Stamp { size: entry.contents.size, modified: entry.modified }
     File { path: entry.path, stamp, reading: :failed(Fault { reason }) }
   })
 }
 
-fn reason_at_or_above(path: Str, reasons: Map<Text, FsError>) -> FsError? {
+// The blind spots, by path.
+pub type Hidden { reasons: Map<Text, FsError> }
+
+pub fn Hidden.new(blind_spots: [BlindSpot]) -> Hidden {
+  Hidden { reasons: Map.of(blind_spots, spot => (copy spot.path, spot.reason)) }
+}
+
+// Returns why this path or a folder above it couldn't be seen, if that's so.
+pub fn Hidden.reason(self, path: Str) -> FsError? {
+  if @reasons.is_empty() { return none }
   var place = path
   loop {
-    if reasons.get(place) is some(reason) { return reason }
+    if @reasons.get(place) is some(reason) { return reason }
     (parent, some(_)) = place.cut_last('/') else return none
     place = parent
   }
