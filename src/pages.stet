@@ -9,7 +9,7 @@ import xxh
 import ./manifest { Entry, Invalid, Reader, checksum_size, magic }
 
 const usual_page_length = 8 << 10
-const pages_per_job = 32
+const pages_per_job = 16
 const header_size = magic.size + 1
 
 type Positive = Size where it > 0
@@ -143,17 +143,19 @@ pub fn Pages.for_each<E>(self, page: Page, visit: fn(Size, Reader) fails E | Inv
   }
 }
 
-// Returns what `pick` makes of the entries of some pages, in order. It runs on all cores.
-pub inline fn Pages.gather<R: Copy + Owned>(
+// Runs `pick` on the entries of the pages that it `wants`, on all cores, and adds up what it picks
+// in order.
+pub inline fn Pages.fold<S: Owned, R: Copy + Owned>(
   self,
+  take initial: S,
   wants: concurrent fn(Page) -> Bool,
   pick: concurrent fn(Size, Reader) -> R? fails Invalid,
-) -> List<R> {
-  jobs = @all.chunks(pages_per_job).list()
+  add: concurrent fn(edit S, take R),
+) -> S {
   cores.fold(
-    jobs,
+    @all.chunks(pages_per_job).list(),
     :in_order,
-    List<R>(),
+    initial,
     job => {
       var picked = List<R>()
       for page in job {
@@ -163,8 +165,16 @@ pub inline fn Pages.gather<R: Copy + Owned>(
 
       picked
     },
-    (edit all, take picked) => all.append(picked),
+    (edit total, take picked) => for each in take picked { add(edit total, each) },
   )
+}
+
+pub inline fn Pages.gather<R: Copy + Owned>(
+  self,
+  wants: concurrent fn(Page) -> Bool,
+  pick: concurrent fn(Size, Reader) -> R? fails Invalid,
+) -> List<R> {
+  @fold(List<R>(), wants, pick, (edit all, take each) => all.push(each))
 }
 
 pub fn Pages.entries(self) -> List<Entry> { @gather(_ => true, (_, reader) => reader.entry()) }

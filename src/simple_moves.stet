@@ -20,17 +20,7 @@ data Trace { good: u64, last_seen: u64?, lead: Lead }
 
 // `arrivals` has the files that were read at new paths, and `seen` the others that changed.
 pub fn Leads.new(known: Pages, is_unchanged: [Bool], arrivals: Pages, seen: Tree) -> Leads {
-  var leads = Leads { by_contents: Map() }
-  for trace in traces(known, is_unchanged, seen) {
-    leads.by_contents[trace.good] = if leads.by_contents.has(trace.good) {
-      :tangled
-    } else {
-      trace.lead
-    }
-
-    if trace.last_seen is some(fingerprint) { leads.by_contents[fingerprint] = :tangled }
-  }
-
+  var leads = Leads.of_entries(known, is_unchanged, seen)
   for file in seen.files {
     if file.reading is :summed(contents) { leads.by_contents[contents.fingerprint()] = :tangled }
   }
@@ -48,15 +38,16 @@ pub fn Leads.new(known: Pages, is_unchanged: [Bool], arrivals: Pages, seen: Tree
   leads
 }
 
-fn traces(known: Pages, is_unchanged: [Bool], seen: Tree) -> List<Trace> {
+fn Leads.of_entries(known: Pages, is_unchanged: [Bool], seen: Tree) -> Leads {
   taken = Set.of(seen.files.map(file => file.path[..]))
   hidden = tree.Hidden(seen.blind_spots)
 
   // A file that has another entry's size and time may have taken its own entry's path by a move.
   stamps = Set.of(seen.files.map(file => file.stamp))
-  known.gather(
-    page => is_unchanged[page.from..page.to].has(false),
-    (number, reader) => {
+  known.fold(
+    Leads { by_contents: Map() },
+    wants: page => is_unchanged[page.from..page.to].has(false),
+    pick: (number, reader) => {
       if is_unchanged[number] { return none }
       path = reader.path_text()
       details = reader.details
@@ -68,7 +59,13 @@ fn traces(known: Pages, is_unchanged: [Bool], seen: Tree) -> List<Trace> {
       lead: Lead = if is_tangled { :tangled } else { :vacated(number, identity_of(reader)) }
       Trace { good: reader.fingerprint(), last_seen: details.suspect, lead }
     },
+    add: (edit leads, take trace) => leads.add(trace),
   )
+}
+
+fn Leads.add(edit self, trace: Trace) {
+  @by_contents[trace.good] = if @by_contents.has(trace.good) { :tangled } else { trace.lead }
+  if trace.last_seen is some(fingerprint) { @by_contents[fingerprint] = :tangled }
 }
 
 // Returns one number for the entry's name, time and contents.

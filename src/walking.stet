@@ -37,7 +37,11 @@ pub type Positive = Size where it > 0
 
 // A prefix is a folder's path with a slash after it, or "" for the top.
 type Job = list(prefix: Text) | read(prefix: Text, files: List<Listed>)
-type Step = to_do(Job) | done(Batch)
+
+// Most steps are folders that are waiting, so a box keeps those small.
+type Step = to_do(Job) | done(Box<Batch>)
+
+fn done(take batch: Batch) -> Step { :done(Box.of(batch)) }
 
 type Walk { root: read io.Folder, known: read Pages, pace: Pace }
 
@@ -53,7 +57,7 @@ pub fn walk<E>(
   push_in_reverse(edit agenda, walker.visit(root, "", list_children(root, "")))
   while agenda.pop() is some(step) {
     match take step {
-      :done(batch) => receive(batch)
+      :done(batch) => receive(take batch.value)
       :to_do(job) => {
         agenda.push(:to_do(job))
         walker.do_round(edit agenda)
@@ -104,11 +108,11 @@ fn Walk.run(self, job: Job) -> List<Step> {
   match job {
     :list(prefix) => {
       path = prefix.trim_suffix("/")
-      folder = @root.subfolder(path) catch e { return [:done(unlisted(path, e.reason))] }
-      listing = list_children(folder, prefix) catch e { return [:done(unlisted(path, e.reason))] }
+      folder = @root.subfolder(path) catch e { return [done(unlisted(path, e.reason))] }
+      listing = list_children(folder, prefix) catch e { return [done(unlisted(path, e.reason))] }
       @visit(folder, prefix, listing)
     }
-    :read(prefix, files) => [:done(@read_later(prefix, files))]
+    :read(prefix, files) => [done(@read_later(prefix, files))]
   }
 }
 
@@ -127,13 +131,13 @@ fn Walk.visit(self, folder: io.Folder, prefix: Str, take listing: Listing) -> Li
   }
 
   var steps = List<Step>(), finder = Finder(), rest = children[..]
-  if others.skipped > 0 or not others.blind_spots.is_empty() { steps.push(:done(others)) }
+  if others.skipped > 0 or not others.blind_spots.is_empty() { steps.push(done(others)) }
   while rest.first() is some(first) {
     files = first_files(rest, @pace)
     if files.is_empty() {
       steps.push(:to_do(:list(prefix + first.name)))
     } else if load.fits(@pace) {
-      steps.push(:done(@read_batch(folder, prefix, files, edit finder)))
+      steps.push(done(@read_batch(folder, prefix, files, edit finder)))
     } else {
       steps.push(:to_do(:read(prefix, files)))
     }
