@@ -13,7 +13,7 @@ import ./tree
 import ./walking
 
 // The user's files are never changed.
-claim never uses files except [files.read, Place.lock, Place.save]
+claim never uses files except [files.read, Place.lock, Place.save, Place.keep]
 
 const failure_exit_code: u8 = 2
 
@@ -66,6 +66,18 @@ fn Place.save<E>(self, fill: fn(fn([u8]) fails io.Error) fails E | io.Error) {
   claim before io.save_with(path, _, _) { identical(path, @manifest) }
 
   io.save_with(@manifest, fill)
+}
+
+type NothingToSave {}
+
+// Leaves a manifest that's up to date as it is. This still fails where a save couldn't begin,
+// clears away a killed run's draft, and syncs what such a run may have left unsynced.
+fn Place.keep(self) {
+  claim never uses files except [files.read, Place.save, io.sync, io.sync_parent]
+
+  @save(_ => fail NothingToSave {}) catch NothingToSave(_) {}
+  io.sync(@manifest)
+  io.sync_parent(@manifest)
 }
 
 fn init(place: Place) -> Outcome {
@@ -125,7 +137,7 @@ fn accept(place: Place, names: [Text]) -> Outcome {
 type Mode = scan | check
 
 fn survey(place: Place, take known: Pages, mode: Mode) -> Outcome {
-  claim if mode is :check { Place.save never called }
+  claim if mode is :check { Place.save never called and Place.keep never called }
 
   sifted = sifting.sift(io.Folder.open_to_read(place.folder), known)
   entries = sifted.entries
@@ -150,7 +162,11 @@ fn survey(place: Place, take known: Pages, mode: Mode) -> Outcome {
     }
 
     next = findings.next_manifest(entries, seen.files, found)
-    place.save(write => sifted.write_manifest(next, write))
+    if aside.moved == 0 and next == entries {
+      place.keep()
+    } else {
+      place.save(write => sifted.write_manifest(next, write))
+    }
   }
 
   outcome

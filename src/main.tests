@@ -66,6 +66,15 @@ test "moves and copies say where they came from" with scenarios {
   })
 }
 
+test "a scan records a move that's the only change" with scenarios {
+  with_recorded_folder(() => {
+    remove_file("top/pics/a.jpg")
+    put("album/a.jpg", photo)
+    expect run_command("scan top").stdout.starts_with("moved")
+    expect run_command("scan top") == prints(0, ["2 files now, 2 before: 2 unchanged"])
+  })
+}
+
 test "damage is reported by every scan until the good bytes are back" with scenarios {
   with_recorded_folder(() => {
     for time in [1, 1, 2] {
@@ -196,6 +205,31 @@ test "a disk that isn't mounted doesn't empty a manifest that's kept elsewhere" 
     expect result.exit_code == 2 and result.stderr.contains("Is its disk mounted?")
     expect read_file_bytes("sums") == saved
     expect run_command("scan top").exit_code == 0
+  })
+}
+
+test "a scan with nothing to record leaves the manifest, but fails if it's locked" with scenarios {
+  with_recorded_folder(() => {
+    unchanged = prints(0, ["2 files now, 2 before: 2 unchanged"])
+    before = main_host().run_function(() => io.stat("top/.rotcheck"))
+    expect run_command("scan top") == unchanged
+    expect main_host().run_function(() => io.stat("top/.rotcheck")) == before
+    expect main_host().run_function(() => io.list_names("top")) == [".rotcheck", "notes", "pics"]
+
+    is_folder_locked = each(true, false)
+    main_host().run_function(
+      () => file_details.chmod(if is_folder_locked { "top" } else { "top/.rotcheck" }, 0o555)
+    )
+    why = if is_folder_locked {
+      " (it's writable, but its replacement couldn't be created in the same folder)"
+    } else {
+      ""
+    }
+
+    expect run_command("scan top") == CommandResult {
+      ..refuses("\"top/.rotcheck{why}\": access is denied"),
+      stdout: unchanged.stdout,
+    }
   })
 }
 
