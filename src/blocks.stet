@@ -61,41 +61,6 @@ pub fn count(size: Size) -> Block {
   growing_starts.size + (size - steady_from).ceil_div(max_length)
 }
 
-// Works out the sums of bytes that arrive in pieces of any length.
-pub type Summer {
-  sums: List<u64> = [],
-  hash: xxh.Xxh64 = xxh.Xxh64.new(),
-  block_start: Size,
-  offset: Size,
-}
-
-// `offset` is the start of a block.
-pub fn Summer.new(offset: Size) -> Summer { Summer { block_start: offset, offset } }
-
-pub fn Summer.add(edit self, bytes: [u8]) {
-  var rest = bytes
-  while not rest.is_empty() {
-    block_end = @block_start + length_at(@block_start)
-    part = rest.first_items(block_end - @offset)
-    rest = rest[part.size..]
-    @hash.add(part)
-    @offset += part.size
-    if @offset == block_end { @end_block() }
-  }
-}
-
-fn Summer.end_block(edit self) {
-  @sums.push(@hash.digest())
-  @hash = xxh.Xxh64.new()
-  @block_start = @offset
-}
-
-// The bytes have ended with a block, or with the file.
-pub fn Summer.finish(take self) -> List<u64> {
-  if @offset > @block_start { @end_block() }
-  @sums
-}
-
 // `bytes` is the whole file, or at least its last `ending_length` bytes.
 pub fn ending_sum(bytes: [u8]) -> u32 { xxh.xxh32(bytes.last_items(ending_length)) }
 

@@ -54,7 +54,7 @@ pub data Details {
   sums_from: Size = 0,
   sums_to: Size = 0,
   to: Size = 0,
-} where from <= sums_from <= sums_to <= to
+} where from <= sums_from <= sums_to <= to and (sums_to - sums_from) % 8 == 0
 
 // `previous` is the path of the entry before these.
 pub fn Reader.new(take bytes: List<u8>, take previous: List<u8> = []) -> Reader {
@@ -112,6 +112,11 @@ pub fn Reader.fingerprint(self) -> u64 { xxh.xxh64(@packed_sums(), u64(@details.
 
 // Whether the entry has just this time and these contents, and isn't under suspicion.
 pub fn Reader.describes(self, modified: FileTime, contents: Contents) -> Bool {
+  // This decides which files are unchanged, so no difference may get past it.
+  claim if @entry() returns entry {
+    result == (entry.suspect is none and entry.modified == modified and entry.contents == contents)
+  }
+
   packed = @packed_sums()
   @details.suspect is none
     and @details.modified == modified

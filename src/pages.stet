@@ -125,6 +125,8 @@ fn read_first(
 
 // Returns a reader that's on the page's first entry.
 fn Pages.read(self, page: Page) -> Reader {
+  claim if succeeds { xxh.xxh64(result.bytes) == page.sum }
+
   bytes = @source.read(page.offset, page.length)
   if xxh.xxh64(bytes) != page.sum { fail Invalid.damaged }
 

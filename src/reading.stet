@@ -4,6 +4,7 @@ import io
 import system { FileTime, FsError }
 import tasks
 import ./blocks { Contents }
+import ./summing { Summer }
 
 const buffer_length = 128 << 10  // This stays in a core's own cache between the read and the sum.
 const piece_length = 8 * blocks.max_length
@@ -105,7 +106,7 @@ fn read_contents(file: io.File, size: Size) -> Contents {
 
 // A fault is placed at the start of its mebibyte, whatever the buffer's length.
 fn sum_piece(file: io.File, from: Size, to: Size) -> List<u64> {
-  var summer = blocks.Summer(from), buffer = List.filled(buffer_length, u8(0))
+  var summer = Summer(from), buffer = List.filled(buffer_length, u8(0))
   for offset in from..to by buffer_length {
     edit part = buffer[..min(to - offset, buffer_length)]
     length = file.read_at(offset, edit part) catch e {
