@@ -240,6 +240,10 @@ test "nothing is recorded if the report can't be written" with scenarios {
     process.close_output()
     expect process.wait_for_exit(1m) == 2
     expect run_command("check top").stdout.contains("missing     notes")
+
+    first = start_command("init top -m sums")
+    first.close_output()
+    expect first.wait_for_exit(1m) == 2 and read_file_bytes("sums") is none
   })
 }
 

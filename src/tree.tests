@@ -43,6 +43,11 @@ test "a folder that can't be listed is a blind spot, and the rest is still read"
   expect tree.blind_spots == [BlindSpot { path: "a", reason: :denied }]
 }
 
+test "a name that's listed twice is one file" {
+  Fs.list.answer_next(:ok(["a", "a", "b"]))
+  expect read_with(["a", "b"]).paths() == ["a", "b"]
+}
+
 test "a draft of the manifest is left out, but not another program's draft" {
   tree = read_with(["..rotcheck.7d1ef5fa3d9d6ee2.saving~", ".notes.7d1ef5fa3d9d6ee2.saving~"])
   expect tree.paths() == [".notes.7d1ef5fa3d9d6ee2.saving~"]

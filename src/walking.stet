@@ -154,8 +154,9 @@ data Listing { children: List<Listed>, others: Batch }
 
 // Each name is looked up by itself, so that one bad inode doesn't hide the rest of its folder.
 fn list_children(folder: io.Folder, prefix: Str) -> Listing {
-  var children = List<Listed>(), others = Batch {}
-  for name in take folder.list_names() {
+  var children = List<Listed>(), others = Batch {}, names = folder.list_names()
+  names.dedup()  // A name that's removed and made again during a listing may be in it twice.
+  for name in take names {
     if prefix.is_empty() and is_ours(name) { continue }
     stat = (folder.stat(name) else fail folder.error(name, :missing)) catch e {
       others.blind_spots.push(BlindSpot { path: prefix + name, reason: e.reason })

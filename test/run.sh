@@ -93,3 +93,23 @@ done
 for folder in $(seq 50); do mv "many/$folder" "many/$folder-renamed"; done
 "$PROGRAM" scan many > out
 grep -qx '50,000 files now, 50,000 before: 50,000 moved' out
+
+# These files all differ, so their moves are simple. Their manifest and their report are long.
+mkdir -p simple/a simple/m
+seq 20000 | (cd simple/a && split -l 1 -a 4)
+seq 20001 25000 | (cd simple/m && split -l 1 -a 4)
+"$PROGRAM" init simple > out
+mv simple/a simple/z
+rot simple/z/xaaab 0
+{
+  ls simple/z | grep -vx xaaab | LC_ALL=C sort | sed 's|.*|moved       z/& (from a/&)|'
+  echo 'DAMAGED     z/xaaab (from a/xaaab)'
+  echo '              bytes 0-1 changed'
+  echo '25,000 files now, 25,000 before: 5,000 unchanged, 19,999 moved, 1 damaged'
+} > expected
+expect 1 scan simple < expected
+expect 1 scan simple <<'END'
+DAMAGED     z/xaaab
+              bytes 0-1 changed
+25,000 files now, 25,000 before: 24,999 unchanged, 1 damaged
+END
