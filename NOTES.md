@@ -27,9 +27,16 @@ SPEC.md leaves these open. Each has the answer that the program gives today.
 - Only `init` makes a manifest, so a lost one is noticed. It never replaces one.
 - A scan records nothing if its report can't be written, or if the manifest is kept elsewhere and
   the folder has no files, as when its disk isn't mounted. It then exits with 2.
+- A scan with nothing new to record doesn't rewrite the manifest, so that keeps its time. It still
+  syncs it, and exits with 2 if it isn't allowed to replace it.
+- A run fails with 2, and records nothing, if a part of the manifest that it needs is overwritten
+  while it works. Another run's save doesn't do that.
+- `init` writes its draft as it reads, so one that's killed leaves the draft for the next save to remove.
+- A manifest that's given as a pipe or a device, such as /dev/stdin, can be checked against but not saved.
 - Runs that write to the same folder's manifest wait for each other.
 - A file that has just been written is read after a wait of 20 ms, or 2 s if its time has no
   fraction. One that changes during three reads in a row is unreadable.
+- A file of up to 128 KiB whose read fails is tried once more before it's called unreadable.
 - A shortened file with a new time is an edit if it has 1 to 511 bytes left, or if it ends inside a
   block, lost less than that block's length, and has the same last 32 bytes as before.
 - A file that turns up with a vanished entry's size and time, or its name and time, is taken to be
