@@ -61,6 +61,14 @@ pub fn count(size: Size) -> Block {
   growing_starts.size + (size - steady_from).ceil_div(max_length)
 }
 
+// The block that has the byte at this offset.
+pub spec fn holding(offset: Size) -> Int { count(min(offset + 1, 1 << 56)) - 1 }
+
+// `start` and `count` describe the same blocks.
+pub proof fn starts_before(block: Block, size: Size) {
+  claim (start(block) < size) == (block < count(size))
+}
+
 // `bytes` is the whole file, or at least its last `ending_length` bytes.
 pub fn ending_sum(bytes: [u8]) -> u32 { xxh.xxh32(bytes.last_items(ending_length)) }
 

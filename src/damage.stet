@@ -8,32 +8,87 @@ pub type Harm = changed | unchecked | missing | added
 // The bytes at `from..to`.
 pub data Range { from: Int, to: Int, harm: Harm }
 
+spec fn Range.has(self, offset: Int) -> Bool { @from <= offset < @to }
+
 // The blocks at `from..to`.
 data Run { from: Size, to: Size }
 
-// Returns the ranges in order. None is empty.
+spec fn may_differ(good: Contents, now: Contents, offset: Size) -> Bool {
+  offset >= min(good.size, now.size)
+    or good.sums.get(blocks.holding(offset)) != now.sums.get(blocks.holding(offset))
+}
+
+// Returns the ranges in order.
 pub fn ranges(good: Contents, now: Contents) -> List<Range> {
+  // Every byte that's in only one version, or in a block whose sum differs, is in a range.
+  claim every offset in 0..max(good.size, now.size) {
+    if may_differ(good, now, offset) {
+      any range in result { range.has(offset) }
+    }
+  }
+
+  // No range is empty or goes past the end, and a byte is only called changed if its block's sum
+  // is.
+  claim every range in result { 0 <= range.from < range.to <= max(good.size, now.size) }
+  claim every offset in 0..max(good.size, now.size) {
+    every range in result {
+      if range.harm is :changed and range.has(offset) { may_differ(good, now, offset) }
+    }
+  }
+
   shorter = if now.size < good.size { now } else { good }
   comparable = if now.size == good.size { good.sums.size } else { shorter.whole_blocks() }
-  var found = differing_runs(good.sums[..comparable], now.sums[..comparable]).map(run => {
-    Range {
-      from: blocks.start(run.from),
-      to: min(blocks.start(run.to), shorter.size),
-      harm: :changed,
-    }
-  })
-
+  var found = changed_ranges(good.sums[..comparable], now.sums[..comparable], shorter.size)
   found.extend([
     Range { from: blocks.start(comparable), to: shorter.size, harm: :unchecked },
     Range { from: now.size, to: good.size, harm: :missing },
     Range { from: good.size, to: now.size, harm: :added },
   ])
 
+  prove every offset in 0..shorter.size {
+    (blocks.start(comparable) <= offset) == (comparable <= blocks.holding(offset))
+  } by {
+    blocks.starts_before(comparable, offset + 1)
+  }
+
   found.filter(range => range.from < range.to)
+}
+
+// The sums are those of the first blocks of a file that has `size` bytes.
+fn changed_ranges(good: [u64], now: [u64], size: Size) -> List<Range> {
+  claim every range in result { 0 <= range.from and range.to <= size }
+  claim every offset in 0..size {
+    block = blocks.holding(offset)
+    (good.get(block) != now.get(block)) == any range in result { range.has(offset) }
+  }
+
+  runs = differing_runs(good, now)
+  found = runs.map(run => run.bytes(size))
+  prove every offset in 0..size {
+    every i, run in runs {
+      found[i].has(offset) == (run.from <= blocks.holding(offset) < run.to)
+    }
+  }
+
+  found
+}
+
+fn Run.bytes(self, size: Size) -> Range {
+  claim 0 <= result.from and result.to <= size
+  claim every offset in 0..size {
+    result.has(offset) == (@from <= blocks.holding(offset) < @to)
+  } by {
+    blocks.starts_before(@from, offset + 1)
+    blocks.starts_before(@to, offset + 1)
+  }
+
+  Range { from: blocks.start(@from), to: min(blocks.start(@to), size), harm: :changed }
 }
 
 fn differing_runs(good: [u64], now: [u64]) -> List<Run> {
   require good.size == now.size
+
+  claim every run in result { run.to <= good.size }
 
   // A block is listed just if its sum differs.
   claim every block in 0..good.size {

@@ -26,6 +26,14 @@ pub spec fn has_good_contents(entry: Entry, file: File) -> Bool {
   file.reading is :summed(now) and now == entry.contents
 }
 
+// The entry records the file just as it is, and isn't under suspicion.
+pub spec fn is_unchanged(entry: Entry, file: File) -> Bool {
+  has_good_contents(entry, file)
+    and entry.path == file.path
+    and entry.modified == file.stamp.modified
+    and entry.suspect is none
+}
+
 pub spec fn is_fair(verdict: Verdict, entry: Entry, file: File) -> Bool {
   :summed(now) = file.reading else return verdict is :unreadable
 
