@@ -146,15 +146,9 @@ fn survey(place: Place, take known: Pages, mode: Mode) -> Outcome {
   found = findings.compare(entries, seen.files)
 
   // The report goes first, so that nothing is forgotten before the user has been told of it.
-  var moves = sifting.MoveReader()
-  outcome = report.write(
-    entries,
-    seen,
-    found,
-    aside,
-    () => moves.next(sifted),
-    text => io.write_stdout(text),
-  )
+  var moves = sifting.MoveReader(sifted)
+  outcome =
+    report.write(entries, seen, found, aside, () => moves.next(), text => io.write_stdout(text))
   if mode is :scan {
     has_files = seen.files.size + aside.unchanged + aside.moved > 0
     if not has_files and sifted.known.count > 0 and not place.holds_manifest {

@@ -37,6 +37,32 @@ pub table Invalid | message: LogLine {
   damaged         | "the manifest itself is damaged"
 }
 
+// The XXH64 of bytes that come in pieces.
+pub type Checksum { hash: xxh.Xxh64, pub readonly added: ProofOnly<List<u8>> = proof_only([]) }
+  claim @hash.is_after_add(xxh.Xxh64.new(), @added)
+
+pub fn Checksum.new() -> Checksum {
+  var hash = xxh.Xxh64.new()
+  hash.add([])
+  Checksum { hash }
+}
+
+pub fn Checksum.add(edit self, bytes: [u8]) {
+  claim @added == old @added + bytes
+
+  @hash.add(bytes)
+  proof xxh.adds_join64(xxh.Xxh64.new(), old @hash, @hash, @added, bytes)
+  @added = proof_only(@added + bytes)
+}
+
+pub fn Checksum.digest(self) -> u64 {
+  claim result == xxh.xxh64_spec(@added, 0)
+
+  proof xxh.adds_concatenate64(xxh.Xxh64.new(), @hash, @added, [])
+  proof xxh.new_matches_spec64(xxh.Xxh64.new(), 0, @added)
+  @hash.digest()
+}
+
 // Steps through packed entries, and allocates nothing for those that are only looked at.
 pub type Reader {
   pub readonly bytes: List<u8>,
@@ -64,6 +90,9 @@ pub fn Reader.new(take bytes: List<u8>, take previous: List<u8> = []) -> Reader 
 // Moves to the next entry. Returns false, and stays where it is, unless there's one that's whole,
 // valid and in order.
 pub fn Reader.advance(edit self) -> Bool {
+  claim @bytes == old @bytes
+  claim if result { @details.to > old @details.to and @path.size > 0 }
+
   var input = cursor.new(@bytes[@details.to..])
   shared = input.varint_size() catch _ { return false }
   own = input.length_prefixed() catch _ { return false }

@@ -6,7 +6,7 @@
 import cores
 import io
 import xxh
-import ./manifest { Entry, Invalid, Reader, checksum_size, magic }
+import ./manifest { Checksum, Entry, Invalid, Reader, checksum_size, magic }
 
 const usual_page_length = 8 << 10
 const pages_per_job = 16
@@ -16,6 +16,21 @@ type Positive = Size where it > 0
 
 // Entries are numbered from 0, in order of path. `count` is how many there are.
 pub type Pages { source: Source, pub readonly all: List<Page>, pub readonly count: Size }
+  // Each number is on exactly one page.
+  claim @count == count_in(@all) and are_numbered(@all)
+
+spec fn count_in(pages: [Page]) -> Int {
+  if pages.is_empty() { 0 } else { pages[pages.size - 1].to }
+}
+
+spec fn are_numbered(pages: [Page]) -> Bool {
+  (every i, page in pages {
+    page.from == if i == 0 { 0 } else { pages[i - 1].to }
+  })
+    and every j in 0..pages.size {
+      every i in 0..j { pages[i].to <= pages[j].from }
+    }
+}
 
 // It has the entries whose numbers are `from..to`.
 pub type Page {
@@ -25,40 +40,89 @@ pub type Page {
   offset: Size,
   length: Size,
   sum: u64,
-}
+  bytes: ProofOnly<List<u8>>,  // what it had when the manifest was checked
+} where from < to and first_path.size > 0
+  claim @sum == xxh.xxh64_spec(@bytes, 0)
 
 type Source = file(io.File) | memory(List<u8>)
 
 fn Source.read(self, offset: Size, length: Size) -> List<u8> {
+  claim if succeeds { result.size == length }
+  claim every saved: List<u8> {
+    if succeeds and @holds(saved) and offset + length <= saved.size {
+      result == saved[offset..offset + length]
+    }
+  }
+
   match self {
     :file(file) => file.read_exact(offset, length) else fail Invalid.damaged
-    :memory(bytes) => bytes[offset..offset + length]
+    :memory(bytes) => bytes.slice(offset, offset + length) else fail Invalid.damaged
   }
+}
+
+// For a file, this says that nothing wrote to it between the reads.
+spec fn Source.holds(self, saved: [u8]) -> Bool {
+  match self {
+    :file(file) => io.holds(file.name, saved)
+    :memory(bytes) => bytes == saved
+  }
+}
+
+// Whether `saved` is a header of this version, just these pages, and a checksum that's right.
+spec fn Pages.make_up(self, saved: [u8]) -> Bool {
+  end = saved.size - checksum_size
+  end >= header_size
+    and saved.le64(end) == xxh.xxh64_spec(saved[..end], 0)
+    and saved.starts_with(magic)
+    and saved[magic.size] == manifest.version
+    and saved[header_size..end] == @all.flat_map(page => page.bytes)
 }
 
 pub fn Pages.empty() -> Pages { Pages { source: :memory([]), all: [], count: 0 } }
 
 pub fn Pages.open(path: Path) -> Pages {
+  claim never panics
+  claim never uses files except [files.read]
+  claim every io.read(_, _) returned saved {
+    if succeeds { result.make_up(saved) }
+  }
+
+  claim every saved: List<u8> {
+    if succeeds and io.holds(path.display(), saved) { io.read returned _ or result.make_up(saved) }
+  }
+
   // A pipe can only be read once.
-  if io.stat(path)?.kind != :file { return Pages.of(io.read(path)) }
+  if io.stat(path)?.kind != :file {
+    saved = io.read(path)
+    size = saved.size
+    return check(:memory(saved), size, usual_page_length)
+  }
+
   file = io.open(path)
   size = file.size()
   check(:file(file), size, usual_page_length)
 }
 
 pub fn Pages.of(take saved: List<u8>, page_length: Positive = usual_page_length) -> Pages {
+  claim never panics
+  claim if succeeds { result.make_up(old saved) }
+
   size = saved.size
   check(:memory(saved), size, page_length)
 }
 
 // A manifest is only trusted if its own checksum is right, and all of its entries are valid.
 fn check(take source: Source, size: Size, page_length: Positive) -> Pages {
+  claim every saved: List<u8> {
+    if succeeds and (old source).holds(saved) and size == saved.size { result.make_up(saved) }
+  }
+
   header = source.read(0, min(size, header_size))
   if not header.starts_with(magic) { fail Invalid.foreign }
   end = size - checksum_size
   if end < header_size { fail Invalid.damaged }
 
-  var hash = xxh.Xxh64.new(), all = List<Page>()
+  var hash = Checksum(), all = List<Page>()
   hash.add(header)
   is_newer = header[magic.size] != manifest.version
   if is_newer {
@@ -76,14 +140,35 @@ fn check(take source: Source, size: Size, page_length: Positive) -> Pages {
 }
 
 // A page has as many entries as fit in `page_length`, or just one that's longer.
-fn divide(source: Source, end: Size, page_length: Size, edit hash: xxh.Xxh64) -> List<Page> {
+fn divide(source: Source, end: Size, page_length: Size, edit hash: Checksum) -> List<Page> {
+  require header_size <= end
+  claim if succeeds { are_numbered(result) }
+  claim every saved: List<u8> {
+    if succeeds and source.holds(saved) and end <= saved.size {
+      hash.added == old hash.added + saved[header_size..end]
+        and result.flat_map(page => page.bytes) == saved[header_size..end]
+    }
+  }
+
   var all = List<Page>(), offset: Size = header_size, count: Size = 0, previous = List<u8>()
   while offset < end {
+    invariant header_size <= offset <= end and count <= offset
+    invariant count == count_in(all) and are_numbered(all)
+    invariant every saved: List<u8> {
+      if source.holds(saved) and end <= saved.size {
+        hash.added == old hash.added + saved[header_size..offset]
+          and all.flat_map(page => page.bytes) == saved[header_size..offset]
+      }
+    }
+
     var reader = read_first(source, offset, end, page_length, previous)
     first_path: List<u8> = copy reader.path_text().bytes
     from = count
     count += 1
+    spec fetched = reader.bytes
     while reader.bytes.size <= page_length and reader.advance() {
+      invariant from < count <= offset + reader.details.to and reader.bytes == fetched
+
       _ = reader.path_text()
       count += 1
     }
@@ -97,6 +182,7 @@ fn divide(source: Source, end: Size, page_length: Size, edit hash: xxh.Xxh64) ->
       offset,
       length: bytes.size,
       sum: xxh.xxh64(bytes),
+      bytes: proof_only(bytes),
     })
 
     offset += bytes.size
@@ -114,6 +200,17 @@ fn read_first(
   page_length: Size,
   previous: [u8],
 ) -> Reader {
+  require offset <= end
+  claim if succeeds {
+    result.bytes.size <= end - offset and result.details.to > 0 and result.path.size > 0
+  }
+
+  claim every saved: List<u8> {
+    if succeeds and source.holds(saved) and end <= saved.size {
+      result.bytes == saved[offset..offset + result.bytes.size]
+    }
+  }
+
   var length = page_length
   loop {
     var reader = Reader(source.read(offset, min(length, end - offset)), previous)
@@ -179,46 +276,77 @@ pub inline fn Pages.gather<R: Copy + Owned>(
   @fold(List<R>(), wants, pick, (edit all, take each) => all.push(each))
 }
 
-pub fn Pages.entries(self) -> List<Entry> { @gather(_ => true, (_, reader) => reader.entry()) }
+pub fn Pages.entries(self) -> List<Entry> {
+  claim never panics
+
+  @gather(_ => true, (_, reader) => reader.entry())
+}
 
 // Looks up entries, and keeps the page that it read last. `reader` is on the entry `number`.
-pub type Finder { page: Size? = none, number: Size = 0, pub readonly reader: Reader }
+pub type Finder {
+  pub readonly pages: read Pages,
+  page: Size? = none,
+  number: Size = 0,
+  pub readonly reader: Reader,
+}
+  claim if @page is some(page) {
+    page < @pages.all.size and @pages.all[page].from <= @number < @pages.all[page].to
+  }
 
-pub fn Finder.new() -> Finder { Finder { reader: Reader([]) } }
+pub fn Finder.new(pages: Pages) -> Finder { Finder { pages, reader: Reader([]) } }
 
 // Goes to the entry that has this path, if there is one, and returns its number. The paths have to
 // be asked for in order.
-pub fn Finder.find(edit self, pages: Pages, path: [u8]) -> Size? {
-  if not (@page is some(page) and pages.ends_after(page, path)) {
-    page = try Size.of(pages.all.partition_point(each => each.first_path <= path) - 1)
+pub fn Finder.find(edit self, path: [u8]) -> Size? {
+  claim never panics
+
+  all = @pages.all
+  if not (@page is some(page) and @pages.ends_after(page, path)) {
+    page = try Size.of(all.partition_point(each => each.first_path <= path) - 1)
 
     // A huge file's entry has a page to itself, which isn't read for each of its neighbors.
-    if pages.all[page].to - pages.all[page].from == 1 and pages.all[page].first_path != path {
-      return none
-    }
-
-    @turn_to(pages, page)
+    if all[page].to - all[page].from == 1 and all[page].first_path != path { return none }
+    @turn_to(page)
   }
 
-  while @reader.path < path and @reader.advance() { @number += 1 }
+  while @reader.path < path and @is_on_page(@number + 1) { @step() }
   if @reader.path == path { @number } else { none }
 }
 
 // Goes to the entry that has this number. That's quickest if it's just after the last.
-pub fn Finder.go_to(edit self, pages: Pages, number: Size) {
-  require number < pages.count
+pub fn Finder.go_to(edit self, number: Size) {
+  require number < @pages.count
+  claim never panics
 
-  if not (@page is some(page) and @number <= number < pages.all[page].to) {
-    @turn_to(pages, pages.all.partition_point(each => each.to <= number))
+  if not @is_on_page(number) {
+    @turn_to(@pages.all.partition_point(each => each.to <= number))
   }
 
-  while @number < number and @reader.advance() { @number += 1 }
+  while @number < number { @step() }
+}
+
+// Whether the entry can be reached without reading a page.
+fn Finder.is_on_page(self, number: Int) -> Bool {
+  @page is some(page) and @number <= number < @pages.all[page].to
 }
 
 fn Pages.ends_after(self, page: Size, path: [u8]) -> Bool {
+  require page < @all.size
+
   page + 1 == @all.size or path < @all[page + 1].first_path
 }
 
-fn Finder.turn_to(edit self, pages: Pages, page: Size) {
-  self = Finder { page, number: pages.all[page].from, reader: pages.read(pages.all[page]) }
+fn Finder.turn_to(edit self, page: Size) {
+  require page < @pages.all.size
+
+  @reader = @pages.read(@pages.all[page])
+  @page = page
+  @number = @pages.all[page].from
+}
+
+fn Finder.step(edit self) {
+  proved require @is_on_page(@number + 1)
+
+  if not @reader.advance() { fail Invalid.damaged }
+  @number += 1
 }

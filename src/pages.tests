@@ -36,10 +36,10 @@ test "pages of any length have all of the entries" {
 test "a finder finds each path that has an entry, and no other" (length: u8, skips: u16) {
   entries = sample()
   pages = Pages.of(plain.encode(entries), 1 + Int(length))
-  var finder = Finder()
+  var finder = Finder(pages)
   for i, path in [".", "a", "a/l", "a/large", "a/larger", "a/é", "a/ê", "b", "ba", "bb", "c"] {
     if (skips >> i) % 2 == 1 { continue }
-    number = finder.find(pages, path)
+    number = finder.find(path)
     expect number == entries.find_where(each => each.path == path)
     if number is some(found) {
       expect finder.reader.entry() == entries[found]
@@ -51,9 +51,9 @@ test "a finder finds each path that has an entry, and no other" (length: u8, ski
 test "a finder goes to entries in any order" (length: u8, numbers: List<u8>) {
   entries = sample()
   pages = Pages.of(plain.encode(entries), 1 + Int(length))
-  var finder = Finder()
+  var finder = Finder(pages)
   for number in numbers.map(each => Int(each) % entries.size) {
-    finder.go_to(pages, number)
+    finder.go_to(number)
     expect finder.reader.entry() == entries[number]
   }
 }

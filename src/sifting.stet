@@ -115,22 +115,24 @@ pub fn Sifted.aside(self) -> Aside {
 }
 
 // Goes through the moves that were set aside.
-pub type MoveReader { done: Size = 0, from: Finder = Finder(), to: Finder = Finder() }
+pub type MoveReader { moves: [Move], from: Finder, to: Finder }
 
-pub fn MoveReader.new() -> MoveReader { MoveReader {} }
+pub fn MoveReader.new(sifted: Sifted) -> MoveReader {
+  MoveReader { moves: sifted.moves, from: Finder(sifted.known), to: Finder(sifted.arrivals) }
+}
 
 // Returns the next move's old path and its new one.
-pub fn MoveReader.next(edit self, sifted: Sifted) -> (Text, Text)? {
-  move = try sifted.moves.get(@done)
-  @done += 1
-  @from.go_to(sifted.known, move.from)
-  @to.go_to(sifted.arrivals, move.to)
+pub fn MoveReader.next(edit self) -> (Text, Text)? {
+  move = try @moves.first()
+  @moves = @moves[1..]
+  @from.go_to(move.from)
+  @to.go_to(move.to)
   (@from.reader.path_text(), @to.reader.path_text())
 }
 
 // Writes a manifest of the files that were set aside, and the entries in `next`.
 pub fn Sifted.write_manifest<E>(self, next: [Entry], write: fn([u8]) fails E | io.Error | Invalid) {
-  var merge = Merge { entries: next, moves: @moves, arrivals: @arrivals }
+  var merge = Merge { entries: next, moves: @moves, finder: Finder(@arrivals) }
   for page in @known.all {
     @known.for_each(page, (number, reader) => {
       if not @is_kept[number] { return }
@@ -149,14 +151,13 @@ type Merge {
   draft: Draft = Draft(),
   entries: [Entry],
   moves: [Move],
-  arrivals: read Pages,
-  finder: Finder = Finder(),
+  finder: Finder,  // of the arrivals
 }
 
 // Adds the first of those in order of path. Returns false if there's none before `limit`.
 fn Merge.add_one_before(edit self, limit: [u8]?) -> Bool {
   if @moves.first() is some(move) {
-    @finder.go_to(@arrivals, move.to)
+    @finder.go_to(move.to)
     path = @finder.reader.path
     if is_before(path, limit) and is_before(path, @entries.first()?.path.bytes) {
       @draft.packer.add_packed(@finder.reader)

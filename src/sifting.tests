@@ -84,17 +84,18 @@ fn World.scan(edit self) {
   seen = plain.read_tree(@root, entries)
   found = findings.compare(entries, seen.files)
 
-  var expected = "", printed = "", moves = MoveReader()
+  var expected = "", printed = ""
   outcome = report.write(entries, seen, found, Aside {}, () => none, text => expected.add(text))
 
   sifted = sift(@root, Pages.of(@saved, 1 + 20 * Sim.below(10)), any_pace())
+  var moves = MoveReader(sifted)
   left = findings.compare(sifted.entries, sifted.seen.files)
   expect outcome == report.write(
     sifted.entries,
     sifted.seen,
     left,
     sifted.aside(),
-    () => moves.next(sifted),
+    () => moves.next(),
     text => printed.add(text),
   )
   expect printed == expected

@@ -130,7 +130,7 @@ fn Walk.visit(self, folder: io.Folder, prefix: Str, take listing: Listing) -> Li
     if child.stat.kind is :file { load.add(child) }
   }
 
-  var steps = List<Step>(), finder = Finder(), rest = children[..]
+  var steps = List<Step>(), finder = Finder(@known), rest = children[..]
   if others.skipped > 0 or not others.blind_spots.is_empty() { steps.push(done(others)) }
   while rest.first() is some(first) {
     files = first_files(rest, @pace)
@@ -206,7 +206,7 @@ fn first_files(children: [Listed], pace: Pace) -> [Listed] {
 
 // Reads files whose folder was closed after its listing.
 fn Walk.read_later(self, prefix: Str, files: [Listed]) -> Batch {
-  var finder = Finder()
+  var finder = Finder(@known)
   if prefix.is_empty() { return @read_batch(@root, prefix, files, edit finder) }
   folder = @root.subfolder(prefix.trim_suffix("/")) catch e {
     fault = Fault { reason: e.reason }
@@ -226,7 +226,7 @@ fn Walk.read_batch(
   var batch = Batch {}
   for listed in files {
     path = prefix + listed.name
-    number = finder.find(@known, path)
+    number = finder.find(path)
     file = reading.read_file(folder, listed, path, (modified, contents) => {
       number is not none and finder.reader.describes(modified, contents)
     })
