@@ -1,6 +1,7 @@
 // Gives up the good sums of files under suspicion, which only the user may ask for.
 import ./findings
 import ./manifest { Entry }
+import ./matching
 import ./reading { File }
 import ./verdicts
 
@@ -44,10 +45,15 @@ pub fn accept(entries: [Entry], names: [Text], present: [File]) -> List<Entry> {
   // Nothing that the user named stays under suspicion.
   claim every entry in result { not is_chosen(entry, names) }
 
+  claim if matching.are_in_order(entries, present) and every file in present {
+    any entry in entries { entry.path == file.path and is_chosen(entry, names) }
+  } {
+    manifest.is_in_order(result)
+  }
+
   var next = entries.filter(entry => not is_chosen(entry, names))
   next.append(present.filter_map(file => findings.first_entry(file)))
-  next.sort_by(entry => entry.path[..])
-  next
+  manifest.put_in_order(next)
 }
 
 expect ["a/b", "./a/b", "a", "a/", ".", "./"].all(name => covers(name, "a/b"))

@@ -27,24 +27,46 @@ spec fn is_judged(finding: Finding, entries: [Entry], files: [File]) -> Bool {
     and verdicts.is_fair(verdict, entries[entry], files[file])
 }
 
-// Both lists are in order of path. The result has a finding for each file in turn, and then one for
-// each entry that's missing.
+// The path that a finding's entry may be saved under.
+spec fn saved_path(finding: Finding, entries: [Entry], files: [File]) -> Text? {
+  match finding {
+    :paired(_, file, _) | :copied(file, _) | :added(file) => files.get(file)?.path
+    :missing(entry) => if entries.get(entry) is some(lost) and lost.suspect is not none {
+      lost.path
+    } else {
+      none
+    }
+  }
+}
+
+pub spec fn have_own_paths(found: [Finding], entries: [Entry], files: [File]) -> Bool {
+  every j in 0..found.size {
+    every i in 0..j {
+      path = saved_path(found[j], entries, files)
+      path is none or path != saved_path(found[i], entries, files)
+    }
+  }
+}
+
+// The result has a finding for each file in turn, and then one for each entry that's missing.
 pub fn compare(entries: [Entry], files: [File]) -> List<Finding> {
+  proved require matching.are_in_order(entries, files)
+
   // Every old entry and every present file is accounted for exactly once.
   claim every entry in 0..entries.size { result.count(each => is_about_entry(each, entry)) == 1 }
   claim every file in 0..files.size { result.count(each => is_about_file(each, file)) == 1 }
   claim every finding in result { is_judged(finding, entries, files) }
 
   // Whatever else is in the folder, a file that changed silently is reported as damaged.
-  claim if matching.are_in_order(entries, files) {
-    every e, entry in entries {
-      every f, file in files {
-        if entry.path == file.path and verdicts.changed_silently(entry, file) {
-          result[f] == :paired(e, f, :damaged)
-        }
+  claim every e, entry in entries {
+    every f, file in files {
+      if entry.path == file.path and verdicts.changed_silently(entry, file) {
+        result[f] == :paired(e, f, :damaged)
       }
     }
   }
+
+  claim have_own_paths(result, entries, files)
 
   account_for(matching.pair_up(entries, files), entries, files)
 }
@@ -58,6 +80,14 @@ fn account_for(pairs: Pairing, entries: [Entry], files: [File]) -> List<Finding>
     if partner is some(e) {
       result[f] is :paired(entry, file, _) and entry == e and file == f
     }
+  }
+
+  claim every f in 0..files.size { is_about_file(result[f], f) }
+  claim every j in files.size..result.size {
+    result[j] is :missing(entry)
+      and entry < entries.size
+      and pairs.file_of[entry] is none
+      and every i in files.size..j { result[i] != result[j] }
   }
 
   originals = if pairs.entry_of.has(none) { by_fingerprint(entries) } else { Map() }
@@ -87,6 +117,8 @@ fn account_for(pairs: Pairing, entries: [Entry], files: [File]) -> List<Finding>
       found.count(each => is_about_entry(each, other))
         == Int(other < entry or pairs.file_of[other] is not none)
     }
+
+    invariant every j in files.size..found.size { found[j] is :missing(other) and other < entry }
 
     if partner is none { found.push(:missing(entry)) }
   }
@@ -131,12 +163,14 @@ pub fn next_manifest(entries: [Entry], files: [File], found: [Finding]) -> List<
     }
   }
 
-  var next = found.filter_map(finding => remembered(entries, files, finding))
-  next.sort_by(entry => entry.path[..])
-  next
+  claim if have_own_paths(found, entries, files) { manifest.is_in_order(result) }
+
+  manifest.put_in_order(found.filter_map(finding => remembered(entries, files, finding)))
 }
 
 fn remembered(entries: [Entry], files: [File], finding: Finding) -> Entry? {
+  claim if result is some(kept) { saved_path(finding, entries, files) == kept.path }
+
   match finding {
     :paired(entry, file, verdict) => verdicts.next_entry(entries[entry], files[file], verdict)
     :missing(entry) => if entries[entry].suspect is none { none } else { entries[entry] }
@@ -152,6 +186,7 @@ pub fn first_entry(file: File) -> Entry? {
 
 // No scan loses a suspect file's good sums, unless it has just read a file that has them.
 pub proof fn suspicion_lasts(entries: [Entry], files: [File], e: Size) {
+  require matching.are_in_order(entries, files)
   require e < entries.size and entries[e].suspect is not none
   claim if compare(entries, files) returns found
       and next_manifest(entries, files, found) returns next {

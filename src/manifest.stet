@@ -31,6 +31,21 @@ pub data Entry {
   suspect: u64? = none,
 }
 
+// No two entries have the same path either.
+pub spec fn is_in_order(entries: [Entry]) -> Bool {
+  every j in 0..entries.size {
+    every i in 0..j { entries[i].path < entries[j].path }
+  }
+}
+
+pub fn put_in_order(take entries: List<Entry>) -> List<Entry> {
+  claim is_permutation(result, old entries)
+  claim if (old entries).all_distinct(entry => entry.path) { is_in_order(result) }
+
+  entries.sort_by(entry => entry.path[..])
+  entries
+}
+
 pub table Invalid | message: LogLine {
   foreign         | "it isn't a manifest, or its start is damaged"
   newer           | "it was written by a newer version of this program"

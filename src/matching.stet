@@ -6,23 +6,17 @@ import ./reading { File }
 import ./verdicts
 
 pub spec fn are_in_order(entries: [Entry], files: [File]) -> Bool {
-  (every i in 0..entries.size {
-    every j in 0..i { entries[j].path < entries[i].path }
-  })
-    and every i in 0..files.size {
-      every j in 0..i { files[j].path < files[i].path }
-    }
+  manifest.is_in_order(entries) and reading.is_in_order(files)
 }
 
-// Both lists are in order of path.
 pub fn pair_up(entries: [Entry], files: [File]) -> Pairing {
+  proved require are_in_order(entries, files)
   claim result.file_of.size == entries.size and result.entry_of.size == files.size
-  claim if are_in_order(entries, files) {
-    every e, entry in entries {
-      every f, file in files {
-        if entry.path == file.path and verdicts.changed_silently(entry, file) {
-          result.file_of[e] == f
-        }
+  claim every e, entry in entries {
+    every f, file in files {
+      if entry.path == file.path
+          and (verdicts.changed_silently(entry, file) or entry.suspect is not none) {
+        result.file_of[e] == f
       }
     }
   }

@@ -102,6 +102,8 @@ pub fn Draft.finish<E>(take self, write: fn([u8]) fails E) {
 
 // Writes a manifest that has just these entries.
 pub fn write_all<E>(entries: [Entry], write: fn([u8]) fails E) {
+  require every i in 1..entries.size { entries[i - 1].path < entries[i].path }
+
   var draft = Draft()
   for entry in entries {
     draft.packer.add_entry(entry)

@@ -15,6 +15,13 @@ pub data Stamp { size: Size, modified: FileTime }
 pub data File { path: Text, stamp: Stamp, reading: Reading }
 pub type Reading = summed(Contents) | failed(Fault)
 
+// No two files have the same path either.
+pub spec fn is_in_order(files: [File]) -> Bool {
+  every j in 0..files.size {
+    every i in 0..j { files[i].path < files[j].path }
+  }
+}
+
 // `offset` is where the read that failed began, if it got that far.
 pub data Fault { reason: FsError, offset: Size? = none }
 

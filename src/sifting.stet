@@ -6,6 +6,7 @@
 // stays.
 import io
 import ./manifest { Entry, Invalid, Reader }
+import ./matching
 import ./packing { Draft }
 import ./pages { Finder, Pages }
 import ./reading { File, Stamp }
@@ -23,6 +24,7 @@ pub type Sifted {
   arrivals: Pages,      // the files that were read at new paths
   moves: List<Move>,    // in order of their new paths
 }
+  claim matching.are_in_order(@entries, @seen.files)
 
 // The numbers of a known entry and an arrival.
 data Move { from: Size, to: Size }
@@ -47,6 +49,7 @@ pub fn sift(root: io.Folder, take known: Pages, pace: Pace = Pace {}) -> Sifted 
 
   for (number, entry) in take entries_left(known, is_kept, leads) {
     if replace(edit is_kept[number], false) { seen.files.push(file_of(entry)) }
+    if entries.last() is some(last) and entry.path <= last.path { fail Invalid.damaged }
     entries.push(entry)
   }
 
@@ -60,6 +63,8 @@ pub fn record<E>(
   pace: Pace,
   write: fn([u8]) fails E | io.Error | Invalid,
 ) -> (Tree, Aside) {
+  claim if succeeds { reading.is_in_order(result.0.files) }
+
   var (seen, new) = read(root, Pages.empty(), pace, _ => {}, write)
   seen.complete([])
   (seen, Aside { new })
@@ -132,6 +137,8 @@ pub fn MoveReader.next(edit self) -> (Text, Text)? {
 
 // Writes a manifest of the files that were set aside, and the entries in `next`.
 pub fn Sifted.write_manifest<E>(self, next: [Entry], write: fn([u8]) fails E | io.Error | Invalid) {
+  proved require manifest.is_in_order(next)
+
   var merge = Merge { entries: next, moves: @moves, finder: Finder(@arrivals) }
   for page in @known.all {
     @known.for_each(page, (number, reader) => {

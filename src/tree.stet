@@ -18,9 +18,14 @@ pub fn Tree.add(edit self, batch: Batch) {
 // Adds each of the `known` files that's in a blind spot as unreadable, so that it isn't taken for
 // one that was deleted. Then puts the tree in order.
 pub fn Tree.complete(edit self, known: [Entry]) {
+  claim reading.is_in_order(@files)
+
   if not @blind_spots.is_empty() { @files.append(hidden_files(known, @blind_spots)) }
   @blind_spots.sort_by(spot => spot.path[..])
   @files.sort_by(file => file.path[..])
+  if any i in 1..@files.size { @files[i - 1].path == @files[i].path } {
+    panic("a walk comes to each path once")
+  }
 }
 
 // Reads those of the paths that are still regular files. Fails if any of them can't be read.
