@@ -120,6 +120,12 @@ pub fn Reader.advance(edit self) -> Bool {
   true
 }
 
+// What `advance` leaves, for claims to use.
+pub fn Reader.advanced(self) -> Reader? {
+  var next = copy self
+  if next.advance() { next } else { none }
+}
+
 // The input ends at the offset `end`.
 inline fn read_details(edit input: Cursor, end: Size) -> Details {
   require input.rest.size <= end
@@ -161,6 +167,9 @@ pub fn Reader.describes(self, modified: FileTime, contents: Contents) -> Bool {
     result == (entry.suspect is none and entry.modified == modified and entry.contents == contents)
   }
 
+  spec on = @current()
+  claim result == (on.suspect is none and on.modified == modified and on.contents == contents)
+
   packed = @packed_sums()
   @details.suspect is none
     and @details.modified == modified
@@ -170,7 +179,21 @@ pub fn Reader.describes(self, modified: FileTime, contents: Contents) -> Bool {
     and every block, sum in contents.sums { packed.load_le64(block * 8) == sum }
 }
 
+// The entry that it's on. A manifest that has been opened has no path that isn't UTF-8.
+pub spec fn Reader.current(self) -> Entry {
+  packed = @packed_sums()
+  sums = range_list(0, packed.size / 8).map(block => packed.load_le64(block * 8))
+  Entry {
+    path: @path.utf8() else "",
+    modified: @details.modified,
+    contents: Contents { size: @details.size, sums, ending: @details.ending },
+    suspect: @details.suspect,
+  }
+}
+
 pub fn Reader.entry(self) -> Entry {
+  claim if succeeds { result == @current() }
+
   packed = @packed_sums()
   sums = List.filled_by(packed.size / 8, block => packed.load_le64(block * 8))
   Entry {

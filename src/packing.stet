@@ -13,7 +13,10 @@ pub type Packer {
   pub readonly bytes: List<u8> = [],
   pub readonly count: Size = 0,
   last_path: List<u8> = [],
+  // That they read back is only tested.
+  pub readonly added: ProofOnly<List<Entry>> = proof_only([]),
 }
+  claim @count == @added.size
 
 pub fn Packer.new() -> Packer { Packer {} }
 
@@ -24,7 +27,9 @@ pub fn Packer.add(
   contents: Contents,
   suspect: u64? = none,
 ) {
-  @put_path(path)
+  claim @added == old @added + [Entry { path, modified, contents, suspect }]
+
+  @put_path(path, proof_only(Entry { path, modified, contents, suspect }))
   leb128.put_zigzag(edit @bytes, modified.seconds)
   leb128.put(edit @bytes, u64(modified.subsecond_nanos))
   leb128.put(edit @bytes, u64(contents.size))
@@ -40,21 +45,33 @@ pub fn Packer.add_entry(edit self, entry: Entry) {
 
 // Adds the entry that the reader is on.
 pub fn Packer.add_packed(edit self, reader: Reader) {
-  @put_path(reader.path)
+  claim @added == old @added + [reader.current()]
+
+  @put_path(reader.path, proof_only(reader.current()))
   @bytes.extend(reader.packed_details())
 }
 
 // Adds all of another's entries. Only the first has to be packed again.
 pub fn Packer.append(edit self, take other: Packer) {
+  claim @added == old @added + old other.added
+
+  if other.count == 0 { return }
+  spec joined = @added + other.added
   var reader = Reader(take other.bytes)
-  if not reader.advance() { return }
+  if not reader.advance() { panic("what was packed reads back") }
   @add_packed(reader)
   @bytes.extend(reader.bytes[reader.details.to..])
   @count += other.count - 1
+  @added = proof_only(joined)
   @last_path = take other.last_path
 }
 
-fn Packer.put_path(edit self, path: [u8]) {
+// Begins an entry.
+fn Packer.put_path(edit self, path: [u8], entry: ProofOnly<Entry>) {
+  // The check below lets no path through that's repeated or out of order.
+  claim old @last_path < path and @last_path == path
+  claim @added == old @added + [entry]
+
   shared = shared_length(path, @last_path)
   if path[shared..] <= @last_path[shared..] { panic("entries are packed in order of path") }
 
@@ -63,14 +80,26 @@ fn Packer.put_path(edit self, path: [u8]) {
   @last_path.truncate(shared)
   @last_path.extend(path[shared..])
   @count += 1
+  @added = proof_only(@added + [entry])
 }
 
 // Returns how many bytes are the same at the start of both.
 fn shared_length(a: [u8], b: [u8]) -> Size {
+  claim result <= min(a.size, b.size) and a[..result] == b[..result]
+
   limit = min(a.size, b.size)
   var at: Size = 0
   while at + 8 <= limit {
+    invariant every i in 0..at { a[i] == b[i] }
+
     difference = a.load_le64(at) ^ b.load_le64(at)
+    prove every i in 0..8 {
+      if i < difference.trailing_zeros() / 8 { a[at + i] == b[at + i] }
+    } by {
+      cases i
+    }
+
+    prove every i in at..at + difference.trailing_zeros() / 8 { a[i] == b[i] } by { cases i - at }
     if difference != 0 { return at + difference.trailing_zeros() / 8 }
     at += 8
   }

@@ -42,7 +42,7 @@ pub type Page {
   sum: u64,
   bytes: ProofOnly<List<u8>>,  // what it had when the manifest was checked
 } where from < to and first_path.size > 0
-  claim @sum == xxh.xxh64_spec(@bytes, 0)
+  claim @bytes.size <= 1 << 48 and @sum == xxh.xxh64_spec(@bytes, 0)
 
 type Source = file(io.File) | memory(List<u8>)
 
@@ -220,9 +220,39 @@ fn read_first(
   }
 }
 
+// Whether each page that was read again had the bytes that were checked. If not, the manifest was
+// overwritten during the run by other bytes that have the same XXH64.
+pub spec fn are_unaltered() -> Bool {
+  every Pages.read(_, page) returned reader { reader.bytes == page.bytes }
+}
+
+// What the checked bytes decode to.
+pub spec fn Pages.entry(self, number: Int) -> Entry {
+  opaque
+
+  page = @all.first_where(each => number < each.to) else return no_entry()
+  page.reader_on(number)?.current() else no_entry()
+}
+
+spec fn no_entry() -> Entry { Reader([]).current() }
+
+spec fn Page.reader_on(self, number: Int) -> Reader? {
+  decreases max(number + 1, 0)
+
+  if number < @from { return Reader(@bytes, @first_path[..@first_path.size - 1]) }
+  (try @reader_on(number - 1)).advanced()
+}
+
+proof fn entry_is_on_page(pages: Pages, page: Size, number: Int) {
+  require page < pages.all.size and pages.all[page].from <= number < pages.all[page].to
+  claim number < pages.count
+  claim pages.entry(number) == (pages.all[page].reader_on(number)?.current() else no_entry())
+}
+
 // Returns a reader that's on the page's first entry.
 fn Pages.read(self, page: Page) -> Reader {
   claim if succeeds { xxh.xxh64(result.bytes) == page.sum }
+  claim if succeeds and result.bytes == page.bytes { page.reader_on(page.from) == result }
 
   bytes = @source.read(page.offset, page.length)
   if xxh.xxh64(bytes) != page.sum { fail Invalid.damaged }
@@ -288,10 +318,24 @@ pub type Finder {
   page: Size? = none,
   number: Size = 0,
   pub readonly reader: Reader,
+  // This is `are_unaltered` for the pages that it has read.
+  pub readonly is_unaltered: ProofOnly<Bool> = proof_only(true),
 }
   claim if @page is some(page) {
     page < @pages.all.size and @pages.all[page].from <= @number < @pages.all[page].to
   }
+  claim if @page is some(page) and @is_unaltered { @pages.all[page].reader_on(@number) == @reader }
+  claim every method { identical(@pages, old @pages) }
+  claim every method {
+    if @is_unaltered { old @is_unaltered }
+  }
+  claim every method {
+    if are_unaltered() and old @is_unaltered { @is_unaltered }
+  }
+
+pub spec fn Finder.is_on(self, number: Int) -> Bool {
+  not @is_unaltered or @pages.entry(number) == @reader.current()
+}
 
 pub fn Finder.new(pages: Pages) -> Finder { Finder { pages, reader: Reader([]) } }
 
@@ -299,6 +343,9 @@ pub fn Finder.new(pages: Pages) -> Finder { Finder { pages, reader: Reader([]) }
 // be asked for in order.
 pub fn Finder.find(edit self, path: [u8]) -> Size? {
   claim never panics
+  claim if succeeds and result is some(number) {
+    number < @pages.count and @is_on(number) and @reader.path == path
+  }
 
   all = @pages.all
   if not (@page is some(page) and @pages.ends_after(page, path)) {
@@ -310,6 +357,7 @@ pub fn Finder.find(edit self, path: [u8]) -> Size? {
   }
 
   while @reader.path < path and @is_on_page(@number + 1) { @step() }
+  proof entry_is_on_page(@pages, @page else 0, @number)
   if @reader.path == path { @number } else { none }
 }
 
@@ -317,12 +365,14 @@ pub fn Finder.find(edit self, path: [u8]) -> Size? {
 pub fn Finder.go_to(edit self, number: Size) {
   require number < @pages.count
   claim never panics
+  claim if succeeds { @is_on(number) }
 
   if not @is_on_page(number) {
     @turn_to(@pages.all.partition_point(each => each.to <= number))
   }
 
   while @number < number { @step() }
+  proof entry_is_on_page(@pages, @page else 0, @number)
 }
 
 // Whether the entry can be reached without reading a page.
@@ -340,6 +390,7 @@ fn Finder.turn_to(edit self, page: Size) {
   require page < @pages.all.size
 
   @reader = @pages.read(@pages.all[page])
+  @is_unaltered = proof_only(@is_unaltered and @reader.bytes == @pages.all[page].bytes)
   @page = page
   @number = @pages.all[page].from
 }

@@ -40,6 +40,8 @@ pub fn read_file(
   take path: Text,
   is_recorded: fn(FileTime, Contents) -> Bool,
 ) -> File {
+  claim result.path == old path
+
   if read_small(folder, listed) is some(contents)
       and (is_recorded(listed.stat.modified, contents) or is_as_listed(folder, listed)) {
     return File { path, stamp: Stamp.of(listed.stat), reading: :summed(contents) }

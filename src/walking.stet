@@ -10,6 +10,7 @@ import ./manifest { Invalid }
 import ./packing { Packer }
 import ./pages { Finder, Pages }
 import ./reading { Fault, File, Listed }
+import ./verdicts
 
 pub const manifest_name = ".rotcheck"
 
@@ -23,6 +24,14 @@ pub data Batch {
   files: List<File> = [],           // all of the other files
   blind_spots: List<BlindSpot> = [],
   skipped: Size = 0,  // links, pipes and devices
+}
+
+spec fn Batch.file_count(self) -> Int { @unchanged.size + @arrivals.count + @files.size }
+
+spec fn Batch.has(self, file: File, known: Pages) -> Bool {
+  @files.has(file)
+    or (any entry in @arrivals.added { verdicts.is_unchanged(entry, file) })
+    or any number in @unchanged { verdicts.is_unchanged(known.entry(number), file) }
 }
 
 // How the work is divided, which never changes what's found.
@@ -223,21 +232,60 @@ fn Walk.read_batch(
   files: [Listed],
   edit finder: Finder,
 ) -> Batch {
+  proved require identical(finder.pages, @known)
+  claim identical(finder.pages, @known)
+
+  // The batch has each file that was read, as it was read, and nothing else.
+  claim if succeeds { result.file_count() == files.size }
+  claim if succeeds and finder.is_unaltered {
+    every reading.read_file returned file { result.has(file, @known) }
+  }
+
   var batch = Batch {}
-  for listed in files {
+  for done, listed in files {
+    invariant identical(finder.pages, @known) and batch.file_count() == done
+    invariant if finder.is_unaltered {
+      every reading.read_file returned file { batch.has(file, @known) }
+    }
+
     path = prefix + listed.name
     number = finder.find(path)
     file = reading.read_file(folder, listed, path, (modified, contents) => {
       number is not none and finder.reader.describes(modified, contents)
     })
 
-    match (number, file.reading) {
-      (some(entry), :summed(contents)) if finder.reader.describes(file.stamp.modified, contents) =>
-        batch.unchanged.push(entry)
-      (none, :summed(contents)) => batch.arrivals.add(file.path, file.stamp.modified, contents)
-      else => batch.files.push(file)
-    }
+    batch.add(file, number, finder)
   }
 
   batch
+}
+
+// `number` is that of the entry at the file's path, which the finder is on.
+fn Batch.add(edit self, take file: File, number: Size?, finder: Finder) {
+  proved require if number is some(entry) {
+    finder.is_on(entry) and finder.reader.path == file.path.bytes
+  }
+
+  // A file is set aside as unchanged just if its entry has its path, time, size and sums, and isn't
+  // under suspicion.
+  claim if finder.is_unaltered {
+    if number is some(entry) and verdicts.is_unchanged(finder.pages.entry(entry), old file) {
+      @unchanged == old @unchanged + [entry]
+    } else {
+      @unchanged == old @unchanged
+    }
+  }
+
+  claim @file_count() == (old self).file_count() + 1
+  claim if finder.is_unaltered { @has(old file, finder.pages) }
+  claim every other: File {
+    if (old self).has(other, finder.pages) { @has(other, finder.pages) }
+  }
+
+  match (number, file.reading) {
+    (some(entry), :summed(contents)) if finder.reader.describes(file.stamp.modified, contents) =>
+      @unchanged.push(entry)
+    (none, :summed(contents)) => @arrivals.add(file.path, file.stamp.modified, contents)
+    else => @files.push(file)
+  }
 }
