@@ -179,6 +179,19 @@ pub fn Reader.describes(self, modified: FileTime, contents: Contents) -> Bool {
     and every block, sum in contents.sums { packed.load_le64(block * 8) == sum }
 }
 
+// Whether the two entries are the same, apart from their paths.
+pub fn Reader.has_details_of(self, other: Reader) -> Bool {
+  claim if result {
+    other.current() == Entry { ..@current(), path: other.current().path }
+  }
+
+  @details.suspect == other.details.suspect
+    and @details.modified == other.details.modified
+    and @details.size == other.details.size
+    and @details.ending == other.details.ending
+    and @packed_sums() == other.packed_sums()
+}
+
 // The entry that it's on. A manifest that has been opened has no path that isn't UTF-8.
 pub spec fn Reader.current(self) -> Entry {
   packed = @packed_sums()

@@ -325,13 +325,15 @@ pub type Finder {
     page < @pages.all.size and @pages.all[page].from <= @number < @pages.all[page].to
   }
   claim if @page is some(page) and @is_unaltered { @pages.all[page].reader_on(@number) == @reader }
-  claim every method { identical(@pages, old @pages) }
-  claim every method {
-    if @is_unaltered { old @is_unaltered }
-  }
+  claim every method { @follows(old self) }
   claim every method {
     if are_unaltered() and old @is_unaltered { @is_unaltered }
   }
+
+// Whether this could be the same finder at a later time.
+pub spec fn Finder.follows(self, earlier: Finder) -> Bool {
+  identical(@pages, earlier.pages) and (earlier.is_unaltered or not @is_unaltered)
+}
 
 pub spec fn Finder.is_on(self, number: Int) -> Bool {
   not @is_unaltered or @pages.entry(number) == @reader.current()

@@ -20,41 +20,262 @@ pub type Sifted {
   pub readonly seen: Tree,
 
   pub readonly known: Pages,
-  is_kept: List<Bool>,  // whether each of the known entries was set aside as unchanged
-  arrivals: Pages,      // the files that were read at new paths
-  moves: List<Move>,    // in order of their new paths
+  fates: List<Fate>,                           // one for each of the known entries
+  arrivals: Pages,                             // the files that were read at new paths
+  moves: List<Move>,                           // in order of their new paths
+  pub readonly is_unaltered: ProofOnly<Bool>,  // as in `pages.are_unaltered`
 }
   claim matching.are_in_order(@entries, @seen.files)
+  // Each known entry is either unchanged, or in one move, or left to compare just as it was saved.
+  claim @fates.size == @known.count and are_paired(@moves, @fates, @arrivals.count)
+  claim @entries.size == @fates.count(fate => fate.is_left)
+  claim if @is_unaltered { @entries == left_entries(@known, @fates, @fates.size) }
+  claim if @is_unaltered {
+    every move in @moves {
+      simple_moves.is_simple(@known.entry(move.from), @arrivals.entry(move.to))
+    }
+  }
+
+// What becomes of a known entry. A `twin` is unchanged, but has the contents of one that's left.
+table Fate  | is_left: Bool {
+  unchanged | false
+  moved     | false
+  twin      | true
+  changed   | true
+}
 
 // The numbers of a known entry and an arrival.
 data Move { from: Size, to: Size }
+
+// Whether just the entries that have moved are in a move, and no entry or arrival is in two.
+spec fn are_paired(moves: [Move], fates: [Fate], arrival_count: Int) -> Bool {
+  moves.size == fates.count(fate => fate is :moved)
+    and (every move in moves { move.from < fates.size and move.to < arrival_count })
+    and (every number, fate in fates {
+      moves.count(move => move.from == number) == Int(fate is :moved)
+    })
+    and every j in 0..moves.size {
+      every i in 0..j { moves[i].to < moves[j].to }
+    }
+}
+
+// These three are about the numbers below `end`.
+spec fn left_entries(known: Pages, fates: [Fate], end: Int) -> List<Entry> {
+  range_list(0, end)
+    .filter(number => fates.get(number)?.is_left == true)
+    .map(number => known.entry(number))
+}
+
+spec fn twin_files(known: Pages, fates: [Fate], end: Int) -> List<File> {
+  range_list(0, end)
+    .filter(number => fates.get(number) == :twin)
+    .map(number => file_of(known.entry(number)))
+}
+
+spec fn unmoved_files(arrivals: Pages, moves: [Move], end: Int) -> List<File> {
+  range_list(0, end)
+    .filter(number => not moves.any(move => move.to == number))
+    .map(number => file_of(arrivals.entry(number)))
+}
 
 // How many files were set aside.
 pub data Aside { unchanged: Size = 0, moved: Size = 0, new: Size = 0 }
 
 pub fn sift(root: io.Folder, take known: Pages, pace: Pace = Pace {}) -> Sifted {
-  var is_kept = List.filled(known.count, false), packed = List<u8>()
-  var seen =
-    read(root, known, pace, number => is_kept[number] = true, piece => packed.extend(piece)).0
-  arrivals = Pages.of(packed)
-  leads = Leads(known, is_kept, arrivals, seen)
+  claim if succeeds { identical(result.known, old known) }
 
-  var moves = List<Move>(), entries = List<Entry>()
-  for page in arrivals.all {
-    arrivals.for_each(page, (to, reader) => match leads.origin(reader.fingerprint()) {
-      some(from) => moves.push(Move { from, to })
-      none => seen.files.push(file_of(reader.entry()))
-    })
+  var is_unchanged = List.filled(known.count, false), packed = List<u8>()
+  seen =
+    read(root, known, pace, number => is_unchanged[number] = true, piece => packed.extend(piece)).0
+  set_aside(known, is_unchanged, Pages.of(packed), seen)
+}
+
+// Each file that the walk found is one that `is_unchanged`, or one of the `arrivals`, or in `seen`.
+// The leads only make proposals, so no claim here depends on them.
+fn set_aside(
+  take known: Pages,
+  is_unchanged: [Bool],
+  take arrivals: Pages,
+  take seen: Tree,
+) -> Sifted {
+  require is_unchanged.size == known.count
+  claim if succeeds {
+    identical(result.known, old known) and identical(result.arrivals, old arrivals)
   }
 
-  for (number, entry) in take entries_left(known, is_kept, leads) {
-    if replace(edit is_kept[number], false) { seen.files.push(file_of(entry)) }
+  claim if succeeds {
+    every number, fate in result.fates { is_unchanged[number] == (fate is :unchanged | :twin) }
+  }
+
+  // No move explains away an entry that's under suspicion, or whose path has a file that changed.
+  claim if succeeds and result.is_unaltered {
+    every number in 0..is_unchanged.size {
+      entry = result.known.entry(number)
+      if entry.suspect is not none or any file in old seen.files { file.path == entry.path } {
+        is_unchanged[number] or result.entries.has(entry)
+      }
+    }
+  }
+
+  // Each file that isn't set aside is left to compare, exactly once.
+  claim if succeeds and result.is_unaltered {
+    is_permutation(
+      result.seen.files,
+      old seen.files
+        + unmoved_files(result.arrivals, result.moves, result.arrivals.count)
+        + twin_files(result.known, result.fates, result.fates.size)
+        + tree.hidden_files(result.entries, old seen.blind_spots),
+    )
+  }
+
+  taken = Set.of(seen.files.map(file => file.path[..]))
+  leads = Leads(known, is_unchanged, arrivals, seen, taken)
+  var fates = first_fates(is_unchanged, leads.twins(known, is_unchanged))
+  var was = Finder(known), now = Finder(arrivals)
+  moves = confirm_moves(leads, taken, edit fates, edit was, edit now)
+  prove if was.is_unaltered and now.is_unaltered {
+    every move in moves {
+      every file in seen.files { file.path != known.entry(move.from).path }
+    }
+  }
+
+  add_unmoved(edit seen.files, moves, edit now)
+  entries = unpack_left(fates, edit seen.files, edit was)
+  seen.complete(entries)
+  spec is_unaltered = was.is_unaltered and now.is_unaltered
+  prove every number, fate in fates {
+    if is_unaltered and fate is :moved {
+      known.entry(number).suspect is none
+        and every file in old seen.files { file.path != known.entry(number).path }
+    }
+  } by {
+    count_range(moves, move => move.from == number)
+  }
+
+  Sifted { entries, seen, known, fates, arrivals, moves, is_unaltered: proof_only(is_unaltered) }
+}
+
+fn first_fates(is_unchanged: [Bool], twins: [Size]) -> List<Fate> {
+  claim result.size == is_unchanged.size
+  claim every number, fate in result {
+    if is_unchanged[number] { fate is :unchanged | :twin } else { fate is :changed }
+  }
+
+  var fates = is_unchanged.map(each => if each { Fate.unchanged } else { Fate.changed })
+  for number in twins {
+    if is_unchanged[number] { fates[number] = :twin }
+  }
+
+  fates
+}
+
+// Returns the moves that the leads propose, if they really are simple. `was` finds the known
+// entries, and `now` the arrivals. `taken` has the paths of the files that changed in place.
+fn confirm_moves(
+  leads: Leads,
+  taken: Set<Str>,
+  edit fates: List<Fate>,
+  edit was: Finder,
+  edit now: Finder,
+) -> List<Move> {
+  proved require not fates.has(:moved)
+  claim was.follows(old was) and now.follows(old now) and fates.size == old fates.size
+  claim every number, fate in old fates {
+    fates[number] == fate or (fate is :changed and fates[number] is :moved)
+  }
+
+  claim if succeeds { are_paired(result, fates, now.pages.count) }
+  claim if succeeds and was.is_unaltered and now.is_unaltered {
+    every move in result { move.is_simple(was.pages, now.pages, taken) }
+  }
+
+  var moves = List<Move>()
+  if not leads.has_moves() { return moves }
+  for to in 0..now.pages.count {
+    invariant was.follows(old was) and now.follows(old now) and fates.size == old fates.size
+    invariant are_paired(moves, fates, to)
+    invariant if was.is_unaltered and now.is_unaltered {
+      every move in moves { move.is_simple(was.pages, now.pages, taken) }
+    }
+
+    now.go_to(to)
+    from = leads.origin(now.reader.fingerprint()) else continue
+    was.go_to(from)
+    if fates[from] is :changed
+        and not taken.has(was.reader.path_text())
+        and simple_moves.confirms(was.reader, now.reader) {
+      fates[from] = :moved
+      moves.push(Move { from, to })
+    }
+  }
+
+  moves
+}
+
+spec fn Move.is_simple(self, known: Pages, arrivals: Pages, taken: Set<Str>) -> Bool {
+  simple_moves.is_simple(known.entry(@from), arrivals.entry(@to))
+    and not taken.has(known.entry(@from).path)
+}
+
+// Adds the arrivals that aren't in a move.
+fn add_unmoved(edit files: List<File>, moves: [Move], edit now: Finder) {
+  claim now.follows(old now)
+  claim if succeeds and now.is_unaltered {
+    files == old files + unmoved_files(now.pages, moves, now.pages.count)
+  }
+
+  var has_moved = List.filled(now.pages.count, false)
+  for done, move in moves {
+    invariant has_moved.size == now.pages.count
+    invariant every number, flag in has_moved {
+      flag == moves[..done].any(each => each.to == number)
+    }
+
+    has_moved[move.to] = true
+  }
+
+  for number in 0..has_moved.size {
+    invariant now.follows(old now)
+    invariant if now.is_unaltered { files == old files + unmoved_files(now.pages, moves, number) }
+
+    if has_moved[number] { continue }
+    now.go_to(number)
+    files.push(file_of(now.reader.entry()))
+  }
+}
+
+// Returns the entries that are left, and adds the twins' files.
+fn unpack_left(fates: [Fate], edit files: List<File>, edit was: Finder) -> List<Entry> {
+  claim was.follows(old was)
+  claim if succeeds {
+    manifest.is_in_order(result) and result.size == fates.count(fate => fate.is_left)
+  }
+
+  claim if succeeds and was.is_unaltered {
+    result == left_entries(was.pages, fates, fates.size)
+      and files == old files + twin_files(was.pages, fates, fates.size)
+  }
+
+  claim if succeeds and was.is_unaltered {
+    every number, fate in fates { not fate.is_left or result.has(was.pages.entry(number)) }
+  }
+
+  var entries = List<Entry>()
+  for number, fate in fates {
+    invariant was.follows(old was) and manifest.is_in_order(entries)
+    invariant entries.size == fates[..number].count(each => each.is_left)
+    invariant if was.is_unaltered { entries == left_entries(was.pages, fates, number) }
+    invariant if was.is_unaltered { files == old files + twin_files(was.pages, fates, number) }
+
+    if not fate.is_left { continue }
+    was.go_to(number)
+    entry = was.reader.entry()
     if entries.last() is some(last) and entry.path <= last.path { fail Invalid.damaged }
+    if fate is :twin { files.push(file_of(entry)) }
     entries.push(entry)
   }
 
-  seen.complete(entries)
-  Sifted { entries, seen, known, is_kept, arrivals, moves }
+  entries
 }
 
 // Writes a folder's first manifest as its files are read, and sets aside all that go into it.
@@ -92,31 +313,17 @@ fn read<E>(
   (seen, count)
 }
 
-// Returns the entries that can't be set aside, with their numbers.
-fn entries_left(known: Pages, is_unchanged: [Bool], leads: Leads) -> List<(Size, Entry)> {
-  has_open = leads.has_open()
-  known.gather(
-    page => has_open or is_unchanged[page.from..page.to].has(false),
-    (number, reader) => {
-      fingerprint = reader.fingerprint()
-      is_left = if is_unchanged[number] {
-        leads.is_open(fingerprint)
-      } else {
-        leads.origin(fingerprint) is none
-      }
-
-      if is_left { (number, reader.entry()) } else { none }
-    },
-  )
-}
-
 fn file_of(entry: Entry) -> File {
   stamp = Stamp { size: entry.contents.size, modified: entry.modified }
   File { path: entry.path, stamp, reading: :summed(entry.contents) }
 }
 
 pub fn Sifted.aside(self) -> Aside {
-  Aside { unchanged: @is_kept.count(each => each), moved: @moves.size }
+  // Each known entry is counted once.
+  claim @entries.size + result.unchanged + result.moved == @known.count and result.new == 0
+  claim result.moved == @fates.count(fate => fate is :moved)
+
+  Aside { unchanged: @fates.count(fate => fate is :unchanged), moved: @moves.size }
 }
 
 // Goes through the moves that were set aside.
@@ -142,7 +349,7 @@ pub fn Sifted.write_manifest<E>(self, next: [Entry], write: fn([u8]) fails E | i
   var merge = Merge { entries: next, moves: @moves, finder: Finder(@arrivals) }
   for page in @known.all {
     @known.for_each(page, (number, reader) => {
-      if not @is_kept[number] { return }
+      if @fates[number] is not :unchanged { return }
       while merge.add_one_before(reader.path) { merge.draft.spill(write) }
       merge.draft.packer.add_packed(reader)
       merge.draft.spill(write)

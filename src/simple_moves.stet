@@ -4,10 +4,33 @@
 // a path that had no entry, and nothing else that changed has those contents. moves.stet would pair
 // the two by its `everything` clue, and they'd have no bearing on how it pairs the rest.
 import xxh
-import ./manifest { Reader }
+import ./manifest { Entry, Reader }
 import ./pages { Pages }
 import ./reading { Stamp }
 import ./tree { Tree }
+
+// Whether two entries differ only in their folders, and neither is under suspicion.
+pub spec fn is_simple(was: Entry, now: Entry) -> Bool {
+  now == Entry { ..was, path: now.path }
+    and was.suspect is none
+    and name_of(now.path) == name_of(was.path)
+}
+
+// The leads go by fingerprints. This compares the entries themselves.
+pub fn confirms(was: Reader, now: Reader) -> Bool {
+  claim if succeeds and result { is_simple(was.current(), now.current()) }
+
+  name_of(was.path_text()) == name_of(now.path_text())
+    and was.details.suspect is none
+    and was.has_details_of(now)
+}
+
+fn name_of(path: [u8]) -> [u8] {
+  claim not result.has('/') and (path == result or path.ends_with(['/'] + result))
+
+  (before, after) = path.cut_last('/')
+  after else before
+}
 
 // What has become of some contents. Those that are `tangled` can't be a simple move.
 type Lead = vacated(entry: Size, identity: u64) | moved(entry: Size) | tangled
@@ -18,9 +41,16 @@ pub type Leads { by_contents: Map<u64, Lead> }
 // What's known of an entry whose file isn't unchanged.
 data Trace { good: u64, last_seen: u64?, lead: Lead }
 
-// `arrivals` has the files that were read at new paths, and `seen` the others that changed.
-pub fn Leads.new(known: Pages, is_unchanged: [Bool], arrivals: Pages, seen: Tree) -> Leads {
-  var leads = Leads.of_entries(known, is_unchanged, seen)
+// `arrivals` has the files that were read at new paths, and `seen` the others that changed,
+// whose paths are `taken`.
+pub fn Leads.new(
+  known: Pages,
+  is_unchanged: [Bool],
+  arrivals: Pages,
+  seen: Tree,
+  taken: Set<Str>,
+) -> Leads {
+  var leads = Leads.of_entries(known, is_unchanged, seen, taken)
   for file in seen.files {
     if file.reading is :summed(contents) { leads.by_contents[contents.fingerprint()] = :tangled }
   }
@@ -38,8 +68,7 @@ pub fn Leads.new(known: Pages, is_unchanged: [Bool], arrivals: Pages, seen: Tree
   leads
 }
 
-fn Leads.of_entries(known: Pages, is_unchanged: [Bool], seen: Tree) -> Leads {
-  taken = Set.of(seen.files.map(file => file.path[..]))
+fn Leads.of_entries(known: Pages, is_unchanged: [Bool], seen: Tree, taken: Set<Str>) -> Leads {
   hidden = tree.Hidden(seen.blind_spots)
 
   // A file that has another entry's size and time may have taken its own entry's path by a move.
@@ -70,8 +99,7 @@ fn Leads.add(edit self, trace: Trace) {
 
 // Returns one number for the entry's name, time and contents.
 fn identity_of(reader: Reader) -> u64 {
-  (before, after) = reader.path.cut_last('/')
-  xxh.xxh64(reader.packed_details(), seed: xxh.xxh64(after else before))
+  xxh.xxh64(reader.packed_details(), seed: xxh.xxh64(name_of(reader.path)))
 }
 
 // Returns the number of the entry that had these contents, if they've made a simple move.
@@ -79,9 +107,21 @@ pub fn Leads.origin(self, fingerprint: u64) -> Size? {
   if @by_contents.get(fingerprint) is some(:moved(entry)) { entry } else { none }
 }
 
-// Whether an entry or a file that has these contents is left to the full comparison.
-pub fn Leads.is_open(self, fingerprint: u64) -> Bool {
-  @by_contents.get(fingerprint) is some(lead) and lead is not :moved(_)
+pub fn Leads.has_moves(self) -> Bool { @by_contents.any((_, lead) => lead is :moved(_)) }
+
+// Returns the unchanged entries whose contents are also left to the full comparison.
+pub fn Leads.twins(self, known: Pages, is_unchanged: [Bool]) -> List<Size> {
+  if @by_contents.all((_, lead) => lead is :moved(_)) { return [] }
+  known.gather(
+    page => is_unchanged[page.from..page.to].has(true),
+    (number, reader) => if is_unchanged[number] and @is_open(reader.fingerprint()) {
+      number
+    } else {
+      none
+    },
+  )
 }
 
-pub fn Leads.has_open(self) -> Bool { @by_contents.any((_, lead) => lead is not :moved(_)) }
+fn Leads.is_open(self, fingerprint: u64) -> Bool {
+  @by_contents.get(fingerprint) is some(lead) and lead is not :moved(_)
+}

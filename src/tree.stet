@@ -19,8 +19,9 @@ pub fn Tree.add(edit self, batch: Batch) {
 // one that was deleted. Then puts the tree in order.
 pub fn Tree.complete(edit self, known: [Entry]) {
   claim reading.is_in_order(@files)
+  claim is_permutation(@files, old @files + hidden_files(known, old @blind_spots))
 
-  if not @blind_spots.is_empty() { @files.append(hidden_files(known, @blind_spots)) }
+  @files.append(hidden_files(known, @blind_spots))
   @blind_spots.sort_by(spot => spot.path[..])
   @files.sort_by(file => file.path[..])
   if any i in 1..@files.size { @files[i - 1].path == @files[i].path } {
@@ -49,7 +50,12 @@ pub fn read_paths(root: io.Folder, paths: [Text]) -> List<File> {
   files
 }
 
-fn hidden_files(known: [Entry], blind_spots: [BlindSpot]) -> List<File> {
+pub fn hidden_files(known: [Entry], blind_spots: [BlindSpot]) -> List<File> {
+  claim every file in result {
+    file.reading is :failed(_) and any entry in known { entry.path == file.path }
+  }
+
+  if blind_spots.is_empty() { return [] }
   hidden = Hidden(blind_spots)
   known.filter_map(entry => {
     reason = try hidden.reason(entry.path)
