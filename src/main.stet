@@ -156,7 +156,7 @@ fn survey(place: Place, take known: Pages, mode: Mode) -> Outcome {
     }
 
     next = findings.next_manifest(entries, seen.files, found)
-    if aside.moved == 0 and next == entries {
+    if sifted.is_up_to_date(next) {
       place.keep()
     } else {
       place.save(write => sifted.write_manifest(next, write))

@@ -132,9 +132,13 @@ pub fn Draft.finish<E>(take self, write: fn([u8]) fails E) {
 // Writes a manifest that has just these entries.
 pub fn write_all<E>(entries: [Entry], write: fn([u8]) fails E) {
   require every i in 1..entries.size { entries[i - 1].path < entries[i].path }
+  claim before Draft.finish(draft, _) { draft.packer.added == entries }
+  claim if succeeds { Draft.finish returned _ }
 
   var draft = Draft()
-  for entry in entries {
+  for done, entry in entries {
+    invariant draft.packer.added == entries[..done]
+
     draft.packer.add_entry(entry)
     draft.spill(write)
   }

@@ -234,6 +234,10 @@ pub spec fn Pages.entry(self, number: Int) -> Entry {
   page.reader_on(number)?.current() else no_entry()
 }
 
+pub spec fn Pages.first_entries(self, count: Int) -> List<Entry> {
+  range_list(0, count).map(number => @entry(number))
+}
+
 spec fn no_entry() -> Entry { Reader([]).current() }
 
 spec fn Page.reader_on(self, number: Int) -> Reader? {
