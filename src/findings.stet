@@ -142,7 +142,7 @@ fn source_of(file: File, entries: [Entry], originals: Map<u64, Size>) -> Size? {
   if entries[source].contents == contents { source } else { none }
 }
 
-spec fn has_sums_of(next: [Entry], entry: Entry, is_suspect: Bool) -> Bool {
+pub spec fn has_sums_of(next: [Entry], entry: Entry, is_suspect: Bool) -> Bool {
   any kept in next {
     kept.contents == entry.contents
       and kept.modified == entry.modified

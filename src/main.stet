@@ -3,17 +3,23 @@ import cli
 import error
 import io
 import ./accepting
-import ./findings
+import ./findings { Finding }
 import ./manifest { Entry }
 import ./packing
 import ./pages { Pages }
 import ./report { Outcome }
-import ./sifting
+import ./sifting { Sifted }
 import ./tree
+import ./verdicts
 import ./walking
 
 // The user's files are never changed.
 claim never uses files except [files.read, Place.lock, Place.save, Place.keep]
+
+// A manifest is only replaced under the lock, and never unless it passed its checks.
+claim before Place.save(_, _) {
+  Place.lock returned _ and (Pages.open returned _ or io.exists returned false)
+}
 
 const failure_exit_code: u8 = 2
 
@@ -118,6 +124,19 @@ fn scan(place: Place) -> Outcome {
 
 // The files are read again, in case they were restored after the last scan.
 fn accept(place: Place, names: [Text]) -> Outcome {
+  // Just the chosen files are read, and what's saved is what `accepting.accept` makes of them.
+  claim before tree.read_paths(_, paths) {
+    last Pages.entries returned entries
+      and paths
+        == entries.filter(entry => accepting.is_chosen(entry, names)).map(entry => entry.path)
+  }
+
+  claim before packing.write_all(next, _) {
+    last Pages.entries returned entries
+      and last tree.read_paths returned present
+      and next == accepting.accept(entries, names, present)
+  }
+
   _lock = place.lock()
   entries = place.load().entries()
   paths = entries.filter(entry => accepting.is_chosen(entry, names)).map(entry => copy entry.path)
@@ -136,8 +155,58 @@ fn accept(place: Place, names: [Text]) -> Outcome {
 
 type Mode = scan | check
 
+// Whether the whole report of this comparison has been printed.
+spec fn is_reported(sifted: Sifted, found: [Finding]) -> Bool {
+  any report.write(entries, seen, listed, aside, _, _) returned _ {
+    entries == sifted.entries
+      and seen == sifted.seen
+      and listed == found
+      and aside == sifted.aside()
+  }
+}
+
+// Whether `next` is what follows from the report of the folder that was read.
+spec fn follows_report(sifted: Sifted, next: [Entry]) -> Bool {
+  found = findings.compare(sifted.entries, sifted.seen.files)
+  (any sifting.sift returned read { identical(read, sifted) })
+    and is_reported(sifted, found)
+    and next == findings.next_manifest(sifted.entries, sifted.seen.files, found)
+}
+
+spec fn has_rotted(entry: Entry, sifted: Sifted) -> Bool {
+  any file in sifted.seen.files {
+    file.path == entry.path and verdicts.changed_silently(entry, file)
+  }
+}
+
 fn survey(place: Place, take known: Pages, mode: Mode) -> Outcome {
   claim if mode is :check { Place.save never called and Place.keep never called }
+  claim before sifting.sift(_, compared, _) { identical(compared, old known) }
+  claim report.write.calls.size <= 1
+  claim if succeeds { last report.write returned outcome and outcome == result }
+
+  // A scan saves what it has reported, unless the manifest has just those entries already.
+  claim before Sifted.write_manifest(sifted, next, _) { follows_report(sifted, next) }
+  claim before Place.keep(_) {
+    any Sifted.is_up_to_date(sifted, next) returned true { follows_report(sifted, next) }
+  }
+
+  claim if succeeds and mode is :scan {
+    Place.keep returned _ or (Place.save returned _ and Sifted.write_manifest returned _)
+  }
+
+  // Silent damage always shows in the exit code, and never costs the good sums.
+  claim if succeeds {
+    every sifting.sift returned sifted {
+      every entry in sifted.entries { not has_rotted(entry, sifted) or result.exit_code == 1 }
+    }
+  }
+
+  claim before Sifted.write_manifest(sifted, next, _) {
+    every entry in sifted.entries {
+      not has_rotted(entry, sifted) or findings.has_sums_of(next, entry, true)
+    }
+  }
 
   sifted = sifting.sift(io.Folder.open_to_read(place.folder), known)
   entries = sifted.entries
@@ -180,6 +249,10 @@ fn run(options: Options) -> Outcome {
 }
 
 fn main() -> u8 {
+  // The exit code is the report's, unless the command failed.
+  claim every run failed _ { result == failure_exit_code }
+  claim run failed _ or every report.write returned outcome { result == outcome.exit_code }
+
   options = cli.read<Options>("rotcheck") catch e { return cli.report(e) }
   outcome = run(options) catch e { return io.report(failure_exit_code, "rotcheck: {e}") }
   outcome.exit_code

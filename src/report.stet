@@ -84,6 +84,14 @@ pub fn write<E>(
     })
   }
 
+  // It's never 0 unless every folder was listed, and every file read.
+  claim if succeeds and result.exit_code == 0 {
+    seen.blind_spots.is_empty() and every finding in found {
+      finding is not :paired(_, _, :unreadable)
+        and not (finding is :added(file) and seen.files[file].reading is :failed(_))
+    }
+  }
+
   labels = found.map(finding => label_of(finding, entries, seen.files))
   troubled = found.filter_map(finding => entry_in_trouble(finding, entries))
   wanted = Set.of(troubled.map(entry => entries[entry].contents.fingerprint()))
