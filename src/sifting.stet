@@ -7,12 +7,13 @@
 import io
 import ./manifest { Entry, Invalid, Reader }
 import ./matching
-import ./packing { Draft }
+import ./packing { Draft, Packer }
 import ./pages { Finder, Pages }
 import ./reading { File, Stamp }
 import ./simple_moves { Leads }
 import ./tree { Tree }
-import ./walking { Pace }
+import ./verdicts
+import ./walking { Batch, Pace }
 
 pub type Sifted {
   // These are left to compare.
@@ -84,10 +85,9 @@ pub data Aside { unchanged: Size = 0, moved: Size = 0, new: Size = 0 }
 pub fn sift(root: io.Folder, take known: Pages, pace: Pace = Pace {}) -> Sifted {
   claim if succeeds { identical(result.known, old known) }
 
-  var is_unchanged = List.filled(known.count, false), packed = List<u8>()
-  seen =
-    read(root, known, pace, number => is_unchanged[number] = true, piece => packed.extend(piece)).0
-  set_aside(known, is_unchanged, Pages.of(packed), seen)
+  var packed = List<u8>()
+  walked = read(root, known, pace, piece => packed.extend(piece))
+  set_aside(known, walked.is_unchanged, Pages.of(packed), take walked.seen)
 }
 
 // Each file that the walk found is one that `is_unchanged`, or one of the `arrivals`, or in `seen`.
@@ -286,34 +286,51 @@ pub fn record<E>(
 ) -> (Tree, Aside) {
   claim if succeeds { reading.is_in_order(result.0.files) }
 
-  var (seen, new) = read(root, Pages.empty(), pace, _ => {}, write)
-  seen.complete([])
-  (seen, Aside { new })
+  var walked = read(root, Pages.empty(), pace, write)
+  walked.seen.complete([])
+  (take walked.seen, Aside { new: walked.arrival_count })
 }
 
-// Passes on the numbers of the unchanged entries, and a manifest of the files that were read at new
-// paths. Returns the rest of the tree, and how many files that manifest has.
+// What a walk has found. `seen` has the files that are neither unchanged nor arrivals.
+data Walked { is_unchanged: List<Bool>, arrival_count: Size = 0, seen: Tree = Tree {} }
+
+// Passes on a manifest of the files that were read at new paths.
 fn read<E>(
   root: io.Folder,
   known: Pages,
   pace: Pace,
-  unchanged: fn(Size),
   write: fn([u8]) fails E | io.Error | Invalid,
-) -> (Tree, Size) {
-  var seen = Tree {}, draft = Draft()
+) -> Walked {
+  var walked = Walked { is_unchanged: List.filled(known.count, false) }, draft = Draft()
   walking.walk(root, known, pace, (take batch) => {
-    for number in batch.unchanged { unchanged(number) }
-    seen.add(batch)
-    draft.packer.append(take batch.arrivals)
+    walked.add(batch, edit draft.packer)
     draft.spill(write)
   })
 
-  count = draft.packer.count
   draft.finish(write)
-  (seen, count)
+  walked
+}
+
+fn Walked.add(edit self, take batch: Batch, edit arrivals: Packer) {
+  // All that the batch has is added, and nothing else.
+  claim @is_unchanged.size == old @is_unchanged.size and every number, was in old @is_unchanged {
+    @is_unchanged[number] == (was or (old batch.unchanged).has(number))
+  }
+
+  claim arrivals.added == old arrivals.added + old batch.arrivals.added
+  claim @arrival_count == old @arrival_count + old batch.arrivals.count
+  claim @seen.files == old @seen.files + old batch.files
+  claim @seen.blind_spots == old @seen.blind_spots + old batch.blind_spots
+
+  for number in batch.unchanged { @is_unchanged[number] = true }
+  @seen.add(batch)
+  @arrival_count += batch.arrivals.count
+  arrivals.append(take batch.arrivals)
 }
 
 fn file_of(entry: Entry) -> File {
+  claim verdicts.is_unchanged(Entry { ..entry, suspect: none }, result)
+
   stamp = Stamp { size: entry.contents.size, modified: entry.modified }
   File { path: entry.path, stamp, reading: :summed(entry.contents) }
 }

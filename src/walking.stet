@@ -225,6 +225,10 @@ fn Walk.read_later(self, prefix: Str, files: [Listed]) -> Batch {
   @read_batch(folder, prefix, files, edit finder)
 }
 
+spec fn was_read(path: [u8]) -> Bool {
+  any reading.read_file returned file { file.path.bytes == path }
+}
+
 fn Walk.read_batch(
   self,
   folder: io.Folder,
@@ -235,8 +239,12 @@ fn Walk.read_batch(
   proved require identical(finder.pages, @known)
   claim identical(finder.pages, @known)
 
-  // The batch has each file that was read, as it was read, and nothing else.
+  // Each file is read, and the batch has it as it was read, and has no more files than that.
   claim if succeeds { result.file_count() == files.size }
+  claim if succeeds {
+    every listed in files { was_read(prefix.bytes + listed.name.bytes) }
+  }
+
   claim if succeeds and finder.is_unaltered {
     every reading.read_file returned file { result.has(file, @known) }
   }
@@ -244,6 +252,7 @@ fn Walk.read_batch(
   var batch = Batch {}
   for done, listed in files {
     invariant identical(finder.pages, @known) and batch.file_count() == done
+    invariant every i in 0..done { was_read(prefix.bytes + files[i].name.bytes) }
     invariant if finder.is_unaltered {
       every reading.read_file returned file { batch.has(file, @known) }
     }
