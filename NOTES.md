@@ -36,6 +36,8 @@ SPEC.md leaves these open. Each has the answer that the program gives today.
 - Runs that write to the same folder's manifest wait for each other.
 - A file that has just been written is read after a wait of 20 ms, or 2 s if its time has no
   fraction. One that changes during three reads in a row is unreadable.
+- A name that vanishes between its folder's listing and its lookup is UNSEEN for that run, and keeps
+  its entry. The rest of the folder is still checked.
 - A file of up to 128 KiB whose read fails is tried once more before it's called unreadable.
 - A shortened file with a new time is an edit if it has 1 to 511 bytes left, or if it ends inside a
   block, lost less than that block's length, and has the same last 32 bytes as before.

@@ -84,6 +84,14 @@ test "a manifest that's damaged or cut short after it was opened isn't trusted" 
   expect pages.entries() fails Invalid.damaged
 }
 
+test "a page that was overwritten with valid entries isn't trusted" {
+  io.save("sums", plain.encode([entry("a", "good")]))
+  pages = Pages.open("sums")
+  io.open_to_write("sums").write_at(0, plain.encode([entry("a", "gold")]))
+  var finder = Finder(pages)
+  expect finder.find("a") fails Invalid.damaged
+}
+
 test "a manifest can still be read once another run has replaced it" {
   io.save("sums", plain.encode(sample()))
   pages = Pages.open("sums")

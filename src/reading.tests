@@ -29,6 +29,33 @@ test "a failing disk is reported with the offset" {
   expect read_one("a") == :failed(Fault { reason: :other, offset: 0 })
 }
 
+test "a large file's fault is placed at the start of its mebibyte" {
+  Fs.files["top/a"] = List.filled(2 << 20, u8(0))
+  for _ in 0..9 { Disk.read_at_yielding.answer_next(:ok(buffer_length)) }
+  Disk.read_at_yielding.answer_next(:failed(:other))
+  expect read_one("a") == :failed(Fault { reason: :other, offset: 1 << 20 })
+}
+
+test "a file that ends early is read again, and is unreadable the third time" {
+  bytes = noise(each(600, buffer_length + 1))
+  Fs.files["top/a"] = bytes
+  short_reads = each(2, 3)
+  for _ in 0..short_reads {
+    if bytes.size > buffer_length {
+      Disk.read_at_yielding.answer_next(:ok(0))
+    } else {
+      Disk.read_at.answer_next(:ok(0))
+    }
+  }
+
+  expect read_one("a", wait: 0s)
+    == if short_reads == 3 {
+      :failed(Fault { reason: :changed })
+    } else {
+      :summed(Contents.of(bytes))
+    }
+}
+
 test "a file that's rewritten during the read is read again" {
   Fs.files["top/a"] = noise(600)
   (reading, _) =

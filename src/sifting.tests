@@ -168,3 +168,16 @@ test "a file that has moved and rotted is shown with its unchanged duplicate" {
   expect sift(world.root, Pages.of(world.saved)).aside() == Aside {}
   world.scan()
 }
+
+test "a file and a folder can take each other's place, even under suspicion" {
+  var world = World { root: io.Folder.open_or_create("top"), saved: plain.encode([]) }
+  (first, second) = each(("a", "a/x"), ("a/x", "a"))
+  world.put(first, :long, world.time(:early))
+  world.scan()
+  world.put(first, each(:long, :rotten), world.time(:early))
+  world.scan()
+  io.remove_tree("top/a")
+  world.put(second, each(:long, :rotten, :small), world.time(:early))
+  world.apply(:scan(if each(true, false) { Spot.a_x } else { none }))
+  world.scan()
+}

@@ -43,6 +43,23 @@ test "a folder that can't be listed is a blind spot, and the rest is still read"
   expect tree.blind_spots == [BlindSpot { path: "a", reason: :denied }]
 }
 
+test "a known file that's listed but can't be looked up is unreadable, and not missing" {
+  Fs.list.answer_next(:ok(["a", "b"]))
+  tree = read_with(["b"], known: [entry("a", "1")])
+  expect tree.blind_spots == [BlindSpot { path: "a", reason: :missing }]
+  expect tree.paths() == ["a", "b"] and tree.files[0].reading == :failed(Fault { reason: :missing })
+}
+
+test "only regular files are read by path, and none through a link" {
+  Fs.files["top/a/b"] = []
+  file_details.make_symlink("a", "top/to-folder")
+  file_details.make_symlink("a/b", "top/to-file")
+  files = read_paths(io.Folder.open_to_read("top"), [
+    "a", "a/b", "a/b/c", "gone", "to-file", "to-folder/b",
+  ])
+  expect files.map(file => copy file.path) == ["a/b"]
+}
+
 test "a name that's listed twice is one file" {
   Fs.list.answer_next(:ok(["a", "a", "b"]))
   expect read_with(["a", "b"]).paths() == ["a", "b"]

@@ -167,7 +167,7 @@ fn list_children(folder: io.Folder, prefix: Str) -> Listing {
   names.dedup()  // A name that's removed and made again during a listing may be in it twice.
   for name in take names {
     if prefix.is_empty() and is_ours(name) { continue }
-    stat = (folder.stat(name) else fail folder.error(name, :missing)) catch e {
+    stat = look_up(folder, name) catch e {
       others.blind_spots.push(BlindSpot { path: prefix + name, reason: e.reason })
       continue
     }
@@ -181,6 +181,11 @@ fn list_children(folder: io.Folder, prefix: Str) -> Listing {
 
   children.sort_by(child => child.name[..])
   Listing { children, others }
+}
+
+// This can't be written in place, since a `catch` after parentheses doesn't see a `fail` in them.
+fn look_up(folder: io.Folder, name: Str) -> io.Stat {
+  folder.stat(name) else fail folder.error(name, :missing)
 }
 
 // A killed run can leave a draft of the manifest beside it.
