@@ -27,6 +27,14 @@ spec fn is_judged(finding: Finding, entries: [Entry], files: [File]) -> Bool {
     and verdicts.is_fair(verdict, entries[entry], files[file])
 }
 
+// A file is only called a copy if it has its source's recorded contents.
+spec fn has_its_source(finding: Finding, entries: [Entry], files: [File]) -> Bool {
+  :copied(file, source) = finding else return true
+  source < entries.size
+    and file < files.size
+    and verdicts.has_good_contents(entries[source], files[file])
+}
+
 // The path that a finding's entry may be saved under.
 spec fn saved_path(finding: Finding, entries: [Entry], files: [File]) -> Text? {
   match finding {
@@ -56,6 +64,7 @@ pub fn compare(entries: [Entry], files: [File]) -> List<Finding> {
   claim every entry in 0..entries.size { result.count(each => is_about_entry(each, entry)) == 1 }
   claim every file in 0..files.size { result.count(each => is_about_file(each, file)) == 1 }
   claim every finding in result { is_judged(finding, entries, files) }
+  claim every finding in result { has_its_source(finding, entries, files) }
 
   // Whatever else is in the folder, a file that changed silently is reported as damaged.
   claim every e, entry in entries {
@@ -76,6 +85,7 @@ fn account_for(pairs: Pairing, entries: [Entry], files: [File]) -> List<Finding>
   claim every entry in 0..entries.size { result.count(each => is_about_entry(each, entry)) == 1 }
   claim every file in 0..files.size { result.count(each => is_about_file(each, file)) == 1 }
   claim every finding in result { is_judged(finding, entries, files) }
+  claim every finding in result { has_its_source(finding, entries, files) }
   claim result.size >= files.size and every f, partner in pairs.entry_of {
     if partner is some(e) {
       result[f] is :paired(entry, file, _) and entry == e and file == f

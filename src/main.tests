@@ -208,6 +208,27 @@ test "a disk that isn't mounted doesn't empty a manifest that's kept elsewhere" 
   })
 }
 
+test "a disk isn't taken to be unmounted if it was empty before, or has any file" with scenarios {
+  scenarios.run(main, autostart: false, () => {
+    main_host().run_function(() => io.make_folders("top"))
+    expect run_command("init top -m sums") == prints(0, ["0 files now, 0 before"])
+    expect run_command("scan top -m sums") == prints(0, ["0 files now, 0 before"])
+
+    put("a/notes", "first")
+    expect run_command("scan top -m sums")
+      == prints(0, ["new         a/notes", "1 file now, 0 before: 1 new"])
+
+    remove_file("top/a/notes")
+    put("b/notes", "first")
+    expect run_command("scan top -m sums")
+      == prints(0, ["moved       b/notes (from a/notes)", "1 file now, 1 before: 1 moved"])
+
+    put("b/notes", "second", time: 2)
+    expect run_command("scan top -m sums")
+      == prints(0, ["edited      b/notes", "1 file now, 1 before: 1 edited"])
+  })
+}
+
 test "a scan with nothing to record leaves the manifest, but fails if it's locked" with scenarios {
   with_recorded_folder(() => {
     unchanged = prints(0, ["2 files now, 2 before: 2 unchanged"])

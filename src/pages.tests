@@ -73,6 +73,14 @@ test "altered bytes with a good checksum are taken or refused as by the plain ve
   expect decode(body, 1 + Int(length)) == plain_decode(body)
 }
 
+test "a path that isn't UTF-8 is refused at once, even if its entry is never needed" {
+  var body = plain.encode([entry("first", ""), entry("second", "")])
+  body.truncate(body.size - checksum_size)
+  body[(body.find_bytes(each("first", "second")) else panic("it was saved")) + 1] = 0xff
+  body.put_le64(xxh.xxh64(body))
+  expect Pages.of(body) fails Invalid.damaged
+}
+
 test "a manifest that's damaged or cut short after it was opened isn't trusted" {
   saved = plain.encode(sample())
   io.save("sums", saved)

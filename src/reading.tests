@@ -63,6 +63,22 @@ test "a file that's rewritten during the read is read again" {
   expect reading == :summed(Contents.of(concat([noise(600), "more"])))
 }
 
+test "a file that's edited during the read gets its new time, even if its size stays" {
+  Fs.files["top/a"] = noise(600)
+  root = io.Folder.open_to_read("top")
+  listed = listing(root, "a")
+  (file, _) = tasks.all(
+    () => read_file(root, listed, "a", (_, _) => false),
+    () => {
+      _ = tasks.sleep(10ms)
+      io.open_to_write("top/a").write_at(0, noise(600, seed: 2))
+    },
+  )
+
+  expect file.stamp == Stamp.of(listing(root, "a").stat) and file.stamp != Stamp.of(listed.stat)
+  expect file.reading == :summed(Contents.of(noise(600, seed: 2)))
+}
+
 test "a file that's replaced after its listing gets its new time with its new sums" {
   Fs.files["top/a"] = noise(600)
   root = io.Folder.open_to_read("top")

@@ -181,3 +181,25 @@ test "a file and a folder can take each other's place, even under suspicion" {
   world.apply(:scan(if each(true, false) { Spot.a_x } else { none }))
   world.scan()
 }
+
+test "a file hasn't moved if its old folder can't be seen" {
+  var world = World { root: io.Folder.open_or_create("top"), saved: plain.encode([]) }
+  world.put("a/x", :small, world.time(:early))
+  world.scan()
+  world.duplicate("a/x", "c/x", keeps_time: true)
+  world.apply(:scan(Spot.a_x))
+  expect plain.decode(world.saved).map(entry => copy entry.path) == ["a/x", "c/x"]
+}
+
+test "a move isn't set aside if a file under suspicion last had its contents" {
+  var world = World { root: io.Folder.open_or_create("top"), saved: plain.encode([]) }
+  world.put("a/x", :rotten, world.time(:late))
+  world.put("b", :long, world.time(:early))
+  world.scan()
+  world.put("b", :rotten, world.time(:early))
+  world.scan()
+  world.root.remove("b")
+  world.move("a/x", "c/x")
+  expect sift(world.root, Pages.of(world.saved)).aside() == Aside {}
+  world.scan()
+}
