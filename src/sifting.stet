@@ -10,10 +10,13 @@ import ./matching
 import ./packing { Draft, Packer }
 import ./pages { Finder, Pages }
 import ./reading { File, Stamp }
-import ./simple_moves { Leads }
+import ./simple_moves { Leads, Move }
 import ./tree { Tree }
 import ./verdicts
 import ./walking { Batch, Pace }
+
+// Moves are confirmed in order of their old paths, so each may need another page of the arrivals.
+const arrival_page_length = 512
 
 pub type Sifted {
   // These are left to compare.
@@ -44,9 +47,6 @@ table Fate  | is_left: Bool {
   twin      | true
   changed   | true
 }
-
-// The numbers of a known entry and an arrival.
-data Move { from: Size, to: Size }
 
 // Whether just the entries that have moved are in a move, and no entry or arrival is in two.
 spec fn are_paired(moves: [Move], fates: [Fate], arrival_count: Int) -> Bool {
@@ -87,7 +87,7 @@ pub fn sift(root: io.Folder, take known: Pages, pace: Pace = Pace {}) -> Sifted 
 
   var packed = List<u8>()
   walked = read(root, known, pace, piece => packed.extend(piece))
-  set_aside(known, walked.is_unchanged, Pages.of(packed), take walked.seen)
+  set_aside(known, walked.is_unchanged, Pages.of(packed, arrival_page_length), take walked.seen)
 }
 
 // Each file that the walk found is one that `is_unchanged`, or one of the `arrivals`, or in `seen`.
@@ -132,7 +132,7 @@ fn set_aside(
   leads = Leads(known, is_unchanged, arrivals, seen, taken)
   var fates = first_fates(is_unchanged, leads.twins(known, is_unchanged))
   var was = Finder(known), now = Finder(arrivals)
-  moves = confirm_moves(leads, taken, edit fates, edit was, edit now)
+  moves = make_moves(confirm_origins(leads.moves(), taken, edit was, edit now), edit fates)
   prove if was.is_unaltered and now.is_unaltered {
     every move in moves {
       every file in seen.files { file.path != known.entry(move.from).path }
@@ -169,52 +169,68 @@ fn first_fates(is_unchanged: [Bool], twins: [Size]) -> List<Fate> {
   fates
 }
 
-// Returns the moves that the leads propose, if they really are simple. `was` finds the known
-// entries, and `now` the arrivals. `taken` has the paths of the files that changed in place.
-fn confirm_moves(
-  leads: Leads,
+// Returns the entry that each arrival came from, if that was proposed and really is a simple move.
+// `was` finds the known entries, and `now` the arrivals. `taken` has the paths of the files that
+// changed in place.
+fn confirm_origins(
+  proposed: [Move],
   taken: Set<Str>,
-  edit fates: List<Fate>,
   edit was: Finder,
   edit now: Finder,
-) -> List<Move> {
+) -> List<Size?> {
+  claim was.follows(old was) and now.follows(old now)
+  claim if succeeds { result.size == now.pages.count }
+  claim if succeeds and was.is_unaltered and now.is_unaltered {
+    are_simple(result, was.pages, now.pages, taken)
+  }
+
+  var origins = List<Size?>.filled(now.pages.count, none)
+  for move in proposed {
+    invariant was.follows(old was) and now.follows(old now) and origins.size == now.pages.count
+    invariant if was.is_unaltered and now.is_unaltered {
+      are_simple(origins, was.pages, now.pages, taken)
+    }
+
+    was.go_to(move.from)
+    now.go_to(move.to)
+    if not taken.has(was.reader.path_text()) and simple_moves.confirms(was.reader, now.reader) {
+      origins[move.to] = move.from
+    }
+  }
+
+  origins
+}
+
+spec fn are_simple(origins: [Size?], known: Pages, arrivals: Pages, taken: Set<Str>) -> Bool {
+  every to, origin in origins {
+    if origin is some(from) {
+      simple_moves.is_simple(known.entry(from), arrivals.entry(to))
+        and not taken.has(known.entry(from).path)
+    }
+  }
+}
+
+// An entry only moves once, and not if its file is unchanged.
+fn make_moves(origins: [Size?], edit fates: List<Fate>) -> List<Move> {
   proved require not fates.has(:moved)
-  claim was.follows(old was) and now.follows(old now) and fates.size == old fates.size
-  claim every number, fate in old fates {
+  claim fates.size == old fates.size and every number, fate in old fates {
     fates[number] == fate or (fate is :changed and fates[number] is :moved)
   }
 
-  claim if succeeds { are_paired(result, fates, now.pages.count) }
-  claim if succeeds and was.is_unaltered and now.is_unaltered {
-    every move in result { move.is_simple(was.pages, now.pages, taken) }
-  }
+  claim are_paired(result, fates, origins.size)
+  claim every move in result { origins[move.to] == move.from }
 
   var moves = List<Move>()
-  if not leads.has_moves() { return moves }
-  for to in 0..now.pages.count {
-    invariant was.follows(old was) and now.follows(old now) and fates.size == old fates.size
-    invariant are_paired(moves, fates, to)
-    invariant if was.is_unaltered and now.is_unaltered {
-      every move in moves { move.is_simple(was.pages, now.pages, taken) }
-    }
+  for to, origin in origins {
+    invariant fates.size == old fates.size and are_paired(moves, fates, to)
 
-    now.go_to(to)
-    from = leads.origin(now.reader.fingerprint()) else continue
-    was.go_to(from)
-    if fates[from] is :changed
-        and not taken.has(was.reader.path_text())
-        and simple_moves.confirms(was.reader, now.reader) {
+    if origin is some(from) and fates[from] is :changed {
       fates[from] = :moved
       moves.push(Move { from, to })
     }
   }
 
   moves
-}
-
-spec fn Move.is_simple(self, known: Pages, arrivals: Pages, taken: Set<Str>) -> Bool {
-  simple_moves.is_simple(known.entry(@from), arrivals.entry(@to))
-    and not taken.has(known.entry(@from).path)
 }
 
 // Adds the arrivals that aren't in a move.

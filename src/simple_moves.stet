@@ -32,8 +32,11 @@ fn name_of(path: [u8]) -> [u8] {
   after else before
 }
 
+// The numbers of a known entry and an arrival.
+pub data Move { from: Size, to: Size }
+
 // What has become of some contents. Those that are `tangled` can't be a simple move.
-type Lead = vacated(entry: Size, identity: u64) | moved(entry: Size) | tangled
+type Lead = vacated(entry: Size, identity: u64) | moved(Move) | tangled
 
 // The keys are fingerprints.
 pub type Leads { by_contents: Map<u64, Lead> }
@@ -56,10 +59,11 @@ pub fn Leads.new(
   }
 
   for page in arrivals.all {
-    arrivals.for_each(page, (_, reader) => {
+    arrivals.for_each(page, (to, reader) => {
       edit lead = leads.by_contents.get_or_insert(reader.fingerprint(), :tangled)
       lead = match lead {
-        :vacated(entry, identity) if identity == identity_of(reader) => :moved(entry)
+        :vacated(entry, identity) if identity == identity_of(reader) =>
+          :moved(Move { from: entry, to })
         else => :tangled
       }
     })
@@ -102,12 +106,12 @@ fn identity_of(reader: Reader) -> u64 {
   xxh.xxh64(reader.packed_details(), seed: xxh.xxh64(name_of(reader.path)))
 }
 
-// Returns the number of the entry that had these contents, if they've made a simple move.
-pub fn Leads.origin(self, fingerprint: u64) -> Size? {
-  if @by_contents.get(fingerprint) is some(:moved(entry)) { entry } else { none }
+// Returns the moves that seem to be simple, in order of their old paths.
+pub fn Leads.moves(self) -> List<Move> {
+  var moves = @by_contents.filter_map((_, lead) => if lead is :moved(move) { move } else { none })
+  moves.sort_by_int(move => move.from)
+  moves
 }
-
-pub fn Leads.has_moves(self) -> Bool { @by_contents.any((_, lead) => lead is :moved(_)) }
 
 // Returns the unchanged entries whose contents are also left to the full comparison.
 pub fn Leads.twins(self, known: Pages, is_unchanged: [Bool]) -> List<Size> {
