@@ -18,7 +18,7 @@ pub fn Tree.add(edit self, batch: Batch) {
 // Adds each of the `known` files that's in a blind spot as unreadable, so that it isn't taken for
 // one that was deleted. Then puts the tree in order.
 pub fn Tree.complete(edit self, known: [Entry]) {
-  claim reading.is_in_order(@files)
+  claim reading.is_in_order(@files)  // That no path is repeated rests on the check below.
   claim is_permutation(@files, old @files + hidden_files(known, old @blind_spots))
 
   @files.append(hidden_files(known, @blind_spots))
