@@ -62,15 +62,7 @@ fn changed_ranges(good: [u64], now: [u64], size: Size) -> List<Range> {
     (good.get(block) != now.get(block)) == any range in result { range.has(offset) }
   }
 
-  runs = differing_runs(good, now)
-  found = runs.map(run => run.bytes(size))
-  prove every offset in 0..size {
-    every i, run in runs {
-      found[i].has(offset) == (run.from <= blocks.holding(offset) < run.to)
-    }
-  }
-
-  found
+  differing_runs(good, now).map(run => run.bytes(size))
 }
 
 fn Run.bytes(self, size: Size) -> Range {

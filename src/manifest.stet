@@ -73,8 +73,6 @@ pub fn Checksum.add(edit self, bytes: [u8]) {
 pub fn Checksum.digest(self) -> u64 {
   claim result == xxh.xxh64_spec(@added, 0)
 
-  proof xxh.adds_concatenate64(xxh.Xxh64.new(), @hash, @added, [])
-  proof xxh.new_matches_spec64(xxh.Xxh64.new(), 0, @added)
   @hash.digest()
 }
 

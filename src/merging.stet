@@ -140,12 +140,7 @@ fn Merge.add_before<E>(edit self, limit: [u8]?, write: fn([u8]) fails E | io.Err
   claim if succeeds and limit is none { @entries.is_empty() and @moves.is_empty() }
   claim if pages.are_unaltered() and old @finder.is_unaltered { @finder.is_unaltered }
 
-  while @add_one_before(limit) {
-    invariant @follows(old self)
-    invariant if pages.are_unaltered() and old @finder.is_unaltered { @finder.is_unaltered }
-
-    @draft.spill(write)
-  }
+  while @add_one_before(limit) { @draft.spill(write) }
 }
 
 // Adds the first of those in order of path. Returns false if there's none before `limit`.

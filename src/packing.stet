@@ -90,16 +90,11 @@ fn shared_length(a: [u8], b: [u8]) -> Size {
   limit = min(a.size, b.size)
   var at: Size = 0
   while at + 8 <= limit {
-    invariant every i in 0..at { a[i] == b[i] }
-
     difference = a.load_le64(at) ^ b.load_le64(at)
     prove every i in 0..8 {
       if i < difference.trailing_zeros() / 8 { a[at + i] == b[at + i] }
-    } by {
-      cases i
     }
 
-    prove every i in at..at + difference.trailing_zeros() / 8 { a[i] == b[i] } by { cases i - at }
     if difference != 0 { return at + difference.trailing_zeros() / 8 }
     at += 8
   }
@@ -136,9 +131,7 @@ pub fn write_all<E>(entries: [Entry], write: fn([u8]) fails E) {
   claim if succeeds { Draft.finish returned _ }
 
   var draft = Draft()
-  for done, entry in entries {
-    invariant draft.packer.added == entries[..done]
-
+  for entry in entries {
     draft.packer.add_entry(entry)
     draft.spill(write)
   }

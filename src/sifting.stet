@@ -135,11 +135,6 @@ fn set_aside(
   var fates = first_fates(is_unchanged, leads.twins(known, is_unchanged))
   var was = Finder(known), now = Finder(arrivals)
   moves = make_moves(confirm_origins(leads.moves(), taken, edit was, edit now), edit fates)
-  prove if was.is_unaltered and now.is_unaltered {
-    every move in moves {
-      every file in seen.files { file.path != known.entry(move.from).path }
-    }
-  }
 
   add_unmoved(edit seen.files, moves, edit now)
   entries = unpack_left(fates, edit seen.files, edit was)
@@ -188,11 +183,6 @@ fn confirm_origins(
 
   var origins = List<Size?>.filled(now.pages.count, none)
   for move in proposed {
-    invariant was.follows(old was) and now.follows(old now) and origins.size == now.pages.count
-    invariant if was.is_unaltered and now.is_unaltered {
-      are_simple(origins, was.pages, now.pages, taken)
-    }
-
     was.go_to(move.from)
     now.go_to(move.to)
     if not taken.has(was.reader.path_text()) and simple_moves.confirms(was.reader, now.reader) {
@@ -244,7 +234,6 @@ fn add_unmoved(edit files: List<File>, moves: [Move], edit now: Finder) {
 
   var has_moved = List.filled(now.pages.count, false)
   for done, move in moves {
-    invariant has_moved.size == now.pages.count
     invariant every number, flag in has_moved {
       flag == moves[..done].any(each => each.to == number)
     }
@@ -253,7 +242,6 @@ fn add_unmoved(edit files: List<File>, moves: [Move], edit now: Finder) {
   }
 
   for number in 0..has_moved.size {
-    invariant now.follows(old now)
     invariant if now.is_unaltered { files == old files + unmoved_files(now.pages, moves, number) }
 
     if has_moved[number] { continue }

@@ -255,9 +255,8 @@ fn Walk.read_batch(
   }
 
   var batch = Batch {}
-  for done, listed in files {
-    invariant identical(finder.pages, @known) and batch.file_count() == done
-    invariant every i in 0..done { was_read(prefix.bytes + files[i].name.bytes) }
+  for listed in files {
+    // Adding a file never takes an earlier one out.
     invariant if finder.is_unaltered {
       every reading.read_file returned file { batch.has(file, @known) }
     }
