@@ -236,6 +236,9 @@ fn survey(place: Place, take known: Pages, mode: Mode) -> Outcome {
 }
 
 fn run(options: Options) -> Outcome {
+  claim if options.command is :check(_) { Place.save never called }
+  claim if succeeds and options.command is :scan(_) { survey(mode: :scan) returned _ }
+
   :init(folder) | :scan(folder) | :check(folder) | :accept(folder, _) = options.command
   place = Place(folder.path(), options.manifest?.path())
   match options.command {
