@@ -172,6 +172,23 @@ test "the files in a folder that can't be read keep their sums" with scenarios {
   })
 }
 
+test "so do the files in a lost+found that can no longer be entered" with scenarios {
+  with_recorded_folder(() => {
+    put("lost+found/#12", "rescued")
+    expect run_command("scan top").exit_code == 0
+    saved = read_file_bytes("top/.rotcheck")
+    main_host().run_function(() => file_details.chmod("top/lost+found", 0))
+    expect run_command("scan top") == prints(3, [
+      "UNSEEN      lost+found: access is denied",
+      "UNREADABLE  lost+found/#12",
+      "              access is denied",
+      "3 files now, 3 before: 2 unchanged, 1 unreadable",
+    ])
+
+    expect read_file_bytes("top/.rotcheck") == saved
+  })
+}
+
 test "a manifest is never replaced by init, or once it's damaged" with scenarios {
   with_recorded_folder(() => {
     bad = flipped(read_file_bytes("top/.rotcheck") else panic("init saved it"), [30])
