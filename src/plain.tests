@@ -10,10 +10,16 @@ import ./reading { Fault, File, Stamp }
 import ./tree { Tree }
 import ./walking { BlindSpot }
 
-// Reads a tree that nothing is changing, and that has no manifest or lost+found in it.
+// Reads a tree that nothing is changing, and that has no manifest in it.
 pub fn read_tree(root: io.Folder, known: [Entry]) -> Tree {
   var seen = Tree { files: [], blind_spots: [], skipped: 0 }
   read_folder(root, "", edit seen)
+  if not known.any(entry => "{entry.path}/".starts_with("lost+found/"))
+      and seen.blind_spots.find(BlindSpot { path: "lost+found", reason: :denied }) is some(at) {
+    _ = seen.blind_spots.remove(at)
+    seen.skipped += 1
+  }
+
   for spot in seen.blind_spots {
     for entry in known {
       if "{entry.path}/".starts_with("{spot.path}/") {

@@ -37,19 +37,21 @@ pub fn unreadable_file(path: Str, bytes: [u8]) -> File {
   File { ..file(path, bytes), reading: :failed(Fault { reason: :other }) }
 }
 
-// Places for files. Some share a name, and some sort differently by name than by path.
-pub table Spot | path: Str | folder: Str {
-  a_txt        | "a.txt"   | "a.txt"
-  a_x          | "a/x"     | "a"
-  a_b_x        | "a/b/x"   | "a/b"
-  a_b_y        | "a/b/y"   | "a/b"
-  a_y          | "a/y"     | "a"
-  a0           | "a0"      | "a0"
-  a_dash_x     | "a-/x"    | "a-"
-  c_x          | "c/x"     | "c"
-  c_y          | "c/y"     | "c"
-  c_e          | "c/é"     | "c"
-  x            | "x"       | "x"
+// Places for files. Some share a name, some sort differently by name than by path, and one is in
+// the folder that the program treats specially.
+pub table Spot | path: Str      | folder: Str {
+  a_txt        | "a.txt"        | "a.txt"
+  a_x          | "a/x"          | "a"
+  a_b_x        | "a/b/x"        | "a/b"
+  a_b_y        | "a/b/y"        | "a/b"
+  a_y          | "a/y"          | "a"
+  a0           | "a0"           | "a0"
+  a_dash_x     | "a-/x"         | "a-"
+  c_x          | "c/x"          | "c"
+  c_y          | "c/y"          | "c"
+  c_e          | "c/é"          | "c"
+  rescued      | "lost+found/x" | "lost+found"
+  x            | "x"            | "x"
 }
 
 // Returns a pace at which a few small files take several jobs and rounds.

@@ -101,3 +101,14 @@ test "at any pace, a tree is read as the plain version reads it" (
   known = Spot.all.map(spot => entry(spot.path, "old"))
   expect read(root, known, any_pace()) == plain.read_tree(root, known)
 }
+
+test "whatever is locked, a known file that's still there is never left out" (locked: List<Spot>) {
+  paths = Spot.all.map(spot => copy spot.path).sorted()
+  _ = read_with(paths)
+  root = io.Folder.open_to_edit("top")
+  for spot in Set.of(locked).keys().sorted_by(each => -each.folder.size) {
+    file_details.set_metadata(root, spot.folder, mode: 0)
+  }
+
+  expect read_with([], known: paths.map(path => entry(path, "old"))).paths() == paths
+}
