@@ -22,7 +22,8 @@ SPEC.md leaves these open. Each has the answer that the program gives today.
 
 ## Other rules
 - Only regular files are checked. Links aren't followed, and are counted as skipped, like pipes,
-  devices and a top-level lost+found that can't be entered. Each hard link is a file of its own.
+  devices and a top-level lost+found that can't be entered and has no recorded files. Each hard link
+  is a file of its own.
 - The top-level .rotcheck and its drafts are never checked, even with `--manifest`.
 - Only `init` makes a manifest, so a lost one is noticed. It never replaces one.
 - A scan records nothing if its report can't be written, or if the manifest is kept elsewhere and

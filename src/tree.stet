@@ -22,11 +22,23 @@ pub fn Tree.complete(edit self, known: [Entry]) {
   claim is_permutation(@files, old @files + hidden_files(known, old @blind_spots))
 
   @files.append(hidden_files(known, @blind_spots))
+  if @blind_spots.find_where(spot => is_harmless(spot, known)) is some(position) {
+    _ = @blind_spots.remove(position)
+    @skipped += 1
+  }
+
   @blind_spots.sort_by(spot => spot.path[..])
   @files.sort_by(file => file.path[..])
   if any i in 1..@files.size { @files[i - 1].path == @files[i].path } {
     panic("a walk comes to each path once")
   }
+}
+
+// The top of a disk has a lost+found that only root may enter. That's no cause for alarm, unless
+// files in it have been recorded.
+fn is_harmless(spot: BlindSpot, known: [Entry]) -> Bool {
+  spot == BlindSpot { path: "lost+found", reason: :denied }
+    and hidden_files(known, [spot]).is_empty()
 }
 
 // Reads those of the paths that are still regular files. Fails if any of them can't be read.

@@ -43,6 +43,9 @@ test "a folder that can't be listed is a blind spot, and the rest is still read"
   expect tree.blind_spots == [BlindSpot { path: "a", reason: :denied }]
 }
 
+expect not is_harmless(BlindSpot { path: "lost+found", reason: :other }, [])
+expect not is_harmless(BlindSpot { path: "a/lost+found", reason: :denied }, [])
+
 test "a known file that's listed but can't be looked up is unreadable, and not missing" {
   Fs.list.answer_next(:ok(["a", "b"]))
   tree = read_with(["b"], known: [entry("a", "1")])

@@ -126,8 +126,6 @@ fn Walk.run(self, job: Job) -> List<Step> {
 }
 
 fn unlisted(path: Str, reason: FsError) -> Batch {
-  // The top of a disk has a lost+found that only root may enter.
-  if path == "lost+found" and reason is :denied { return Batch { skipped: 1 } }
   Batch { blind_spots: [BlindSpot { path, reason }] }
 }
 

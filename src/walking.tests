@@ -6,9 +6,6 @@ import ./samples { entry }
 
 with Fs, Disk, FileInfo, FileControl = FakeDisk.new()
 
-expect unlisted("lost+found", :other).blind_spots.size == 1
-expect unlisted("a/lost+found", :denied).blind_spots.size == 1
-
 test "files whose folder has gone since its listing are unreadable" {
   for name in ["x", "y"] { Fs.files["top/a/{name}"] = [] }
   root = io.Folder.open_to_read("top")
