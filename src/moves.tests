@@ -69,3 +69,22 @@ test "an empty file needs its time or its name to count as moved, and is never a
   expect story([entry("a", "")], [file("b", "")]) == "a>b moved"
   expect story([entry("a", "")], [file("b", "", time: 2)]) == "b new, a missing"
 }
+
+test "a file that's cut where it is isn't taken for an empty one that has gone" {
+  before = [entry("a", "good"), entry("e", "")]
+  expect story(before, [file("a", ""), file("f", "")]) == "a>a cut_short, e>f moved"
+  expect story([entry("x/a", ""), entry("y/a", "good", time: 2)], [file("y/a", "", time: 3)])
+    == "y/a>y/a cut_short, x/a missing"
+}
+
+test "nor is it taken for a namesake that has gone" {
+  before = [entry("x/a", "other"), entry("y/a", "good")]
+  expect story(before, [file("y/a", "go")]) == "y/a>y/a cut_short, x/a missing"
+}
+
+test "an empty file can still take the place of one that has moved on, or that has another time" {
+  expect story([entry("a", ""), entry("b", "B")], [file("b", ""), file("c", "B")])
+    == "a>b moved, b>c moved"
+  expect story([entry("a", "", time: 2), entry("b", "B")], [file("b", "", time: 2)])
+    == "a>b moved, b missing"
+}
