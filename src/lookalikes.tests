@@ -1,0 +1,57 @@
+// Changes a folder whose files all have one time, as when they came from an archive. Many also
+// share a name, so the matching has few clues. The test knows what really happened to each file.
+import ./findings
+import ./manifest { Entry }
+import ./reading { File }
+import ./samples { entry, file, noise }
+
+const places: List<(Text, Text)> = [("x", "a"), ("x", "b"), ("y", "a"), ("y", "b"), ("z", "a")]
+
+type Length = empty | own
+
+type Fate = kept | removed | moved | renamed | cut | grown | emptied(keeps_time: Bool)
+
+// `harmed` has the old and new path of each file that has to be reported as damage.
+data Scene { entries: List<Entry> = [], files: List<File> = [], harmed: List<(Text, Text)> = [] }
+
+fn Scene.add(edit self, folder: Str, name: Str, length: Length, fate: Fate) {
+  number = @entries.size
+  size = match length {
+    :empty => 0
+    :own => 2_000 + 10 * number
+  }
+
+  path = "{folder}/{name}"
+  bytes = noise(size, seed: u64(number + 1))
+  @entries.push(entry(path, bytes))
+  match fate {
+    :removed => {}
+    :moved => @files.push(file("new-{path}", bytes))
+    :renamed => @files.push(file("{path}-new", bytes))
+    _ if size == 0 => @files.push(file(path, bytes))
+    :kept => @files.push(file(path, bytes))
+    :cut => @harm(path, file(path, bytes[..1_500]))
+    :grown => @harm(path, file(path, concat([bytes, "!"])))
+    :emptied(keeps_time) => @harm(path, file(path, [], time: if keeps_time { 1 } else { 2 }))
+  }
+}
+
+fn Scene.harm(edit self, from: Str, now: File) {
+  @harmed.push((from, now.path))
+  @files.push(now)
+}
+
+test "just the harmed files are reported, each against its own sums" (plots: [(Length, Fate); 5]) {
+  var scene = Scene {}
+  for i, (folder, name) in places { scene.add(folder, name, plots[i].0, plots[i].1) }
+
+  files = scene.files.sorted_by(each => each.path[..])
+  var reported = List<(Text, Text)>()
+  for finding in findings.compare(scene.entries, files) {
+    if finding is :paired(was, now, verdict) and verdict.is_damage {
+      reported.push((scene.entries[was].path, files[now].path))
+    }
+  }
+
+  expect reported.sorted() == scene.harmed
+}
