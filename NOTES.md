@@ -48,7 +48,8 @@ SPEC.md leaves these open. Each has the answer that the program gives today.
 - A file that was both moved and edited, or moved into a folder that can't be read, is missing.
 - If a file was copied and then changed in place, the twin is a copy and not a move.
 - Any file at the path of one that's under suspicion is taken to be that file.
-- An empty file is never a copy, and has only moved if it kept its name or its time.
+- An empty file is never a copy, and has only moved if it kept its name or its time. At the path of
+  a file that hasn't moved away, it's that file cut short, unless it brought another time with it.
 - At most five healthy duplicates are listed for a file, and the rest are counted.
 - `accept` reads the files again, and forgets those that are gone. It changes nothing if one can't
   be read, or if a name covers no file under suspicion.

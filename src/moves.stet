@@ -75,8 +75,11 @@ pub fn follow(edit pairs: Pairing, entries: [Entry], files: [File], occupants: [
   claim pairs.extends(old pairs)
 
   var free = List<Candidate>(), targets = List<Candidate>()
+  var owners = Map<Size, Size>()  // for a file, the free entry that has its path
   for entry, partner in pairs.file_of {
-    if partner is none { free.push(Candidate.of_entry(entry, entries[entry])) }
+    if partner is not none { continue }
+    free.push(Candidate.of_entry(entry, entries[entry]))
+    if occupants[entry] is some(file) { owners[file] = entry }
   }
 
   if free.is_empty() { return }
@@ -86,10 +89,22 @@ pub fn follow(edit pairs: Pairing, entries: [Entry], files: [File], occupants: [
 
   var sources = movable(free, targets, files, occupants)
   for clue in Clue.all {
-    pair_by(edit pairs, clue, sources, targets)
+    offered = targets.filter(target => {
+      owner = owners.get(target.position) else return true
+      pairs.file_of[owner] is not none or overrules(clue, target.stamp, entries[owner])
+    })
+
+    pair_by(edit pairs, clue, sources, offered)
     sources.retain(source => pairs.file_of[source.position] is none)
     targets.retain(target => pairs.entry_of[target.position] is none)
   }
+}
+
+// Whether the clue can show that a file isn't just what's left of the entry at its path. A cut
+// keeps the name, may keep the time, and may leave nothing, so those don't show it.
+fn overrules(clue: Clue, stamp: Stamp, owner: Entry) -> Bool {
+  (stamp.size > 0 and (clue.by_size or clue.sums is not :ignored))
+    or (clue.by_time and stamp.modified != owner.modified)
 }
 
 // An entry can have moved if its path is vacant, if another entry's file has taken it, as in a
