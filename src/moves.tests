@@ -88,3 +88,25 @@ test "an empty file can still take the place of one that has moved on, or that h
   expect story([entry("a", "", time: 2), entry("b", "B")], [file("b", "", time: 2)])
     == "a>b moved, b missing"
 }
+
+test "an exact copy isn't called damaged because a file like it was deleted or edited" {
+  before = [entry("a", "gold"), entry("b", "good")]
+  copies = [file("b", "good"), file("c", "good")]
+  expect story(before, copies) == "b>b unchanged, c copies b, a missing"
+  expect story(before, [file("a", "next", time: 2)] + copies)
+    == "a>a edited, b>b unchanged, c copies b"
+
+  expect story(
+    [entry("x/a", "old"), entry("y/a", "good")],
+    [file("y/a", "good"), file("z/a", "good")],
+  ) == "y/a>y/a unchanged, z/a copies y/a, x/a missing"
+}
+
+test "a moved file is still damaged if it's now empty, or like a file that has another time" {
+  expect story([entry("e", ""), entry("x/a", "good")], [file("e", ""), file("y/a", "")])
+    == "e>e unchanged, x/a>y/a cut_short"
+
+  blank = entry("b", "0000", time: 2)
+  expect story([entry("a", "good"), blank], [file("b", "0000", time: 2), file("c", "0000")])
+    == "b>b unchanged, a>c damaged"
+}
