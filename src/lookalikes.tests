@@ -1,5 +1,6 @@
 // Changes a folder whose files all have one time, as when they came from an archive. Many also
-// share a name, so the matching has few clues. The test knows what really happened to each file.
+// share a name or a size, so the matching has few clues. The test knows what really happened to
+// each file.
 import ./findings
 import ./manifest { Entry }
 import ./reading { File }
@@ -7,9 +8,18 @@ import ./samples { entry, file, noise }
 
 const places: List<(Text, Text)> = [("x", "a"), ("x", "b"), ("y", "a"), ("y", "b"), ("z", "a")]
 
-type Length = empty | own
+type Length = empty | common | own
 
-type Fate = kept | removed | moved | renamed | cut | grown | emptied(keeps_time: Bool)
+type Fate =
+  | kept
+  | removed
+  | moved
+  | renamed
+  | copied
+  | edited
+  | cut
+  | grown
+  | emptied(keeps_time: Bool)
 
 // `harmed` has the old and new path of each file that has to be reported as damage.
 data Scene { entries: List<Entry> = [], files: List<File> = [], harmed: List<(Text, Text)> = [] }
@@ -18,6 +28,7 @@ fn Scene.add(edit self, folder: Str, name: Str, length: Length, fate: Fate) {
   number = @entries.size
   size = match length {
     :empty => 0
+    :common => 3_000
     :own => 2_000 + 10 * number
   }
 
@@ -28,8 +39,10 @@ fn Scene.add(edit self, folder: Str, name: Str, length: Length, fate: Fate) {
     :removed => {}
     :moved => @files.push(file("new-{path}", bytes))
     :renamed => @files.push(file("{path}-new", bytes))
+    :edited => @files.push(file(path, concat(["!", bytes]), time: 2))
     _ if size == 0 => @files.push(file(path, bytes))
     :kept => @files.push(file(path, bytes))
+    :copied => @files.extend([file(path, bytes), file("new-{path}", bytes)])
     :cut => @harm(path, file(path, bytes[..1_500]))
     :grown => @harm(path, file(path, concat([bytes, "!"])))
     :emptied(keeps_time) => @harm(path, file(path, [], time: if keeps_time { 1 } else { 2 }))
