@@ -23,7 +23,15 @@ table Clue         | sums: Sums | by_size: Bool | by_time: Bool | by_name: Bool 
 }
 
 // An entry or a file, reduced to what the clues look at. The u64s are fingerprints.
-data Candidate { position: Size, stamp: Stamp, name: u64, good: u64?, last_seen: u64? }
+data Candidate {
+  position: Size,
+  stamp: Stamp,
+  name: u64,
+  good: u64?,
+  last_seen: u64?,
+  is_intact: Bool = false,  // It's a file that has some entry's time and contents, and isn't empty.
+}
+
 data Match { sums: u64?, size: Size?, time: FileTime?, name: u64? }
 
 fn Candidate.of_entry(position: Size, entry: Entry) -> Candidate {
@@ -36,7 +44,8 @@ fn Candidate.of_entry(position: Size, entry: Entry) -> Candidate {
   }
 }
 
-fn Candidate.of_file(position: Size, file: File) -> Candidate {
+// `recorded` has each entry's time and fingerprint.
+fn Candidate.of_file(position: Size, file: File, recorded: Set<(FileTime, u64)>) -> Candidate {
   sums: u64? = if file.reading is :summed(contents) { contents.fingerprint() } else { none }
   Candidate {
     position,
@@ -44,6 +53,9 @@ fn Candidate.of_file(position: Size, file: File) -> Candidate {
     name: name_fingerprint(file.path),
     good: sums,
     last_seen: sums,
+    is_intact: file.stamp.size > 0
+      and sums is some(now)
+      and recorded.has((file.stamp.modified, now)),
   }
 }
 
@@ -59,6 +71,7 @@ fn Candidate.seen_by(self, clue: Clue) -> Match? {
   sums: u64? = match clue.sums {
     :last_seen => try @last_seen
     :good => try @good
+    :ignored if @is_intact => return none  // It isn't a damaged version of anything.
     :ignored => none
   }
 
@@ -83,11 +96,12 @@ pub fn follow(edit pairs: Pairing, entries: [Entry], files: [File], occupants: [
   }
 
   if free.is_empty() { return }
+  recorded = Set.of(entries.map(entry => (entry.modified, entry.contents.fingerprint())))
   for file, partner in pairs.entry_of {
-    if partner is none { targets.push(Candidate.of_file(file, files[file])) }
+    if partner is none { targets.push(Candidate.of_file(file, files[file], recorded)) }
   }
 
-  var sources = movable(free, targets, files, occupants)
+  var sources = movable(free, targets, owners)
   for clue in Clue.all {
     offered = targets.filter(target => {
       owner = owners.get(target.position) else return true
@@ -110,23 +124,19 @@ fn overrules(clue: Clue, stamp: Stamp, owner: Entry) -> Bool {
 // An entry can have moved if its path is vacant, if another entry's file has taken it, as in a
 // swap, or if its size and time turn up elsewhere with other sums. Otherwise it was changed in
 // place, and any twin is a copy.
-fn movable(
-  free: [Candidate],
-  targets: [Candidate],
-  files: [File],
-  occupants: [Size?],
-) -> List<Candidate> {
-  if free.all(entry => occupants[entry.position] is none) { return free }
+fn movable(free: [Candidate], targets: [Candidate], owners: Map<Size, Size>) -> List<Candidate> {
+  if owners.is_empty() { return free }
 
   stamps = Sightings(free, :stamp)
   sums = Sightings(free, :sums_alone)
-  intact = Sightings(free, :sums_and_stamp)
-  altered = Sightings(targets.filter(target => not intact.has(target)), :stamp)
-  free.filter(entry => {
-    file = occupants[entry.position] else return true
-    occupant = Candidate.of_file(file, files[file])
-    stamps.has(occupant) or sums.has(occupant) or altered.has(entry)
-  })
+  var stayed = Set<Size>()
+  for target in targets {
+    owner = owners.get(target.position) else continue
+    if not stamps.has(target) and not sums.has(target) { stayed.add(owner) }
+  }
+
+  altered = Sightings(targets.filter(target => target.stamp.size > 0), :stamp)
+  free.filter(entry => not stayed.has(entry.position) or altered.has(entry))
 }
 
 // What one clue sees in some candidates.
