@@ -1,5 +1,5 @@
 import ./findings
-import ./samples { entry, file, suspect_entry, unreadable_file }
+import ./samples { entry, file, flipped, noise, suspect_entry, unreadable_file }
 
 // Returns the findings in short, as in "a>b moved".
 fn story(entries: [Entry], files: [File]) -> Text {
@@ -109,4 +109,28 @@ test "a moved file is still damaged if it's now empty, or like a file that has a
   blank = entry("b", "0000", time: 2)
   expect story([entry("a", "good"), blank], [file("b", "0000", time: 2), file("c", "0000")])
     == "b>b unchanged, a>c damaged"
+}
+
+test "among files of one size and time, a damaged one goes with the entry whose blocks it has" {
+  (a, b) = (noise(3_000), noise(3_000, seed: 2))
+  rotten = flipped(b, [each(0, 2_999)])
+  expect story([entry("a", a), entry("b", b)], [file("c", rotten)]) == "b>c damaged, a missing"
+  expect story([entry("b", b)], [file("a", a), file("c", rotten)]) == "a new, b>c damaged"
+  expect story([entry("x/a", a), entry("x/b", b)], [file("y/a", rotten)])
+    == "x/b>y/a damaged, x/a missing"
+
+  expect story([entry("x/a", a), entry("y/a", b)], [file("z/a", b[..2_000])])
+    == "y/a>z/a cut_short, x/a missing"
+}
+
+test "names still decide where the blocks don't" {
+  b = noise(3_000)
+  like_b = entry("x/a", each(b, flipped(b, [0])))
+  expect story([like_b, entry("x/b", b)], [file("y/b", flipped(b, [1]))])
+    == "x/b>y/b damaged, x/a missing"
+
+  // One blank block in common isn't enough.
+  blank = List.filled(3_000, u8(0))
+  sparse = entry("x/a", concat([blank[..512], noise(2_488, seed: 2)]))
+  expect story([sparse, entry("x/b", b)], [file("y/b", blank)]) == "x/b>y/b damaged, x/a missing"
 }
