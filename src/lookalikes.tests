@@ -4,7 +4,7 @@
 import ./findings
 import ./manifest { Entry }
 import ./reading { File }
-import ./samples { entry, file, noise }
+import ./samples { entry, file, flipped, noise }
 
 const places: List<(Text, Text)> = [("x", "a"), ("x", "b"), ("y", "a"), ("y", "b"), ("z", "a")]
 
@@ -19,6 +19,8 @@ type Fate =
   | edited
   | cut
   | grown
+  | moved_and_cut
+  | renamed_and_rotten(offset: u16)
   | emptied(keeps_time: Bool)
 
 // `harmed` has the old and new path of each file that has to be reported as damage.
@@ -45,6 +47,9 @@ fn Scene.add(edit self, folder: Str, name: Str, length: Length, fate: Fate) {
     :copied => @files.extend([file(path, bytes), file("new-{path}", bytes)])
     :cut => @harm(path, file(path, bytes[..1_500]))
     :grown => @harm(path, file(path, concat([bytes, "!"])))
+    :moved_and_cut => @harm(path, file("new-{path}", bytes[..1_500]))
+    :renamed_and_rotten(offset) =>
+      @harm(path, file("{path}-new", flipped(bytes, [Int(offset) % size])))
     :emptied(keeps_time) => @harm(path, file(path, [], time: if keeps_time { 1 } else { 2 }))
   }
 }
