@@ -1,24 +1,30 @@
 // Finds where files have gone, among the entries and files that have no partner yet.
 import system { FileTime }
 import xxh
+import ./blocks { Contents }
+import ./likeness { Versions }
 import ./manifest { Entry }
 import ./pairing { Pairing }
 import ./reading { File, Stamp }
 
-type Sums = last_seen | good | ignored
+type Sums = last_seen | good | closest | ignored
 
 // What an entry and a file have to share to be paired. The rows are tried in order. Those that go
 // by size and time come before those that go by sums alone, since otherwise a healthy twin could
-// take the entry of a file that was both moved and damaged.
+// take the entry of a file that was both moved and damaged. Each row that goes by the closest sums
+// only chooses among the pairs that a later row would allow.
 table Clue         | sums: Sums | by_size: Bool | by_time: Bool | by_name: Bool {
   suspect_and_name | :last_seen | false         | false         | true
   suspect          | :last_seen | false         | false         | false
   everything       | :good      | true          | true          | true
   sums_and_stamp   | :good      | true          | true          | false
+  blocks_and_name  | :closest   | true          | true          | true
+  blocks           | :closest   | true          | true          | false
   stamp_and_name   | :ignored   | true          | true          | true
   stamp            | :ignored   | true          | true          | false
   sums_and_name    | :good      | true          | false         | true
   sums_alone       | :good      | true          | false         | false
+  blocks_left      | :closest   | false         | true          | true
   time_and_name    | :ignored   | false         | true          | true
 }
 
@@ -29,18 +35,21 @@ data Candidate {
   name: u64,
   good: u64?,
   last_seen: u64?,
+  closest: u64? = none,     // the good sums of an entry, or those that a file is most like
   is_intact: Bool = false,  // It's a file that has some entry's time and contents, and isn't empty.
 }
 
 data Match { sums: u64?, size: Size?, time: FileTime?, name: u64? }
 
 fn Candidate.of_entry(position: Size, entry: Entry) -> Candidate {
+  good = entry.contents.fingerprint()
   Candidate {
     position,
     stamp: Stamp { size: entry.contents.size, modified: entry.modified },
     name: name_fingerprint(entry.path),
-    good: entry.contents.fingerprint(),
+    good,
     last_seen: entry.suspect,
+    closest: good,
   }
 }
 
@@ -71,6 +80,7 @@ fn Candidate.seen_by(self, clue: Clue) -> Match? {
   sums: u64? = match clue.sums {
     :last_seen => try @last_seen
     :good => try @good
+    :closest => try @closest
     :ignored if @is_intact => return none  // It isn't a damaged version of anything.
     :ignored => none
   }
@@ -103,6 +113,7 @@ pub fn follow(edit pairs: Pairing, entries: [Entry], files: [File], occupants: [
 
   var sources = movable(free, targets, owners)
   for clue in Clue.all {
+    if clue is :blocks_and_name { find_closest(edit targets, sources, entries, files) }
     offered = targets.filter(target => {
       owner = owners.get(target.position) else return true
       pairs.file_of[owner] is not none or overrules(clue, target.stamp, entries[owner])
@@ -114,10 +125,26 @@ pub fn follow(edit pairs: Pairing, entries: [Entry], files: [File], occupants: [
   }
 }
 
+// This waits until the intact moves are paired, so that few entries' blocks have to be indexed.
+fn find_closest(edit targets: [Candidate], sources: [Candidate], entries: [Entry], files: [File]) {
+  times = Set.of(targets.map(target => target.stamp.modified))
+  var good = List<read Contents>()
+  for source in sources {
+    if times.has(source.stamp.modified) { good.push(entries[source.position].contents) }
+  }
+
+  versions = Versions(good)
+  for edit target in targets {
+    if not target.is_intact and files[target.position].reading is :summed(now) {
+      target.closest = versions.closest(now)
+    }
+  }
+}
+
 // Whether the clue can show that a file isn't just what's left of the entry at its path. A cut
 // keeps the name, may keep the time, and may leave nothing, so those don't show it.
 fn overrules(clue: Clue, stamp: Stamp, owner: Entry) -> Bool {
-  (stamp.size > 0 and (clue.by_size or clue.sums is not :ignored))
+  (stamp.size > 0 and (clue.by_size or clue.sums is :last_seen | :good))
     or (clue.by_time and stamp.modified != owner.modified)
 }
 
