@@ -147,6 +147,22 @@ test "accept takes files as they are now, and forgets those that are gone" with 
   })
 }
 
+test "a file under suspicion is still reported as damaged once it can't be read" with scenarios {
+  with_damaged_folder(() => {
+    expect run_command("accept top notes").exit_code == 0
+    lines: List<Str> = [
+      "DAMAGED     pics/a.jpg",
+      "              access is denied",
+      "2 files now, 2 before: 1 unchanged, 1 damaged",
+    ]
+
+    main_host().run_function(() => file_details.chmod("top/pics/a.jpg", 0))
+    expect run_command("scan top") == prints(1, lines)
+    main_host().run_function(() => file_details.chmod("top/pics", 0))
+    expect run_command("check top") == prints(1, ["UNSEEN      pics: access is denied"] + lines)
+  })
+}
+
 test "a file that can't be read isn't accepted" with scenarios {
   with_damaged_folder(() => {
     saved = read_file_bytes("top/.rotcheck")
