@@ -202,6 +202,17 @@ fn survey(place: Place, take known: Pages, mode: Mode) -> Outcome {
     }
   }
 
+  // The exit code is 1 just if a file would stay under suspicion.
+  claim if succeeds {
+    every sifting.sift returned sifted {
+      found = findings.compare(sifted.entries, sifted.seen.files)
+      (result.exit_code == 1)
+        == any entry in findings.next_manifest(sifted.entries, sifted.seen.files, found) {
+          entry.suspect is not none
+        }
+    }
+  }
+
   claim before Sifted.write_manifest(sifted, next, _) {
     every entry in sifted.entries {
       not has_rotted(entry, sifted) or findings.has_sums_of(next, entry, true)
