@@ -160,6 +160,15 @@ pub spec fn has_sums_of(next: [Entry], entry: Entry, is_suspect: Bool) -> Bool {
   }
 }
 
+// Whether the file is damaged or cut short, or was under suspicion and is now unreadable or gone.
+pub spec fn leaves_suspicion(finding: Finding, entries: [Entry]) -> Bool {
+  match finding {
+    :paired(entry, _, :unreadable) | :missing(entry) => entries[entry].suspect is not none
+    :paired(_, _, verdict) => verdict.is_damage
+    else => false
+  }
+}
+
 // Returns the entries to save, in order of path.
 pub fn next_manifest(entries: [Entry], files: [File], found: [Finding]) -> List<Entry> {
   // The good sums are kept for a file that's damaged, unreadable, or gone while under suspicion.
@@ -171,6 +180,11 @@ pub fn next_manifest(entries: [Entry], files: [File], found: [Finding]) -> List<
       :missing(e) if entries[e].suspect is not none => has_sums_of(result, entries[e], true)
       else => true
     }
+  }
+
+  claim if every finding in found { is_judged(finding, entries, files) } {
+    (any entry in result { entry.suspect is not none })
+      == any finding in found { leaves_suspicion(finding, entries) }
   }
 
   claim if have_own_paths(found, entries, files) { manifest.is_in_order(result) }

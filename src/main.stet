@@ -195,21 +195,20 @@ fn survey(place: Place, take known: Pages, mode: Mode) -> Outcome {
     Place.keep returned _ or (Place.save returned _ and Sifted.write_manifest returned _)
   }
 
+  // The exit code is 1 just if a file would stay under suspicion.
+  claim if succeeds {
+    every sifting.sift returned sifted {
+      if findings.compare(sifted.entries, sifted.seen.files) returns found
+          and findings.next_manifest(sifted.entries, sifted.seen.files, found) returns next {
+        (result.exit_code == 1) == any entry in next { entry.suspect is not none }
+      }
+    }
+  }
+
   // Silent damage always shows in the exit code, and never costs the good sums.
   claim if succeeds {
     every sifting.sift returned sifted {
       every entry in sifted.entries { not has_rotted(entry, sifted) or result.exit_code == 1 }
-    }
-  }
-
-  // The exit code is 1 just if a file would stay under suspicion.
-  claim if succeeds {
-    every sifting.sift returned sifted {
-      found = findings.compare(sifted.entries, sifted.seen.files)
-      (result.exit_code == 1)
-        == any entry in findings.next_manifest(sifted.entries, sifted.seen.files, found) {
-          entry.suspect is not none
-        }
     }
   }
 

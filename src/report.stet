@@ -49,6 +49,7 @@ table label_of_verdict(verdict: Verdict) -> Label {
 
 fn label_of(finding: Finding, entries: [Entry], files: [File]) -> Label {
   match finding {
+    :paired(entry, _, :unreadable) if entries[entry].suspect is not none => :damaged
     :paired(_, _, verdict) => label_of_verdict(verdict)
     :missing(entry) => if entries[entry].suspect is none { :missing } else { :lost }
     :copied(_, _) => :copied
@@ -75,13 +76,8 @@ pub fn write<E>(
   next_move: fn() -> (Text, Text)? fails E,
   print: fn(Str) fails E,
 ) -> Outcome {
-  // The exit code is 1 just if a file is damaged, cut short, or gone while under suspicion.
   claim if succeeds {
-    (result.exit_code == 1) == found.any(finding => match finding {
-      :paired(_, _, verdict) => verdict.is_damage
-      :missing(entry) => entries[entry].suspect is not none
-      else => false
-    })
+    (result.exit_code == 1) == found.any(finding => findings.leaves_suspicion(finding, entries))
   }
 
   // It's never 0 unless every folder was listed, and every file read.
