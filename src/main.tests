@@ -1,6 +1,7 @@
 // These tests run the real main on a simulated machine.
 import file_details
 import system { FileTime }
+import tasks
 import server/scenarios {
   CommandResult, check_all_or_nothing, check_concurrent, main_host, read_file_bytes, remove_file,
   run_command, start_command, write_file,
@@ -315,6 +316,18 @@ test "init lists what it can't read, even if it then can't save" with scenarios 
     result = run_command("init top -m nowhere/sums")
     expect result.exit_code == 2 and result.stdout == listed.stdout
     expect run_command("init top") == listed
+  })
+}
+
+test "init doesn't replace a manifest that another folder's init made meanwhile" with scenarios {
+  scenarios.run(main, autostart: false, () => {
+    put("notes", "first")
+    write_file("slow/fresh", "This has just been written, so it's only read after a wait.")
+    slow = start_command("init slow -m sums")
+    _ = tasks.sleep(1ms)
+    expect run_command("init top -m sums").exit_code == 0
+    expect slow.wait_for_exit(1m) == 2
+    expect run_command("check top -m sums") == prints(0, ["1 file now, 1 before: 1 unchanged"])
   })
 }
 
