@@ -331,6 +331,23 @@ test "init doesn't replace a manifest that another folder's init made meanwhile"
   })
 }
 
+type Delay = Int where 0 <= it <= 900  // in milliseconds
+
+test "whatever appears at the manifest's path while init reads is left as it is" (
+  bytes: List<u8>,
+  delay: Delay,
+) with scenarios {
+  scenarios.run(main, autostart: false, () => {
+    // A file whose time is the current second is only read after a wait of more than 1 s.
+    put("notes", "first", time: main_host().run_function(() => Clock.now()).seconds())
+    (arguments, path) = each(("init top", "top/.rotcheck"), ("init top -m sums", "sums"))
+    process = start_command(arguments)
+    _ = tasks.sleep(Duration.from_ms(delay))
+    write_file(path, bytes)
+    expect process.wait_for_exit(1m) == 2 and read_file_bytes(path) == bytes
+  })
+}
+
 table Concurrent | arguments: Str {
   scan           | "scan top"
   check          | "check top"
