@@ -25,7 +25,8 @@ SPEC.md leaves these open. Each has the answer that the program gives today.
   devices and a top-level lost+found that can't be entered and has no recorded files. Each hard link
   is a file of its own.
 - The top-level .rotcheck and its drafts are never checked, even with `--manifest`.
-- Only `init` makes a manifest, so a lost one is noticed. It never replaces one.
+- Only `init` makes a manifest, so a lost one is noticed. It looks for one before it reads and again
+  after, and refuses to replace it.
 - A scan records nothing if its report can't be written, or if the manifest is kept elsewhere and
   the folder has no files, as when its disk isn't mounted. It then exits with 2.
 - A scan with nothing new to record doesn't rewrite the manifest, so that keeps its time. It still
@@ -34,7 +35,8 @@ SPEC.md leaves these open. Each has the answer that the program gives today.
   while it works. Another run's save doesn't do that.
 - `init` writes its draft as it reads, so one that's killed leaves the draft for the next save to remove.
 - A manifest that's given as a pipe or a device, such as /dev/stdin, can be checked against but not saved.
-- Runs that write to the same folder's manifest wait for each other.
+- Runs on the same folder wait for each other, apart from `check`. Runs on different folders don't,
+  so if they save one `--manifest` at once, the last wins.
 - A file that has just been written is read after a wait of 20 ms, or 2 s if its time has no
   fraction. One that changes during three reads in a row is unreadable.
 - A name that vanishes between its folder's listing and its lookup is UNSEEN for that run, and keeps

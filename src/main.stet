@@ -86,12 +86,15 @@ fn Place.keep(self) {
   io.sync_parent(@manifest)
 }
 
+fn Place.expect_no_manifest(self) {
+  if io.exists(@manifest) {
+    fail error.other("{@manifest} already exists. To bring it up to date, run rotcheck scan")
+  }
+}
+
 fn init(place: Place) -> Outcome {
   _lock = place.lock()
-  if io.exists(place.manifest) {
-    fail error.other("{place.manifest} already exists. To bring it up to date, run rotcheck scan")
-  }
-
+  place.expect_no_manifest()
   root = io.Folder.open_to_read(place.folder)
   var has_begun = false, outcome = Outcome.intact
   place.save(write => {
@@ -99,6 +102,9 @@ fn init(place: Place) -> Outcome {
 
     // The report is owed even if a write fails, which then fails the save as a whole.
     outcome = record(root, piece => write(piece) catch _ {})
+
+    // That may have taken hours, and the lock doesn't keep out a run on another folder.
+    place.expect_no_manifest()
   }) catch e {
     if not has_begun {
       _ = record(root, _ => {})
