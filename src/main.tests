@@ -218,6 +218,12 @@ test "a manifest is never replaced by init, or once it's damaged" with scenarios
   })
 }
 
+test "a folder can be named with a dot at its end" with scenarios {
+  with_recorded_folder(() => {
+    expect run_command("scan top/.") == prints(0, ["2 files now, 2 before: 2 unchanged"])
+  })
+}
+
 test "a manifest can be kept outside the folder" with scenarios {
   with_recorded_folder(() => {
     expect run_command("scan top -m sums")
