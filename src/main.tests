@@ -218,9 +218,15 @@ test "a manifest is never replaced by init, or once it's damaged" with scenarios
   })
 }
 
-test "a folder can be named with a dot at its end" with scenarios {
-  with_recorded_folder(() => {
-    expect run_command("scan top/.") == prints(0, ["2 files now, 2 before: 2 unchanged"])
+test "every command takes a folder however it's spelled" with scenarios {
+  with_damaged_folder(() => {
+    top = each("top", "./top", "top/pics/..") + each("", "/", "//", "/.", "/./", "/./.")
+    unchanged = prints(0, ["2 files now, 2 before: 2 unchanged"])
+    expect run_command("accept {top} .")
+      == prints(0, ["accepted    notes", "accepted    pics/a.jpg"])
+    expect run_command("scan {top}") == unchanged and run_command("check {top}") == unchanged
+    expect run_command("init {top} -m sums") == prints(0, ["2 files now, 0 before: 2 new"])
+    expect run_command("init {top} -m top/sums").exit_code == 2
   })
 }
 
