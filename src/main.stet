@@ -58,7 +58,8 @@ fn Place.new(folder: Path, elsewhere: Path?) -> Place {
 fn Place.lock(self) -> io.Lock {
   claim never uses files except [files.read, io.lock]
 
-  io.lock("{@folder}/")
+  // The dot keeps this from making a missing folder a file. A bare slash can't follow "photos/.".
+  io.lock("{@folder}/.")
 }
 
 fn Place.load(self) -> Pages {

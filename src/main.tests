@@ -238,7 +238,7 @@ test "a manifest can be kept outside the folder" with scenarios {
     expect run_command("init top -m sums").exit_code == 0
     expect run_command("scan top -m sums") == prints(0, ["2 files now, 2 before: 2 unchanged"])
     expect run_command("init top -m top/pics/sums").exit_code == 2
-    expect run_command("init nowhere") == refuses(`"nowhere/": no such file or folder`)
+    expect run_command("init nowhere") == refuses(`"nowhere/.": no such file or folder`)
   })
 }
 
