@@ -1,0 +1,15 @@
+#!/bin/sh
+# Accepts 80,000 files by name, which is about as many as fit on a command line.
+set -eu
+
+mkdir top
+cd top
+seq 80000 | split -l 1 -a 4
+"$PROGRAM" init . > ../out
+truncate -s 0 ./*
+"$PROGRAM" scan . > ../out || [ $? = 1 ]
+
+# This takes about a second. Trying each name on each file takes over a minute.
+timeout 20 "$PROGRAM" accept . * > ../out || { echo "accept exited with $?"; exit 1; }
+[ "$(grep -c '^accepted' ../out)" = 80000 ]
+[ "$("$PROGRAM" check .)" = '80,000 files now, 80,000 before: 80,000 unchanged' ]
