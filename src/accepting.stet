@@ -12,19 +12,55 @@ spec fn bare(name: Str) -> [u8] {
 }
 
 // Whether `name` is that path, or a folder above it. "." is the whole tree.
-pub fn covers(name: Str, path: Str) -> Bool {
-  claim result
-    == (name is "." | "./" or path.bytes == bare(name) or (bare(name) + ['/']).is_prefix_of(path))
+spec fn covers(name: Str, path: Str) -> Bool {
+  opaque
 
-  if name is "." | "./" { return true }
-  rest = path.strip_prefix(name.trim_prefix("./").trim_suffix("/")) else return false
-  rest.is_empty() or rest.starts_with("/")
+  name is "." | "./" or path.bytes == bare(name) or (bare(name) + ['/']).is_prefix_of(path)
 }
 
-pub fn is_chosen(entry: Entry, names: [Text]) -> Bool {
-  claim result == (entry.suspect is not none and any name in names { covers(name, entry.path) })
+pub spec fn is_chosen(entry: Entry, names: [Text]) -> Bool {
+  entry.suspect is not none and any name in names { covers(name, entry.path) }
+}
 
-  entry.suspect is not none and names.any(name => covers(name, entry.path))
+// The path of a file or a folder, or none for the whole tree.
+fn place_of(name: Str) -> List<u8>? {
+  if name is "." | "./" { none } else { name.trim_prefix("./").trim_suffix("/").bytes }
+}
+
+// Returns the whole tree, each folder above the path, and the path itself.
+fn places_around(path: Str) -> List<List<u8>?> {
+  claim every name: Text { result.has(place_of(name)) == covers(name, path) } by { unfold covers }
+
+  var places: List<List<u8>?> = [none, copy path.bytes]
+  for end, byte in path.bytes {
+    if byte == '/' { places.push(copy path.bytes[..end]) }
+  }
+
+  places
+}
+
+// There may be as many names as files, so they're looked up, and not tried in turn.
+pub type Choice { pub readonly names: [Text], places: Set<List<u8>?> }
+  claim every name in @names { @places.has(place_of(name)) }
+  claim every place: List<u8>? {
+    not @places.has(place) or any name in @names { place_of(name) == place }
+  }
+
+pub fn Choice.new(names: [Text]) -> Choice {
+  Choice { names, places: Set.of(names.map(name => place_of(name))) }
+}
+
+pub fn Choice.has(self, entry: Entry) -> Bool {
+  claim result == is_chosen(entry, @names)
+
+  entry.suspect is not none and places_around(entry.path).any(place => @places.has(place))
+}
+
+// Returns the first name that covers none of the paths.
+pub fn unused_name(names: [Text], paths: [Text]) -> Text? {
+  var used = Set<List<u8>?>()
+  for path in paths { used.extend(places_around(path)) }
+  names.first_where(name => not used.has(place_of(name)))
 }
 
 // Returns the next manifest. `present` has those of the chosen files that still exist.
@@ -51,11 +87,21 @@ pub fn accept(entries: [Entry], names: [Text], present: [File]) -> List<Entry> {
     manifest.is_in_order(result)
   }
 
-  var next = entries.filter(entry => not is_chosen(entry, names))
-  next.append(present.filter_map(file => findings.first_entry(file)))
+  choice = Choice(names)
+  var next = entries.filter(entry => not choice.has(entry))
+  added = present.filter_map(file => findings.first_entry(file))
+  prove if manifest.is_in_order(entries) { manifest.is_in_order(next) }
+  prove if reading.is_in_order(present) { manifest.is_in_order(added) }
+  prove every entry in next { entries.has(entry) and not is_chosen(entry, names) }
+  prove every entry in added {
+    any file in present { file.path == entry.path }
+  }
+
+  next.append(added)
   manifest.put_in_order(next)
 }
 
-expect ["a/b", "./a/b", "a", "a/", ".", "./"].all(name => covers(name, "a/b"))
-expect not ["", "/", "a/bc", "a/b/c", "b", ".."].any(name => covers(name, "a/b"))
-expect not covers("a", "ab")
+expect unused_name(["a/b", "./a/b", "a", "a/", ".", "./"], ["a/b"]) is none
+expect ["", "/", "a/bc", "a/b/c", "b", ".."].all(name => unused_name([name], ["a/b"]) == name)
+expect unused_name(["a"], ["ab"]) == "a"
+expect unused_name(["."], []) == "."

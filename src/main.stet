@@ -146,11 +146,10 @@ fn accept(place: Place, names: [Text]) -> Outcome {
 
   _lock = place.lock()
   entries = place.load().entries()
-  paths = entries.filter(entry => accepting.is_chosen(entry, names)).map(entry => copy entry.path)
-  for name in names {
-    if not paths.any(path => accepting.covers(name, path)) {
-      fail error.other("no scan has recorded damage at {name}, so nothing was accepted")
-    }
+  choice = accepting.Choice(names)
+  paths = entries.filter(entry => choice.has(entry)).map(entry => copy entry.path)
+  if accepting.unused_name(names, paths) is some(name) {
+    fail error.other("no scan has recorded damage at {name}, so nothing was accepted")
   }
 
   present = tree.read_paths(io.Folder.open_to_read(place.folder), paths)
