@@ -29,7 +29,7 @@ fn place_of(name: Str) -> List<u8>? {
 
 // Returns the whole tree, each folder above the path, and the path itself.
 fn places_around(path: Str) -> List<List<u8>?> {
-  claim every name: Text { result.has(place_of(name)) == covers(name, path) } by { unfold covers }
+  claim every name: Text { result.has(place_of(name)) == covers(name, path) }
 
   var places: List<List<u8>?> = [none, copy path.bytes]
   for end, byte in path.bytes {
