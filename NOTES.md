@@ -4,11 +4,27 @@
 SPEC.md leaves these open. Each has the answer that the program gives today.
 
 - **Is a file that was cut short damaged?** Yes, even if it has a new time, since an interrupted
-  copy gives it one. Its old sums are kept until the user accepts it.
+  copy gives it one. Its old sums are kept until the user accepts it. The sums can't always tell a
+  cut from an edit, so rule 4 bends here. An edit that shortens a file and only changes its last
+  block is usually CUT SHORT, as a subfolder's own .rotcheck can be. A video that's cut to 100 bytes
+  and given a new time is edited, and loses its sums. The alternative is to flag no cut that has a new
+  time, or every file that shrinks.
 - **What if the size changed, but the time didn't?** That's suspected damage too. A tag editor that
   puts the time back will raise it.
 - **Is a deleted file damage?** No. It's reported as missing by one scan, which exits with 0 and
-  forgets it. Only a file that was already under suspicion is remembered.
+  forgets it. Only a file that was already under suspicion is remembered. The same goes for all the
+  files on an unmounted disk below the folder, and for those moved into a folder that can't be read.
+  They come back as new, with any rot. The alternative is to keep missing files until they're accepted.
+- **Should `check` fail a backup that's incomplete, or that lost its times?** It doesn't. An empty
+  backup exits with 0. Rot is called an edit if the copy's times were rounded, as by tar, or not kept.
+  The alternative is an option under which any missing or different file is damage.
+- **Is a new file with a known one's size and time a rotten version of it?** Only if no good copy
+  explains the entry. So rot goes unnoticed in a file that was moved, if a good copy took its old
+  path or kept its time. And an unrelated file is DAMAGED if it has the size and time of one that was
+  deleted or edited. Raising the alarm in more of these cases would also raise more false ones.
+- **Is any file at a suspect's path that suspect?** Yes, so that a rewrite can't hide damage. A healthy
+  file that's moved there is DAMAGED, and loses its own sums. The alternative is to call it moved, and
+  the suspect LOST.
 
 ## Rules that must always hold
 1. A file whose checksums changed while its size and time didn't is reported as suspected damage.
@@ -46,12 +62,12 @@ SPEC.md leaves these open. Each has the answer that the program gives today.
   block, lost less than that block's length, and has the same last 32 bytes as before.
 - A file that turns up with a vanished entry's size and time, or its name and time, is taken to be
   that file, and so is damaged if its sums differ. That isn't noticed if a good copy has taken its
-  old path, or also has its time. A file that has another entry's time and contents is a copy instead.
+  old path, or also has its time. One that has another entry's time and contents, and isn't empty,
+  is a copy instead.
 - If several such entries or files fit, the blocks that they share decide, then their names, and then
   the order of their paths.
 - A file that was both moved and edited, or moved into a folder that can't be read, is missing.
 - If a file was copied and then changed in place, the twin is a copy and not a move.
-- Any file at the path of one that's under suspicion is taken to be that file.
 - An empty file is never a copy, and has only moved if it kept its name or its time. At the path of
   a file that hasn't moved away, it's that file cut short, unless it brought another time with it.
 - At most five healthy duplicates are listed for a file, and the rest are counted.
