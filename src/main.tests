@@ -115,6 +115,25 @@ test "a file that's cut short, and then lost, is shown with its healthy duplicat
   })
 }
 
+test "a video that's cut to a stub keeps its sums, though it has a new time" with scenarios {
+  with_recorded_folder(() => {
+    video = noise(70_000)
+    put("video", video, time: 2)
+    expect run_command("scan top").exit_code == 0
+    put("video", video[..100], time: 3)
+    expect run_command("scan top") == prints(1, [
+      "CUT SHORT   video",
+      "              bytes 0-99 unchecked",
+      "              bytes 100-69999 missing",
+      "3 files now, 3 before: 2 unchanged, 1 cut short",
+    ])
+
+    put("video", video, time: 4)
+    expect run_command("scan top")
+      == prints(0, ["restored    video", "3 files now, 3 before: 2 unchanged, 1 restored"])
+  })
+}
+
 // Both files are damaged, and a scan has recorded that.
 fn with_damaged_folder(scene: fn()) {
   with_recorded_folder(() => {
