@@ -41,6 +41,9 @@ pub spec fn is_fair(verdict: Verdict, entry: Entry, file: File) -> Bool {
   if has_good_contents(entry, file) { return verdict is :unchanged | :touched | :moved | :restored }
   if changed_silently(entry, file) { return verdict is :damaged }
 
+  // No time makes an edit of a large file's stub.
+  if entry.contents.size >= 65_536 and now.size < 512 { return verdict is :cut_short }
+
   // Nothing but the good contents lifts a suspicion, and no edit leaves the time as it was.
   if entry.suspect is not none or file.stamp.modified == entry.modified { return verdict.is_damage }
 

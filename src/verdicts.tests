@@ -23,6 +23,17 @@ test "a cut is recognized wherever it falls, if the file's time stayed or a bloc
     == if 0 < size < 512 { :edited } else { :cut_short }
 }
 
+test "a large file that's cut anywhere keeps its good sums, whatever its time" (
+  extra: u8,
+  left: u16,
+  time: u8,
+) {
+  bytes = noise(65_536 + Int(extra))
+  (good, cut) = (entry("a", bytes), file("a", bytes[..left], time))
+  expect judge(good, cut) == :cut_short
+  expect next_entry(good, cut, :cut_short) == suspect_entry("a", bytes, bytes[..left])
+}
+
 test "a file that repeats itself is cut short if it lost a block's length" {
   expect verdict_on("a".repeat(9_000), "a".repeat(5_000), time: 2) == :cut_short
 }
