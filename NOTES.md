@@ -6,9 +6,8 @@ SPEC.md leaves these open. Each has the answer that the program gives today.
 - **Is a file that was cut short damaged?** Yes, even if it has a new time, since an interrupted
   copy gives it one. Its old sums are kept until the user accepts it. The sums can't always tell a
   cut from an edit, so rule 4 bends here. An edit that shortens a file and only changes its last
-  block is usually CUT SHORT, as a subfolder's own .rotcheck can be. A video that's cut to 100 bytes
-  and given a new time is edited, and loses its sums. The alternative is to flag no cut that has a new
-  time, or every file that shrinks.
+  block is usually CUT SHORT, as a subfolder's own .rotcheck can be. The alternative is to flag no cut
+  that has a new time, or every file that shrinks.
 - **What if the size changed, but the time didn't?** That's suspected damage too. A tag editor that
   puts the time back will raise it.
 - **Is a deleted file damage?** No. It's reported as missing by one scan, which exits with 0 and
@@ -58,8 +57,8 @@ SPEC.md leaves these open. Each has the answer that the program gives today.
 - A name that vanishes between its folder's listing and its lookup is UNSEEN for that run, and keeps
   its entry. The rest of the folder is still checked.
 - A file of up to 128 KiB whose read fails is tried once more before it's called unreadable.
-- A shortened file with a new time is an edit if it has 1 to 511 bytes left, or if it ends inside a
-  block, lost less than that block's length, and has the same last 32 bytes as before.
+- A shortened file with a new time is an edit if it had under 65,536 bytes and has 1 to 511 left, or
+  if it ends inside a block, lost less than that block's length, and has the same last 32 bytes.
 - A file that turns up with a vanished entry's size and time, or its name and time, is taken to be
   that file, and so is damaged if its sums differ. That isn't noticed if a good copy has taken its
   old path, or also has its time. One that has another entry's time and contents, and isn't empty,

@@ -3,6 +3,9 @@ import ./blocks { Contents }
 import ./manifest { Entry }
 import ./reading { File }
 
+// A file of this size is unlikely to be edited down to less than one block.
+const large_size = 64 << 10
+
 // A verdict that `is_damage` puts a file under suspicion, until the user accepts it.
 pub table Verdict | is_damage: Bool {
   unchanged       | false
@@ -76,11 +79,13 @@ fn could_be_cut(was: Contents, now: Contents) -> Bool {
 }
 
 // The block that a shortened file ends in can't be compared, so an edit there could pass for a cut.
-// It's taken for an edit if that's the only block, or if the file lost little and ends as it did.
+// It's taken for an edit if that's all that's left of a small file, or if the file lost little and
+// ends as it did.
 fn is_likely_cut(was: Contents, now: Contents) -> Bool {
   whole = now.whole_blocks()
   if whole == now.sums.size { return true }
-  whole > 0 and (now.ending != was.ending or was.size - now.size >= blocks.length_at(now.size))
+  if whole == 0 { return was.size >= large_size }
+  now.ending != was.ending or was.size - now.size >= blocks.length_at(now.size)
 }
 
 // Returns what to remember about the file from now on.

@@ -34,6 +34,12 @@ test "a large file that's cut anywhere keeps its good sums, whatever its time" (
   expect next_entry(good, cut, :cut_short) == suspect_entry("a", bytes, bytes[..left])
 }
 
+test "a stub has under 512 bytes of any kind, and its file had 65,536 or more" {
+  expect verdict_on(noise(65_536), noise(each(1, 511), seed: 2), time: 2) == :cut_short
+  expect verdict_on(noise(65_536), noise(512, seed: 2), time: 2) == :edited
+  expect verdict_on(noise(65_535), noise(511), time: 2) == :edited
+}
+
 test "a file that repeats itself is cut short if it lost a block's length" {
   expect verdict_on("a".repeat(9_000), "a".repeat(5_000), time: 2) == :cut_short
 }
