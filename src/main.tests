@@ -134,6 +134,19 @@ test "a video that's cut to a stub keeps its sums, though it has a new time" wit
   })
 }
 
+test "a file that rots while it's away for some scans is damaged when it's back" with scenarios {
+  with_recorded_folder(() => {
+    remove_file("top/pics/a.jpg")
+    for _ in 0..each(1, 3) { expect run_command("scan top").exit_code == 0 }
+    put("pics/a.jpg", flipped(photo, [600]))
+    expect run_command("scan top") == prints(1, [
+      "DAMAGED     pics/a.jpg",
+      "              bytes 512-1023 changed",
+      "2 files now, 2 before: 1 unchanged, 1 damaged",
+    ])
+  })
+}
+
 // Both files are damaged, and a scan has recorded that.
 fn with_damaged_folder(scene: fn()) {
   with_recorded_folder(() => {
