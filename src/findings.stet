@@ -35,6 +35,10 @@ spec fn has_its_source(finding: Finding, entries: [Entry], files: [File]) -> Boo
     and verdicts.has_good_contents(entries[source], files[file])
 }
 
+spec fn is_vacant(path: Str, files: [File]) -> Bool {
+  every file in files { file.path != path }
+}
+
 // The path that a finding's entry may be saved under.
 spec fn saved_path(finding: Finding, entries: [Entry], files: [File]) -> Text? {
   match finding {
@@ -171,13 +175,15 @@ pub spec fn leaves_suspicion(finding: Finding, entries: [Entry]) -> Bool {
 
 // Returns the entries to save, in order of path.
 pub fn next_manifest(entries: [Entry], files: [File], found: [Finding]) -> List<Entry> {
-  // The good sums are kept for a file that's damaged, unreadable, or gone while under suspicion.
+  // The good sums are kept for a file that's damaged, unreadable or gone. Only one that isn't under
+  // suspicion can lose them, to a file that has taken its path.
   claim every finding in found {
     match finding {
       :paired(e, f, _) if files[f].reading is :failed(_) =>
         has_sums_of(result, entries[e], entries[e].suspect is not none)
       :paired(e, _, verdict) if verdict.is_damage => has_sums_of(result, entries[e], true)
       :missing(e) if entries[e].suspect is not none => has_sums_of(result, entries[e], true)
+      :missing(e) if is_vacant(entries[e].path, files) => has_sums_of(result, entries[e], false)
       else => true
     }
   }
