@@ -19,7 +19,7 @@ spec fn covers(name: Str, path: Str) -> Bool {
 }
 
 pub spec fn is_chosen(entry: Entry, names: [Text]) -> Bool {
-  entry.suspect is not none and any name in names { covers(name, entry.path) }
+  entry.standing is :suspect(_) and any name in names { covers(name, entry.path) }
 }
 
 // The path of a file or a folder, or none for the whole tree.
@@ -53,7 +53,7 @@ pub fn Choice.new(names: [Text]) -> Choice {
 pub fn Choice.has(self, entry: Entry) -> Bool {
   claim result == is_chosen(entry, @names)
 
-  entry.suspect is not none and places_around(entry.path).any(place => @places.has(place))
+  entry.standing is :suspect(_) and places_around(entry.path).any(place => @places.has(place))
 }
 
 // Returns the first name that covers none of the paths.
@@ -67,7 +67,7 @@ pub fn unused_name(names: [Text], paths: [Text]) -> Text? {
 pub fn accept(entries: [Entry], names: [Text], present: [File]) -> List<Entry> {
   // An entry is only given up if it's under suspicion, and the user named it.
   claim every entry in entries { is_chosen(entry, names) or result.has(entry) }
-  claim every entry in entries { entry.suspect is not none or result.has(entry) }
+  claim every entry in entries { entry.standing is :suspect(_) or result.has(entry) }
 
   // Each file that was read is recorded as it is now, and nothing else is added.
   claim every file in present {

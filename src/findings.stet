@@ -43,7 +43,7 @@ spec fn is_vacant(path: Str, files: [File]) -> Bool {
 spec fn saved_path(finding: Finding, entries: [Entry], files: [File]) -> Text? {
   match finding {
     :paired(_, file, _) | :copied(file, _) | :added(file) => files.get(file)?.path
-    :missing(entry) => if entries.get(entry) is some(lost) and lost.suspect is not none {
+    :missing(entry) => if entries.get(entry) is some(lost) and lost.standing is :suspect(_) {
       lost.path
     } else {
       none
@@ -160,14 +160,14 @@ pub spec fn has_sums_of(next: [Entry], entry: Entry, is_suspect: Bool) -> Bool {
   any kept in next {
     kept.contents == entry.contents
       and kept.modified == entry.modified
-      and (kept.suspect is not none) == is_suspect
+      and (kept.standing is :suspect(_)) == is_suspect
   }
 }
 
 // Whether the file is damaged or cut short, or was under suspicion and is now unreadable or gone.
 pub spec fn leaves_suspicion(finding: Finding, entries: [Entry]) -> Bool {
   match finding {
-    :paired(entry, _, :unreadable) | :missing(entry) => entries[entry].suspect is not none
+    :paired(entry, _, :unreadable) | :missing(entry) => entries[entry].standing is :suspect(_)
     :paired(_, _, verdict) => verdict.is_damage
     else => false
   }
@@ -180,16 +180,16 @@ pub fn next_manifest(entries: [Entry], files: [File], found: [Finding]) -> List<
   claim every finding in found {
     match finding {
       :paired(e, f, _) if files[f].reading is :failed(_) =>
-        has_sums_of(result, entries[e], entries[e].suspect is not none)
+        has_sums_of(result, entries[e], entries[e].standing is :suspect(_))
       :paired(e, _, verdict) if verdict.is_damage => has_sums_of(result, entries[e], true)
-      :missing(e) if entries[e].suspect is not none => has_sums_of(result, entries[e], true)
+      :missing(e) if entries[e].standing is :suspect(_) => has_sums_of(result, entries[e], true)
       :missing(e) if is_vacant(entries[e].path, files) => has_sums_of(result, entries[e], false)
       else => true
     }
   }
 
   claim if every finding in found { is_judged(finding, entries, files) } {
-    (any entry in result { entry.suspect is not none })
+    (any entry in result { entry.standing is :suspect(_) })
       == any finding in found { leaves_suspicion(finding, entries) }
   }
 
@@ -203,7 +203,7 @@ fn remembered(entries: [Entry], files: [File], finding: Finding) -> Entry? {
 
   match finding {
     :paired(entry, file, verdict) => verdicts.next_entry(entries[entry], files[file], verdict)
-    :missing(entry) => if entries[entry].suspect is none { none } else { entries[entry] }
+    :missing(entry) => if entries[entry].standing is :sound { none } else { entries[entry] }
     :added(file) | :copied(file, _) => first_entry(files[file])
   }
 }
@@ -217,7 +217,7 @@ pub fn first_entry(file: File) -> Entry? {
 // No scan loses a suspect file's good sums, unless it has just read a file that has them.
 pub proof fn suspicion_lasts(entries: [Entry], files: [File], e: Size) {
   require matching.are_in_order(entries, files)
-  require e < entries.size and entries[e].suspect is not none
+  require e < entries.size and entries[e].standing is :suspect(_)
   claim if compare(entries, files) returns found
       and next_manifest(entries, files, found) returns next {
     has_sums_of(next, entries[e], true)

@@ -206,7 +206,7 @@ fn survey(place: Place, take known: Pages, mode: Mode) -> Outcome {
     every sifting.sift returned sifted {
       if findings.compare(sifted.entries, sifted.seen.files) returns found
           and findings.next_manifest(sifted.entries, sifted.seen.files, found) returns next {
-        (result.exit_code == 1) == any entry in next { entry.suspect is not none }
+        (result.exit_code == 1) == any entry in next { entry.standing is :suspect(_) }
       }
     }
   }

@@ -26,9 +26,17 @@ pub data Entry {
   path: Text,  // relative to the folder
   modified: FileTime,
   contents: Contents,
-  // This is set while the file is under suspicion, to the fingerprint that it had when it was last
-  // read. `modified` and `contents` are then still those of the good version.
-  suspect: u64? = none,
+  standing: Standing = :sound,
+}
+
+pub type Standing =
+  | sound
+  // The file is under suspicion, and had this fingerprint when it was last read. The entry still
+  // has the time and contents of the good version.
+  | suspect(last_seen: u64)
+
+pub fn Standing.last_seen(self) -> u64? {
+  if self is :suspect(fingerprint) { fingerprint } else { none }
 }
 
 // No two entries have the same path either.
@@ -88,7 +96,7 @@ pub data Details {
   modified: FileTime = FileTime { seconds: 0, subsecond_nanos: 0 },
   size: Size = 0,
   ending: u32 = 0,
-  suspect: u64? = none,
+  standing: Standing = :sound,
   from: Size = 0,
   sums_from: Size = 0,
   sums_to: Size = 0,
@@ -138,14 +146,14 @@ inline fn read_details(edit input: Cursor, end: Size) -> Details {
   sums_from = end - input.rest.size
   _ = input.bytes(blocks.count(size) * 8)
   sums_to = end - input.rest.size
-  suspect: u64? = match input.u8() {
-    0 => none
-    1 => input.le64()
+  standing: Standing = match input.u8() {
+    0 => :sound
+    1 => :suspect(input.le64())
     else => fail Invalid.damaged
   }
 
   modified = FileTime { seconds, subsecond_nanos: nanos }
-  Details { modified, size, ending, suspect, from, sums_from, sums_to, to: end - input.rest.size }
+  Details { modified, size, ending, standing, from, sums_from, sums_to, to: end - input.rest.size }
 }
 
 fn Reader.packed_sums(self) -> [u8] { @bytes[@details.sums_from..@details.sums_to] }
@@ -162,14 +170,15 @@ pub fn Reader.fingerprint(self) -> u64 { xxh.xxh64(@packed_sums(), u64(@details.
 pub fn Reader.describes(self, modified: FileTime, contents: Contents) -> Bool {
   // This decides which files are unchanged, so no difference may get past it.
   claim if @entry() returns entry {
-    result == (entry.suspect is none and entry.modified == modified and entry.contents == contents)
+    result
+      == (entry.standing is :sound and entry.modified == modified and entry.contents == contents)
   }
 
   spec on = @current()
-  claim result == (on.suspect is none and on.modified == modified and on.contents == contents)
+  claim result == (on.standing is :sound and on.modified == modified and on.contents == contents)
 
   packed = @packed_sums()
-  @details.suspect is none
+  @details.standing is :sound
     and @details.modified == modified
     and @details.size == contents.size
     and @details.ending == contents.ending
@@ -183,7 +192,7 @@ pub fn Reader.has_details_of(self, other: Reader) -> Bool {
     other.current() == Entry { ..@current(), path: other.current().path }
   }
 
-  @details.suspect == other.details.suspect
+  @details.standing == other.details.standing
     and @details.modified == other.details.modified
     and @details.size == other.details.size
     and @details.ending == other.details.ending
@@ -198,7 +207,7 @@ pub spec fn Reader.current(self) -> Entry {
     path: @path.utf8() else "",
     modified: @details.modified,
     contents: Contents { size: @details.size, sums, ending: @details.ending },
-    suspect: @details.suspect,
+    standing: @details.standing,
   }
 }
 
@@ -211,6 +220,6 @@ pub fn Reader.entry(self) -> Entry {
     path: @path_text(),
     modified: @details.modified,
     contents: Contents { size: @details.size, sums, ending: @details.ending },
-    suspect: @details.suspect,
+    standing: @details.standing,
   }
 }

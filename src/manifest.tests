@@ -13,7 +13,7 @@ fn sample() -> List<Entry> {
       path: "a/ê",
       modified: FileTime.from_seconds(9),
       contents: Contents.of([]),
-      suspect: 7,
+      standing: :suspect(7),
     },
   ]
 }
@@ -43,14 +43,14 @@ test "version 1 has these bytes" {
   expect decode(saved) == sample()
 }
 
-data Drawn { path: Text, seconds: Int, nanos: u16, size: u16, suspect: u64? }
+data Drawn { path: Text, seconds: Int, nanos: u16, size: u16, standing: Standing }
 
 test "what is written reads back" (drawn: List<Drawn>) {
   var entries = drawn.map(file => Entry {
     path: "dir/{file.path}",
     modified: FileTime.from_seconds(file.seconds, Int(file.nanos) * 15_259),
     contents: Contents.of(noise(file.size % 5_000)),
-    suspect: file.suspect,
+    standing: file.standing,
   })
 
   entries.sort_by(entry => entry.path[..])

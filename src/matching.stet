@@ -15,7 +15,7 @@ pub fn pair_up(entries: [Entry], files: [File]) -> Pairing {
   claim every e, entry in entries {
     every f, file in files {
       if entry.path == file.path
-          and (verdicts.changed_silently(entry, file) or entry.suspect is not none) {
+          and (verdicts.changed_silently(entry, file) or entry.standing is :suspect(_)) {
         result.file_of[e] == f
       }
     }
@@ -41,7 +41,7 @@ pub fn pair_up(entries: [Entry], files: [File]) -> Pairing {
 // can explain damage away, or put another entry at the path of one that's under suspicion.
 fn has_stayed(entry: Entry, file: File) -> Bool {
   :summed(now) = file.reading else return true
-  entry.suspect is not none
+  entry.standing is :suspect(_)
     or (now.size == entry.contents.size and file.stamp.modified == entry.modified)
     or now == entry.contents
 }

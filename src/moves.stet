@@ -48,7 +48,7 @@ fn Candidate.of_entry(position: Size, entry: Entry) -> Candidate {
     stamp: Stamp { size: entry.contents.size, modified: entry.modified },
     name: name_fingerprint(entry.path),
     good,
-    last_seen: entry.suspect,
+    last_seen: entry.standing.last_seen(),
     closest: good,
   }
 }

@@ -4,7 +4,7 @@ import leb128
 import system { FileTime }
 import xxh
 import ./blocks { Contents }
-import ./manifest { Entry, Reader }
+import ./manifest { Entry, Reader, Standing }
 
 const spill_length = 64 << 10
 
@@ -25,22 +25,27 @@ pub fn Packer.add(
   path: Str,
   modified: FileTime,
   contents: Contents,
-  suspect: u64? = none,
+  standing: Standing = :sound,
 ) {
-  claim @added == old @added + [Entry { path, modified, contents, suspect }]
+  claim @added == old @added + [Entry { path, modified, contents, standing }]
 
-  @put_path(path, proof_only(Entry { path, modified, contents, suspect }))
+  @put_path(path, proof_only(Entry { path, modified, contents, standing }))
   leb128.put_zigzag(edit @bytes, modified.seconds)
   leb128.put(edit @bytes, u64(modified.subsecond_nanos))
   leb128.put(edit @bytes, u64(contents.size))
   @bytes.put_le32(contents.ending)
   for sum in contents.sums { @bytes.put_le64(sum) }
-  @bytes.push(if suspect is none { 0 } else { 1 })
-  if suspect is some(fingerprint) { @bytes.put_le64(fingerprint) }
+  match standing {
+    :sound => @bytes.push(0)
+    :suspect(last_seen) => {
+      @bytes.push(1)
+      @bytes.put_le64(last_seen)
+    }
+  }
 }
 
 pub fn Packer.add_entry(edit self, entry: Entry) {
-  @add(entry.path, entry.modified, entry.contents, entry.suspect)
+  @add(entry.path, entry.modified, entry.contents, entry.standing)
 }
 
 // Adds the entry that the reader is on.

@@ -5,7 +5,7 @@ import leb128
 import system { FileTime }
 import xxh
 import ./blocks { Contents }
-import ./manifest { Entry, Invalid }
+import ./manifest { Entry, Invalid, Standing }
 import ./reading { Fault, File, Stamp }
 import ./tree { Tree }
 import ./walking { BlindSpot }
@@ -80,8 +80,10 @@ fn put_details(edit out: List<u8>, entry: Entry) {
   leb128.put(edit out, u64(entry.contents.size))
   out.put_le32(entry.contents.ending)
   for sum in entry.contents.sums { out.put_le64(sum) }
-  out.push(if entry.suspect is none { 0 } else { 1 })
-  if entry.suspect is some(fingerprint) { out.put_le64(fingerprint) }
+  match entry.standing {
+    :sound => out.push(0)
+    :suspect(last_seen) => out.extend(concat([[1], last_seen.le_bytes()]))
+  }
 }
 
 pub fn decode(saved: [u8]) -> List<Entry> {
@@ -109,13 +111,13 @@ fn read_entry(edit input: cursor.Cursor, previous: [u8]) -> Entry {
   if nanos >= 1_000_000_000 { fail Invalid.damaged }
 
   contents = read_contents(edit input)
-  suspect: u64? = match input.u8() {
-    0 => none
-    1 => input.le64()
+  standing: Standing = match input.u8() {
+    0 => :sound
+    1 => :suspect(input.le64())
     else => fail Invalid.damaged
   }
 
-  Entry { path, modified: FileTime.from_seconds(seconds, nanos), contents, suspect }
+  Entry { path, modified: FileTime.from_seconds(seconds, nanos), contents, standing }
 }
 
 fn read_contents(edit input: cursor.Cursor) -> Contents {

@@ -49,9 +49,9 @@ table label_of_verdict(verdict: Verdict) -> Label {
 
 fn label_of(finding: Finding, entries: [Entry], files: [File]) -> Label {
   match finding {
-    :paired(entry, _, :unreadable) if entries[entry].suspect is not none => :damaged
+    :paired(entry, _, :unreadable) if entries[entry].standing is :suspect(_) => :damaged
     :paired(_, _, verdict) => label_of_verdict(verdict)
-    :missing(entry) => if entries[entry].suspect is none { :missing } else { :lost }
+    :missing(entry) => if entries[entry].standing is :sound { :missing } else { :lost }
     :copied(_, _) => :copied
     :added(file) => if files[file].reading is :failed(_) { :unreadable } else { :new }
   }
@@ -61,7 +61,7 @@ fn label_of(finding: Finding, entries: [Entry], files: [File]) -> Label {
 fn entry_in_trouble(finding: Finding, entries: [Entry]) -> Size? {
   match finding {
     :paired(entry, _, verdict) if verdict.is_damage or verdict is :unreadable => entry
-    :missing(entry) if entries[entry].suspect is not none => entry
+    :missing(entry) if entries[entry].standing is :suspect(_) => entry
     else => none
   }
 }

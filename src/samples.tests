@@ -25,7 +25,7 @@ pub fn entry(path: Str, bytes: [u8], time: Int = 1) -> Entry {
 
 // Returns the entry of a file that had `good`, and was last seen with `bad`.
 pub fn suspect_entry(path: Str, good: [u8], bad: [u8]) -> Entry {
-  Entry { ..entry(path, good), suspect: Contents.of(bad).fingerprint() }
+  Entry { ..entry(path, good), standing: :suspect(Contents.of(bad).fingerprint()) }
 }
 
 pub fn file(path: Str, bytes: [u8], time: Int = 1) -> File {

@@ -113,7 +113,7 @@ fn set_aside(
   claim if succeeds and result.is_unaltered {
     every number in 0..is_unchanged.size {
       entry = result.known.entry(number)
-      if entry.suspect is not none or any file in old seen.files { file.path == entry.path } {
+      if entry.standing is :suspect(_) or any file in old seen.files { file.path == entry.path } {
         is_unchanged[number] or result.entries.has(entry)
       }
     }
@@ -142,7 +142,7 @@ fn set_aside(
   spec is_unaltered = was.is_unaltered and now.is_unaltered
   prove every number, fate in fates {
     if is_unaltered and fate is :moved {
-      known.entry(number).suspect is none
+      known.entry(number).standing is :sound
         and every file in old seen.files { file.path != known.entry(number).path }
     }
   } by {
@@ -335,7 +335,7 @@ fn Walked.add(edit self, take batch: Batch, edit arrivals: Packer) {
 }
 
 fn file_of(entry: Entry) -> File {
-  claim verdicts.is_unchanged(Entry { ..entry, suspect: none }, result)
+  claim verdicts.is_unchanged(Entry { ..entry, standing: :sound }, result)
 
   stamp = Stamp { size: entry.contents.size, modified: entry.modified }
   File { path: entry.path, stamp, reading: :summed(entry.contents) }

@@ -12,7 +12,7 @@ import ./tree { Tree }
 // Whether two entries differ only in their folders, and neither is under suspicion.
 pub spec fn is_simple(was: Entry, now: Entry) -> Bool {
   now == Entry { ..was, path: now.path }
-    and was.suspect is none
+    and was.standing is :sound
     and name_of(now.path) == name_of(was.path)
 }
 
@@ -21,7 +21,7 @@ pub fn confirms(was: Reader, now: Reader) -> Bool {
   claim if succeeds and result { is_simple(was.current(), now.current()) }
 
   name_of(was.path_text()) == name_of(now.path_text())
-    and was.details.suspect is none
+    and was.details.standing is :sound
     and was.has_details_of(now)
 }
 
@@ -84,13 +84,13 @@ fn Leads.of_entries(known: Pages, is_unchanged: [Bool], seen: Tree, taken: Set<S
       if is_unchanged[number] { return none }
       path = reader.path_text()
       details = reader.details
-      is_tangled = details.suspect is not none
+      is_tangled = details.standing is :suspect(_)
         or taken.has(path)
         or hidden.reason(path) is not none
         or stamps.has(Stamp { size: details.size, modified: details.modified })
 
       lead: Lead = if is_tangled { :tangled } else { :vacated(number, identity_of(reader)) }
-      Trace { good: reader.fingerprint(), last_seen: details.suspect, lead }
+      Trace { good: reader.fingerprint(), last_seen: details.standing.last_seen(), lead }
     },
     add: (edit leads, take trace) => leads.add(trace),
   )

@@ -34,7 +34,7 @@ pub spec fn is_unchanged(entry: Entry, file: File) -> Bool {
   has_good_contents(entry, file)
     and entry.path == file.path
     and entry.modified == file.stamp.modified
-    and entry.suspect is none
+    and entry.standing is :sound
 }
 
 pub spec fn is_fair(verdict: Verdict, entry: Entry, file: File) -> Bool {
@@ -48,7 +48,9 @@ pub spec fn is_fair(verdict: Verdict, entry: Entry, file: File) -> Bool {
   if entry.contents.size >= 65_536 and now.size < 512 { return verdict is :cut_short }
 
   // Nothing but the good contents lifts a suspicion, and no edit leaves the time as it was.
-  if entry.suspect is not none or file.stamp.modified == entry.modified { return verdict.is_damage }
+  if entry.standing is :suspect(_) or file.stamp.modified == entry.modified {
+    return verdict.is_damage
+  }
 
   // A write that gave a file a new time raises no alarm, unless it shortened the file.
   verdict is :edited or (verdict is :cut_short and now.size < entry.contents.size)
@@ -60,7 +62,7 @@ pub fn judge(entry: Entry, file: File) -> Verdict {
   :summed(now) = file.reading else return :unreadable
   has_same_time = file.stamp.modified == entry.modified
   if now == entry.contents {
-    if entry.suspect is not none { return :restored }
+    if entry.standing is :suspect(_) { return :restored }
     if file.path != entry.path { return :moved }
     return if has_same_time { :unchanged } else { :touched }
   }
@@ -69,7 +71,7 @@ pub fn judge(entry: Entry, file: File) -> Verdict {
     return :cut_short
   }
 
-  if has_same_time or entry.suspect is not none { :damaged } else { :edited }
+  if has_same_time or entry.standing is :suspect(_) { :damaged } else { :edited }
 }
 
 // Whether the file is shorter, and all of its whole blocks are as they were.
@@ -97,7 +99,7 @@ pub fn next_entry(entry: Entry, file: File, verdict: Verdict) -> Entry {
 
   :summed(now) = file.reading else return Entry { ..entry, path: file.path }
   if verdict.is_damage {
-    return Entry { ..entry, path: file.path, suspect: now.fingerprint() }
+    return Entry { ..entry, path: file.path, standing: :suspect(now.fingerprint()) }
   }
 
   Entry { path: file.path, modified: file.stamp.modified, contents: now }
