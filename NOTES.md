@@ -49,6 +49,8 @@ SPEC.md leaves these open. Each has the answer that the program gives today.
 - A run fails with 2, and records nothing, if a part of the manifest that it needs is overwritten
   while it works. Another run's save doesn't do that.
 - `init` writes its draft as it reads, so one that's killed leaves the draft for the next save to remove.
+- A manifest with missing entries has version 2, which earlier builds refuse as newer. Any other has
+  version 1.
 - A manifest that's given as a pipe or a device, such as /dev/stdin, can be checked against but not saved.
 - Runs on the same folder wait for each other, apart from `check`. Runs on different folders don't,
   so if they save one `--manifest` at once, the last wins.

@@ -7,7 +7,7 @@
 //       varints  the modification time's seconds (zigzag) and nanoseconds
 //       varint   the size, which gives the number of blocks
 //       4 bytes  the ending's sum, and then 8 bytes for each block's
-//       1 byte   1 if it's under suspicion, and then 8 bytes of fingerprint, or else 0
+//       1 byte   0 if it's sound, 2 if it's missing, or 1 and then a suspect's 8-byte fingerprint
 //     8 bytes    the XXH64 of all that came before
 //
 // Numbers of a fixed width are little-endian.
@@ -19,8 +19,11 @@ import xxh
 import ./blocks { Contents }
 
 pub const magic = "ROTCHECK"
-pub const version: u8 = 1
 pub const checksum_size = 8
+
+// Version 2 adds missing entries, which the programs before it would take for damage. It's only
+// written if there are any, so they can still read every other manifest.
+pub type Version = u8 where 1 <= it <= 2
 
 pub data Entry {
   path: Text,  // relative to the folder
@@ -31,6 +34,8 @@ pub data Entry {
 
 pub type Standing =
   | sound
+  // A scan found that the file was gone, while it wasn't under suspicion.
+  | missing
   // The file is under suspicion, and had this fingerprint when it was last read. The entry still
   // has the time and contents of the good version.
   | suspect(last_seen: u64)
@@ -149,6 +154,7 @@ inline fn read_details(edit input: Cursor, end: Size) -> Details {
   standing: Standing = match input.u8() {
     0 => :sound
     1 => :suspect(input.le64())
+    2 => :missing
     else => fail Invalid.damaged
   }
 
@@ -166,7 +172,7 @@ pub fn Reader.path_text(self) -> Str { @path.utf8() else fail Invalid.damaged }
 // This is `Contents.fingerprint` of the entry's good contents.
 pub fn Reader.fingerprint(self) -> u64 { xxh.xxh64(@packed_sums(), u64(@details.size)) }
 
-// Whether the entry has just this time and these contents, and isn't under suspicion.
+// Whether the entry has just this time and these contents, and is sound.
 pub fn Reader.describes(self, modified: FileTime, contents: Contents) -> Bool {
   // This decides which files are unchanged, so no difference may get past it.
   claim if @entry() returns entry {

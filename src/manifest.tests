@@ -43,6 +43,14 @@ test "version 1 has these bytes" {
   expect decode(saved) == sample()
 }
 
+test "version 2 has these bytes" {
+  fields = "524f54434845434b 02 00 04 612fc3a9 01 05 03 ff53d132 990977adf52cbc44 02"
+  saved = sealed(codec.from_hex(fields.replace(" ", "")) else panic("it's hex"))
+  entries = [Entry { ..sample()[0], standing: :missing }]
+  expect encode(entries) == saved
+  expect decode(saved) == entries
+}
+
 data Drawn { path: Text, seconds: Int, nanos: u16, size: u16, standing: Standing }
 
 test "what is written reads back" (drawn: List<Drawn>) {
@@ -78,7 +86,7 @@ test "a manifest with any byte changed, or cut short anywhere, is refused" {
   }
 }
 
-expect decode(sealed(concat([magic, [2]]))) fails :newer
+expect decode(sealed(concat([magic, [3]]))) fails :newer
 expect decode(plain.encode(sample().reversed())) fails :damaged
 expect decode(plain.encode([sample()[0], sample()[0]])) fails :damaged
 

@@ -93,7 +93,8 @@ pub fn Sifted.write_manifest<E>(self, next: [Entry], write: fn([u8]) fails E | i
 
   claim if succeeds { Draft.finish returned _ }
 
-  var merge = Merge { entries: next, moves: @moves, finder: Finder(@arrivals) }
+  draft = Draft(has_missing: next.any(entry => entry.standing is :missing))
+  var merge = Merge { draft, entries: next, moves: @moves, finder: Finder(@arrivals) }
   var was = Finder(@known)
   for number, fate in @fates {
     invariant identical(was.pages, @known)
@@ -118,7 +119,7 @@ pub fn Sifted.write_manifest<E>(self, next: [Entry], write: fn([u8]) fails E | i
 
 // A draft, and the entries and moves that have yet to go into it.
 type Merge {
-  draft: Draft = Draft(),
+  draft: Draft,
   entries: [Entry],
   moves: [Move],
   finder: Finder,  // of the arrivals

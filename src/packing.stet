@@ -37,6 +37,7 @@ pub fn Packer.add(
   for sum in contents.sums { @bytes.put_le64(sum) }
   match standing {
     :sound => @bytes.push(0)
+    :missing => @bytes.push(2)
     :suspect(last_seen) => {
       @bytes.push(1)
       @bytes.put_le64(last_seen)
@@ -111,8 +112,9 @@ fn shared_length(a: [u8], b: [u8]) -> Size {
 // A whole manifest, which is passed on a piece at a time.
 pub type Draft { pub packer: Packer, hash: xxh.Xxh64 }
 
-pub fn Draft.new() -> Draft {
-  header = concat([manifest.magic, [manifest.version]])
+pub fn Draft.new(has_missing: Bool) -> Draft {
+  version: manifest.Version = if has_missing { 2 } else { 1 }
+  header = concat([manifest.magic, [version]])
   Draft { packer: Packer { bytes: header }, hash: xxh.Xxh64.new() }
 }
 
@@ -135,7 +137,7 @@ pub fn write_all<E>(entries: [Entry], write: fn([u8]) fails E) {
   claim before Draft.finish(draft, _) { draft.packer.added == entries }
   claim if succeeds { Draft.finish returned _ }
 
-  var draft = Draft()
+  var draft = Draft(has_missing: entries.any(entry => entry.standing is :missing))
   for entry in entries {
     draft.packer.add_entry(entry)
     draft.spill(write)

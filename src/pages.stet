@@ -68,13 +68,13 @@ spec fn Source.holds(self, saved: [u8]) -> Bool {
   }
 }
 
-// Whether `saved` is a header of this version, just these pages, and a checksum that's right.
+// Whether `saved` is a header of a known version, just these pages, and a checksum that's right.
 spec fn Pages.make_up(self, saved: [u8]) -> Bool {
   end = saved.size - checksum_size
   end >= header_size
     and saved.le64(end) == xxh.xxh64_spec(saved[..end], 0)
     and saved.starts_with(magic)
-    and saved[magic.size] == manifest.version
+    and saved[magic.size] is 1 | 2
     and saved[header_size..end] == @all.flat_map(page => page.bytes)
 }
 
@@ -124,7 +124,7 @@ fn check(take source: Source, size: Size, page_length: Positive) -> Pages {
 
   var hash = Checksum(), all = List<Page>()
   hash.add(header)
-  is_newer = header[magic.size] != manifest.version
+  is_newer = manifest.Version.of(header[magic.size]) is none
   if is_newer {
     for at in header_size..end by page_length {
       hash.add(source.read(at, min(page_length, end - at)))

@@ -57,7 +57,7 @@ fn sum(root: io.Folder, path: Str) -> reading.Reading {
 
 pub fn encode(entries: [Entry]) -> List<u8> {
   var out = copy "ROTCHECK".bytes
-  out.push(1)
+  out.push(if entries.any(entry => entry.standing is :missing) { 2 } else { 1 })
   for i, entry in entries {
     put_path(edit out, entry.path, if i == 0 { "" } else { entries[i - 1].path })
     put_details(edit out, entry)
@@ -82,6 +82,7 @@ fn put_details(edit out: List<u8>, entry: Entry) {
   for sum in entry.contents.sums { out.put_le64(sum) }
   match entry.standing {
     :sound => out.push(0)
+    :missing => out.push(2)
     :suspect(last_seen) => out.extend(concat([[1], last_seen.le_bytes()]))
   }
 }
@@ -90,7 +91,7 @@ pub fn decode(saved: [u8]) -> List<Entry> {
   if not saved.starts_with("ROTCHECK") { fail Invalid.foreign }
   end = saved.size - 8
   if end <= 8 or saved.le64(end) != xxh.xxh64(saved[..end]) { fail Invalid.damaged }
-  if saved[8] != 1 { fail Invalid.newer }
+  if saved[8] is not 1 | 2 { fail Invalid.newer }
 
   var input = cursor.new(saved[9..end]), entries = List<Entry>()
   while not input.is_at_end() {
@@ -114,6 +115,7 @@ fn read_entry(edit input: cursor.Cursor, previous: [u8]) -> Entry {
   standing: Standing = match input.u8() {
     0 => :sound
     1 => :suspect(input.le64())
+    2 => :missing
     else => fail Invalid.damaged
   }
 

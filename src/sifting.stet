@@ -307,7 +307,8 @@ fn read<E>(
   pace: Pace,
   write: fn([u8]) fails E | io.Error | Invalid,
 ) -> Walked {
-  var walked = Walked { is_unchanged: List.filled(known.count, false) }, draft = Draft()
+  var walked = Walked { is_unchanged: List.filled(known.count, false) }
+  var draft = Draft(has_missing: false)
   walking.walk(root, known, pace, (take batch) => {
     walked.add(batch, edit draft.packer)
     draft.spill(write)
