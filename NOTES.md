@@ -10,10 +10,6 @@ SPEC.md leaves these open. Each has the answer that the program gives today.
   that has a new time, or every file that shrinks.
 - **What if the size changed, but the time didn't?** That's suspected damage too. A tag editor that
   puts the time back will raise it.
-- **Is a deleted file damage?** No. It's reported as missing by one scan, which exits with 0 and
-  forgets it. Only a file that was already under suspicion is remembered. The same goes for all the
-  files on an unmounted disk below the folder, and for those moved into a folder that can't be read.
-  They come back as new, with any rot. The alternative is to keep missing files until they're accepted.
 - **Should `check` fail a backup that's incomplete, or that lost its times?** It doesn't. An empty
   backup exits with 0. Rot is called an edit if the copy's times were rounded, as by tar, or not kept.
   The alternative is an option under which any missing or different file is damage.
@@ -34,16 +30,19 @@ SPEC.md leaves these open. Each has the answer that the program gives today.
 5. Every damaged byte is inside a listed range, and a healthy duplicate has the good sums.
 6. My files are never changed. Only the manifest is written, whole or not at all, and a manifest
    that is itself damaged is never trusted or replaced.
+7. A still missing file that comes back to its path with its old size and time, but other contents,
+   is reported as damaged, however long it was away.
 
 ## Other rules
 - Only regular files are checked. Links aren't followed, and are counted as skipped, like pipes,
-  devices and a top-level lost+found that can't be entered and has no recorded files. Each hard link
-  is a file of its own.
+  devices and a top-level lost+found that can't be entered and has no recorded files but missing
+  ones. Each hard link is a file of its own.
 - The top-level .rotcheck and its drafts are never checked, even with `--manifest`.
 - Only `init` makes a manifest, so a lost one is noticed. It looks for one before it reads and again
   after, and refuses to replace it.
 - A scan records nothing if its report can't be written, or if the manifest is kept elsewhere and
-  the folder has no files, as when its disk isn't mounted. It then exits with 2.
+  the folder has no files, as when its disk isn't mounted. It then exits with 2. An empty folder is
+  fine if all its entries are missing already.
 - A scan with nothing new to record doesn't rewrite the manifest, so that keeps its time. It still
   syncs it, and exits with 2 if it isn't allowed to replace it.
 - A run fails with 2, and records nothing, if a part of the manifest that it needs is overwritten
@@ -68,6 +67,9 @@ SPEC.md leaves these open. Each has the answer that the program gives today.
 - If several such entries or files fit, the blocks that they share decide, then their names, and then
   the order of their paths.
 - A file that was both moved and edited, or moved into a folder that can't be read, is missing.
+- A still missing file stays so while its folder can't be seen. A file at its path that can't be read
+  is UNREADABLE, and no longer missing. The scan that finds a known file moved onto its path counts
+  it as still missing for the last time.
 - If a file was copied and then changed in place, the twin is a copy and not a move.
 - An empty file is never a copy, and has only moved if it kept its name or its time. At the path of
   a file that hasn't moved away, it's that file cut short, unless it brought another time with it.

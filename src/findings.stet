@@ -43,8 +43,9 @@ spec fn is_vacant(path: Str, files: [File]) -> Bool {
 spec fn saved_path(finding: Finding, entries: [Entry], files: [File]) -> Text? {
   match finding {
     :paired(_, file, _) | :copied(file, _) | :added(file) => files.get(file)?.path
-    :missing(entry) => if entries.get(entry) is some(lost) and lost.standing is :suspect(_) {
-      lost.path
+    :missing(entry) => if entries.get(entry) is some(gone)
+        and (gone.standing is :suspect(_) or is_vacant(gone.path, files)) {
+      gone.path
     } else {
       none
     }
@@ -195,15 +196,20 @@ pub fn next_manifest(entries: [Entry], files: [File], found: [Finding]) -> List<
 
   claim if have_own_paths(found, entries, files) { manifest.is_in_order(result) }
 
-  manifest.put_in_order(found.filter_map(finding => remembered(entries, files, finding)))
+  taken = Set.of(files.map(file => file.path[..]))
+  manifest.put_in_order(found.filter_map(finding => remembered(entries, files, taken, finding)))
 }
 
-fn remembered(entries: [Entry], files: [File], finding: Finding) -> Entry? {
+// `taken` has the files' paths.
+fn remembered(entries: [Entry], files: [File], taken: Set<Str>, finding: Finding) -> Entry? {
+  proved require every file in files { taken.has(file.path) }
   claim if result is some(kept) { saved_path(finding, entries, files) == kept.path }
 
   match finding {
     :paired(entry, file, verdict) => verdicts.next_entry(entries[entry], files[file], verdict)
-    :missing(entry) => if entries[entry].standing is :sound { none } else { entries[entry] }
+    :missing(entry) if entries[entry].standing is :suspect(_) => entries[entry]
+    :missing(entry) if taken.has(entries[entry].path) => none  // A known file has moved there.
+    :missing(entry) => Entry { ..entries[entry], standing: :missing }
     :added(file) | :copied(file, _) => first_entry(files[file])
   }
 }

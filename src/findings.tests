@@ -1,4 +1,4 @@
-import ./samples { entry, file, suspect_entry, unreadable_file }
+import ./samples { entry, file, missing_entry, suspect_entry, unreadable_file }
 
 fn after_scan(entries: [Entry], files: [File]) -> List<Entry> {
   next_manifest(entries, files, compare(entries, files))
@@ -11,7 +11,7 @@ test "entries and files are paired by path, and the rest are missing or added" {
     == [:paired(1, 0, :unchanged), :added(1), :paired(2, 2, :edited), :missing(0)]
 
   expect after_scan(entries, files)
-    == [entry("b", "22"), entry("c", "4444"), entry("d", "334", time: 2)]
+    == [missing_entry("a", "1"), entry("b", "22"), entry("c", "4444"), entry("d", "334", time: 2)]
 }
 
 test "a damaged file's good sums outlast a touch, a failed read and its removal" {
@@ -26,4 +26,21 @@ test "a damaged file's good sums outlast a touch, a failed read and its removal"
 test "a file that can't be read keeps its entry, and doesn't get a new one" {
   files = [unreadable_file("a", "good"), unreadable_file("b", "other")]
   expect after_scan([entry("a", "good")], files) == [entry("a", "good")]
+}
+
+test "a missing file's entry lasts until it turns up, or a known file moves onto its path" {
+  held = [missing_entry("a", "good")]
+  expect after_scan(held, []) == held
+  expect after_scan(held, [each(file("a", "good"), unreadable_file("a", "good"))])
+    == [entry("a", "good")]
+
+  expect after_scan(held, [file("b", "good", time: 2)]) == [entry("b", "good", time: 2)]
+  before = [each(held[0], entry("a", "good")), entry("b", "B", time: 2)]
+  expect after_scan(before, [file("a", "B", time: 2)]) == [entry("a", "B", time: 2)]
+}
+
+test "a healthy file that's moved onto a suspect's path keeps its own sums too" {
+  before = [suspect_entry("a", "good", "gold"), entry("b", "B")]
+  after = [suspect_entry("a", "good", "B"), missing_entry("b", "B")]
+  expect after_scan(each(before, after), [file("a", "B")]) == after
 }

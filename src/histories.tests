@@ -58,9 +58,10 @@ fn World.scan(edit self) {
   expect reported.map(each => copy each.path)
     == @truths.keys().sorted().filter(path => @should_be_reported(@truths[path]))
 
-  // The user accepts all the damage, and the manifest then describes just what's there.
+  // The user accepts all the damage, and the manifest then has just what's there or missing.
   @entries = accepting.accept(findings.next_manifest(@entries, files, found), ["."], reported)
-  expect @entries == files.filter_map(each => findings.first_entry(each))
+  expect @entries.filter(each => each.standing is not :missing)
+    == files.filter_map(each => findings.first_entry(each))
   for path in @truths.keys() { @truths[path].recorded = (path, @truths[path].text) }
 }
 

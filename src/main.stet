@@ -236,7 +236,8 @@ fn survey(place: Place, take known: Pages, mode: Mode) -> Outcome {
     report.write(entries, seen, found, aside, () => moves.next(), text => io.write_stdout(text))
   if mode is :scan {
     has_files = seen.files.size + aside.unchanged + aside.moved > 0
-    if not has_files and sifted.known.count > 0 and not place.holds_manifest {
+    had_files = entries.any(entry => entry.standing is not :missing)
+    if not has_files and had_files and not place.holds_manifest {
       fail error.other("{place.folder} has no files, so nothing was recorded. Is its disk mounted?")
     }
 

@@ -50,7 +50,8 @@ test "a scan reports ordinary changes once, and a check records nothing" with sc
 
     expect run_command("check top") == changes
     expect run_command("scan top") == changes
-    expect run_command("scan top") == prints(0, ["2 files now, 2 before: 2 unchanged"])
+    expect run_command("scan top")
+      == prints(0, ["2 files now, 3 before: 2 unchanged, 1 still missing"])
   })
 }
 
@@ -143,6 +144,35 @@ test "a file that rots while it's away for some scans is damaged when it's back"
       "DAMAGED     pics/a.jpg",
       "              bytes 512-1023 changed",
       "2 files now, 2 before: 1 unchanged, 1 damaged",
+    ])
+  })
+}
+
+// The photo is gone, and a scan has recorded that.
+fn with_missing_photo(scene: fn()) {
+  with_recorded_folder(() => {
+    remove_file("top/pics/a.jpg")
+    expect run_command("scan top").exit_code == 0
+    scene()
+  })
+}
+
+test "a file that comes back unchanged can go missing again" with scenarios {
+  with_missing_photo(() => {
+    put("pics/a.jpg", photo)
+    expect run_command("scan top") == prints(0, ["2 files now, 2 before: 2 unchanged"])
+    remove_file("top/pics/a.jpg")
+    expect run_command("scan top")
+      == prints(0, ["missing     pics/a.jpg", "1 file now, 2 before: 1 unchanged, 1 missing"])
+  })
+}
+
+test "a missing file is still missing if its folder can't be read" with scenarios {
+  with_missing_photo(() => {
+    main_host().run_function(() => file_details.chmod("top/pics", 0))
+    expect run_command("scan top") == prints(3, [
+      "UNSEEN      pics: access is denied",
+      "1 file now, 2 before: 1 unchanged, 1 still missing",
     ])
   })
 }
@@ -283,6 +313,10 @@ test "a disk that isn't mounted doesn't empty a manifest that's kept elsewhere" 
     expect result.exit_code == 2 and result.stderr.contains("Is its disk mounted?")
     expect read_file_bytes("sums") == saved
     expect run_command("scan top").exit_code == 0
+
+    // Files that are missing already raise no alarm.
+    write_file("sums", read_file_bytes("top/.rotcheck") else panic("the scan saved it"))
+    expect run_command("scan top -m sums") == prints(0, ["0 files now, 2 before: 2 still missing"])
   })
 }
 

@@ -11,7 +11,8 @@ import ./tree { Tree }
 import ./walking { BlindSpot }
 
 // Reads a tree that nothing is changing, and that has no manifest in it.
-pub fn read_tree(root: io.Folder, known: [Entry]) -> Tree {
+pub fn read_tree(root: io.Folder, entries: [Entry]) -> Tree {
+  known = entries.filter(entry => entry.standing is not :missing)
   var seen = Tree { files: [], blind_spots: [], skipped: 0 }
   read_folder(root, "", edit seen)
   if not known.any(entry => "{entry.path}/".starts_with("lost+found/"))

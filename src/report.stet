@@ -16,19 +16,20 @@ pub table Outcome | exit_code: u8 {
 }
 
 // The report lists these in order, so that trouble ends up at the bottom of the screen.
-table Label  | word: Str    | outcome: Outcome {
-  unchanged  | "unchanged"  | :intact
-  new        | "new"        | :intact
-  copied     | "copied"     | :intact
-  moved      | "moved"      | :intact
-  touched    | "touched"    | :intact
-  edited     | "edited"     | :intact
-  restored   | "restored"   | :intact
-  missing    | "missing"    | :intact
-  unreadable | "unreadable" | :incomplete
-  lost       | "lost"       | :damaged
-  cut_short  | "cut short"  | :damaged
-  damaged    | "damaged"    | :damaged
+table Label     | word: Str       | outcome: Outcome {
+  unchanged     | "unchanged"     | :intact
+  new           | "new"           | :intact
+  copied        | "copied"        | :intact
+  moved         | "moved"         | :intact
+  touched       | "touched"       | :intact
+  edited        | "edited"        | :intact
+  restored      | "restored"      | :intact
+  missing       | "missing"       | :intact
+  still_missing | "still missing" | :intact
+  unreadable    | "unreadable"    | :incomplete
+  lost          | "lost"          | :damaged
+  cut_short     | "cut short"     | :damaged
+  damaged       | "damaged"       | :damaged
 }
 
 const label_width = 12
@@ -51,7 +52,11 @@ fn label_of(finding: Finding, entries: [Entry], files: [File]) -> Label {
   match finding {
     :paired(entry, _, :unreadable) if entries[entry].standing is :suspect(_) => :damaged
     :paired(_, _, verdict) => label_of_verdict(verdict)
-    :missing(entry) => if entries[entry].standing is :sound { :missing } else { :lost }
+    :missing(entry) => match entries[entry].standing {
+      :sound => :missing
+      :missing => :still_missing
+      :suspect(_) => :lost
+    }
     :copied(_, _) => :copied
     :added(file) => if files[file].reading is :failed(_) { :unreadable } else { :new }
   }
@@ -66,8 +71,9 @@ fn entry_in_trouble(finding: Finding, entries: [Entry]) -> Size? {
   }
 }
 
-// Prints the report in pieces. Unchanged files are only counted, and so are new ones that were set
-// aside. `next_move` gives the old and new paths of each move that was, in order of the new.
+// Prints the report in pieces. Unchanged and still missing files are only counted, and so are new
+// ones that were set aside. `next_move` gives the old and new paths of each move that was, in order
+// of the new.
 pub fn write<E>(
   entries: [Entry],
   seen: Tree,
@@ -101,7 +107,7 @@ pub fn write<E>(
   for label in Label.all {
     count = labels.count(each => each == label) + count_aside(aside, label)
     if count > 0 { counts.push("{count.with_commas()} {label.word}") }
-    if label is :unchanged { continue }
+    if label is :unchanged | :still_missing { continue }
     for i, finding in found {
       if labels[i] != label { continue }
       if finding is :paired(_, file, :moved) {

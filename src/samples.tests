@@ -28,6 +28,10 @@ pub fn suspect_entry(path: Str, good: [u8], bad: [u8]) -> Entry {
   Entry { ..entry(path, good), standing: :suspect(Contents.of(bad).fingerprint()) }
 }
 
+pub fn missing_entry(path: Str, bytes: [u8]) -> Entry {
+  Entry { ..entry(path, bytes), standing: :missing }
+}
+
 pub fn file(path: Str, bytes: [u8], time: Int = 1) -> File {
   stamp = Stamp { size: bytes.size, modified: FileTime.from_seconds(time) }
   File { path, stamp, reading: :summed(Contents.of(bytes)) }

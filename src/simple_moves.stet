@@ -9,7 +9,7 @@ import ./pages { Pages }
 import ./reading { Stamp }
 import ./tree { Tree }
 
-// Whether two entries differ only in their folders, and neither is under suspicion.
+// Whether two entries differ only in their folders, and both are sound.
 pub spec fn is_simple(was: Entry, now: Entry) -> Bool {
   now == Entry { ..was, path: now.path }
     and was.standing is :sound
@@ -84,7 +84,7 @@ fn Leads.of_entries(known: Pages, is_unchanged: [Bool], seen: Tree, taken: Set<S
       if is_unchanged[number] { return none }
       path = reader.path_text()
       details = reader.details
-      is_tangled = details.standing is :suspect(_)
+      is_tangled = details.standing is not :sound
         or taken.has(path)
         or hidden.reason(path) is not none
         or stamps.has(Stamp { size: details.size, modified: details.modified })

@@ -62,6 +62,7 @@ pub fn read_paths(root: io.Folder, paths: [Text]) -> List<File> {
   files
 }
 
+// A file that's missing already isn't expected there, and so stays missing.
 pub fn hidden_files(known: [Entry], blind_spots: [BlindSpot]) -> List<File> {
   claim every file in result {
     file.reading is :failed(_) and any entry in known { entry.path == file.path }
@@ -70,6 +71,7 @@ pub fn hidden_files(known: [Entry], blind_spots: [BlindSpot]) -> List<File> {
   if blind_spots.is_empty() { return [] }
   hidden = Hidden(blind_spots)
   known.filter_map(entry => {
+    if entry.standing is :missing { return none }
     reason = try hidden.reason(entry.path)
     stamp = Stamp { size: entry.contents.size, modified: entry.modified }
     File { path: entry.path, stamp, reading: :failed(Fault { reason }) }

@@ -1,6 +1,6 @@
 // Says what has happened to one file, given its entry in the manifest and what was read now.
 import ./blocks { Contents }
-import ./manifest { Entry }
+import ./manifest { Entry, Standing }
 import ./reading { File }
 
 // A file of this size is unlikely to be edited down to less than one block.
@@ -29,7 +29,7 @@ pub spec fn has_good_contents(entry: Entry, file: File) -> Bool {
   file.reading is :summed(now) and now == entry.contents
 }
 
-// The entry records the file just as it is, and isn't under suspicion.
+// The entry records the file just as it is, and is neither missing nor under suspicion.
 pub spec fn is_unchanged(entry: Entry, file: File) -> Bool {
   has_good_contents(entry, file)
     and entry.path == file.path
@@ -92,12 +92,16 @@ fn is_likely_cut(was: Contents, now: Contents) -> Bool {
 
 // Returns what to remember about the file from now on.
 pub fn next_entry(entry: Entry, file: File, verdict: Verdict) -> Entry {
-  claim result.path == file.path
+  claim result.path == file.path and result.standing is not :missing
   claim if verdict.is_damage or file.reading is :failed(_) {
     result.contents == entry.contents and result.modified == entry.modified
   }
 
-  :summed(now) = file.reading else return Entry { ..entry, path: file.path }
+  :summed(now) = file.reading else {
+    standing: Standing = if entry.standing is :missing { :sound } else { entry.standing }
+    return Entry { ..entry, path: file.path, standing }
+  }
+
   if verdict.is_damage {
     return Entry { ..entry, path: file.path, standing: :suspect(now.fingerprint()) }
   }

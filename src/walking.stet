@@ -277,8 +277,8 @@ fn Batch.add(edit self, take file: File, number: Size?, finder: Finder) {
     finder.is_on(entry) and finder.reader.path == file.path.bytes
   }
 
-  // A file is set aside as unchanged just if its entry has its path, time, size and sums, and isn't
-  // under suspicion.
+  // A file is set aside as unchanged just if its entry has its path, time, size and sums, and is
+  // sound.
   claim if finder.is_unaltered {
     if number is some(entry) and verdicts.is_unchanged(finder.pages.entry(entry), old file) {
       @unchanged == old @unchanged + [entry]
