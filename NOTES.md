@@ -63,7 +63,8 @@ SPEC.md leaves these open. Each has the answer that the program gives today.
 - A file that turns up with a vanished entry's size and time, or its name and time, is taken to be
   that file, and so is damaged if its sums differ. That isn't noticed if a good copy has taken its
   old path, or also has its time. One that has another entry's time and contents, and isn't empty,
-  is a copy instead.
+  is a copy instead. A still missing entry needs its name, size and time in such a file, and also in
+  one at another path that can't be read.
 - If several such entries or files fit, the blocks that they share decide, then their names, and then
   the order of their paths.
 - A file that was both moved and edited, or moved into a folder that can't be read, is missing.

@@ -35,8 +35,9 @@ data Candidate {
   name: u64,
   good: u64?,
   last_seen: u64?,
-  closest: u64? = none,     // the good sums of an entry, or those that a file is most like
+  closest: u64? = none,  // the good sums of an entry, or those that a file is most like
   is_intact: Bool = false,  // It's a file that has some entry's time and contents, and isn't empty.
+  is_missing: Bool = false,  // It's an entry that an earlier scan found missing.
 }
 
 data Match { sums: u64?, size: Size?, time: FileTime?, name: u64? }
@@ -50,6 +51,7 @@ fn Candidate.of_entry(position: Size, entry: Entry) -> Candidate {
     good,
     last_seen: entry.standing.last_seen(),
     closest: good,
+    is_missing: entry.standing is :missing,
   }
 }
 
@@ -77,6 +79,11 @@ fn name_fingerprint(path: Str) -> u64 {
 fn Candidate.seen_by(self, clue: Clue) -> Match? {
   // All empty files have the same sums, so those alone say nothing.
   if @stamp.size == 0 and not clue.by_time and not clue.by_name { return none }
+
+  // Missing entries pile up over the years, so weaker clues would raise more and more false alarms.
+  is_strong = clue.sums is :good or (clue.by_name and clue.by_size and clue.by_time)
+  if @is_missing and not is_strong { return none }
+
   sums: u64? = match clue.sums {
     :last_seen => try @last_seen
     :good => try @good
@@ -128,8 +135,10 @@ pub fn follow(edit pairs: Pairing, entries: [Entry], files: [File], occupants: [
 // This waits until the intact moves are paired, so that few entries' blocks have to be indexed.
 fn find_closest(edit targets: [Candidate], sources: [Candidate], entries: [Entry], files: [File]) {
   times = Set.of(targets.map(target => target.stamp.modified))
+  namesakes = Sightings(targets, :stamp_and_name)
   var good = List<read Contents>()
   for source in sources {
+    if source.is_missing and not namesakes.has(source) { continue }
     if times.has(source.stamp.modified) { good.push(entries[source.position].contents) }
   }
 
@@ -150,20 +159,23 @@ fn overrules(clue: Clue, stamp: Stamp, owner: Entry) -> Bool {
 
 // An entry can have moved if its path is vacant, if another entry's file has taken it, as in a
 // swap, or if its size and time turn up elsewhere with other sums. Otherwise it was changed in
-// place, and any twin is a copy.
+// place, and any twin is a copy. A missing entry's size and time only count along with its name.
 fn movable(free: [Candidate], targets: [Candidate], owners: Map<Size, Size>) -> List<Candidate> {
   if owners.is_empty() { return free }
 
   stamps = Sightings(free, :stamp)
+  missing = Sightings(free.filter(entry => entry.is_missing), :stamp_and_name)
   sums = Sightings(free, :sums_alone)
   var stayed = Set<Size>()
   for target in targets {
     owner = owners.get(target.position) else continue
-    if not stamps.has(target) and not sums.has(target) { stayed.add(owner) }
+    if not (stamps.has(target) or missing.has(target) or sums.has(target)) { stayed.add(owner) }
   }
 
-  altered = Sightings(targets.filter(target => target.stamp.size > 0), :stamp)
-  free.filter(entry => not stayed.has(entry.position) or altered.has(entry))
+  filled = targets.filter(target => target.stamp.size > 0)
+  altered = Sightings(filled, :stamp)
+  namesakes = Sightings(filled, :stamp_and_name)
+  free.filter(entry => not stayed.has(entry.position) or altered.has(entry) or namesakes.has(entry))
 }
 
 // What one clue sees in some candidates.

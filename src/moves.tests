@@ -1,5 +1,5 @@
 import ./findings
-import ./samples { entry, file, flipped, noise, suspect_entry, unreadable_file }
+import ./samples { entry, file, flipped, missing_entry, noise, suspect_entry, unreadable_file }
 
 // Returns the findings in short, as in "a>b moved".
 fn story(entries: [Entry], files: [File]) -> Text {
@@ -133,4 +133,38 @@ test "names still decide where the blocks don't" {
   blank = List.filled(3_000, u8(0))
   sparse = entry("x/a", concat([blank[..512], noise(2_488, seed: 2)]))
   expect story([sparse, entry("x/b", b)], [file("y/b", blank)]) == "x/b>y/b damaged, x/a missing"
+}
+
+test "a missing file that turns up is judged as if no scan had missed it" {
+  before = [each(entry("x/a", "good"), missing_entry("x/a", "good"))]
+  expect story(before, [file("x/a", "good", time: 2)]) == "x/a>x/a touched"
+  expect story(before, [file("x/a", "next", time: 2)]) == "x/a>x/a edited"
+  expect story(before, [file("x/a", "go")]) == "x/a>x/a cut_short"
+  expect story(before, [file("b", "good", time: 2), file("c", "good", time: 3)])
+    == "x/a>b moved, c copies x/a"
+
+  expect story(before, [file("y/a", "gold")]) == "x/a>y/a damaged"
+  expect story(before, [file("x/a", "next", time: 2), file("y/a", "gold")])
+    == "x/a new, x/a>y/a damaged"
+
+  expect story(before + [entry("y/a", "other", time: 2)], [file("y/a", "gold")])
+    == "x/a>y/a damaged, y/a missing"
+}
+
+test "but with another path and other contents, it needs its name, size and time" {
+  good = noise(3_000)
+  (before, rotten) = ([missing_entry("x/a", good)], flipped(good, [0]))
+  expect story(before, [each(file("y/b", rotten), unreadable_file("y/b", good))])
+    == "y/b new, x/a missing"
+
+  expect story(before, [each(file("y/a", good[..2_000]), file("y/a", rotten, time: 2))])
+    == "y/a new, x/a missing"
+
+  expect story(before, [file("x/a", "next", time: 2), file("y/b", rotten)])
+    == "x/a>x/a edited, y/b new"
+
+  expect story(before + [entry("y/b", "B", time: 2)], [
+    file("y/b", rotten),
+    file("z", "B", time: 2),
+  ]) == "y/b>y/b edited, z copies y/b, x/a missing"
 }
