@@ -32,6 +32,7 @@ SPEC.md leaves these open. Each has the answer that the program gives today.
    that is itself damaged is never trusted or replaced.
 7. A still missing file that comes back to its path with its old size and time, but other contents,
    is reported as damaged, however long it was away.
+8. `forget` gives up only the missing entries that I named.
 
 ## Other rules
 - Only regular files are checked. Links aren't followed, and are counted as skipped, like pipes,
@@ -77,4 +78,6 @@ SPEC.md leaves these open. Each has the answer that the program gives today.
 - At most five healthy duplicates are listed for a file, and the rest are counted.
 - `accept` reads the files again, and forgets those that are gone. It changes nothing if one can't
   be read, or if a name covers no file under suspicion.
+- `forget` goes by the manifest alone, so it also drops the entry of a missing file that has come
+  back since the last scan.
 - A name with control characters, or that isn't UTF-8, is printed as `$'…'`, to paste into a shell.

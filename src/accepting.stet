@@ -1,4 +1,4 @@
-// Gives up the good sums of files under suspicion, which only the user may ask for.
+// Gives up the good sums of suspect or missing files, which only the user may ask for.
 import ./findings
 import ./manifest { Entry }
 import ./matching
@@ -20,6 +20,10 @@ spec fn covers(name: Str, path: Str) -> Bool {
 
 pub spec fn is_chosen(entry: Entry, names: [Text]) -> Bool {
   entry.standing is :suspect(_) and any name in names { covers(name, entry.path) }
+}
+
+pub spec fn is_forgotten(entry: Entry, names: [Text]) -> Bool {
+  entry.standing is :missing and any name in names { covers(name, entry.path) }
 }
 
 // The path of a file or a folder, or none for the whole tree.
@@ -53,7 +57,13 @@ pub fn Choice.new(names: [Text]) -> Choice {
 pub fn Choice.has(self, entry: Entry) -> Bool {
   claim result == is_chosen(entry, @names)
 
-  entry.standing is :suspect(_) and places_around(entry.path).any(place => @places.has(place))
+  entry.standing is :suspect(_) and @reaches(entry.path)
+}
+
+fn Choice.reaches(self, path: Str) -> Bool {
+  claim result == any name in @names { covers(name, path) }
+
+  places_around(path).any(place => @places.has(place))
 }
 
 // Returns the first name that covers none of the paths.
@@ -99,6 +109,24 @@ pub fn accept(entries: [Entry], names: [Text], present: [File]) -> List<Entry> {
 
   next.append(added)
   manifest.put_in_order(next)
+}
+
+// Returns the next manifest, and the paths of the entries that it leaves out.
+pub fn forget(entries: [Entry], names: [Text]) -> (List<Entry>, List<Text>) {
+  claim result.0 == entries.filter(entry => not is_forgotten(entry, names))
+  claim result.1 == entries.filter(entry => is_forgotten(entry, names)).map(entry => entry.path)
+
+  choice = Choice(names)
+  var next = List<Entry>(), paths = List<Text>()
+  for entry in entries {
+    if entry.standing is :missing and choice.reaches(entry.path) {
+      paths.push(entry.path)
+    } else {
+      next.push(entry)
+    }
+  }
+
+  (next, paths)
 }
 
 expect unused_name(["a/b", "./a/b", "a", "a/", ".", "./"], ["a/b"]) is none

@@ -37,6 +37,8 @@ type Command =
   | check(folder: cli.File)  // report what changed, and record nothing
   // take damaged files as they are now. Name them, or their folders, as the report does
   | accept(folder: cli.File, paths: Paths)
+  // give up the sums of missing files. Name them, or their folders, as the report did
+  | forget(folder: cli.File, paths: Paths)
 
 type Paths = List<Text> where it.size > 0
 
@@ -155,7 +157,27 @@ fn accept(place: Place, names: [Text]) -> Outcome {
   present = tree.read_paths(io.Folder.open_to_read(place.folder), paths)
   next = accepting.accept(entries, names, present)
   place.save(write => packing.write_all(next, write))
-  io.write_stdout(report.describe_accepted(paths, present))
+  io.write_stdout(report.describe_given_up(paths, present))
+  :intact
+}
+
+fn forget(place: Place, names: [Text]) -> Outcome {
+  // Just the missing entries that the user named are given up.
+  claim before packing.write_all(next, _) {
+    last Pages.entries returned entries
+      and next == entries.filter(entry => not accepting.is_forgotten(entry, names))
+  }
+
+  claim if succeeds { Place.save returned _ and packing.write_all returned _ }
+
+  _lock = place.lock()
+  (next, paths) = accepting.forget(place.load().entries(), names)
+  if accepting.unused_name(names, paths) is some(name) {
+    fail error.other("no scan has recorded a missing file at {name}, so nothing was forgotten")
+  }
+
+  place.save(write => packing.write_all(next, write))
+  io.write_stdout(report.describe_given_up(paths, present: []))
   :intact
 }
 
@@ -256,13 +278,15 @@ fn run(options: Options) -> Outcome {
   claim if options.command is :check(_) { Place.save never called }
   claim if succeeds and options.command is :scan(_) { survey(mode: :scan) returned _ }
 
-  :init(folder) | :scan(folder) | :check(folder) | :accept(folder, _) = options.command
+  :init(folder) | :scan(folder) | :check(folder) | :accept(folder, _) | :forget(folder, _) =
+    options.command
   place = Place(folder.path(), options.manifest?.path())
   match options.command {
     :init(_) => init(place)
     :scan(_) => scan(place)
     :check(_) => survey(place, place.load(), :check)
     :accept(_, paths) => accept(place, paths)
+    :forget(_, paths) => forget(place, paths)
   } catch manifest.Invalid(problem) {
     fail error.other("{place.manifest}: {problem.message}")
   }

@@ -210,6 +210,56 @@ test "accept takes files as they are now, and forgets those that are gone" with 
   })
 }
 
+fn refuses_to_forget(name: Str) -> CommandResult {
+  refuses("no scan has recorded a missing file at {name}, so nothing was forgotten")
+}
+
+test "forget drops just the missing entries that are named, or none if a name is wrong"
+    with scenarios {
+  with_missing_photo(() => {
+    remove_file("top/notes")
+    expect run_command("forget top pics notes") == refuses_to_forget("notes")
+    expect run_command("scan top")
+      == prints(0, ["missing     notes", "0 files now, 2 before: 1 missing, 1 still missing"])
+
+    expect run_command("forget top notes pic") == refuses_to_forget("pic")
+    expect run_command("forget top ./pics/ pics/a.jpg") == prints(0, ["forgotten   pics/a.jpg"])
+    put("pics/a.jpg", flipped(photo, [600]))
+    expect run_command("scan top")
+      == prints(0, ["new         pics/a.jpg", "1 file now, 1 before: 1 new, 1 still missing"])
+  })
+}
+
+// One file is missing, and the other was lost while under suspicion.
+fn with_missing_and_lost(scene: fn()) {
+  with_missing_photo(() => {
+    put("notes", "fist!")
+    expect run_command("scan top").exit_code == 1
+    remove_file("top/notes")
+    expect run_command("scan top").exit_code == 1
+    scene()
+  })
+}
+
+test "forget leaves a lost file alone" with scenarios {
+  with_missing_and_lost(() => {
+    expect run_command("forget top notes") == refuses_to_forget("notes")
+    expect run_command("forget top .") == prints(0, ["forgotten   pics/a.jpg"])
+    expect run_command("scan top")
+      == prints(1, ["LOST        notes", "0 files now, 1 before: 1 lost"])
+  })
+}
+
+test "accept leaves a missing file alone" with scenarios {
+  with_missing_and_lost(() => {
+    expect run_command("accept top pics")
+      == refuses("no scan has recorded damage at pics, so nothing was accepted")
+
+    expect run_command("accept top .") == prints(0, ["forgotten   notes"])
+    expect run_command("scan top") == prints(0, ["0 files now, 1 before: 1 still missing"])
+  })
+}
+
 test "a file under suspicion is still reported as damaged once it can't be read" with scenarios {
   with_damaged_folder(() => {
     expect run_command("accept top notes").exit_code == 0
@@ -441,6 +491,18 @@ test "two commands at once act as if one ran after the other" (
     put("todo", "new")
     check_concurrent(first.arguments, second.arguments, reads: ["check top"])
   })
+}
+
+test "so do forget and another command" with scenarios {
+  with_missing_and_lost(() => {
+    put("todo", "new")
+    other = each("scan top", "accept top notes", "forget top .")
+    check_concurrent("forget top pics", other, reads: ["check top"])
+  })
+}
+
+test "whatever fails in a forget, the manifest is the old one or the new one" with scenarios {
+  with_missing_photo(() => check_all_or_nothing("forget top pics", reads: ["check top"]))
 }
 
 test "whatever fails in a scan, the manifest is the old one or the new one" with scenarios {

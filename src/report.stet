@@ -193,8 +193,8 @@ fn lines_for(finding: Finding, label: Label, entries: [Entry], files: [File]) ->
   }
 }
 
-// `present` has those of the accepted paths that still exist.
-pub fn describe_accepted(paths: [Text], present: [File]) -> Text {
+// `paths` are those whose sums were given up, and `present` the files that were recorded instead.
+pub fn describe_given_up(paths: [Text], present: [File]) -> Text {
   kept = Set.of(present.map(file => copy file.path))
   paths
     .map(path => heading(if kept.has(path) { "accepted" } else { "forgotten" }, shown(path)))

@@ -1,5 +1,5 @@
 #!/bin/sh
-# Accepts 80,000 files by name, which is about as many as fit on a command line.
+# Accepts and then forgets 80,000 files by name, which is about as many as fit on a command line.
 set -eu
 
 mkdir top
@@ -13,3 +13,11 @@ truncate -s 0 ./*
 timeout 20 "$PROGRAM" accept . * > ../out || { echo "accept exited with $?"; exit 1; }
 [ "$(grep -c '^accepted' ../out)" = 80000 ]
 [ "$("$PROGRAM" check .)" = '80,000 files now, 80,000 before: 80,000 unchanged' ]
+
+set -- *
+rm -- "$@"
+"$PROGRAM" scan . > ../out
+[ "$("$PROGRAM" scan .)" = '0 files now, 80,000 before: 80,000 still missing' ]
+timeout 20 "$PROGRAM" forget . "$@" > ../out || { echo "forget exited with $?"; exit 1; }
+printf 'forgotten   %s\n' "$@" | LC_ALL=C sort | cmp - ../out
+[ "$("$PROGRAM" check .)" = '0 files now, 0 before' ]
