@@ -354,6 +354,23 @@ test "a manifest can be kept outside the folder" with scenarios {
   })
 }
 
+test "a backup fails if it's empty, or has a wrong byte and new times" with scenarios {
+  with_recorded_folder(() => {
+    check = "check backup --backup --manifest top/.rotcheck"
+    main_host().run_function(() => io.make_folders("backup"))
+    expect run_command(check)
+      == prints(1, ["LOST        notes", "LOST        pics/a.jpg", "0 files now, 2 before: 2 lost"])
+
+    write_file("backup/notes", "first")
+    write_file("backup/pics/a.jpg", flipped(photo, [600]))
+    expect run_command(check) == prints(1, [
+      "DAMAGED     pics/a.jpg",
+      "              bytes 512-1023 changed",
+      "2 files now, 2 before: 1 unchanged, 1 damaged",
+    ])
+  })
+}
+
 test "a disk that isn't mounted doesn't empty a manifest that's kept elsewhere" with scenarios {
   with_recorded_folder(() => {
     expect run_command("init top -m sums").exit_code == 0
