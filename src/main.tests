@@ -11,11 +11,13 @@ import ./samples { flipped, noise }
 const photo = noise(9_000)
 
 // Writes a file in the folder, with this modification time.
-fn put(path: Str, bytes: [u8], time: Int = 1) {
-  write_file("top/{path}", bytes)
+fn put(path: Str, bytes: [u8], time: Int = 1) { put_in("top", path, time, bytes) }
+
+fn put_in(folder: Path, path: Str, time: Int, bytes: [u8]) {
+  write_file("{folder}/{path}", bytes)
   main_host().run_function(() => {
     at = FileTime.from_seconds(time)
-    file_details.set_metadata(io.Folder.open_to_edit("top"), path, modified: at)
+    file_details.set_metadata(io.Folder.open_to_edit(folder), path, modified: at)
   })
 }
 
@@ -368,6 +370,62 @@ test "a backup fails if it's empty, or has a wrong byte and new times" with scen
       "              bytes 512-1023 changed",
       "2 files now, 2 before: 1 unchanged, 1 damaged",
     ])
+  })
+}
+
+// What the last scan found of an original, and what the backup has of it.
+type Original = sound | suspect | missing
+type BackedUp = exact | absent | elsewhere | linked | rotten | cut | grown | another_file | locked
+
+fn back_up(number: Size, how: BackedUp, time: Int) {
+  good = noise(600, seed: u64(number))
+  path = if how is :elsewhere | :linked { "away/{number}" } else { "{number}" }
+  put_in("backup", path, time, match how {
+    :absent => return
+    :rotten => flipped(good, [599])
+    :cut => good[..100]
+    :grown => concat([good, "!"])
+    :another_file => noise(600, seed: u64((number + 1) % 3))
+    else => good
+  })
+
+  main_host().run_function(() => {
+    if how is :locked { file_details.chmod("backup/{number}", 0) }
+    if how is :linked {
+      file_details.make_symlink("away/0", "backup/{number}")
+    }
+  })
+}
+
+test "a backup passes just if it has each recorded file's good contents at its path" (
+  plots: [(Original, BackedUp, Bool); 3],
+) with scenarios {
+  scenarios.run(main, autostart: false, () => {
+    for number in 0..plots.size { put("{number}", noise(600, seed: u64(number))) }
+    expect run_command("init top").exit_code == 0
+    main_host().run_function(() => io.make_folders("backup"))
+    var is_bad = false, is_unread = false
+    for number, (original, how, keeps_time) in plots {
+      if original is :suspect {
+        put("{number}", flipped(noise(600, seed: u64(number)), [599]))
+      }
+
+      if original is :missing { remove_file("top/{number}") }
+      back_up(number, how, time: if keeps_time { 1 } else { 2 })
+      match how {
+        :exact => {}
+        :absent | :elsewhere | :linked if original is :missing => {}
+        :locked => is_unread = true
+        else => is_bad = true
+      }
+    }
+
+    expect run_command("scan top").exit_code == Int(plots.any(plot => plot.0 is :suspect))
+    saved = read_file_bytes("top/.rotcheck")
+    expect run_command("check backup --backup -m top/.rotcheck").exit_code
+      == if is_bad { 1 } else if is_unread { 3 } else { 0 }
+
+    expect read_file_bytes("top/.rotcheck") == saved
   })
 }
 
