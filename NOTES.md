@@ -10,9 +10,6 @@ SPEC.md leaves these open. Each has the answer that the program gives today.
   that has a new time, or every file that shrinks.
 - **What if the size changed, but the time didn't?** That's suspected damage too. A tag editor that
   puts the time back will raise it.
-- **Should `check` fail a backup that's incomplete, or that lost its times?** It doesn't. An empty
-  backup exits with 0. Rot is called an edit if the copy's times were rounded, as by tar, or not kept.
-  The alternative is an option under which any missing or different file is damage.
 - **Is a new file with a known one's size and time a rotten version of it?** Only if no good copy
   explains the entry. So rot goes unnoticed in a file that was moved, if a good copy took its old
   path or kept its time. And an unrelated file is DAMAGED if it has the size and time of one that was
@@ -33,6 +30,8 @@ SPEC.md leaves these open. Each has the answer that the program gives today.
 7. A still missing file that comes back to its path with its old size and time, but other contents,
    is reported as damaged, however long it was away.
 8. `forget` gives up only the missing entries that I named.
+9. `check --backup` exits with 0 only if every recorded file, apart from those still missing, was read
+   at its path and has its good contents.
 
 ## Other rules
 - Only regular files are checked. Links aren't followed, and are counted as skipped, like pipes,

@@ -3,7 +3,7 @@ import ./manifest { Entry }
 import ./matching
 import ./pairing { Pairing }
 import ./reading { File }
-import ./verdicts { Verdict }
+import ./verdicts { Role, Verdict }
 
 // `entry` and `file` are positions in the lists that were compared.
 pub type Finding =
@@ -20,11 +20,12 @@ spec fn is_about_file(finding: Finding, position: Int) -> Bool {
   finding is :paired(_, file, _) | :copied(file, _) | :added(file) and file == position
 }
 
-spec fn is_judged(finding: Finding, entries: [Entry], files: [File]) -> Bool {
+spec fn is_judged(finding: Finding, entries: [Entry], files: [File], role: Role) -> Bool {
   :paired(entry, file, verdict) = finding else return true
-  entry < entries.size
-    and file < files.size
-    and verdicts.is_fair(verdict, entries[entry], files[file])
+  entry < entries.size and file < files.size and match role {
+    :original => verdicts.is_fair(verdict, entries[entry], files[file])
+    :backup => verdicts.is_fair_to_backup(verdict, entries[entry], files[file])
+  }
 }
 
 // A file is only called a copy if it has its source's recorded contents.
@@ -68,7 +69,7 @@ pub fn compare(entries: [Entry], files: [File]) -> List<Finding> {
   // Every old entry and every present file is accounted for exactly once.
   claim every entry in 0..entries.size { result.count(each => is_about_entry(each, entry)) == 1 }
   claim every file in 0..files.size { result.count(each => is_about_file(each, file)) == 1 }
-  claim every finding in result { is_judged(finding, entries, files) }
+  claim every finding in result { is_judged(finding, entries, files, :original) }
   claim every finding in result { has_its_source(finding, entries, files) }
 
   // Whatever else is in the folder, a file that changed silently is reported as damaged.
@@ -82,14 +83,36 @@ pub fn compare(entries: [Entry], files: [File]) -> List<Finding> {
 
   claim have_own_paths(result, entries, files)
 
-  account_for(matching.pair_up(entries, files), entries, files)
+  account_for(matching.pair_up(entries, files), entries, files, :original)
 }
 
-fn account_for(pairs: Pairing, entries: [Entry], files: [File]) -> List<Finding> {
+pub spec fn is_backed_up(entry: Entry, files: [File]) -> Bool {
+  any file in files {
+    file.path == entry.path and verdicts.has_good_contents(entry, file)
+  }
+}
+
+// This is `compare` for a backup, in which nothing is moved or copied.
+pub fn compare_backup(entries: [Entry], files: [File]) -> List<Finding> {
+  proved require matching.are_in_order(entries, files)
+  claim every entry in 0..entries.size { result.count(each => is_about_entry(each, entry)) == 1 }
+  claim every file in 0..files.size { result.count(each => is_about_file(each, file)) == 1 }
+
+  // Whatever the backup lacks is found, unless a scan has recorded it as missing.
+  claim if every finding in result {
+    not raises_alarm(finding, entries, :backup) and finding is not :paired(_, _, :unreadable)
+  } {
+    every entry in entries { entry.standing is :missing or is_backed_up(entry, files) }
+  }
+
+  account_for(matching.pair_by_path(entries, files), entries, files, :backup)
+}
+
+fn account_for(pairs: Pairing, entries: [Entry], files: [File], role: Role) -> List<Finding> {
   require pairs.file_of.size == entries.size, pairs.entry_of.size == files.size
   claim every entry in 0..entries.size { result.count(each => is_about_entry(each, entry)) == 1 }
   claim every file in 0..files.size { result.count(each => is_about_file(each, file)) == 1 }
-  claim every finding in result { is_judged(finding, entries, files) }
+  claim every finding in result { is_judged(finding, entries, files, role) }
   claim every finding in result { has_its_source(finding, entries, files) }
   claim result.size >= files.size and every f, partner in pairs.entry_of {
     if partner is some(e) {
@@ -105,7 +128,8 @@ fn account_for(pairs: Pairing, entries: [Entry], files: [File]) -> List<Finding>
       and every i in files.size..j { result[i] != result[j] }
   }
 
-  originals = if pairs.entry_of.has(none) { by_fingerprint(entries) } else { Map() }
+  may_have_copies = role is :original and pairs.entry_of.has(none)
+  originals = if may_have_copies { by_fingerprint(entries) } else { Map() }
   var found = List<Finding>()
   for file, partner in pairs.entry_of {
     invariant every other in 0..files.size {
@@ -118,7 +142,10 @@ fn account_for(pairs: Pairing, entries: [Entry], files: [File]) -> List<Finding>
     }
 
     found.push(match partner {
-      some(entry) => :paired(entry, file, verdicts.judge(entries[entry], files[file]))
+      some(entry) => :paired(entry, file, match role {
+        :original => verdicts.judge(entries[entry], files[file])
+        :backup => verdicts.judge_backup(entries[entry], files[file])
+      })
       none => if source_of(files[file], entries, originals) is some(source) {
         :copied(file, source)
       } else {
@@ -165,10 +192,13 @@ pub spec fn has_sums_of(next: [Entry], entry: Entry, is_suspect: Bool) -> Bool {
   }
 }
 
-// Whether the file is damaged or cut short, or was under suspicion and is now unreadable or gone.
-pub spec fn leaves_suspicion(finding: Finding, entries: [Entry]) -> Bool {
+// Whether the file is damaged or cut short, or was under suspicion and is now unreadable or gone. A
+// backup isn't blamed for earlier suspicion, but has to have every file that isn't missing.
+pub spec fn raises_alarm(finding: Finding, entries: [Entry], role: Role) -> Bool {
   match finding {
-    :paired(entry, _, :unreadable) | :missing(entry) => entries[entry].standing is :suspect(_)
+    :missing(entry) if role is :backup => entries[entry].standing is not :missing
+    :paired(entry, _, :unreadable) | :missing(entry) =>
+      role is :original and entries[entry].standing is :suspect(_)
     :paired(_, _, verdict) => verdict.is_damage
     else => false
   }
@@ -189,9 +219,9 @@ pub fn next_manifest(entries: [Entry], files: [File], found: [Finding]) -> List<
     }
   }
 
-  claim if every finding in found { is_judged(finding, entries, files) } {
+  claim if every finding in found { is_judged(finding, entries, files, :original) } {
     (any entry in result { entry.standing is :suspect(_) })
-      == any finding in found { leaves_suspicion(finding, entries) }
+      == any finding in found { raises_alarm(finding, entries, :original) }
   }
 
   claim if have_own_paths(found, entries, files) { manifest.is_in_order(result) }
@@ -233,6 +263,6 @@ pub proof fn suspicion_lasts(entries: [Entry], files: [File], e: Size) {
   if compare(entries, files) returns found {
     count_range(found, each => is_about_entry(each, e))
     spec at = found.find_where(each => is_about_entry(each, e)) else 0
-    prove is_about_entry(found[at], e) and is_judged(found[at], entries, files)
+    prove is_about_entry(found[at], e) and is_judged(found[at], entries, files, :original)
   }
 }

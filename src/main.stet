@@ -28,8 +28,10 @@ const failure_exit_code: u8 = 2
 data Options {
   // keep the manifest in this file outside FOLDER, and not in FOLDER/.rotcheck
   manifest: cli.File?,
+  // check a backup: it has to have each recorded file's good contents at its path, with any time
+  backup: Bool,
   command: Command,
-}
+} where not backup or command is :check(_), "--backup is only for check"
 
 type Command =
   | init(folder: cli.File)   // record a folder for the first time
@@ -185,7 +187,7 @@ type Mode = scan | check
 
 // Whether the whole report of this comparison has been printed.
 spec fn is_reported(sifted: Sifted, found: [Finding]) -> Bool {
-  any report.write(entries, seen, listed, aside, _, _) returned _ {
+  any report.write(entries, seen, listed, aside, _, _, _) returned _ {
     entries == sifted.entries
       and seen == sifted.seen
       and listed == found
@@ -209,7 +211,7 @@ spec fn has_rotted(entry: Entry, sifted: Sifted) -> Bool {
 
 fn survey(place: Place, take known: Pages, mode: Mode) -> Outcome {
   claim if mode is :check { Place.save never called and Place.keep never called }
-  claim before sifting.sift(_, compared, _) { identical(compared, old known) }
+  claim before sifting.sift(_, compared, _, _) { identical(compared, old known) }
   claim report.write.calls.size <= 1
   claim if succeeds { last report.write returned outcome and outcome == result }
 
@@ -274,9 +276,40 @@ fn survey(place: Place, take known: Pages, mode: Mode) -> Outcome {
   outcome
 }
 
+fn check_backup(place: Place) -> Outcome {
+  claim before sifting.sift(_, _, _, role) { role is :backup }
+  claim report.write.calls.size <= 1
+  claim if succeeds { last report.write returned outcome and outcome == result }
+
+  // It only passes if each entry was set aside as unchanged, or is missing, or has a file at its
+  // path that was read with its good contents.
+  claim if succeeds and result.exit_code == 0 {
+    any sifting.sift returned sifted {
+      sifted.aside().unchanged + sifted.entries.size == sifted.known.count
+        and every entry in sifted.entries {
+          entry.standing is :missing or findings.is_backed_up(entry, sifted.seen.files)
+        }
+    }
+  }
+
+  known = place.load()
+  sifted = sifting.sift(io.Folder.open_to_read(place.folder), known, role: :backup)
+  found = findings.compare_backup(sifted.entries, sifted.seen.files)
+  report.write(
+    sifted.entries,
+    sifted.seen,
+    found,
+    sifted.aside(),
+    () => none,
+    text => io.write_stdout(text),
+    :backup,
+  )
+}
+
 fn run(options: Options) -> Outcome {
   claim if options.command is :check(_) { Place.save never called }
   claim if succeeds and options.command is :scan(_) { survey(mode: :scan) returned _ }
+  claim if succeeds and options.backup { check_backup returned _ }
 
   :init(folder) | :scan(folder) | :check(folder) | :accept(folder, _) | :forget(folder, _) =
     options.command
@@ -284,6 +317,7 @@ fn run(options: Options) -> Outcome {
   match options.command {
     :init(_) => init(place)
     :scan(_) => scan(place)
+    :check(_) if options.backup => check_backup(place)
     :check(_) => survey(place, place.load(), :check)
     :accept(_, paths) => accept(place, paths)
     :forget(_, paths) => forget(place, paths)

@@ -373,6 +373,47 @@ test "a backup fails if it's empty, or has a wrong byte and new times" with scen
   })
 }
 
+test "nothing in a backup is moved or copied, and a lost file has its duplicates" with scenarios {
+  with_recorded_folder(() => {
+    put("twin.jpg", photo)
+    expect run_command("scan top").exit_code == 0
+    for path in ["album/a.jpg", "twin.jpg"] { put_in("backup", path, 1, photo) }
+    for path in ["notes", "notes.bak"] { put_in("backup", path, 2, "first") }
+    expect run_command("check backup --backup -m top/.rotcheck") == prints(1, [
+      "new         album/a.jpg",
+      "new         notes.bak",
+      "LOST        pics/a.jpg",
+      "              healthy duplicate: album/a.jpg",
+      "              healthy duplicate: twin.jpg",
+      "4 files now, 3 before: 2 unchanged, 2 new, 1 lost",
+    ])
+  })
+}
+
+test "a backup isn't blamed for the suspicion on its original" with scenarios {
+  with_damaged_folder(() => {
+    write_file("backup/notes", "first")
+    write_file("backup/pics/a.jpg", photo)
+    main_host().run_function(() => file_details.chmod("backup/pics", 0))
+    expect run_command("check backup --backup -m top/.rotcheck") == prints(3, [
+      "UNSEEN      pics: access is denied",
+      "UNREADABLE  pics/a.jpg",
+      "              access is denied",
+      "2 files now, 2 before: 1 unchanged, 1 unreadable",
+    ])
+  })
+}
+
+test "only check takes --backup" with scenarios {
+  with_missing_and_lost(() => {
+    put("todo", "new")
+    saved = read_file_bytes("top/.rotcheck")
+    command = each("init top -m sums", "scan top", "accept top .", "forget top .")
+    expect run_command("{command} --backup") == refuses("--backup is only for check (see --help)")
+    expect read_file_bytes("top/.rotcheck") == saved and read_file_bytes("sums") is none
+  })
+}
+
 // What the last scan found of an original, and what the backup has of it.
 type Original = sound | suspect | missing
 type BackedUp = exact | absent | elsewhere | linked | rotten | cut | grown | another_file | locked
@@ -391,9 +432,7 @@ fn back_up(number: Size, how: BackedUp, time: Int) {
 
   main_host().run_function(() => {
     if how is :locked { file_details.chmod("backup/{number}", 0) }
-    if how is :linked {
-      file_details.make_symlink("away/0", "backup/{number}")
-    }
+    if how is :linked { file_details.make_symlink("away/0", "backup/{number}") }
   })
 }
 

@@ -37,6 +37,21 @@ pub fn pair_up(entries: [Entry], files: [File]) -> Pairing {
   pairs
 }
 
+pub fn pair_by_path(entries: [Entry], files: [File]) -> Pairing {
+  proved require are_in_order(entries, files)
+  claim result.file_of.size == entries.size and result.entry_of.size == files.size
+  claim every e, entry in entries {
+    every f, file in files { (entry.path == file.path) == (result.file_of[e] == f) }
+  }
+
+  var pairs = Pairing.new(entries.size, files.size)
+  for entry, occupant in find_occupants(entries, files) {
+    if occupant is some(file) { pairs.add(entry, file) }
+  }
+
+  pairs
+}
+
 // Whether the file at an entry's path is that entry's, whatever else is in the folder. So no move
 // can explain damage away, or put another entry at the path of one that's under suspicion.
 fn has_stayed(entry: Entry, file: File) -> Bool {

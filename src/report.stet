@@ -3,11 +3,11 @@ import system
 import ./blocks { Contents }
 import ./damage { Duplicates }
 import ./findings { Finding }
-import ./manifest { Entry }
+import ./manifest { Entry, Standing }
 import ./reading { Fault, File }
 import ./sifting { Aside }
 import ./tree { Tree }
-import ./verdicts { Verdict }
+import ./verdicts { Role, Verdict }
 
 pub table Outcome | exit_code: u8 {
   intact          | 0
@@ -48,25 +48,28 @@ table label_of_verdict(verdict: Verdict) -> Label {
   :unreadable => :unreadable
 }
 
-fn label_of(finding: Finding, entries: [Entry], files: [File]) -> Label {
+table label_of_absence(standing: Standing, role: Role) -> Label {
+  :missing | _         => :still_missing
+  :sound   | :original => :missing
+  _        | _         => :lost
+}
+
+fn label_of(finding: Finding, entries: [Entry], files: [File], role: Role) -> Label {
   match finding {
-    :paired(entry, _, :unreadable) if entries[entry].standing is :suspect(_) => :damaged
+    :paired(entry, _, :unreadable)
+      if role is :original and entries[entry].standing is :suspect(_) => :damaged
     :paired(_, _, verdict) => label_of_verdict(verdict)
-    :missing(entry) => match entries[entry].standing {
-      :sound => :missing
-      :missing => :still_missing
-      :suspect(_) => :lost
-    }
+    :missing(entry) => label_of_absence(entries[entry].standing, role)
     :copied(_, _) => :copied
     :added(file) => if files[file].reading is :failed(_) { :unreadable } else { :new }
   }
 }
 
 // Returns the finding's entry, if the user may need another copy of that file.
-fn entry_in_trouble(finding: Finding, entries: [Entry]) -> Size? {
+fn entry_in_trouble(finding: Finding, entries: [Entry], role: Role) -> Size? {
   match finding {
     :paired(entry, _, verdict) if verdict.is_damage or verdict is :unreadable => entry
-    :missing(entry) if entries[entry].standing is :suspect(_) => entry
+    :missing(entry) if label_of_absence(entries[entry].standing, role) is :lost => entry
     else => none
   }
 }
@@ -81,9 +84,10 @@ pub fn write<E>(
   aside: Aside,
   next_move: fn() -> (Text, Text)? fails E,
   print: fn(Str) fails E,
+  role: Role = :original,
 ) -> Outcome {
   claim if succeeds {
-    (result.exit_code == 1) == found.any(finding => findings.leaves_suspicion(finding, entries))
+    (result.exit_code == 1) == found.any(finding => findings.raises_alarm(finding, entries, role))
   }
 
   // It's never 0 unless every folder was listed, and every file read.
@@ -94,8 +98,8 @@ pub fn write<E>(
     }
   }
 
-  labels = found.map(finding => label_of(finding, entries, seen.files))
-  troubled = found.filter_map(finding => entry_in_trouble(finding, entries))
+  labels = found.map(finding => label_of(finding, entries, seen.files, role))
+  troubled = found.filter_map(finding => entry_in_trouble(finding, entries, role))
   wanted = Set.of(troubled.map(entry => entries[entry].contents.fingerprint()))
   duplicates = Duplicates.new(seen.files, wanted)
 
@@ -115,7 +119,7 @@ pub fn write<E>(
       }
 
       text.add(lines_for(finding, label, entries, seen.files))
-      if entry_in_trouble(finding, entries) is some(entry) {
+      if entry_in_trouble(finding, entries, role) is some(entry) {
         text.add(duplicate_lines(entries[entry].contents, seen.files, duplicates))
       }
 

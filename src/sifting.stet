@@ -14,7 +14,7 @@ import ./pages { Finder, Pages }
 import ./reading { File, Stamp }
 import ./simple_moves { Leads, Move }
 import ./tree { Tree }
-import ./verdicts
+import ./verdicts { Role }
 import ./walking { Batch, Pace }
 
 // Moves are confirmed in order of their old paths, so each may need another page of the arrivals.
@@ -84,12 +84,24 @@ spec fn unmoved_files(arrivals: Pages, moves: [Move], end: Int) -> List<File> {
 // How many files were set aside.
 pub data Aside { unchanged: Size = 0, moved: Size = 0, new: Size = 0 }
 
-pub fn sift(root: io.Folder, take known: Pages, pace: Pace = Pace {}) -> Sifted {
+pub fn sift(
+  root: io.Folder,
+  take known: Pages,
+  pace: Pace = Pace {},
+  role: Role = :original,
+) -> Sifted {
   claim if succeeds { identical(result.known, old known) }
+  claim if succeeds and role is :backup { result.aside().moved == 0 }
 
   var packed = List<u8>()
   walked = read(root, known, pace, piece => packed.extend(piece))
-  set_aside(known, walked.is_unchanged, Pages.of(packed, arrival_page_length), take walked.seen)
+  set_aside(
+    known,
+    walked.is_unchanged,
+    Pages.of(packed, arrival_page_length),
+    take walked.seen,
+    role,
+  )
 }
 
 // Each file that the walk found is one that `is_unchanged`, or one of the `arrivals`, or in `seen`.
@@ -99,6 +111,7 @@ fn set_aside(
   is_unchanged: [Bool],
   take arrivals: Pages,
   take seen: Tree,
+  role: Role,
 ) -> Sifted {
   require is_unchanged.size == known.count
   claim if succeeds {
@@ -108,6 +121,8 @@ fn set_aside(
   claim if succeeds {
     every number, fate in result.fates { is_unchanged[number] == (fate is :unchanged | :twin) }
   }
+
+  claim if succeeds and role is :backup { result.moves.is_empty() }
 
   // No move explains away an entry that's under suspicion, or whose path has a file that changed.
   claim if succeeds and result.is_unaltered {
@@ -131,10 +146,12 @@ fn set_aside(
   }
 
   taken = Set.of(seen.files.map(file => file.path[..]))
-  leads = Leads(known, is_unchanged, arrivals, seen, taken)
+  leads = Leads(known, is_unchanged, arrivals, seen, taken, role)
   var fates = first_fates(is_unchanged, leads.twins(known, is_unchanged))
   var was = Finder(known), now = Finder(arrivals)
-  moves = make_moves(confirm_origins(leads.moves(), taken, edit was, edit now), edit fates)
+  origins =
+    confirm_origins(if role is :backup { [] } else { leads.moves() }, taken, edit was, edit now)
+  moves = make_moves(origins, edit fates)
 
   add_unmoved(edit seen.files, moves, edit now)
   entries = unpack_left(fates, edit seen.files, edit was)

@@ -8,6 +8,7 @@ import ./manifest { Entry, Reader }
 import ./pages { Pages }
 import ./reading { Stamp }
 import ./tree { Tree }
+import ./verdicts { Role }
 
 // Whether two entries differ only in their folders, and both are sound.
 pub spec fn is_simple(was: Entry, now: Entry) -> Bool {
@@ -45,13 +46,14 @@ pub type Leads { by_contents: Map<u64, Lead> }
 data Trace { good: u64, last_seen: u64?, lead: Lead }
 
 // `arrivals` has the files that were read at new paths, and `seen` the others that changed,
-// whose paths are `taken`.
+// whose paths are `taken`. Nothing moves in a backup.
 pub fn Leads.new(
   known: Pages,
   is_unchanged: [Bool],
   arrivals: Pages,
   seen: Tree,
   taken: Set<Str>,
+  role: Role,
 ) -> Leads {
   var leads = Leads.of_entries(known, is_unchanged, seen, taken)
   for file in seen.files {
@@ -62,7 +64,7 @@ pub fn Leads.new(
     arrivals.for_each(page, (to, reader) => {
       edit lead = leads.by_contents.get_or_insert(reader.fingerprint(), :tangled)
       lead = match lead {
-        :vacated(entry, identity) if identity == identity_of(reader) =>
+        :vacated(entry, identity) if role is :original and identity == identity_of(reader) =>
           :moved(Move { from: entry, to })
         else => :tangled
       }

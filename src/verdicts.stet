@@ -6,6 +6,10 @@ import ./reading { File }
 // A file of this size is unlikely to be edited down to less than one block.
 const large_size = 64 << 10
 
+// What the folder is taken for: the one that was recorded, where files get edited, moved and
+// deleted, or a backup of it, where only paths and contents count.
+pub type Role = original | backup
+
 // A verdict that `is_damage` puts a file under suspicion, until the user accepts it.
 pub table Verdict | is_damage: Bool {
   unchanged       | false
@@ -72,6 +76,19 @@ pub fn judge(entry: Entry, file: File) -> Verdict {
   }
 
   if has_same_time or entry.standing is :suspect(_) { :damaged } else { :edited }
+}
+
+pub spec fn is_fair_to_backup(verdict: Verdict, entry: Entry, file: File) -> Bool {
+  if file.reading is :failed(_) { return verdict is :unreadable }
+  if has_good_contents(entry, file) { verdict is :unchanged } else { verdict.is_damage }
+}
+
+pub fn judge_backup(entry: Entry, file: File) -> Verdict {
+  claim is_fair_to_backup(result, entry, file)
+
+  :summed(now) = file.reading else return :unreadable
+  if now == entry.contents { return :unchanged }
+  if could_be_cut(entry.contents, now) { :cut_short } else { :damaged }
 }
 
 // Whether the file is shorter, and all of its whole blocks are as they were.
