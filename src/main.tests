@@ -468,6 +468,61 @@ test "a backup passes just if it has each recorded file's good contents at its p
   })
 }
 
+test "one manifest serves for a backup, a disk that's away, and its return" with scenarios {
+  scenarios.run(main, autostart: false, () => {
+    video = "0123456789abcde\n".repeat(4_096)
+    put_in("home", "notes", 1, "hello\n")
+    put_in("home", "disk/a.txt", 1, "first file\n")
+    put_in("home", "disk/b.txt", 1, "the second file\n")
+    put_in("home", "video", 1, video)
+    expect run_command("init home --manifest sums") == prints(0, ["4 files now, 0 before: 4 new"])
+
+    put_in("backup", "notes", 2, "jello\n")
+    put_in("backup", "disk/a.txt", 2, "first file\n")
+    put_in("backup", "disk/b.txt", 2, "the sec")
+    put_in("backup", "spare", 2, "hello\n")
+    expect run_command("check backup --backup --manifest sums") == prints(1, [
+      "new         spare",
+      "LOST        video",
+      "CUT SHORT   disk/b.txt",
+      "              bytes 0-6 unchecked",
+      "              bytes 7-15 missing",
+      "DAMAGED     notes",
+      "              bytes 0-5 changed",
+      "              healthy duplicate: spare",
+      "4 files now, 4 before: 1 unchanged, 1 new, 1 lost, 1 cut short, 1 damaged",
+    ])
+
+    expect run_command("scan backup --backup --manifest sums")
+      == refuses("--backup is only for check (see --help)")
+
+    put_in("away", "notes", 3, "hello\n")
+    expect run_command("scan away --manifest sums") == prints(0, [
+      "touched     notes",
+      "missing     disk/a.txt",
+      "missing     disk/b.txt",
+      "missing     video",
+      "1 file now, 4 before: 1 touched, 3 missing",
+    ])
+
+    expect run_command("forget away disk/b.txt --manifest sums")
+      == prints(0, ["forgotten   disk/b.txt"])
+    expect run_command("forget away disk notes --manifest sums") == refuses_to_forget("notes")
+    expect run_command("scan away --manifest sums")
+      == prints(0, ["1 file now, 3 before: 1 unchanged, 2 still missing"])
+
+    put_in("home", "video", 4, video[..100])
+    expect run_command("scan home --manifest sums") == prints(1, [
+      "new         disk/b.txt",
+      "touched     notes",
+      "CUT SHORT   video",
+      "              bytes 0-99 unchecked",
+      "              bytes 100-65535 missing",
+      "4 files now, 3 before: 1 unchanged, 1 new, 1 touched, 1 cut short",
+    ])
+  })
+}
+
 test "a disk that isn't mounted doesn't empty a manifest that's kept elsewhere" with scenarios {
   with_recorded_folder(() => {
     expect run_command("init top -m sums").exit_code == 0
