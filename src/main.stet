@@ -285,7 +285,8 @@ fn check_backup(place: Place) -> Outcome {
   // path that was read with its good contents.
   claim if succeeds and result.exit_code == 0 {
     any sifting.sift returned sifted {
-      sifted.aside().unchanged + sifted.entries.size == sifted.known.count
+      aside = sifted.aside()
+      aside.unchanged + aside.still_missing + sifted.entries.size == sifted.known.count
         and every entry in sifted.entries {
           entry.standing is :missing or findings.is_backed_up(entry, sifted.seen.files)
         }

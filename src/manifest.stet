@@ -44,6 +44,8 @@ pub fn Standing.last_seen(self) -> u64? {
   if self is :suspect(fingerprint) { fingerprint } else { none }
 }
 
+pub fn has_missing(entries: [Entry]) -> Bool { entries.any(entry => entry.standing is :missing) }
+
 // No two entries have the same path either.
 pub spec fn is_in_order(entries: [Entry]) -> Bool {
   every j in 0..entries.size {

@@ -3,10 +3,16 @@ part of sifting
 
 pub fn Sifted.aside(self) -> Aside {
   // Each known entry is counted once.
-  claim @entries.size + result.unchanged + result.moved == @known.count and result.new == 0
+  claim @entries.size + result.unchanged + result.moved + result.still_missing == @known.count
+    and result.new == 0
   claim result.moved == @fates.count(fate => fate is :moved)
+  claim result.still_missing == @fates.count(fate => fate is :away)
 
-  Aside { unchanged: @fates.count(fate => fate is :unchanged), moved: @moves.size }
+  Aside {
+    unchanged: @fates.count(fate => fate is :unchanged),
+    moved: @moves.size,
+    still_missing: @fates.count(fate => fate is :away),
+  }
 }
 
 // Goes through the moves that were set aside.
@@ -34,14 +40,14 @@ pub fn MoveReader.next(edit self) -> (Text, Text)? {
   (@from.reader.path_text(), @to.reader.path_text())
 }
 
-// The unchanged files' entries, those of the moved files at their new paths, and `next`.
+// The entries that are unchanged or away, those of the moved files at their new paths, and `next`.
 pub spec fn Sifted.to_save(self, next: [Entry]) -> List<Entry> {
-  unchanged_entries(@known, @fates, @fates.size) + moved_entries(@arrivals, @moves) + next
+  kept_entries(@known, @fates, @fates.size) + moved_entries(@arrivals, @moves) + next
 }
 
-spec fn unchanged_entries(known: Pages, fates: [Fate], end: Int) -> List<Entry> {
+spec fn kept_entries(known: Pages, fates: [Fate], end: Int) -> List<Entry> {
   range_list(0, end)
-    .filter(number => fates.get(number) == :unchanged)
+    .filter(number => fates.get(number) is some(:unchanged | :away))
     .map(number => known.entry(number))
 }
 
@@ -62,7 +68,7 @@ pub fn Sifted.is_up_to_date(self, next: [Entry]) -> Bool {
 proof fn unmoved_entries_stay(known: Pages, fates: [Fate], end: Int) {
   require 0 <= end <= fates.size and not fates.has(:moved)
   claim is_permutation(
-    unchanged_entries(known, fates, end) + left_entries(known, fates, end),
+    kept_entries(known, fates, end) + left_entries(known, fates, end),
     known.first_entries(end),
   )
 
@@ -73,11 +79,11 @@ proof fn unmoved_entries_stay(known: Pages, fates: [Fate], end: Int) {
     if fates[last].is_left {
       prove left_entries(known, fates, end)
         == left_entries(known, fates, last) + [known.entry(last)]
-      prove unchanged_entries(known, fates, end) == unchanged_entries(known, fates, last)
+      prove kept_entries(known, fates, end) == kept_entries(known, fates, last)
     } else {
       prove left_entries(known, fates, end) == left_entries(known, fates, last)
-      prove unchanged_entries(known, fates, end)
-        == unchanged_entries(known, fates, last) + [known.entry(last)]
+      prove kept_entries(known, fates, end)
+        == kept_entries(known, fates, last) + [known.entry(last)]
     }
   }
 }
@@ -93,7 +99,7 @@ pub fn Sifted.write_manifest<E>(self, next: [Entry], write: fn([u8]) fails E | i
 
   claim if succeeds { Draft.finish returned _ }
 
-  draft = Draft(has_missing: next.any(entry => entry.standing is :missing))
+  draft = Draft(has_missing: @fates.has(:away) or manifest.has_missing(next))
   var merge = Merge { draft, entries: next, moves: @moves, finder: Finder(@arrivals) }
   var was = Finder(@known)
   for number, fate in @fates {
@@ -102,11 +108,11 @@ pub fn Sifted.write_manifest<E>(self, next: [Entry], write: fn([u8]) fails E | i
     invariant if was.is_unaltered and merge.finder.is_unaltered {
       is_permutation(
         merge.all(),
-        unchanged_entries(@known, @fates, number) + moved_entries(@arrivals, @moves) + next,
+        kept_entries(@known, @fates, number) + moved_entries(@arrivals, @moves) + next,
       )
     }
 
-    if fate is not :unchanged { continue }
+    if fate is not :unchanged | :away { continue }
     was.go_to(number)
     merge.add_before(was.reader.path, write)
     merge.draft.packer.add_packed(was.reader)

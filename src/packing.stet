@@ -137,7 +137,7 @@ pub fn write_all<E>(entries: [Entry], write: fn([u8]) fails E) {
   claim before Draft.finish(draft, _) { draft.packer.added == entries }
   claim if succeeds { Draft.finish returned _ }
 
-  var draft = Draft(has_missing: entries.any(entry => entry.standing is :missing))
+  var draft = Draft(manifest.has_missing(entries))
   for entry in entries {
     draft.packer.add_entry(entry)
     draft.spill(write)

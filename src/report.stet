@@ -160,6 +160,7 @@ fn count_aside(aside: Aside, label: Label) -> Size {
     :unchanged => aside.unchanged
     :new => aside.new
     :moved => aside.moved
+    :still_missing => aside.still_missing
     else => 0
   }
 }
@@ -171,7 +172,7 @@ fn outcome_of(labels: [Label], sees_all: Bool) -> Outcome {
 
 fn summary(entry_count: Size, seen: Tree, aside: Aside, counts: [Text]) -> Text {
   now = seen.files.size + aside.unchanged + aside.moved + aside.new
-  before = entry_count + aside.unchanged + aside.moved
+  before = entry_count + aside.unchanged + aside.moved + aside.still_missing
   var text = "{now.with_noun("file", "files")} now, {before.with_commas()} before"
   if not counts.is_empty() { text.add(": {counts.join(", ")}") }
   if seen.skipped > 0 {

@@ -1,5 +1,5 @@
-// Sets aside the files that are unchanged or have simply moved, so that only the rest are unpacked
-// and compared.
+// Sets aside the files that are unchanged, still missing or have simply moved, so that only the
+// rest are unpacked and compared.
 //
 // Leaving those out changes no other finding, unless an unchanged file has the same contents as a
 // file or an entry that's left. It may then be a copy's original or a healthy duplicate, so it
@@ -32,10 +32,11 @@ pub type Sifted {
   pub readonly is_unaltered: ProofOnly<Bool>,  // as in `pages.are_unaltered`
 }
   claim matching.are_in_order(@entries, @seen.files)
-  // Each known entry is either unchanged, or in one move, or left to compare just as it was saved.
+  // Each known entry is unchanged, or away, or in one move, or left to compare as it was saved.
   claim @fates.size == @known.count and are_paired(@moves, @fates, @arrivals.count)
   claim @entries.size == @fates.count(fate => fate.is_left)
   claim if @is_unaltered { @entries == left_entries(@known, @fates, @fates.size) }
+  claim if @is_unaltered { are_missing_if_away(@known, @fates) }
   claim if @is_unaltered {
     every move in @moves {
       simple_moves.is_simple(@known.entry(move.from), @arrivals.entry(move.to))
@@ -43,11 +44,19 @@ pub type Sifted {
   }
 
 // What becomes of a known entry. A `twin` is unchanged, but has the contents of one that's left.
+// One that's `away` is still missing, and no file could be taken for it.
 table Fate  | is_left: Bool {
   unchanged | false
+  away      | false
   moved     | false
   twin      | true
   changed   | true
+}
+
+spec fn are_missing_if_away(known: Pages, fates: [Fate]) -> Bool {
+  every number, fate in fates {
+    fate is not :away or known.entry(number).standing is :missing
+  }
 }
 
 // Whether just the entries that have moved are in a move, and no entry or arrival is in two.
@@ -82,7 +91,7 @@ spec fn unmoved_files(arrivals: Pages, moves: [Move], end: Int) -> List<File> {
 }
 
 // How many files were set aside.
-pub data Aside { unchanged: Size = 0, moved: Size = 0, new: Size = 0 }
+pub data Aside { unchanged: Size = 0, moved: Size = 0, new: Size = 0, still_missing: Size = 0 }
 
 pub fn sift(
   root: io.Folder,
@@ -124,7 +133,7 @@ fn set_aside(
 
   claim if succeeds and role is :backup { result.moves.is_empty() }
 
-  // No move explains away an entry that's under suspicion, or whose path has a file that changed.
+  // No entry is set aside if it's under suspicion, or if its path has a file that changed.
   claim if succeeds and result.is_unaltered {
     every number in 0..is_unchanged.size {
       entry = result.known.entry(number)
@@ -149,6 +158,7 @@ fn set_aside(
   leads = Leads(known, is_unchanged, arrivals, seen, taken, role)
   var fates = first_fates(is_unchanged, leads.twins(known, is_unchanged))
   var was = Finder(known), now = Finder(arrivals)
+  mark_away(edit fates, leads, taken, edit was)
   origins =
     confirm_origins(if role is :backup { [] } else { leads.moves() }, taken, edit was, edit now)
   moves = make_moves(origins, edit fates)
@@ -181,6 +191,31 @@ fn first_fates(is_unchanged: [Bool], twins: [Size]) -> List<Fate> {
   }
 
   fates
+}
+
+// `was` finds the known entries. `taken` has the paths of the files that changed in place.
+fn mark_away(edit fates: List<Fate>, leads: Leads, taken: Set<Str>, edit was: Finder) {
+  claim was.follows(old was)
+  claim fates.size == old fates.size and every number, fate in old fates {
+    fates[number] == fate or (fate is :changed and fates[number] is :away)
+  }
+
+  claim if was.is_unaltered {
+    every number, fate in old fates {
+      entry = was.pages.entry(number)
+      fates[number] == fate or (entry.standing is :missing and not taken.has(entry.path))
+    }
+  }
+
+  for number in 0..fates.size {
+    if fates[number] is not :changed { continue }
+    was.go_to(number)
+    if was.reader.details.standing is :missing
+        and not taken.has(was.reader.path_text())
+        and not leads.is_open(was.reader.fingerprint()) {
+      fates[number] = :away
+    }
+  }
 }
 
 // Returns the entry that each arrival came from, if that was proposed and really is a simple move.

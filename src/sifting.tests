@@ -22,6 +22,7 @@ type Step =
   | duplicate(Spot, Spot, keeps_time: Bool)
   | remove(Spot)
   | scan(locked: Spot?)
+  | scan_without(Spot)
 
 type World { root: io.Folder, saved: List<u8>, clock: Int = 10 }
 
@@ -76,10 +77,17 @@ fn World.apply(edit self, step: Step) {
       file_details.set_metadata(@root, spot.folder, mode: 0o755)
     }
     :scan(_) => @scan()
+    :scan_without(spot) => if @root.stat(spot.path) is some(stat) {
+      bytes = @root.read(spot.path)
+      @root.remove(spot.path)
+      @scan()
+      @put_bytes(spot.path, stat.modified, bytes)
+    }
   }
 }
 
 fn World.scan(edit self) {
+  @check_as_backup()
   entries = plain.decode(@saved)
   seen = plain.read_tree(@root, entries)
   found = findings.compare(entries, seen.files)
@@ -105,6 +113,21 @@ fn World.scan(edit self) {
   sifted.write_manifest(next, piece => saved.extend(piece))
   expect saved == plain.encode(findings.next_manifest(entries, seen.files, found))
   @saved = saved
+}
+
+fn World.check_as_backup(self) {
+  entries = plain.decode(@saved)
+  sifted = sift(@root, Pages.of(@saved), role: :backup)
+  expect backup_report(sifted.entries, sifted.seen, sifted.aside())
+    == backup_report(entries, plain.read_tree(@root, entries), Aside {})
+}
+
+fn backup_report(entries: [Entry], seen: Tree, aside: Aside) -> (report.Outcome, Text) {
+  var printed = ""
+  found = findings.compare_backup(entries, seen.files)
+  outcome =
+    report.write(entries, seen, found, aside, () => none, text => printed.add(text), :backup)
+  (outcome, printed)
 }
 
 fn World.record(self) {
@@ -200,6 +223,25 @@ test "a move isn't set aside if a file under suspicion last had its contents" {
   world.scan()
   world.root.remove("b")
   world.move("a/x", "c/x")
+  expect sift(world.root, Pages.of(world.saved)).aside() == Aside {}
+  world.scan()
+}
+
+test "a missing entry is set aside until a file could be taken for it" {
+  var world = World { root: io.Folder.open_or_create("top"), saved: plain.encode([]) }
+  world.put("a/x", :long, world.time(:early))
+  world.scan()
+  world.root.remove("a/x")
+  world.scan()
+  world.put("b", :small, world.time(:early))
+  expect sift(world.root, Pages.of(world.saved)).aside() == Aside { still_missing: 1 }
+
+  (path, version, time) = each(
+    ("a/x", Version.unique, Time.late),
+    ("c/x", Version.rotten, Time.early),
+    ("d", Version.long, Time.late),
+  )
+  world.put(path, version, world.time(time))
   expect sift(world.root, Pages.of(world.saved)).aside() == Aside {}
   world.scan()
 }

@@ -55,7 +55,8 @@ pub fn Leads.new(
   taken: Set<Str>,
   role: Role,
 ) -> Leads {
-  var leads = Leads.of_entries(known, is_unchanged, seen, taken)
+  var stamps = Set.of(seen.files.map(file => file.stamp))
+  var leads = Leads.of_entries(known, is_unchanged, seen, taken, stamps)
   for file in seen.files {
     if file.reading is :summed(contents) { leads.by_contents[contents.fingerprint()] = :tangled }
   }
@@ -68,28 +69,52 @@ pub fn Leads.new(
           :moved(Move { from: entry, to })
         else => :tangled
       }
+
+      if lead is :tangled { stamps.add(stamp_of(reader)) }
     })
   }
 
+  // A missing entry only matters if something that changed has its path, stamp or contents.
+  sought = known.gather(
+    page => is_unchanged[page.from..page.to].has(false),
+    (_, reader) => {
+      if reader.details.standing is not :missing { return none }
+      good = reader.fingerprint()
+      is_sought =
+        taken.has(reader.path_text()) or stamps.has(stamp_of(reader)) or leads.by_contents.has(good)
+      if is_sought { good } else { none }
+    },
+  )
+
+  for good in sought { leads.by_contents[good] = :tangled }
   leads
 }
 
-fn Leads.of_entries(known: Pages, is_unchanged: [Bool], seen: Tree, taken: Set<Str>) -> Leads {
-  hidden = tree.Hidden(seen.blind_spots)
+fn stamp_of(reader: Reader) -> Stamp {
+  Stamp { size: reader.details.size, modified: reader.details.modified }
+}
 
-  // A file that has another entry's size and time may have taken its own entry's path by a move.
-  stamps = Set.of(seen.files.map(file => file.stamp))
+// `stamps` are those of the files in `seen`. One that has another entry's size and time may have
+// taken its own entry's path by a move.
+fn Leads.of_entries(
+  known: Pages,
+  is_unchanged: [Bool],
+  seen: Tree,
+  taken: Set<Str>,
+  stamps: Set<Stamp>,
+) -> Leads {
+  hidden = tree.Hidden(seen.blind_spots)
   known.fold(
     Leads { by_contents: Map() },
     wants: page => is_unchanged[page.from..page.to].has(false),
     pick: (number, reader) => {
-      if is_unchanged[number] { return none }
+      if is_unchanged[number] or reader.details.standing is :missing { return none }
       path = reader.path_text()
       details = reader.details
-      is_tangled = details.standing is not :sound
+      is_tangled = details.standing is :suspect(_)
         or taken.has(path)
         or hidden.reason(path) is not none
-        or stamps.has(Stamp { size: details.size, modified: details.modified })
+        or stamps.has(stamp_of(reader))
 
       lead: Lead = if is_tangled { :tangled } else { :vacated(number, identity_of(reader)) }
       Trace { good: reader.fingerprint(), last_seen: details.standing.last_seen(), lead }
@@ -128,6 +153,7 @@ pub fn Leads.twins(self, known: Pages, is_unchanged: [Bool]) -> List<Size> {
   )
 }
 
-fn Leads.is_open(self, fingerprint: u64) -> Bool {
+// Whether these contents are left to the full comparison.
+pub fn Leads.is_open(self, fingerprint: u64) -> Bool {
   @by_contents.get(fingerprint) is some(lead) and lead is not :moved(_)
 }
