@@ -37,6 +37,8 @@ spec fn has_its_source(finding: Finding, entries: [Entry], files: [File]) -> Boo
 }
 
 spec fn is_vacant(path: Str, files: [File]) -> Bool {
+  opaque
+
   every file in files { file.path != path }
 }
 
@@ -105,7 +107,19 @@ pub fn compare_backup(entries: [Entry], files: [File]) -> List<Finding> {
     every entry in entries { entry.standing is :missing or is_backed_up(entry, files) }
   }
 
-  account_for(matching.pair_by_path(entries, files), entries, files, :backup)
+  pairs = matching.pair_by_path(entries, files)
+  found = account_for(pairs, entries, files, :backup)
+  prove every e, partner in pairs.file_of {
+    if partner is some(f) {
+      files[f].path == entries[e].path
+        and is_judged(found[f], entries, files, :backup)
+        and found[f] is :paired(entry, file, _)
+        and entry == e
+        and file == f
+    }
+  }
+
+  found
 }
 
 fn account_for(pairs: Pairing, entries: [Entry], files: [File], role: Role) -> List<Finding> {
@@ -120,6 +134,7 @@ fn account_for(pairs: Pairing, entries: [Entry], files: [File], role: Role) -> L
     }
   }
 
+  claim every e, partner in pairs.file_of { partner is not none or result.has(:missing(e)) }
   claim every f in 0..files.size { is_about_file(result[f], f) }
   claim every j in files.size..result.size {
     result[j] is :missing(entry)
@@ -204,21 +219,23 @@ pub spec fn raises_alarm(finding: Finding, entries: [Entry], role: Role) -> Bool
   }
 }
 
+// The good sums are kept for a file that's damaged, unreadable or gone. Only one that isn't under
+// suspicion can lose them, to a file that has taken its path.
+spec fn keeps_sums(next: [Entry], finding: Finding, entries: [Entry], files: [File]) -> Bool {
+  match finding {
+    :paired(e, f, _) if files[f].reading is :failed(_) =>
+      has_sums_of(next, entries[e], entries[e].standing is :suspect(_))
+    :paired(e, _, verdict) if verdict.is_damage => has_sums_of(next, entries[e], true)
+    :missing(e) if entries[e].standing is :suspect(_) => has_sums_of(next, entries[e], true)
+    :missing(e) if is_vacant(entries[e].path, files) =>
+      next.has(Entry { ..entries[e], standing: :missing })
+    else => true
+  }
+}
+
 // Returns the entries to save, in order of path.
 pub fn next_manifest(entries: [Entry], files: [File], found: [Finding]) -> List<Entry> {
-  // The good sums are kept for a file that's damaged, unreadable or gone. Only one that isn't under
-  // suspicion can lose them, to a file that has taken its path.
-  claim every finding in found {
-    match finding {
-      :paired(e, f, _) if files[f].reading is :failed(_) =>
-        has_sums_of(result, entries[e], entries[e].standing is :suspect(_))
-      :paired(e, _, verdict) if verdict.is_damage => has_sums_of(result, entries[e], true)
-      :missing(e) if entries[e].standing is :suspect(_) => has_sums_of(result, entries[e], true)
-      :missing(e) if is_vacant(entries[e].path, files) => has_sums_of(result, entries[e], false)
-      else => true
-    }
-  }
-
+  claim every finding in found { keeps_sums(result, finding, entries, files) }
   claim if every finding in found { is_judged(finding, entries, files, :original) } {
     (any entry in result { entry.standing is :suspect(_) })
       == any finding in found { raises_alarm(finding, entries, :original) }
@@ -226,14 +243,39 @@ pub fn next_manifest(entries: [Entry], files: [File], found: [Finding]) -> List<
 
   claim if have_own_paths(found, entries, files) { manifest.is_in_order(result) }
 
-  taken = Set.of(files.map(file => file.path[..]))
-  manifest.put_in_order(found.filter_map(finding => remembered(entries, files, taken, finding)))
+  taken = paths_of(files)
+  var next = List<Entry>()
+  for done, finding in found {
+    invariant every i in 0..done { keeps_sums(next, found[i], entries, files) }
+    invariant every kept in next {
+      any i in 0..done { saved_path(found[i], entries, files) == kept.path }
+    }
+
+    invariant if have_own_paths(found, entries, files) { next.all_distinct(entry => entry.path) }
+    invariant if every each in found { is_judged(each, entries, files, :original) } {
+      (any entry in next { entry.standing is :suspect(_) })
+        == any i in 0..done { raises_alarm(found[i], entries, :original) }
+    }
+
+    if remembered(entries, files, taken, finding) is some(kept) { next.push(kept) }
+  }
+
+  manifest.put_in_order(next)
+}
+
+fn paths_of(files: [File]) -> Set<Str> {
+  claim every path: Text { result.has(path) != is_vacant(path, files) }
+
+  Set.of(files.map(file => file.path[..]))
 }
 
 // `taken` has the files' paths.
 fn remembered(entries: [Entry], files: [File], taken: Set<Str>, finding: Finding) -> Entry? {
-  proved require every file in files { taken.has(file.path) }
+  proved require every path: Text { taken.has(path) != is_vacant(path, files) }
   claim if result is some(kept) { saved_path(finding, entries, files) == kept.path }
+  claim if is_judged(finding, entries, files, :original) {
+    (result?.standing is some(:suspect(_))) == raises_alarm(finding, entries, :original)
+  }
 
   match finding {
     :paired(entry, file, verdict) => verdicts.next_entry(entries[entry], files[file], verdict)

@@ -16,6 +16,9 @@ import ./walking
 // The user's files are never changed.
 claim never uses files except [files.read, Place.lock, Place.save, Place.keep]
 
+// No other program is ever started.
+claim never uses programs
+
 // A manifest is only replaced once the lock was taken, and never unless it passed its checks.
 claim before Place.save(_, _) {
   Place.lock returned _ and (Pages.open returned _ or io.exists returned false)

@@ -51,6 +51,16 @@ spec fn kept_entries(known: Pages, fates: [Fate], end: Int) -> List<Entry> {
     .map(number => known.entry(number))
 }
 
+proof fn keeps_one_more(known: Pages, fates: [Fate], number: Size) {
+  require number < fates.size
+  claim kept_entries(known, fates, number + 1)
+    == if fates[number] is :unchanged | :away {
+      kept_entries(known, fates, number) + [known.entry(number)]
+    } else {
+      kept_entries(known, fates, number)
+    }
+}
+
 spec fn moved_entries(arrivals: Pages, moves: [Move]) -> List<Entry> {
   moves.map(move => arrivals.entry(move.to))
 }
@@ -112,11 +122,10 @@ pub fn Sifted.write_manifest<E>(self, next: [Entry], write: fn([u8]) fails E | i
       )
     }
 
+    proof keeps_one_more(@known, @fates, number)
     if fate is not :unchanged | :away { continue }
     was.go_to(number)
-    merge.add_before(was.reader.path, write)
-    merge.draft.packer.add_packed(was.reader)
-    merge.draft.spill(write)
+    merge.add_kept(was.reader, write)
   }
 
   merge.add_before(none, write)
@@ -139,6 +148,20 @@ spec fn Merge.all(self) -> List<Entry> {
 spec fn Merge.follows(self, earlier: Merge) -> Bool {
   @finder.follows(earlier.finder)
     and if @finder.is_unaltered { is_permutation(@all(), earlier.all()) }
+}
+
+// Adds the entry that the reader is on, after those that come before it.
+fn Merge.add_kept<E>(edit self, reader: Reader, write: fn([u8]) fails E | io.Error | Invalid) {
+  claim if succeeds { @finder.follows(old @finder) }
+  claim if succeeds and @finder.is_unaltered {
+    is_permutation(@all(), (old self).all() + [reader.current()])
+  }
+
+  claim if pages.are_unaltered() and old @finder.is_unaltered { @finder.is_unaltered }
+
+  @add_before(reader.path, write)
+  @draft.packer.add_packed(reader)
+  @draft.spill(write)
 }
 
 // Adds those whose paths are before `limit`, or all if there's none.

@@ -159,10 +159,12 @@ fn set_aside(
   var fates = first_fates(is_unchanged, leads.twins(known, is_unchanged))
   var was = Finder(known), now = Finder(arrivals)
   mark_away(edit fates, leads, taken, edit was)
-  origins =
-    confirm_origins(if role is :backup { [] } else { leads.moves() }, taken, edit was, edit now)
-  moves = make_moves(origins, edit fates)
+  origins: List<Size?> = match role {
+    :original => confirm_origins(leads.moves(), taken, edit was, edit now)
+    :backup => []
+  }
 
+  moves = make_moves(origins, edit fates)
   add_unmoved(edit seen.files, moves, edit now)
   entries = unpack_left(fates, edit seen.files, edit was)
   seen.complete(entries)
