@@ -1,29 +1,24 @@
 # Notes
 
 ## Open questions
-SPEC.md leaves these open. Each has the answer that the program gives today.
+- **If a moved file fits both a still missing entry and one that has just gone, which is it?** Today
+  the usual clues decide, as if there had been no scan in between. So if you delete a/x, scan, and
+  move its exact twin b/x to c/x, that has moved from a/x, and b/x is missing. The alternative is to
+  prefer the entry that has just gone.
 
-- **Is a file that was cut short damaged?** Yes, even if it has a new time, since an interrupted
-  copy gives it one. Its old sums are kept until the user accepts it. The sums can't always tell a
-  cut from an edit, so rule 4 bends here. An edit that shortens a file and only changes its last
-  block is usually CUT SHORT, as a subfolder's own .rotcheck can be. The alternative is to flag no cut
-  that has a new time, or every file that shrinks.
-- **What if the size changed, but the time didn't?** That's suspected damage too. A tag editor that
-  puts the time back will raise it.
-- **Is a new file with a known one's size and time a rotten version of it?** Only if no good copy
-  explains the entry. So rot goes unnoticed in a file that was moved, if a good copy took its old
-  path or kept its time. And an unrelated file is DAMAGED if it has the size and time of one that was
-  deleted or edited. Raising the alarm in more of these cases would also raise more false ones.
-- **Is any file at a suspect's path that suspect?** Yes, so that a rewrite can't hide damage. A healthy
-  file that's moved there is DAMAGED, and loses its own sums. The alternative is to call it moved, and
-  the suspect LOST.
+The owner has settled these. README.md gives each one's limit.
+- A cut, even with a new time, and a new size with the old time, are suspected damage.
+- A new file is only taken for a rotten version of a known one if no good copy explains the entry.
+- Any file at a suspect's path is that suspect. The entry of a healthy file that was moved there is
+  kept as missing.
 
 ## Rules that must always hold
 1. A file whose checksums changed while its size and time didn't is reported as suspected damage.
 2. A damaged file's good sums are kept until I accept it or put the good bytes back, whatever else
    happens to it. A file that can't be read keeps its sums too.
 3. Every old entry and every present file is accounted for exactly once.
-4. A file whose bytes are intact is never called damaged, and nor is a healthy one that I edited.
+4. A file whose bytes are intact is never called damaged, and nor is a healthy one that I edited. This
+   bends only for the settled answers above, and for a large file that's left with under 512 bytes.
 5. Every damaged byte is inside a listed range, and a healthy duplicate has the good sums.
 6. My files are never changed. Only the manifest is written, whole or not at all, and a manifest
    that is itself damaged is never trusted or replaced.
@@ -32,6 +27,7 @@ SPEC.md leaves these open. Each has the answer that the program gives today.
 8. `forget` gives up only the missing entries that I named.
 9. `check --backup` exits with 0 only if every recorded file, apart from those still missing, was read
    at its path and has its good contents.
+10. The program never starts another program.
 
 ## Other rules
 - Only regular files are checked. Links aren't followed, and are counted as skipped, like pipes,
