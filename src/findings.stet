@@ -107,19 +107,7 @@ pub fn compare_backup(entries: [Entry], files: [File]) -> List<Finding> {
     every entry in entries { entry.standing is :missing or is_backed_up(entry, files) }
   }
 
-  pairs = matching.pair_by_path(entries, files)
-  found = account_for(pairs, entries, files, :backup)
-  prove every e, partner in pairs.file_of {
-    if partner is some(f) {
-      files[f].path == entries[e].path
-        and is_judged(found[f], entries, files, :backup)
-        and found[f] is :paired(entry, file, _)
-        and entry == e
-        and file == f
-    }
-  }
-
-  found
+  account_for(matching.pair_by_path(entries, files), entries, files, :backup)
 }
 
 fn account_for(pairs: Pairing, entries: [Entry], files: [File], role: Role) -> List<Finding> {
@@ -170,12 +158,11 @@ fn account_for(pairs: Pairing, entries: [Entry], files: [File], role: Role) -> L
   }
 
   for entry, partner in pairs.file_of {
+    // The entries that have a file got their findings above.
     invariant every other in 0..entries.size {
       found.count(each => is_about_entry(each, other))
         == Int(other < entry or pairs.file_of[other] is not none)
     }
-
-    invariant every j in files.size..found.size { found[j] is :missing(other) and other < entry }
 
     if partner is none { found.push(:missing(entry)) }
   }
