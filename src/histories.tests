@@ -1,5 +1,6 @@
 // Plays random histories of a folder, in which the test knows what really happened to each file.
 import ./accepting
+import ./blocks { Contents }
 import ./findings { Finding }
 import ./manifest { Entry }
 import ./reading { File }
@@ -46,9 +47,26 @@ fn World.apply(edit self, step: Step) {
 }
 
 // A rotten file that has moved isn't reported if a good copy has taken its place.
-fn World.should_be_reported(self, truth: Truth) -> Bool {
-  some((path, text)) = truth.recorded else return false
-  truth.text != text and @truths.get(path)?.text != text
+fn World.should_be_reported(self, path: Str) -> Bool {
+  truth = @truths[path]
+  some((old_path, text)) = truth.recorded else return false
+  has_rotted = truth.text != text
+  (has_rotted and @truths.get(old_path)?.text != text)
+    or @entries.any(
+      entry => entry.standing is :missing and @comes_back_bad(entry, path, has_rotted)
+    )
+}
+
+// Whether the file has the entry's time and other contents, and either its path or just its name.
+// A namesake is let off if it's intact by its own entry, or if a good copy has the old path.
+fn World.comes_back_bad(self, entry: Entry, path: Str, has_rotted: Bool) -> Bool {
+  if @truths[path].time != entry.modified.seconds or @has_contents_of(entry, path) { return false }
+  is_namesake = path.cut_last('/').1 == entry.path.cut_last('/').1
+  path == entry.path or (is_namesake and has_rotted and not @has_contents_of(entry, entry.path))
+}
+
+fn World.has_contents_of(self, entry: Entry, path: Str) -> Bool {
+  @truths.get(path) is some(truth) and Contents.of(truth.text) == entry.contents
 }
 
 fn World.scan(edit self) {
@@ -56,7 +74,7 @@ fn World.scan(edit self) {
   found = findings.compare(@entries, files)
   reported = found.filter_map(finding => damaged_file(finding, files))
   expect reported.map(each => copy each.path)
-    == @truths.keys().sorted().filter(path => @should_be_reported(@truths[path]))
+    == @truths.keys().sorted().filter(path => @should_be_reported(path))
 
   // The user accepts all the damage, and the manifest then has just what's there or missing.
   @entries = accepting.accept(findings.next_manifest(@entries, files, found), ["."], reported)
@@ -83,4 +101,20 @@ fn play(steps: [Step]) {
 
 test "the files that are reported as damaged are just those that rotted" (steps: List<Step>) {
   play(steps)
+}
+
+test "accepted rot is reported again at the path where its good version is still missing" {
+  play([:duplicate(:yc, :ya), :scan, :move(:ya, :yc), :scan, :rot(:yc), :scan, :move(:yc, :ya)])
+}
+
+test "a missing namesake shows rot in a moved file, though a good copy has taken its place" {
+  play([
+    :duplicate(:yc, :ya),
+    :scan,
+    :move(:ya, :yc),
+    :scan,
+    :move(:yc, :xa),
+    :duplicate(:xa, :yc),
+    :rot(:xa),
+  ])
 }
