@@ -18,7 +18,7 @@ The owner has settled these. README.md gives each one's limit.
    happens to it. A file that can't be read keeps its sums too.
 3. Every old entry and every present file is accounted for exactly once.
 4. A file whose bytes are intact is never called damaged, and nor is a healthy one that I edited. This
-   bends only for the settled answers above, and for a large file that's left with under 512 bytes.
+   bends for the settled answers above, and for a large file that's left with under 512 bytes.
 5. Every damaged byte is inside a listed range, and a healthy duplicate has the good sums.
 6. My files are never changed. Only the manifest is written, whole or not at all, and a manifest
    that is itself damaged is never trusted or replaced.
