@@ -1,16 +1,18 @@
 # Notes
 
 ## Open questions
-- **If a moved file fits both a still missing entry and one that has just gone, which is it?** Today
-  the usual clues decide, as if there had been no scan in between. So if you delete a/x, scan, and
-  move its exact twin b/x to c/x, that has moved from a/x, and b/x is missing. The alternative is to
-  prefer the entry that has just gone.
+- **Is a file that turns up at a still missing entry's own path a moved file?** Today it isn't, since
+  the ticket's last `check` needs that. So if you delete a/x, scan, and move its twin b/x to a/x, then
+  a/x is back and b/x is missing. The alternative is to call it moved if it has b/x's time alone.
+- **Should `rescue` go on if it can't open FOLDER?** Today, given `--manifest`, it names the folder on
+  standard error and uses the backups, since the disk may have died. The alternative is to exit with 2.
 
 The owner has settled these. README.md gives each one's limit.
 - A cut, even with a new time, and a new size with the old time, are suspected damage.
 - A new file is only taken for a rotten version of a known one if no good copy explains the entry.
 - Any file at a suspect's path is that suspect. The entry of a healthy file that was moved there is
   kept as missing.
+- A moved file goes with an entry that has just gone, before a still missing one with the same contents.
 
 ## Rules that must always hold
 1. A file whose checksums changed while its size and time didn't is reported as suspected damage.
@@ -20,14 +22,19 @@ The owner has settled these. README.md gives each one's limit.
 4. A file whose bytes are intact is never called damaged, and nor is a healthy one that I edited. This
    bends for the settled answers above, and for a large file that's left with under 512 bytes.
 5. Every damaged byte is inside a listed range, and a healthy duplicate has the good sums.
-6. My files are never changed. Only the manifest is written, whole or not at all, and a manifest
-   that is itself damaged is never trusted or replaced.
+6. My files are never changed. Apart from `rescue`'s OUT, only the manifest is written, whole or not
+   at all, and a manifest that is itself damaged is never trusted or replaced.
 7. A still missing file that comes back to its path with its old size and time, but other contents,
    is reported as damaged, however long it was away.
 8. `forget` gives up only the missing entries that I named.
 9. `check --backup` exits with 0 only if every recorded file, apart from those still missing, was read
    at its path and has its good contents.
 10. The program never starts another program.
+11. Every file that `rescue` leaves at a recorded path under OUT has that entry's good contents, even
+    if a source changes meanwhile or the run is killed.
+12. `rescue` changes nothing outside OUT.
+13. A chosen file is rescued whenever each of its blocks can be read intact from some source, and OUT
+    can hold it.
 
 ## Other rules
 - Only regular files are checked. Links aren't followed, and are counted as skipped, like pipes,
@@ -47,8 +54,8 @@ The owner has settled these. README.md gives each one's limit.
 - A manifest with missing entries has version 2, which earlier builds refuse as newer. Any other has
   version 1.
 - A manifest that's given as a pipe or a device, such as /dev/stdin, can be checked against but not saved.
-- Runs on the same folder wait for each other, apart from `check`. Runs on different folders don't,
-  so if they save one `--manifest` at once, the last wins.
+- Runs on the same folder wait for each other, apart from `check` and `rescue`. Runs on different
+  folders don't, so if they save one `--manifest` at once, the last wins.
 - A file that has just been written is read after a wait of 20 ms, or 2 s if its time has no
   fraction. One that changes during three reads in a row is unreadable.
 - A name that vanishes between its folder's listing and its lookup is UNSEEN for that run, and keeps
@@ -63,6 +70,9 @@ The owner has settled these. README.md gives each one's limit.
   one at another path that can't be read.
 - If several such entries or files fit, the blocks that they share decide, then their names, and then
   the order of their paths.
+- A still missing entry only keeps a moved file from its twin that has just gone if it fits the file
+  better, and the twin has another file to go with, even a damaged one. A LOST entry counts as just
+  gone, however long ago that was.
 - A file that was both moved and edited, or moved into a folder that can't be read, is missing.
 - A still missing file stays so while its folder can't be seen. A file at its path that can't be read
   is UNREADABLE, and no longer missing. The scan that finds a known file moved onto its path counts
@@ -76,3 +86,13 @@ The owner has settled these. README.md gives each one's limit.
 - `forget` goes by the manifest alone, so it also drops the entry of a missing file that has come
   back since the last scan.
 - A name with control characters, or that isn't UTF-8, is printed as `$'…'`, to paste into a shell.
+- For `rescue`, a name is exactly a recorded path even with "./" before it or "/" after it.
+- `rescue` opens every source, but only reads the blocks that it still needs. So it names each source
+  that can't be opened, but a read error only if it meets one. It names each once.
+- A manifest in FOLDER or a BACKUP is a source like any other file.
+- After a failed write, `rescue` names the file on standard error and goes on with the others. It then
+  prints no report. If one chosen path is a folder of another, OUT can't hold both, and that's a failed
+  write of the longer one.
+- `rescue` syncs each file before it gives it its path. One that's killed can leave drafts at the top
+  of OUT, whose names begin with ".unfinished-" and are never recorded paths.
+- Rescues into one OUT wait for each other, so the second finds what the first left there.
