@@ -118,17 +118,55 @@ pub fn follow(edit pairs: Pairing, entries: [Entry], files: [File], occupants: [
     if partner is none { targets.push(Candidate.of_file(file, files[file], recorded)) }
   }
 
-  var sources = movable(free, targets, owners)
+  var sources = movable(free, targets, owners), likely = copy pairs
   for clue in Clue.all {
     if clue is :blocks_and_name { find_closest(edit targets, sources, entries, files) }
     offered = targets.filter(target => {
       owner = owners.get(target.position) else return true
-      pairs.file_of[owner] is not none or overrules(clue, target.stamp, entries[owner])
+      likely.file_of[owner] is not none or overrules(clue, target.stamp, entries[owner])
     })
 
-    pair_by(edit pairs, clue, sources, offered)
-    sources.retain(source => pairs.file_of[source.position] is none)
-    targets.retain(target => pairs.entry_of[target.position] is none)
+    pair_by(edit likely, clue, sources, offered)
+    sources.retain(source => likely.file_of[source.position] is none)
+    targets.retain(target => likely.entry_of[target.position] is none)
+  }
+
+  prefer_just_gone(edit pairs, likely, entries, files, occupants)
+  for entry, partner in likely.file_of {
+    if partner is some(file) and pairs.are_free(entry, file) { pairs.add(entry, file) }
+  }
+}
+
+// Gives a file that's `likely` to be a still missing entry's to a twin that has just gone, if that
+// would be left with none. This comes after all the clues, so that it can't take the entry of a
+// file that was both moved and damaged.
+fn prefer_just_gone(
+  edit pairs: Pairing,
+  likely: Pairing,
+  entries: [Entry],
+  files: [File],
+  occupants: [Size?],
+) {
+  claim pairs.extends(old pairs)
+
+  var gone = List<Candidate>(), returned = List<Candidate>()
+  for position, entry in entries {
+    if pairs.file_of[position] is not none { continue }
+    is_in_place = occupants[position] is some(file) and likely.entry_of[file] is none
+    match (entry.standing, likely.file_of[position]) {
+      (:missing, some(file)) if files[file].reading is :summed(now) and now == entry.contents =>
+        returned.push(Candidate.of_file(file, files[file], Set()))
+      (:sound | :suspect(_), none) if not is_in_place =>
+        gone.push(Candidate.of_entry(position, entry))
+      else => {}
+    }
+  }
+
+  for clue in Clue.all {
+    if clue.sums is not :good { continue }
+    gone.retain(source => pairs.file_of[source.position] is none)
+    returned.retain(target => pairs.entry_of[target.position] is none)
+    pair_by(edit pairs, clue, gone, returned)
   }
 }
 
@@ -189,13 +227,16 @@ fn Sightings.has(self, candidate: Candidate) -> Bool {
   candidate.seen_by(@clue) is some(key) and @matches.has(key)
 }
 
-// Where several match, they're paired in order of path.
+// Where several match, they're paired in order of path, but twins that are still missing go last.
 fn pair_by(edit pairs: Pairing, clue: Clue, sources: [Candidate], targets: [Candidate]) {
   claim pairs.extends(old pairs)
 
   var waiting = Map<Match, List<Size>>()
-  for source in reverse sources {
-    if source.seen_by(clue) is some(key) { waiting.get_or_insert(key, []).push(source.position) }
+  for goes_last in [true, false] {
+    for source in reverse sources {
+      if goes_last != (source.is_missing and clue.sums is :good) { continue }
+      if source.seen_by(clue) is some(key) { waiting.get_or_insert(key, []).push(source.position) }
+    }
   }
 
   for target in targets {

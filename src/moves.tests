@@ -168,3 +168,77 @@ test "but with another path and other contents, it needs its name, size and time
     file("z", "B", time: 2),
   ]) == "y/b>y/b edited, z copies y/b, x/a missing"
 }
+
+test "a twin that has just gone wins over a still missing one, whatever their names and times" {
+  gone = entry(each("b/x", "b/y"), "twin", time: each(1, 2))
+  now = file(each("c/x", "c/y", "c/z"), "twin", time: each(1, 2, 3))
+  expect story([missing_entry("a/x", "twin"), gone], [now])
+    == "{gone.path}>{now.path} moved, a/x missing"
+}
+
+test "so does one that's under suspicion, or whose path another file has moved to" {
+  away = missing_entry("a/x", "twin")
+  expect story([away, suspect_entry("b/y", "twin", "twig")], [file("c/x", "twin")])
+    == "b/y>c/x restored, a/x missing"
+
+  expect story(
+    [away, entry("b/y", "twin", time: 2), entry("d", "other")],
+    [file("b/y", "other"), file("c/x", "twin")],
+  ) == "d>b/y moved, b/y>c/x moved, a/x missing"
+}
+
+test "a still missing entry gets the file that its twin has no need of" {
+  before = [missing_entry("a/x", "twin"), entry("b/y", "twin", time: 2)]
+  back = file("c/x", "twin")
+  expect story(before, [back, file("d/z", "twin", time: 3)]) == "a/x>c/x moved, b/y>d/z moved"
+  expect story(before, [back, file("d/y", "twig", time: 2)]) == "a/x>c/x moved, b/y>d/y damaged"
+  expect story(before, [file("b/y", "next", time: 3), back]) == "b/y>b/y edited, a/x>c/x moved"
+  expect story(before, [file("a/x", "twin")]) == "a/x>a/x unchanged, b/y missing"
+}
+
+test "of twins that fit equally well, the one that has just gone gets the good file" {
+  expect story(
+    [missing_entry("a/x", "twin"), entry("b/x", "twin")],
+    [file("c/x", "twin"), file("d/x", "twig")],
+  ) == "b/x>c/x moved, a/x>d/x damaged"
+}
+
+test "an empty file that has just gone still needs its name or its time to win" {
+  (away, now) = (missing_entry("a/x", ""), file("c/x", ""))
+  expect story([away, entry("b/x", "", time: 2)], [now]) == "b/x>c/x moved, a/x missing"
+  expect story([away, entry("b/y", "", time: 2)], [now]) == "a/x>c/x moved, b/y missing"
+}
+
+// Whether a file has the other of two names, of two times and of two contents.
+type Twin = (Bool, Bool, Bool)
+
+fn twin_file(folder: Str, twin: Twin) -> File {
+  path = "{folder}/{if twin.0 { "y" } else { "x" }}"
+  file(path, if twin.2 { "twig" } else { "twin" }, time: Int(twin.1))
+}
+
+test "no file is newly missing while a still missing entry takes one with its contents" (
+  before: [(Twin, Bool); 4],
+  after: [Twin?; 3],
+) {
+  var entries = List<Entry>(), files = List<File>()
+  for i, (twin, is_missing) in before {
+    recorded = findings.first_entry(twin_file("a{i}", twin)) else panic("it was read")
+    entries.push(Entry { ..recorded, standing: if is_missing { :missing } else { :sound } })
+  }
+
+  for i, twin in after {
+    if twin is some(present) { files.push(twin_file("b{i}", present)) }
+  }
+
+  found = findings.compare(entries, files)
+  for finding in found {
+    :paired(was, _, :moved) = finding else continue
+    if entries[was].standing is not :missing { continue }
+    expect not found.any(other => {
+      other is :missing(gone)
+        and entries[gone].standing is :sound
+        and entries[gone].contents == entries[was].contents
+    })
+  }
+}
