@@ -80,6 +80,9 @@ pub fn Contents.of(bytes: [u8]) -> Contents {
   Contents { size: bytes.size, sums, ending: ending_sum(bytes) }
 }
 
+// Returns the offset just after a block's last byte.
+pub fn Contents.end(self, block: Block) -> Int { min(start(block + 1), @size) }
+
 // Returns how many blocks have their full length.
 pub fn Contents.whole_blocks(self) -> Size {
   all = count(@size)
