@@ -1,11 +1,24 @@
 // Finds the good blocks of recorded files, in the folder and its backups.
+//
+// A file's sources are the regular files that have its path or its size. What's remembered of them
+// only says where to look, so a block is summed each time that it's read.
 import io
 import xxh
 import ./blocks { Block, Contents }
 import ./manifest { Entry }
+import ./walking
 
 // A regular file, and the position of the root that it's below.
 data Source { root: Size, path: Text }
+
+// The chosen files of one size, and the sources that have it. There may be thousands of each, so
+// the files share one search for each block, which goes on from where it stopped.
+data Pool {
+  wanted: List<read Contents> = [],
+  members: List<Size> = [],
+  searched: Map<Block, Size> = Map(),              // how many members have been tried
+  holders: Map<(Block, u64), List<Size>> = Map(),  // those of them that had each wanted sum
+}
 
 // Elsewhere, a source is given by its position in `all`.
 pub type Sources {
@@ -13,6 +26,7 @@ pub type Sources {
   all: List<Source> = [],
   // For each chosen path, the sources to try first. The one that last had a block leads.
   leads: Map<Text, List<Size>> = Map(),
+  pools: Map<Size, Pool> = Map(),
   opened: (Size, io.File)? = none,
   named: Set<Text> = Set(),  // what couldn't be read
 }
@@ -28,9 +42,39 @@ pub fn Sources.new(roots: [io.Folder], chosen: [Entry]) -> Sources {
     }
 
     sources.leads[entry.path] = leads
+    sources.pools.get_or_insert(entry.contents.size, Pool {}).wanted.push(entry.contents)
+  }
+
+  for root in 0..roots.size {
+    var waiting = List<Text>()
+    sources.visit(root, roots[root], "", edit waiting) catch e { sources.warn(e) }
+    while waiting.pop() is some(path) {
+      {
+        sources.visit(root, roots[root].subfolder(path), "{path}/", edit waiting)
+      } catch e {
+        sources.warn(e)
+      }
+    }
   }
 
   sources
+}
+
+// Adds a folder's files to the pools of their sizes, and its subfolders to `waiting`. A prefix is a
+// folder's path with a slash after it, or "" for the top.
+fn Sources.visit(edit self, root: Size, folder: io.Folder, prefix: Str, edit waiting: List<Text>) {
+  for name in folder.list_names() {
+    stat = walking.look_up(folder, name) catch e {
+      @warn(e)
+      continue
+    }
+
+    if stat.kind is :folder { waiting.push(prefix + name) }
+    if stat.kind is :file and @pools.has(stat.size) {
+      source = @add(root, prefix + name)
+      @pools[stat.size].members.push(source)
+    }
+  }
 }
 
 fn Sources.look_up(edit self, root: Size, path: Str) -> io.Stat? {
@@ -55,7 +99,12 @@ fn Sources.warn(edit self, failure: io.Error) {
 
 // Returns the good bytes of one of a chosen file's blocks, if some source has them.
 pub fn Sources.find(edit self, entry: Entry, block: Block) -> List<u8>? {
-  (source, bytes) = try @first_good(copy @leads[entry.path], entry.contents, block)
+  good = entry.contents
+  (source, bytes) = @first_good(copy @leads[entry.path], good, block)
+    else @first_good(@pools[good.size].known_holders(block, good.sums[block]), good, block)
+    else @search(good, block)
+    else return none
+
   edit leads = @leads[entry.path]
   leads.retain(lead => lead != source)
   leads.insert(0, source)
@@ -74,6 +123,34 @@ fn Sources.first_good(
   }
 
   none
+}
+
+// Reads the block from the members that haven't been tried for it, until one has it.
+fn Sources.search(edit self, good: Contents, block: Block) -> (Size, List<u8>)? {
+  while @pools[good.size].next_member(block) is some(source) {
+    bytes = @read(source, good, block) else continue
+    sum = xxh.xxh64(bytes)
+    if edit @pools[good.size].holders.get((block, sum)) is some(holders) { holders.push(source) }
+    if sum == good.sums[block] { return (source, bytes) }
+  }
+
+  none
+}
+
+fn Pool.known_holders(self, block: Block, sum: u64) -> List<Size> {
+  @holders.get((block, sum)) else []
+}
+
+// Returns the next member to try for this block, if any is left.
+fn Pool.next_member(edit self, block: Block) -> Size? {
+  tried = @searched.get(block) else 0
+  member = try @members.get(tried)
+  if tried == 0 {
+    for good in @wanted { @holders[(block, good.sums[block])] = [] }
+  }
+
+  @searched[block] = tried + 1
+  member
 }
 
 // Returns the source's bytes at the block's offsets, unless it ends first or can't be read.

@@ -182,7 +182,7 @@ fn list_children(folder: io.Folder, prefix: Str) -> Listing {
 }
 
 // This can't be written in place, since a `catch` after parentheses doesn't see a `fail` in them.
-fn look_up(folder: io.Folder, name: Str) -> io.Stat {
+pub fn look_up(folder: io.Folder, name: Str) -> io.Stat {
   folder.stat(name) else fail folder.error(name, :missing)
 }
 
