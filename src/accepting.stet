@@ -1,4 +1,5 @@
-// Gives up the good sums of suspect or missing files, which only the user may ask for.
+// Chooses entries by the user's names, and gives up the good sums of suspect or missing files,
+// which only the user may ask for.
 import ./findings
 import ./manifest { Entry }
 import ./matching
@@ -24,6 +25,11 @@ pub spec fn is_chosen(entry: Entry, names: [Text]) -> Bool {
 
 pub spec fn is_forgotten(entry: Entry, names: [Text]) -> Bool {
   entry.standing is :missing and any name in names { covers(name, entry.path) }
+}
+
+pub spec fn is_to_be_rescued(entry: Entry, names: [Text]) -> Bool {
+  is_chosen(entry, names)
+    or any name in names { name is not "." | "./" and bare(name) == entry.path.bytes }
 }
 
 // The path of a file or a folder, or none for the whole tree.
@@ -60,6 +66,12 @@ pub fn Choice.has(self, entry: Entry) -> Bool {
   entry.standing is :suspect(_) and @reaches(entry.path)
 }
 
+pub fn Choice.rescues(self, entry: Entry) -> Bool {
+  claim result == is_to_be_rescued(entry, @names)
+
+  @has(entry) or @places.has(copy entry.path.bytes)
+}
+
 fn Choice.reaches(self, path: Str) -> Bool {
   claim result == any name in @names { covers(name, path) }
 
@@ -70,6 +82,18 @@ fn Choice.reaches(self, path: Str) -> Bool {
 pub fn unused_name(names: [Text], paths: [Text]) -> Text? {
   var used = Set<List<u8>?>()
   for path in paths { used.extend(places_around(path)) }
+  names.first_where(name => not used.has(place_of(name)))
+}
+
+// Returns the first name that chooses none of these entries for a rescue. A folder's name doesn't
+// choose a file that's only there because it was named itself.
+pub fn unused_in_rescue(names: [Text], chosen: [Entry]) -> Text? {
+  var used = Set<List<u8>?>()
+  for entry in chosen {
+    used.add(copy entry.path.bytes)
+    if entry.standing is :suspect(_) { used.extend(places_around(entry.path)) }
+  }
+
   names.first_where(name => not used.has(place_of(name)))
 }
 

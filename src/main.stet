@@ -1,20 +1,23 @@
-// The command line, and everything that writes.
+// The command line, and everything that writes, apart from what's below a rescue's OUT.
 import cli
 import error
+import file_details
 import io
 import ./accepting
 import ./findings { Finding }
 import ./manifest { Entry }
 import ./packing
 import ./pages { Pages }
+import ./rebuilding
 import ./report { Outcome }
 import ./sifting { Sifted }
+import ./sources { Sources }
 import ./tree
 import ./verdicts
 import ./walking
 
 // The user's files are never changed.
-claim never uses files except [files.read, Place.lock, Place.save, Place.keep]
+claim never uses files except [files.read, Place.lock, Place.save, Place.keep, rescue]
 
 // No other program is ever started.
 claim never uses programs
@@ -44,10 +47,18 @@ type Command =
   | accept(folder: cli.File, paths: Paths)
   // give up the sums of missing files. Name them, or their folders, as the report did
   | forget(folder: cli.File, paths: Paths)
+  // rebuild damaged files elsewhere. Name them or their folders, or any other file by its path
+  | rescue(folder: cli.File, paths: Paths, Rescue)
+
+data Rescue {
+  into: cli.File,        // write them in this new or empty folder, outside FOLDER and the backups
+  from: List<cli.File>,  // look for good blocks in this backup, as well as in FOLDER
+}
 
 type Paths = List<Text> where it.size > 0
 
 Options is cli.Cli { manifest as "-m --manifest FILE", command as "COMMAND" }
+Rescue is cli.Cli { into as "--into OUT", from as "--from BACKUP" }
 
 data Place { folder: Path, manifest: Path, holds_manifest: Bool }
 
@@ -186,6 +197,55 @@ fn forget(place: Place, names: [Text]) -> Outcome {
   :intact
 }
 
+fn rescue(place: Place, names: [Text], into: Path, backups: [Path]) -> Outcome {
+  entries = place.load().entries()
+  choice = accepting.Choice(names)
+  chosen = entries.filter(entry => choice.rescues(entry))
+  if accepting.unused_in_rescue(names, chosen) is some(name) {
+    fail error.other("no scan has recorded damage at {name} or a file with that path")
+  }
+
+  roots = open_roots(place.folder, backups)
+  out = open_output(into, place.folder, backups)
+
+  // Another rescue may be about to fill it.
+  _lock = out.lock()
+  if not out.list_names().is_empty() { fail out.error("", :not_empty) }
+
+  var sources = Sources(roots, chosen)
+  fates = rebuilding.rebuild(out, chosen, rebuilding.draft_prefix(entries), edit sources)
+  expect_written(fates)
+  io.write_stdout(report.describe_rescue(chosen, fates))
+  if fates.all(fate => fate is :rescued) { :intact } else { :damaged }
+}
+
+// The folder's own disk may have died, so the backups will do without it.
+fn open_roots(folder: Path, backups: [Path]) -> List<io.Folder> {
+  var roots = backups.map(backup => io.Folder.open_to_read(backup))
+  roots.insert(0, io.Folder.open_to_read(folder)) catch e { Log.line("rotcheck: {e}") }
+  roots
+}
+
+fn open_output(into: Path, folder: Path, backups: [Path]) -> io.Folder {
+  if io.is_within(into, folder) or backups.any(backup => io.is_within(into, backup)) {
+    fail error.other("--into has to be outside the folder and every backup")
+  }
+
+  file_details.make_folder(into, 0o700) catch io.Error { reason: :exists, .. } {}
+  io.Folder.open_to_edit(into)
+}
+
+fn expect_written(fates: [rebuilding.Fate]) {
+  for fate in fates {
+    if fate is :unwritten(failure) { Log.line("rotcheck: {failure}") }
+  }
+
+  if fates.any(fate => fate is :unwritten(_)) {
+    rescued = fates.count(fate => fate is :rescued)
+    fail error.other("not every file could be written: {rescued} of {fates.size} rescued")
+  }
+}
+
 type Mode = scan | check
 
 // Whether the whole report of this comparison has been printed.
@@ -315,8 +375,12 @@ fn run(options: Options) -> Outcome {
   claim if succeeds and options.command is :scan(_) { survey(mode: :scan) returned _ }
   claim if succeeds and options.backup { check_backup returned _ }
 
-  :init(folder) | :scan(folder) | :check(folder) | :accept(folder, _) | :forget(folder, _) =
-    options.command
+  :init(folder)
+    | :scan(folder)
+    | :check(folder)
+    | :accept(folder, _)
+    | :forget(folder, _)
+    | :rescue(folder, _, _) = options.command
   place = Place(folder.path(), options.manifest?.path())
   match options.command {
     :init(_) => init(place)
@@ -325,6 +389,8 @@ fn run(options: Options) -> Outcome {
     :check(_) => survey(place, place.load(), :check)
     :accept(_, paths) => accept(place, paths)
     :forget(_, paths) => forget(place, paths)
+    :rescue(_, paths, places) =>
+      rescue(place, paths, places.into.path(), places.from.map(backup => backup.path()))
   } catch manifest.Invalid(problem) {
     fail error.other("{place.manifest}: {problem.message}")
   }

@@ -694,3 +694,214 @@ test "whatever fails in an init, there's a whole manifest or none" with scenario
     check_all_or_nothing("init top", reads: ["accept top notes"])
   })
 }
+
+// Returns the files and folders below a folder.
+fn names_in(folder: Path) -> List<Text> {
+  main_host().run_function(() => io.walk(folder, _ => true).map(found => copy found.name))
+}
+
+fn mode_of(path: Path) -> Int? {
+  details = try main_host().run_function(() => file_details.metadata(path, follow: true))
+  details.mode & 0o777
+}
+
+test "a photo is rescued from two damaged copies, and restored once it's copied back"
+    with scenarios {
+  with_damaged_folder(() => {
+    write_file("usb/pics/a.jpg", flipped(photo, [8_999]))
+    saved = read_file_bytes("top/.rotcheck")
+    expect run_command("rescue top . --into out --from usb") == prints(1, [
+      "rescued     pics/a.jpg",
+      "INCOMPLETE  notes",
+      "              bytes 0-4 not found",
+      "2 files: 1 rescued, 1 incomplete",
+    ])
+
+    expect names_in("out") == ["pics", "pics/a.jpg"] and read_file_bytes("out/pics/a.jpg") == photo
+    expect mode_of("out") == 0o700 and read_file_bytes("top/.rotcheck") == saved
+
+    write_file("top/pics/a.jpg", photo)
+    expect run_command("scan top").stdout.starts_with("restored    pics/a.jpg\n")
+  })
+}
+
+fn refuses_to_rescue(name: Str) -> CommandResult {
+  refuses("no scan has recorded damage at {name} or a file with that path")
+}
+
+test "a file that isn't under suspicion is only rescued by its own path" with scenarios {
+  with_missing_and_lost(() => {
+    write_file("usb/renamed", photo)
+    expect run_command("rescue top pics/a.jpg pics --into out --from usb")
+      == refuses_to_rescue("pics")
+
+    expect run_command("rescue top . --into out --from usb") == prints(1, [
+      "INCOMPLETE  notes",
+      "              bytes 0-4 not found",
+      "1 file: 1 incomplete",
+    ])
+
+    expect run_command("rescue top {each("pics/a.jpg", "./pics/a.jpg")} --into out --from usb")
+      == prints(0, ["rescued     pics/a.jpg", "1 file: 1 rescued"])
+  })
+}
+
+test "a rescue that's refused creates nothing" with scenarios {
+  with_damaged_folder(() => {
+    write_file("usb/notes", "first")
+    write_file("full/.hidden", "")
+    main_host().run_function(() => {
+      io.make_folders("top/empty")
+      io.make_folders("usb/empty")
+      file_details.make_folder("locked", 0)
+      file_details.make_symlink("top/empty", "shortcut")
+      file_details.make_symlink("nowhere", "dangling")
+    })
+
+    before = ["top", "usb", "full"].map(folder => names_in("./{folder}"))
+    arguments = each(
+      "top . --from usb",
+      "top --into out",
+      "top . pic --into out",
+      "top . --into out --from usb --from nowhere",
+      "top . --into out --from usb/notes",
+      "top . --into out --from locked",
+      "top . --into out/deeper",
+      "top . --into full",
+      "top . --into full/.hidden",
+      "top . --into top/out",
+      "top . --into usb/../top/empty",
+      "top . --into shortcut",
+      "top . --into dangling",
+      "top . --into usb/empty --from full --from usb",
+      "top . --into usb/empty --from usb/empty/",
+      "top . --into out --backup",
+    )
+
+    result = run_command("rescue {arguments}")
+    expect result.exit_code == 2 and result.stdout == "" and result.stderr != ""
+    expect ["top", "usb", "full"].map(folder => names_in("./{folder}")) == before
+    expect mode_of("out") is none and mode_of("nowhere") is none
+  })
+}
+
+test "only rescue takes --into and --from" with scenarios {
+  with_missing_and_lost(() => {
+    command = each("init top -m sums", "scan top", "check top", "accept top .", "forget top .")
+    result = run_command("{command} {each("--into out", "--from top")}")
+    expect result.exit_code == 2 and result.stdout == ""
+  })
+}
+
+test "a rescue goes on past what it can't read, even the folder itself" with scenarios {
+  with_damaged_folder(() => {
+    write_file("sums", read_file_bytes("top/.rotcheck") else panic("the scan saved it"))
+    write_file("usb/notes", "first")
+    locked: Path = each("top/notes", "top/pics", "top")
+    main_host().run_function(() => file_details.chmod(locked, 0))
+    result = run_command("rescue top notes --into out --from usb -m sums")
+    expect result.exit_code == 0 and result.stdout == "rescued     notes\n1 file: 1 rescued\n"
+    expect result.stderr.contains(locked.display()) and result.stderr.lines().size == 1
+  })
+}
+
+test "a failed write gives 2, and the other files are still rescued" with scenarios {
+  with_damaged_folder(() => {
+    remove_file("top/notes")
+    put("notes/new", "second", time: 2)
+    put("todo", "third", time: 3)
+    expect run_command("scan top").exit_code == 1
+    write_file("usb/notes", "first")
+    expect run_command("rescue top notes notes/new todo --into out --from usb") == CommandResult {
+      exit_code: 2,
+      stderr: "rotcheck: \"out/notes/new\": it isn't a folder\n"
+        + "rotcheck: not every file could be written: 2 of 3 rescued\n",
+    }
+
+    expect names_in("out") == ["notes", "todo"]
+  })
+}
+
+// Returns the first bytes of some numbered lines, with a "#" at each of the offsets.
+fn numbered(letter: Str, size: Size, spoiled: [Int] = []) -> List<u8> {
+  lines = List.filled_by(size / 16 + 1, line => "{letter} line {line.zero_pad(4)} ...\n")
+  var bytes = copy lines.join("").bytes[..size]
+  for offset in spoiled { bytes[offset] = '#' }
+  bytes
+}
+
+test "cut files are rescued from two backups, and a missing one from its twin" with scenarios {
+  scenarios.run(main, autostart: false, () => {
+    put_in("one", "a.txt", 1, numbered("a", 2_048))
+    put_in("one", "docs/b.txt", 1, numbered("b", 1_500))
+    put_in("one", "docs/c.txt", 1, numbered("c", 2_300))
+    for path in ["p/x", "q/x"] { put_in("one", path, 1, "twin\n") }
+    expect run_command("init one --manifest sums") == prints(0, ["5 files now, 0 before: 5 new"])
+
+    for (folder, twin, time) in [("two", "q/x", 2), ("home", "r/x", 3)] {
+      put_in("./{folder}", "a.txt", time, numbered("a", 1_024))
+      put_in("./{folder}", "docs/b.txt", time, numbered("b", 512))
+      put_in("./{folder}", "docs/c.txt", time, numbered("c", 512))
+      put_in("./{folder}", twin, time, "twin\n")
+    }
+
+    cuts: List<Str> = [
+      "CUT SHORT   a.txt",
+      "              bytes 1024-2047 missing",
+      "CUT SHORT   docs/b.txt",
+      "              bytes 512-1499 missing",
+      "CUT SHORT   docs/c.txt",
+      "              bytes 512-2299 missing",
+    ]
+
+    expect run_command("scan two --manifest sums") == prints(
+      1,
+      ["touched     q/x", "missing     p/x"]
+        + cuts
+        + ["4 files now, 5 before: 1 touched, 1 missing, 3 cut short"],
+    )
+
+    expect run_command("scan home --manifest sums") == prints(
+      1,
+      ["moved       r/x (from q/x)"]
+        + cuts
+        + ["4 files now, 5 before: 1 moved, 1 still missing, 3 cut short"],
+    )
+
+    write_file("usb/a.txt", numbered("a", 2_048, [0, 1_023]))
+    write_file("usb/old/letter.txt", numbered("b", 1_500, [511]))
+    write_file("usb/docs/c.txt", numbered("c", 2_300, [512, 1_535, 2_299]))
+    write_file("usb/old/longer.txt", concat([numbered("c", 2_300), "more\n"]))
+    expect run_command("rescue home . --into out --from usb --manifest sums") == prints(1, [
+      "rescued     a.txt",
+      "rescued     docs/b.txt",
+      "INCOMPLETE  docs/c.txt",
+      "              bytes 512-1535 not found",
+      "              bytes 2048-2299 not found",
+      "3 files: 2 rescued, 1 incomplete",
+    ])
+
+    expect run_command("rescue home docs --into out --from usb --manifest sums")
+      == refuses(`"out": the folder isn't empty`)
+
+    write_file("cloud/docs/c.txt", concat([numbered("c", 2_300, [1_536]), "more\n"]))
+    places = "--into second --from usb --from cloud --manifest sums"
+    expect run_command("rescue home docs docs/c.txt p/x {places}") == prints(0, [
+      "rescued     docs/b.txt",
+      "rescued     docs/c.txt",
+      "rescued     p/x",
+      "3 files: 3 rescued",
+    ])
+
+    expect run_command("check second --manifest sums") == prints(1, [
+      "restored    docs/b.txt",
+      "restored    docs/c.txt",
+      "missing     r/x",
+      "LOST        a.txt",
+      "3 files now, 5 before: 1 unchanged, 2 restored, 1 missing, 1 lost",
+    ])
+
+    expect run_command("rescue home . --into usb/new --from usb --manifest sums")
+      == refuses("--into has to be outside the folder and every backup")
+  })
+}

@@ -5,6 +5,7 @@ import ./damage { Duplicates }
 import ./findings { Finding }
 import ./manifest { Entry, Standing }
 import ./reading { Fault, File }
+import ./rebuilding { Fate }
 import ./sifting { Aside }
 import ./tree { Tree }
 import ./verdicts { Role, Verdict }
@@ -204,6 +205,27 @@ pub fn describe_given_up(paths: [Text], present: [File]) -> Text {
   paths
     .map(path => heading(if kept.has(path) { "accepted" } else { "forgotten" }, shown(path)))
     .join("")
+}
+
+// `fates` has one for each of the chosen files.
+pub fn describe_rescue(chosen: [Entry], fates: [Fate]) -> Text {
+  var rescued = List<Text>(), incomplete = List<Text>()
+  for i, entry in chosen {
+    match fates[i] {
+      :rescued => rescued.push(heading("rescued", shown(entry.path)))
+      :incomplete(gaps) => {
+        ranges = gaps.map(gap => detail("bytes {gap.from}-{gap.to - 1} not found"))
+        incomplete.push(heading("INCOMPLETE", shown(entry.path)) + ranges.join(""))
+      }
+      :unwritten(_) => panic("a rescue with a failed write has no report")
+    }
+  }
+
+  var counts = List<Text>()
+  if rescued.size > 0 { counts.push("{rescued.size.with_commas()} rescued") }
+  if incomplete.size > 0 { counts.push("{incomplete.size.with_commas()} incomplete") }
+  total = chosen.size.with_noun("file", "files")
+  "{rescued.join("")}{incomplete.join("")}{total}: {counts.join(", ")}\n"
 }
 
 fn heading(word: Str, subject: Str) -> Text { "{word.pad_end(label_width)}{subject}\n" }
