@@ -231,7 +231,10 @@ fn open_output(into: Path, folder: Path, backups: [Path]) -> io.Folder {
     fail error.other("--into has to be outside the folder and every backup")
   }
 
-  file_details.make_folder(into, 0o700) catch io.Error { reason: :exists, .. } {}
+  if not io.exists(into) {
+    file_details.make_folder(into, 0o700) catch io.Error { reason: :exists, .. } {}
+  }
+
   io.Folder.open_to_edit(into)
 }
 

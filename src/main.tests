@@ -746,6 +746,16 @@ test "a file that isn't under suspicion is only rescued by its own path" with sc
   })
 }
 
+test "an empty folder is taken however it's spelled, and keeps its mode" with scenarios {
+  with_damaged_folder(() => {
+    write_file("usb/notes", "first")
+    main_host().run_function(() => file_details.make_folder("out", 0o755))
+    into = each("out", "./out", "top/../out") + each("", "/", "/.", "/./")
+    expect run_command("rescue top notes --into {into} --from usb").exit_code == 0
+    expect names_in("out") == ["notes"] and mode_of("out") == 0o755
+  })
+}
+
 test "a rescue that's refused creates nothing" with scenarios {
   with_damaged_folder(() => {
     write_file("usb/notes", "first")
