@@ -1,5 +1,6 @@
 // These tests run the real main on a simulated machine.
 import file_details
+import sim
 import system { FileTime }
 import tasks
 import server/scenarios {
@@ -833,8 +834,8 @@ test "a failed write gives 2, and the other files are still rescued" with scenar
 }
 
 // Returns the first bytes of some numbered lines, with a "#" at each of the offsets.
-fn numbered(letter: Str, size: Size, spoiled: [Int] = []) -> List<u8> {
-  lines = List.filled_by(size / 16 + 1, line => "{letter} line {line.zero_pad(4)} ...\n")
+fn numbered(label: Str, size: Size, spoiled: [Int] = []) -> List<u8> {
+  lines = List.filled_by(size / 16 + 1, line => "{label} line {line.zero_pad(4)} ...\n")
   var bytes = copy lines.join("").bytes[..size]
   for offset in spoiled { bytes[offset] = '#' }
   bytes
@@ -913,5 +914,83 @@ test "cut files are rescued from two backups, and a missing one from its twin" w
 
     expect run_command("rescue home . --into usb/new --from usb --manifest sums")
       == refuses("--into has to be outside the folder and every backup")
+  })
+}
+
+const letter = noise(1_100, seed: 3)
+const rescue_letter = "rescue top . --into out --from usb"
+
+// The letter's blocks are each in two of its three sources, and no source has the notes.
+fn with_scattered_letter(scene: fn()) {
+  scenarios.run(main, autostart: false, () => {
+    put("docs/letter", letter)
+    put("notes", "first")
+    expect run_command("init top").exit_code == 0
+    put("docs/letter", flipped(letter, [0]))
+    put("notes", "fist!")
+    expect run_command("scan top").exit_code == 1
+    write_file("usb/docs/letter", flipped(letter, [600]))
+    write_file("usb/renamed", flipped(letter, [1_099]))
+    scene()
+  })
+}
+
+// Returns the name, time and bytes of all that's in the folder and its backup.
+fn state_of_sources() -> List<(Text, FileTime, List<u8>?)> {
+  ["top", "usb"].flat_map(folder => {
+    main_host()
+      .run_function(
+        () => io.walk("./{folder}", _ => true).map(each => (copy each.name, each.stat.modified))
+      )
+      .map(((name, modified)) => (copy name, modified, read_file_bytes("{folder}/{name}")))
+  })
+}
+
+test "whatever fails in a rescue, it leaves no bad file and changes no source" with scenarios {
+  with_scattered_letter(() => {
+    main_host().run_function(() => io.sync_tree("top"))  // Or a power cut could undo its times.
+    before = state_of_sources()
+    result = simulate(() => run_command(rescue_letter))
+    rescued = read_file_bytes("out/docs/letter")
+    expect rescued is none or rescued == letter
+    expect read_file_bytes("out/notes") is none and state_of_sources() == before
+    if result.stdout.contains("rescued     docs/letter") { expect rescued == letter }
+    if rescued is not none {
+      expect main_host().run_function(() => io.stat("out/docs/letter"))?.modified
+        == FileTime.from_seconds(1)
+    }
+  })
+}
+
+test "a file is rescued whenever one of its sources is spoiled or removed" with scenarios {
+  with_scattered_letter(() => {
+    source = each("top/docs/letter", "usb/docs/letter", "usb/renamed")
+    is_removed = each(true, false)
+    operation = each(1..=150)
+    (result, change) = sim.pause_at_file_operation(
+      operation,
+      1m,
+      () => run_command(rescue_letter),
+      _ => if is_removed { remove_file(source) } else { write_file(source, noise(1_100, seed: 4)) },
+    )
+
+    if operation == 150 { expect change is none }  // So no operation was left out.
+    expect result.exit_code == 1 and read_file_bytes("out/docs/letter") == letter
+  })
+}
+
+test "a rescue goes by one manifest while another command saves the next" with scenarios {
+  with_scattered_letter(() => {
+    other = each("scan top", "accept top notes")
+    put("todo", "new")
+    check_concurrent(rescue_letter, other, reads: ["check top", "check out -m top/.rotcheck"])
+  })
+}
+
+test "two rescues into one folder take turns" with scenarios {
+  with_scattered_letter(() => {
+    check_concurrent(rescue_letter, "rescue top docs --into out --from usb", reads: [
+      "check out -m top/.rotcheck",
+    ])
   })
 }
