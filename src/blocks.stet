@@ -81,7 +81,11 @@ pub fn Contents.of(bytes: [u8]) -> Contents {
 }
 
 // Returns the offset just after a block's last byte.
-pub fn Contents.end(self, block: Block) -> Int { min(start(block + 1), @size) }
+pub fn Contents.end(self, block: Block) -> Int {
+  require block < count(@size)
+
+  min(start(block + 1), @size)
+}
 
 // Returns how many blocks have their full length.
 pub fn Contents.whole_blocks(self) -> Size {

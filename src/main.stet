@@ -197,7 +197,47 @@ fn forget(place: Place, names: [Text]) -> Outcome {
   :intact
 }
 
+spec fn is_outside(into: Path, root: Path) -> Bool {
+  any io.is_within(path, folder) returned false {
+    identical(path, into) and identical(folder, root)
+  }
+}
+
+spec fn is_apart(into: Path, folder: Path, backups: [Path]) -> Bool {
+  is_outside(into, folder) and every backup in backups { is_outside(into, backup) }
+}
+
 fn rescue(place: Place, names: [Text], into: Path, backups: [Path]) -> Outcome {
+  // Nothing outside OUT is changed, since no other folder is made, or opened to be changed.
+  claim never uses files except [
+    files.read,
+    file_details.make_folder,
+    io.Folder.open_to_edit,
+    io.Folder.lock,
+    rebuilding.rebuild,
+  ]
+
+  claim before file_details.make_folder(path, mode, _) {
+    identical(path, into) and mode == 0o700 and is_apart(into, place.folder, backups)
+  }
+
+  claim before io.Folder.open_to_edit(path) {
+    identical(path, into) and is_apart(into, place.folder, backups)
+  }
+
+  // Just the chosen files are rebuilt, in a folder that was empty, from drafts at no recorded path.
+  claim before rebuilding.rebuild(_, rebuilt, prefix, _) {
+    last Pages.entries returned entries
+      and rebuilt == entries.filter(entry => accepting.is_to_be_rescued(entry, names))
+      and (every entry in entries { not entry.path.starts_with(prefix) })
+      and is_empty returned true
+  }
+
+  claim if succeeds {
+    last rebuilding.rebuild returned fates
+      and result.exit_code == if fates.all(fate => fate is :rescued) { 0 } else { 1 }
+  }
+
   entries = place.load().entries()
   choice = accepting.Choice(names)
   chosen = entries.filter(entry => choice.rescues(entry))
@@ -210,7 +250,7 @@ fn rescue(place: Place, names: [Text], into: Path, backups: [Path]) -> Outcome {
 
   // Another rescue may be about to fill it.
   _lock = out.lock()
-  if not out.list_names().is_empty() { fail out.error("", :not_empty) }
+  if not is_empty(out) { fail out.error("", :not_empty) }
 
   var sources = Sources(roots, chosen)
   fates = rebuilding.rebuild(out, chosen, rebuilding.draft_prefix(entries), edit sources)
@@ -237,6 +277,8 @@ fn open_output(into: Path, folder: Path, backups: [Path]) -> io.Folder {
 
   io.Folder.open_to_edit(into)
 }
+
+fn is_empty(folder: io.Folder) -> Bool { folder.list_names().is_empty() }
 
 fn expect_written(fates: [rebuilding.Fate]) {
   for fate in fates {
@@ -377,6 +419,11 @@ fn run(options: Options) -> Outcome {
   claim if options.command is :check(_) { Place.save never called }
   claim if succeeds and options.command is :scan(_) { survey(mode: :scan) returned _ }
   claim if succeeds and options.backup { check_backup returned _ }
+  claim if options.command is :rescue(_, _, _) {
+    Place.lock never called and Place.save never called and Place.keep never called
+  } else {
+    rescue never called
+  }
 
   :init(folder)
     | :scan(folder)

@@ -4,9 +4,9 @@
 // the top, so that a file that can't be finished leaves no folders behind.
 import file_details
 import io
-import ./blocks
+import ./blocks { Block }
 import ./manifest { Entry }
-import ./sources { Sources }
+import ./sources { Sources, is_good }
 
 // A batch of files shares one sync, which takes far longer than writing a small one.
 const files_per_batch = 1_000
@@ -19,6 +19,8 @@ pub type Fate = rescued | incomplete(List<Gap>) | unwritten(io.Error)
 
 // Returns a start for the drafts' names that no recorded path has.
 pub fn draft_prefix(entries: [Entry]) -> Text {
+  claim every entry in entries { not entry.path.starts_with(result) }
+
   var number = 0
   loop {
     prefix = ".unfinished-{number}-"
@@ -29,6 +31,17 @@ pub fn draft_prefix(entries: [Entry]) -> Text {
 
 // Returns each file's fate. A failed write doesn't stop the others, which `out` may still hold.
 pub fn rebuild(out: io.Folder, chosen: [Entry], prefix: Str, edit sources: Sources) -> List<Fate> {
+  claim if succeeds { result.size == chosen.size }
+  claim if succeeds {
+    every i, fate in result { fate is not :rescued or has_its_path(chosen[i]) }
+  }
+
+  claim before rebuild_batch(folder, batch, start, _) {
+    identical(folder, out) and start == prefix and every entry in batch { chosen.has(entry) }
+  }
+
+  claim never uses files except [files.read, rebuild_batch, io.Folder.sync_tree]
+
   var fates = List<Fate>()
   while fates.size < chosen.size {
     fates.append(rebuild_batch(out, first_batch(chosen[fates.size..]), prefix, edit sources))
@@ -39,6 +52,8 @@ pub fn rebuild(out: io.Folder, chosen: [Entry], prefix: Str, edit sources: Sourc
 }
 
 fn first_batch(entries: [Entry]) -> [Entry] {
+  claim result.is_prefix_of(entries)
+
   var bytes = 0
   for count, entry in entries {
     bytes += entry.contents.size
@@ -50,9 +65,40 @@ fn first_batch(entries: [Entry]) -> [Entry] {
   entries
 }
 
+spec fn has_its_path(entry: Entry) -> Bool {
+  any io.Folder.rename_new(_, _, to, _, _) returned _ { to == entry.path }
+}
+
+// Whether this draft was written with all of the entry's blocks.
+spec fn is_whole(draft: Str, entry: Entry) -> Bool {
+  any write_draft(_, name, written, _) returned :rescued { name == draft and written == entry }
+}
+
 fn rebuild_batch(out: io.Folder, batch: [Entry], prefix: Str, edit sources: Sources) -> List<Fate> {
+  // Only a draft is written to, and only a whole one that has been synced gets its entry's path.
+  claim before write_draft(_, draft, _, _) { draft.starts_with(prefix) }
+  claim before io.Folder.rename_new(_, draft, path, _, _) {
+    (any entry in batch { entry.path == path and is_whole(draft, entry) })
+      and any io.Folder.sync_all(_, synced) returned _ { synced.has(draft) }
+  }
+
+  claim never uses files except [
+    files.read,
+    write_draft,
+    io.Folder.sync_all,
+    io.Folder.make_folders,
+    io.Folder.rename_new,
+    io.Folder.remove,
+  ]
+
+  claim result.size == batch.size
+  claim every i, fate in result { fate is not :rescued or has_its_path(batch[i]) }
+
   var fates = List<Fate>(), drafts = List<Text>()
   for number, entry in batch {
+    invariant fates.size == number and drafts.size == number
+    invariant every i in 0..number { fates[i] is not :rescued or is_whole(drafts[i], batch[i]) }
+
     draft = "{prefix}{number}"
     fate = write_draft(out, draft, entry, edit sources) catch e { unwritten(out, entry, e) }
     drafts.push(draft)
@@ -77,8 +123,34 @@ fn rebuild_batch(out: io.Folder, batch: [Entry], prefix: Str, edit sources: Sour
   fates
 }
 
+spec fn was_written(block: Block) -> Bool {
+  any io.File.write_at(_, at, _) returned _ { at == blocks.start(block) }
+}
+
 // Once a block is lacking, the rest are only looked for, so that all of the gaps are known.
 fn write_draft(out: io.Folder, draft: Str, entry: Entry, edit sources: Sources) -> Fate {
+  // Whatever the sources do, a draft is a new file that gets only good blocks, each in its place.
+  claim before io.Folder.create_new(_, name, _, _, _) { name == draft }
+  claim before io.File.write_at(_, at, bytes) {
+    any block in 0..blocks.count(entry.contents.size) {
+      at == blocks.start(block) and is_good(bytes, entry.contents, block)
+    }
+  }
+
+  claim never uses files except [
+    files.read,
+    io.Folder.create_new,
+    io.File.write_at,
+    file_details.set_metadata,
+    io.File.close,
+  ]
+
+  // Unless a write fails, it's rescued just if no block was lacking, and it then has them all.
+  claim if succeeds { (result is :rescued) == not Sources.find returned none }
+  claim if succeeds and result is :rescued {
+    every block in 0..blocks.count(entry.contents.size) { was_written(block) }
+  }
+
   file = out.create_new(draft, replacing: none)
   var gaps = List<Gap>()
   for block in 0..blocks.count(entry.contents.size) {

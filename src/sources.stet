@@ -97,8 +97,32 @@ fn Sources.warn(edit self, failure: io.Error) {
   Log.line("rotcheck: {failure}")
 }
 
+// Whether the bytes have the block's length and its good sum.
+pub spec fn is_good(bytes: [u8], good: Contents, block: Block) -> Bool {
+  block < blocks.count(good.size)
+    and bytes.size == min(blocks.start(block + 1), good.size) - blocks.start(block)
+    and good.sums.get(block) == xxh.xxh64_spec(bytes, 0)
+}
+
+// Whether the block was sought in this source, which didn't give its good bytes.
+spec fn lacks(source: Size, good: Contents, block: Block) -> Bool {
+  any Sources.read(_, tried, contents, number) returned answer {
+    tried == source
+      and contents == good
+      and number == block
+      and not (answer is some(bytes) and is_good(bytes, good, block))
+  }
+}
+
 // Returns the good bytes of one of a chosen file's blocks, if some source has them.
 pub fn Sources.find(edit self, entry: Entry, block: Block) -> List<u8>? {
+  claim if result is some(bytes) { is_good(bytes, entry.contents, block) }
+
+  // A block is only given up once each of the file's leads has been read in vain.
+  claim if result is none and (old @leads).get(entry.path) is some(leads) {
+    every source in leads { lacks(source, entry.contents, block) }
+  }
+
   good = entry.contents
   (source, bytes) = @first_good(copy @leads[entry.path], good, block)
     else @first_good(@pools[good.size].known_holders(block, good.sums[block]), good, block)
@@ -117,6 +141,11 @@ fn Sources.first_good(
   good: Contents,
   block: Block,
 ) -> (Size, List<u8>)? {
+  claim if result is some((_, bytes)) { is_good(bytes, good, block) }
+  claim if result is none {
+    every source in candidates { lacks(source, good, block) }
+  }
+
   for source in candidates {
     bytes = @read(source, good, block) else continue
     if xxh.xxh64(bytes) == good.sums[block] { return (source, bytes) }
@@ -127,6 +156,8 @@ fn Sources.first_good(
 
 // Reads the block from the members that haven't been tried for it, until one has it.
 fn Sources.search(edit self, good: Contents, block: Block) -> (Size, List<u8>)? {
+  claim if result is some((_, bytes)) { is_good(bytes, good, block) }
+
   while @pools[good.size].next_member(block) is some(source) {
     bytes = @read(source, good, block) else continue
     sum = xxh.xxh64(bytes)
@@ -155,6 +186,11 @@ fn Pool.next_member(edit self, block: Block) -> Size? {
 
 // Returns the source's bytes at the block's offsets, unless it ends first or can't be read.
 fn Sources.read(edit self, source: Size, good: Contents, block: Block) -> List<u8>? {
+  claim block < blocks.count(good.size)
+  claim if result is some(bytes) {
+    bytes.size == min(blocks.start(block + 1), good.size) - blocks.start(block)
+  }
+
   from = blocks.start(block)
   @read_range(source, from, good.end(block) - from) catch e {
     @warn(e)
@@ -164,6 +200,8 @@ fn Sources.read(edit self, source: Size, good: Contents, block: Block) -> List<u
 
 // The file stays open for its next block, unless the read fails.
 fn Sources.read_range(edit self, source: Size, from: Int, length: Int) -> List<u8>? {
+  claim if succeeds and result is some(bytes) { bytes.size == length }
+
   file = match @opened.take() {
     some((last, opened)) if last == source => opened
     else => @roots[@all[source].root].open(@all[source].path)
