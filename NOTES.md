@@ -72,7 +72,7 @@ The owner has settled these. README.md gives each one's limit.
   the order of their paths.
 - A still missing entry only keeps a moved file from its twin that has just gone if it fits the file
   better, and the twin has another file to go with, even a damaged one. A LOST entry counts as just
-  gone, however long ago that was.
+  gone, however long ago that was. An empty twin still needs the file's name or time.
 - A file that was both moved and edited, or moved into a folder that can't be read, is missing.
 - A still missing file stays so while its folder can't be seen. A file at its path that can't be read
   is UNREADABLE, and no longer missing. The scan that finds a known file moved onto its path counts
