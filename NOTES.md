@@ -1,11 +1,12 @@
 # Notes
 
 ## Open questions
-- **Is a file that turns up at a still missing entry's own path a moved file?** Today it isn't, since
-  the ticket's last `check` needs that. So if you delete a/x, scan, and move its twin b/x to a/x, then
-  a/x is back and b/x is missing. The alternative is to call it moved if it has b/x's time alone.
-- **Should `rescue` go on if it can't open FOLDER?** Today, given `--manifest`, it names the folder on
-  standard error and uses the backups, since the disk may have died. The alternative is to exit with 2.
+- **Should `--exclude` drop a file that's under suspicion?** Today it doesn't, since rule 2 keeps its
+  good sums. It isn't read or counted in "files now", but it stays DAMAGED, and the run exits with 1.
+  Once you accept it, the next scan can drop it. The alternative is to let a pattern stand for `accept`.
+- **Should `check --backup` pass if `--exclude` leaves out a recorded file?** Today it doesn't, by rule
+  9. The file is listed as dropped, but the run exits with 3 where it would have with 0, unless that
+  file was missing. The alternative is to except such files from rule 9.
 
 The owner has settled these. README.md gives each one's limit.
 - A cut, even with a new time, and a new size with the old time, are suspected damage.
@@ -13,19 +14,23 @@ The owner has settled these. README.md gives each one's limit.
 - Any file at a suspect's path is that suspect. The entry of a healthy file that was moved there is
   kept as missing.
 - A moved file goes with an entry that has just gone, before a still missing one with the same contents.
+- A file at a still missing entry's own path is that file, and not a moved twin.
+- `rescue` goes on with the backups if it can't open FOLDER.
 
 ## Rules that must always hold
-1. A file whose checksums changed while its size and time didn't is reported as suspected damage.
+1. A file whose checksums changed while its size and time didn't is reported as suspected damage, by any
+   run that doesn't exclude it.
 2. A damaged file's good sums are kept until I accept it or put the good bytes back, whatever else
-   happens to it. A file that can't be read keeps its sums too.
-3. Every old entry and every present file is accounted for exactly once.
+   happens to it. A file that a run tries to read, and can't, keeps its sums too.
+3. Every old entry and every present file is accounted for exactly once. An excluded folder stands
+   for all the files in it.
 4. A file whose bytes are intact is never called damaged, and nor is a healthy one that I edited. This
    bends for the settled answers above, and for a large file that's left with under 512 bytes.
 5. Every damaged byte is inside a listed range, and a healthy duplicate has the good sums.
 6. My files are never changed. Apart from `rescue`'s OUT, only the manifest is written, whole or not
    at all, and a manifest that is itself damaged is never trusted or replaced.
 7. A still missing file that comes back to its path with its old size and time, but other contents,
-   is reported as damaged, however long it was away.
+   is reported as damaged, however long it was away, unless I had its entry forgotten or dropped.
 8. `forget` gives up only the missing entries that I named.
 9. `check --backup` exits with 0 only if every recorded file, apart from those still missing, was read
    at its path and has its good contents.
@@ -35,17 +40,26 @@ The owner has settled these. README.md gives each one's limit.
 12. `rescue` changes nothing outside OUT.
 13. A chosen file is rescued whenever each of its blocks can be read intact from some source, and OUT
     can hold it.
+14. No file is left out, and no entry is dropped, unless a pattern of that run matches a name in its
+    path. So without `--exclude`, none is.
 
 ## Other rules
 - Only regular files are checked. Links aren't followed, and are counted as skipped, like pipes,
   devices and a top-level lost+found that can't be entered and has no recorded files but missing
   ones. Each hard link is a file of its own.
-- The top-level .rotcheck and its drafts are never checked, even with `--manifest`.
+- The top-level .rotcheck and its drafts are never checked, even with `--manifest`, and are never
+  counted as excluded.
+- An excluded name isn't looked up, so a link or a lost+found that matches is counted as excluded, and
+  not as skipped. An excluded entry is dropped even if a folder above it can't be seen.
+- The argument after `--exclude` is its pattern, even if it begins with a dash.
+- An excluded file that's under suspicion keeps its path, so no other file is taken to have moved
+  from there. It can still be a copy's original.
 - Only `init` makes a manifest, so a lost one is noticed. It looks for one before it reads and again
   after, and refuses to replace it.
 - A scan records nothing if its report can't be written, or if the manifest is kept elsewhere and
   the folder has no files, as when its disk isn't mounted. It then exits with 2. An empty folder is
-  fine if all its entries are missing already.
+  fine if all its entries are missing already, but not just because they're excluded. A folder in
+  which the scan met an excluded name isn't empty.
 - A scan with nothing new to record doesn't rewrite the manifest, so that keeps its time. It still
   syncs it, and exits with 2 if it isn't allowed to replace it.
 - A run fails with 2, and records nothing, if a part of the manifest that it needs is overwritten
