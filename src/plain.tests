@@ -10,6 +10,19 @@ import ./reading { Fault, File, Stamp }
 import ./tree { Tree }
 import ./walking { BlindSpot }
 
+pub fn is_excluded(path: Str, patterns: [Text]) -> Bool {
+  path.split('/').any(name => patterns.any(pattern => fits(pattern.char_list(), name.char_list())))
+}
+
+fn fits(pattern: [Char], name: [Char]) -> Bool {
+  first = pattern.first() else return name.is_empty()
+  if first != '*' {
+    return name.first() == first and fits(pattern[1..], name[1..])
+  }
+
+  any run in 0..=name.size { fits(pattern[1..], name[run..]) }
+}
+
 // Reads a tree that nothing is changing, and that has no manifest in it.
 pub fn read_tree(root: io.Folder, entries: [Entry]) -> Tree {
   known = entries.filter(entry => entry.standing is not :missing)
