@@ -4,6 +4,7 @@ import error
 import file_details
 import io
 import ./accepting
+import ./excluding
 import ./findings { Finding }
 import ./manifest { Entry }
 import ./packing
@@ -36,8 +37,13 @@ data Options {
   manifest: cli.File?,
   // check a backup: it has to have each recorded file's good contents at its path, with any time
   backup: Bool,
+  // leave out the files and folders with this name, in which * stands for any characters
+  exclude: List<cli.AnyText>,
   command: Command,
-} where not backup or command is :check(_), "--backup is only for check"
+}
+  where not backup or command is :check(_), "--backup is only for check",
+    exclude.is_empty() or command is :init(_), "--exclude is only for init",
+    exclude.all(each => excluding.is_pattern(each.text())), "a pattern can't be empty or have a /"
 
 type Command =
   | init(folder: cli.File)   // record a folder for the first time
@@ -57,7 +63,10 @@ data Rescue {
 
 type Paths = List<Text> where it.size > 0
 
-Options is cli.Cli { manifest as "-m --manifest FILE", command as "COMMAND" }
+Options is cli.Cli {
+  manifest as "-m --manifest FILE", exclude as "--exclude PATTERN", command as "COMMAND"
+}
+
 Rescue is cli.Cli { into as "--into OUT", from as "--from BACKUP" }
 
 data Place { folder: Path, manifest: Path, holds_manifest: Bool }
@@ -111,7 +120,7 @@ fn Place.expect_no_manifest(self) {
   }
 }
 
-fn init(place: Place) -> Outcome {
+fn init(place: Place, patterns: [Text]) -> Outcome {
   _lock = place.lock()
   place.expect_no_manifest()
   root = io.Folder.open_to_read(place.folder)
@@ -120,13 +129,13 @@ fn init(place: Place) -> Outcome {
     has_begun = true
 
     // The report is owed even if a write fails, which then fails the save as a whole.
-    outcome = record(root, piece => write(piece) catch _ {})
+    outcome = record(root, patterns, piece => write(piece) catch _ {})
 
     // That may have taken hours, and the lock doesn't keep out a run on another folder.
     place.expect_no_manifest()
   }) catch e {
     if not has_begun {
-      _ = record(root, _ => {})
+      _ = record(root, patterns, _ => {})
     }
 
     fail e
@@ -136,8 +145,8 @@ fn init(place: Place) -> Outcome {
 }
 
 // Reads a folder that has no manifest, passes on the bytes of its first, and prints the report.
-fn record(root: io.Folder, write: fn([u8])) -> Outcome {
-  (seen, aside) = sifting.record(root, walking.Pace {}, write)
+fn record(root: io.Folder, patterns: [Text], write: fn([u8])) -> Outcome {
+  (seen, aside) = sifting.record(root, patterns, walking.Pace {}, write)
   found = findings.compare([], seen.files)
   report.write([], seen, found, aside, () => none, text => io.write_stdout(text))
 }
@@ -432,8 +441,9 @@ fn run(options: Options) -> Outcome {
     | :forget(folder, _)
     | :rescue(folder, _, _) = options.command
   place = Place(folder.path(), options.manifest?.path())
+  patterns = options.exclude.map(pattern => pattern.text())
   match options.command {
-    :init(_) => init(place)
+    :init(_) => init(place, patterns)
     :scan(_) => scan(place)
     :check(_) if options.backup => check_backup(place)
     :check(_) => survey(place, place.load(), :check)

@@ -524,6 +524,39 @@ test "one manifest serves for a backup, a disk that's away, and its return" with
   })
 }
 
+test "init counts each excluded name once, and neither looks at it nor enters it" with scenarios {
+  scenarios.run(main, autostart: false, () => {
+    for path in ["notes", "-old", "pics/.a", "pics/.cache/.b", "pics/.cache/c"] { put(path, path) }
+    main_host().run_function(() => {
+      for link in [".link", "link"] { file_details.make_symlink("notes", "top/{link}") }
+      for path in [".a", ".cache"] { file_details.chmod("top/pics/{path}", 0) }
+    })
+
+    // The manifest's own draft matches too, and isn't counted.
+    expect run_command("init top --exclude .* --exclude -old --exclude top --exclude .a")
+      == prints(0, ["1 file now, 0 before: 1 new (1 not regular, and skipped) (4 excluded)"])
+  })
+}
+
+test "a bad pattern is refused, and so is any for a command that takes none" with scenarios {
+  with_missing_and_lost(() => {
+    put("todo", "new")
+    saved = read_file_bytes("top/.rotcheck")
+    if each(true, false) {
+      command = "init top -m sums"
+      expect run_command("{command} --exclude * --exclude={each("", "/", "pics/", "pics/a.jpg")}")
+        == refuses("a pattern can't be empty or have a / (see --help)")
+    } else {
+      command = each("accept top .", "forget top .", "rescue top . --into out")
+      expect run_command("{command} --exclude cache")
+        == refuses("--exclude is only for init (see --help)")
+    }
+
+    expect read_file_bytes("top/.rotcheck") == saved and read_file_bytes("sums") is none
+    expect mode_of("out") is none
+  })
+}
+
 test "a disk that isn't mounted doesn't empty a manifest that's kept elsewhere" with scenarios {
   with_recorded_folder(() => {
     expect run_command("init top -m sums").exit_code == 0

@@ -180,6 +180,7 @@ fn summary(entry_count: Size, seen: Tree, aside: Aside, counts: [Text]) -> Text 
     text.add(" ({seen.skipped.with_commas()} not regular, and skipped)")
   }
 
+  if seen.excluded > 0 { text.add(" ({seen.excluded.with_commas()} excluded)") }
   text + "\n"
 }
 

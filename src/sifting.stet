@@ -103,7 +103,7 @@ pub fn sift(
   claim if succeeds and role is :backup { result.aside().moved == 0 }
 
   var packed = List<u8>()
-  walked = read(root, known, pace, piece => packed.extend(piece))
+  walked = read(root, known, [], pace, piece => packed.extend(piece))
   set_aside(
     known,
     walked.is_unchanged,
@@ -341,12 +341,13 @@ fn unpack_left(fates: [Fate], edit files: List<File>, edit was: Finder) -> List<
 // Writes a folder's first manifest as its files are read, and sets aside all that go into it.
 pub fn record<E>(
   root: io.Folder,
+  patterns: [Text],
   pace: Pace,
   write: fn([u8]) fails E | io.Error | Invalid,
 ) -> (Tree, Aside) {
   claim if succeeds { reading.is_in_order(result.0.files) }
 
-  var walked = read(root, Pages.empty(), pace, write)
+  var walked = read(root, Pages.empty(), patterns, pace, write)
   walked.seen.complete([])
   (take walked.seen, Aside { new: walked.arrival_count })
 }
@@ -358,12 +359,13 @@ data Walked { is_unchanged: List<Bool>, arrival_count: Size = 0, seen: Tree = Tr
 fn read<E>(
   root: io.Folder,
   known: Pages,
+  patterns: [Text],
   pace: Pace,
   write: fn([u8]) fails E | io.Error | Invalid,
 ) -> Walked {
   var walked = Walked { is_unchanged: List.filled(known.count, false) }
   var draft = Draft(has_missing: false)
-  walking.walk(root, known, pace, (take batch) => {
+  walking.walk(root, known, patterns, pace, (take batch) => {
     walked.add(batch, edit draft.packer)
     draft.spill(write)
   })

@@ -133,7 +133,7 @@ fn backup_report(entries: [Entry], seen: Tree, aside: Aside) -> (report.Outcome,
 fn World.record(self) {
   files = plain.read_tree(@root, []).files
   var saved = List<u8>()
-  expect record(@root, any_pace(), piece => saved.extend(piece))
+  expect record(@root, [], any_pace(), piece => saved.extend(piece))
     == (Tree {}, Aside { new: files.size })
 
   expect saved == plain.encode(files.filter_map(file => findings.first_entry(file)))

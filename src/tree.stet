@@ -5,14 +5,20 @@ import ./manifest { Entry }
 import ./reading { Fault, File, Listed, Stamp }
 import ./walking { Batch, BlindSpot, Pace }
 
-// `files` and `blind_spots` are in order of path. `skipped` counts links, pipes and devices.
-pub data Tree { files: List<File> = [], blind_spots: List<BlindSpot> = [], skipped: Size = 0 }
+// `files` and `blind_spots` are in order of path.
+pub data Tree {
+  files: List<File> = [],
+  blind_spots: List<BlindSpot> = [],
+  skipped: Size = 0,   // links, pipes and devices
+  excluded: Size = 0,  // names that matched a pattern
+}
 
 // Adds what the batch has, apart from its unchanged files and its arrivals.
 pub fn Tree.add(edit self, batch: Batch) {
   @files.extend(batch.files)
   @blind_spots.extend(batch.blind_spots)
   @skipped += batch.skipped
+  @excluded += batch.excluded
 }
 
 // Adds each of the `known` files that's in a blind spot as unreadable, so that it isn't taken for

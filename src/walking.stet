@@ -6,6 +6,7 @@ import cores
 import file_trees
 import io
 import system { FsError }
+import ./excluding
 import ./manifest { Invalid }
 import ./packing { Packer }
 import ./pages { Finder, Pages }
@@ -23,7 +24,8 @@ pub data Batch {
   arrivals: Packer = Packer.new(),  // the files that were read at a path that has no entry
   files: List<File> = [],           // all of the other files
   blind_spots: List<BlindSpot> = [],
-  skipped: Size = 0,  // links, pipes and devices
+  skipped: Size = 0,   // links, pipes and devices
+  excluded: Size = 0,  // names that matched a pattern
 }
 
 spec fn Batch.file_count(self) -> Int { @unchanged.size + @arrivals.count + @files.size }
@@ -52,18 +54,19 @@ type Step = to_do(Job) | done(Box<Batch>)
 
 fn done(take batch: Batch) -> Step { :done(Box.of(batch)) }
 
-type Walk { root: read io.Folder, known: read Pages, pace: Pace }
+type Walk { root: read io.Folder, known: read Pages, patterns: [Text], pace: Pace }
 
 // Fails if the top folder can't be listed, or if the manifest can't be read.
 pub fn walk<E>(
   root: io.Folder,
   known: Pages,
+  patterns: [Text],
   pace: Pace,
   receive: fn(take Batch) fails E | io.Error | Invalid,
 ) {
-  walker = Walk { root, known, pace }
+  walker = Walk { root, known, patterns, pace }
   var agenda = List<Step>()  // This is in reverse, so the first step is at its end.
-  push_in_reverse(edit agenda, walker.visit(root, "", list_children(root, "")))
+  push_in_reverse(edit agenda, walker.visit(root, "", list_children(root, "", patterns)))
   while agenda.pop() is some(step) {
     match take step {
       :done(batch) => receive(take batch.value)
@@ -118,7 +121,10 @@ fn Walk.run(self, job: Job) -> List<Step> {
     :list(prefix) => {
       path = prefix.trim_suffix("/")
       folder = @root.subfolder(path) catch e { return [done(unlisted(path, e.reason))] }
-      listing = list_children(folder, prefix) catch e { return [done(unlisted(path, e.reason))] }
+      listing = list_children(folder, prefix, @patterns) catch e {
+        return [done(unlisted(path, e.reason))]
+      }
+
       @visit(folder, prefix, listing)
     }
     :read(prefix, files) => [done(@read_later(prefix, files))]
@@ -138,7 +144,10 @@ fn Walk.visit(self, folder: io.Folder, prefix: Str, take listing: Listing) -> Li
   }
 
   var steps = List<Step>(), finder = Finder(@known), rest = children[..]
-  if others.skipped > 0 or not others.blind_spots.is_empty() { steps.push(done(others)) }
+  if others.skipped + others.excluded > 0 or not others.blind_spots.is_empty() {
+    steps.push(done(others))
+  }
+
   while rest.first() is some(first) {
     files = first_files(rest, @pace)
     if files.is_empty() {
@@ -160,11 +169,16 @@ fn Walk.visit(self, folder: io.Folder, prefix: Str, take listing: Listing) -> Li
 data Listing { children: List<Listed>, others: Batch }
 
 // Each name is looked up by itself, so that one bad inode doesn't hide the rest of its folder.
-fn list_children(folder: io.Folder, prefix: Str) -> Listing {
+fn list_children(folder: io.Folder, prefix: Str, patterns: [Text]) -> Listing {
   var children = List<Listed>(), others = Batch {}, names = folder.list_names()
   names.dedup()  // A name that's removed and made again during a listing may be in it twice.
   for name in take names {
     if prefix.is_empty() and is_ours(name) { continue }
+    if excluding.excludes_name(patterns, name) {
+      others.excluded += 1
+      continue
+    }
+
     stat = look_up(folder, name) catch e {
       others.blind_spots.push(BlindSpot { path: prefix + name, reason: e.reason })
       continue
