@@ -42,7 +42,8 @@ data Options {
   command: Command,
 }
   where not backup or command is :check(_), "--backup is only for check",
-    exclude.is_empty() or command is :init(_), "--exclude is only for init",
+    exclude.is_empty() or (command is :init(_) | :scan(_) | :check(_) and not backup),
+    "--exclude is only for init, scan and check",
     exclude.all(each => excluding.is_pattern(each.text())), "a pattern can't be empty or have a /"
 
 type Command =
@@ -151,9 +152,9 @@ fn record(root: io.Folder, patterns: [Text], write: fn([u8])) -> Outcome {
   report.write([], seen, found, aside, () => none, text => io.write_stdout(text))
 }
 
-fn scan(place: Place) -> Outcome {
+fn scan(place: Place, patterns: [Text]) -> Outcome {
   _lock = place.lock()
-  survey(place, place.load(), :scan)
+  survey(place, place.load(), :scan, patterns)
 }
 
 // The files are read again, in case they were restored after the last scan.
@@ -326,9 +327,9 @@ spec fn has_rotted(entry: Entry, sifted: Sifted) -> Bool {
   }
 }
 
-fn survey(place: Place, take known: Pages, mode: Mode) -> Outcome {
+fn survey(place: Place, take known: Pages, mode: Mode, patterns: [Text]) -> Outcome {
   claim if mode is :check { Place.save never called and Place.keep never called }
-  claim before sifting.sift(_, compared, _, _) { identical(compared, old known) }
+  claim before sifting.sift(_, compared, _, _, _) { identical(compared, old known) }
   claim report.write.calls.size <= 1
   claim if succeeds { last report.write returned outcome and outcome == result }
 
@@ -365,7 +366,7 @@ fn survey(place: Place, take known: Pages, mode: Mode) -> Outcome {
     }
   }
 
-  sifted = sifting.sift(io.Folder.open_to_read(place.folder), known)
+  sifted = sifting.sift(io.Folder.open_to_read(place.folder), known, patterns: patterns)
   entries = sifted.entries
   seen = sifted.seen
   aside = sifted.aside()
@@ -376,8 +377,8 @@ fn survey(place: Place, take known: Pages, mode: Mode) -> Outcome {
   outcome =
     report.write(entries, seen, found, aside, () => moves.next(), text => io.write_stdout(text))
   if mode is :scan {
-    has_files = seen.files.size + aside.unchanged + aside.moved > 0
-    had_files = entries.any(entry => entry.standing is not :missing)
+    has_files = seen.files.size + aside.unchanged + aside.moved + seen.excluded > 0
+    had_files = entries.any(entry => entry.standing is not :missing) or aside.drops_expected()
     if not has_files and had_files and not place.holds_manifest {
       fail error.other("{place.folder} has no files, so nothing was recorded. Is its disk mounted?")
     }
@@ -394,7 +395,7 @@ fn survey(place: Place, take known: Pages, mode: Mode) -> Outcome {
 }
 
 fn check_backup(place: Place) -> Outcome {
-  claim before sifting.sift(_, _, _, role) { role is :backup }
+  claim before sifting.sift(_, _, _, role, _) { role is :backup }
   claim report.write.calls.size <= 1
   claim if succeeds { last report.write returned outcome and outcome == result }
 
@@ -444,9 +445,9 @@ fn run(options: Options) -> Outcome {
   patterns = options.exclude.map(pattern => pattern.text())
   match options.command {
     :init(_) => init(place, patterns)
-    :scan(_) => scan(place)
+    :scan(_) => scan(place, patterns)
     :check(_) if options.backup => check_backup(place)
-    :check(_) => survey(place, place.load(), :check)
+    :check(_) => survey(place, place.load(), :check, patterns)
     :accept(_, paths) => accept(place, paths)
     :forget(_, paths) => forget(place, paths)
     :rescue(_, paths, places) =>

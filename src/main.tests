@@ -538,18 +538,117 @@ test "init counts each excluded name once, and neither looks at it nor enters it
   })
 }
 
+// Writes files that each have contents of their own.
+fn put_distinct(folder: Path, paths: [Str]) {
+  for path in paths { put_in(folder, path, 1, "the contents of {path}\n") }
+}
+
+test "caches and thumbnails are left out, each time by that run's patterns" with scenarios {
+  scenarios.run(main, autostart: false, () => {
+    put_distinct("photos", ["a.jpg", "a.tmp", ".tmp", "a.tmp.txt", "cache/x", "cache/sub/y"])
+    put_distinct("photos", ["2019/b.jpg", "2019/Thumbs.db", "2019/thumbs.db", "2019/cached.txt"])
+    usual = "--exclude *.tmp --exclude Thumbs.db --manifest sums"
+    expect run_command("init photos {usual}")
+      == prints(0, ["7 files now, 0 before: 7 new (3 excluded)"])
+
+    put_in("photos", "cache/x", 2, "other, longer contents for the cache\n")
+    put_distinct("photos", ["cache/z", "c.jpg"])
+    for command in ["check", "scan"] {
+      expect run_command("{command} photos --exclude cache {usual}") == prints(0, [
+        "new         c.jpg",
+        "dropped     cache/sub/y",
+        "dropped     cache/x",
+        "6 files now, 7 before: 5 unchanged, 1 new, 2 dropped (4 excluded)",
+      ])
+    }
+
+    others = "--exclude *.tmp --exclude T*.d* --exclude ?.jpg --exclude photos"
+    expect run_command("check photos {others} --manifest sums") == prints(0, [
+      "new         cache/sub/y",
+      "new         cache/x",
+      "new         cache/z",
+      "9 files now, 6 before: 6 unchanged, 3 new (3 excluded)",
+    ])
+
+    put_in("away", "a.jpg", 2, "the contents of a.jpg\n")
+    put_in("away", "b.jpg", 2, "the contents of 2019/b.jpg\n")
+    put_in("away", "c.tmp", 2, "the contents of c.jpg\n")
+    expect run_command("scan away --exclude 2019 --exclude *.tmp --manifest sums") == prints(0, [
+      "new         b.jpg",
+      "touched     a.jpg",
+      "missing     a.tmp.txt",
+      "missing     c.jpg",
+      "dropped     2019/b.jpg",
+      "dropped     2019/cached.txt",
+      "dropped     2019/thumbs.db",
+      "2 files now, 6 before: 1 new, 1 touched, 2 missing, 3 dropped (1 excluded)",
+    ])
+
+    expect run_command("check away --exclude *.txt --manifest sums") == prints(0, [
+      "moved       c.tmp (from c.jpg)",
+      "dropped     a.tmp.txt",
+      "3 files now, 4 before: 2 unchanged, 1 moved, 1 dropped",
+    ])
+  })
+}
+
+test "a scan records a drop that's the only change" with scenarios {
+  with_missing_photo(() => {
+    expect run_command("scan top --exclude notes") == prints(0, [
+      "dropped     notes",
+      "0 files now, 2 before: 1 still missing, 1 dropped (1 excluded)",
+    ])
+
+    expect run_command("scan top --exclude notes --exclude *.jpg")
+      == prints(0, ["dropped     pics/a.jpg", "0 files now, 1 before: 1 dropped (1 excluded)"])
+    expect run_command("scan top")
+      == prints(0, ["new         notes", "1 file now, 0 before: 1 new"])
+  })
+}
+
+test "a file that's moved out of an excluded folder can be another's copy" with scenarios {
+  with_recorded_folder(() => {
+    put("twin.jpg", photo)
+    expect run_command("scan top").exit_code == 0
+    remove_file("top/pics/a.jpg")
+    put("album/a.jpg", photo)
+    expect run_command("scan top --exclude pics") == prints(0, [
+      "copied      album/a.jpg (from twin.jpg)",
+      "dropped     pics/a.jpg",
+      "3 files now, 3 before: 2 unchanged, 1 copied, 1 dropped (1 excluded)",
+    ])
+  })
+}
+
+test "nothing is dropped for a disk that isn't mounted, but all of one that is can be"
+    with scenarios {
+  with_recorded_folder(() => {
+    expect run_command("init top -m sums").exit_code == 0
+    saved = read_file_bytes("sums")
+    main_host().run_function(() => io.make_folders("empty"))
+    result = run_command("scan empty -m sums --exclude *")
+    expect result.exit_code == 2 and result.stderr.contains("Is its disk mounted?")
+    expect read_file_bytes("sums") == saved
+    expect run_command("scan top -m sums --exclude *") == prints(0, [
+      "dropped     notes",
+      "dropped     pics/a.jpg",
+      "0 files now, 2 before: 2 dropped (2 excluded)",
+    ])
+  })
+}
+
 test "a bad pattern is refused, and so is any for a command that takes none" with scenarios {
   with_missing_and_lost(() => {
     put("todo", "new")
     saved = read_file_bytes("top/.rotcheck")
     if each(true, false) {
-      command = "init top -m sums"
+      command = each("init top -m sums", "scan top", "check top")
       expect run_command("{command} --exclude * --exclude={each("", "/", "pics/", "pics/a.jpg")}")
         == refuses("a pattern can't be empty or have a / (see --help)")
     } else {
       command = each("accept top .", "forget top .", "rescue top . --into out")
       expect run_command("{command} --exclude cache")
-        == refuses("--exclude is only for init (see --help)")
+        == refuses("--exclude is only for init, scan and check (see --help)")
     }
 
     expect read_file_bytes("top/.rotcheck") == saved and read_file_bytes("sums") is none

@@ -3,7 +3,8 @@ part of sifting
 
 pub fn Sifted.aside(self) -> Aside {
   // Each known entry is counted once.
-  claim @entries.size + result.unchanged + result.moved + result.still_missing == @known.count
+  claim @entries.size + result.unchanged + result.moved + result.still_missing + result.dropped.size
+      == @known.count
     and result.new == 0
   claim result.moved == @fates.count(fate => fate is :moved)
   claim result.still_missing == @fates.count(fate => fate is :away)
@@ -12,6 +13,7 @@ pub fn Sifted.aside(self) -> Aside {
     unchanged: @fates.count(fate => fate is :unchanged),
     moved: @moves.size,
     still_missing: @fates.count(fate => fate is :away),
+    dropped: @dropped,
   }
 }
 
@@ -71,12 +73,15 @@ pub fn Sifted.is_up_to_date(self, next: [Entry]) -> Bool {
     is_permutation(@to_save(next), @known.first_entries(@known.count))
   }
 
-  proof if @moves.is_empty() { unmoved_entries_stay(@known, @fates, @fates.size) }
-  @moves.is_empty() and next == @entries
+  proof if @moves.is_empty() and @dropped.is_empty() {
+    unmoved_entries_stay(@known, @fates, @fates.size)
+  }
+
+  @moves.is_empty() and @dropped.is_empty() and next == @entries
 }
 
 proof fn unmoved_entries_stay(known: Pages, fates: [Fate], end: Int) {
-  require 0 <= end <= fates.size and not fates.has(:moved)
+  require 0 <= end <= fates.size and not fates.has(:moved) and not fates.has(:dropped)
   claim is_permutation(
     kept_entries(known, fates, end) + left_entries(known, fates, end),
     known.first_entries(end),

@@ -24,10 +24,10 @@ fn fits(pattern: [Char], name: [Char]) -> Bool {
 }
 
 // Reads a tree that nothing is changing, and that has no manifest in it.
-pub fn read_tree(root: io.Folder, entries: [Entry]) -> Tree {
+pub fn read_tree(root: io.Folder, entries: [Entry], patterns: [Text] = []) -> Tree {
   known = entries.filter(entry => entry.standing is not :missing)
   var seen = Tree { files: [], blind_spots: [], skipped: 0 }
-  read_folder(root, "", edit seen)
+  read_folder(root, "", patterns, edit seen)
   if not known.any(entry => "{entry.path}/".starts_with("lost+found/"))
       and seen.blind_spots.find(BlindSpot { path: "lost+found", reason: :denied }) is some(at) {
     _ = seen.blind_spots.remove(at)
@@ -49,7 +49,7 @@ pub fn read_tree(root: io.Folder, entries: [Entry]) -> Tree {
   seen
 }
 
-fn read_folder(root: io.Folder, folder: Str, edit seen: Tree) {
+fn read_folder(root: io.Folder, folder: Str, patterns: [Text], edit seen: Tree) {
   children = root.list(folder) catch e {
     seen.blind_spots.push(BlindSpot { path: folder, reason: e.reason })
     return
@@ -58,7 +58,8 @@ fn read_folder(root: io.Folder, folder: Str, edit seen: Tree) {
   for child in children {
     path = "{folder}/{child.name}".trim_prefix("/")
     match child.stat.kind {
-      :folder => read_folder(root, path, edit seen)
+      _ if is_excluded(path, patterns) => seen.excluded += 1
+      :folder => read_folder(root, path, patterns, edit seen)
       :file => seen.files.push(File { path, stamp: Stamp.of(child.stat), reading: sum(root, path) })
       else => seen.skipped += 1
     }

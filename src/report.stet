@@ -27,6 +27,7 @@ table Label     | word: Str       | outcome: Outcome {
   restored      | "restored"      | :intact
   missing       | "missing"       | :intact
   still_missing | "still missing" | :intact
+  dropped       | "dropped"       | :intact
   unreadable    | "unreadable"    | :incomplete
   lost          | "lost"          | :damaged
   cut_short     | "cut short"     | :damaged
@@ -128,6 +129,7 @@ pub fn write<E>(
     }
 
     if label is :moved { add_moves(edit text, edit waiting, none, next_move, print) }
+    if label is :dropped { add_dropped(edit text, aside, print) }
   }
 
   print(text + summary(entries.size, seen, aside, counts))
@@ -150,6 +152,13 @@ fn add_moves<E>(
   }
 }
 
+fn add_dropped<E>(edit text: Text, aside: Aside, print: fn(Str) fails E) {
+  for each in aside.dropped {
+    text.add(heading(Label.dropped.word, shown(each.path)))
+    spill(edit text, print)
+  }
+}
+
 fn spill<E>(edit text: Text, print: fn(Str) fails E) {
   if text.size < piece_length { return }
   print(text)
@@ -162,6 +171,7 @@ fn count_aside(aside: Aside, label: Label) -> Size {
     :new => aside.new
     :moved => aside.moved
     :still_missing => aside.still_missing
+    :dropped => aside.dropped.size
     else => 0
   }
 }
@@ -173,7 +183,7 @@ fn outcome_of(labels: [Label], sees_all: Bool) -> Outcome {
 
 fn summary(entry_count: Size, seen: Tree, aside: Aside, counts: [Text]) -> Text {
   now = seen.files.size + aside.unchanged + aside.moved + aside.new
-  before = entry_count + aside.unchanged + aside.moved + aside.still_missing
+  before = entry_count + aside.unchanged + aside.moved + aside.still_missing + aside.dropped.size
   var text = "{now.with_noun("file", "files")} now, {before.with_commas()} before"
   if not counts.is_empty() { text.add(": {counts.join(", ")}") }
   if seen.skipped > 0 {

@@ -3,10 +3,11 @@
 //
 // Leaving those out changes no other finding, unless an unchanged file has the same contents as a
 // file or an entry that's left. It may then be a copy's original or a healthy duplicate, so it
-// stays.
+// stays. The entries that are dropped are set aside first, and nothing is compared with them.
 part merging
 
 import io
+import ./excluding
 import ./manifest { Entry, Invalid, Reader }
 import ./matching
 import ./packing { Draft, Packer }
@@ -29,12 +30,14 @@ pub type Sifted {
   fates: List<Fate>,                           // one for each of the known entries
   arrivals: Pages,                             // the files that were read at new paths
   moves: List<Move>,                           // in order of their new paths
+  dropped: List<Dropped>,                      // in order of path
   pub readonly is_unaltered: ProofOnly<Bool>,  // as in `pages.are_unaltered`
 }
   claim matching.are_in_order(@entries, @seen.files)
-  // Each known entry is unchanged, or away, or in one move, or left to compare as it was saved.
+  // Each known entry is unchanged, away, dropped, in one move, or left to compare as it was saved.
   claim @fates.size == @known.count and are_paired(@moves, @fates, @arrivals.count)
   claim @entries.size == @fates.count(fate => fate.is_left)
+  claim @dropped.size == @fates.count(fate => fate is :dropped)
   claim if @is_unaltered { @entries == left_entries(@known, @fates, @fates.size) }
   claim if @is_unaltered { are_missing_if_away(@known, @fates) }
   claim if @is_unaltered {
@@ -48,6 +51,7 @@ pub type Sifted {
 table Fate  | is_left: Bool {
   unchanged | false
   away      | false
+  dropped   | false
   moved     | false
   twin      | true
   changed   | true
@@ -90,26 +94,40 @@ spec fn unmoved_files(arrivals: Pages, moves: [Move], end: Int) -> List<File> {
     .map(number => file_of(arrivals.entry(number)))
 }
 
-// How many files were set aside.
-pub data Aside { unchanged: Size = 0, moved: Size = 0, new: Size = 0, still_missing: Size = 0 }
+// An entry that's left out of the run, and out of the next manifest.
+pub data Dropped { path: Text, was_missing: Bool }
+
+// How many files were set aside, and which entries were dropped.
+pub data Aside {
+  unchanged: Size = 0,
+  moved: Size = 0,
+  new: Size = 0,
+  still_missing: Size = 0,
+  dropped: [Dropped] = [],
+}
+
+// Whether a file that should be there wasn't looked for.
+pub fn Aside.drops_expected(self) -> Bool { @dropped.any(each => not each.was_missing) }
 
 pub fn sift(
   root: io.Folder,
   take known: Pages,
   pace: Pace = Pace {},
   role: Role = :original,
+  patterns: [Text] = [],
 ) -> Sifted {
   claim if succeeds { identical(result.known, old known) }
   claim if succeeds and role is :backup { result.aside().moved == 0 }
 
   var packed = List<u8>()
-  walked = read(root, known, [], pace, piece => packed.extend(piece))
+  walked = read(root, known, patterns, pace, piece => packed.extend(piece))
   set_aside(
     known,
     walked.is_unchanged,
     Pages.of(packed, arrival_page_length),
     take walked.seen,
     role,
+    patterns,
   )
 }
 
@@ -121,6 +139,7 @@ fn set_aside(
   take arrivals: Pages,
   take seen: Tree,
   role: Role,
+  patterns: [Text],
 ) -> Sifted {
   require is_unchanged.size == known.count
   claim if succeeds {
@@ -154,10 +173,12 @@ fn set_aside(
     )
   }
 
-  taken = Set.of(seen.files.map(file => file.path[..]))
-  leads = Leads(known, is_unchanged, arrivals, seen, taken, role)
-  var fates = first_fates(is_unchanged, leads.twins(known, is_unchanged))
+  var fates = is_unchanged.map(each => if each { Fate.unchanged } else { Fate.changed })
   var was = Finder(known), now = Finder(arrivals)
+  dropped = mark_dropped(edit fates, patterns, edit was)
+  taken = Set.of(seen.files.map(file => file.path[..]))
+  leads = Leads(known, fates.map(fate => fate is not :changed), arrivals, seen, taken, role)
+  mark_twins(edit fates, leads.twins(known, is_unchanged))
   mark_away(edit fates, leads, taken, edit was)
   origins: List<Size?> = match role {
     :original => confirm_origins(leads.moves(), taken, edit was, edit now)
@@ -178,21 +199,44 @@ fn set_aside(
     count_range(moves, move => move.from == number)
   }
 
-  Sifted { entries, seen, known, fates, arrivals, moves, is_unaltered: proof_only(is_unaltered) }
+  Sifted {
+    entries,
+    seen,
+    known,
+    fates,
+    arrivals,
+    moves,
+    dropped,
+    is_unaltered: proof_only(is_unaltered),
+  }
 }
 
-fn first_fates(is_unchanged: [Bool], twins: [Size]) -> List<Fate> {
-  claim result.size == is_unchanged.size
-  claim every number, fate in result {
-    if is_unchanged[number] { fate is :unchanged | :twin } else { fate is :changed }
+// Only the user can give up the good sums of a file that's under suspicion, by accepting it.
+fn mark_dropped(edit fates: List<Fate>, patterns: [Text], edit was: Finder) -> List<Dropped> {
+  var dropped = List<Dropped>()
+  if patterns.is_empty() { return dropped }
+  for number in 0..fates.size {
+    if fates[number] is not :changed { continue }
+    was.go_to(number)
+    standing = was.reader.details.standing
+    path = was.reader.path_text()
+    if standing is not :suspect(_) and excluding.excludes_path(patterns, path) {
+      fates[number] = :dropped
+      dropped.push(Dropped { path, was_missing: standing is :missing })
+    }
   }
 
-  var fates = is_unchanged.map(each => if each { Fate.unchanged } else { Fate.changed })
+  dropped
+}
+
+fn mark_twins(edit fates: List<Fate>, twins: [Size]) {
+  claim fates.size == old fates.size and every number, fate in old fates {
+    fates[number] == fate or (fate is :unchanged and fates[number] is :twin)
+  }
+
   for number in twins {
-    if is_unchanged[number] { fates[number] = :twin }
+    if fates[number] is :unchanged { fates[number] = :twin }
   }
-
-  fates
 }
 
 // `was` finds the known entries. `taken` has the paths of the files that changed in place.

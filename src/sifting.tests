@@ -14,6 +14,17 @@ with Fs, Disk, FileInfo, FileControl = FakeDisk.new()
 type Version = empty | small | same_size | long | rotten | cut | unique
 type Time = early | late | fresh
 
+table Pattern | text: Str {
+  folder_a    | "a"
+  inner       | "b"
+  any_a       | "a*"
+  any_x       | "*x*"
+  folder_c    | "c"
+  accent      | "*é"
+  special     | "lost*"
+  all         | "*"
+}
+
 type Step =
   | write(Spot, Version, Time)
   | rewrite(Spot, Version)
@@ -23,6 +34,7 @@ type Step =
   | remove(Spot)
   | scan(locked: Spot?)
   | scan_without(Spot)
+  | scan_excluding(Pattern, Pattern?, locked: Spot?)
 
 type World { root: io.Folder, saved: List<u8>, clock: Int = 10 }
 
@@ -71,12 +83,9 @@ fn World.apply(edit self, step: Step) {
     }
     :duplicate(from, to, keeps_time) => @duplicate(from.path, to.path, keeps_time)
     :remove(spot) => @root.remove(spot.path)
-    :scan(some(spot)) if @root.exists(spot.folder) => {
-      file_details.set_metadata(@root, spot.folder, mode: 0)
-      @scan()
-      file_details.set_metadata(@root, spot.folder, mode: 0o755)
-    }
-    :scan(_) => @scan()
+    :scan(locked) => @scan_locked(locked, [])
+    :scan_excluding(first, second, locked) =>
+      @scan_locked(locked, [first, second else first].map(pattern => copy pattern.text))
     :scan_without(spot) => if @root.stat(spot.path) is some(stat) {
       bytes = @root.read(spot.path)
       @root.remove(spot.path)
@@ -86,16 +95,39 @@ fn World.apply(edit self, step: Step) {
   }
 }
 
-fn World.scan(edit self) {
+fn World.scan_locked(edit self, locked: Spot?, patterns: [Text]) {
+  if locked is some(spot) and @root.exists(spot.folder) {
+    file_details.set_metadata(@root, spot.folder, mode: 0)
+    @scan(patterns)
+    file_details.set_metadata(@root, spot.folder, mode: 0o755)
+  } else {
+    @scan(patterns)
+  }
+}
+
+// Returns the entries to compare, and those that are dropped.
+fn World.recorded(self, is_dropped: fn(Entry) -> Bool) -> (List<Entry>, List<Dropped>) {
+  all = plain.decode(@saved)
+  dropped = all
+    .filter(entry => is_dropped(entry))
+    .map(entry => Dropped { path: entry.path, was_missing: entry.standing is :missing })
+  (all.filter(entry => not is_dropped(entry)), dropped)
+}
+
+fn World.scan(edit self, patterns: [Text] = []) {
   @check_as_backup()
-  entries = plain.decode(@saved)
-  seen = plain.read_tree(@root, entries)
+  (entries, dropped) = @recorded(entry => {
+    plain.is_excluded(entry.path, patterns) and entry.standing is not :suspect(_)
+  })
+
+  seen = plain.read_tree(@root, entries, patterns)
   found = findings.compare(entries, seen.files)
 
   var expected = "", printed = ""
-  outcome = report.write(entries, seen, found, Aside {}, () => none, text => expected.add(text))
+  outcome =
+    report.write(entries, seen, found, Aside { dropped }, () => none, text => expected.add(text))
 
-  sifted = sift(@root, Pages.of(@saved, 1 + 20 * Sim.below(10)), any_pace())
+  sifted = sift(@root, Pages.of(@saved, 1 + 20 * Sim.below(10)), any_pace(), :original, patterns)
   var moves = MoveReader(sifted)
   left = findings.compare(sifted.entries, sifted.seen.files)
   expect outcome == report.write(
@@ -112,6 +144,7 @@ fn World.scan(edit self) {
   next = findings.next_manifest(sifted.entries, sifted.seen.files, left)
   sifted.write_manifest(next, piece => saved.extend(piece))
   expect saved == plain.encode(findings.next_manifest(entries, seen.files, found))
+  if sifted.is_up_to_date(next) { expect saved == @saved }
   @saved = saved
 }
 

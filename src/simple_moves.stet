@@ -42,21 +42,22 @@ type Lead = vacated(entry: Size, identity: u64) | moved(Move) | tangled
 // The keys are fingerprints.
 pub type Leads { by_contents: Map<u64, Lead> }
 
-// What's known of an entry whose file isn't unchanged.
+// What's known of an entry that isn't settled.
 data Trace { good: u64, last_seen: u64?, lead: Lead }
 
-// `arrivals` has the files that were read at new paths, and `seen` the others that changed,
-// whose paths are `taken`. Nothing moves in a backup.
+// An entry `is_settled` if it's unchanged or dropped. `arrivals` has the files that were read at
+// new paths, and `seen` the others that changed, whose paths are `taken`. Nothing moves in a
+// backup.
 pub fn Leads.new(
   known: Pages,
-  is_unchanged: [Bool],
+  is_settled: [Bool],
   arrivals: Pages,
   seen: Tree,
   taken: Set<Str>,
   role: Role,
 ) -> Leads {
   var stamps = Set.of(seen.files.map(file => file.stamp))
-  var leads = Leads.of_entries(known, is_unchanged, seen, taken, stamps)
+  var leads = Leads.of_entries(known, is_settled, seen, taken, stamps)
   for file in seen.files {
     if file.reading is :summed(contents) { leads.by_contents[contents.fingerprint()] = :tangled }
   }
@@ -76,9 +77,9 @@ pub fn Leads.new(
 
   // A missing entry only matters if something that changed has its path, stamp or contents.
   sought = known.gather(
-    page => is_unchanged[page.from..page.to].has(false),
-    (_, reader) => {
-      if reader.details.standing is not :missing { return none }
+    page => is_settled[page.from..page.to].has(false),
+    (number, reader) => {
+      if is_settled[number] or reader.details.standing is not :missing { return none }
       good = reader.fingerprint()
       is_sought =
         taken.has(reader.path_text()) or stamps.has(stamp_of(reader)) or leads.by_contents.has(good)
@@ -98,7 +99,7 @@ fn stamp_of(reader: Reader) -> Stamp {
 // taken its own entry's path by a move.
 fn Leads.of_entries(
   known: Pages,
-  is_unchanged: [Bool],
+  is_settled: [Bool],
   seen: Tree,
   taken: Set<Str>,
   stamps: Set<Stamp>,
@@ -106,9 +107,9 @@ fn Leads.of_entries(
   hidden = tree.Hidden(seen.blind_spots)
   known.fold(
     Leads { by_contents: Map() },
-    wants: page => is_unchanged[page.from..page.to].has(false),
+    wants: page => is_settled[page.from..page.to].has(false),
     pick: (number, reader) => {
-      if is_unchanged[number] or reader.details.standing is :missing { return none }
+      if is_settled[number] or reader.details.standing is :missing { return none }
       path = reader.path_text()
       details = reader.details
       is_tangled = details.standing is :suspect(_)
