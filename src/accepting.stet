@@ -105,7 +105,7 @@ pub fn accept(entries: [Entry], names: [Text], present: [File]) -> List<Entry> {
 
   // Each file that was read is recorded as it is now, and nothing else is added.
   claim every file in present {
-    file.reading is :failed(_) or any entry in result { verdicts.is_unchanged(entry, file) }
+    file.reading is not :summed(_) or any entry in result { verdicts.is_unchanged(entry, file) }
   }
 
   claim every entry in result {

@@ -210,7 +210,7 @@ pub spec fn raises_alarm(finding: Finding, entries: [Entry], role: Role) -> Bool
 // suspicion can lose them, to a file that has taken its path.
 spec fn keeps_sums(next: [Entry], finding: Finding, entries: [Entry], files: [File]) -> Bool {
   match finding {
-    :paired(e, f, _) if files[f].reading is :failed(_) =>
+    :paired(e, f, _) if files[f].reading is not :summed(_) =>
       has_sums_of(next, entries[e], entries[e].standing is :suspect(_))
     :paired(e, _, verdict) if verdict.is_damage => has_sums_of(next, entries[e], true)
     :missing(e) if entries[e].standing is :suspect(_) => has_sums_of(next, entries[e], true)

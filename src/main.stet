@@ -377,7 +377,7 @@ fn survey(place: Place, take known: Pages, mode: Mode, patterns: [Text]) -> Outc
   outcome =
     report.write(entries, seen, found, aside, () => moves.next(), text => io.write_stdout(text))
   if mode is :scan {
-    has_files = seen.files.size + aside.unchanged + aside.moved + seen.excluded > 0
+    has_files = seen.file_count() + aside.unchanged + aside.moved + seen.excluded > 0
     had_files = entries.any(entry => entry.standing is not :missing) or aside.drops_expected()
     if not has_files and had_files and not place.holds_manifest {
       fail error.other("{place.folder} has no files, so nothing was recorded. Is its disk mounted?")

@@ -620,6 +620,50 @@ test "a file that's moved out of an excluded folder can be another's copy" with 
   })
 }
 
+test "an excluded file that's under suspicion keeps its sums until it's accepted" with scenarios {
+  with_damaged_folder(() => {
+    expect run_command("accept top notes").exit_code == 0
+    saved = read_file_bytes("top/.rotcheck")
+    expect run_command("{each("scan", "check")} top --exclude {each("pics", "*.jpg")}")
+      == prints(1, [
+        "DAMAGED     pics/a.jpg",
+        "              it's excluded, but can't be dropped until it's accepted",
+        "1 file now, 2 before: 1 unchanged, 1 damaged (1 excluded)",
+      ])
+
+    expect read_file_bytes("top/.rotcheck") == saved
+    expect run_command("accept top pics") == prints(0, ["accepted    pics/a.jpg"])
+    expect run_command("scan top --exclude pics") == prints(0, [
+      "dropped     pics/a.jpg",
+      "1 file now, 2 before: 1 unchanged, 1 dropped (1 excluded)",
+    ])
+  })
+}
+
+test "a good copy doesn't lift the suspicion on an excluded file" with scenarios {
+  with_damaged_folder(() => {
+    expect run_command("accept top notes").exit_code == 0
+    put("spare", photo)
+    main_host().run_function(() => file_details.chmod("top/pics", 0))
+    expect run_command("scan top --exclude *.jpg") == prints(1, [
+      "UNSEEN      pics: access is denied",
+      "copied      spare (from pics/a.jpg)",
+      "DAMAGED     pics/a.jpg",
+      "              it's excluded, but can't be dropped until it's accepted",
+      "              healthy duplicate: spare",
+      "2 files now, 2 before: 1 unchanged, 1 copied, 1 damaged",
+    ])
+  })
+}
+
+test "an excluded file that's under suspicion is no sign that its disk is mounted" with scenarios {
+  with_damaged_folder(() => {
+    main_host().run_function(() => io.make_folders("empty"))
+    result = run_command("scan empty -m top/.rotcheck --exclude pics")
+    expect result.exit_code == 2 and result.stderr.contains("Is its disk mounted?")
+  })
+}
+
 test "nothing is dropped for a disk that isn't mounted, but all of one that is can be"
     with scenarios {
   with_recorded_folder(() => {

@@ -34,10 +34,15 @@ pub fn read_tree(root: io.Folder, entries: [Entry], patterns: [Text] = []) -> Tr
     seen.skipped += 1
   }
 
-  for spot in seen.blind_spots {
-    for entry in known {
+  for entry in known {
+    stamp = Stamp { size: entry.contents.size, modified: entry.modified }
+    if is_excluded(entry.path, patterns) {
+      seen.files.push(File { path: entry.path, stamp, reading: :excluded })
+      continue
+    }
+
+    for spot in seen.blind_spots {
       if "{entry.path}/".starts_with("{spot.path}/") {
-        stamp = Stamp { size: entry.contents.size, modified: entry.modified }
         reading: reading.Reading = :failed(Fault { reason: spot.reason })
         seen.files.push(File { path: entry.path, stamp, reading })
       }

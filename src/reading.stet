@@ -13,7 +13,11 @@ const attempts = 3
 pub data Stamp { size: Size, modified: FileTime }
 
 pub data File { path: Text, stamp: Stamp, reading: Reading }
-pub type Reading = summed(Contents) | failed(Fault)
+
+pub type Reading =
+  | summed(Contents)
+  | failed(Fault)
+  | excluded  // It wasn't looked for, and only stands in for an entry that can't be dropped.
 
 // No two files have the same path either.
 pub spec fn is_in_order(files: [File]) -> Bool {

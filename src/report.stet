@@ -63,7 +63,7 @@ fn label_of(finding: Finding, entries: [Entry], files: [File], role: Role) -> La
     :paired(_, _, verdict) => label_of_verdict(verdict)
     :missing(entry) => label_of_absence(entries[entry].standing, role)
     :copied(_, _) => :copied
-    :added(file) => if files[file].reading is :failed(_) { :unreadable } else { :new }
+    :added(file) => if files[file].reading is not :summed(_) { :unreadable } else { :new }
   }
 }
 
@@ -96,7 +96,7 @@ pub fn write<E>(
   claim if succeeds and result.exit_code == 0 {
     seen.blind_spots.is_empty() and every finding in found {
       finding is not :paired(_, _, :unreadable)
-        and not (finding is :added(file) and seen.files[file].reading is :failed(_))
+        and not (finding is :added(file) and seen.files[file].reading is not :summed(_))
     }
   }
 
@@ -182,7 +182,7 @@ fn outcome_of(labels: [Label], sees_all: Bool) -> Outcome {
 }
 
 fn summary(entry_count: Size, seen: Tree, aside: Aside, counts: [Text]) -> Text {
-  now = seen.files.size + aside.unchanged + aside.moved + aside.new
+  now = seen.file_count() + aside.unchanged + aside.moved + aside.new
   before = entry_count + aside.unchanged + aside.moved + aside.still_missing + aside.dropped.size
   var text = "{now.with_noun("file", "files")} now, {before.with_commas()} before"
   if not counts.is_empty() { text.add(": {counts.join(", ")}") }
@@ -257,6 +257,10 @@ fn duplicate_lines(good: Contents, files: [File], duplicates: Duplicates) -> Tex
 }
 
 fn fault_line(file: File) -> Text {
+  if file.reading is :excluded {
+    return detail("it's excluded, but can't be dropped until it's accepted")
+  }
+
   :failed(fault) = file.reading else return ""
   detail(match fault {
     Fault { reason: :changed, .. } => "it kept changing while it was read"

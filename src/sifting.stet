@@ -169,7 +169,7 @@ fn set_aside(
       old seen.files
         + unmoved_files(result.arrivals, result.moves, result.arrivals.count)
         + twin_files(result.known, result.fates, result.fates.size)
-        + tree.hidden_files(result.entries, old seen.blind_spots),
+        + tree.hidden_files(result.entries, old seen.blind_spots, patterns),
     )
   }
 
@@ -188,7 +188,7 @@ fn set_aside(
   moves = make_moves(origins, edit fates)
   add_unmoved(edit seen.files, moves, edit now)
   entries = unpack_left(fates, edit seen.files, edit was)
-  seen.complete(entries)
+  seen.complete(entries, patterns)
   spec is_unaltered = was.is_unaltered and now.is_unaltered
   prove every number, fate in fates {
     if is_unaltered and fate is :moved {
@@ -392,7 +392,7 @@ pub fn record<E>(
   claim if succeeds { reading.is_in_order(result.0.files) }
 
   var walked = read(root, Pages.empty(), patterns, pace, write)
-  walked.seen.complete([])
+  walked.seen.complete([], patterns)
   (take walked.seen, Aside { new: walked.arrival_count })
 }
 

@@ -144,6 +144,13 @@ fn World.scan(edit self, patterns: [Text] = []) {
   next = findings.next_manifest(sifted.entries, sifted.seen.files, left)
   sifted.write_manifest(next, piece => saved.extend(piece))
   expect saved == plain.encode(findings.next_manifest(entries, seen.files, found))
+  kept = plain.decode(saved)
+  for entry in plain.decode(@saved) {
+    if plain.is_excluded(entry.path, patterns) {
+      expect kept.has(entry) == (entry.standing is :suspect(_))
+    }
+  }
+
   if sifted.is_up_to_date(next) { expect saved == @saved }
   @saved = saved
 }

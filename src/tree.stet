@@ -1,8 +1,9 @@
 // The files that were seen below a folder, and the places that couldn't be seen.
 import io
 import system { FsError }
+import ./excluding
 import ./manifest { Entry }
-import ./reading { Fault, File, Listed, Stamp }
+import ./reading { Fault, File, Listed, Reading, Stamp }
 import ./walking { Batch, BlindSpot, Pace }
 
 // `files` and `blind_spots` are in order of path.
@@ -21,13 +22,16 @@ pub fn Tree.add(edit self, batch: Batch) {
   @excluded += batch.excluded
 }
 
-// Adds each of the `known` files that's in a blind spot as unreadable, so that it isn't taken for
-// one that was deleted. Then puts the tree in order.
-pub fn Tree.complete(edit self, known: [Entry]) {
-  claim reading.is_in_order(@files)  // That no path is repeated rests on the check below.
-  claim is_permutation(@files, old @files + hidden_files(known, old @blind_spots))
+// An excluded file isn't counted, even if it's in `files`.
+pub fn Tree.file_count(self) -> Size { @files.count(file => file.reading is not :excluded) }
 
-  @files.append(hidden_files(known, @blind_spots))
+// Adds each of the `known` files that's excluded or in a blind spot as unread, so that it isn't
+// taken for one that was deleted. Then puts the tree in order.
+pub fn Tree.complete(edit self, known: [Entry], patterns: [Text]) {
+  claim reading.is_in_order(@files)  // That no path is repeated rests on the check below.
+  claim is_permutation(@files, old @files + hidden_files(known, old @blind_spots, patterns))
+
+  @files.append(hidden_files(known, @blind_spots, patterns))
   if @blind_spots.find_where(spot => is_harmless(spot, known)) is some(position) {
     _ = @blind_spots.remove(position)
     @skipped += 1
@@ -44,7 +48,7 @@ pub fn Tree.complete(edit self, known: [Entry]) {
 // files in it have been recorded.
 fn is_harmless(spot: BlindSpot, known: [Entry]) -> Bool {
   spot == BlindSpot { path: "lost+found", reason: :denied }
-    and hidden_files(known, [spot]).is_empty()
+    and hidden_files(known, [spot], []).is_empty()
 }
 
 // Reads those of the paths that are still regular files. Fails if any of them can't be read.
@@ -69,18 +73,23 @@ pub fn read_paths(root: io.Folder, paths: [Text]) -> List<File> {
 }
 
 // A file that's missing already isn't expected there, and so stays missing.
-pub fn hidden_files(known: [Entry], blind_spots: [BlindSpot]) -> List<File> {
+pub fn hidden_files(known: [Entry], blind_spots: [BlindSpot], patterns: [Text]) -> List<File> {
   claim every file in result {
-    file.reading is :failed(_) and any entry in known { entry.path == file.path }
+    file.reading is not :summed(_) and any entry in known { entry.path == file.path }
   }
 
-  if blind_spots.is_empty() { return [] }
+  if blind_spots.is_empty() and patterns.is_empty() { return [] }
   hidden = Hidden(blind_spots)
   known.filter_map(entry => {
     if entry.standing is :missing { return none }
-    reason = try hidden.reason(entry.path)
+    why: Reading = if excluding.excludes_path(patterns, entry.path) {
+      :excluded
+    } else {
+      :failed(Fault { reason: try hidden.reason(entry.path) })
+    }
+
     stamp = Stamp { size: entry.contents.size, modified: entry.modified }
-    File { path: entry.path, stamp, reading: :failed(Fault { reason }) }
+    File { path: entry.path, stamp, reading: why }
   })
 }
 

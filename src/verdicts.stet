@@ -79,7 +79,7 @@ pub fn judge(entry: Entry, file: File) -> Verdict {
 }
 
 pub spec fn is_fair_to_backup(verdict: Verdict, entry: Entry, file: File) -> Bool {
-  if file.reading is :failed(_) { return verdict is :unreadable }
+  if file.reading is not :summed(_) { return verdict is :unreadable }
   if has_good_contents(entry, file) { verdict is :unchanged } else { verdict.is_damage }
 }
 
@@ -110,7 +110,7 @@ fn is_likely_cut(was: Contents, now: Contents) -> Bool {
 // Returns what to remember about the file from now on.
 pub fn next_entry(entry: Entry, file: File, verdict: Verdict) -> Entry {
   claim result.path == file.path and result.standing is not :missing
-  claim if verdict.is_damage or file.reading is :failed(_) {
+  claim if verdict.is_damage or file.reading is not :summed(_) {
     result.contents == entry.contents and result.modified == entry.modified
   }
 
