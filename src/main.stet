@@ -42,7 +42,7 @@ data Options {
   command: Command,
 }
   where not backup or command is :check(_), "--backup is only for check",
-    exclude.is_empty() or (command is :init(_) | :scan(_) | :check(_) and not backup),
+    exclude.is_empty() or command is :init(_) | :scan(_) | :check(_),
     "--exclude is only for init, scan and check",
     exclude.all(each => excluding.is_pattern(each.text())), "a pattern can't be empty or have a /"
 
@@ -394,7 +394,7 @@ fn survey(place: Place, take known: Pages, mode: Mode, patterns: [Text]) -> Outc
   outcome
 }
 
-fn check_backup(place: Place) -> Outcome {
+fn check_backup(place: Place, patterns: [Text]) -> Outcome {
   claim before sifting.sift(_, _, _, role, _) { role is :backup }
   claim report.write.calls.size <= 1
   claim if succeeds { last report.write returned outcome and outcome == result }
@@ -412,7 +412,12 @@ fn check_backup(place: Place) -> Outcome {
   }
 
   known = place.load()
-  sifted = sifting.sift(io.Folder.open_to_read(place.folder), known, role: :backup)
+  sifted =
+    sifting.sift(io.Folder.open_to_read(place.folder), known, role: :backup, patterns: patterns)
+  if sifted.aside().drops_expected() {
+    Log.line("rotcheck: the backup can't pass, since --exclude leaves out recorded files")
+  }
+
   found = findings.compare_backup(sifted.entries, sifted.seen.files)
   report.write(
     sifted.entries,
@@ -446,7 +451,7 @@ fn run(options: Options) -> Outcome {
   match options.command {
     :init(_) => init(place, patterns)
     :scan(_) => scan(place, patterns)
-    :check(_) if options.backup => check_backup(place)
+    :check(_) if options.backup => check_backup(place, patterns)
     :check(_) => survey(place, place.load(), :check, patterns)
     :accept(_, paths) => accept(place, paths)
     :forget(_, paths) => forget(place, paths)

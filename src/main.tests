@@ -465,6 +465,9 @@ test "a backup passes just if it has each recorded file's good contents at its p
     expect run_command("check backup --backup -m top/.rotcheck").exit_code
       == if is_bad { 1 } else if is_unread { 3 } else { 0 }
 
+    expect run_command("check backup --backup -m top/.rotcheck --exclude *").exit_code
+      == if plots.all(plot => plot.0 is :missing) { 0 } else { 3 }
+
     expect read_file_bytes("top/.rotcheck") == saved
   })
 }
@@ -661,6 +664,27 @@ test "an excluded file that's under suspicion is no sign that its disk is mounte
     main_host().run_function(() => io.make_folders("empty"))
     result = run_command("scan empty -m top/.rotcheck --exclude pics")
     expect result.exit_code == 2 and result.stderr.contains("Is its disk mounted?")
+  })
+}
+
+test "a backup only passes without an excluded file if that's new or missing" with scenarios {
+  with_missing_and_lost(() => {
+    write_file("backup/notes", "first")
+    write_file("backup/cache/x", "new")
+    check = "check backup --backup -m top/.rotcheck --exclude cache --exclude pics"
+    expect run_command(check) == prints(0, [
+      "dropped     pics/a.jpg",
+      "1 file now, 2 before: 1 unchanged, 1 dropped (1 excluded)",
+    ])
+
+    expect run_command("{check} --exclude notes") == CommandResult {
+      ..prints(3, [
+        "dropped     notes",
+        "dropped     pics/a.jpg",
+        "0 files now, 2 before: 2 dropped (2 excluded)",
+      ]),
+      stderr: "rotcheck: the backup can't pass, since --exclude leaves out recorded files\n",
+    }
   })
 }
 

@@ -133,7 +133,10 @@ pub fn write<E>(
   }
 
   print(text + summary(entries.size, seen, aside, counts))
-  outcome_of(labels, sees_all: seen.blind_spots.is_empty())
+
+  // A backup can't pass without a file that it should have, even one that's excluded.
+  is_partial = role is :backup and aside.drops_expected()
+  outcome_of(labels, sees_all: seen.blind_spots.is_empty() and not is_partial)
 }
 
 // Lists the moves that were set aside, from the one that's `waiting` until the path `before`.

@@ -175,7 +175,7 @@ fn set_aside(
 
   var fates = is_unchanged.map(each => if each { Fate.unchanged } else { Fate.changed })
   var was = Finder(known), now = Finder(arrivals)
-  dropped = mark_dropped(edit fates, patterns, edit was)
+  dropped = mark_dropped(edit fates, patterns, role, edit was)
   taken = Set.of(seen.files.map(file => file.path[..]))
   leads = Leads(known, fates.map(fate => fate is not :changed), arrivals, seen, taken, role)
   mark_twins(edit fates, leads.twins(known, is_unchanged))
@@ -211,8 +211,14 @@ fn set_aside(
   }
 }
 
-// Only the user can give up the good sums of a file that's under suspicion, by accepting it.
-fn mark_dropped(edit fates: List<Fate>, patterns: [Text], edit was: Finder) -> List<Dropped> {
+// Only the user can give up the good sums of a file that's under suspicion, by accepting it. A
+// backup's check saves nothing, and ignores suspicion.
+fn mark_dropped(
+  edit fates: List<Fate>,
+  patterns: [Text],
+  role: Role,
+  edit was: Finder,
+) -> List<Dropped> {
   var dropped = List<Dropped>()
   if patterns.is_empty() { return dropped }
   for number in 0..fates.size {
@@ -220,7 +226,8 @@ fn mark_dropped(edit fates: List<Fate>, patterns: [Text], edit was: Finder) -> L
     was.go_to(number)
     standing = was.reader.details.standing
     path = was.reader.path_text()
-    if standing is not :suspect(_) and excluding.excludes_path(patterns, path) {
+    if role is :original and standing is :suspect(_) { continue }
+    if excluding.excludes_path(patterns, path) {
       fates[number] = :dropped
       dropped.push(Dropped { path, was_missing: standing is :missing })
     }

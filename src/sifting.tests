@@ -115,7 +115,7 @@ fn World.recorded(self, is_dropped: fn(Entry) -> Bool) -> (List<Entry>, List<Dro
 }
 
 fn World.scan(edit self, patterns: [Text] = []) {
-  @check_as_backup()
+  @check_as_backup(patterns)
   (entries, dropped) = @recorded(entry => {
     plain.is_excluded(entry.path, patterns) and entry.standing is not :suspect(_)
   })
@@ -155,11 +155,11 @@ fn World.scan(edit self, patterns: [Text] = []) {
   @saved = saved
 }
 
-fn World.check_as_backup(self) {
-  entries = plain.decode(@saved)
-  sifted = sift(@root, Pages.of(@saved), role: :backup)
+fn World.check_as_backup(self, patterns: [Text]) {
+  (entries, dropped) = @recorded(entry => plain.is_excluded(entry.path, patterns))
+  sifted = sift(@root, Pages.of(@saved), role: :backup, patterns: patterns)
   expect backup_report(sifted.entries, sifted.seen, sifted.aside())
-    == backup_report(entries, plain.read_tree(@root, entries), Aside {})
+    == backup_report(entries, plain.read_tree(@root, entries, patterns), Aside { dropped })
 }
 
 fn backup_report(entries: [Entry], seen: Tree, aside: Aside) -> (report.Outcome, Text) {
