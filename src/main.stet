@@ -329,7 +329,10 @@ spec fn has_rotted(entry: Entry, sifted: Sifted) -> Bool {
 
 fn survey(place: Place, take known: Pages, mode: Mode, patterns: [Text]) -> Outcome {
   claim if mode is :check { Place.save never called and Place.keep never called }
-  claim before sifting.sift(_, compared, _, _, _) { identical(compared, old known) }
+  claim before sifting.sift(_, compared, _, role, given) {
+    identical(compared, old known) and role is :original and given == patterns
+  }
+
   claim report.write.calls.size <= 1
   claim if succeeds { last report.write returned outcome and outcome == result }
 
@@ -395,7 +398,7 @@ fn survey(place: Place, take known: Pages, mode: Mode, patterns: [Text]) -> Outc
 }
 
 fn check_backup(place: Place, patterns: [Text]) -> Outcome {
-  claim before sifting.sift(_, _, _, role, _) { role is :backup }
+  claim before sifting.sift(_, _, _, role, given) { role is :backup and given == patterns }
   claim report.write.calls.size <= 1
   claim if succeeds { last report.write returned outcome and outcome == result }
 
@@ -404,7 +407,9 @@ fn check_backup(place: Place, patterns: [Text]) -> Outcome {
   claim if succeeds and result.exit_code == 0 {
     any sifting.sift returned sifted {
       aside = sifted.aside()
-      aside.unchanged + aside.still_missing + sifted.entries.size == sifted.known.count
+      aside.unchanged + aside.still_missing + aside.dropped.size + sifted.entries.size
+          == sifted.known.count
+        and (every each in aside.dropped { each.was_missing })
         and every entry in sifted.entries {
           entry.standing is :missing or findings.is_backed_up(entry, sifted.seen.files)
         }

@@ -7,6 +7,7 @@ pub fn Sifted.aside(self) -> Aside {
       == @known.count
     and result.new == 0
   claim result.moved == @fates.count(fate => fate is :moved)
+  claim result.dropped == @dropped
   claim result.still_missing == @fates.count(fate => fate is :away)
 
   Aside {

@@ -100,6 +100,10 @@ pub fn write<E>(
     }
   }
 
+  claim if succeeds and result.exit_code == 0 and role is :backup {
+    every each in aside.dropped { each.was_missing }
+  }
+
   labels = found.map(finding => label_of(finding, entries, seen.files, role))
   troubled = found.filter_map(finding => entry_in_trouble(finding, entries, role))
   wanted = Set.of(troubled.map(entry => entries[entry].contents.fingerprint()))

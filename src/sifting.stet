@@ -39,6 +39,7 @@ pub type Sifted {
   claim @entries.size == @fates.count(fate => fate.is_left)
   claim @dropped.size == @fates.count(fate => fate is :dropped)
   claim if @is_unaltered { @entries == left_entries(@known, @fates, @fates.size) }
+  claim if @is_unaltered { @dropped == dropped_entries(@known, @fates, @fates.size) }
   claim if @is_unaltered { are_missing_if_away(@known, @fates) }
   claim if @is_unaltered {
     every move in @moves {
@@ -75,11 +76,17 @@ spec fn are_paired(moves: [Move], fates: [Fate], arrival_count: Int) -> Bool {
     }
 }
 
-// These three are about the numbers below `end`.
+// These four are about the numbers below `end`.
 spec fn left_entries(known: Pages, fates: [Fate], end: Int) -> List<Entry> {
   range_list(0, end)
     .filter(number => fates.get(number)?.is_left == true)
     .map(number => known.entry(number))
+}
+
+spec fn dropped_entries(known: Pages, fates: [Fate], end: Int) -> List<Dropped> {
+  range_list(0, end)
+    .filter(number => fates.get(number) == :dropped)
+    .map(number => dropped_of(known.entry(number)))
 }
 
 spec fn twin_files(known: Pages, fates: [Fate], end: Int) -> List<File> {
@@ -96,6 +103,17 @@ spec fn unmoved_files(arrivals: Pages, moves: [Move], end: Int) -> List<File> {
 
 // An entry that's left out of the run, and out of the next manifest.
 pub data Dropped { path: Text, was_missing: Bool }
+
+spec fn dropped_of(entry: Entry) -> Dropped {
+  Dropped { path: entry.path, was_missing: entry.standing is :missing }
+}
+
+// Only the user can give up the good sums of a file that's under suspicion, by accepting it. A
+// backup's check saves nothing, and ignores suspicion.
+spec fn is_to_be_dropped(entry: Entry, patterns: [Text], role: Role) -> Bool {
+  excluding.is_excluded(entry.path, patterns)
+    and (role is :backup or entry.standing is not :suspect(_))
+}
 
 // How many files were set aside, and which entries were dropped.
 pub data Aside {
@@ -118,6 +136,11 @@ pub fn sift(
 ) -> Sifted {
   claim if succeeds { identical(result.known, old known) }
   claim if succeeds and role is :backup { result.aside().moved == 0 }
+
+  // No entry is dropped unless a pattern matches a name in its path.
+  claim if succeeds {
+    every each in result.aside().dropped { excluding.is_excluded(each.path, patterns) }
+  }
 
   var packed = List<u8>()
   walked = read(root, known, patterns, pace, piece => packed.extend(piece))
@@ -152,12 +175,32 @@ fn set_aside(
 
   claim if succeeds and role is :backup { result.moves.is_empty() }
 
-  // No entry is set aside if it's under suspicion, or if its path has a file that changed.
+  claim if succeeds {
+    every each in result.dropped { excluding.is_excluded(each.path, patterns) }
+  }
+
+  claim if succeeds and result.is_unaltered {
+    every number, fate in result.fates {
+      (fate is :dropped)
+        == (not is_unchanged[number]
+          and is_to_be_dropped(result.known.entry(number), patterns, role))
+    }
+  }
+
+  // No pattern costs a damaged file its good sums.
+  claim if succeeds and role is :original and result.is_unaltered {
+    every number, fate in result.fates {
+      fate is not :dropped or result.known.entry(number).standing is not :suspect(_)
+    }
+  }
+
+  // Unless it's dropped, no entry is set aside if it's under suspicion, or if its path has a file
+  // that changed.
   claim if succeeds and result.is_unaltered {
     every number in 0..is_unchanged.size {
       entry = result.known.entry(number)
       if entry.standing is :suspect(_) or any file in old seen.files { file.path == entry.path } {
-        is_unchanged[number] or result.entries.has(entry)
+        is_unchanged[number] or result.fates[number] is :dropped or result.entries.has(entry)
       }
     }
   }
@@ -176,6 +219,7 @@ fn set_aside(
   var fates = is_unchanged.map(each => if each { Fate.unchanged } else { Fate.changed })
   var was = Finder(known), now = Finder(arrivals)
   dropped = mark_dropped(edit fates, patterns, role, edit was)
+  spec after_drops = fates
   taken = Set.of(seen.files.map(file => file.path[..]))
   leads = Leads(known, fates.map(fate => fate is not :changed), arrivals, seen, taken, role)
   mark_twins(edit fates, leads.twins(known, is_unchanged))
@@ -189,6 +233,7 @@ fn set_aside(
   add_unmoved(edit seen.files, moves, edit now)
   entries = unpack_left(fates, edit seen.files, edit was)
   seen.complete(entries, patterns)
+  proof same_drops(known, after_drops, fates, fates.size)
   spec is_unaltered = was.is_unaltered and now.is_unaltered
   prove every number, fate in fates {
     if is_unaltered and fate is :moved {
@@ -211,29 +256,58 @@ fn set_aside(
   }
 }
 
-// Only the user can give up the good sums of a file that's under suspicion, by accepting it. A
-// backup's check saves nothing, and ignores suspicion.
 fn mark_dropped(
   edit fates: List<Fate>,
   patterns: [Text],
   role: Role,
   edit was: Finder,
 ) -> List<Dropped> {
+  proved require not fates.has(:dropped)
+  claim was.follows(old was)
+  claim fates.size == old fates.size and every number, fate in old fates {
+    fates[number] == fate or (fate is :changed and fates[number] is :dropped)
+  }
+
+  claim if succeeds {
+    result.size == fates.count(fate => fate is :dropped)
+      and every each in result { excluding.is_excluded(each.path, patterns) }
+  }
+
+  claim if succeeds and was.is_unaltered {
+    result == dropped_entries(was.pages, fates, fates.size) and every number, fate in old fates {
+      (fates[number] is :dropped)
+        == (fate is :changed and is_to_be_dropped(was.pages.entry(number), patterns, role))
+    }
+  }
+
   var dropped = List<Dropped>()
   if patterns.is_empty() { return dropped }
   for number in 0..fates.size {
+    invariant dropped.size == fates.count(fate => fate is :dropped)
+    invariant if was.is_unaltered { dropped == dropped_entries(was.pages, fates, number) }
+
     if fates[number] is not :changed { continue }
     was.go_to(number)
     standing = was.reader.details.standing
     path = was.reader.path_text()
     if role is :original and standing is :suspect(_) { continue }
     if excluding.excludes_path(patterns, path) {
+      spec before = fates
       fates[number] = :dropped
+      proof same_drops(was.pages, before, fates, number)
       dropped.push(Dropped { path, was_missing: standing is :missing })
     }
   }
 
   dropped
+}
+
+proof fn same_drops(known: Pages, before: [Fate], after: [Fate], end: Int) {
+  require 0 <= end <= before.size and before.size == after.size
+  require every number in 0..end { (before[number] is :dropped) == (after[number] is :dropped) }
+  claim dropped_entries(known, before, end) == dropped_entries(known, after, end)
+
+  if end > 0 { same_drops(known, before, after, end - 1) }
 }
 
 fn mark_twins(edit fates: List<Fate>, twins: [Size]) {

@@ -168,11 +168,33 @@ fn Walk.visit(self, folder: io.Folder, prefix: Str, take listing: Listing) -> Li
 // puts "a.txt" before all that's in "a", and "a0" after it.
 data Listing { children: List<Listed>, others: Batch }
 
+spec fn was_looked_up(name: Str) -> Bool {
+  (any look_up(_, sought) returned _ { sought == name })
+    or any look_up(_, sought) failed { sought == name }
+}
+
 // Each name is looked up by itself, so that one bad inode doesn't hide the rest of its folder.
 fn list_children(folder: io.Folder, prefix: Str, patterns: [Text]) -> Listing {
+  // Apart from the manifest, a name is left out just if a pattern matches it.
+  claim before look_up(_, name) { not excluding.is_matched(name, patterns) }
+  claim if succeeds {
+    last io.Folder.list_names returned names and every name in names {
+      (prefix.is_empty() and is_ours(name))
+        or excluding.is_matched(name, patterns)
+        or was_looked_up(name)
+    }
+  }
+
   var children = List<Listed>(), others = Batch {}, names = folder.list_names()
   names.dedup()  // A name that's removed and made again during a listing may be in it twice.
-  for name in take names {
+  spec listed = names
+  for at, name in take names {
+    invariant every earlier in listed[..at] {
+      (prefix.is_empty() and is_ours(earlier))
+        or excluding.is_matched(earlier, patterns)
+        or was_looked_up(earlier)
+    }
+
     if prefix.is_empty() and is_ours(name) { continue }
     if excluding.excludes_name(patterns, name) {
       others.excluded += 1
