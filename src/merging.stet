@@ -131,11 +131,34 @@ pub fn Sifted.write_manifest<E>(self, next: [Entry], write: fn([u8]) fails E | i
     proof keeps_one_more(@known, @fates, number)
     if fate is not :unchanged | :away { continue }
     was.go_to(number)
+    spec before = merge.all()
     merge.add_kept(was.reader, write)
+    proof if was.is_unaltered and merge.finder.is_unaltered {
+      joins_kept(
+        before,
+        merge.all(),
+        kept_entries(@known, @fates, number),
+        moved_entries(@arrivals, @moves),
+        next,
+        @known.entry(number),
+      )
+    }
   }
 
   merge.add_before(none, write)
   merge.draft.finish(write)
+}
+
+proof fn joins_kept(
+  before: [Entry],
+  after: [Entry],
+  kept: [Entry],
+  moved: [Entry],
+  next: [Entry],
+  entry: Entry,
+) {
+  require is_permutation(before, kept + moved + next) and is_permutation(after, before + [entry])
+  claim is_permutation(after, kept + [entry] + moved + next)
 }
 
 // A draft, and the entries and moves that have yet to go into it.
