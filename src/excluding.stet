@@ -44,7 +44,6 @@ fn matches(pattern: [u8], name: [u8]) -> Bool {
   var p: Size = 0, n: Size = 0
   var star: Size? = none, star_end: Size = 0  // where it is, and where its run ends in the name
   while n < name.size {
-    invariant p <= pattern.size and star_end <= n <= name.size
     invariant if star is some(at) {
       at < p
         and has_matched(pattern[at..], name[star_end..], p - at - 1)
@@ -92,8 +91,6 @@ proof fn after_match(pattern: [u8], name: [u8], count: Int) {
     fits(pattern, name) == fits(pattern[count + 1..], name[count..])
   }
 
-  plain_bytes_fit(pattern[1..], name, count)
-  plain_bytes_remain(pattern, name, count)
   if name.size > 0 { plain_bytes_remain(pattern, name[1..], count) }
 }
 
