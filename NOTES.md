@@ -45,8 +45,8 @@ The owner has settled these. README.md gives each one's limit.
 
 ## Other rules
 - Only regular files are checked. Links aren't followed, and are counted as skipped, like pipes,
-  devices and a top-level lost+found that can't be entered and has no recorded files but missing
-  ones. Each hard link is a file of its own.
+  devices and a top-level lost+found that can't be entered and has no recorded files but missing or
+  dropped ones. Each hard link is a file of its own.
 - The top-level .rotcheck and its drafts are never checked, even with `--manifest`, and are never
   counted as excluded.
 - An excluded name isn't looked up, so a link or a lost+found that matches is counted as excluded, and
