@@ -114,3 +114,109 @@ Each of these was seen, and can hurt a user. Most follow from a limit in README.
   that of a file that had just rotted, and exited with 0. That's what the ticket asks for.
 - **One lost block can slow a very large rescue.** 200,000 files of one size and header, with renamed
   backups, took 26 s. If just one had a first block that no source had, they took 56 s.
+
+## 2027-01-07, a second review, of 6110754
+
+Four more bugs were found, and are numbered on from those above, which are still open. The program
+wasn't changed.
+
+**Tried, with nothing else wrong:** signals during a scan and a rescue, closed or slow standard error
+with 60,000 warnings, few file descriptors, a file under a lease, names that look like options, a
+255-byte manifest name, 4,685 random names that were rescued and then pasted from the report into
+`accept`, 400,000 identical files in one folder, and a rescue of 500 lost parts among 1,000 of one
+size. Also about 4,000 runs of the six commands, in each of which strace made one file call fail.
+And 6,000 random histories of five scans, judged for false alarms as well as missed damage. Of those,
+42 failed and were shrunk. The 20 that were read showed bug 1, bug 5, a copy of a rotten file, or a
+limit that README.md or NOTES.md gives.
+
+### Bugs, worst first
+
+**5. Renaming a folder can move the suspicion to a healthy file, and clear the damaged one.**
+
+    mkdir -p p/code/a p/code/b
+    touch p/code/a/__init__.py
+    seq 1000 > p/code/b/__init__.py
+    cp -R p usb
+    rotcheck init p
+    truncate -s 0 p/code/b/__init__.py
+    rotcheck scan p                  # CUT SHORT code/b/__init__.py, rightly
+    mv p/code p/work
+    rotcheck scan p
+
+The right answer is that work/a/\_\_init\_\_.py has moved, and work/b/\_\_init\_\_.py is still CUT
+SHORT. The first has its own entry's name, time and contents, so by rule 4 it's never damaged. By rule
+2 the second keeps its good sums. The program printed:
+
+    moved       work/b/__init__.py (from code/a/__init__.py)
+    CUT SHORT   work/a/__init__.py (from code/b/__init__.py)
+
+README.md's steps for a rescue then write b's contents into a. The next scan says `restored` and exits
+with 0, with both files wrong. The same was seen in two other forms:
+- Copy a healthy 2020/b.jpg over a DAMAGED 2019/a.jpg by mistake, and scan. Delete 2019/a.jpg, so that
+  it's LOST, and later rename 2020 to trip. The intact trip/b.jpg is `DAMAGED (from 2019/a.jpg)`, and the
+  rescue steps overwrite it with the other photo. Nothing was moved to a suspect's path.
+- Cut a/cover.jpg and b/cover.jpg to nothing, keeping their different times, and scan. Rename a to z,
+  and b to y. Each cover gets the other's entry, though NOTES.md says that its name and time identify it.
+
+**6. Piping a long report into `forget` hangs for ever.**
+
+    mkdir -p p/holiday; echo x > p/keep
+    seq 50000 | (cd p/holiday; split -l 1 -a 4)
+    rotcheck init p
+    rm -r p/holiday
+    rotcheck scan p | sed -n 's/^missing *//p' | xargs rotcheck forget p
+
+It should forget the 50,000 entries, as it does with 20,000. NOTES.md lets runs wait for each other,
+but here neither ever ends, and nothing is recorded. After 10 s it prints `waiting for the lock on
+p/.: end the run that has it`, with advice about WASI. A `while read` loop in place of `xargs` worked
+with 5,000 files, and hung with 20,000.
+
+**7. Files from a camera whose clock is ahead are read at the pace that they were taken.**
+
+    mkdir p; now=$(date +%s)
+    for i in $(seq 100 159); do
+      echo $i > p/$i.jpg; touch -d @$((now + 3 * (i - 110))) p/$i.jpg
+    done
+    time rotcheck init p
+
+This is a time-lapse, with a frame every 3 s and times in whole seconds, as a FAT card in the wrong
+time zone gives. NOTES.md allows a wait of 2 s for a file that has just been written. The run took
+149 s for 240 bytes, until the clock had passed the last frame's time, and a `check` after it took
+4 ms. Frames of 3 MiB, with the last a minute ahead, took 4 s on four cores. But they took the whole
+minute with `STET_CORES=1`, which README.md advises for a spinning disk.
+
+**8. One file with a wild size makes `scan` and `check` panic.** This needs a disk that allows such a
+size, as tmpfs does and ext4 doesn't.
+
+    mkdir p; seq 1000 > p/a; echo b > p/b
+    rotcheck init p
+    touch -r p/a stamp; truncate -s +1E p/a; touch -r stamp p/a
+    rotcheck scan p
+
+That's one flipped bit in the file's size. A new size with the old time is suspected damage, so `a`
+should be DAMAGED, or at least UNREADABLE, and the rest reported. It printed `stopped: Where at
+src/reading.stet:35 (not a valid Size)` and a trace, and exited with 101. There was no report, and
+nothing named the file. 100 PiB does the same.
+
+### For the owner to decide
+Each of these was seen, and can hurt a user.
+
+- **The manifest shows private files to anyone who can enter the top folder.** With the usual umask it
+  has mode 644. It lists the names in a subfolder of mode 700, and its sums give away a short secret.
+  Checking 10,000 guesses against it printed `moved 4821 (from private/pin)`. Should `init` make it
+  private, as `rescue` does OUT?
+- **A copy that rounds the times hides rot.** After the folder and its manifest were copied by `tar`,
+  which drops fractions of a second, a rotten file was `edited`, with exit 0, and lost its sums. Nobody
+  had touched it, and moving to a new disk is just when one would scan. Should a time that was only
+  rounded count as the old one?
+- **A file that's written through a mapping is a false alarm.** Write to a page, scan, and write to it
+  again, as a database may. The time doesn't change, so the healthy file is DAMAGED. Rule 1 asks for that
+  and rule 4 forbids it, and README.md's limits don't mention it.
+- **A scan during `slow-command > file` leaves a lasting alarm.** The file is empty for a moment, and so
+  CUT SHORT. The finished version is then DAMAGED until it's accepted, and `rescue .` chooses it.
+- **A copy of a file that's known to be damaged is recorded as healthy.** It's just `new`, though it has
+  the very contents that the same report calls DAMAGED.
+- **A wild size that doesn't panic is still read in full.** A small file that gained 256 GiB of holes,
+  and kept its time, took 75 s, though its size alone shows the damage. ext4 allows 16 TiB.
+- **`flock photos rotcheck scan photos` waits for ever,** since the program locks the folder itself. No
+  page says that it does.
