@@ -1194,3 +1194,53 @@ test "two rescues into one folder take turns" with scenarios {
     ])
   })
 }
+
+// Returns lines of 16 bytes, each with its number between the two texts.
+fn counted(before: Str, after: Str, lines: Size) -> Text {
+  List.filled_by(lines, line => "{before} {line.zero_pad(4)} {after}\n").join("")
+}
+
+// Two files are cut to just what two healthy ones hold, and a scan has recorded that.
+fn with_cut_code(scene: fn()) {
+  scenarios.run(main, autostart: false, () => {
+    put("code/a/init.py", "")
+    put("code/b/init.py", counted("line", "of b.", 40))
+    put("code/long.txt", counted("long", ".....", 128))
+    put("code/pics/part.txt", counted("long", ".....", 64))
+    expect run_command("init top/code -m sums") == prints(0, ["4 files now, 0 before: 4 new"])
+
+    put("code/b/init.py", "", time: 2)
+    put("code/long.txt", counted("long", ".....", 64), time: 2)
+    expect run_command("scan top/code -m sums") == prints(1, [
+      "CUT SHORT   b/init.py",
+      "              bytes 0-639 missing",
+      "CUT SHORT   long.txt",
+      "              bytes 1024-2047 missing",
+      "4 files now, 4 before: 2 unchanged, 2 cut short",
+    ])
+
+    scene()
+  })
+}
+
+test "suspicion stays with the cut files when every path changes" with scenarios {
+  with_cut_code(() => {
+    expect run_command("check top/code/pics -m sums") == prints(1, [
+      "moved       part.txt (from pics/part.txt)",
+      "missing     a/init.py",
+      "LOST        b/init.py",
+      "LOST        long.txt",
+      "1 file now, 4 before: 1 moved, 1 missing, 2 lost",
+    ])
+
+    expect run_command("scan top -m sums") == prints(1, [
+      "moved       code/a/init.py (from a/init.py)",
+      "moved       code/pics/part.txt (from pics/part.txt)",
+      "CUT SHORT   code/b/init.py (from b/init.py)",
+      "              bytes 0-639 missing",
+      "CUT SHORT   code/long.txt (from long.txt)",
+      "              bytes 1024-2047 missing",
+      "4 files now, 4 before: 2 moved, 2 cut short",
+    ])
+  })
+}

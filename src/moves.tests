@@ -60,6 +60,25 @@ test "suspicion follows a file that moves, and is lifted if only a good copy is 
   expect story(before, [file("b", "good", time: 2)]) == "a>b restored"
 }
 
+test "an empty namesake doesn't take the suspicion when their folder is renamed" {
+  before = [entry("code/a/i", ""), suspect_entry("code/b/i", "good", "")]
+  expect story(before, [file("work/a/i", ""), file("work/b/i", "", time: each(1, 2))])
+    == "code/a/i>work/a/i moved, code/b/i>work/b/i cut_short"
+}
+
+test "nor does a file that was once copied over a lost one" {
+  before = [suspect_entry("2019/a", "good", "other"), entry("2020/b", "other", time: 2)]
+  expect story(before, [file("trip/b", "other", time: 2)]) == "2020/b>trip/b moved, 2019/a missing"
+}
+
+test "emptied namesakes are told apart by the times that they kept" {
+  later = Entry { ..suspect_entry("b/cover", "B", ""), modified: FileTime.from_seconds(2) }
+  expect story(
+    [suspect_entry("a/cover", "A", ""), later],
+    [file("y/cover", "", time: 2), file("z/cover", "")],
+  ) == "b/cover>y/cover cut_short, a/cover>z/cover cut_short"
+}
+
 test "twins in a renamed folder keep their names" {
   expect story([entry("x/a", "A"), entry("x/b", "A")], [file("y/b", "A"), file("z/a", "A")])
     == "x/b>y/b moved, x/a>z/a moved"
