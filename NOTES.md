@@ -42,6 +42,8 @@ The owner has settled these. README.md gives each one's limit.
     can hold it.
 14. No file is left out, and no entry is dropped, unless a pattern of that run matches a name in its
     path. So without `--exclude`, none is.
+15. A rename never passes suspicion to a healthy file that its name, time and contents identify, except
+    at a suspect's path.
 
 ## Other rules
 - Only regular files are checked. Links aren't followed, and are counted as skipped, like pipes,
@@ -84,6 +86,10 @@ The owner has settled these. README.md gives each one's limit.
   one at another path that can't be read.
 - If several such entries or files fit, the blocks that they share decide, then their names, and then
   the order of their paths.
+- A moved file with the contents that a suspect last had may have a healthy entry's too. An entry with
+  its name and time comes first, then a suspect with its name, then any entry with its time, and then a
+  healthy one with its name. The healthy entry wins a tie. A copy that has a healthy entry's name, time
+  and contents is only taken for a suspect of that name.
 - A still missing entry only keeps a moved file from its twin that has just gone if it fits the file
   better, and the twin has another file to go with, even a damaged one. A LOST entry counts as just
   gone, however long ago that was. An empty twin still needs the file's name or time.

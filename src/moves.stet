@@ -1,4 +1,6 @@
 // Finds where files have gone, among the entries and files that have no partner yet.
+part suspects
+
 import system { FileTime }
 import xxh
 import ./blocks { Contents }
@@ -9,12 +11,15 @@ import ./reading { File, Stamp }
 
 type Sums = last_seen | good | closest | ignored
 
-// What an entry and a file have to share to be paired. The rows are tried in order. Those that go
-// by size and time come before those that go by sums alone, since otherwise a healthy twin could
-// take the entry of a file that was both moved and damaged. Each row that goes by the closest sums
-// only chooses among the pairs that a later row would allow.
+// What an entry and a file have to share to be paired. The suspects' rows are for
+// `follow_suspects`, and the rest are then tried in order. Those that go by size and time come
+// before those that go by sums alone, since otherwise a healthy twin could take the entry of a file
+// that was both moved and damaged. Each row that goes by the closest sums only chooses among the
+// pairs that a later row would allow.
 table Clue         | sums: Sums | by_size: Bool | by_time: Bool | by_name: Bool {
+  suspect_in_full  | :last_seen | false         | true          | true
   suspect_and_name | :last_seen | false         | false         | true
+  suspect_and_time | :last_seen | false         | true          | false
   suspect          | :last_seen | false         | false         | false
   everything       | :good      | true          | true          | true
   sums_and_stamp   | :good      | true          | true          | false
@@ -118,8 +123,12 @@ pub fn follow(edit pairs: Pairing, entries: [Entry], files: [File], occupants: [
     if partner is none { targets.push(Candidate.of_file(file, files[file], recorded)) }
   }
 
+  follow_suspects(edit pairs, entries, files, targets, owners)
   var sources = movable(free, targets, owners), likely = copy pairs
   for clue in Clue.all {
+    if clue.sums is :last_seen { continue }
+    sources.retain(source => likely.file_of[source.position] is none)
+    targets.retain(target => likely.entry_of[target.position] is none)
     if clue is :blocks_and_name { find_closest(edit targets, sources, entries, files) }
     offered = targets.filter(target => {
       owner = owners.get(target.position) else return true
@@ -127,13 +136,15 @@ pub fn follow(edit pairs: Pairing, entries: [Entry], files: [File], occupants: [
     })
 
     pair_by(edit likely, clue, sources, offered)
-    sources.retain(source => likely.file_of[source.position] is none)
-    targets.retain(target => likely.entry_of[target.position] is none)
   }
 
   prefer_just_gone(edit pairs, likely, entries, files, occupants)
+  blanks = Blanks(entries)
   for entry, partner in likely.file_of {
-    if partner is some(file) and pairs.are_free(entry, file) { pairs.add(entry, file) }
+    file = partner else continue
+    if pairs.are_free(entry, file) and not blanks.vouch_for(files[file], entries[entry]) {
+      pairs.add(entry, file)
+    }
   }
 }
 

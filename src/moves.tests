@@ -79,6 +79,25 @@ test "emptied namesakes are told apart by the times that they kept" {
   ) == "b/cover>y/cover cut_short, a/cover>z/cover cut_short"
 }
 
+test "a healthy file isn't taken for a lost one if it's a copy, or its old path has a new file" {
+  before = [suspect_entry("a/x", "good", "other"), entry("b/y", "other", time: 2)]
+  expect story(before, [file("b/y", "other", time: 2), file("c/y", "other", time: 2)])
+    == "b/y>b/y unchanged, c/y copies b/y, a/x missing"
+
+  expect story(
+    [suspect_entry("a/x", "good", each("", "gold")), entry("b/x", "")],
+    [file("b/x", "next", time: 2), file("c/x", "")],
+  ) == "b/x>b/x edited, c/x new, a/x missing"
+}
+
+test "suspicion still follows a file that has a healthy one's time and contents" {
+  (held, moved) = (suspect_entry("a/x", "good", "other"), file("c/x", "other", time: 2))
+  original = Entry { ..entry("b/y", "other", time: 2), standing: :missing }
+  expect story([held, original], [moved]) == "a/x>c/x damaged, b/y missing"
+  expect story([held, entry("b/x", "other", time: 2)], [file("b/x", "other", time: 2), moved])
+    == "b/x>b/x unchanged, a/x>c/x damaged"
+}
+
 test "twins in a renamed folder keep their names" {
   expect story([entry("x/a", "A"), entry("x/b", "A")], [file("y/b", "A"), file("z/a", "A")])
     == "x/b>y/b moved, x/a>z/a moved"
