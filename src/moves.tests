@@ -127,6 +127,20 @@ test "an empty file can still take the place of one that has moved on, or that h
     == "a>b moved, b missing"
 }
 
+test "a file that's cut where it lies isn't called new because its twin has moved and rotted" {
+  video = noise(200_000)
+  (album, spare) = each(("album/v", "spare"), ("zoo/v", "spare"), ("album/v", "aa"))
+  stub = file(album, video[..each(0, 100, 4_096, 150_000)], time: each(1, 2))
+  rotten = file("{spare}2/v", flipped(video, [0]))
+  found = story(
+    [entry(album, video), entry("{spare}/v", video)].sorted_by(each => each.path[..]),
+    [stub, rotten].sorted_by(each => each.path[..]),
+  )
+
+  expect found.split_text(", ").map(part => copy part).sorted()
+    == ["{album}>{album} cut_short", "{spare}/v>{spare}2/v damaged"].sorted()
+}
+
 test "an exact copy isn't called damaged because a file like it was deleted or edited" {
   before = [entry("a", "gold"), entry("b", "good")]
   copies = [file("b", "good"), file("c", "good")]
