@@ -83,6 +83,15 @@ pub fn compare(entries: [Entry], files: [File]) -> List<Finding> {
     }
   }
 
+  // A file that looks damaged or cut short where it lies is never taken for a new one.
+  claim every entry in entries {
+    every f, file in files {
+      if entry.path == file.path and verdicts.judge(entry, file).is_damage {
+        result[f] is :paired(_, _, _) or verdicts.is_known(file, entries)
+      }
+    }
+  }
+
   claim have_own_paths(result, entries, files)
 
   account_for(matching.pair_up(entries, files), entries, files, :original)

@@ -33,6 +33,13 @@ pub spec fn has_good_contents(entry: Entry, file: File) -> Bool {
   file.reading is :summed(now) and now == entry.contents
 }
 
+// Whether the file isn't empty, and has some entry's time and contents, as after a move or a copy.
+pub spec fn is_known(file: File, entries: [Entry]) -> Bool {
+  file.stamp.size > 0 and any entry in entries {
+    entry.modified == file.stamp.modified and has_good_contents(entry, file)
+  }
+}
+
 // The entry records the file just as it is, and is neither missing nor under suspicion.
 pub spec fn is_unchanged(entry: Entry, file: File) -> Bool {
   has_good_contents(entry, file)
