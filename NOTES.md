@@ -1,6 +1,10 @@
 # Notes
 
 ## Open questions
+- **If a file's path has a stub, and a rotten file elsewhere has its size and time, which of them gets
+  its sums?** Either it was cut and a copy of it rotted, or it was moved, rotted and replaced, and a
+  scan can't tell which. Rule 16 asks for the stub and rule 1 for the other. Today the stub is CUT SHORT,
+  and the rotten file is new, unless it has an entry of its own.
 - **Should `--exclude` drop a file that's under suspicion?** Today it doesn't, since rule 2 keeps its
   good sums. It isn't read or counted in "files now", but it stays DAMAGED, and the run exits with 1.
   Once you accept it, the next scan can drop it. The alternative is to let a pattern stand for `accept`.
@@ -44,6 +48,7 @@ The owner has settled these. README.md gives each one's limit.
     path. So without `--exclude`, none is.
 15. A rename never passes suspicion to a healthy file that its name, time and contents identify, except
     at a suspect's path.
+16. A file that's cut short where it lies keeps its good sums, whatever happens to its twins.
 
 ## Other rules
 - Only regular files are checked. Links aren't followed, and are counted as skipped, like pipes,
@@ -97,6 +102,10 @@ The owner has settled these. README.md gives each one's limit.
 - A still missing file stays so while its folder can't be seen. A file at its path that can't be read
   is UNREADABLE, and no longer missing. The scan that finds a known file moved onto its path counts
   it as still missing for the last time.
+- A file that would be damage to the entry at its path keeps that entry, unless it's a known file that
+  has moved there. That takes the other entry's time, where the two differ. Or it takes its contents,
+  and either its time or a first block that isn't the old file's. Any clue will do if the old file has
+  moved intact, and has no recorded twin.
 - If a file was copied and then changed in place, the twin is a copy and not a move.
 - An empty file is never a copy, and has only moved if it kept its name or its time. At the path of
   a file that hasn't moved away, it's that file cut short, unless it brought another time with it.

@@ -1,4 +1,5 @@
 // Matches old entries to present files.
+import system { FileTime }
 import ./manifest { Entry }
 import ./moves
 import ./pairing { Pairing }
@@ -21,12 +22,41 @@ pub fn pair_up(entries: [Entry], files: [File]) -> Pairing {
     }
   }
 
-  var pairs = Pairing.new(entries.size, files.size)
-  occupants = find_occupants(entries, files)
-  for entry, occupant in occupants {
-    if occupant is some(file) and has_stayed(entries[entry], files[file]) { pairs.add(entry, file) }
+  claim every entry in entries {
+    every f, file in files {
+      if entry.path == file.path and verdicts.judge(entry, file).is_damage {
+        result.entry_of[f] is not none or verdicts.is_known(file, entries)
+      }
+    }
   }
 
+  var settled = Pairing.new(entries.size, files.size)
+  occupants = find_occupants(entries, files)
+  for entry, occupant in occupants {
+    if occupant is some(file) and has_stayed(entries[entry], files[file]) {
+      settled.add(entry, file)
+    }
+  }
+
+  // A file that looks harmed where it lies keeps its entry, unless the moves show it to be another
+  // file. Settling it frees whatever that entry was paired with, so they're then followed again.
+  harmed = find_harmed(settled, entries, files, occupants)
+  spec stayed = settled
+  prove every e, partner in stayed.file_of { partner is none or partner == occupants[e] }
+  loop {
+    invariant settled.extends(stayed)
+
+    pairs = pair_the_rest(settled, entries, files, occupants)
+    wronged = find_wronged(harmed, pairs, entries, files)
+    if wronged.is_empty() { return pairs }
+    for (entry, file) in wronged { settled.add(entry, file) }
+  }
+}
+
+fn pair_the_rest(settled: Pairing, entries: [Entry], files: [File], occupants: [Size?]) -> Pairing {
+  claim result.extends(settled)
+
+  var pairs = copy settled
   moves.follow(edit pairs, entries, files, occupants)
 
   // What still shares a path was changed in place.
@@ -35,6 +65,89 @@ pub fn pair_up(entries: [Entry], files: [File]) -> Pairing {
   }
 
   pairs
+}
+
+// Returns each free entry whose path has a file that would be damage to it, and that file. One with
+// the time and contents of another free entry is left out, since that one has moved there intact.
+fn find_harmed(
+  settled: Pairing,
+  entries: [Entry],
+  files: [File],
+  occupants: [Size?],
+) -> List<(Size, Size)> {
+  require occupants.size == entries.size, settled.file_of.size == entries.size
+  claim every e, occupant in occupants {
+    if occupant is some(f) and f < files.size and verdicts.judge(entries[e], files[f]).is_damage {
+      settled.file_of[e] is not none or result.has((e, f)) or verdicts.is_known(files[f], entries)
+    }
+  }
+
+  var free = Map<(FileTime, u64), Size>()
+  for position, entry in entries {
+    if settled.file_of[position] is none {
+      free[(entry.modified, entry.contents.fingerprint())] = position
+    }
+  }
+
+  var harmed = List<(Size, Size)>()
+  for entry, occupant in occupants {
+    if occupant is some(file)
+        and settled.file_of[entry] is none
+        and verdicts.judge(entries[entry], files[file]).is_damage
+        and not is_intact(files[file], entries, free) {
+      harmed.push((entry, file))
+    }
+  }
+
+  harmed
+}
+
+// `positions` has some of the entries, by time and fingerprint.
+fn is_intact(file: File, entries: [Entry], positions: Map<(FileTime, u64), Size>) -> Bool {
+  claim not result or verdicts.is_known(file, entries)
+
+  :summed(now) = file.reading else return false
+  origin = positions.get((file.stamp.modified, now.fingerprint())) else return false
+  file.stamp.size > 0
+    and entries[origin].modified == file.stamp.modified
+    and entries[origin].contents == now
+}
+
+// Returns those of the `harmed` that were parted without good reason.
+fn find_wronged(
+  harmed: [(Size, Size)],
+  pairs: Pairing,
+  entries: [Entry],
+  files: [File],
+) -> List<(Size, Size)> {
+  claim if result.is_empty() {
+    every (_, file) in harmed { pairs.entry_of[file] is not none }
+  }
+
+  parted = harmed.filter(((entry, file)) => pairs.file_of[entry] != file)
+  if parted.is_empty() { return [] }
+
+  var holders = Map<u64, Int>()
+  for entry in entries { holders.increment(entry.contents.fingerprint()) }
+  parted.filter(((position, file)) => {
+    other = pairs.entry_of[file] else return true
+    owner = entries[position]
+
+    // If the entry has a twin, a good file elsewhere may be the twin's.
+    has_left = pairs.file_of[position] is some(moved)
+      and files[moved].reading is :summed(now)
+      and now == owner.contents
+      and holders[now.fingerprint()] == 1
+    not (has_left or came_from(entries[other], files[file], owner))
+  })
+}
+
+// Whether the file shows by itself that it's this entry's, and not what's left of its path's owner:
+// it has brought another time, or it has the entry's contents and not the owner's first block.
+fn came_from(entry: Entry, file: File, owner: Entry) -> Bool {
+  :summed(now) = file.reading else return false
+  (file.stamp.modified == entry.modified and entry.modified != owner.modified)
+    or (now == entry.contents and now.size > 0 and now.sums.first() != owner.contents.sums.first())
 }
 
 pub fn pair_by_path(entries: [Entry], files: [File]) -> Pairing {

@@ -215,10 +215,13 @@ fn movable(free: [Candidate], targets: [Candidate], owners: Map<Size, Size>) -> 
   stamps = Sightings(free, :stamp)
   missing = Sightings(free.filter(entry => entry.is_missing), :stamp_and_name)
   sums = Sightings(free, :sums_alone)
+  suspects = Sightings(free, :suspect)
   var stayed = Set<Size>()
   for target in targets {
     owner = owners.get(target.position) else continue
-    if not (stamps.has(target) or missing.has(target) or sums.has(target)) { stayed.add(owner) }
+    if not (stamps.has(target) or missing.has(target) or sums.has(target) or suspects.has(target)) {
+      stayed.add(owner)
+    }
   }
 
   filled = targets.filter(target => target.stamp.size > 0)

@@ -141,6 +141,32 @@ test "a file that's cut where it lies isn't called new because its twin has move
     == ["{album}>{album} cut_short", "{spare}/v>{spare}2/v damaged"].sorted()
 }
 
+test "nor does it lose its sums to a rotten copy, or to a deleted file that it's now like" {
+  video = noise(70_000)
+  expect story([entry("a", video)], [file("a", "", time: 2), file("b", flipped(video, [0]))])
+    == "a>a cut_short, b new"
+
+  expect story([entry("a", video), entry("b", video[..512])], [file("a", video[..512], time: 2)])
+    == "a>a cut_short, b missing"
+}
+
+test "a small file that's moved onto a large one's path isn't taken for its stub" {
+  (video, time) = (noise(70_000), each(1, 2))
+  before = [entry("a", video), entry("b", "note", time: each(1, 2))]
+  expect story(before, [file("a", "note", time), file("b", video)]) == "b>a moved, a>b moved"
+  expect story(before, [file("a", "note", time)]) == "b>a moved, a missing"
+  expect story(
+    [before[0], suspect_entry("b", "good", "note")],
+    [file("a", "note", time), file("c", video)],
+  ) == "b>a damaged, a>c moved"
+}
+
+test "files from one archive can all move along, to make room for a new one" {
+  before = [entry("a", "A"), entry("b", "BB"), entry("c", "CCC")]
+  after = [file("a", "next", time: 2), file("b", "A"), file("c", "BB"), file("d", "CCC")]
+  expect story(before, after) == "a>a edited, b copies a, b>c moved, c>d moved"
+}
+
 test "an exact copy isn't called damaged because a file like it was deleted or edited" {
   before = [entry("a", "gold"), entry("b", "good")]
   copies = [file("b", "good"), file("c", "good")]
