@@ -138,6 +138,34 @@ test "a video that's cut to a stub keeps its sums, though it has a new time" wit
   })
 }
 
+// Gives a file in the folder a time of 10.57 s.
+fn give_fine_time(path: Str) {
+  main_host().run_function(() => {
+    at = FileTime.from_seconds(10, 570_000_000)
+    file_details.set_metadata(io.Folder.open_to_edit("top"), path, modified: at)
+  })
+}
+
+test "rot is found in a copy of the folder that has rounded its times" with scenarios {
+  with_recorded_folder(() => {
+    for path in ["notes", "pics/a.jpg"] { give_fine_time(path) }
+    expect run_command("scan top").exit_code == 0
+    time = each(10, 11, 12)
+    put("notes", "first", time)
+    put("pics/a.jpg", flipped(photo, [600]), time)
+    expect run_command("scan top") == prints(1, [
+      "touched     notes",
+      "DAMAGED     pics/a.jpg",
+      "              bytes 512-1023 changed",
+      "2 files now, 2 before: 1 touched, 1 damaged",
+    ])
+
+    put("pics/a.jpg", photo, time)
+    expect run_command("scan top")
+      == prints(0, ["restored    pics/a.jpg", "2 files now, 2 before: 1 unchanged, 1 restored"])
+  })
+}
+
 test "a file that rots while it's away for some scans is damaged when it's back" with scenarios {
   with_recorded_folder(() => {
     remove_file("top/pics/a.jpg")

@@ -1,3 +1,4 @@
+import system { FileTime }
 import ./samples { entry, file, flipped, noise, suspect_entry, unreadable_file }
 
 fn verdict_on(was: [u8], now: [u8], time: Int) -> Verdict {
@@ -60,4 +61,19 @@ test "damage keeps the good sums under the file's new path, and an edit replaces
   good = entry("a", "good")
   expect next_entry(good, file("b", "gold"), :damaged) == suspect_entry("b", "good", "gold")
   expect next_entry(good, file("a", "gold", time: 2), :edited) == entry("a", "gold", time: 2)
+}
+
+// The entry has a time of 10.57 s.
+fn verdict_at(take now: File, millis: Int) -> Verdict {
+  now.stamp.modified = FileTime.from_nanos(millis * 1_000_000)
+  judge(Entry { ..entry("a", "good"), modified: FileTime.from_seconds(10, 570_000_000) }, now)
+}
+
+test "a time that was only rounded counts as unchanged, with the same path and size" {
+  rounded = each(10_000, 10_500, 10_600, 11_000, 12_000)
+  expect verdict_at(file("a", "gold"), rounded) == :damaged
+  expect verdict_at(file("a", "good"), rounded) == :touched
+  expect verdict_at(each(file("a", "golden"), file("a", "go"), file("b", "gold")), rounded)
+    == :edited
+  expect verdict_at(file("a", "gold"), each(9_000, 10_400, 10_580)) == :edited
 }
