@@ -83,6 +83,15 @@ pub fn compare(entries: [Entry], files: [File]) -> List<Finding> {
     }
   }
 
+  // So is one whose time was only rounded, unless it's a known file that was put at that path.
+  claim every e, entry in entries {
+    every f, file in files {
+      if verdicts.changed_under_rounding(entry, file) and not verdicts.is_known(file, entries) {
+        result[f] == :paired(e, f, :damaged)
+      }
+    }
+  }
+
   // A file that looks damaged or cut short where it lies is never taken for a new one.
   claim every entry in entries {
     every f, file in files {

@@ -323,7 +323,9 @@ spec fn follows_report(sifted: Sifted, next: [Entry]) -> Bool {
 
 spec fn has_rotted(entry: Entry, sifted: Sifted) -> Bool {
   any file in sifted.seen.files {
-    file.path == entry.path and verdicts.changed_silently(entry, file)
+    (file.path == entry.path and verdicts.changed_silently(entry, file))
+      or (verdicts.changed_under_rounding(entry, file)
+        and not verdicts.is_known(file, sifted.entries))
   }
 }
 

@@ -1,4 +1,5 @@
 // Says what has happened to one file, given its entry in the manifest and what was read now.
+import system { FileTime }
 import ./blocks { Contents }
 import ./manifest { Entry, Standing }
 import ./reading { File }
@@ -29,6 +30,27 @@ pub spec fn changed_silently(entry: Entry, file: File) -> Bool {
     and file.stamp.modified == entry.modified
 }
 
+// Whether `now` is `was` rounded, up or down, to two seconds, one second, a tenth and so on.
+spec fn is_rounded(was: FileTime, now: FileTime) -> Bool {
+  from = was.seconds * 1_000_000_000 + was.subsecond_nanos
+  to = now.seconds * 1_000_000_000 + now.subsecond_nanos
+  any unit in [
+    2_000_000_000, 1_000_000_000, 100_000_000, 10_000_000, 1_000_000, 100_000, 10_000, 1_000, 100,
+    10, 1,
+  ] {
+    to == from.floor_div(unit) * unit or to == from.ceil_div(unit) * unit
+  }
+}
+
+// The file has its entry's path and size, but other contents, and its time was at most rounded.
+pub spec fn changed_under_rounding(entry: Entry, file: File) -> Bool {
+  file.reading is :summed(now)
+    and now != entry.contents
+    and now.size == entry.contents.size
+    and file.path == entry.path
+    and is_rounded(entry.modified, file.stamp.modified)
+}
+
 pub spec fn has_good_contents(entry: Entry, file: File) -> Bool {
   file.reading is :summed(now) and now == entry.contents
 }
@@ -53,7 +75,9 @@ pub spec fn is_fair(verdict: Verdict, entry: Entry, file: File) -> Bool {
 
   // A file is called intact just if it has the recorded contents.
   if has_good_contents(entry, file) { return verdict is :unchanged | :touched | :moved | :restored }
-  if changed_silently(entry, file) { return verdict is :damaged }
+  if changed_silently(entry, file) or changed_under_rounding(entry, file) {
+    return verdict is :damaged
+  }
 
   // No time makes an edit of a large file's stub.
   if entry.contents.size >= 65_536 and now.size < 512 { return verdict is :cut_short }
