@@ -29,7 +29,8 @@ The owner has settled these. README.md gives each one's limit.
 3. Every old entry and every present file is accounted for exactly once. An excluded folder stands
    for all the files in it.
 4. A file whose bytes are intact is never called damaged, and nor is a healthy one that I edited. This
-   bends for the settled answers above, and for a large file that's left with under 512 bytes.
+   bends for the settled answers above, for a large file that's left with under 512 bytes, and for an
+   edit that rule 17 takes for rot.
 5. Every damaged byte is inside a listed range, and a healthy duplicate has the good sums.
 6. My files are never changed. Apart from `rescue`'s OUT, only the manifest is written, whole or not
    at all, and a manifest that is itself damaged is never trusted or replaced.
@@ -49,6 +50,7 @@ The owner has settled these. README.md gives each one's limit.
 15. A rename never passes suspicion to a healthy file that its name, time and contents identify, except
     at a suspect's path.
 16. A file that's cut short where it lies keeps its good sums, whatever happens to its twins.
+17. A time that was only rounded never hides rot in a file that kept its path and size.
 
 ## Other rules
 - Only regular files are checked. Links aren't followed, and are counted as skipped, like pipes,
@@ -105,7 +107,8 @@ The owner has settled these. README.md gives each one's limit.
 - A file that would be damage to the entry at its path keeps that entry, unless it's a known file that
   has moved there. That takes the other entry's time, where the two differ. Or it takes its contents,
   and either its time or a first block that isn't the old file's. Any clue will do if the old file has
-  moved intact, and has no recorded twin.
+  moved intact, and has no recorded twin. But a file with the entry's size and a rounded time has only
+  moved there if it has the other entry's exact time and contents.
 - If a file was copied and then changed in place, the twin is a copy and not a move.
 - An empty file is never a copy, and has only moved if it kept its name or its time. At the path of
   a file that hasn't moved away, it's that file cut short, unless it brought another time with it.

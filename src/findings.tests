@@ -6,12 +6,12 @@ fn after_scan(entries: [Entry], files: [File]) -> List<Entry> {
 
 test "entries and files are paired by path, and the rest are missing or added" {
   entries = [entry("a", "1"), entry("b", "22"), entry("d", "333")]
-  files = [file("b", "22"), file("c", "4444"), file("d", "334", time: 2)]
+  files = [file("b", "22"), file("c", "4444"), file("d", "334", time: 3)]
   expect compare(entries, files)
     == [:paired(1, 0, :unchanged), :added(1), :paired(2, 2, :edited), :missing(0)]
 
   expect after_scan(entries, files)
-    == [missing_entry("a", "1"), entry("b", "22"), entry("c", "4444"), entry("d", "334", time: 2)]
+    == [missing_entry("a", "1"), entry("b", "22"), entry("c", "4444"), entry("d", "334", time: 3)]
 }
 
 test "a damaged file's good sums outlast a touch, a failed read and its removal" {

@@ -29,7 +29,7 @@ data World { truths: Map<Text, Truth> = Map(), entries: List<Entry> = [], clock:
 
 // Every text has the same size, and each write or rot makes one that's new.
 fn World.apply(edit self, step: Step) {
-  @clock += 1
+  @clock += 2  // No even second is a rounding of another, which would make an edit look like rot.
   fresh = @clock.zero_pad(8)
   match step {
     :write(name) => @truths[name.path] = Truth { text: fresh, time: @clock }

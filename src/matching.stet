@@ -30,6 +30,14 @@ pub fn pair_up(entries: [Entry], files: [File]) -> Pairing {
     }
   }
 
+  claim every e, entry in entries {
+    every f, file in files {
+      if verdicts.changed_under_rounding(entry, file) and not verdicts.is_known(file, entries) {
+        result.file_of[e] == f
+      }
+    }
+  }
+
   var settled = Pairing.new(entries.size, files.size)
   occupants = find_occupants(entries, files)
   for entry, occupant in occupants {
@@ -121,7 +129,10 @@ fn find_wronged(
   files: [File],
 ) -> List<(Size, Size)> {
   claim if result.is_empty() {
-    every (_, file) in harmed { pairs.entry_of[file] is not none }
+    every (entry, file) in harmed {
+      pairs.file_of[entry] == file
+        or (pairs.entry_of[file] is not none and not has_size_of(entries[entry], files[file]))
+    }
   }
 
   parted = harmed.filter(((entry, file)) => pairs.file_of[entry] != file)
@@ -132,6 +143,7 @@ fn find_wronged(
   parted.filter(((position, file)) => {
     other = pairs.entry_of[file] else return true
     owner = entries[position]
+    if has_size_of(owner, files[file]) { return true }  // Its time was only rounded.
 
     // If the entry has a twin, a good file elsewhere may be the twin's.
     has_left = pairs.file_of[position] is some(moved)
@@ -140,6 +152,10 @@ fn find_wronged(
       and holders[now.fingerprint()] == 1
     not (has_left or came_from(entries[other], files[file], owner))
   })
+}
+
+fn has_size_of(entry: Entry, file: File) -> Bool {
+  file.reading is :summed(now) and now.size == entry.contents.size
 }
 
 // Whether the file shows by itself that it's this entry's, and not what's left of its path's owner:

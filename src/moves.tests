@@ -28,7 +28,7 @@ test "files can swap, or move along a chain, or replace one another" {
 
 test "a backup doesn't hide what then happened to the original" {
   before = [entry("a", "good")]
-  expect story(before, [file("a", "gold", time: 2), file("b", "good")]) == "a>a edited, b copies a"
+  expect story(before, [file("a", "gold", time: 3), file("b", "good")]) == "a>a edited, b copies a"
   expect story(before, [file("a", "gold"), file("b", "good")]) == "a>a damaged, b copies a"
   expect story(before, [file("a", "", time: 2), file("b", "good")]) == "a>a cut_short, b copies a"
 }
@@ -44,7 +44,7 @@ test "damage is found in a file that has also moved" {
 }
 
 test "damage is found in a file that was moved aside for a new one" {
-  expect story([entry("a", "good")], [file("a", "next", time: 2), file("b", "gold")])
+  expect story([entry("a", "good")], [file("a", "next", time: 3), file("b", "gold")])
     == "a new, a>b damaged"
 }
 
@@ -167,11 +167,26 @@ test "files from one archive can all move along, to make room for a new one" {
   expect story(before, after) == "a>a edited, b copies a, b>c moved, c>d moved"
 }
 
+test "a rounded time doesn't let rot pass for another file, and only counts in place" {
+  // A time of 1 s is rounded to 0 or 2 by a disk that keeps even seconds.
+  rotten = file("a", "gold", time: each(0, 2))
+  gone = each(entry("b", "gold", time: 5), entry("b", "glad", time: 2))
+  expect story([entry("a", "good"), gone], [rotten, file("c", "good")])
+    == "a>a damaged, c copies a, b missing"
+  expect story([missing_entry("a", "good")], [rotten]) == "a>a damaged"
+  expect story([entry("b", "good")], [rotten]) == "a new, b missing"
+}
+
+test "frames of one size that were taken a second apart can still be renumbered" {
+  before = [entry("1", "one"), entry("2", "two", time: 2)]
+  expect story(before, [file("0", "one"), file("1", "two", time: 2)]) == "1>0 moved, 2>1 moved"
+}
+
 test "an exact copy isn't called damaged because a file like it was deleted or edited" {
   before = [entry("a", "gold"), entry("b", "good")]
   copies = [file("b", "good"), file("c", "good")]
   expect story(before, copies) == "b>b unchanged, c copies b, a missing"
-  expect story(before, [file("a", "next", time: 2)] + copies)
+  expect story(before, [file("a", "next", time: 3)] + copies)
     == "a>a edited, b>b unchanged, c copies b"
 
   expect story(
@@ -216,13 +231,13 @@ test "names still decide where the blocks don't" {
 test "a missing file that turns up is judged as if no scan had missed it" {
   before = [each(entry("x/a", "good"), missing_entry("x/a", "good"))]
   expect story(before, [file("x/a", "good", time: 2)]) == "x/a>x/a touched"
-  expect story(before, [file("x/a", "next", time: 2)]) == "x/a>x/a edited"
+  expect story(before, [file("x/a", "next", time: 3)]) == "x/a>x/a edited"
   expect story(before, [file("x/a", "go")]) == "x/a>x/a cut_short"
   expect story(before, [file("b", "good", time: 2), file("c", "good", time: 3)])
     == "x/a>b moved, c copies x/a"
 
   expect story(before, [file("y/a", "gold")]) == "x/a>y/a damaged"
-  expect story(before, [file("x/a", "next", time: 2), file("y/a", "gold")])
+  expect story(before, [file("x/a", "next", time: 3), file("y/a", "gold")])
     == "x/a new, x/a>y/a damaged"
 
   expect story(before + [entry("y/a", "other", time: 2)], [file("y/a", "gold")])
@@ -238,7 +253,7 @@ test "but with another path and other contents, it needs its name, size and time
   expect story(before, [each(file("y/a", good[..2_000]), file("y/a", rotten, time: 2))])
     == "y/a new, x/a missing"
 
-  expect story(before, [file("x/a", "next", time: 2), file("y/b", rotten)])
+  expect story(before, [file("x/a", "next", time: 3), file("y/b", rotten)])
     == "x/a>x/a edited, y/b new"
 
   expect story(before + [entry("y/b", "B", time: 2)], [

@@ -106,8 +106,22 @@ pub fn judge(entry: Entry, file: File) -> Verdict {
     return :cut_short
   }
 
-  if has_same_time or entry.standing is :suspect(_) { :damaged } else { :edited }
+  is_in_place = file.path == entry.path and now.size == entry.contents.size
+  has_old_time =
+    has_same_time or (is_in_place and could_round_to(entry.modified, file.stamp.modified))
+  if has_old_time or entry.standing is :suspect(_) { :damaged } else { :edited }
 }
+
+// In nanoseconds, what a disk or an archive may round times to. FAT's is two seconds.
+const ticks: List<Int> = [2_000_000_000] + List.filled_by(10, digits => 10.pow(9 - digits))
+
+fn could_round_to(was: FileTime, now: FileTime) -> Bool {
+  claim result == is_rounded(was, now)
+
+  ticks.any(tick => nanos(now) % tick == 0 and (nanos(now) - nanos(was)).abs() < tick)
+}
+
+fn nanos(time: FileTime) -> i128 { i128(time.seconds) * 1_000_000_000 + time.subsecond_nanos }
 
 pub spec fn is_fair_to_backup(verdict: Verdict, entry: Entry, file: File) -> Bool {
   if file.reading is not :summed(_) { return verdict is :unreadable }

@@ -7,8 +7,8 @@ fn verdict_on(was: [u8], now: [u8], time: Int) -> Verdict {
 
 expect verdict_on("good", "good", time: 1) == :unchanged
 expect verdict_on("good", "good", time: 2) == :touched
-expect verdict_on("good", "gold", time: 2) == :edited
-expect verdict_on("good", "gold", time: 0) == :edited
+expect verdict_on("good", "gold", time: 3) == :edited
+expect verdict_on("good", "gold", time: -1) == :edited
 expect verdict_on("good", "gold", time: 1) == :damaged
 expect verdict_on("good", "goods", time: 1) == :damaged
 expect judge(entry("a", "good"), file("b", "good")) == :moved
@@ -76,4 +76,13 @@ test "a time that was only rounded counts as unchanged, with the same path and s
   expect verdict_at(each(file("a", "golden"), file("a", "go"), file("b", "gold")), rounded)
     == :edited
   expect verdict_at(file("a", "gold"), each(9_000, 10_400, 10_580)) == :edited
+}
+
+test "rounding is recognized to any digit, before 1970, and at the ends of time" {
+  seconds = each(-11, 0, 1_800_000_001, Int.min_value(), Int.max_value() - 1)
+  was = FileTime.from_seconds(seconds, 123_456_789)
+  expect could_round_to(was, FileTime.from_seconds(seconds, each(0, 123_456_700, 123_456_790)))
+  expect could_round_to(was, FileTime.from_seconds(seconds + 1))
+  expect not could_round_to(was, FileTime.from_seconds(seconds, each(123_456_788, 123_456_900)))
+  expect not could_round_to(was, FileTime.from_seconds(each(-13, 3, Int.max_value() - 3)))
 }
