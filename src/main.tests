@@ -443,6 +443,28 @@ test "only check takes --backup" with scenarios {
   })
 }
 
+test "a scan of a backup is refused the original's own manifest, and a check isn't" with scenarios {
+  scenarios.run(main, autostart: false, () => {
+    put_in("photos", "a", 1, "hello\n")
+    put_in("photos", "b", 1, "the second file\n")
+    expect run_command("init photos") == prints(0, ["2 files now, 0 before: 2 new"])
+    saved = read_file_bytes("photos/.rotcheck")
+
+    put_in("backup", "a", 5, "jello\n")
+    put_in("backup", "b", 5, "the second file\n")
+    result = run_command("scan backup --manifest photos/.rotcheck")
+    expect result.exit_code == 2
+      and result.stdout == ""
+      and result.stderr.contains("check --backup")
+    expect read_file_bytes("photos/.rotcheck") == saved
+    expect run_command("check backup --backup --manifest photos/.rotcheck") == prints(1, [
+      "DAMAGED     a",
+      "              bytes 0-5 changed",
+      "2 files now, 2 before: 1 unchanged, 1 damaged",
+    ])
+  })
+}
+
 // What the last scan found of an original, and what the backup has of it.
 type Original = sound | suspect | missing
 type BackedUp = exact | absent | elsewhere | linked | rotten | cut | grown | another_file | locked
