@@ -438,6 +438,12 @@ fn check_backup(place: Place, patterns: [Text]) -> Outcome {
 }
 
 fn run(options: Options) -> Outcome {
+  // Whatever the command, --manifest never gets a folder's own manifest written.
+  claim if options.manifest is some(file)
+      and (file.text() == ".rotcheck" or file.text().ends_with("/.rotcheck")) {
+    Place.save never called
+  }
+
   claim if options.command is :check(_) { Place.save never called }
   claim if succeeds and options.command is :scan(_) { survey(mode: :scan) returned _ }
   claim if succeeds and options.backup { check_backup returned _ }

@@ -465,6 +465,33 @@ test "a scan of a backup is refused the original's own manifest, and a check isn
   })
 }
 
+test "no command that saves takes a .rotcheck, however it's spelled and whether or not it's there"
+    with scenarios {
+  with_missing_and_lost(() => {
+    write_file("backup/notes", "first")
+    saved = read_file_bytes("top/.rotcheck")
+    command = each("init backup", "scan backup", "scan top", "accept backup .", "forget backup .")
+    path = each("top/.rotcheck", "./top//.rotcheck", ".rotcheck", "top/.rotcheck/", ".rotcheck/.")
+    expect run_command("{command} -m {path}") == refuses(
+      "a .rotcheck is only saved by runs on its own folder, without --manifest. To check a backup"
+        + " against it, run check --backup. Give a manifest that's kept apart another name (see --help)"
+    )
+
+    expect read_file_bytes("top/.rotcheck") == saved and read_file_bytes(".rotcheck") is none
+  })
+}
+
+test "other names are taken, and rescue takes a .rotcheck too" with scenarios {
+  with_damaged_folder(() => {
+    write_file("backup/notes", "first")
+    main_host().run_function(() => io.make_folders(".rotcheck"))
+    path = each("top.rotcheck", ".rotcheck.old", ".rotcheck/sums")
+    expect run_command("init backup -m {path}") == prints(0, ["1 file now, 0 before: 1 new"])
+    expect run_command("rescue backup notes --into out -m top/.rotcheck")
+      == prints(0, ["rescued     notes", "1 file: 1 rescued"])
+  })
+}
+
 // What the last scan found of an original, and what the backup has of it.
 type Original = sound | suspect | missing
 type BackedUp = exact | absent | elsewhere | linked | rotten | cut | grown | another_file | locked
