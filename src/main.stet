@@ -33,7 +33,8 @@ const failure_exit_code: u8 = 2
 // Keeps checksums for a folder, and tells edits, moves and copies apart from silent damage.
 // Exits with 1 for suspected damage, 2 if it failed, and 3 if some files couldn't be read.
 data Options {
-  // keep the manifest in this file outside FOLDER, and not in FOLDER/.rotcheck
+  // keep the manifest in this file outside FOLDER, and not in FOLDER/.rotcheck. Only check and
+  // rescue take a file of that name
   manifest: cli.File?,
   // check a backup: it has to have each recorded file's good contents at its path, with any time
   backup: Bool,
@@ -44,7 +45,10 @@ data Options {
   where not backup or command is :check(_), "--backup is only for check",
     exclude.is_empty() or command is :init(_) | :scan(_) | :check(_),
     "--exclude is only for init, scan and check",
-    exclude.all(each => excluding.is_pattern(each.text())), "a pattern can't be empty or have a /"
+    exclude.all(each => excluding.is_pattern(each.text())), "a pattern can't be empty or have a /",
+    command is :check(_) | :rescue(_, _, _)
+      or not (manifest is some(file) and is_own_manifest(file.text())),
+    "to check a backup, run check --backup. To keep a manifest apart, don't name it .rotcheck"
 
 type Command =
   | init(folder: cli.File)   // record a folder for the first time
@@ -69,6 +73,15 @@ Options is cli.Cli {
 }
 
 Rescue is cli.Cli { into as "--into OUT", from as "--from BACKUP" }
+
+// Whether the path's last name is that of the manifest that a folder keeps of itself.
+fn is_own_manifest(path: Str) -> Bool {
+  claim if path == ".rotcheck" or path.ends_with("/.rotcheck") { result }
+
+  var rest = path
+  while rest.ends_with("/") or rest.ends_with("/.") { rest = rest[..rest.size - 1] }
+  rest == walking.manifest_name or rest.ends_with("/{walking.manifest_name}")
+}
 
 data Place { folder: Path, manifest: Path, holds_manifest: Bool }
 

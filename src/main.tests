@@ -473,8 +473,8 @@ test "no command that saves takes a .rotcheck, however it's spelled and whether 
     command = each("init backup", "scan backup", "scan top", "accept backup .", "forget backup .")
     path = each("top/.rotcheck", "./top//.rotcheck", ".rotcheck", "top/.rotcheck/", ".rotcheck/.")
     expect run_command("{command} -m {path}") == refuses(
-      "a .rotcheck is only saved by runs on its own folder, without --manifest. To check a backup"
-        + " against it, run check --backup. Give a manifest that's kept apart another name (see --help)"
+      "to check a backup, run check --backup. To keep a manifest apart, don't name it .rotcheck"
+        + " (see --help)"
     )
 
     expect read_file_bytes("top/.rotcheck") == saved and read_file_bytes(".rotcheck") is none
@@ -739,7 +739,8 @@ test "a good copy doesn't lift the suspicion on an excluded file" with scenarios
 test "an excluded file that's under suspicion is no sign that its disk is mounted" with scenarios {
   with_damaged_folder(() => {
     main_host().run_function(() => io.make_folders("empty"))
-    result = run_command("scan empty -m top/.rotcheck --exclude pics")
+    write_file("sums", read_file_bytes("top/.rotcheck") else panic("the scan saved it"))
+    result = run_command("scan empty -m sums --exclude pics")
     expect result.exit_code == 2 and result.stderr.contains("Is its disk mounted?")
   })
 }
