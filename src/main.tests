@@ -1094,6 +1094,21 @@ test "a rescue goes on past what it can't read, even the folder itself" with sce
   })
 }
 
+test "a rescue goes on if a folder above its own is locked" with scenarios {
+  scenarios.run(main, autostart: false, () => {
+    put_in("disk/p", "a", 1, "first")
+    expect run_command("init disk/p -m sums").exit_code == 0
+    put_in("disk/p", "a", 1, "")
+    expect run_command("scan disk/p -m sums").exit_code == 1
+    write_file("usb/a", "first")
+    main_host().run_function(() => file_details.chmod("disk", 0))
+    expect run_command("rescue disk/p . --manifest sums --into out --from usb") == CommandResult {
+      ..prints(0, ["rescued     a", "1 file: 1 rescued"]),
+      stderr: "rotcheck: \"disk/p\": access is denied\n",
+    }
+  })
+}
+
 test "a failed write gives 2, and the other files are still rescued" with scenarios {
   with_damaged_folder(() => {
     remove_file("top/notes")
@@ -1320,5 +1335,17 @@ test "suspicion stays with the cut files when every path changes" with scenarios
       "              bytes 1024-2047 missing",
       "4 files now, 4 before: 2 moved, 2 cut short",
     ])
+  })
+}
+
+test "cut files are rescued if a file is where a folder above theirs should be" with scenarios {
+  with_cut_code(() => {
+    expect run_command("scan top -m sums").exit_code == 1
+    write_file("usb/b/init.py", counted("line", "of b.", 40))
+    write_file("usb/long.txt", counted("long", ".....", 128))
+    result = run_command("rescue top/code/long.txt/disk . --into out --from usb -m sums")
+    expect result.exit_code == 0 and result.stderr.contains("disk")
+    expect result.stdout
+      == "rescued     code/b/init.py\nrescued     code/long.txt\n2 files: 2 rescued\n"
   })
 }
