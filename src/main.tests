@@ -1094,18 +1094,78 @@ test "a rescue goes on past what it can't read, even the folder itself" with sce
   })
 }
 
-test "a rescue goes on if a folder above its own is locked" with scenarios {
+// Two files in disk/p are cut short, and usb has one of them. The manifest is kept apart.
+fn with_damaged_disk(scene: fn()) {
   scenarios.run(main, autostart: false, () => {
-    put_in("disk/p", "a", 1, "first")
+    for (path, text) in [("a", "first"), ("b", "second")] { put_in("disk/p", path, 1, text) }
     expect run_command("init disk/p -m sums").exit_code == 0
-    put_in("disk/p", "a", 1, "")
+    for path in ["a", "b"] { put_in("disk/p", path, 1, "") }
     expect run_command("scan disk/p -m sums").exit_code == 1
     write_file("usb/a", "first")
+    scene()
+  })
+}
+
+test "a rescue goes on if a folder above its own is locked" with scenarios {
+  with_damaged_disk(() => {
     main_host().run_function(() => file_details.chmod("disk", 0))
-    expect run_command("rescue disk/p . --manifest sums --into out --from usb") == CommandResult {
+    expect run_command("rescue disk/p a --manifest sums --into out --from usb") == CommandResult {
       ..prints(0, ["rescued     a", "1 file: 1 rescued"]),
       stderr: "rotcheck: \"disk/p\": access is denied\n",
     }
+  })
+}
+
+type Obstacle = locked | gone | plain_file | looping_link | dangling_link
+
+fn obstruct(path: Path, obstacle: Obstacle) {
+  main_host().run_function(() => {
+    if obstacle is not :locked { io.remove_tree(path) }
+    match obstacle {
+      :locked => file_details.chmod(path, 0)
+      :gone => {}
+      :plain_file => io.save(path, "")
+      :looping_link => file_details.make_symlink("/here/disk/p", path)
+      :dangling_link => file_details.make_symlink("nowhere", path)
+    }
+  })
+}
+
+test "whatever keeps a rescue from its folder, it says so and uses the backups" with scenarios {
+  with_damaged_disk(() => {
+    obstruct(each("disk", "disk/p"), each(Obstacle.all))
+    folder = each("disk/p", "disk/p/", "./disk/p/.", "disk/p/../p")
+    result = run_command("rescue {folder} . -m sums --into out --from usb")
+    expect CommandResult { ..result, stderr: "" } == prints(1, [
+      "rescued     a",
+      "INCOMPLETE  b",
+      "              bytes 0-5 not found",
+      "2 files: 1 rescued, 1 incomplete",
+    ])
+
+    expect result.stderr.contains("disk/p") and result.stderr.lines().size == 1
+    expect read_file_bytes("out/a") == "first".bytes
+  })
+}
+
+test "but it still refuses to write in that folder, or in a backup" with scenarios {
+  with_damaged_disk(() => {
+    obstruct(each("disk", "disk/p"), each(Obstacle.all))
+    into = each("disk/p", "disk/p/out", "usb/out")
+    result = run_command("rescue disk/p . -m sums --into {into} --from usb")
+    expect result.exit_code == 2 and result.stdout == "" and names_in("usb") == ["a"]
+  })
+}
+
+test "no failed call on the folder stops a rescue, or lets it write there" with scenarios {
+  with_damaged_disk(() => {
+    (call, into) = (each(0..=120), each("out", "disk/p/out"))
+    main_host().edit_disk(disk => disk.failing_calls = [call])
+    result = run_command("rescue disk/p a -m sums --into {into} --from usb")
+    main_host().edit_disk(disk => disk.failing_calls = [])
+    if call == 120 and into == "out" { expect result.stderr == "" }  // So no call was left out.
+    expect names_in("disk/p") == ["a", "b"]
+    if into == "out" and result.stderr.contains("disk/p") { expect result.exit_code == 0 }
   })
 }
 
