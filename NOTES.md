@@ -19,7 +19,7 @@ The owner has settled these. README.md gives each one's limit.
   kept as missing.
 - A moved file goes with an entry that has just gone, before a still missing one with the same contents.
 - A file at a still missing entry's own path is that file, and not a moved twin.
-- `rescue` goes on with the backups if it can't open FOLDER.
+- `rescue` goes on with the backups, whatever keeps it from FOLDER.
 
 ## Rules that must always hold
 1. A file whose checksums changed while its size and time didn't is reported as suspected damage, by any
@@ -121,6 +121,9 @@ The owner has settled these. README.md gives each one's limit.
 - For `rescue`, a name is exactly a recorded path even with "./" before it or "/" after it.
 - `rescue` opens every source, but only reads the blocks that it still needs. So it names each source
   that can't be opened, but a read error only if it meets one. It names each once.
+- If FOLDER can't be reached, `rescue` takes `--manifest` and OUT to be outside it, provided that their
+  own paths can be followed. So it can't notice an OUT that gets into FOLDER by another way, as from a
+  working folder that's below the locked one.
 - A manifest in FOLDER or a BACKUP is a source like any other file.
 - After a failed write, `rescue` names the file on standard error and goes on with the others. It then
   prints no report. If one chosen path is a folder of another, OUT can't hold both, and that's a failed

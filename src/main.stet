@@ -85,14 +85,31 @@ fn is_own_manifest(path: Str) -> Bool {
 
 data Place { folder: Path, manifest: Path, holds_manifest: Bool }
 
-fn Place.new(folder: Path, elsewhere: Path?) -> Place {
+fn Place.new(folder: Path, elsewhere: Path?, needs_folder: Bool) -> Place {
   manifest = elsewhere
     else return Place { folder, manifest: "{folder}/{walking.manifest_name}", holds_manifest: true }
-  if io.is_within(manifest, folder) {
+  is_inside = if needs_folder {
+    io.is_within(manifest, folder)
+  } else {
+    is_seen_within(manifest, folder)
+  }
+
+  if is_inside {
     fail error.other("--manifest has to be outside the folder. To keep it inside, leave that out")
   }
 
   Place { folder, manifest, holds_manifest: false }
+}
+
+// This is `io.is_within` for a folder whose disk may have died. A path that can be followed to its
+// end is taken to be outside a folder that can't be reached.
+fn is_seen_within(path: Path, folder: Path) -> Bool {
+  io.is_within(path, folder) catch _ {
+    _ = io.is_within(path, path)  // This fails if the trouble is on the way to the path.
+
+    // A dying disk may answer now, and the path may then have led through it.
+    io.is_within(path, folder) catch _ { false }
+  }
 }
 
 // Runs that write take turns, so that none saves over what another has just recorded.
@@ -226,8 +243,15 @@ spec fn is_outside(into: Path, root: Path) -> Bool {
   }
 }
 
+// Whether OUT's own path could be followed, but it couldn't be compared with the folder's.
+spec fn is_out_of_reach(into: Path, folder: Path) -> Bool {
+  (any io.is_within(path, root) returned _ { identical(path, into) and identical(root, into) })
+    and any io.is_within(path, root) failed { identical(path, into) and identical(root, folder) }
+}
+
 spec fn is_apart(into: Path, folder: Path, backups: [Path]) -> Bool {
-  is_outside(into, folder) and every backup in backups { is_outside(into, backup) }
+  (is_outside(into, folder) or is_out_of_reach(into, folder))
+    and every backup in backups { is_outside(into, backup) }
 }
 
 fn rescue(place: Place, names: [Text], into: Path, backups: [Path]) -> Outcome {
@@ -290,7 +314,7 @@ fn open_roots(folder: Path, backups: [Path]) -> List<io.Folder> {
 }
 
 fn open_output(into: Path, folder: Path, backups: [Path]) -> io.Folder {
-  if io.is_within(into, folder) or backups.any(backup => io.is_within(into, backup)) {
+  if is_seen_within(into, folder) or backups.any(backup => io.is_within(into, backup)) {
     fail error.other("--into has to be outside the folder and every backup")
   }
 
@@ -472,7 +496,11 @@ fn run(options: Options) -> Outcome {
     | :accept(folder, _)
     | :forget(folder, _)
     | :rescue(folder, _, _) = options.command
-  place = Place(folder.path(), options.manifest?.path())
+  place = Place(
+    folder.path(),
+    options.manifest?.path(),
+    needs_folder: options.command is not :rescue(_, _, _),
+  )
   patterns = options.exclude.map(pattern => pattern.text())
   match options.command {
     :init(_) => init(place, patterns)
