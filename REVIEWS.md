@@ -1,5 +1,8 @@
 # Reviews
 
+Bugs 1, 3 and 5 have since been fixed, and a copy that rounds the times no longer hides rot. Bugs 2, 4,
+6, 7 and 8 are open.
+
 ## 2027-01-07, of bc266fe
 
 Four bugs were found, all in the built program. The program wasn't changed.
