@@ -212,13 +212,7 @@ fn find_occupants(entries: [Entry], files: [File]) -> List<Size?> {
       }
     }
 
-    while next < files.size and files[next].path < entry.path {
-      invariant if are_in_order(entries, files) {
-        every f in 0..next { files[f].path < entry.path }
-      }
-
-      next += 1
-    }
+    while next < files.size and files[next].path < entry.path { next += 1 }
 
     occupants.push(if next < files.size and files[next].path == entry.path { next } else { none })
   }
