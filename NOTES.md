@@ -96,7 +96,7 @@ The owner has settled these. README.md gives each one's limit.
 - A moved file with the contents that a suspect last had may have a healthy entry's too. An entry with
   its name and time comes first, then a suspect with its name, then any entry with its time, and then a
   healthy one with its name. The healthy entry wins a tie. A copy that has a healthy entry's name, time
-  and contents is only taken for a suspect of that name.
+  and contents is only taken for a suspect of that name that last had those contents.
 - A still missing entry only keeps a moved file from its twin that has just gone if it fits the file
   better, and the twin has another file to go with, even a damaged one. A LOST entry counts as just
   gone, however long ago that was. An empty twin still needs the file's name or time.
