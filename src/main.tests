@@ -1409,3 +1409,76 @@ test "cut files are rescued if a file is where a folder above theirs should be" 
       == "rescued     code/b/init.py\nrescued     code/long.txt\n2 files: 2 rescued\n"
   })
 }
+
+test "cuts, copies and an odd name are reported, and then accepted one by one" with scenarios {
+  scenarios.run(main, autostart: false, () => {
+    put("a.txt", numbered("a", 1_280))
+    put("docs/b.txt", numbered("b", 1_120))
+    put("notes", "first\n")
+    put("odd\tname", "an odd name\n")
+    put("blank", "")
+    expect run_command("init top") == prints(0, ["5 files now, 0 before: 5 new"])
+    expect run_command("init top")
+      == refuses(`"top/.rotcheck" already exists. To bring it up to date, run rotcheck scan`)
+
+    put("a.txt", numbered("a", 1_024), time: 3)
+    put("docs/b.txt", numbered("b", 512), time: 3)
+    put("notes", "first, and more\n", time: 3)
+    for path in ["odd\tname", "another blank"] { put(path, "", time: 3) }
+    for number in 1..=6 { put("spare/{number}", numbered("a", 1_280), time: 3) }
+    duplicates: List<Str> = [
+      "              healthy duplicate: spare/1",
+      "              healthy duplicate: spare/2",
+      "              healthy duplicate: spare/3",
+      "              healthy duplicate: spare/4",
+      "              healthy duplicate: spare/5",
+      "              and 1 more",
+    ]
+
+    cuts: List<Str> = [
+      "CUT SHORT   docs/b.txt",
+      "              bytes 512-1119 missing",
+      `CUT SHORT   $'odd\x09name'`,
+      "              bytes 0-11 missing",
+    ]
+
+    changes: List<Str> = [
+      "new         another blank",
+      "copied      spare/1 (from a.txt)",
+      "copied      spare/2 (from a.txt)",
+      "copied      spare/3 (from a.txt)",
+      "copied      spare/4 (from a.txt)",
+      "copied      spare/5 (from a.txt)",
+      "copied      spare/6 (from a.txt)",
+      "edited      notes",
+      "CUT SHORT   a.txt",
+      "              bytes 1024-1279 missing",
+    ]
+
+    summary = "12 files now, 5 before: 1 unchanged, 1 new, 6 copied, 1 edited, 3 cut short"
+    expect run_command("scan top") == prints(1, changes + duplicates + cuts + [summary])
+
+    put("a.txt", concat([numbered("a", 1_280, [600]), "more\n"]), time: 5)
+    damage: List<Str> = [
+      "DAMAGED     a.txt",
+      "              bytes 512-1023 changed",
+      "              bytes 1024-1279 unchecked",
+      "              bytes 1280-1284 added",
+    ]
+
+    expect run_command("scan top") == prints(
+      1,
+      cuts + damage + duplicates + ["12 files now, 12 before: 9 unchanged, 2 cut short, 1 damaged"],
+    )
+
+    expect run_command("accept top docs notes")
+      == refuses("no scan has recorded damage at notes, so nothing was accepted")
+    expect run_command("accept top 'odd\tname' ./docs/")
+      == prints(0, ["accepted    docs/b.txt", `accepted    $'odd\x09name'`])
+    expect run_command("check top")
+      == prints(1, damage + duplicates + ["12 files now, 12 before: 11 unchanged, 1 damaged"])
+
+    write_file("top/.rotcheck", "ROTCHECK and then what isn't a manifest\n")
+    expect run_command("scan top") == refuses(`"top/.rotcheck": the manifest itself is damaged`)
+  })
+}
