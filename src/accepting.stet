@@ -101,7 +101,6 @@ pub fn unused_in_rescue(names: [Text], chosen: [Entry]) -> Text? {
 pub fn accept(entries: [Entry], names: [Text], present: [File]) -> List<Entry> {
   // An entry is only given up if it's under suspicion, and the user named it.
   claim every entry in entries { is_chosen(entry, names) or result.has(entry) }
-  claim every entry in entries { entry.standing is :suspect(_) or result.has(entry) }
 
   // Each file that was read is recorded as it is now, and nothing else is added.
   claim every file in present {

@@ -17,6 +17,7 @@ import cursor { Cursor }
 import system { FileTime }
 import xxh
 import ./blocks { Contents }
+import ./reading { Stamp }
 
 pub const magic = "ROTCHECK"
 pub const checksum_size = 8
@@ -30,6 +31,17 @@ pub data Entry {
   modified: FileTime,
   contents: Contents,
   standing: Standing = :sound,
+}
+
+// The size and time that the good version had.
+pub fn Entry.stamp(self) -> Stamp { Stamp { size: @contents.size, modified: @modified } }
+
+// Returns the last name in a path.
+pub fn name_of(path: [u8]) -> [u8] {
+  claim not result.has('/') and (path == result or path.ends_with(['/'] + result))
+
+  (before, after) = path.cut_last('/')
+  after else before
 }
 
 pub type Standing =

@@ -51,7 +51,7 @@ fn Candidate.of_entry(position: Size, entry: Entry) -> Candidate {
   good = entry.contents.fingerprint()
   Candidate {
     position,
-    stamp: Stamp { size: entry.contents.size, modified: entry.modified },
+    stamp: entry.stamp(),
     name: name_fingerprint(entry.path),
     good,
     last_seen: entry.standing.last_seen(),
@@ -75,10 +75,7 @@ fn Candidate.of_file(position: Size, file: File, recorded: Set<(FileTime, u64)>)
   }
 }
 
-fn name_fingerprint(path: Str) -> u64 {
-  (before, after) = path.cut_last('/')
-  xxh.xxh64(after else before)
-}
+fn name_fingerprint(path: Str) -> u64 { xxh.xxh64(manifest.name_of(path)) }
 
 // Returns none if the clue doesn't apply to this candidate.
 fn Candidate.seen_by(self, clue: Clue) -> Match? {

@@ -12,7 +12,7 @@ const usual_page_length = 8 << 10
 const pages_per_job = 16
 const header_size = magic.size + 1
 
-type Positive = Size where it > 0
+pub type Positive = Size where it > 0
 
 // Entries are numbered from 0, in order of path. `count` is how many there are.
 pub type Pages { source: Source, pub readonly all: List<Page>, pub readonly count: Size }

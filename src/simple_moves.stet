@@ -4,7 +4,7 @@
 // a path that had no entry, and nothing else that changed has those contents. moves.stet would pair
 // the two by its `everything` clue, and they'd have no bearing on how it pairs the rest.
 import xxh
-import ./manifest { Entry, Reader }
+import ./manifest { Entry, Reader, name_of }
 import ./pages { Pages }
 import ./reading { Stamp }
 import ./tree { Tree }
@@ -24,13 +24,6 @@ pub fn confirms(was: Reader, now: Reader) -> Bool {
   name_of(was.path_text()) == name_of(now.path_text())
     and was.details.standing is :sound
     and was.has_details_of(now)
-}
-
-fn name_of(path: [u8]) -> [u8] {
-  claim not result.has('/') and (path == result or path.ends_with(['/'] + result))
-
-  (before, after) = path.cut_last('/')
-  after else before
 }
 
 // The numbers of a known entry and an arrival.

@@ -3,7 +3,7 @@ import io
 import system { FsError }
 import ./excluding
 import ./manifest { Entry }
-import ./reading { Fault, File, Listed, Reading, Stamp }
+import ./reading { Fault, File, Listed, Reading }
 import ./walking { Batch, BlindSpot, Pace }
 
 // `files` and `blind_spots` are in order of path.
@@ -88,8 +88,7 @@ pub fn hidden_files(known: [Entry], blind_spots: [BlindSpot], patterns: [Text]) 
       :failed(Fault { reason: try hidden.reason(entry.path) })
     }
 
-    stamp = Stamp { size: entry.contents.size, modified: entry.modified }
-    File { path: entry.path, stamp, reading: why }
+    File { path: entry.path, stamp: entry.stamp(), reading: why }
   })
 }
 

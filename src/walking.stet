@@ -9,7 +9,7 @@ import system { FsError }
 import ./excluding
 import ./manifest { Invalid }
 import ./packing { Packer }
-import ./pages { Finder, Pages }
+import ./pages { Finder, Pages, Positive }
 import ./reading { Fault, File, Listed }
 import ./verdicts
 
@@ -43,8 +43,6 @@ pub data Pace {
   bytes_per_job: Size = 2 << 20,  // unless it's a single file
   shared_size: Size = 64 << 20,   // Several cores share a file that's larger than this.
 }
-
-pub type Positive = Size where it > 0
 
 // A prefix is a folder's path with a slash after it, or "" for the top.
 type Job = list(prefix: Text) | read(prefix: Text, files: List<Listed>)
