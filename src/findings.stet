@@ -1,7 +1,7 @@
 // Compares the manifest with the folder, and works out the next manifest.
 import ./manifest { Entry }
 import ./matching
-import ./pairing { Pairing }
+import ./matching/pairing { Pairing }
 import ./reading { File }
 import ./verdicts { Role, Verdict }
 

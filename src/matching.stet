@@ -1,8 +1,8 @@
 // Matches old entries to present files.
 import system { FileTime }
 import ./manifest { Entry }
-import ./moves
-import ./pairing { Pairing }
+import ./matching/moves
+import ./matching/pairing { Pairing }
 import ./reading { File }
 import ./verdicts
 

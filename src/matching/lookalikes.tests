@@ -1,10 +1,10 @@
 // Changes a folder whose files all have one time, as when they came from an archive. Many also
 // share a name or a size, so the matching has few clues. The test knows what really happened to
 // each file.
-import ./findings
-import ./manifest { Entry }
-import ./reading { File }
-import ./samples { entry, file, flipped, noise }
+import ../findings
+import ../manifest { Entry }
+import ../reading { File }
+import ../samples { entry, file, flipped, noise }
 
 const places: List<(Text, Text)> = [("x", "a"), ("x", "b"), ("y", "a"), ("y", "b"), ("z", "a")]
 

@@ -1,10 +1,10 @@
 // Plays random histories of a folder, in which the test knows what really happened to each file.
-import ./accepting
-import ./blocks { Contents }
-import ./findings { Finding }
-import ./manifest { Entry }
-import ./reading { File }
-import ./samples { file }
+import ../accepting
+import ../blocks { Contents }
+import ../findings { Finding }
+import ../manifest { Entry }
+import ../reading { File }
+import ../samples { file }
 
 table Name | path: Str {
   xa       | "x/a"

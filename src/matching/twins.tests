@@ -1,11 +1,11 @@
 // Damages files where they lie, while anything at all happens to their twins, and to other files
 // that are like what's left of them.
 import system { FileTime }
-import ./blocks { Contents }
-import ./findings
-import ./manifest { Entry }
-import ./reading { File, Stamp }
-import ./samples { flipped, noise }
+import ../blocks { Contents }
+import ../findings
+import ../manifest { Entry }
+import ../reading { File, Stamp }
+import ../samples { flipped, noise }
 
 const video = noise(66_000)
 

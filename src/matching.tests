@@ -1,3 +1,4 @@
+// Examples of the whole pairing. The drawn tests are in matching/.
 import ./findings
 import ./samples { entry, file, flipped, missing_entry, noise, suspect_entry, unreadable_file }
 

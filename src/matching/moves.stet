@@ -3,11 +3,11 @@ part suspects
 
 import system { FileTime }
 import xxh
-import ./blocks { Contents }
+import ../blocks { Contents }
 import ./likeness { Versions }
-import ./manifest { Entry }
+import ../manifest { Entry }
 import ./pairing { Pairing }
-import ./reading { File, Stamp }
+import ../reading { File, Stamp }
 
 type Sums = last_seen | good | closest | ignored
 

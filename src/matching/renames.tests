@@ -1,10 +1,10 @@
 // Renames folders after a scan has put some of their files under suspicion. There are few names,
 // times and contents, so a damaged file is often much like a healthy one.
-import ./blocks { Contents }
-import ./findings
-import ./manifest { Entry, Standing }
-import ./reading { File }
-import ./samples { entry, file }
+import ../blocks { Contents }
+import ../findings
+import ../manifest { Entry, Standing }
+import ../reading { File }
+import ../samples { entry, file }
 
 type Name = a | b
 type Time = early | late | latest

@@ -1,6 +1,6 @@
 // Tells which of several good versions a damaged file is most like, by the blocks that it still
 // has.
-import ./blocks { Contents }
+import ../blocks { Contents }
 
 // `holders` gives the version that has each block's sum, or none if several different ones do.
 pub type Versions { all: List<read Contents>, fingerprints: List<u64>, holders: Map<u64, Size?> }
