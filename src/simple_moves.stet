@@ -1,8 +1,8 @@
 // Finds the moves that can be told without looking at any other file, such as a renamed folder's.
 //
 // A move is simple if an entry's path is vacant, and a file with its name, time and contents is at
-// a path that had no entry, and nothing else that changed has those contents. moves.stet would pair
-// the two by its `everything` clue, and they'd have no bearing on how it pairs the rest.
+// a path that had no entry, and nothing else that changed has those contents. matching.stet would
+// pair the two by its strongest clue, and they'd have no bearing on how it pairs the rest.
 import xxh
 import ./manifest { Entry, Reader, name_of }
 import ./pages { Pages }

@@ -4,42 +4,39 @@
 // those contents compete for the files, though only the suspects' pairs are kept.
 part of moves
 
-// The clues that go by good sums are the healthy entries' turns. They win a tie, since a suspect
-// with no file still raises an alarm. But a name alone counts for a suspect first: its damage may
-// have given it a new time, and a rename gives a healthy file none.
-const turns: List<Clue> = [
-  :everything,
-  :suspect_in_full,
-  :suspect_and_name,
-  :sums_and_stamp,
-  :suspect_and_time,
-  :sums_and_name,
-  :suspect,
-]
+type Side = healthy | suspects
+
+// The sides take these turns in order, and each pairs the files that have the same sums and share
+// what its row asks for. The healthy side wins a tie, since a suspect with no file still raises an
+// alarm. But a name alone counts for a suspect first: its damage may have given it a new time, and
+// a rename gives a healthy file none.
+table Turn        | side: Side | by_time: Bool | by_name: Bool {
+  healthy_by_both | :healthy   | true          | true
+  suspect_by_both | :suspects  | true          | true
+  suspect_by_name | :suspects  | false         | true
+  healthy_by_time | :healthy   | true          | false
+  suspect_by_time | :suspects  | true          | false
+  healthy_by_name | :healthy   | false         | true
+  suspect_by_sums | :suspects  | false         | false
+}
 
 // `owners` gives, for a file, the free entry that has its path.
 fn follow_suspects(
   edit pairs: Pairing,
   entries: [Entry],
   files: [File],
+  suspects: [Candidate],
   targets: [Candidate],
   owners: Map<Size, Size>,
 ) {
   claim pairs.extends(old pairs)
 
-  var suspects = List<Candidate>()
-  for position, entry in entries {
-    if entry.standing is :suspect(_) and pairs.file_of[position] is none {
-      suspects.push(Candidate.of_entry(position, entry))
-    }
-  }
-
   if suspects.is_empty() { return }
-  sought = Set.of(suspects.filter_map(suspect => suspect.last_seen))
+  sought = Set.of(suspects.filter_map(suspect => suspect.sums))
   healthy = healthy_with(sought, entries)
-  copies = Sightings(healthy, :everything)
-  known = Set.of((healthy + suspects).map(each => each.last_read()))
-  contested = targets.filter(target => target.good is some(sums) and sought.has(sums))
+  copies = Sightings(healthy, Clue { sums: :same, by_time: true, by_name: true })
+  timed = Sightings(healthy + suspects, Clue { sums: :same, by_time: true })
+  contested = targets.filter(target => target.sums is some(sums) and sought.has(sums))
 
   // An entry whose file is in place, with its time, needs no other.
   rivals = healthy.filter(each => {
@@ -47,29 +44,25 @@ fn follow_suspects(
   })
 
   var trial = Pairing.new(entries.size, files.size)
-  for clue in turns {
+  for turn in Turn.all {
+    clue = Clue { sums: :same, by_time: turn.by_time, by_name: turn.by_name }
     var offered = contested.filter(target => {
       trial.entry_of[target.position] is none
-        and (clue.by_name or clue.sums is :good or not copies.has(target))
+        and (turn.by_name or turn.side is :healthy or not copies.has(target))
         and not (owners.get(target.position) is some(owner)
           and not overrules(clue, target.stamp, entries[owner]))
     })
 
     // A file that has an entry's time and contents is more likely to be that entry's.
-    if not clue.by_time { offered.sort_by(target => known.has(target.last_read())) }
-    players = if clue.sums is :good { rivals } else { suspects }
+    if not turn.by_time { offered.sort_by(target => timed.has(target)) }
+    players = if turn.side is :healthy { rivals } else { suspects }
     pair_by(edit trial, clue, players.filter(each => trial.file_of[each.position] is none), offered)
   }
 
-  for (entry, file) in in_order_of_path(trial, contested, known) {
+  for (entry, file) in in_order_of_path(trial, contested, timed) {
     if entries[entry].standing is :suspect(_) { pairs.add(entry, file) }
   }
 }
-
-// A time, and the fingerprint that a file had when it was last read.
-type LastRead = (FileTime, u64?)
-
-fn Candidate.last_read(self) -> LastRead { (@stamp.modified, @last_seen else @good) }
 
 // Returns the entries that aren't under suspicion, and have one of these fingerprints.
 fn healthy_with(fingerprints: Set<u64>, entries: [Entry]) -> List<Candidate> {
@@ -84,17 +77,13 @@ fn healthy_with(fingerprints: Set<u64>, entries: [Entry]) -> List<Candidate> {
 }
 
 // Returns the trial's entries and files, dealt again in order of path among the files that can't be
-// told apart. That's the order which a renamed folder keeps. A time that isn't `known` tells
-// nothing.
-fn in_order_of_path(
-  trial: Pairing,
-  targets: [Candidate],
-  known: Set<LastRead>,
-) -> List<(Size, Size)> {
+// told apart. That's the order which a renamed folder keeps. A time that isn't among the `timed`
+// tells nothing.
+fn in_order_of_path(trial: Pairing, targets: [Candidate], timed: Sightings) -> List<(Size, Size)> {
   var alike = Map<Match?, List<(Size, Size)>>()
   for target in targets {
     entry = trial.entry_of[target.position] else continue
-    clue: Clue = if known.has(target.last_read()) { :suspect_in_full } else { :suspect_and_name }
+    clue = Clue { sums: :same, by_time: timed.has(target), by_name: true }
     alike.get_or_insert(target.seen_by(clue), []).push((entry, target.position))
   }
 
