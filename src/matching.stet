@@ -1,6 +1,6 @@
 // Matches old entries to present files.
-import system { FileTime }
 import ./manifest { Entry }
+import ./matching/evidence { Evidence }
 import ./matching/moves
 import ./matching/pairing { Pairing }
 import ./reading { File }
@@ -38,87 +38,71 @@ pub fn pair_up(entries: [Entry], files: [File]) -> Pairing {
     }
   }
 
+  in_place = pair_by_path(entries, files)
   var settled = Pairing.new(entries.size, files.size)
-  occupants = find_occupants(entries, files)
-  for entry, occupant in occupants {
+  for entry, occupant in in_place.file_of {
     if occupant is some(file) and has_stayed(entries[entry], files[file]) {
       settled.add(entry, file)
     }
   }
 
+  if not settled.file_of.has(none) { return settled }
+  evidence = Evidence(entries, files, in_place, stayed: settled)
+
   // A file that looks harmed where it lies keeps its entry, unless the moves show it to be another
   // file. Settling it frees whatever that entry was paired with, so they're then followed again.
-  harmed = find_harmed(settled, entries, files, occupants)
+  harmed = find_harmed(settled, evidence)
   spec stayed = settled
-  prove every e, partner in stayed.file_of { partner is none or partner == occupants[e] }
   loop {
     invariant settled.extends(stayed)
 
-    pairs = pair_the_rest(settled, entries, files, occupants)
+    pairs = pair_the_rest(settled, evidence)
     wronged = find_wronged(harmed, pairs, entries, files)
     if wronged.is_empty() { return pairs }
     for (entry, file) in wronged { settled.add(entry, file) }
   }
 }
 
-fn pair_the_rest(settled: Pairing, entries: [Entry], files: [File], occupants: [Size?]) -> Pairing {
+fn pair_the_rest(settled: Pairing, evidence: Evidence) -> Pairing {
   claim result.extends(settled)
 
   var pairs = copy settled
-  moves.follow(edit pairs, entries, files, occupants)
+  moves.follow(edit pairs, evidence)
 
   // What still shares a path was changed in place.
-  for entry, occupant in occupants {
+  for entry, occupant in evidence.in_place.file_of {
     if occupant is some(file) and pairs.are_free(entry, file) { pairs.add(entry, file) }
   }
 
   pairs
 }
 
-// Returns each free entry whose path has a file that would be damage to it, and that file. One with
-// the time and contents of another free entry is left out, since that one has moved there intact.
-fn find_harmed(
-  settled: Pairing,
-  entries: [Entry],
-  files: [File],
-  occupants: [Size?],
-) -> List<(Size, Size)> {
-  require occupants.size == entries.size, settled.file_of.size == entries.size
-  claim every e, occupant in occupants {
-    if occupant is some(f) and f < files.size and verdicts.judge(entries[e], files[f]).is_damage {
-      settled.file_of[e] is not none or result.has((e, f)) or verdicts.is_known(files[f], entries)
-    }
-  }
-
-  var free = Map<(FileTime, u64), Size>()
-  for position, entry in entries {
-    if settled.file_of[position] is none {
-      free[(entry.modified, entry.contents.fingerprint())] = position
+// Returns each free entry whose path has a file that would be damage to it, and that file. One
+// whose origin is free too is left out, since that one has moved there intact.
+fn find_harmed(stayed: Pairing, evidence: Evidence) -> List<(Size, Size)> {
+  require evidence.in_place.file_of.size == evidence.entries.size,
+    stayed.file_of.size == evidence.entries.size
+  claim every e, occupant in evidence.in_place.file_of {
+    if occupant is some(f)
+        and f < evidence.files.size
+        and verdicts.judge(evidence.entries[e], evidence.files[f]).is_damage {
+      stayed.file_of[e] is not none
+        or result.has((e, f))
+        or verdicts.is_known(evidence.files[f], evidence.entries)
     }
   }
 
   var harmed = List<(Size, Size)>()
-  for entry, occupant in occupants {
+  for entry, occupant in evidence.in_place.file_of {
     if occupant is some(file)
-        and settled.file_of[entry] is none
-        and verdicts.judge(entries[entry], files[file]).is_damage
-        and not is_intact(files[file], entries, free) {
+        and stayed.file_of[entry] is none
+        and verdicts.judge(evidence.entries[entry], evidence.files[file]).is_damage
+        and not (evidence.origins[file] is some(origin) and stayed.file_of[origin] is none) {
       harmed.push((entry, file))
     }
   }
 
   harmed
-}
-
-// `positions` has some of the entries, by time and fingerprint.
-fn is_intact(file: File, entries: [Entry], positions: Map<(FileTime, u64), Size>) -> Bool {
-  claim not result or verdicts.is_known(file, entries)
-
-  :summed(now) = file.reading else return false
-  origin = positions.get((file.stamp.modified, now.fingerprint())) else return false
-  file.stamp.size > 0
-    and entries[origin].modified == file.stamp.modified
-    and entries[origin].contents == now
 }
 
 // Returns those of the `harmed` that were parted without good reason.

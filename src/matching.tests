@@ -1,4 +1,5 @@
 // Examples of the whole pairing. The drawn tests are in matching/.
+import system { FileTime }
 import ./findings
 import ./samples { entry, file, flipped, missing_entry, noise, suspect_entry, unreadable_file }
 

@@ -23,9 +23,9 @@ pub data Candidate {
   position: Size,
   stamp: Stamp,
   name: u64,
-  sums: u64?,  // A file that couldn't be read has none.
-  closest: u64? = none,  // the good sums of an entry, or those that a file is most like
-  is_known: Bool = false,  // It's a file that has some entry's time and contents, and isn't empty.
+  sums: u64?,                // A file that couldn't be read has none.
+  closest: u64? = none,      // the good sums of an entry, or those that a file is most like
+  is_known: Bool = false,    // It's a file that has an origin, as evidence.stet says.
   is_missing: Bool = false,  // It's an entry that an earlier scan found missing.
 }
 
@@ -47,18 +47,9 @@ pub fn Candidate.of_suspect(position: Size, entry: Entry) -> Candidate? {
   Candidate { position, stamp: entry.stamp(), name: name_fingerprint(entry.path), sums: last_seen }
 }
 
-// `recorded` has each entry's time and fingerprint.
-pub fn Candidate.of_file(position: Size, file: File, recorded: Set<(FileTime, u64)>) -> Candidate {
+pub fn Candidate.of_file(position: Size, file: File, is_known: Bool) -> Candidate {
   sums: u64? = if file.reading is :summed(contents) { contents.fingerprint() } else { none }
-  Candidate {
-    position,
-    stamp: file.stamp,
-    name: name_fingerprint(file.path),
-    sums,
-    is_known: file.stamp.size > 0
-      and sums is some(now)
-      and recorded.has((file.stamp.modified, now)),
-  }
+  Candidate { position, stamp: file.stamp, name: name_fingerprint(file.path), sums, is_known }
 }
 
 pub fn name_fingerprint(path: Str) -> u64 { xxh.xxh64(manifest.name_of(path)) }

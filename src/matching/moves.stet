@@ -4,6 +4,7 @@ part suspects
 import system { FileTime }
 import ./clues { Candidate, Clue, Match, Sightings, name_fingerprint, pair_by }
 import ../blocks { Contents }
+import ./evidence { Evidence, Free }
 import ./likeness { Versions }
 import ../manifest { Entry }
 import ./pairing { Pairing }
@@ -34,40 +35,26 @@ const resized_clues: List<Clue> = [
   Clue { by_time: true, by_name: true },
 ]
 
-// `occupants` has the file that's now at each entry's path.
-pub fn follow(edit pairs: Pairing, entries: [Entry], files: [File], occupants: [Size?]) {
+pub fn follow(edit pairs: Pairing, evidence: Evidence) {
   claim pairs.extends(old pairs)
 
-  var free = List<Candidate>(), targets = List<Candidate>()
-  var owners = Map<Size, Size>()  // for a file, the free entry that has its path
-  for entry, partner in pairs.file_of {
-    if partner is not none { continue }
-    free.push(Candidate.of_entry(entry, entries[entry]))
-    if occupants[entry] is some(file) { owners[file] = entry }
-  }
-
-  if free.is_empty() { return }
-  recorded = Set.of(entries.map(entry => (entry.modified, entry.contents.fingerprint())))
-  for file, partner in pairs.entry_of {
-    if partner is none { targets.push(Candidate.of_file(file, files[file], recorded)) }
-  }
-
-  suspects = free.filter_map(each => Candidate.of_suspect(each.position, entries[each.position]))
-  follow_suspects(edit pairs, entries, files, suspects, targets, owners)
-  var sources = movable(free, suspects, targets, owners), likely = copy pairs
+  (entries, files) = (evidence.entries, evidence.files)
+  free = evidence.free_in(pairs)
+  follow_suspects(edit pairs, free, evidence)
+  var sources = movable(free, evidence), targets = take free.files, likely = copy pairs
   for clue in intact_clues + rotten_clues + touched_clues + resized_clues {
     sources.retain(source => likely.file_of[source.position] is none)
     targets.retain(target => likely.entry_of[target.position] is none)
     if clue == rotten_clues[0] { find_closest(edit targets, sources, entries, files) }
     offered = targets.filter(target => {
-      owner = owners.get(target.position) else return true
+      owner = evidence.in_place.entry_of[target.position] else return true
       likely.file_of[owner] is not none or overrules(clue, target.stamp, entries[owner])
     })
 
     pair_by(edit likely, clue, sources, offered)
   }
 
-  prefer_just_gone(edit pairs, likely, entries, files, occupants)
+  prefer_just_gone(edit pairs, likely, evidence)
   blanks = Blanks(entries)
   for entry, partner in likely.file_of {
     file = partner else continue
@@ -80,24 +67,19 @@ pub fn follow(edit pairs: Pairing, entries: [Entry], files: [File], occupants: [
 // Gives a file that's `likely` to be a still missing entry's to a twin that has just gone, if that
 // would be left with none. This comes after all the clues, so that it can't take the entry of a
 // file that was both moved and damaged.
-fn prefer_just_gone(
-  edit pairs: Pairing,
-  likely: Pairing,
-  entries: [Entry],
-  files: [File],
-  occupants: [Size?],
-) {
+fn prefer_just_gone(edit pairs: Pairing, likely: Pairing, evidence: Evidence) {
   claim pairs.extends(old pairs)
 
   var gone = List<Candidate>(), returned = List<Candidate>()
-  for position, entry in entries {
+  for position, entry in evidence.entries {
     if pairs.file_of[position] is not none { continue }
-    is_in_place = occupants[position] is some(file) and likely.entry_of[file] is none
+    is_in_place =
+      evidence.in_place.file_of[position] is some(file) and likely.entry_of[file] is none
     match (entry.standing, likely.file_of[position]) {
-      (:missing, some(file)) if files[file].reading is :summed(now) and now == entry.contents =>
-        returned.push(Candidate.of_file(file, files[file], Set()))
-      (:sound | :suspect(_), none) if not is_in_place =>
-        gone.push(Candidate.of_entry(position, entry))
+      (:missing, some(file))
+        if evidence.files[file].reading is :summed(now) and now == entry.contents =>
+          returned.push(evidence.file(file))
+      (:sound | :suspect(_), none) if not is_in_place => gone.push(evidence.entry(position))
       else => {}
     }
   }
@@ -137,33 +119,28 @@ fn overrules(clue: Clue, stamp: Stamp, owner: Entry) -> Bool {
 // An entry can have moved if its path is vacant, if another entry's file has taken it, as in a
 // swap, or if its size and time turn up elsewhere with other sums. Otherwise it was changed in
 // place, and any twin is a copy. A missing entry's size and time only count along with its name.
-fn movable(
-  free: [Candidate],
-  suspects: [Candidate],
-  targets: [Candidate],
-  owners: Map<Size, Size>,
-) -> List<Candidate> {
-  if owners.is_empty() { return free }
+fn movable(free: Free, evidence: Evidence) -> List<Candidate> {
+  owners = evidence.in_place.entry_of
+  if free.files.all(file => owners[file.position] is none) { return free.entries }
 
   by_stamp = Clue { by_size: true, by_time: true }
   by_stamp_and_name = Clue { ..by_stamp, by_name: true }
-  stamps = Sightings(free, by_stamp)
-  missing = Sightings(free.filter(entry => entry.is_missing), by_stamp_and_name)
-  sums = Sightings(free, Clue { sums: :same })
-  last_seen = Sightings(suspects, Clue { sums: :same })
-  var stayed = Set<Size>()
-  for target in targets {
-    owner = owners.get(target.position) else continue
-    if not (stamps.has(target)
-        or missing.has(target)
-        or sums.has(target)
-        or last_seen.has(target)) {
-      stayed.add(owner)
+  stamps = Sightings(free.entries, by_stamp)
+  missing = Sightings(free.entries.filter(entry => entry.is_missing), by_stamp_and_name)
+  sums = Sightings(free.entries, Clue { sums: :same })
+  last_seen = Sightings(free.suspects, Clue { sums: :same })
+  var changed_in_place = Set<Size>()
+  for file in free.files {
+    owner = owners[file.position] else continue
+    if not (stamps.has(file) or missing.has(file) or sums.has(file) or last_seen.has(file)) {
+      changed_in_place.add(owner)
     }
   }
 
-  filled = targets.filter(target => target.stamp.size > 0)
+  filled = free.files.filter(file => file.stamp.size > 0)
   altered = Sightings(filled, by_stamp)
   namesakes = Sightings(filled, by_stamp_and_name)
-  free.filter(entry => not stayed.has(entry.position) or altered.has(entry) or namesakes.has(entry))
+  free.entries.filter(entry => {
+    not changed_in_place.has(entry.position) or altered.has(entry) or namesakes.has(entry)
+  })
 }

@@ -20,23 +20,17 @@ table Turn        | side: Side | by_time: Bool | by_name: Bool {
   suspect_by_sums | :suspects  | false         | false
 }
 
-// `owners` gives, for a file, the free entry that has its path.
-fn follow_suspects(
-  edit pairs: Pairing,
-  entries: [Entry],
-  files: [File],
-  suspects: [Candidate],
-  targets: [Candidate],
-  owners: Map<Size, Size>,
-) {
+fn follow_suspects(edit pairs: Pairing, free: Free, evidence: Evidence) {
   claim pairs.extends(old pairs)
 
+  (entries, files) = (evidence.entries, evidence.files)
+  suspects = free.suspects
   if suspects.is_empty() { return }
   sought = Set.of(suspects.filter_map(suspect => suspect.sums))
   healthy = healthy_with(sought, entries)
   copies = Sightings(healthy, Clue { sums: :same, by_time: true, by_name: true })
   timed = Sightings(healthy + suspects, Clue { sums: :same, by_time: true })
-  contested = targets.filter(target => target.sums is some(sums) and sought.has(sums))
+  contested = free.files.filter(target => target.sums is some(sums) and sought.has(sums))
 
   // An entry whose file is in place, with its time, needs no other.
   rivals = healthy.filter(each => {
@@ -49,7 +43,7 @@ fn follow_suspects(
     var offered = contested.filter(target => {
       trial.entry_of[target.position] is none
         and (turn.by_name or turn.side is :healthy or not copies.has(target))
-        and not (owners.get(target.position) is some(owner)
+        and not (evidence.in_place.entry_of[target.position] is some(owner)
           and not overrules(clue, target.stamp, entries[owner]))
     })
 
