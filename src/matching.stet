@@ -2,6 +2,7 @@
 import ./manifest { Entry }
 import ./matching/evidence { Evidence }
 import ./matching/moves
+import ./matching/owners
 import ./matching/pairing { Pairing }
 import ./reading { File }
 import ./verdicts
@@ -41,7 +42,7 @@ pub fn pair_up(entries: [Entry], files: [File]) -> Pairing {
   in_place = pair_by_path(entries, files)
   var settled = Pairing.new(entries.size, files.size)
   for entry, occupant in in_place.file_of {
-    if occupant is some(file) and has_stayed(entries[entry], files[file]) {
+    if occupant is some(file) and owners.has_stayed(entries[entry], files[file]) {
       settled.add(entry, file)
     }
   }
@@ -51,13 +52,13 @@ pub fn pair_up(entries: [Entry], files: [File]) -> Pairing {
 
   // A file that looks harmed where it lies keeps its entry, unless the moves show it to be another
   // file. Settling it frees whatever that entry was paired with, so they're then followed again.
-  harmed = find_harmed(settled, evidence)
+  harmed = owners.find_harmed(settled, evidence)
   spec stayed = settled
   loop {
     invariant settled.extends(stayed)
 
     pairs = pair_the_rest(settled, evidence)
-    wronged = find_wronged(harmed, pairs, entries, files)
+    wronged = owners.find_wronged(harmed, pairs, entries, files)
     if wronged.is_empty() { return pairs }
     for (entry, file) in wronged { settled.add(entry, file) }
   }
@@ -77,79 +78,6 @@ fn pair_the_rest(settled: Pairing, evidence: Evidence) -> Pairing {
   pairs
 }
 
-// Returns each free entry whose path has a file that would be damage to it, and that file. One
-// whose origin is free too is left out, since that one has moved there intact.
-fn find_harmed(stayed: Pairing, evidence: Evidence) -> List<(Size, Size)> {
-  require evidence.in_place.file_of.size == evidence.entries.size,
-    stayed.file_of.size == evidence.entries.size
-  claim every e, occupant in evidence.in_place.file_of {
-    if occupant is some(f)
-        and f < evidence.files.size
-        and verdicts.judge(evidence.entries[e], evidence.files[f]).is_damage {
-      stayed.file_of[e] is not none
-        or result.has((e, f))
-        or verdicts.is_known(evidence.files[f], evidence.entries)
-    }
-  }
-
-  var harmed = List<(Size, Size)>()
-  for entry, occupant in evidence.in_place.file_of {
-    if occupant is some(file)
-        and stayed.file_of[entry] is none
-        and verdicts.judge(evidence.entries[entry], evidence.files[file]).is_damage
-        and not (evidence.origins[file] is some(origin) and stayed.file_of[origin] is none) {
-      harmed.push((entry, file))
-    }
-  }
-
-  harmed
-}
-
-// Returns those of the `harmed` that were parted without good reason.
-fn find_wronged(
-  harmed: [(Size, Size)],
-  pairs: Pairing,
-  entries: [Entry],
-  files: [File],
-) -> List<(Size, Size)> {
-  claim if result.is_empty() {
-    every (entry, file) in harmed {
-      pairs.file_of[entry] == file
-        or (pairs.entry_of[file] is not none and not has_size_of(entries[entry], files[file]))
-    }
-  }
-
-  parted = harmed.filter(((entry, file)) => pairs.file_of[entry] != file)
-  if parted.is_empty() { return [] }
-
-  var holders = Map<u64, Int>()
-  for entry in entries { holders.increment(entry.contents.fingerprint()) }
-  parted.filter(((position, file)) => {
-    other = pairs.entry_of[file] else return true
-    owner = entries[position]
-    if has_size_of(owner, files[file]) { return true }  // Its time was only rounded.
-
-    // If the entry has a twin, a good file elsewhere may be the twin's.
-    has_left = pairs.file_of[position] is some(moved)
-      and files[moved].reading is :summed(now)
-      and now == owner.contents
-      and holders[now.fingerprint()] == 1
-    not (has_left or came_from(entries[other], files[file], owner))
-  })
-}
-
-fn has_size_of(entry: Entry, file: File) -> Bool {
-  file.reading is :summed(now) and now.size == entry.contents.size
-}
-
-// Whether the file shows by itself that it's this entry's, and not what's left of its path's owner:
-// it has brought another time, or it has the entry's contents and not the owner's first block.
-fn came_from(entry: Entry, file: File, owner: Entry) -> Bool {
-  :summed(now) = file.reading else return false
-  (file.stamp.modified == entry.modified and entry.modified != owner.modified)
-    or (now == entry.contents and now.size > 0 and now.sums.first() != owner.contents.sums.first())
-}
-
 pub fn pair_by_path(entries: [Entry], files: [File]) -> Pairing {
   proved require are_in_order(entries, files)
   claim result.file_of.size == entries.size and result.entry_of.size == files.size
@@ -163,15 +91,6 @@ pub fn pair_by_path(entries: [Entry], files: [File]) -> Pairing {
   }
 
   pairs
-}
-
-// Whether the file at an entry's path is that entry's, whatever else is in the folder. So no move
-// can explain damage away, or put another entry at the path of one that's under suspicion.
-fn has_stayed(entry: Entry, file: File) -> Bool {
-  :summed(now) = file.reading else return true
-  entry.standing is :suspect(_)
-    or (now.size == entry.contents.size and file.stamp.modified == entry.modified)
-    or now == entry.contents
 }
 
 // Returns the file that's now at each entry's path.

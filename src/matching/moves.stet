@@ -7,8 +7,9 @@ import ../blocks { Contents }
 import ./evidence { Evidence, Free }
 import ./likeness { Versions }
 import ../manifest { Entry }
+import ./owners
 import ./pairing { Pairing }
-import ../reading { File, Stamp }
+import ../reading { File }
 
 // These four lists are tried in order, and so are the clues in each. First come the files that have
 // moved intact.
@@ -41,17 +42,14 @@ pub fn follow(edit pairs: Pairing, evidence: Evidence) {
   (entries, files) = (evidence.entries, evidence.files)
   free = evidence.free_in(pairs)
   follow_suspects(edit pairs, free, evidence)
-  var sources = movable(free, evidence), targets = take free.files, likely = copy pairs
+  var sources = owners.entries_that_may_have_left(free, evidence)
+  var targets = take free.files
+  var likely = copy pairs
   for clue in intact_clues + rotten_clues + touched_clues + resized_clues {
     sources.retain(source => likely.file_of[source.position] is none)
     targets.retain(target => likely.entry_of[target.position] is none)
     if clue == rotten_clues[0] { find_closest(edit targets, sources, entries, files) }
-    offered = targets.filter(target => {
-      owner = evidence.in_place.entry_of[target.position] else return true
-      likely.file_of[owner] is not none or overrules(clue, target.stamp, entries[owner])
-    })
-
-    pair_by(edit likely, clue, sources, offered)
+    pair_by(edit likely, clue, sources, owners.files_on_offer(targets, clue, likely, evidence))
   }
 
   prefer_just_gone(edit pairs, likely, evidence)
@@ -107,40 +105,4 @@ fn find_closest(edit targets: [Candidate], sources: [Candidate], entries: [Entry
       target.closest = versions.closest(now)
     }
   }
-}
-
-// Whether the clue can show that a file isn't just what's left of the entry at its path. A cut
-// keeps the name, may keep the time, and may leave nothing, so those don't show it.
-fn overrules(clue: Clue, stamp: Stamp, owner: Entry) -> Bool {
-  (stamp.size > 0 and (clue.by_size or clue.sums is :same))
-    or (clue.by_time and stamp.modified != owner.modified)
-}
-
-// An entry can have moved if its path is vacant, if another entry's file has taken it, as in a
-// swap, or if its size and time turn up elsewhere with other sums. Otherwise it was changed in
-// place, and any twin is a copy. A missing entry's size and time only count along with its name.
-fn movable(free: Free, evidence: Evidence) -> List<Candidate> {
-  owners = evidence.in_place.entry_of
-  if free.files.all(file => owners[file.position] is none) { return free.entries }
-
-  by_stamp = Clue { by_size: true, by_time: true }
-  by_stamp_and_name = Clue { ..by_stamp, by_name: true }
-  stamps = Sightings(free.entries, by_stamp)
-  missing = Sightings(free.entries.filter(entry => entry.is_missing), by_stamp_and_name)
-  sums = Sightings(free.entries, Clue { sums: :same })
-  last_seen = Sightings(free.suspects, Clue { sums: :same })
-  var changed_in_place = Set<Size>()
-  for file in free.files {
-    owner = owners[file.position] else continue
-    if not (stamps.has(file) or missing.has(file) or sums.has(file) or last_seen.has(file)) {
-      changed_in_place.add(owner)
-    }
-  }
-
-  filled = free.files.filter(file => file.stamp.size > 0)
-  altered = Sightings(filled, by_stamp)
-  namesakes = Sightings(filled, by_stamp_and_name)
-  free.entries.filter(entry => {
-    not changed_in_place.has(entry.position) or altered.has(entry) or namesakes.has(entry)
-  })
 }

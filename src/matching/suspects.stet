@@ -40,11 +40,10 @@ fn follow_suspects(edit pairs: Pairing, free: Free, evidence: Evidence) {
   var trial = Pairing.new(entries.size, files.size)
   for turn in Turn.all {
     clue = Clue { sums: :same, by_time: turn.by_time, by_name: turn.by_name }
-    var offered = contested.filter(target => {
+    var offered = owners.files_on_offer(contested, clue, pairs, evidence)
+    offered.retain(target => {
       trial.entry_of[target.position] is none
         and (turn.by_name or turn.side is :healthy or not copies.has(target))
-        and not (evidence.in_place.entry_of[target.position] is some(owner)
-          and not overrules(clue, target.stamp, entries[owner]))
     })
 
     // A file that has an entry's time and contents is more likely to be that entry's.
