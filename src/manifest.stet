@@ -17,7 +17,6 @@ import cursor { Cursor }
 import system { FileTime }
 import xxh
 import ./blocks { Contents }
-import ./reading { Stamp }
 
 pub const magic = "ROTCHECK"
 pub const checksum_size = 8
@@ -32,9 +31,6 @@ pub data Entry {
   contents: Contents,
   standing: Standing = :sound,
 }
-
-// The size and time that the good version had.
-pub fn Entry.stamp(self) -> Stamp { Stamp { size: @contents.size, modified: @modified } }
 
 // Returns the last name in a path.
 pub fn name_of(path: [u8]) -> [u8] {

@@ -4,6 +4,7 @@ import io
 import system { FileTime, FsError }
 import tasks
 import ./blocks { Contents }
+import ./manifest { Entry }
 import ./summing { Summer }
 
 const buffer_length = 128 << 10  // This stays in a core's own cache between the read and the sum.
@@ -33,6 +34,11 @@ pub data Fault { reason: FsError, offset: Size? = none }
 pub data Listed { name: Text, stat: io.Stat }
 
 pub fn Stamp.of(stat: io.Stat) -> Stamp { Stamp { size: stat.size, modified: stat.modified } }
+
+// The size and time that the entry's good version had.
+pub fn Stamp.of_entry(entry: Entry) -> Stamp {
+  Stamp { size: entry.contents.size, modified: entry.modified }
+}
 
 // `path` is what to call the file. Several cores share a large one, unless this is inside a map.
 //

@@ -12,7 +12,7 @@ import ./manifest { Entry, Invalid, Reader }
 import ./matching
 import ./packing { Draft, Packer }
 import ./pages { Finder, Pages }
-import ./reading { File }
+import ./reading { File, Stamp }
 import ./simple_moves { Leads, Move }
 import ./tree { Tree }
 import ./verdicts { Role }
@@ -519,5 +519,5 @@ fn Walked.add(edit self, take batch: Batch, edit arrivals: Packer) {
 fn file_of(entry: Entry) -> File {
   claim verdicts.is_unchanged(Entry { ..entry, standing: :sound }, result)
 
-  File { path: entry.path, stamp: entry.stamp(), reading: :summed(entry.contents) }
+  File { path: entry.path, stamp: Stamp.of_entry(entry), reading: :summed(entry.contents) }
 }

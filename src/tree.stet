@@ -3,7 +3,7 @@ import io
 import system { FsError }
 import ./excluding
 import ./manifest { Entry }
-import ./reading { Fault, File, Listed, Reading }
+import ./reading { Fault, File, Listed, Reading, Stamp }
 import ./walking { Batch, BlindSpot, Pace }
 
 // `files` and `blind_spots` are in order of path.
@@ -88,7 +88,7 @@ pub fn hidden_files(known: [Entry], blind_spots: [BlindSpot], patterns: [Text]) 
       :failed(Fault { reason: try hidden.reason(entry.path) })
     }
 
-    File { path: entry.path, stamp: entry.stamp(), reading: why }
+    File { path: entry.path, stamp: Stamp.of_entry(entry), reading: why }
   })
 }
 

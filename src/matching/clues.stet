@@ -33,7 +33,7 @@ pub fn Candidate.of_entry(position: Size, entry: Entry) -> Candidate {
   good = entry.contents.fingerprint()
   Candidate {
     position,
-    stamp: entry.stamp(),
+    stamp: Stamp.of_entry(entry),
     name: name_fingerprint(entry.path),
     sums: good,
     closest: good,
@@ -44,7 +44,12 @@ pub fn Candidate.of_entry(position: Size, entry: Entry) -> Candidate {
 // Returns the entry with the sums that its file had when it was last read, if it's under suspicion.
 pub fn Candidate.of_suspect(position: Size, entry: Entry) -> Candidate? {
   last_seen = try entry.standing.last_seen()
-  Candidate { position, stamp: entry.stamp(), name: name_fingerprint(entry.path), sums: last_seen }
+  Candidate {
+    position,
+    stamp: Stamp.of_entry(entry),
+    name: name_fingerprint(entry.path),
+    sums: last_seen,
+  }
 }
 
 pub fn Candidate.of_file(position: Size, file: File, is_known: Bool) -> Candidate {
