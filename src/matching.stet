@@ -1,9 +1,11 @@
-// Matches old entries to present files.
+// Matches old entries to present files. `pair_up` has the steps in order, and the modules in
+// matching/ have the details of each.
 import ./manifest { Entry }
 import ./matching/evidence { Evidence }
 import ./matching/moves
 import ./matching/owners
 import ./matching/pairing { Pairing }
+import ./matching/suspects
 import ./reading { File }
 import ./verdicts
 
@@ -39,45 +41,49 @@ pub fn pair_up(entries: [Entry], files: [File]) -> Pairing {
     }
   }
 
+  // 1. Some files belong to the entry at their path, whatever else is in the folder.
   in_place = pair_by_path(entries, files)
   var settled = Pairing.new(entries.size, files.size)
-  for entry, occupant in in_place.file_of {
-    if occupant is some(file) and owners.has_stayed(entries[entry], files[file]) {
-      settled.add(entry, file)
-    }
-  }
-
+  settled.adopt(in_place, (entry, file) => owners.has_stayed(entries[entry], files[file]))
+  prove every e, partner in settled.file_of { partner is none or partner == in_place.file_of[e] }
   if not settled.file_of.has(none) { return settled }
-  evidence = Evidence(entries, files, in_place, stayed: settled)
 
-  // A file that looks harmed where it lies keeps its entry, unless the moves show it to be another
-  // file. Settling it frees whatever that entry was paired with, so they're then followed again.
+  evidence = Evidence(entries, files, in_place, stayed: settled)
   harmed = owners.find_harmed(settled, evidence)
   spec stayed = settled
   loop {
     invariant settled.extends(stayed)
 
-    pairs = pair_the_rest(settled, evidence)
+    var pairs = copy settled
+    free = evidence.free_in(pairs)
+
+    // 2. Suspects that have moved go first, so that a good copy can't lift the suspicion while the
+    // damaged file is still about.
+    suspects.follow(edit pairs, free, evidence)
+
+    // 3. The clues suggest where the other entries have gone.
+    likely = moves.guess(pairs, free, evidence)
+
+    // 4. An entry that has just gone takes a file from its still missing twin. This waits for all
+    // the clues, so that it can't take the entry of a file that was both moved and damaged.
+    moves.prefer_just_gone(edit pairs, likely, evidence)
+
+    // 5. The other guesses stand, unless one would put suspicion on a healthy empty file.
+    blanks = suspects.Blanks(entries)
+    pairs.adopt(likely, (entry, file) => not blanks.vouch_for(files[file], entries[entry]))
+
+    // 6. What still shares a path was changed in place.
+    pairs.adopt(evidence.in_place, (_, _) => true)
+
+    // 7. A file that looks harmed where it lies gets its entry back, unless a convincing move has
+    // parted them. That frees whatever each was paired with, so it's all done again from step 2.
     wronged = owners.find_wronged(harmed, pairs, entries, files)
     if wronged.is_empty() { return pairs }
     for (entry, file) in wronged { settled.add(entry, file) }
   }
 }
 
-fn pair_the_rest(settled: Pairing, evidence: Evidence) -> Pairing {
-  claim result.extends(settled)
-
-  var pairs = copy settled
-  moves.follow(edit pairs, evidence)
-
-  // What still shares a path was changed in place.
-  for entry, occupant in evidence.in_place.file_of {
-    if occupant is some(file) and pairs.are_free(entry, file) { pairs.add(entry, file) }
-  }
-
-  pairs
-}
-
+// Pairs each entry with the file at its path, and no others. That's all that a backup needs.
 pub fn pair_by_path(entries: [Entry], files: [File]) -> Pairing {
   proved require are_in_order(entries, files)
   claim result.file_of.size == entries.size and result.entry_of.size == files.size

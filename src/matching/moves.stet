@@ -1,15 +1,10 @@
-// Finds where files have gone, among the entries and files that have no partner yet.
-part suspects
-
-import system { FileTime }
-import ./clues { Candidate, Clue, Match, Sightings, name_fingerprint, pair_by }
+// Finds where files have gone, by what they share with their entries' good versions.
 import ../blocks { Contents }
+import ./clues { Candidate, Clue, Sightings, pair_by }
 import ./evidence { Evidence, Free }
 import ./likeness { Versions }
-import ../manifest { Entry }
 import ./owners
 import ./pairing { Pairing }
-import ../reading { File }
 
 // These four lists are tried in order, and so are the clues in each. First come the files that have
 // moved intact.
@@ -36,36 +31,55 @@ const resized_clues: List<Clue> = [
   Clue { by_time: true, by_name: true },
 ]
 
-pub fn follow(edit pairs: Pairing, evidence: Evidence) {
-  claim pairs.extends(old pairs)
+// Returns the pairs so far, with those that the clues suggest among the rest of the `free`.
+pub fn guess(pairs: Pairing, take free: Free, evidence: Evidence) -> Pairing {
+  entries = owners.entries_that_may_have_left(free, evidence)
+  var search = Search { likely: pairs, entries, files: take free.files }
+  search.leave_out_paired()
+  search.try_clues(intact_clues, evidence)
+  search.find_closest(evidence)
+  search.try_clues(rotten_clues + touched_clues + resized_clues, evidence)
+  take search.likely
+}
 
-  (entries, files) = (evidence.entries, evidence.files)
-  free = evidence.free_in(pairs)
-  follow_suspects(edit pairs, free, evidence)
-  var sources = owners.entries_that_may_have_left(free, evidence)
-  var targets = take free.files
-  var likely = copy pairs
-  for clue in intact_clues + rotten_clues + touched_clues + resized_clues {
-    sources.retain(source => likely.file_of[source.position] is none)
-    targets.retain(target => likely.entry_of[target.position] is none)
-    if clue == rotten_clues[0] { find_closest(edit targets, sources, entries, files) }
-    pair_by(edit likely, clue, sources, owners.files_on_offer(targets, clue, likely, evidence))
+// `entries` and `files` are those that have no `likely` partner yet.
+type Search { likely: Pairing, entries: List<Candidate>, files: List<Candidate> }
+
+fn Search.try_clues(edit self, clues: [Clue], evidence: Evidence) {
+  for clue in clues {
+    if @entries.is_empty() { return }
+    offered = owners.files_on_offer(@files, clue, @likely, evidence)
+    pair_by(edit @likely, clue, @entries, offered)
+    @leave_out_paired()
+  }
+}
+
+fn Search.leave_out_paired(edit self) {
+  @entries.retain(entry => @likely.file_of[entry.position] is none)
+  @files.retain(file => @likely.entry_of[file.position] is none)
+}
+
+// This waits until the intact moves are paired, so that few entries' blocks have to be indexed.
+fn Search.find_closest(edit self, evidence: Evidence) {
+  times = Set.of(@files.map(file => file.stamp.modified))
+  namesakes = Sightings(@files, Clue { by_size: true, by_time: true, by_name: true })
+  var good = List<read Contents>()
+  for entry in @entries {
+    if entry.is_missing and not namesakes.has(entry) { continue }
+    if times.has(entry.stamp.modified) { good.push(evidence.entries[entry.position].contents) }
   }
 
-  prefer_just_gone(edit pairs, likely, evidence)
-  blanks = Blanks(entries)
-  for entry, partner in likely.file_of {
-    file = partner else continue
-    if pairs.are_free(entry, file) and not blanks.vouch_for(files[file], entries[entry]) {
-      pairs.add(entry, file)
+  versions = Versions(good)
+  for edit file in @files {
+    if not file.is_known and evidence.files[file.position].reading is :summed(now) {
+      file.closest = versions.closest(now)
     }
   }
 }
 
-// Gives a file that's `likely` to be a still missing entry's to a twin that has just gone, if that
-// would be left with none. This comes after all the clues, so that it can't take the entry of a
-// file that was both moved and damaged.
-fn prefer_just_gone(edit pairs: Pairing, likely: Pairing, evidence: Evidence) {
+// Gives an intact file that's `likely` to be a still missing entry's to a twin that has just gone,
+// if that would be left with none.
+pub fn prefer_just_gone(edit pairs: Pairing, likely: Pairing, evidence: Evidence) {
   claim pairs.extends(old pairs)
 
   var gone = List<Candidate>(), returned = List<Candidate>()
@@ -83,26 +97,8 @@ fn prefer_just_gone(edit pairs: Pairing, likely: Pairing, evidence: Evidence) {
   }
 
   for clue in intact_clues + touched_clues {
-    gone.retain(source => pairs.file_of[source.position] is none)
-    returned.retain(target => pairs.entry_of[target.position] is none)
+    gone.retain(entry => pairs.file_of[entry.position] is none)
+    returned.retain(file => pairs.entry_of[file.position] is none)
     pair_by(edit pairs, clue, gone, returned)
-  }
-}
-
-// This waits until the intact moves are paired, so that few entries' blocks have to be indexed.
-fn find_closest(edit targets: [Candidate], sources: [Candidate], entries: [Entry], files: [File]) {
-  times = Set.of(targets.map(target => target.stamp.modified))
-  namesakes = Sightings(targets, Clue { by_size: true, by_time: true, by_name: true })
-  var good = List<read Contents>()
-  for source in sources {
-    if source.is_missing and not namesakes.has(source) { continue }
-    if times.has(source.stamp.modified) { good.push(entries[source.position].contents) }
-  }
-
-  versions = Versions(good)
-  for edit target in targets {
-    if not target.is_known and files[target.position].reading is :summed(now) {
-      target.closest = versions.closest(now)
-    }
   }
 }

@@ -24,6 +24,25 @@ pub fn Pairing.add(edit self, entry: Size, file: Size) {
   @entry_of[file] = entry
 }
 
+// Adds each of the other's pairs that's wanted, if its entry and its file are both free.
+pub fn Pairing.adopt(edit self, other: Pairing, is_wanted: fn(Size, Size) -> Bool) {
+  require other.file_of.size == @file_of.size, other.entry_of.size == @entry_of.size
+  claim @extends(old self)
+  claim every entry, partner in other.file_of {
+    if partner is some(file) and (old self).are_free(entry, file) and is_wanted(entry, file) {
+      @file_of[entry] == file
+    } else {
+      @file_of[entry] == (old @file_of)[entry]
+    }
+  }
+
+  for entry, partner in other.file_of {
+    if partner is some(file) and @are_free(entry, file) and is_wanted(entry, file) {
+      @add(entry, file)
+    }
+  }
+}
+
 // Whether this has all of the earlier pairs.
 pub spec fn Pairing.extends(self, earlier: Pairing) -> Bool {
   @file_of.size == earlier.file_of.size

@@ -2,7 +2,13 @@
 //
 // That may be just what a healthy file holds, as when both are empty. So the healthy entries with
 // those contents compete for the files, though only the suspects' pairs are kept.
-part of moves
+import system { FileTime }
+import ../manifest { Entry }
+import ../reading { File }
+import ./clues { Candidate, Clue, Match, Sightings, name_fingerprint, pair_by }
+import ./evidence { Evidence, Free }
+import ./owners
+import ./pairing { Pairing }
 
 type Side = healthy | suspects
 
@@ -20,40 +26,39 @@ table Turn        | side: Side | by_time: Bool | by_name: Bool {
   suspect_by_sums | :suspects  | false         | false
 }
 
-fn follow_suspects(edit pairs: Pairing, free: Free, evidence: Evidence) {
+pub fn follow(edit pairs: Pairing, free: Free, evidence: Evidence) {
   claim pairs.extends(old pairs)
 
-  (entries, files) = (evidence.entries, evidence.files)
-  suspects = free.suspects
-  if suspects.is_empty() { return }
-  sought = Set.of(suspects.filter_map(suspect => suspect.sums))
-  healthy = healthy_with(sought, entries)
-  copies = Sightings(healthy, Clue { sums: :same, by_time: true, by_name: true })
-  timed = Sightings(healthy + suspects, Clue { sums: :same, by_time: true })
-  contested = free.files.filter(target => target.sums is some(sums) and sought.has(sums))
+  if free.suspects.is_empty() { return }
+  sought = Set.of(free.suspects.filter_map(suspect => suspect.sums))
+  contested = free.files.filter(file => file.sums is some(sums) and sought.has(sums))
+  healthy = healthy_with(sought, evidence.entries)
 
-  // An entry whose file is in place, with its time, needs no other.
-  rivals = healthy.filter(each => {
-    not (pairs.file_of[each.position] is some(file) and files[file].stamp == each.stamp)
+  // A healthy entry whose file is in place, with its time, needs no other.
+  rivals = healthy.filter(entry => {
+    not (pairs.file_of[entry.position] is some(file) and evidence.files[file].stamp == entry.stamp)
   })
 
-  var trial = Pairing.new(entries.size, files.size)
+  copies = Sightings(healthy, Clue { sums: :same, by_time: true, by_name: true })
+  known_times = Sightings(healthy + free.suspects, Clue { sums: :same, by_time: true })
+  var contest = Pairing.new(evidence.entries.size, evidence.files.size)
   for turn in Turn.all {
     clue = Clue { sums: :same, by_time: turn.by_time, by_name: turn.by_name }
     var offered = owners.files_on_offer(contested, clue, pairs, evidence)
-    offered.retain(target => {
-      trial.entry_of[target.position] is none
-        and (turn.by_name or turn.side is :healthy or not copies.has(target))
-    })
+    offered.retain(file => contest.entry_of[file.position] is none)
+
+    // Only a suspect with its name can take an exact copy of a healthy file.
+    if turn.side is :suspects and not turn.by_name { offered.retain(file => not copies.has(file)) }
 
     // A file that has an entry's time and contents is more likely to be that entry's.
-    if not turn.by_time { offered.sort_by(target => timed.has(target)) }
-    players = if turn.side is :healthy { rivals } else { suspects }
-    pair_by(edit trial, clue, players.filter(each => trial.file_of[each.position] is none), offered)
+    if not turn.by_time { offered.sort_by(file => known_times.has(file)) }
+    side = if turn.side is :healthy { rivals } else { free.suspects }
+    waiting = side.filter(entry => contest.file_of[entry.position] is none)
+    pair_by(edit contest, clue, waiting, offered)
   }
 
-  for (entry, file) in in_order_of_path(trial, contested, timed) {
-    if entries[entry].standing is :suspect(_) { pairs.add(entry, file) }
+  for (entry, file) in in_order_of_path(contest, contested, known_times) {
+    if evidence.entries[entry].standing is :suspect(_) { pairs.add(entry, file) }
   }
 }
 
@@ -69,15 +74,18 @@ fn healthy_with(fingerprints: Set<u64>, entries: [Entry]) -> List<Candidate> {
   healthy
 }
 
-// Returns the trial's entries and files, dealt again in order of path among the files that can't be
-// told apart. That's the order which a renamed folder keeps. A time that isn't among the `timed`
-// tells nothing.
-fn in_order_of_path(trial: Pairing, targets: [Candidate], timed: Sightings) -> List<(Size, Size)> {
+// Returns the contest's pairs, dealt again in order of path among the files that can't be told
+// apart. That's the order which a renamed folder keeps. Only a known time tells files apart.
+fn in_order_of_path(
+  contest: Pairing,
+  files: [Candidate],
+  known_times: Sightings,
+) -> List<(Size, Size)> {
   var alike = Map<Match?, List<(Size, Size)>>()
-  for target in targets {
-    entry = trial.entry_of[target.position] else continue
-    clue = Clue { sums: :same, by_time: timed.has(target), by_name: true }
-    alike.get_or_insert(target.seen_by(clue), []).push((entry, target.position))
+  for file in files {
+    entry = contest.entry_of[file.position] else continue
+    clue = Clue { sums: :same, by_time: known_times.has(file), by_name: true }
+    alike.get_or_insert(file.seen_by(clue), []).push((entry, file.position))
   }
 
   alike.values().flat_map(group => {
@@ -87,9 +95,9 @@ fn in_order_of_path(trial: Pairing, targets: [Candidate], timed: Sightings) -> L
 }
 
 // The names and times of the empty entries that aren't under suspicion.
-type Blanks { keys: Set<(u64, FileTime)> }
+pub type Blanks { keys: Set<(u64, FileTime)> }
 
-fn Blanks.new(entries: [Entry]) -> Blanks {
+pub fn Blanks.new(entries: [Entry]) -> Blanks {
   var keys = Set<(u64, FileTime)>()
   for entry in entries {
     if entry.contents.size == 0 and entry.standing is not :suspect(_) {
@@ -101,7 +109,7 @@ fn Blanks.new(entries: [Entry]) -> Blanks {
 }
 
 // Whether the file is one of those, and so isn't a suspect that has now been emptied too.
-fn Blanks.vouch_for(self, file: File, entry: Entry) -> Bool {
+pub fn Blanks.vouch_for(self, file: File, entry: Entry) -> Bool {
   entry.standing is :suspect(_)
     and entry.contents.size > 0
     and file.stamp.size == 0
