@@ -4,6 +4,7 @@ import error
 import file_details
 import io
 import ./accepting
+import ./comparison { Comparison }
 import ./excluding
 import ./findings { Finding }
 import ./manifest { Entry }
@@ -178,8 +179,7 @@ fn init(place: Place, patterns: [Text]) -> Outcome {
 // Reads a folder that has no manifest, passes on the bytes of its first, and prints the report.
 fn record(root: io.Folder, patterns: [Text], write: fn([u8])) -> Outcome {
   (seen, aside) = sifting.record(root, patterns, walking.Pace {}, write)
-  found = findings.compare([], seen.files)
-  report.write([], seen, found, aside, () => none, text => io.write_stdout(text))
+  report.show(Comparison([], seen, aside))
 }
 
 fn scan(place: Place, patterns: [Text]) -> Outcome {
@@ -342,11 +342,11 @@ type Mode = scan | check
 
 // Whether the whole report of this comparison has been printed.
 spec fn is_reported(sifted: Sifted, found: [Finding]) -> Bool {
-  any report.write(entries, seen, listed, aside, _, _, _) returned _ {
-    entries == sifted.entries
-      and seen == sifted.seen
-      and listed == found
-      and aside == sifted.aside()
+  any report.write(listed, _) returned _ {
+    listed.entries == sifted.entries
+      and listed.seen == sifted.seen
+      and listed.found == found
+      and listed.aside == sifted.aside()
   }
 }
 
@@ -409,15 +409,11 @@ fn survey(place: Place, take known: Pages, mode: Mode, patterns: [Text]) -> Outc
   }
 
   sifted = sifting.sift(io.Folder.open_to_read(place.folder), known, patterns: patterns)
-  entries = sifted.entries
-  seen = sifted.seen
-  aside = sifted.aside()
-  found = findings.compare(entries, seen.files)
+  comparison = Comparison.of(sifted)
+  Comparison { entries, seen, found, aside, .. } = comparison
 
   // The report goes first, so that nothing is forgotten before the user has been told of it.
-  var moves = sifting.MoveReader(sifted)
-  outcome =
-    report.write(entries, seen, found, aside, () => moves.next(), text => io.write_stdout(text))
+  outcome = report.show(comparison)
   if mode is :scan {
     has_files = seen.file_count() + aside.unchanged + aside.moved + seen.excluded > 0
     had_files = entries.any(entry => entry.standing is not :missing) or aside.drops_expected()
@@ -462,16 +458,7 @@ fn check_backup(place: Place, patterns: [Text]) -> Outcome {
     Log.line("rotcheck: the backup can't pass, since --exclude leaves out recorded files")
   }
 
-  found = findings.compare_backup(sifted.entries, sifted.seen.files)
-  report.write(
-    sifted.entries,
-    sifted.seen,
-    found,
-    sifted.aside(),
-    () => none,
-    text => io.write_stdout(text),
-    :backup,
-  )
+  report.show(Comparison.of(sifted, :backup))
 }
 
 fn run(options: Options) -> Outcome {

@@ -1,12 +1,14 @@
 // Puts the findings into words.
+import io
 import system
 import ./blocks { Contents }
+import ./comparison { Comparison }
 import ./damage { Duplicates }
 import ./findings { Finding }
-import ./manifest { Entry, Standing }
+import ./manifest { Entry, Invalid, Standing }
 import ./reading { Fault, File }
 import ./rebuilding { Fate }
-import ./sifting { Aside }
+import ./sifting { Aside, MoveReader }
 import ./tree { Tree }
 import ./verdicts { Role, Verdict }
 
@@ -76,40 +78,37 @@ fn entry_in_trouble(finding: Finding, entries: [Entry], role: Role) -> Size? {
   }
 }
 
-// Prints the report in pieces. Unchanged and still missing files are only counted, and so are new
-// ones that were set aside. `next_move` gives the old and new paths of each move that was, in order
-// of the new.
-pub fn write<E>(
-  entries: [Entry],
-  seen: Tree,
-  found: [Finding],
-  aside: Aside,
-  next_move: fn() -> (Text, Text)? fails E,
-  print: fn(Str) fails E,
-  role: Role = :original,
-) -> Outcome {
+// Prints the report on standard output.
+pub fn show(comparison: Comparison) -> Outcome { write(comparison, text => io.write_stdout(text)) }
+
+// Passes on the report in pieces. Unchanged and still missing files are only counted, and so are
+// new ones that were set aside.
+pub fn write<E>(comparison: Comparison, print: fn(Str) fails E | io.Error | Invalid) -> Outcome {
   claim if succeeds {
-    (result.exit_code == 1) == found.any(finding => findings.raises_alarm(finding, entries, role))
+    (result.exit_code == 1) == comparison.found.any(finding => {
+      findings.raises_alarm(finding, comparison.entries, comparison.role)
+    })
   }
 
   // It's never 0 unless every folder was listed, and every file read.
   claim if succeeds and result.exit_code == 0 {
-    seen.blind_spots.is_empty() and every finding in found {
+    comparison.seen.blind_spots.is_empty() and every finding in comparison.found {
       finding is not :paired(_, _, :unreadable)
-        and not (finding is :added(file) and seen.files[file].reading is not :summed(_))
+        and not (finding is :added(file) and comparison.seen.files[file].reading is not :summed(_))
     }
   }
 
-  claim if succeeds and result.exit_code == 0 and role is :backup {
-    every each in aside.dropped { each.was_missing }
+  claim if succeeds and result.exit_code == 0 and comparison.role is :backup {
+    every each in comparison.aside.dropped { each.was_missing }
   }
 
+  Comparison { role, entries, seen, found, aside, .. } = comparison
   labels = found.map(finding => label_of(finding, entries, seen.files, role))
   troubled = found.filter_map(finding => entry_in_trouble(finding, entries, role))
   wanted = Set.of(troubled.map(entry => entries[entry].contents.fingerprint()))
   duplicates = Duplicates.new(seen.files, wanted)
 
-  var text = "", counts = List<Text>(), waiting = next_move()
+  var text = "", counts = List<Text>(), moves = MoveLines(comparison.moves)
   for spot in seen.blind_spots {
     text.add(heading("UNSEEN", "{shown(spot.path)}: {spot.reason}"))
   }
@@ -121,7 +120,7 @@ pub fn write<E>(
     for i, finding in found {
       if labels[i] != label { continue }
       if finding is :paired(_, file, :moved) {
-        add_moves(edit text, edit waiting, seen.files[file].path, next_move, print)
+        moves.add_before(seen.files[file].path, edit text, print)
       }
 
       text.add(lines_for(finding, label, entries, seen.files))
@@ -132,7 +131,7 @@ pub fn write<E>(
       spill(edit text, print)
     }
 
-    if label is :moved { add_moves(edit text, edit waiting, none, next_move, print) }
+    if label is :moved { moves.add_before(none, edit text, print) }
     if label is :dropped { add_dropped(edit text, aside, print) }
   }
 
@@ -143,19 +142,31 @@ pub fn write<E>(
   outcome_of(labels, sees_all: seen.blind_spots.is_empty() and not is_partial)
 }
 
-// Lists the moves that were set aside, from the one that's `waiting` until the path `before`.
-fn add_moves<E>(
+// The moves that were set aside and have yet to be listed. `waiting` has the first one's paths.
+type MoveLines { reader: MoveReader?, waiting: (Text, Text)? = none }
+
+fn MoveLines.new(take reader: MoveReader?) -> MoveLines {
+  var lines = MoveLines { reader }
+  lines.advance()
+  lines
+}
+
+fn MoveLines.advance(edit self) {
+  if edit @reader is some(reader) { @waiting = reader.next() }
+}
+
+// Lists those whose new paths are before `limit`, or all if there's none.
+fn MoveLines.add_before<E>(
+  edit self,
+  limit: Str?,
   edit text: Text,
-  edit waiting: (Text, Text)?,
-  before: Str?,
-  next_move: fn() -> (Text, Text)? fails E,
-  print: fn(Str) fails E,
+  print: fn(Str) fails E | io.Error | Invalid,
 ) {
   start = Label.moved.word.pad_end(label_width)
-  while waiting is some((from, to)) and not (before is some(limit) and limit < to) {
+  while @waiting is some((from, to)) and not (limit is some(path) and path < to) {
     text.add("{start}{shown(to)} (from {shown(from)})\n")
     spill(edit text, print)
-    waiting = next_move()
+    @advance()
   }
 }
 

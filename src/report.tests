@@ -2,8 +2,8 @@ import ./samples { entry, file, flipped, noise }
 
 fn lines_of(entries: [Entry], files: [File]) -> List<Text> {
   var text = ""
-  found = findings.compare(entries, files)
-  _ = write(entries, Tree { files }, found, Aside {}, () => none, piece => text.add(piece))
+  seen = Tree { files }
+  _ = write(Comparison(entries, seen), piece => text.add(piece))
   text.lines().map(line => copy line.trim())
 }
 

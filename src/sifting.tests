@@ -3,6 +3,7 @@
 import file_details
 import sim
 import system { FakeDisk, FileTime }
+import ./comparison { Comparison }
 import ./findings
 import ./plain
 import ./report
@@ -121,29 +122,15 @@ fn World.scan(edit self, patterns: [Text] = []) {
   })
 
   seen = plain.read_tree(@root, entries, patterns)
-  found = findings.compare(entries, seen.files)
-
-  var expected = "", printed = ""
-  outcome =
-    report.write(entries, seen, found, Aside { dropped }, () => none, text => expected.add(text))
-
+  whole = Comparison(entries, seen, Aside { dropped })
   sifted = sift(@root, Pages.of(@saved, 1 + 20 * Sim.below(10)), any_pace(), :original, patterns)
-  var moves = MoveReader(sifted)
-  left = findings.compare(sifted.entries, sifted.seen.files)
-  expect outcome == report.write(
-    sifted.entries,
-    sifted.seen,
-    left,
-    sifted.aside(),
-    () => moves.next(),
-    text => printed.add(text),
-  )
-  expect printed == expected
+  left = Comparison.of(sifted)
+  expect report_of(left) == report_of(whole)
 
   var saved = List<u8>()
-  next = findings.next_manifest(sifted.entries, sifted.seen.files, left)
+  next = findings.next_manifest(sifted.entries, sifted.seen.files, left.found)
   sifted.write_manifest(next, piece => saved.extend(piece))
-  expect saved == plain.encode(findings.next_manifest(entries, seen.files, found))
+  expect saved == plain.encode(findings.next_manifest(entries, seen.files, whole.found))
   kept = plain.decode(saved)
   for entry in plain.decode(@saved) {
     if plain.is_excluded(entry.path, patterns) {
@@ -158,15 +145,14 @@ fn World.scan(edit self, patterns: [Text] = []) {
 fn World.check_as_backup(self, patterns: [Text]) {
   (entries, dropped) = @recorded(entry => plain.is_excluded(entry.path, patterns))
   sifted = sift(@root, Pages.of(@saved), role: :backup, patterns: patterns)
-  expect backup_report(sifted.entries, sifted.seen, sifted.aside())
-    == backup_report(entries, plain.read_tree(@root, entries, patterns), Aside { dropped })
+  seen = plain.read_tree(@root, entries, patterns)
+  expect report_of(Comparison.of(sifted, :backup))
+    == report_of(Comparison(entries, seen, Aside { dropped }, :backup))
 }
 
-fn backup_report(entries: [Entry], seen: Tree, aside: Aside) -> (report.Outcome, Text) {
+fn report_of(comparison: Comparison) -> (report.Outcome, Text) {
   var printed = ""
-  found = findings.compare_backup(entries, seen.files)
-  outcome =
-    report.write(entries, seen, found, aside, () => none, text => printed.add(text), :backup)
+  outcome = report.write(comparison, text => printed.add(text))
   (outcome, printed)
 }
 
