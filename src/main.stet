@@ -5,11 +5,12 @@ import file_details
 import io
 import ./accepting
 import ./comparison { Comparison }
-import ./excluding
 import ./findings { Finding }
 import ./manifest { Entry }
+import ./options { Options }
 import ./packing
 import ./pages { Pages }
+import ./place { Place }
 import ./rebuilding
 import ./report { Outcome }
 import ./sifting { Sifted }
@@ -31,130 +32,15 @@ claim before Place.save(_, _) {
 
 const failure_exit_code: u8 = 2
 
-// Keeps checksums for a folder, and tells edits, moves and copies apart from silent damage.
-// Exits with 1 for suspected damage, 2 if it failed, and 3 if some files couldn't be read.
-data Options {
-  // keep the manifest in this file outside FOLDER, and not in FOLDER/.rotcheck. Only check and
-  // rescue take a file of that name
-  manifest: cli.File?,
-  // check a backup: it has to have each recorded file's good contents at its path, with any time
-  backup: Bool,
-  // leave out the files and folders with this name, in which * stands for any characters
-  exclude: List<cli.AnyText>,
-  command: Command,
-}
-  where not backup or command is :check(_), "--backup is only for check",
-    exclude.is_empty() or command is :init(_) | :scan(_) | :check(_),
-    "--exclude is only for init, scan and check",
-    exclude.all(each => excluding.is_pattern(each.text())), "a pattern can't be empty or have a /",
-    command is :check(_) | :rescue(_, _, _)
-      or not (manifest is some(file) and is_own_manifest(file.text())),
-    "to check a backup, run check --backup. To keep a manifest apart, don't name it .rotcheck"
-
-type Command =
-  | init(folder: cli.File)   // record a folder for the first time
-  | scan(folder: cli.File)   // report what changed, and record all of it but damage
-  | check(folder: cli.File)  // report what changed, and record nothing
-  // take damaged files as they are now. Name them, or their folders, as the report does
-  | accept(folder: cli.File, paths: Paths)
-  // give up the sums of missing files. Name them, or their folders, as the report did
-  | forget(folder: cli.File, paths: Paths)
-  // rebuild damaged files elsewhere. Name them or their folders, or any other file by its path
-  | rescue(folder: cli.File, paths: Paths, Rescue)
-
-data Rescue {
-  into: cli.File,        // write them in this new or empty folder, outside FOLDER and the backups
-  from: List<cli.File>,  // look for good blocks in this backup, as well as in FOLDER
-}
-
-type Paths = List<Text> where it.size > 0
-
-Options is cli.Cli {
-  manifest as "-m --manifest FILE", exclude as "--exclude PATTERN", command as "COMMAND"
-}
-
-Rescue is cli.Cli { into as "--into OUT", from as "--from BACKUP" }
-
-// Whether the path's last name is that of the manifest that a folder keeps of itself.
-fn is_own_manifest(path: Str) -> Bool {
-  claim if path == ".rotcheck" or path.ends_with("/.rotcheck") { result }
-
-  var rest = path
-  while rest.ends_with("/") or rest.ends_with("/.") { rest = rest[..rest.size - 1] }
-  rest == walking.manifest_name or rest.ends_with("/{walking.manifest_name}")
-}
-
-data Place { folder: Path, manifest: Path, holds_manifest: Bool }
-
-fn Place.new(folder: Path, elsewhere: Path?, needs_folder: Bool) -> Place {
-  manifest = elsewhere
-    else return Place { folder, manifest: "{folder}/{walking.manifest_name}", holds_manifest: true }
-  is_inside = if needs_folder {
-    io.is_within(manifest, folder)
-  } else {
-    is_seen_within(manifest, folder)
-  }
-
-  if is_inside {
-    fail error.other("--manifest has to be outside the folder. To keep it inside, leave that out")
-  }
-
-  Place { folder, manifest, holds_manifest: false }
-}
-
-// This is `io.is_within` for a folder whose disk may have died. A path that can be followed to its
-// end is taken to be outside a folder that can't be reached.
-fn is_seen_within(path: Path, folder: Path) -> Bool {
-  io.is_within(path, folder) catch _ {
-    _ = io.is_within(path, path)  // This fails if the trouble is on the way to the path.
-
-    // A dying disk may answer now, and the path may then have led through it.
-    io.is_within(path, folder) catch _ { false }
-  }
-}
-
-// Runs that write take turns, so that none saves over what another has just recorded.
-fn Place.lock(self) -> io.Lock {
-  claim never uses files except [files.read, io.lock]
-
-  // The dot keeps this from making a missing folder a file. A bare slash can't follow "photos/.".
-  io.lock("{@folder}/.")
-}
-
-fn Place.load(self) -> Pages {
-  Pages.open(@manifest) catch io.Error { reason: :missing, .. } {
-    fail error.other("there's no manifest at {@manifest}. To make one, run rotcheck init")
-  }
-}
-
-fn Place.save<E>(self, fill: fn(fn([u8]) fails io.Error) fails E | io.Error) {
-  claim never uses files except [files.read, io.save_with]
-  claim before io.save_with(path, _, _) { identical(path, @manifest) }
-
-  io.save_with(@manifest, fill)
-}
-
-type NothingToSave {}
-
-// Leaves a manifest that's up to date as it is. This still fails where a save couldn't begin,
-// clears away a killed run's draft, and syncs what such a run may have left unsynced.
-fn Place.keep(self) {
-  claim never uses files except [files.read, Place.save, io.sync, io.sync_parent]
-
-  @save(_ => fail NothingToSave {}) catch NothingToSave(_) {}
-  io.sync(@manifest)
-  io.sync_parent(@manifest)
-}
-
-fn Place.expect_no_manifest(self) {
-  if io.exists(@manifest) {
-    fail error.other("{@manifest} already exists. To bring it up to date, run rotcheck scan")
+fn expect_no_manifest(place: Place) {
+  if io.exists(place.manifest) {
+    fail error.other("{place.manifest} already exists. To bring it up to date, run rotcheck scan")
   }
 }
 
 fn init(place: Place, patterns: [Text]) -> Outcome {
   _lock = place.lock()
-  place.expect_no_manifest()
+  expect_no_manifest(place)
   root = io.Folder.open_to_read(place.folder)
   var has_begun = false, outcome = Outcome.intact
   place.save(write => {
@@ -164,7 +50,7 @@ fn init(place: Place, patterns: [Text]) -> Outcome {
     outcome = record(root, patterns, piece => write(piece) catch _ {})
 
     // That may have taken hours, and the lock doesn't keep out a run on another folder.
-    place.expect_no_manifest()
+    expect_no_manifest(place)
   }) catch e {
     if not has_begun {
       _ = record(root, patterns, _ => {})
@@ -235,6 +121,17 @@ fn forget(place: Place, names: [Text]) -> Outcome {
   place.save(write => packing.write_all(next, write))
   io.write_stdout(report.describe_given_up(paths, present: []))
   :intact
+}
+
+// This is `io.is_within` for a folder whose disk may have died. A path that can be followed to its
+// end is taken to be outside a folder that can't be reached.
+fn is_seen_within(path: Path, folder: Path) -> Bool {
+  io.is_within(path, folder) catch _ {
+    _ = io.is_within(path, path)  // This fails if the trouble is on the way to the path.
+
+    // A dying disk may answer now, and the path may then have led through it.
+    io.is_within(path, folder) catch _ { false }
+  }
 }
 
 spec fn is_outside(into: Path, root: Path) -> Bool {
@@ -477,17 +374,14 @@ fn run(options: Options) -> Outcome {
     rescue never called
   }
 
-  :init(folder)
-    | :scan(folder)
-    | :check(folder)
-    | :accept(folder, _)
-    | :forget(folder, _)
-    | :rescue(folder, _, _) = options.command
-  place = Place(
-    folder.path(),
-    options.manifest?.path(),
-    needs_folder: options.command is not :rescue(_, _, _),
-  )
+  elsewhere = options.manifest?.path()
+  place = match options.command {
+    :init(folder) | :scan(folder) | :check(folder) | :accept(folder, _) | :forget(folder, _) =>
+      Place(folder.path(), elsewhere, io.is_within)
+    // A rescue goes on even if its folder can't be reached.
+    :rescue(folder, _, _) => Place(folder.path(), elsewhere, is_seen_within)
+  }
+
   patterns = options.exclude.map(pattern => pattern.text())
   match options.command {
     :init(_) => init(place, patterns)
