@@ -3,19 +3,19 @@ import cli
 import error
 import file_details
 import io
-import ./accepting
+import ./choosing
+import ./commands/accept
+import ./commands/forget
 import ./comparison { Comparison }
 import ./findings { Finding }
 import ./manifest { Entry }
 import ./options { Options }
-import ./packing
 import ./pages { Pages }
 import ./place { Place }
 import ./rebuilding
 import ./report { Outcome }
 import ./sifting { Sifted }
 import ./sources { Sources }
-import ./tree
 import ./verdicts
 import ./walking
 
@@ -73,56 +73,6 @@ fn scan(place: Place, patterns: [Text]) -> Outcome {
   survey(place, place.load(), :scan, patterns)
 }
 
-// The files are read again, in case they were restored after the last scan.
-fn accept(place: Place, names: [Text]) -> Outcome {
-  // Just the chosen files are read, and what's saved is what `accepting.accept` makes of them.
-  claim before tree.read_paths(_, paths) {
-    last Pages.entries returned entries
-      and paths
-        == entries.filter(entry => accepting.is_chosen(entry, names)).map(entry => entry.path)
-  }
-
-  claim before packing.write_all(next, _) {
-    last Pages.entries returned entries
-      and last tree.read_paths returned present
-      and next == accepting.accept(entries, names, present)
-  }
-
-  _lock = place.lock()
-  entries = place.load().entries()
-  choice = accepting.Choice(names)
-  paths = entries.filter(entry => choice.has(entry)).map(entry => copy entry.path)
-  if accepting.unused_name(names, paths) is some(name) {
-    fail error.other("no scan has recorded damage at {name}, so nothing was accepted")
-  }
-
-  present = tree.read_paths(io.Folder.open_to_read(place.folder), paths)
-  next = accepting.accept(entries, names, present)
-  place.save(write => packing.write_all(next, write))
-  io.write_stdout(report.describe_given_up(paths, present))
-  :intact
-}
-
-fn forget(place: Place, names: [Text]) -> Outcome {
-  // Just the missing entries that the user named are given up.
-  claim before packing.write_all(next, _) {
-    last Pages.entries returned entries
-      and next == entries.filter(entry => not accepting.is_forgotten(entry, names))
-  }
-
-  claim if succeeds { Place.save returned _ and packing.write_all returned _ }
-
-  _lock = place.lock()
-  (next, paths) = accepting.forget(place.load().entries(), names)
-  if accepting.unused_name(names, paths) is some(name) {
-    fail error.other("no scan has recorded a missing file at {name}, so nothing was forgotten")
-  }
-
-  place.save(write => packing.write_all(next, write))
-  io.write_stdout(report.describe_given_up(paths, present: []))
-  :intact
-}
-
 // This is `io.is_within` for a folder whose disk may have died. A path that can be followed to its
 // end is taken to be outside a folder that can't be reached.
 fn is_seen_within(path: Path, folder: Path) -> Bool {
@@ -172,7 +122,7 @@ fn rescue(place: Place, names: [Text], into: Path, backups: [Path]) -> Outcome {
   // Just the chosen files are rebuilt, in a folder that was empty, from drafts at no recorded path.
   claim before rebuilding.rebuild(_, rebuilt, prefix, _) {
     last Pages.entries returned entries
-      and rebuilt == entries.filter(entry => accepting.is_to_be_rescued(entry, names))
+      and rebuilt == entries.filter(entry => choosing.is_to_be_rescued(entry, names))
       and (every entry in entries { not entry.path.starts_with(prefix) })
       and is_empty returned true
   }
@@ -183,9 +133,9 @@ fn rescue(place: Place, names: [Text], into: Path, backups: [Path]) -> Outcome {
   }
 
   entries = place.load().entries()
-  choice = accepting.Choice(names)
+  choice = choosing.Choice(names)
   chosen = entries.filter(entry => choice.rescues(entry))
-  if accepting.unused_in_rescue(names, chosen) is some(name) {
+  if choosing.unused_in_rescue(names, chosen) is some(name) {
     fail error.other("no scan has recorded damage at {name} or a file with that path")
   }
 
@@ -388,8 +338,8 @@ fn run(options: Options) -> Outcome {
     :scan(_) => scan(place, patterns)
     :check(_) if options.backup => check_backup(place, patterns)
     :check(_) => survey(place, place.load(), :check, patterns)
-    :accept(_, paths) => accept(place, paths)
-    :forget(_, paths) => forget(place, paths)
+    :accept(_, paths) => accept.run(place, paths)
+    :forget(_, paths) => forget.run(place, paths)
     :rescue(_, paths, places) =>
       rescue(place, paths, places.into.path(), places.from.map(backup => backup.path()))
   } catch manifest.Invalid(problem) {

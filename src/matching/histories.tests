@@ -1,6 +1,6 @@
 // Plays random histories of a folder, in which the test knows what really happened to each file.
-import ../accepting
 import ../blocks { Contents }
+import ../commands/accept
 import ../findings { Finding }
 import ../manifest { Entry }
 import ../reading { File }
@@ -77,7 +77,7 @@ fn World.scan(edit self) {
     == @truths.keys().sorted().filter(path => @should_be_reported(path))
 
   // The user accepts all the damage, and the manifest then has just what's there or missing.
-  @entries = accepting.accept(findings.next_manifest(@entries, files, found), ["."], reported)
+  @entries = accept.next_manifest(findings.next_manifest(@entries, files, found), ["."], reported)
   expect @entries.filter(each => each.standing is not :missing)
     == files.filter_map(each => findings.first_entry(each))
   for path in @truths.keys() { @truths[path].recorded = (path, @truths[path].text) }

@@ -1,10 +1,5 @@
-// Chooses entries by the user's names, and gives up the good sums of suspect or missing files,
-// which only the user may ask for.
-import ./findings
+// Says which entries the names on the command line choose, for `accept`, `forget` and `rescue`.
 import ./manifest { Entry }
-import ./matching
-import ./reading { File }
-import ./verdicts
 
 // A name may have "./" before it and "/" after it, as a shell completes it.
 spec fn bare(name: Str) -> [u8] {
@@ -19,16 +14,17 @@ spec fn covers(name: Str, path: Str) -> Bool {
   name is "." | "./" or path.bytes == bare(name) or (bare(name) + ['/']).is_prefix_of(path)
 }
 
-pub spec fn is_chosen(entry: Entry, names: [Text]) -> Bool {
+pub spec fn is_to_be_accepted(entry: Entry, names: [Text]) -> Bool {
   entry.standing is :suspect(_) and any name in names { covers(name, entry.path) }
 }
 
-pub spec fn is_forgotten(entry: Entry, names: [Text]) -> Bool {
+pub spec fn is_to_be_forgotten(entry: Entry, names: [Text]) -> Bool {
   entry.standing is :missing and any name in names { covers(name, entry.path) }
 }
 
+// A rescue takes what `accept` would, and any other file that's named by its own path.
 pub spec fn is_to_be_rescued(entry: Entry, names: [Text]) -> Bool {
-  is_chosen(entry, names)
+  is_to_be_accepted(entry, names)
     or any name in names { name is not "." | "./" and bare(name) == entry.path.bytes }
 }
 
@@ -60,16 +56,22 @@ pub fn Choice.new(names: [Text]) -> Choice {
   Choice { names, places: Set.of(names.map(name => place_of(name))) }
 }
 
-pub fn Choice.has(self, entry: Entry) -> Bool {
-  claim result == is_chosen(entry, @names)
+pub fn Choice.accepts(self, entry: Entry) -> Bool {
+  claim result == is_to_be_accepted(entry, @names)
 
   entry.standing is :suspect(_) and @reaches(entry.path)
+}
+
+pub fn Choice.forgets(self, entry: Entry) -> Bool {
+  claim result == is_to_be_forgotten(entry, @names)
+
+  entry.standing is :missing and @reaches(entry.path)
 }
 
 pub fn Choice.rescues(self, entry: Entry) -> Bool {
   claim result == is_to_be_rescued(entry, @names)
 
-  @has(entry) or @places.has(copy entry.path.bytes)
+  @accepts(entry) or @places.has(copy entry.path.bytes)
 }
 
 fn Choice.reaches(self, path: Str) -> Bool {
@@ -95,61 +97,6 @@ pub fn unused_in_rescue(names: [Text], chosen: [Entry]) -> Text? {
   }
 
   names.first_where(name => not used.has(place_of(name)))
-}
-
-// Returns the next manifest. `present` has those of the chosen files that still exist.
-pub fn accept(entries: [Entry], names: [Text], present: [File]) -> List<Entry> {
-  // An entry is only given up if it's under suspicion, and the user named it.
-  claim every entry in entries { is_chosen(entry, names) or result.has(entry) }
-
-  // Each file that was read is recorded as it is now, and nothing else is added.
-  claim every file in present {
-    file.reading is not :summed(_) or any entry in result { verdicts.is_unchanged(entry, file) }
-  }
-
-  claim every entry in result {
-    entries.has(entry) or any file in present { verdicts.is_unchanged(entry, file) }
-  }
-
-  // Nothing that the user named stays under suspicion.
-  claim every entry in result { not is_chosen(entry, names) }
-
-  claim if matching.are_in_order(entries, present) and every file in present {
-    any entry in entries { entry.path == file.path and is_chosen(entry, names) }
-  } {
-    manifest.is_in_order(result)
-  }
-
-  choice = Choice(names)
-  var next = entries.filter(entry => not choice.has(entry))
-  added = present.filter_map(file => findings.first_entry(file))
-  prove if manifest.is_in_order(entries) { manifest.is_in_order(next) }
-  prove if reading.is_in_order(present) { manifest.is_in_order(added) }
-  prove every entry in next { entries.has(entry) and not is_chosen(entry, names) }
-  prove every entry in added {
-    any file in present { file.path == entry.path }
-  }
-
-  next.append(added)
-  manifest.put_in_order(next)
-}
-
-// Returns the next manifest, and the paths of the entries that it leaves out.
-pub fn forget(entries: [Entry], names: [Text]) -> (List<Entry>, List<Text>) {
-  claim result.0 == entries.filter(entry => not is_forgotten(entry, names))
-  claim result.1 == entries.filter(entry => is_forgotten(entry, names)).map(entry => entry.path)
-
-  choice = Choice(names)
-  var next = List<Entry>(), paths = List<Text>()
-  for entry in entries {
-    if entry.standing is :missing and choice.reaches(entry.path) {
-      paths.push(entry.path)
-    } else {
-      next.push(entry)
-    }
-  }
-
-  (next, paths)
 }
 
 expect unused_name(["a/b", "./a/b", "a", "a/", ".", "./"], ["a/b"]) is none
