@@ -1,26 +1,24 @@
 // The command line, and everything that writes, apart from what's below a rescue's OUT.
 import cli
 import error
-import file_details
 import io
-import ./choosing
 import ./commands/accept
 import ./commands/forget
+import ./commands/output
+import ./commands/rescue
 import ./comparison { Comparison }
 import ./findings { Finding }
 import ./manifest { Entry }
 import ./options { Options }
 import ./pages { Pages }
 import ./place { Place }
-import ./rebuilding
 import ./report { Outcome }
 import ./sifting { Sifted }
-import ./sources { Sources }
 import ./verdicts
 import ./walking
 
 // The user's files are never changed.
-claim never uses files except [files.read, Place.lock, Place.save, Place.keep, rescue]
+claim never uses files except [files.read, Place.lock, Place.save, Place.keep, rescue.run]
 
 // No other program is ever started.
 claim never uses programs
@@ -71,118 +69,6 @@ fn record(root: io.Folder, patterns: [Text], write: fn([u8])) -> Outcome {
 fn scan(place: Place, patterns: [Text]) -> Outcome {
   _lock = place.lock()
   survey(place, place.load(), :scan, patterns)
-}
-
-// This is `io.is_within` for a folder whose disk may have died. A path that can be followed to its
-// end is taken to be outside a folder that can't be reached.
-fn is_seen_within(path: Path, folder: Path) -> Bool {
-  io.is_within(path, folder) catch _ {
-    _ = io.is_within(path, path)  // This fails if the trouble is on the way to the path.
-
-    // A dying disk may answer now, and the path may then have led through it.
-    io.is_within(path, folder) catch _ { false }
-  }
-}
-
-spec fn is_outside(into: Path, root: Path) -> Bool {
-  any io.is_within(path, folder) returned false {
-    identical(path, into) and identical(folder, root)
-  }
-}
-
-// Whether OUT's own path could be followed, but it couldn't be compared with the folder's.
-spec fn is_out_of_reach(into: Path, folder: Path) -> Bool {
-  (any io.is_within(path, root) returned _ { identical(path, into) and identical(root, into) })
-    and any io.is_within(path, root) failed { identical(path, into) and identical(root, folder) }
-}
-
-spec fn is_apart(into: Path, folder: Path, backups: [Path]) -> Bool {
-  (is_outside(into, folder) or is_out_of_reach(into, folder))
-    and every backup in backups { is_outside(into, backup) }
-}
-
-fn rescue(place: Place, names: [Text], into: Path, backups: [Path]) -> Outcome {
-  // Nothing outside OUT is changed, since no other folder is made, or opened to be changed.
-  claim never uses files except [
-    files.read,
-    file_details.make_folder,
-    io.Folder.open_to_edit,
-    io.Folder.lock,
-    rebuilding.rebuild,
-  ]
-
-  claim before file_details.make_folder(path, mode, _) {
-    identical(path, into) and mode == 0o700 and is_apart(into, place.folder, backups)
-  }
-
-  claim before io.Folder.open_to_edit(path) {
-    identical(path, into) and is_apart(into, place.folder, backups)
-  }
-
-  // Just the chosen files are rebuilt, in a folder that was empty, from drafts at no recorded path.
-  claim before rebuilding.rebuild(_, rebuilt, prefix, _) {
-    last Pages.entries returned entries
-      and rebuilt == entries.filter(entry => choosing.is_to_be_rescued(entry, names))
-      and (every entry in entries { not entry.path.starts_with(prefix) })
-      and is_empty returned true
-  }
-
-  claim if succeeds {
-    last rebuilding.rebuild returned fates
-      and result.exit_code == if fates.all(fate => fate is :rescued) { 0 } else { 1 }
-  }
-
-  entries = place.load().entries()
-  choice = choosing.Choice(names)
-  chosen = entries.filter(entry => choice.rescues(entry))
-  if choosing.unused_in_rescue(names, chosen) is some(name) {
-    fail error.other("no scan has recorded damage at {name} or a file with that path")
-  }
-
-  roots = open_roots(place.folder, backups)
-  out = open_output(into, place.folder, backups)
-
-  // Another rescue may be about to fill it.
-  _lock = out.lock()
-  if not is_empty(out) { fail out.error("", :not_empty) }
-
-  var sources = Sources(roots, chosen)
-  fates = rebuilding.rebuild(out, chosen, rebuilding.draft_prefix(entries), edit sources)
-  expect_written(fates)
-  io.write_stdout(report.describe_rescue(chosen, fates))
-  if fates.all(fate => fate is :rescued) { :intact } else { :damaged }
-}
-
-// The folder's own disk may have died, so the backups will do without it.
-fn open_roots(folder: Path, backups: [Path]) -> List<io.Folder> {
-  var roots = backups.map(backup => io.Folder.open_to_read(backup))
-  roots.insert(0, io.Folder.open_to_read(folder)) catch e { Log.line("rotcheck: {e}") }
-  roots
-}
-
-fn open_output(into: Path, folder: Path, backups: [Path]) -> io.Folder {
-  if is_seen_within(into, folder) or backups.any(backup => io.is_within(into, backup)) {
-    fail error.other("--into has to be outside the folder and every backup")
-  }
-
-  if not io.exists(into) {
-    file_details.make_folder(into, 0o700) catch io.Error { reason: :exists, .. } {}
-  }
-
-  io.Folder.open_to_edit(into)
-}
-
-fn is_empty(folder: io.Folder) -> Bool { folder.list_names().is_empty() }
-
-fn expect_written(fates: [rebuilding.Fate]) {
-  for fate in fates {
-    if fate is :unwritten(failure) { Log.line("rotcheck: {failure}") }
-  }
-
-  if fates.any(fate => fate is :unwritten(_)) {
-    rescued = fates.count(fate => fate is :rescued)
-    fail error.other("not every file could be written: {rescued} of {fates.size} rescued")
-  }
 }
 
 type Mode = scan | check
@@ -321,7 +207,7 @@ fn run(options: Options) -> Outcome {
   claim if options.command is :rescue(_, _, _) {
     Place.lock never called and Place.save never called and Place.keep never called
   } else {
-    rescue never called
+    rescue.run never called
   }
 
   elsewhere = options.manifest?.path()
@@ -329,7 +215,7 @@ fn run(options: Options) -> Outcome {
     :init(folder) | :scan(folder) | :check(folder) | :accept(folder, _) | :forget(folder, _) =>
       Place(folder.path(), elsewhere, io.is_within)
     // A rescue goes on even if its folder can't be reached.
-    :rescue(folder, _, _) => Place(folder.path(), elsewhere, is_seen_within)
+    :rescue(folder, _, _) => Place(folder.path(), elsewhere, output.is_seen_within)
   }
 
   patterns = options.exclude.map(pattern => pattern.text())
@@ -341,7 +227,7 @@ fn run(options: Options) -> Outcome {
     :accept(_, paths) => accept.run(place, paths)
     :forget(_, paths) => forget.run(place, paths)
     :rescue(_, paths, places) =>
-      rescue(place, paths, places.into.path(), places.from.map(backup => backup.path()))
+      rescue.run(place, paths, places.into.path(), places.from.map(backup => backup.path()))
   } catch manifest.Invalid(problem) {
     fail error.other("{place.manifest}: {problem.message}")
   }
