@@ -15,7 +15,8 @@ const bytes_per_batch = 16 << 20  // unless it's a single file
 // The bytes at `from..to`, which no source has.
 pub data Gap { from: Int, to: Int }
 
-pub type Fate = rescued | incomplete(List<Gap>) | unwritten(io.Error)
+// What came of trying to rebuild one file.
+pub type Attempt = rescued | incomplete(List<Gap>) | unwritten(io.Error)
 
 // Returns a start for the drafts' names that no recorded path has.
 pub fn draft_prefix(entries: [Entry]) -> Text {
@@ -29,11 +30,17 @@ pub fn draft_prefix(entries: [Entry]) -> Text {
   }
 }
 
-// Returns each file's fate. A failed write doesn't stop the others, which `out` may still hold.
-pub fn rebuild(out: io.Folder, chosen: [Entry], prefix: Str, edit sources: Sources) -> List<Fate> {
+// Makes one attempt at each file. A failed write doesn't stop the others, which `out` may still
+// hold.
+pub fn rebuild(
+  out: io.Folder,
+  chosen: [Entry],
+  prefix: Str,
+  edit sources: Sources,
+) -> List<Attempt> {
   claim if succeeds { result.size == chosen.size }
   claim if succeeds {
-    every i, fate in result { fate is not :rescued or has_its_path(chosen[i]) }
+    every i, attempt in result { attempt is not :rescued or has_its_path(chosen[i]) }
   }
 
   claim before rebuild_batch(folder, batch, start, _) {
@@ -42,13 +49,13 @@ pub fn rebuild(out: io.Folder, chosen: [Entry], prefix: Str, edit sources: Sourc
 
   claim never uses files except [files.read, rebuild_batch, io.Folder.sync_tree]
 
-  var fates = List<Fate>()
-  while fates.size < chosen.size {
-    fates.append(rebuild_batch(out, first_batch(chosen[fates.size..]), prefix, edit sources))
+  var attempts = List<Attempt>()
+  while attempts.size < chosen.size {
+    attempts.append(rebuild_batch(out, first_batch(chosen[attempts.size..]), prefix, edit sources))
   }
 
   out.sync_tree()
-  fates
+  attempts
 }
 
 fn first_batch(entries: [Entry]) -> [Entry] {
@@ -74,7 +81,12 @@ spec fn is_whole(draft: Str, entry: Entry) -> Bool {
   any write_draft(_, name, written, _) returned :rescued { name == draft and written == entry }
 }
 
-fn rebuild_batch(out: io.Folder, batch: [Entry], prefix: Str, edit sources: Sources) -> List<Fate> {
+fn rebuild_batch(
+  out: io.Folder,
+  batch: [Entry],
+  prefix: Str,
+  edit sources: Sources,
+) -> List<Attempt> {
   // Only a draft is written to, and only a whole one that has been synced gets its entry's path.
   claim before write_draft(_, draft, _, _) { draft.starts_with(prefix) }
   claim before io.Folder.rename_new(_, draft, path, _, _) {
@@ -92,35 +104,35 @@ fn rebuild_batch(out: io.Folder, batch: [Entry], prefix: Str, edit sources: Sour
   ]
 
   claim result.size == batch.size
-  claim every i, fate in result { fate is not :rescued or has_its_path(batch[i]) }
+  claim every i, attempt in result { attempt is not :rescued or has_its_path(batch[i]) }
 
-  var fates = List<Fate>(), drafts = List<Text>()
+  var attempts = List<Attempt>(), drafts = List<Text>()
   for number, entry in batch {
-    invariant fates.size == number and drafts.size == number
-    invariant every i in 0..number { fates[i] is not :rescued or is_whole(drafts[i], batch[i]) }
+    invariant attempts.size == number and drafts.size == number
+    invariant every i in 0..number { attempts[i] is not :rescued or is_whole(drafts[i], batch[i]) }
 
     draft = "{prefix}{number}"
-    fate = write_draft(out, draft, entry, edit sources) catch e { unwritten(out, entry, e) }
+    attempt = write_draft(out, draft, entry, edit sources) catch e { unwritten(out, entry, e) }
     drafts.push(draft)
 
     // A draft that's given up makes room for the next.
-    fates.push(clear_up(out, draft, entry, fate))
+    attempts.push(clear_up(out, draft, entry, attempt))
   }
 
   var failed_sync: io.Error? = none
   out.sync_all(drafts) catch e { failed_sync = e }
   for number, entry in batch {
-    if fates[number] is not :rescued { continue }
-    fate: Fate = if failed_sync is some(failure) {
+    if attempts[number] is not :rescued { continue }
+    attempt: Attempt = if failed_sync is some(failure) {
       unwritten(out, entry, failure)
     } else {
       give_path(out, drafts[number], entry) catch e { unwritten(out, entry, e) }
     }
 
-    fates[number] = clear_up(out, drafts[number], entry, fate)
+    attempts[number] = clear_up(out, drafts[number], entry, attempt)
   }
 
-  fates
+  attempts
 }
 
 spec fn was_written(block: Block) -> Bool {
@@ -128,7 +140,7 @@ spec fn was_written(block: Block) -> Bool {
 }
 
 // Once a block is lacking, the rest are only looked for, so that all of the gaps are known.
-fn write_draft(out: io.Folder, draft: Str, entry: Entry, edit sources: Sources) -> Fate {
+fn write_draft(out: io.Folder, draft: Str, entry: Entry, edit sources: Sources) -> Attempt {
   // Whatever the sources do, a draft is a new file that gets only good blocks, each in its place.
   claim before io.Folder.create_new(_, name, _, _, _) { name == draft }
   claim before io.File.write_at(_, at, bytes) {
@@ -172,23 +184,23 @@ fn add_gap(edit gaps: List<Gap>, gap: Gap) {
 }
 
 // This replaces nothing, so two paths that are one name on this disk don't overwrite each other.
-fn give_path(out: io.Folder, draft: Str, entry: Entry) -> Fate {
+fn give_path(out: io.Folder, draft: Str, entry: Entry) -> Attempt {
   if entry.path.cut_last('/') is (folder, some(_)) { out.make_folders(folder, durable: false) }
   out.rename_new(draft, entry.path, durable: false)
   :rescued
 }
 
 // Removes the draft of a file that won't be rescued.
-fn clear_up(out: io.Folder, draft: Str, entry: Entry, take fate: Fate) -> Fate {
-  if fate is :rescued { return fate }
+fn clear_up(out: io.Folder, draft: Str, entry: Entry, take attempt: Attempt) -> Attempt {
+  if attempt is :rescued { return attempt }
   out.remove(draft, durable: false) catch e {
-    if fate is :incomplete(_) { return unwritten(out, entry, e) }
+    if attempt is :incomplete(_) { return unwritten(out, entry, e) }
   }
 
-  fate
+  attempt
 }
 
 // The user knows the file by its path, and not by its draft's.
-fn unwritten(out: io.Folder, entry: Entry, failure: io.Error) -> Fate {
+fn unwritten(out: io.Folder, entry: Entry, failure: io.Error) -> Attempt {
   :unwritten(out.error(entry.path, failure.reason))
 }

@@ -5,7 +5,7 @@ with Fs, Disk, FileInfo, FileControl = FakeDisk.new()
 
 const good = noise(2_300)
 
-fn rebuild_from_usb(chosen: [Entry]) -> List<Fate> {
+fn rebuild_from_usb(chosen: [Entry]) -> List<Attempt> {
   roots = [io.Folder.open_or_create("usb")]
   var sources = Sources(roots, chosen)
   rebuild(io.Folder.open_or_create("out"), chosen, draft_prefix(chosen), edit sources)
@@ -14,7 +14,7 @@ fn rebuild_from_usb(chosen: [Entry]) -> List<Fate> {
 // Returns the files and folders in out.
 fn written() -> List<Text> { io.walk("out", _ => true).map(found => copy found.name) }
 
-fn failure(path: Str, reason: system.FsError) -> Fate { :unwritten(io.Error { path, reason }) }
+fn failure(path: Str, reason: system.FsError) -> Attempt { :unwritten(io.Error { path, reason }) }
 
 test "a file is written with its recorded size and time, even if it's empty" {
   Fs.files["usb/a/b/x"] = concat([good, "more"])

@@ -7,33 +7,34 @@ import ./damage { Duplicates }
 import ./findings { Finding }
 import ./manifest { Entry, Invalid, Standing }
 import ./reading { Fault, File }
-import ./rebuilding { Fate }
+import ./rebuilding { Attempt }
 import ./sifting { Aside, MoveReader }
 import ./tree { Tree }
 import ./verdicts { Role, Verdict }
 
+// How a command ends, unless it fails.
 pub table Outcome | exit_code: u8 {
-  intact          | 0
-  damaged         | 1
-  incomplete      | 3
+  all_clear       | 0
+  alarm           | 1  // A file is damaged, cut short or lost, or couldn't be rescued.
+  partly_checked  | 3  // Nothing raised an alarm, but not everything was read.
 }
 
 // The report lists these in order, so that trouble ends up at the bottom of the screen.
 table Label     | word: Str       | outcome: Outcome {
-  unchanged     | "unchanged"     | :intact
-  new           | "new"           | :intact
-  copied        | "copied"        | :intact
-  moved         | "moved"         | :intact
-  touched       | "touched"       | :intact
-  edited        | "edited"        | :intact
-  restored      | "restored"      | :intact
-  missing       | "missing"       | :intact
-  still_missing | "still missing" | :intact
-  dropped       | "dropped"       | :intact
-  unreadable    | "unreadable"    | :incomplete
-  lost          | "lost"          | :damaged
-  cut_short     | "cut short"     | :damaged
-  damaged       | "damaged"       | :damaged
+  unchanged     | "unchanged"     | :all_clear
+  new           | "new"           | :all_clear
+  copied        | "copied"        | :all_clear
+  moved         | "moved"         | :all_clear
+  touched       | "touched"       | :all_clear
+  edited        | "edited"        | :all_clear
+  restored      | "restored"      | :all_clear
+  missing       | "missing"       | :all_clear
+  still_missing | "still missing" | :all_clear
+  dropped       | "dropped"       | :all_clear
+  unreadable    | "unreadable"    | :partly_checked
+  lost          | "lost"          | :alarm
+  cut_short     | "cut short"     | :alarm
+  damaged       | "damaged"       | :alarm
 }
 
 const label_width = 12
@@ -195,8 +196,12 @@ fn count_aside(aside: Aside, label: Label) -> Size {
 }
 
 fn outcome_of(labels: [Label], sees_all: Bool) -> Outcome {
-  if labels.any(label => label.outcome is :damaged) { return :damaged }
-  if sees_all and labels.all(label => label.outcome is :intact) { :intact } else { :incomplete }
+  if labels.any(label => label.outcome is :alarm) { return :alarm }
+  if sees_all and labels.all(label => label.outcome is :all_clear) {
+    :all_clear
+  } else {
+    :partly_checked
+  }
 }
 
 fn summary(entry_count: Size, seen: Tree, aside: Aside, counts: [Text]) -> Text {
@@ -213,7 +218,7 @@ fn summary(entry_count: Size, seen: Tree, aside: Aside, counts: [Text]) -> Text 
 }
 
 fn lines_for(finding: Finding, label: Label, entries: [Entry], files: [File]) -> Text {
-  word: Text = if label.outcome is :intact { label.word } else { label.word.upper_ascii() }
+  word: Text = if label.outcome is :all_clear { label.word } else { label.word.upper_ascii() }
   match finding {
     :paired(entry, file, verdict) => {
       has_moved = entries[entry].path != files[file].path
@@ -236,11 +241,11 @@ pub fn describe_given_up(paths: [Text], present: [File]) -> Text {
     .join("")
 }
 
-// `fates` has one for each of the chosen files.
-pub fn describe_rescue(chosen: [Entry], fates: [Fate]) -> Text {
+// `attempts` has one for each of the chosen files.
+pub fn describe_rescue(chosen: [Entry], attempts: [Attempt]) -> Text {
   var rescued = List<Text>(), incomplete = List<Text>()
   for i, entry in chosen {
-    match fates[i] {
+    match attempts[i] {
       :rescued => rescued.push(heading("rescued", shown(entry.path)))
       :incomplete(gaps) => {
         ranges = gaps.map(gap => detail("bytes {gap.from}-{gap.to - 1} not found"))

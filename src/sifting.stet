@@ -212,7 +212,7 @@ fn set_aside(
       old seen.files
         + unmoved_files(result.arrivals, result.moves, result.arrivals.count)
         + twin_files(result.known, result.fates, result.fates.size)
-        + tree.hidden_files(result.entries, old seen.blind_spots, patterns),
+        + tree.stand_ins(result.entries, old seen.blind_spots, patterns),
     )
   }
 

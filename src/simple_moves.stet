@@ -97,7 +97,7 @@ fn Leads.of_entries(
   taken: Set<Str>,
   stamps: Set<Stamp>,
 ) -> Leads {
-  hidden = tree.Hidden(seen.blind_spots)
+  blind_spots = tree.BlindSpots(seen.blind_spots)
   known.fold(
     Leads { by_contents: Map() },
     wants: page => is_settled[page.from..page.to].has(false),
@@ -107,7 +107,7 @@ fn Leads.of_entries(
       details = reader.details
       is_tangled = details.standing is :suspect(_)
         or taken.has(path)
-        or hidden.reason(path) is not none
+        or blind_spots.reason(path) is not none
         or stamps.has(stamp_of(reader))
 
       lead: Lead = if is_tangled { :tangled } else { :vacated(number, identity_of(reader)) }

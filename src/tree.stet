@@ -25,13 +25,13 @@ pub fn Tree.add(edit self, batch: Batch) {
 // An excluded file isn't counted, even if it's in `files`.
 pub fn Tree.file_count(self) -> Size { @files.count(file => file.reading is not :excluded) }
 
-// Adds each of the `known` files that's excluded or in a blind spot as unread, so that it isn't
-// taken for one that was deleted. Then puts the tree in order.
+// Adds the `stand_ins`, so that a file that wasn't looked at isn't taken for one that was deleted.
+// Then puts the tree in order.
 pub fn Tree.complete(edit self, known: [Entry], patterns: [Text]) {
   claim reading.is_in_order(@files)  // That no path is repeated rests on the check below.
-  claim is_permutation(@files, old @files + hidden_files(known, old @blind_spots, patterns))
+  claim is_permutation(@files, old @files + stand_ins(known, old @blind_spots, patterns))
 
-  @files.append(hidden_files(known, @blind_spots, patterns))
+  @files.append(stand_ins(known, @blind_spots, patterns))
   if @blind_spots.find_where(spot => is_harmless(spot, known)) is some(position) {
     _ = @blind_spots.remove(position)
     @skipped += 1
@@ -48,7 +48,7 @@ pub fn Tree.complete(edit self, known: [Entry], patterns: [Text]) {
 // files in it have been recorded.
 fn is_harmless(spot: BlindSpot, known: [Entry]) -> Bool {
   spot == BlindSpot { path: "lost+found", reason: :denied }
-    and hidden_files(known, [spot], []).is_empty()
+    and stand_ins(known, [spot], []).is_empty()
 }
 
 // Reads those of the paths that are still regular files. Fails if any of them can't be read.
@@ -72,20 +72,21 @@ pub fn read_paths(root: io.Folder, paths: [Text]) -> List<File> {
   files
 }
 
-// A file that's missing already isn't expected there, and so stays missing.
-pub fn hidden_files(known: [Entry], blind_spots: [BlindSpot], patterns: [Text]) -> List<File> {
+// Returns an unread file for each known one that's excluded or in a blind spot. One that's missing
+// already isn't expected there, and so stays missing.
+pub fn stand_ins(known: [Entry], blind_spots: [BlindSpot], patterns: [Text]) -> List<File> {
   claim every file in result {
     file.reading is not :summed(_) and any entry in known { entry.path == file.path }
   }
 
   if blind_spots.is_empty() and patterns.is_empty() { return [] }
-  hidden = Hidden(blind_spots)
+  spots = BlindSpots(blind_spots)
   known.filter_map(entry => {
     if entry.standing is :missing { return none }
     why: Reading = if excluding.excludes_path(patterns, entry.path) {
       :excluded
     } else {
-      :failed(Fault { reason: try hidden.reason(entry.path) })
+      :failed(Fault { reason: try spots.reason(entry.path) })
     }
 
     File { path: entry.path, stamp: Stamp.of_entry(entry), reading: why }
@@ -93,14 +94,14 @@ pub fn hidden_files(known: [Entry], blind_spots: [BlindSpot], patterns: [Text]) 
 }
 
 // The blind spots, by path.
-pub type Hidden { reasons: Map<Text, FsError> }
+pub type BlindSpots { reasons: Map<Text, FsError> }
 
-pub fn Hidden.new(blind_spots: [BlindSpot]) -> Hidden {
-  Hidden { reasons: Map.of(blind_spots, spot => (copy spot.path, spot.reason)) }
+pub fn BlindSpots.new(blind_spots: [BlindSpot]) -> BlindSpots {
+  BlindSpots { reasons: Map.of(blind_spots, spot => (copy spot.path, spot.reason)) }
 }
 
 // Returns why this path or a folder above it couldn't be seen, if that's so.
-pub fn Hidden.reason(self, path: Str) -> FsError? {
+pub fn BlindSpots.reason(self, path: Str) -> FsError? {
   if @reasons.is_empty() { return none }
   var place = path
   loop {

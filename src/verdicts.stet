@@ -11,7 +11,8 @@ const large_size = 64 << 10
 // deleted, or a backup of it, where only paths and contents count.
 pub type Role = original | backup
 
-// A verdict that `is_damage` puts a file under suspicion, until the user accepts it.
+// A verdict that `is_damage` puts a file under suspicion, until the user accepts it or it's
+// restored.
 pub table Verdict | is_damage: Bool {
   unchanged       | false
   touched         | false

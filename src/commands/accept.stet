@@ -39,7 +39,7 @@ pub fn run(place: Place, names: [Text]) -> Outcome {
   next = next_manifest(entries, names, present)
   place.save(write => packing.write_all(next, write))
   io.write_stdout(report.describe_given_up(paths, present))
-  :intact
+  :all_clear
 }
 
 // `present` has those of the chosen files that still exist.

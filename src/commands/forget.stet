@@ -25,7 +25,7 @@ pub fn run(place: Place, names: [Text]) -> Outcome {
 
   place.save(write => packing.write_all(next, write))
   io.write_stdout(report.describe_given_up(paths, present: []))
-  :intact
+  :all_clear
 }
 
 // Returns the next manifest, and the paths of the entries that it leaves out.

@@ -17,7 +17,7 @@ pub fn run(place: Place, patterns: [Text]) -> Outcome {
   _lock = place.lock()
   expect_no_manifest(place)
   root = io.Folder.open_to_read(place.folder)
-  var has_started_reading = false, outcome = Outcome.intact
+  var has_started_reading = false, outcome = Outcome.all_clear
   place.save(write => {
     has_started_reading = true
 

@@ -37,8 +37,8 @@ pub fn run(place: Place, names: [Text], into: Path, backups: [Path]) -> Outcome 
   }
 
   claim if succeeds {
-    last rebuilding.rebuild returned fates
-      and result.exit_code == if fates.all(fate => fate is :rescued) { 0 } else { 1 }
+    last rebuilding.rebuild returned attempts
+      and result.exit_code == if attempts.all(attempt => attempt is :rescued) { 0 } else { 1 }
   }
 
   entries = place.load().entries()
@@ -56,10 +56,10 @@ pub fn run(place: Place, names: [Text], into: Path, backups: [Path]) -> Outcome 
   if not output.is_empty(out) { fail out.error("", :not_empty) }
 
   var sources = Sources(roots, chosen)
-  fates = rebuilding.rebuild(out, chosen, rebuilding.draft_prefix(entries), edit sources)
-  expect_written(fates)
-  io.write_stdout(report.describe_rescue(chosen, fates))
-  if fates.all(fate => fate is :rescued) { :intact } else { :damaged }
+  attempts = rebuilding.rebuild(out, chosen, rebuilding.draft_prefix(entries), edit sources)
+  expect_written(attempts)
+  io.write_stdout(report.describe_rescue(chosen, attempts))
+  if attempts.all(attempt => attempt is :rescued) { :all_clear } else { :alarm }
 }
 
 // The folder's own disk may have died, so the backups will do without it.
@@ -69,13 +69,13 @@ fn open_roots(folder: Path, backups: [Path]) -> List<io.Folder> {
   roots
 }
 
-fn expect_written(fates: [rebuilding.Fate]) {
-  for fate in fates {
-    if fate is :unwritten(failure) { Log.line("rotcheck: {failure}") }
+fn expect_written(attempts: [rebuilding.Attempt]) {
+  for attempt in attempts {
+    if attempt is :unwritten(failure) { Log.line("rotcheck: {failure}") }
   }
 
-  if fates.any(fate => fate is :unwritten(_)) {
-    rescued = fates.count(fate => fate is :rescued)
-    fail error.other("not every file could be written: {rescued} of {fates.size} rescued")
+  if attempts.any(attempt => attempt is :unwritten(_)) {
+    rescued = attempts.count(attempt => attempt is :rescued)
+    fail error.other("not every file could be written: {rescued} of {attempts.size} rescued")
   }
 }
