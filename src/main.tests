@@ -11,21 +11,49 @@ import ./samples { flipped, noise }
 
 const photo = noise(9_000)
 
-// Writes a file in the folder, with this modification time.
-fn put(path: Str, bytes: [u8], time: Int = 1) { put_in("top", path, time, bytes) }
+// The scene starts with no files, and each command that it runs is a new process.
+pub fn on_empty_disk(scene: fn()) { scenarios.run(main, autostart: false, scene) }
 
-fn put_in(folder: Path, path: Str, time: Int, bytes: [u8]) {
-  write_file("{folder}/{path}", bytes)
+// Writes a file, and gives it this modification time in seconds.
+fn put(path: Str, bytes: [u8], time: Int = 1) {
+  write_file(path, bytes)
+  set_time(path, FileTime.from_seconds(time))
+}
+
+fn set_time(path: Str, time: FileTime) {
   main_host().run_function(() => {
-    at = FileTime.from_seconds(time)
-    file_details.set_metadata(io.Folder.open_to_edit(folder), path, modified: at)
+    file_details.set_metadata(io.Folder.open_to_edit("."), path, modified: time)
   })
 }
 
+fn set_mode(path: Path, mode: Int) {
+  main_host().run_function(() => file_details.chmod(path, mode))
+}
+
+// Takes away all access to a file or a folder.
+fn lock(path: Path) { set_mode(path, 0) }
+
+fn make_folder(path: Path) { main_host().run_function(() => io.make_folders(path)) }
+
+fn make_link(path: Path, target: Path) {
+  main_host().run_function(() => file_details.make_symlink(target, path))
+}
+
+// Returns the first bytes of some lines, which each have their number between the two texts.
+fn numbered(before: Str, after: Str, size: Size) -> List<u8> {
+  var text = "", line = 0
+  while text.size < size {
+    text.add("{before} {line.zero_pad(4)} {after}\n")
+    line += 1
+  }
+
+  copy text.bytes[..size]
+}
+
 fn with_recorded_folder(scene: fn()) {
-  scenarios.run(main, autostart: false, () => {
-    put("notes", "first")
-    put("pics/a.jpg", photo)
+  on_empty_disk(() => {
+    put("top/notes", "first")
+    put("top/pics/a.jpg", photo)
     expect run_command("init top") == prints(0, ["2 files now, 0 before: 2 new"])
     scene()
   })
@@ -41,8 +69,8 @@ fn refuses(message: Str) -> CommandResult {
 
 test "a scan reports ordinary changes once, and a check records nothing" with scenarios {
   with_recorded_folder(() => {
-    put("notes", "second", time: 2)
-    put("todo", "new")
+    put("top/notes", "second", time: 2)
+    put("top/todo", "new")
     remove_file("top/pics/a.jpg")
     changes = prints(0, [
       "new         todo",
@@ -61,8 +89,8 @@ test "a scan reports ordinary changes once, and a check records nothing" with sc
 test "moves and copies say where they came from" with scenarios {
   with_recorded_folder(() => {
     remove_file("top/pics/a.jpg")
-    put("album/a.jpg", photo)
-    put("notes.bak", "first", time: 2)
+    put("top/album/a.jpg", photo)
+    put("top/notes.bak", "first", time: 2)
     expect run_command("scan top") == prints(0, [
       "copied      notes.bak (from notes)",
       "moved       album/a.jpg (from pics/a.jpg)",
@@ -74,7 +102,7 @@ test "moves and copies say where they came from" with scenarios {
 test "a scan records a move that's the only change" with scenarios {
   with_recorded_folder(() => {
     remove_file("top/pics/a.jpg")
-    put("album/a.jpg", photo)
+    put("top/album/a.jpg", photo)
     expect run_command("scan top").stdout.starts_with("moved")
     expect run_command("scan top") == prints(0, ["2 files now, 2 before: 2 unchanged"])
   })
@@ -83,7 +111,7 @@ test "a scan records a move that's the only change" with scenarios {
 test "damage is reported by every scan until the good bytes are back" with scenarios {
   with_recorded_folder(() => {
     for time in [1, 1, 2] {
-      put("pics/a.jpg", flipped(photo, [600]), time)
+      put("top/pics/a.jpg", flipped(photo, [600]), time)
       expect run_command("scan top") == prints(1, [
         "DAMAGED     pics/a.jpg",
         "              bytes 512-1023 changed",
@@ -91,7 +119,7 @@ test "damage is reported by every scan until the good bytes are back" with scena
       ])
     }
 
-    put("pics/a.jpg", photo, time: 3)
+    put("top/pics/a.jpg", photo, time: 3)
     expect run_command("scan top")
       == prints(0, ["restored    pics/a.jpg", "2 files now, 2 before: 1 unchanged, 1 restored"])
   })
@@ -99,8 +127,8 @@ test "damage is reported by every scan until the good bytes are back" with scena
 
 test "a file that's cut short, and then lost, is shown with its healthy duplicate" with scenarios {
   with_recorded_folder(() => {
-    put("spare.jpg", photo)
-    put("pics/a.jpg", photo[..5_000], time: 2)
+    put("top/spare.jpg", photo)
+    put("top/pics/a.jpg", photo[..5_000], time: 2)
     expect run_command("scan top") == prints(1, [
       "copied      spare.jpg (from pics/a.jpg)",
       "CUT SHORT   pics/a.jpg",
@@ -122,9 +150,9 @@ test "a file that's cut short, and then lost, is shown with its healthy duplicat
 test "a video that's cut to a stub keeps its sums, though it has a new time" with scenarios {
   with_recorded_folder(() => {
     video = noise(70_000)
-    put("video", video, time: 2)
+    put("top/video", video, time: 2)
     expect run_command("scan top").exit_code == 0
-    put("video", video[..100], time: 3)
+    put("top/video", video[..100], time: 3)
     expect run_command("scan top") == prints(1, [
       "CUT SHORT   video",
       "              bytes 0-99 unchecked",
@@ -132,27 +160,20 @@ test "a video that's cut to a stub keeps its sums, though it has a new time" wit
       "3 files now, 3 before: 2 unchanged, 1 cut short",
     ])
 
-    put("video", video, time: 4)
+    put("top/video", video, time: 4)
     expect run_command("scan top")
       == prints(0, ["restored    video", "3 files now, 3 before: 2 unchanged, 1 restored"])
   })
 }
 
-// Gives a file in the folder a time of 10.57 s.
-fn give_fine_time(path: Str) {
-  main_host().run_function(() => {
-    at = FileTime.from_seconds(10, 570_000_000)
-    file_details.set_metadata(io.Folder.open_to_edit("top"), path, modified: at)
-  })
-}
-
 test "rot is found in a copy of the folder that has rounded its times" with scenarios {
   with_recorded_folder(() => {
-    for path in ["notes", "pics/a.jpg"] { give_fine_time(path) }
+    fine_time = FileTime.from_seconds(10, 570_000_000)
+    for path in ["top/notes", "top/pics/a.jpg"] { set_time(path, fine_time) }
     expect run_command("scan top").exit_code == 0
     time = each(10, 11, 12)
-    put("notes", "first", time)
-    put("pics/a.jpg", flipped(photo, [600]), time)
+    put("top/notes", "first", time)
+    put("top/pics/a.jpg", flipped(photo, [600]), time)
     expect run_command("scan top") == prints(1, [
       "touched     notes",
       "DAMAGED     pics/a.jpg",
@@ -160,7 +181,7 @@ test "rot is found in a copy of the folder that has rounded its times" with scen
       "2 files now, 2 before: 1 touched, 1 damaged",
     ])
 
-    put("pics/a.jpg", photo, time)
+    put("top/pics/a.jpg", photo, time)
     expect run_command("scan top")
       == prints(0, ["restored    pics/a.jpg", "2 files now, 2 before: 1 unchanged, 1 restored"])
   })
@@ -170,7 +191,7 @@ test "a file that rots while it's away for some scans is damaged when it's back"
   with_recorded_folder(() => {
     remove_file("top/pics/a.jpg")
     for _ in 0..each(1, 3) { expect run_command("scan top").exit_code == 0 }
-    put("pics/a.jpg", flipped(photo, [600]))
+    put("top/pics/a.jpg", flipped(photo, [600]))
     expect run_command("scan top") == prints(1, [
       "DAMAGED     pics/a.jpg",
       "              bytes 512-1023 changed",
@@ -190,7 +211,7 @@ fn with_missing_photo(scene: fn()) {
 
 test "a file that comes back unchanged can go missing again" with scenarios {
   with_missing_photo(() => {
-    put("pics/a.jpg", photo)
+    put("top/pics/a.jpg", photo)
     expect run_command("scan top") == prints(0, ["2 files now, 2 before: 2 unchanged"])
     remove_file("top/pics/a.jpg")
     expect run_command("scan top")
@@ -200,7 +221,7 @@ test "a file that comes back unchanged can go missing again" with scenarios {
 
 test "a missing file is still missing if its folder can't be read" with scenarios {
   with_missing_photo(() => {
-    main_host().run_function(() => file_details.chmod("top/pics", 0))
+    lock("top/pics")
     expect run_command("scan top") == prints(3, [
       "UNSEEN      pics: access is denied",
       "1 file now, 2 before: 1 unchanged, 1 still missing",
@@ -211,8 +232,8 @@ test "a missing file is still missing if its folder can't be read" with scenario
 // Both files are damaged, and a scan has recorded that.
 fn with_damaged_folder(scene: fn()) {
   with_recorded_folder(() => {
-    put("notes", "fist!")
-    put("pics/a.jpg", flipped(photo, [600]))
+    put("top/notes", "fist!")
+    put("top/pics/a.jpg", flipped(photo, [600]))
     expect run_command("scan top").exit_code == 1
     scene()
   })
@@ -235,7 +256,7 @@ test "accept takes just the files that are named, or none if a name is wrong" wi
 test "accept takes files as they are now, and forgets those that are gone" with scenarios {
   with_damaged_folder(() => {
     remove_file("top/notes")
-    put("pics/a.jpg", photo)
+    put("top/pics/a.jpg", photo)
     expect run_command("accept top .") == prints(0, ["forgotten   notes", "accepted    pics/a.jpg"])
     expect run_command("scan top") == prints(0, ["1 file now, 1 before: 1 unchanged"])
   })
@@ -255,7 +276,7 @@ test "forget drops just the missing entries that are named, or none if a name is
 
     expect run_command("forget top notes pic") == refuses_to_forget("pic")
     expect run_command("forget top ./pics/ pics/a.jpg") == prints(0, ["forgotten   pics/a.jpg"])
-    put("pics/a.jpg", flipped(photo, [600]))
+    put("top/pics/a.jpg", flipped(photo, [600]))
     expect run_command("scan top")
       == prints(0, ["new         pics/a.jpg", "1 file now, 1 before: 1 new, 1 still missing"])
   })
@@ -264,7 +285,7 @@ test "forget drops just the missing entries that are named, or none if a name is
 // One file is missing, and the other was lost while under suspicion.
 fn with_missing_and_lost(scene: fn()) {
   with_missing_photo(() => {
-    put("notes", "fist!")
+    put("top/notes", "fist!")
     expect run_command("scan top").exit_code == 1
     remove_file("top/notes")
     expect run_command("scan top").exit_code == 1
@@ -300,9 +321,9 @@ test "a file under suspicion is still reported as damaged once it can't be read"
       "2 files now, 2 before: 1 unchanged, 1 damaged",
     ]
 
-    main_host().run_function(() => file_details.chmod("top/pics/a.jpg", 0))
+    lock("top/pics/a.jpg")
     expect run_command("scan top") == prints(1, lines)
-    main_host().run_function(() => file_details.chmod("top/pics", 0))
+    lock("top/pics")
     expect run_command("check top") == prints(1, ["UNSEEN      pics: access is denied"] + lines)
   })
 }
@@ -310,7 +331,7 @@ test "a file under suspicion is still reported as damaged once it can't be read"
 test "a file that can't be read isn't accepted" with scenarios {
   with_damaged_folder(() => {
     saved = read_file_bytes("top/.rotcheck")
-    main_host().run_function(() => file_details.chmod("top/notes", 0))
+    lock("top/notes")
     expect run_command("accept top .") == refuses(`"top/notes": access is denied`)
     expect read_file_bytes("top/.rotcheck") == saved
   })
@@ -318,8 +339,8 @@ test "a file that can't be read isn't accepted" with scenarios {
 
 test "the files in a folder that can't be read keep their sums" with scenarios {
   with_recorded_folder(() => {
-    put("pics/a.jpg", flipped(photo, [600]))
-    main_host().run_function(() => file_details.chmod("top/pics", 0))
+    put("top/pics/a.jpg", flipped(photo, [600]))
+    lock("top/pics")
     expect run_command("scan top") == prints(3, [
       "UNSEEN      pics: access is denied",
       "UNREADABLE  pics/a.jpg",
@@ -327,17 +348,17 @@ test "the files in a folder that can't be read keep their sums" with scenarios {
       "2 files now, 2 before: 1 unchanged, 1 unreadable",
     ])
 
-    main_host().run_function(() => file_details.chmod("top/pics", 0o755))
+    set_mode("top/pics", 0o755)
     expect run_command("scan top").exit_code == 1
   })
 }
 
 test "so do the files in a lost+found that can no longer be entered" with scenarios {
   with_recorded_folder(() => {
-    put("lost+found/#12", "rescued")
+    put("top/lost+found/#12", "rescued")
     expect run_command("scan top").exit_code == 0
     saved = read_file_bytes("top/.rotcheck")
-    main_host().run_function(() => file_details.chmod("top/lost+found", 0))
+    lock("top/lost+found")
     expect run_command("scan top") == prints(3, [
       "UNSEEN      lost+found: access is denied",
       "UNREADABLE  lost+found/#12",
@@ -388,7 +409,7 @@ test "a manifest can be kept outside the folder" with scenarios {
 test "a backup fails if it's empty, or has a wrong byte and new times" with scenarios {
   with_recorded_folder(() => {
     check = "check backup --backup --manifest top/.rotcheck"
-    main_host().run_function(() => io.make_folders("backup"))
+    make_folder("backup")
     expect run_command(check)
       == prints(1, ["LOST        notes", "LOST        pics/a.jpg", "0 files now, 2 before: 2 lost"])
 
@@ -404,10 +425,10 @@ test "a backup fails if it's empty, or has a wrong byte and new times" with scen
 
 test "nothing in a backup is moved or copied, and a lost file has its duplicates" with scenarios {
   with_recorded_folder(() => {
-    put("twin.jpg", photo)
+    put("top/twin.jpg", photo)
     expect run_command("scan top").exit_code == 0
-    for path in ["album/a.jpg", "twin.jpg"] { put_in("backup", path, 1, photo) }
-    for path in ["notes", "notes.bak"] { put_in("backup", path, 2, "first") }
+    for path in ["album/a.jpg", "twin.jpg"] { put("backup/{path}", photo) }
+    for path in ["notes", "notes.bak"] { put("backup/{path}", "first", time: 2) }
     expect run_command("check backup --backup -m top/.rotcheck") == prints(1, [
       "new         album/a.jpg",
       "new         notes.bak",
@@ -423,7 +444,7 @@ test "a backup isn't blamed for the suspicion on its original" with scenarios {
   with_damaged_folder(() => {
     write_file("backup/notes", "first")
     write_file("backup/pics/a.jpg", photo)
-    main_host().run_function(() => file_details.chmod("backup/pics", 0))
+    lock("backup/pics")
     expect run_command("check backup --backup -m top/.rotcheck") == prints(3, [
       "UNSEEN      pics: access is denied",
       "UNREADABLE  pics/a.jpg",
@@ -435,7 +456,7 @@ test "a backup isn't blamed for the suspicion on its original" with scenarios {
 
 test "only check takes --backup" with scenarios {
   with_missing_and_lost(() => {
-    put("todo", "new")
+    put("top/todo", "new")
     saved = read_file_bytes("top/.rotcheck")
     command = each("init top -m sums", "scan top", "accept top .", "forget top .")
     expect run_command("{command} --backup") == refuses("--backup is only for check (see --help)")
@@ -444,14 +465,14 @@ test "only check takes --backup" with scenarios {
 }
 
 test "a scan of a backup is refused the original's own manifest, and a check isn't" with scenarios {
-  scenarios.run(main, autostart: false, () => {
-    put_in("photos", "a", 1, "hello\n")
-    put_in("photos", "b", 1, "the second file\n")
+  on_empty_disk(() => {
+    put("photos/a", "hello\n")
+    put("photos/b", "the second file\n")
     expect run_command("init photos") == prints(0, ["2 files now, 0 before: 2 new"])
     saved = read_file_bytes("photos/.rotcheck")
 
-    put_in("backup", "a", 5, "jello\n")
-    put_in("backup", "b", 5, "the second file\n")
+    put("backup/a", "jello\n", time: 5)
+    put("backup/b", "the second file\n", time: 5)
     result = run_command("scan backup --manifest photos/.rotcheck")
     expect result.exit_code == 2
       and result.stdout == ""
@@ -484,7 +505,7 @@ test "no command that saves takes a .rotcheck, however it's spelled and whether 
 test "other names are taken, and rescue takes a .rotcheck too" with scenarios {
   with_damaged_folder(() => {
     write_file("backup/notes", "first")
-    main_host().run_function(() => io.make_folders(".rotcheck"))
+    make_folder(".rotcheck")
     path = each("top.rotcheck", ".rotcheck.old", ".rotcheck/sums")
     expect run_command("init backup -m {path}") == prints(0, ["1 file now, 0 before: 1 new"])
     expect run_command("rescue backup notes --into out -m top/.rotcheck")
@@ -499,32 +520,31 @@ type BackedUp = exact | absent | elsewhere | linked | rotten | cut | grown | ano
 fn back_up(number: Size, how: BackedUp, time: Int) {
   good = noise(600, seed: u64(number))
   path = if how is :elsewhere | :linked { "away/{number}" } else { "{number}" }
-  put_in("backup", path, time, match how {
+  bytes = match how {
     :absent => return
     :rotten => flipped(good, [599])
     :cut => good[..100]
     :grown => concat([good, "!"])
     :another_file => noise(600, seed: u64((number + 1) % 3))
     else => good
-  })
+  }
 
-  main_host().run_function(() => {
-    if how is :locked { file_details.chmod("backup/{number}", 0) }
-    if how is :linked { file_details.make_symlink("away/0", "backup/{number}") }
-  })
+  put("backup/{path}", bytes, time)
+  if how is :locked { lock("backup/{number}") }
+  if how is :linked { make_link("backup/{number}", target: "away/0") }
 }
 
 test "a backup passes just if it has each recorded file's good contents at its path" (
   plots: [(Original, BackedUp, Bool); 3],
 ) with scenarios {
-  scenarios.run(main, autostart: false, () => {
-    for number in 0..plots.size { put("{number}", noise(600, seed: u64(number))) }
+  on_empty_disk(() => {
+    for number in 0..plots.size { put("top/{number}", noise(600, seed: u64(number))) }
     expect run_command("init top").exit_code == 0
-    main_host().run_function(() => io.make_folders("backup"))
+    make_folder("backup")
     var is_bad = false, is_unread = false
     for number, (original, how, keeps_time) in plots {
       if original is :suspect {
-        put("{number}", flipped(noise(600, seed: u64(number)), [599]))
+        put("top/{number}", flipped(noise(600, seed: u64(number)), [599]))
       }
 
       if original is :missing { remove_file("top/{number}") }
@@ -550,18 +570,18 @@ test "a backup passes just if it has each recorded file's good contents at its p
 }
 
 test "one manifest serves for a backup, a disk that's away, and its return" with scenarios {
-  scenarios.run(main, autostart: false, () => {
+  on_empty_disk(() => {
     video = "0123456789abcde\n".repeat(4_096)
-    put_in("home", "notes", 1, "hello\n")
-    put_in("home", "disk/a.txt", 1, "first file\n")
-    put_in("home", "disk/b.txt", 1, "the second file\n")
-    put_in("home", "video", 1, video)
+    put("home/notes", "hello\n")
+    put("home/disk/a.txt", "first file\n")
+    put("home/disk/b.txt", "the second file\n")
+    put("home/video", video)
     expect run_command("init home --manifest sums") == prints(0, ["4 files now, 0 before: 4 new"])
 
-    put_in("backup", "notes", 2, "jello\n")
-    put_in("backup", "disk/a.txt", 2, "first file\n")
-    put_in("backup", "disk/b.txt", 2, "the sec")
-    put_in("backup", "spare", 2, "hello\n")
+    put("backup/notes", "jello\n", time: 2)
+    put("backup/disk/a.txt", "first file\n", time: 2)
+    put("backup/disk/b.txt", "the sec", time: 2)
+    put("backup/spare", "hello\n", time: 2)
     expect run_command("check backup --backup --manifest sums") == prints(1, [
       "new         spare",
       "LOST        video",
@@ -577,7 +597,7 @@ test "one manifest serves for a backup, a disk that's away, and its return" with
     expect run_command("scan backup --backup --manifest sums")
       == refuses("--backup is only for check (see --help)")
 
-    put_in("away", "notes", 3, "hello\n")
+    put("away/notes", "hello\n", time: 3)
     expect run_command("scan away --manifest sums") == prints(0, [
       "touched     notes",
       "missing     disk/a.txt",
@@ -592,7 +612,7 @@ test "one manifest serves for a backup, a disk that's away, and its return" with
     expect run_command("scan away --manifest sums")
       == prints(0, ["1 file now, 3 before: 1 unchanged, 2 still missing"])
 
-    put_in("home", "video", 4, video[..100])
+    put("home/video", video[..100], time: 4)
     expect run_command("scan home --manifest sums") == prints(1, [
       "new         disk/b.txt",
       "touched     notes",
@@ -605,12 +625,13 @@ test "one manifest serves for a backup, a disk that's away, and its return" with
 }
 
 test "init counts each excluded name once, and neither looks at it nor enters it" with scenarios {
-  scenarios.run(main, autostart: false, () => {
-    for path in ["notes", "-old", "pics/.a", "pics/.cache/.b", "pics/.cache/c"] { put(path, path) }
-    main_host().run_function(() => {
-      for link in [".link", "link"] { file_details.make_symlink("notes", "top/{link}") }
-      for path in [".a", ".cache"] { file_details.chmod("top/pics/{path}", 0) }
-    })
+  on_empty_disk(() => {
+    for path in ["notes", "-old", "pics/.a", "pics/.cache/.b", "pics/.cache/c"] {
+      put("top/{path}", path)
+    }
+
+    for link in [".link", "link"] { make_link("top/{link}", target: "notes") }
+    for path in [".a", ".cache"] { lock("top/pics/{path}") }
 
     // The manifest's own draft matches too, and isn't counted.
     expect run_command("init top --exclude .* --exclude -old --exclude top --exclude .a")
@@ -619,19 +640,19 @@ test "init counts each excluded name once, and neither looks at it nor enters it
 }
 
 // Writes files that each have contents of their own.
-fn put_distinct(folder: Path, paths: [Str]) {
-  for path in paths { put_in(folder, path, 1, "the contents of {path}\n") }
+fn put_distinct(folder: Str, paths: [Str]) {
+  for path in paths { put("{folder}/{path}", "the contents of {path}\n") }
 }
 
 test "caches and thumbnails are left out, each time by that run's patterns" with scenarios {
-  scenarios.run(main, autostart: false, () => {
+  on_empty_disk(() => {
     put_distinct("photos", ["a.jpg", "a.tmp", ".tmp", "a.tmp.txt", "cache/x", "cache/sub/y"])
     put_distinct("photos", ["2019/b.jpg", "2019/Thumbs.db", "2019/thumbs.db", "2019/cached.txt"])
     usual = "--exclude *.tmp --exclude Thumbs.db --manifest sums"
     expect run_command("init photos {usual}")
       == prints(0, ["7 files now, 0 before: 7 new (3 excluded)"])
 
-    put_in("photos", "cache/x", 2, "other, longer contents for the cache\n")
+    put("photos/cache/x", "other, longer contents for the cache\n", time: 2)
     put_distinct("photos", ["cache/z", "c.jpg"])
     for command in ["check", "scan"] {
       expect run_command("{command} photos --exclude cache {usual}") == prints(0, [
@@ -650,9 +671,9 @@ test "caches and thumbnails are left out, each time by that run's patterns" with
       "9 files now, 6 before: 6 unchanged, 3 new (3 excluded)",
     ])
 
-    put_in("away", "a.jpg", 2, "the contents of a.jpg\n")
-    put_in("away", "b.jpg", 2, "the contents of 2019/b.jpg\n")
-    put_in("away", "c.tmp", 2, "the contents of c.jpg\n")
+    put("away/a.jpg", "the contents of a.jpg\n", time: 2)
+    put("away/b.jpg", "the contents of 2019/b.jpg\n", time: 2)
+    put("away/c.tmp", "the contents of c.jpg\n", time: 2)
     expect run_command("scan away --exclude 2019 --exclude *.tmp --manifest sums") == prints(0, [
       "new         b.jpg",
       "touched     a.jpg",
@@ -688,10 +709,10 @@ test "a scan records a drop that's the only change" with scenarios {
 
 test "a file that's moved out of an excluded folder can be another's copy" with scenarios {
   with_recorded_folder(() => {
-    put("twin.jpg", photo)
+    put("top/twin.jpg", photo)
     expect run_command("scan top").exit_code == 0
     remove_file("top/pics/a.jpg")
-    put("album/a.jpg", photo)
+    put("top/album/a.jpg", photo)
     expect run_command("scan top --exclude pics") == prints(0, [
       "copied      album/a.jpg (from twin.jpg)",
       "dropped     pics/a.jpg",
@@ -723,8 +744,8 @@ test "an excluded file that's under suspicion keeps its sums until it's accepted
 test "a good copy doesn't lift the suspicion on an excluded file" with scenarios {
   with_damaged_folder(() => {
     expect run_command("accept top notes").exit_code == 0
-    put("spare", photo)
-    main_host().run_function(() => file_details.chmod("top/pics", 0))
+    put("top/spare", photo)
+    lock("top/pics")
     expect run_command("scan top --exclude *.jpg") == prints(1, [
       "UNSEEN      pics: access is denied",
       "copied      spare (from pics/a.jpg)",
@@ -738,7 +759,7 @@ test "a good copy doesn't lift the suspicion on an excluded file" with scenarios
 
 test "an excluded file that's under suspicion is no sign that its disk is mounted" with scenarios {
   with_damaged_folder(() => {
-    main_host().run_function(() => io.make_folders("empty"))
+    make_folder("empty")
     write_file("sums", read_file_bytes("top/.rotcheck") else panic("the scan saved it"))
     result = run_command("scan empty -m sums --exclude pics")
     expect result.exit_code == 2 and result.stderr.contains("Is its disk mounted?")
@@ -771,7 +792,7 @@ test "nothing is dropped for a disk that isn't mounted, but all of one that is c
   with_recorded_folder(() => {
     expect run_command("init top -m sums").exit_code == 0
     saved = read_file_bytes("sums")
-    main_host().run_function(() => io.make_folders("empty"))
+    make_folder("empty")
     result = run_command("scan empty -m sums --exclude *")
     expect result.exit_code == 2 and result.stderr.contains("Is its disk mounted?")
     expect read_file_bytes("sums") == saved
@@ -785,7 +806,7 @@ test "nothing is dropped for a disk that isn't mounted, but all of one that is c
 
 test "a bad pattern is refused, and so is any for a command that takes none" with scenarios {
   with_missing_and_lost(() => {
-    put("todo", "new")
+    put("top/todo", "new")
     saved = read_file_bytes("top/.rotcheck")
     if each(true, false) {
       command = each("init top -m sums", "scan top", "check top")
@@ -819,21 +840,21 @@ test "a disk that isn't mounted doesn't empty a manifest that's kept elsewhere" 
 }
 
 test "a disk isn't taken to be unmounted if it was empty before, or has any file" with scenarios {
-  scenarios.run(main, autostart: false, () => {
-    main_host().run_function(() => io.make_folders("top"))
+  on_empty_disk(() => {
+    make_folder("top")
     expect run_command("init top -m sums") == prints(0, ["0 files now, 0 before"])
     expect run_command("scan top -m sums") == prints(0, ["0 files now, 0 before"])
 
-    put("a/notes", "first")
+    put("top/a/notes", "first")
     expect run_command("scan top -m sums")
       == prints(0, ["new         a/notes", "1 file now, 0 before: 1 new"])
 
     remove_file("top/a/notes")
-    put("b/notes", "first")
+    put("top/b/notes", "first")
     expect run_command("scan top -m sums")
       == prints(0, ["moved       b/notes (from a/notes)", "1 file now, 1 before: 1 moved"])
 
-    put("b/notes", "second", time: 2)
+    put("top/b/notes", "second", time: 2)
     expect run_command("scan top -m sums")
       == prints(0, ["edited      b/notes", "1 file now, 1 before: 1 edited"])
   })
@@ -848,9 +869,7 @@ test "a scan with nothing to record leaves the manifest, but fails if it's locke
     expect main_host().run_function(() => io.list_names("top")) == [".rotcheck", "notes", "pics"]
 
     is_folder_locked = each(true, false)
-    main_host().run_function(
-      () => file_details.chmod(if is_folder_locked { "top" } else { "top/.rotcheck" }, 0o555)
-    )
+    set_mode(if is_folder_locked { "top" } else { "top/.rotcheck" }, 0o555)
     why = if is_folder_locked {
       " (it's writable, but its replacement couldn't be created in the same folder)"
     } else {
@@ -879,10 +898,10 @@ test "nothing is recorded if the report can't be written" with scenarios {
 }
 
 test "init lists what it can't read, even if it then can't save" with scenarios {
-  scenarios.run(main, autostart: false, () => {
-    put("notes", "first")
-    put("secret", "second")
-    main_host().run_function(() => file_details.chmod("top/secret", 0))
+  on_empty_disk(() => {
+    put("top/notes", "first")
+    put("top/secret", "second")
+    lock("top/secret")
     listed = prints(3, [
       "UNREADABLE  secret",
       "              access is denied",
@@ -896,8 +915,8 @@ test "init lists what it can't read, even if it then can't save" with scenarios 
 }
 
 test "init doesn't replace a manifest that another folder's init made meanwhile" with scenarios {
-  scenarios.run(main, autostart: false, () => {
-    put("notes", "first")
+  on_empty_disk(() => {
+    put("top/notes", "first")
     write_file("slow/fresh", "This has just been written, so it's only read after a wait.")
     slow = start_command("init slow -m sums")
     _ = tasks.sleep(1ms)
@@ -913,9 +932,9 @@ test "whatever appears at the manifest's path while init reads is left as it is"
   bytes: List<u8>,
   delay: Delay,
 ) with scenarios {
-  scenarios.run(main, autostart: false, () => {
+  on_empty_disk(() => {
     // A file whose time is the current second is only read after a wait of more than 1 s.
-    put("notes", "first", time: main_host().run_function(() => Clock.now()).seconds())
+    put("top/notes", "first", time: main_host().run_function(() => Clock.now()).seconds())
     (arguments, path) = each(("init top", "top/.rotcheck"), ("init top -m sums", "sums"))
     process = start_command(arguments)
     _ = tasks.sleep(Duration.from_ms(delay))
@@ -936,14 +955,14 @@ test "two commands at once act as if one ran after the other" (
   second: Concurrent,
 ) with scenarios {
   with_damaged_folder(() => {
-    put("todo", "new")
+    put("top/todo", "new")
     check_concurrent(first.arguments, second.arguments, reads: ["check top"])
   })
 }
 
 test "so do forget and another command" with scenarios {
   with_missing_and_lost(() => {
-    put("todo", "new")
+    put("top/todo", "new")
     other = each("scan top", "accept top notes", "forget top .")
     check_concurrent("forget top pics", other, reads: ["check top"])
   })
@@ -955,7 +974,7 @@ test "whatever fails in a forget, the manifest is the old one or the new one" wi
 
 test "whatever fails in a scan, the manifest is the old one or the new one" with scenarios {
   with_recorded_folder(() => {
-    put("notes", "second", time: 2)
+    put("top/notes", "second", time: 2)
     check_all_or_nothing("scan top", reads: ["check top"])
   })
 }
@@ -965,8 +984,8 @@ test "whatever fails in an accept, the manifest is the old one or the new one" w
 }
 
 test "whatever fails in an init, there's a whole manifest or none" with scenarios {
-  scenarios.run(main, autostart: false, () => {
-    put("notes", "first")
+  on_empty_disk(() => {
+    put("top/notes", "first")
 
     // A file that fails to be read is rightly left out of the manifest, which `check` would show.
     // This refusal only tells a whole manifest from a missing or a damaged one.
@@ -1039,13 +1058,11 @@ test "a rescue that's refused creates nothing" with scenarios {
   with_damaged_folder(() => {
     write_file("usb/notes", "first")
     write_file("full/.hidden", "")
-    main_host().run_function(() => {
-      io.make_folders("top/empty")
-      io.make_folders("usb/empty")
-      file_details.make_folder("locked", 0)
-      file_details.make_symlink("top/empty", "shortcut")
-      file_details.make_symlink("nowhere", "dangling")
-    })
+    for folder in ["top", "usb"] { make_folder("./{folder}/empty") }
+    make_folder("locked")
+    lock("locked")
+    make_link("shortcut", target: "top/empty")
+    make_link("dangling", target: "nowhere")
 
     before = ["top", "usb", "full"].map(folder => names_in("./{folder}"))
     arguments = each(
@@ -1087,7 +1104,7 @@ test "a rescue goes on past what it can't read, even the folder itself" with sce
     write_file("sums", read_file_bytes("top/.rotcheck") else panic("the scan saved it"))
     write_file("usb/notes", "first")
     locked: Path = each("top/notes", "top/pics", "top")
-    main_host().run_function(() => file_details.chmod(locked, 0))
+    lock(locked)
     result = run_command("rescue top notes --into out --from usb -m sums")
     expect result.exit_code == 0 and result.stdout == "rescued     notes\n1 file: 1 rescued\n"
     expect result.stderr.contains(locked.display()) and result.stderr.lines().size == 1
@@ -1096,10 +1113,10 @@ test "a rescue goes on past what it can't read, even the folder itself" with sce
 
 // Two files in disk/p are cut short, and usb has one of them. The manifest is kept apart.
 fn with_damaged_disk(scene: fn()) {
-  scenarios.run(main, autostart: false, () => {
-    for (path, text) in [("a", "first"), ("b", "second")] { put_in("disk/p", path, 1, text) }
+  on_empty_disk(() => {
+    for (path, text) in [("a", "first"), ("b", "second")] { put("disk/p/{path}", text) }
     expect run_command("init disk/p -m sums").exit_code == 0
-    for path in ["a", "b"] { put_in("disk/p", path, 1, "") }
+    for path in ["a", "b"] { put("disk/p/{path}", "") }
     expect run_command("scan disk/p -m sums").exit_code == 1
     write_file("usb/a", "first")
     scene()
@@ -1108,7 +1125,7 @@ fn with_damaged_disk(scene: fn()) {
 
 test "a rescue goes on if a folder above its own is locked" with scenarios {
   with_damaged_disk(() => {
-    main_host().run_function(() => file_details.chmod("disk", 0))
+    lock("disk")
     expect run_command("rescue disk/p a --manifest sums --into out --from usb") == CommandResult {
       ..prints(0, ["rescued     a", "1 file: 1 rescued"]),
       stderr: "rotcheck: \"disk/p\": access is denied\n",
@@ -1119,16 +1136,14 @@ test "a rescue goes on if a folder above its own is locked" with scenarios {
 type Obstacle = locked | gone | plain_file | looping_link | dangling_link
 
 fn obstruct(path: Path, obstacle: Obstacle) {
-  main_host().run_function(() => {
-    if obstacle is not :locked { io.remove_tree(path) }
-    match obstacle {
-      :locked => file_details.chmod(path, 0)
-      :gone => {}
-      :plain_file => io.save(path, "")
-      :looping_link => file_details.make_symlink("/here/disk/p", path)
-      :dangling_link => file_details.make_symlink("nowhere", path)
-    }
-  })
+  if obstacle is not :locked { main_host().run_function(() => io.remove_tree(path)) }
+  match obstacle {
+    :locked => lock(path)
+    :gone => {}
+    :plain_file => main_host().run_function(() => io.save(path, ""))
+    :looping_link => make_link(path, target: "/here/disk/p")
+    :dangling_link => make_link(path, target: "nowhere")
+  }
 }
 
 test "whatever keeps a rescue from its folder, it says so and uses the backups" with scenarios {
@@ -1172,8 +1187,8 @@ test "no failed call on the folder stops a rescue, or lets it write there" with 
 test "a failed write gives 2, and the other files are still rescued" with scenarios {
   with_damaged_folder(() => {
     remove_file("top/notes")
-    put("notes/new", "second", time: 2)
-    put("todo", "third", time: 3)
+    put("top/notes/new", "second", time: 2)
+    put("top/todo", "third", time: 3)
     expect run_command("scan top").exit_code == 1
     write_file("usb/notes", "first")
     expect run_command("rescue top notes notes/new todo --into out --from usb") == CommandResult {
@@ -1186,27 +1201,22 @@ test "a failed write gives 2, and the other files are still rescued" with scenar
   })
 }
 
-// Returns the first bytes of some numbered lines, with a "#" at each of the offsets.
-fn numbered(label: Str, size: Size, spoiled: [Int] = []) -> List<u8> {
-  lines = List.filled_by(size / 16 + 1, line => "{label} line {line.zero_pad(4)} ...\n")
-  var bytes = copy lines.join("").bytes[..size]
-  for offset in spoiled { bytes[offset] = '#' }
-  bytes
-}
-
 test "cut files are rescued from two backups, and a missing one from its twin" with scenarios {
-  scenarios.run(main, autostart: false, () => {
-    put_in("one", "a.txt", 1, numbered("a", 2_048))
-    put_in("one", "docs/b.txt", 1, numbered("b", 1_500))
-    put_in("one", "docs/c.txt", 1, numbered("c", 2_300))
-    for path in ["p/x", "q/x"] { put_in("one", path, 1, "twin\n") }
+  on_empty_disk(() => {
+    a = numbered("a line", "...", 2_048)
+    b = numbered("b line", "...", 1_500)
+    c = numbered("c line", "...", 2_300)
+    put("one/a.txt", a)
+    put("one/docs/b.txt", b)
+    put("one/docs/c.txt", c)
+    for path in ["p/x", "q/x"] { put("one/{path}", "twin\n") }
     expect run_command("init one --manifest sums") == prints(0, ["5 files now, 0 before: 5 new"])
 
     for (folder, twin, time) in [("two", "q/x", 2), ("home", "r/x", 3)] {
-      put_in("./{folder}", "a.txt", time, numbered("a", 1_024))
-      put_in("./{folder}", "docs/b.txt", time, numbered("b", 512))
-      put_in("./{folder}", "docs/c.txt", time, numbered("c", 512))
-      put_in("./{folder}", twin, time, "twin\n")
+      put("{folder}/a.txt", a[..1_024], time)
+      put("{folder}/docs/b.txt", b[..512], time)
+      put("{folder}/docs/c.txt", c[..512], time)
+      put("{folder}/{twin}", "twin\n", time)
     }
 
     cuts: List<Str> = [
@@ -1232,10 +1242,10 @@ test "cut files are rescued from two backups, and a missing one from its twin" w
         + ["4 files now, 5 before: 1 moved, 1 still missing, 3 cut short"],
     )
 
-    write_file("usb/a.txt", numbered("a", 2_048, [0, 1_023]))
-    write_file("usb/old/letter.txt", numbered("b", 1_500, [511]))
-    write_file("usb/docs/c.txt", numbered("c", 2_300, [512, 1_535, 2_299]))
-    write_file("usb/old/longer.txt", concat([numbered("c", 2_300), "more\n"]))
+    write_file("usb/a.txt", flipped(a, [0, 1_023]))
+    write_file("usb/old/letter.txt", flipped(b, [511]))
+    write_file("usb/docs/c.txt", flipped(c, [512, 1_535, 2_299]))
+    write_file("usb/old/longer.txt", concat([c, "more\n"]))
     expect run_command("rescue home . --into out --from usb --manifest sums") == prints(1, [
       "rescued     a.txt",
       "rescued     docs/b.txt",
@@ -1248,7 +1258,7 @@ test "cut files are rescued from two backups, and a missing one from its twin" w
     expect run_command("rescue home docs --into out --from usb --manifest sums")
       == refuses(`"out": the folder isn't empty`)
 
-    write_file("cloud/docs/c.txt", concat([numbered("c", 2_300, [1_536]), "more\n"]))
+    write_file("cloud/docs/c.txt", concat([flipped(c, [1_536]), "more\n"]))
     places = "--into second --from usb --from cloud --manifest sums"
     expect run_command("rescue home docs docs/c.txt p/x {places}") == prints(0, [
       "rescued     docs/b.txt",
@@ -1275,12 +1285,12 @@ const rescue_letter = "rescue top . --into out --from usb"
 
 // The letter's blocks are each in two of its three sources, and no source has the notes.
 fn with_scattered_letter(scene: fn()) {
-  scenarios.run(main, autostart: false, () => {
-    put("docs/letter", letter)
-    put("notes", "first")
+  on_empty_disk(() => {
+    put("top/docs/letter", letter)
+    put("top/notes", "first")
     expect run_command("init top").exit_code == 0
-    put("docs/letter", flipped(letter, [0]))
-    put("notes", "fist!")
+    put("top/docs/letter", flipped(letter, [0]))
+    put("top/notes", "fist!")
     expect run_command("scan top").exit_code == 1
     write_file("usb/docs/letter", flipped(letter, [600]))
     write_file("usb/renamed", flipped(letter, [1_099]))
@@ -1335,7 +1345,7 @@ test "a file is rescued whenever one of its sources is spoiled or removed" with 
 test "a rescue goes by one manifest while another command saves the next" with scenarios {
   with_scattered_letter(() => {
     other = each("scan top", "accept top notes")
-    put("todo", "new")
+    put("top/todo", "new")
     check_concurrent(rescue_letter, other, reads: ["check top", "check out -m top/.rotcheck"])
   })
 }
@@ -1348,22 +1358,20 @@ test "two rescues into one folder take turns" with scenarios {
   })
 }
 
-// Returns lines of 16 bytes, each with its number between the two texts.
-fn counted(before: Str, after: Str, lines: Size) -> Text {
-  List.filled_by(lines, line => "{before} {line.zero_pad(4)} {after}\n").join("")
-}
+const script = numbered("line", "of b.", 640)
+const long_text = numbered("long", ".....", 2_048)
 
 // Two files are cut to just what two healthy ones hold, and a scan has recorded that.
 fn with_cut_code(scene: fn()) {
-  scenarios.run(main, autostart: false, () => {
-    put("code/a/init.py", "")
-    put("code/b/init.py", counted("line", "of b.", 40))
-    put("code/long.txt", counted("long", ".....", 128))
-    put("code/pics/part.txt", counted("long", ".....", 64))
+  on_empty_disk(() => {
+    put("top/code/a/init.py", "")
+    put("top/code/b/init.py", script)
+    put("top/code/long.txt", long_text)
+    put("top/code/pics/part.txt", long_text[..1_024])
     expect run_command("init top/code -m sums") == prints(0, ["4 files now, 0 before: 4 new"])
 
-    put("code/b/init.py", "", time: 2)
-    put("code/long.txt", counted("long", ".....", 64), time: 2)
+    put("top/code/b/init.py", "", time: 2)
+    put("top/code/long.txt", long_text[..1_024], time: 2)
     expect run_command("scan top/code -m sums") == prints(1, [
       "CUT SHORT   b/init.py",
       "              bytes 0-639 missing",
@@ -1401,8 +1409,8 @@ test "suspicion stays with the cut files when every path changes" with scenarios
 test "cut files are rescued if a file is where a folder above theirs should be" with scenarios {
   with_cut_code(() => {
     expect run_command("scan top -m sums").exit_code == 1
-    write_file("usb/b/init.py", counted("line", "of b.", 40))
-    write_file("usb/long.txt", counted("long", ".....", 128))
+    write_file("usb/b/init.py", script)
+    write_file("usb/long.txt", long_text)
     result = run_command("rescue top/code/long.txt/disk . --into out --from usb -m sums")
     expect result.exit_code == 0 and result.stderr.contains("disk")
     expect result.stdout
@@ -1411,21 +1419,23 @@ test "cut files are rescued if a file is where a folder above theirs should be" 
 }
 
 test "cuts, copies and an odd name are reported, and then accepted one by one" with scenarios {
-  scenarios.run(main, autostart: false, () => {
-    put("a.txt", numbered("a", 1_280))
-    put("docs/b.txt", numbered("b", 1_120))
-    put("notes", "first\n")
-    put("odd\tname", "an odd name\n")
-    put("blank", "")
+  on_empty_disk(() => {
+    a = numbered("a line", "...", 1_280)
+    b = numbered("b line", "...", 1_120)
+    put("top/a.txt", a)
+    put("top/docs/b.txt", b)
+    put("top/notes", "first\n")
+    put("top/odd\tname", "an odd name\n")
+    put("top/blank", "")
     expect run_command("init top") == prints(0, ["5 files now, 0 before: 5 new"])
     expect run_command("init top")
       == refuses(`"top/.rotcheck" already exists. To bring it up to date, run rotcheck scan`)
 
-    put("a.txt", numbered("a", 1_024), time: 3)
-    put("docs/b.txt", numbered("b", 512), time: 3)
-    put("notes", "first, and more\n", time: 3)
-    for path in ["odd\tname", "another blank"] { put(path, "", time: 3) }
-    for number in 1..=6 { put("spare/{number}", numbered("a", 1_280), time: 3) }
+    put("top/a.txt", a[..1_024], time: 3)
+    put("top/docs/b.txt", b[..512], time: 3)
+    put("top/notes", "first, and more\n", time: 3)
+    for path in ["odd\tname", "another blank"] { put("top/{path}", "", time: 3) }
+    for number in 1..=6 { put("top/spare/{number}", a, time: 3) }
     duplicates: List<Str> = [
       "              healthy duplicate: spare/1",
       "              healthy duplicate: spare/2",
@@ -1458,7 +1468,7 @@ test "cuts, copies and an odd name are reported, and then accepted one by one" w
     summary = "12 files now, 5 before: 1 unchanged, 1 new, 6 copied, 1 edited, 3 cut short"
     expect run_command("scan top") == prints(1, changes + duplicates + cuts + [summary])
 
-    put("a.txt", concat([numbered("a", 1_280, [600]), "more\n"]), time: 5)
+    put("top/a.txt", concat([flipped(a, [600]), "more\n"]), time: 5)
     damage: List<Str> = [
       "DAMAGED     a.txt",
       "              bytes 512-1023 changed",
