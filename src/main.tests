@@ -7,65 +7,15 @@ import server/scenarios {
   CommandResult, check_all_or_nothing, check_concurrent, main_host, read_file_bytes, remove_file,
   run_command, start_command, write_file,
 }
+import ./commands/scenes {
+  lock, long_text, make_folder, make_link, mode_of, names_in, numbered, photo, prints, put, refuses,
+  refuses_to_forget, script, set_mode, set_time, with_cut_code, with_damaged_folder,
+  with_missing_and_lost, with_missing_photo, with_recorded_folder,
+}
 import ./samples { flipped, noise }
-
-const photo = noise(9_000)
 
 // The scene starts with no files, and each command that it runs is a new process.
 pub fn on_empty_disk(scene: fn()) { scenarios.run(main, autostart: false, scene) }
-
-// Writes a file, and gives it this modification time in seconds.
-fn put(path: Str, bytes: [u8], time: Int = 1) {
-  write_file(path, bytes)
-  set_time(path, FileTime.from_seconds(time))
-}
-
-fn set_time(path: Str, time: FileTime) {
-  main_host().run_function(() => {
-    file_details.set_metadata(io.Folder.open_to_edit("."), path, modified: time)
-  })
-}
-
-fn set_mode(path: Path, mode: Int) {
-  main_host().run_function(() => file_details.chmod(path, mode))
-}
-
-// Takes away all access to a file or a folder.
-fn lock(path: Path) { set_mode(path, 0) }
-
-fn make_folder(path: Path) { main_host().run_function(() => io.make_folders(path)) }
-
-fn make_link(path: Path, target: Path) {
-  main_host().run_function(() => file_details.make_symlink(target, path))
-}
-
-// Returns the first bytes of some lines, which each have their number between the two texts.
-fn numbered(before: Str, after: Str, size: Size) -> List<u8> {
-  var text = "", line = 0
-  while text.size < size {
-    text.add("{before} {line.zero_pad(4)} {after}\n")
-    line += 1
-  }
-
-  copy text.bytes[..size]
-}
-
-fn with_recorded_folder(scene: fn()) {
-  on_empty_disk(() => {
-    put("top/notes", "first")
-    put("top/pics/a.jpg", photo)
-    expect run_command("init top") == prints(0, ["2 files now, 0 before: 2 new"])
-    scene()
-  })
-}
-
-fn prints(exit_code: Int, lines: [Str]) -> CommandResult {
-  CommandResult { exit_code, stdout: lines.join("\n") + "\n" }
-}
-
-fn refuses(message: Str) -> CommandResult {
-  CommandResult { exit_code: 2, stderr: "rotcheck: {message}\n" }
-}
 
 test "a scan reports ordinary changes once, and a check records nothing" with scenarios {
   with_recorded_folder(() => {
@@ -200,15 +150,6 @@ test "a file that rots while it's away for some scans is damaged when it's back"
   })
 }
 
-// The photo is gone, and a scan has recorded that.
-fn with_missing_photo(scene: fn()) {
-  with_recorded_folder(() => {
-    remove_file("top/pics/a.jpg")
-    expect run_command("scan top").exit_code == 0
-    scene()
-  })
-}
-
 test "a file that comes back unchanged can go missing again" with scenarios {
   with_missing_photo(() => {
     put("top/pics/a.jpg", photo)
@@ -226,16 +167,6 @@ test "a missing file is still missing if its folder can't be read" with scenario
       "UNSEEN      pics: access is denied",
       "1 file now, 2 before: 1 unchanged, 1 still missing",
     ])
-  })
-}
-
-// Both files are damaged, and a scan has recorded that.
-fn with_damaged_folder(scene: fn()) {
-  with_recorded_folder(() => {
-    put("top/notes", "fist!")
-    put("top/pics/a.jpg", flipped(photo, [600]))
-    expect run_command("scan top").exit_code == 1
-    scene()
   })
 }
 
@@ -262,10 +193,6 @@ test "accept takes files as they are now, and forgets those that are gone" with 
   })
 }
 
-fn refuses_to_forget(name: Str) -> CommandResult {
-  refuses("no scan has recorded a missing file at {name}, so nothing was forgotten")
-}
-
 test "forget drops just the missing entries that are named, or none if a name is wrong"
     with scenarios {
   with_missing_photo(() => {
@@ -279,17 +206,6 @@ test "forget drops just the missing entries that are named, or none if a name is
     put("top/pics/a.jpg", flipped(photo, [600]))
     expect run_command("scan top")
       == prints(0, ["new         pics/a.jpg", "1 file now, 1 before: 1 new, 1 still missing"])
-  })
-}
-
-// One file is missing, and the other was lost while under suspicion.
-fn with_missing_and_lost(scene: fn()) {
-  with_missing_photo(() => {
-    put("top/notes", "fist!")
-    expect run_command("scan top").exit_code == 1
-    remove_file("top/notes")
-    expect run_command("scan top").exit_code == 1
-    scene()
   })
 }
 
@@ -993,16 +909,6 @@ test "whatever fails in an init, there's a whole manifest or none" with scenario
   })
 }
 
-// Returns the files and folders below a folder.
-fn names_in(folder: Path) -> List<Text> {
-  main_host().run_function(() => io.walk(folder, _ => true).map(found => copy found.name))
-}
-
-fn mode_of(path: Path) -> Int? {
-  details = try main_host().run_function(() => file_details.metadata(path, follow: true))
-  details.mode & 0o777
-}
-
 test "a photo is rescued from two damaged copies, and restored once it's copied back"
     with scenarios {
   with_damaged_folder(() => {
@@ -1355,32 +1261,6 @@ test "two rescues into one folder take turns" with scenarios {
     check_concurrent(rescue_letter, "rescue top docs --into out --from usb", reads: [
       "check out -m top/.rotcheck",
     ])
-  })
-}
-
-const script = numbered("line", "of b.", 640)
-const long_text = numbered("long", ".....", 2_048)
-
-// Two files are cut to just what two healthy ones hold, and a scan has recorded that.
-fn with_cut_code(scene: fn()) {
-  on_empty_disk(() => {
-    put("top/code/a/init.py", "")
-    put("top/code/b/init.py", script)
-    put("top/code/long.txt", long_text)
-    put("top/code/pics/part.txt", long_text[..1_024])
-    expect run_command("init top/code -m sums") == prints(0, ["4 files now, 0 before: 4 new"])
-
-    put("top/code/b/init.py", "", time: 2)
-    put("top/code/long.txt", long_text[..1_024], time: 2)
-    expect run_command("scan top/code -m sums") == prints(1, [
-      "CUT SHORT   b/init.py",
-      "              bytes 0-639 missing",
-      "CUT SHORT   long.txt",
-      "              bytes 1024-2047 missing",
-      "4 files now, 4 before: 2 unchanged, 2 cut short",
-    ])
-
-    scene()
   })
 }
 
