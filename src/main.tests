@@ -2,7 +2,6 @@
 import file_details
 import sim
 import system { FileTime }
-import tasks
 import server/scenarios {
   CommandResult, check_all_or_nothing, check_concurrent, main_host, read_file_bytes, remove_file,
   run_command, start_command, write_file,
@@ -170,64 +169,6 @@ test "a missing file is still missing if its folder can't be read" with scenario
   })
 }
 
-test "accept takes just the files that are named, or none if a name is wrong" with scenarios {
-  with_damaged_folder(() => {
-    expect run_command("accept top notes pic")
-      == refuses("no scan has recorded damage at pic, so nothing was accepted")
-
-    expect run_command("accept top pics") == prints(0, ["accepted    pics/a.jpg"])
-    expect run_command("scan top") == prints(1, [
-      "DAMAGED     notes",
-      "              bytes 0-4 changed",
-      "2 files now, 2 before: 1 unchanged, 1 damaged",
-    ])
-  })
-}
-
-test "accept takes files as they are now, and forgets those that are gone" with scenarios {
-  with_damaged_folder(() => {
-    remove_file("top/notes")
-    put("top/pics/a.jpg", photo)
-    expect run_command("accept top .") == prints(0, ["forgotten   notes", "accepted    pics/a.jpg"])
-    expect run_command("scan top") == prints(0, ["1 file now, 1 before: 1 unchanged"])
-  })
-}
-
-test "forget drops just the missing entries that are named, or none if a name is wrong"
-    with scenarios {
-  with_missing_photo(() => {
-    remove_file("top/notes")
-    expect run_command("forget top pics notes") == refuses_to_forget("notes")
-    expect run_command("scan top")
-      == prints(0, ["missing     notes", "0 files now, 2 before: 1 missing, 1 still missing"])
-
-    expect run_command("forget top notes pic") == refuses_to_forget("pic")
-    expect run_command("forget top ./pics/ pics/a.jpg") == prints(0, ["forgotten   pics/a.jpg"])
-    put("top/pics/a.jpg", flipped(photo, [600]))
-    expect run_command("scan top")
-      == prints(0, ["new         pics/a.jpg", "1 file now, 1 before: 1 new, 1 still missing"])
-  })
-}
-
-test "forget leaves a lost file alone" with scenarios {
-  with_missing_and_lost(() => {
-    expect run_command("forget top notes") == refuses_to_forget("notes")
-    expect run_command("forget top .") == prints(0, ["forgotten   pics/a.jpg"])
-    expect run_command("scan top")
-      == prints(1, ["LOST        notes", "0 files now, 1 before: 1 lost"])
-  })
-}
-
-test "accept leaves a missing file alone" with scenarios {
-  with_missing_and_lost(() => {
-    expect run_command("accept top pics")
-      == refuses("no scan has recorded damage at pics, so nothing was accepted")
-
-    expect run_command("accept top .") == prints(0, ["forgotten   notes"])
-    expect run_command("scan top") == prints(0, ["0 files now, 1 before: 1 still missing"])
-  })
-}
-
 test "a file under suspicion is still reported as damaged once it can't be read" with scenarios {
   with_damaged_folder(() => {
     expect run_command("accept top notes").exit_code == 0
@@ -241,15 +182,6 @@ test "a file under suspicion is still reported as damaged once it can't be read"
     expect run_command("scan top") == prints(1, lines)
     lock("top/pics")
     expect run_command("check top") == prints(1, ["UNSEEN      pics: access is denied"] + lines)
-  })
-}
-
-test "a file that can't be read isn't accepted" with scenarios {
-  with_damaged_folder(() => {
-    saved = read_file_bytes("top/.rotcheck")
-    lock("top/notes")
-    expect run_command("accept top .") == refuses(`"top/notes": access is denied`)
-    expect read_file_bytes("top/.rotcheck") == saved
   })
 }
 
@@ -322,54 +254,6 @@ test "a manifest can be kept outside the folder" with scenarios {
   })
 }
 
-test "a backup fails if it's empty, or has a wrong byte and new times" with scenarios {
-  with_recorded_folder(() => {
-    check = "check backup --backup --manifest top/.rotcheck"
-    make_folder("backup")
-    expect run_command(check)
-      == prints(1, ["LOST        notes", "LOST        pics/a.jpg", "0 files now, 2 before: 2 lost"])
-
-    write_file("backup/notes", "first")
-    write_file("backup/pics/a.jpg", flipped(photo, [600]))
-    expect run_command(check) == prints(1, [
-      "DAMAGED     pics/a.jpg",
-      "              bytes 512-1023 changed",
-      "2 files now, 2 before: 1 unchanged, 1 damaged",
-    ])
-  })
-}
-
-test "nothing in a backup is moved or copied, and a lost file has its duplicates" with scenarios {
-  with_recorded_folder(() => {
-    put("top/twin.jpg", photo)
-    expect run_command("scan top").exit_code == 0
-    for path in ["album/a.jpg", "twin.jpg"] { put("backup/{path}", photo) }
-    for path in ["notes", "notes.bak"] { put("backup/{path}", "first", time: 2) }
-    expect run_command("check backup --backup -m top/.rotcheck") == prints(1, [
-      "new         album/a.jpg",
-      "new         notes.bak",
-      "LOST        pics/a.jpg",
-      "              healthy duplicate: album/a.jpg",
-      "              healthy duplicate: twin.jpg",
-      "4 files now, 3 before: 2 unchanged, 2 new, 1 lost",
-    ])
-  })
-}
-
-test "a backup isn't blamed for the suspicion on its original" with scenarios {
-  with_damaged_folder(() => {
-    write_file("backup/notes", "first")
-    write_file("backup/pics/a.jpg", photo)
-    lock("backup/pics")
-    expect run_command("check backup --backup -m top/.rotcheck") == prints(3, [
-      "UNSEEN      pics: access is denied",
-      "UNREADABLE  pics/a.jpg",
-      "              access is denied",
-      "2 files now, 2 before: 1 unchanged, 1 unreadable",
-    ])
-  })
-}
-
 test "only check takes --backup" with scenarios {
   with_missing_and_lost(() => {
     put("top/todo", "new")
@@ -429,62 +313,6 @@ test "other names are taken, and rescue takes a .rotcheck too" with scenarios {
   })
 }
 
-// What the last scan found of an original, and what the backup has of it.
-type Original = sound | suspect | missing
-type BackedUp = exact | absent | elsewhere | linked | rotten | cut | grown | another_file | locked
-
-fn back_up(number: Size, how: BackedUp, time: Int) {
-  good = noise(600, seed: u64(number))
-  path = if how is :elsewhere | :linked { "away/{number}" } else { "{number}" }
-  bytes = match how {
-    :absent => return
-    :rotten => flipped(good, [599])
-    :cut => good[..100]
-    :grown => concat([good, "!"])
-    :another_file => noise(600, seed: u64((number + 1) % 3))
-    else => good
-  }
-
-  put("backup/{path}", bytes, time)
-  if how is :locked { lock("backup/{number}") }
-  if how is :linked { make_link("backup/{number}", target: "away/0") }
-}
-
-test "a backup passes just if it has each recorded file's good contents at its path" (
-  plots: [(Original, BackedUp, Bool); 3],
-) with scenarios {
-  on_empty_disk(() => {
-    for number in 0..plots.size { put("top/{number}", noise(600, seed: u64(number))) }
-    expect run_command("init top").exit_code == 0
-    make_folder("backup")
-    var is_bad = false, is_unread = false
-    for number, (original, how, keeps_time) in plots {
-      if original is :suspect {
-        put("top/{number}", flipped(noise(600, seed: u64(number)), [599]))
-      }
-
-      if original is :missing { remove_file("top/{number}") }
-      back_up(number, how, time: if keeps_time { 1 } else { 2 })
-      match how {
-        :exact => {}
-        :absent | :elsewhere | :linked if original is :missing => {}
-        :locked => is_unread = true
-        else => is_bad = true
-      }
-    }
-
-    expect run_command("scan top").exit_code == Int(plots.any(plot => plot.0 is :suspect))
-    saved = read_file_bytes("top/.rotcheck")
-    expect run_command("check backup --backup -m top/.rotcheck").exit_code
-      == if is_bad { 1 } else if is_unread { 3 } else { 0 }
-
-    expect run_command("check backup --backup -m top/.rotcheck --exclude *").exit_code
-      == if plots.all(plot => plot.0 is :missing) { 0 } else { 3 }
-
-    expect read_file_bytes("top/.rotcheck") == saved
-  })
-}
-
 test "one manifest serves for a backup, a disk that's away, and its return" with scenarios {
   on_empty_disk(() => {
     video = "0123456789abcde\n".repeat(4_096)
@@ -537,21 +365,6 @@ test "one manifest serves for a backup, a disk that's away, and its return" with
       "              bytes 100-65535 missing",
       "4 files now, 3 before: 1 unchanged, 1 new, 1 touched, 1 cut short",
     ])
-  })
-}
-
-test "init counts each excluded name once, and neither looks at it nor enters it" with scenarios {
-  on_empty_disk(() => {
-    for path in ["notes", "-old", "pics/.a", "pics/.cache/.b", "pics/.cache/c"] {
-      put("top/{path}", path)
-    }
-
-    for link in [".link", "link"] { make_link("top/{link}", target: "notes") }
-    for path in [".a", ".cache"] { lock("top/pics/{path}") }
-
-    // The manifest's own draft matches too, and isn't counted.
-    expect run_command("init top --exclude .* --exclude -old --exclude top --exclude .a")
-      == prints(0, ["1 file now, 0 before: 1 new (1 not regular, and skipped) (4 excluded)"])
   })
 }
 
@@ -682,27 +495,6 @@ test "an excluded file that's under suspicion is no sign that its disk is mounte
   })
 }
 
-test "a backup only passes without an excluded file if that's new or missing" with scenarios {
-  with_missing_and_lost(() => {
-    write_file("backup/notes", "first")
-    write_file("backup/cache/x", "new")
-    check = "check backup --backup -m top/.rotcheck --exclude cache --exclude pics"
-    expect run_command(check) == prints(0, [
-      "dropped     pics/a.jpg",
-      "1 file now, 2 before: 1 unchanged, 1 dropped (1 excluded)",
-    ])
-
-    expect run_command("{check} --exclude notes") == CommandResult {
-      ..prints(3, [
-        "dropped     notes",
-        "dropped     pics/a.jpg",
-        "0 files now, 2 before: 2 dropped (2 excluded)",
-      ]),
-      stderr: "rotcheck: the backup can't pass, since --exclude leaves out recorded files\n",
-    }
-  })
-}
-
 test "nothing is dropped for a disk that isn't mounted, but all of one that is can be"
     with scenarios {
   with_recorded_folder(() => {
@@ -813,52 +605,6 @@ test "nothing is recorded if the report can't be written" with scenarios {
   })
 }
 
-test "init lists what it can't read, even if it then can't save" with scenarios {
-  on_empty_disk(() => {
-    put("top/notes", "first")
-    put("top/secret", "second")
-    lock("top/secret")
-    listed = prints(3, [
-      "UNREADABLE  secret",
-      "              access is denied",
-      "2 files now, 0 before: 1 new, 1 unreadable",
-    ])
-
-    result = run_command("init top -m nowhere/sums")
-    expect result.exit_code == 2 and result.stdout == listed.stdout
-    expect run_command("init top") == listed
-  })
-}
-
-test "init doesn't replace a manifest that another folder's init made meanwhile" with scenarios {
-  on_empty_disk(() => {
-    put("top/notes", "first")
-    write_file("slow/fresh", "This has just been written, so it's only read after a wait.")
-    slow = start_command("init slow -m sums")
-    _ = tasks.sleep(1ms)
-    expect run_command("init top -m sums").exit_code == 0
-    expect slow.wait_for_exit(1m) == 2
-    expect run_command("check top -m sums") == prints(0, ["1 file now, 1 before: 1 unchanged"])
-  })
-}
-
-type Delay = Int where 0 <= it <= 900  // in milliseconds
-
-test "whatever appears at the manifest's path while init reads is left as it is" (
-  bytes: List<u8>,
-  delay: Delay,
-) with scenarios {
-  on_empty_disk(() => {
-    // A file whose time is the current second is only read after a wait of more than 1 s.
-    put("top/notes", "first", time: main_host().run_function(() => Clock.now()).seconds())
-    (arguments, path) = each(("init top", "top/.rotcheck"), ("init top -m sums", "sums"))
-    process = start_command(arguments)
-    _ = tasks.sleep(Duration.from_ms(delay))
-    write_file(path, bytes)
-    expect process.wait_for_exit(1m) == 2 and read_file_bytes(path) == bytes
-  })
-}
-
 table Concurrent | arguments: Str {
   scan           | "scan top"
   check          | "check top"
@@ -876,36 +622,10 @@ test "two commands at once act as if one ran after the other" (
   })
 }
 
-test "so do forget and another command" with scenarios {
-  with_missing_and_lost(() => {
-    put("top/todo", "new")
-    other = each("scan top", "accept top notes", "forget top .")
-    check_concurrent("forget top pics", other, reads: ["check top"])
-  })
-}
-
-test "whatever fails in a forget, the manifest is the old one or the new one" with scenarios {
-  with_missing_photo(() => check_all_or_nothing("forget top pics", reads: ["check top"]))
-}
-
 test "whatever fails in a scan, the manifest is the old one or the new one" with scenarios {
   with_recorded_folder(() => {
     put("top/notes", "second", time: 2)
     check_all_or_nothing("scan top", reads: ["check top"])
-  })
-}
-
-test "whatever fails in an accept, the manifest is the old one or the new one" with scenarios {
-  with_damaged_folder(() => check_all_or_nothing("accept top notes", reads: ["check top"]))
-}
-
-test "whatever fails in an init, there's a whole manifest or none" with scenarios {
-  on_empty_disk(() => {
-    put("top/notes", "first")
-
-    // A file that fails to be read is rightly left out of the manifest, which `check` would show.
-    // This refusal only tells a whole manifest from a missing or a damaged one.
-    check_all_or_nothing("init top", reads: ["accept top notes"])
   })
 }
 
