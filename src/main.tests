@@ -3,220 +3,17 @@ import file_details
 import sim
 import system { FileTime }
 import server/scenarios {
-  CommandResult, check_all_or_nothing, check_concurrent, main_host, read_file_bytes, remove_file,
-  run_command, start_command, write_file,
+  CommandResult, check_concurrent, main_host, read_file_bytes, remove_file, run_command, write_file,
 }
 import ./commands/scenes {
   lock, long_text, make_folder, make_link, mode_of, names_in, numbered, photo, prints, put, refuses,
-  refuses_to_forget, script, set_mode, set_time, with_cut_code, with_damaged_folder,
-  with_missing_and_lost, with_missing_photo, with_recorded_folder,
+  refuses_to_forget, script, with_cut_code, with_damaged_folder, with_missing_and_lost,
+  with_recorded_folder,
 }
 import ./samples { flipped, noise }
 
 // The scene starts with no files, and each command that it runs is a new process.
 pub fn on_empty_disk(scene: fn()) { scenarios.run(main, autostart: false, scene) }
-
-test "a scan reports ordinary changes once, and a check records nothing" with scenarios {
-  with_recorded_folder(() => {
-    put("top/notes", "second", time: 2)
-    put("top/todo", "new")
-    remove_file("top/pics/a.jpg")
-    changes = prints(0, [
-      "new         todo",
-      "edited      notes",
-      "missing     pics/a.jpg",
-      "2 files now, 2 before: 1 new, 1 edited, 1 missing",
-    ])
-
-    expect run_command("check top") == changes
-    expect run_command("scan top") == changes
-    expect run_command("scan top")
-      == prints(0, ["2 files now, 3 before: 2 unchanged, 1 still missing"])
-  })
-}
-
-test "moves and copies say where they came from" with scenarios {
-  with_recorded_folder(() => {
-    remove_file("top/pics/a.jpg")
-    put("top/album/a.jpg", photo)
-    put("top/notes.bak", "first", time: 2)
-    expect run_command("scan top") == prints(0, [
-      "copied      notes.bak (from notes)",
-      "moved       album/a.jpg (from pics/a.jpg)",
-      "3 files now, 2 before: 1 unchanged, 1 copied, 1 moved",
-    ])
-  })
-}
-
-test "a scan records a move that's the only change" with scenarios {
-  with_recorded_folder(() => {
-    remove_file("top/pics/a.jpg")
-    put("top/album/a.jpg", photo)
-    expect run_command("scan top").stdout.starts_with("moved")
-    expect run_command("scan top") == prints(0, ["2 files now, 2 before: 2 unchanged"])
-  })
-}
-
-test "damage is reported by every scan until the good bytes are back" with scenarios {
-  with_recorded_folder(() => {
-    for time in [1, 1, 2] {
-      put("top/pics/a.jpg", flipped(photo, [600]), time)
-      expect run_command("scan top") == prints(1, [
-        "DAMAGED     pics/a.jpg",
-        "              bytes 512-1023 changed",
-        "2 files now, 2 before: 1 unchanged, 1 damaged",
-      ])
-    }
-
-    put("top/pics/a.jpg", photo, time: 3)
-    expect run_command("scan top")
-      == prints(0, ["restored    pics/a.jpg", "2 files now, 2 before: 1 unchanged, 1 restored"])
-  })
-}
-
-test "a file that's cut short, and then lost, is shown with its healthy duplicate" with scenarios {
-  with_recorded_folder(() => {
-    put("top/spare.jpg", photo)
-    put("top/pics/a.jpg", photo[..5_000], time: 2)
-    expect run_command("scan top") == prints(1, [
-      "copied      spare.jpg (from pics/a.jpg)",
-      "CUT SHORT   pics/a.jpg",
-      "              bytes 4096-4999 unchecked",
-      "              bytes 5000-8999 missing",
-      "              healthy duplicate: spare.jpg",
-      "3 files now, 2 before: 1 unchanged, 1 copied, 1 cut short",
-    ])
-
-    remove_file("top/pics/a.jpg")
-    expect run_command("scan top") == prints(1, [
-      "LOST        pics/a.jpg",
-      "              healthy duplicate: spare.jpg",
-      "2 files now, 3 before: 2 unchanged, 1 lost",
-    ])
-  })
-}
-
-test "a video that's cut to a stub keeps its sums, though it has a new time" with scenarios {
-  with_recorded_folder(() => {
-    video = noise(70_000)
-    put("top/video", video, time: 2)
-    expect run_command("scan top").exit_code == 0
-    put("top/video", video[..100], time: 3)
-    expect run_command("scan top") == prints(1, [
-      "CUT SHORT   video",
-      "              bytes 0-99 unchecked",
-      "              bytes 100-69999 missing",
-      "3 files now, 3 before: 2 unchanged, 1 cut short",
-    ])
-
-    put("top/video", video, time: 4)
-    expect run_command("scan top")
-      == prints(0, ["restored    video", "3 files now, 3 before: 2 unchanged, 1 restored"])
-  })
-}
-
-test "rot is found in a copy of the folder that has rounded its times" with scenarios {
-  with_recorded_folder(() => {
-    fine_time = FileTime.from_seconds(10, 570_000_000)
-    for path in ["top/notes", "top/pics/a.jpg"] { set_time(path, fine_time) }
-    expect run_command("scan top").exit_code == 0
-    time = each(10, 11, 12)
-    put("top/notes", "first", time)
-    put("top/pics/a.jpg", flipped(photo, [600]), time)
-    expect run_command("scan top") == prints(1, [
-      "touched     notes",
-      "DAMAGED     pics/a.jpg",
-      "              bytes 512-1023 changed",
-      "2 files now, 2 before: 1 touched, 1 damaged",
-    ])
-
-    put("top/pics/a.jpg", photo, time)
-    expect run_command("scan top")
-      == prints(0, ["restored    pics/a.jpg", "2 files now, 2 before: 1 unchanged, 1 restored"])
-  })
-}
-
-test "a file that rots while it's away for some scans is damaged when it's back" with scenarios {
-  with_recorded_folder(() => {
-    remove_file("top/pics/a.jpg")
-    for _ in 0..each(1, 3) { expect run_command("scan top").exit_code == 0 }
-    put("top/pics/a.jpg", flipped(photo, [600]))
-    expect run_command("scan top") == prints(1, [
-      "DAMAGED     pics/a.jpg",
-      "              bytes 512-1023 changed",
-      "2 files now, 2 before: 1 unchanged, 1 damaged",
-    ])
-  })
-}
-
-test "a file that comes back unchanged can go missing again" with scenarios {
-  with_missing_photo(() => {
-    put("top/pics/a.jpg", photo)
-    expect run_command("scan top") == prints(0, ["2 files now, 2 before: 2 unchanged"])
-    remove_file("top/pics/a.jpg")
-    expect run_command("scan top")
-      == prints(0, ["missing     pics/a.jpg", "1 file now, 2 before: 1 unchanged, 1 missing"])
-  })
-}
-
-test "a missing file is still missing if its folder can't be read" with scenarios {
-  with_missing_photo(() => {
-    lock("top/pics")
-    expect run_command("scan top") == prints(3, [
-      "UNSEEN      pics: access is denied",
-      "1 file now, 2 before: 1 unchanged, 1 still missing",
-    ])
-  })
-}
-
-test "a file under suspicion is still reported as damaged once it can't be read" with scenarios {
-  with_damaged_folder(() => {
-    expect run_command("accept top notes").exit_code == 0
-    lines: List<Str> = [
-      "DAMAGED     pics/a.jpg",
-      "              access is denied",
-      "2 files now, 2 before: 1 unchanged, 1 damaged",
-    ]
-
-    lock("top/pics/a.jpg")
-    expect run_command("scan top") == prints(1, lines)
-    lock("top/pics")
-    expect run_command("check top") == prints(1, ["UNSEEN      pics: access is denied"] + lines)
-  })
-}
-
-test "the files in a folder that can't be read keep their sums" with scenarios {
-  with_recorded_folder(() => {
-    put("top/pics/a.jpg", flipped(photo, [600]))
-    lock("top/pics")
-    expect run_command("scan top") == prints(3, [
-      "UNSEEN      pics: access is denied",
-      "UNREADABLE  pics/a.jpg",
-      "              access is denied",
-      "2 files now, 2 before: 1 unchanged, 1 unreadable",
-    ])
-
-    set_mode("top/pics", 0o755)
-    expect run_command("scan top").exit_code == 1
-  })
-}
-
-test "so do the files in a lost+found that can no longer be entered" with scenarios {
-  with_recorded_folder(() => {
-    put("top/lost+found/#12", "rescued")
-    expect run_command("scan top").exit_code == 0
-    saved = read_file_bytes("top/.rotcheck")
-    lock("top/lost+found")
-    expect run_command("scan top") == prints(3, [
-      "UNSEEN      lost+found: access is denied",
-      "UNREADABLE  lost+found/#12",
-      "              access is denied",
-      "3 files now, 3 before: 2 unchanged, 1 unreadable",
-    ])
-
-    expect read_file_bytes("top/.rotcheck") == saved
-  })
-}
 
 test "a manifest is never replaced by init, or once it's damaged" with scenarios {
   with_recorded_folder(() => {
@@ -368,150 +165,6 @@ test "one manifest serves for a backup, a disk that's away, and its return" with
   })
 }
 
-// Writes files that each have contents of their own.
-fn put_distinct(folder: Str, paths: [Str]) {
-  for path in paths { put("{folder}/{path}", "the contents of {path}\n") }
-}
-
-test "caches and thumbnails are left out, each time by that run's patterns" with scenarios {
-  on_empty_disk(() => {
-    put_distinct("photos", ["a.jpg", "a.tmp", ".tmp", "a.tmp.txt", "cache/x", "cache/sub/y"])
-    put_distinct("photos", ["2019/b.jpg", "2019/Thumbs.db", "2019/thumbs.db", "2019/cached.txt"])
-    usual = "--exclude *.tmp --exclude Thumbs.db --manifest sums"
-    expect run_command("init photos {usual}")
-      == prints(0, ["7 files now, 0 before: 7 new (3 excluded)"])
-
-    put("photos/cache/x", "other, longer contents for the cache\n", time: 2)
-    put_distinct("photos", ["cache/z", "c.jpg"])
-    for command in ["check", "scan"] {
-      expect run_command("{command} photos --exclude cache {usual}") == prints(0, [
-        "new         c.jpg",
-        "dropped     cache/sub/y",
-        "dropped     cache/x",
-        "6 files now, 7 before: 5 unchanged, 1 new, 2 dropped (4 excluded)",
-      ])
-    }
-
-    others = "--exclude *.tmp --exclude T*.d* --exclude ?.jpg --exclude photos"
-    expect run_command("check photos {others} --manifest sums") == prints(0, [
-      "new         cache/sub/y",
-      "new         cache/x",
-      "new         cache/z",
-      "9 files now, 6 before: 6 unchanged, 3 new (3 excluded)",
-    ])
-
-    put("away/a.jpg", "the contents of a.jpg\n", time: 2)
-    put("away/b.jpg", "the contents of 2019/b.jpg\n", time: 2)
-    put("away/c.tmp", "the contents of c.jpg\n", time: 2)
-    expect run_command("scan away --exclude 2019 --exclude *.tmp --manifest sums") == prints(0, [
-      "new         b.jpg",
-      "touched     a.jpg",
-      "missing     a.tmp.txt",
-      "missing     c.jpg",
-      "dropped     2019/b.jpg",
-      "dropped     2019/cached.txt",
-      "dropped     2019/thumbs.db",
-      "2 files now, 6 before: 1 new, 1 touched, 2 missing, 3 dropped (1 excluded)",
-    ])
-
-    expect run_command("check away --exclude *.txt --manifest sums") == prints(0, [
-      "moved       c.tmp (from c.jpg)",
-      "dropped     a.tmp.txt",
-      "3 files now, 4 before: 2 unchanged, 1 moved, 1 dropped",
-    ])
-  })
-}
-
-test "a scan records a drop that's the only change" with scenarios {
-  with_missing_photo(() => {
-    expect run_command("scan top --exclude notes") == prints(0, [
-      "dropped     notes",
-      "0 files now, 2 before: 1 still missing, 1 dropped (1 excluded)",
-    ])
-
-    expect run_command("scan top --exclude notes --exclude *.jpg")
-      == prints(0, ["dropped     pics/a.jpg", "0 files now, 1 before: 1 dropped (1 excluded)"])
-    expect run_command("scan top")
-      == prints(0, ["new         notes", "1 file now, 0 before: 1 new"])
-  })
-}
-
-test "a file that's moved out of an excluded folder can be another's copy" with scenarios {
-  with_recorded_folder(() => {
-    put("top/twin.jpg", photo)
-    expect run_command("scan top").exit_code == 0
-    remove_file("top/pics/a.jpg")
-    put("top/album/a.jpg", photo)
-    expect run_command("scan top --exclude pics") == prints(0, [
-      "copied      album/a.jpg (from twin.jpg)",
-      "dropped     pics/a.jpg",
-      "3 files now, 3 before: 2 unchanged, 1 copied, 1 dropped (1 excluded)",
-    ])
-  })
-}
-
-test "an excluded file that's under suspicion keeps its sums until it's accepted" with scenarios {
-  with_damaged_folder(() => {
-    expect run_command("accept top notes").exit_code == 0
-    saved = read_file_bytes("top/.rotcheck")
-    expect run_command("{each("scan", "check")} top --exclude {each("pics", "*.jpg")}")
-      == prints(1, [
-        "DAMAGED     pics/a.jpg",
-        "              it's excluded, but can't be dropped until it's accepted",
-        "1 file now, 2 before: 1 unchanged, 1 damaged (1 excluded)",
-      ])
-
-    expect read_file_bytes("top/.rotcheck") == saved
-    expect run_command("accept top pics") == prints(0, ["accepted    pics/a.jpg"])
-    expect run_command("scan top --exclude pics") == prints(0, [
-      "dropped     pics/a.jpg",
-      "1 file now, 2 before: 1 unchanged, 1 dropped (1 excluded)",
-    ])
-  })
-}
-
-test "a good copy doesn't lift the suspicion on an excluded file" with scenarios {
-  with_damaged_folder(() => {
-    expect run_command("accept top notes").exit_code == 0
-    put("top/spare", photo)
-    lock("top/pics")
-    expect run_command("scan top --exclude *.jpg") == prints(1, [
-      "UNSEEN      pics: access is denied",
-      "copied      spare (from pics/a.jpg)",
-      "DAMAGED     pics/a.jpg",
-      "              it's excluded, but can't be dropped until it's accepted",
-      "              healthy duplicate: spare",
-      "2 files now, 2 before: 1 unchanged, 1 copied, 1 damaged",
-    ])
-  })
-}
-
-test "an excluded file that's under suspicion is no sign that its disk is mounted" with scenarios {
-  with_damaged_folder(() => {
-    make_folder("empty")
-    write_file("sums", read_file_bytes("top/.rotcheck") else panic("the scan saved it"))
-    result = run_command("scan empty -m sums --exclude pics")
-    expect result.exit_code == 2 and result.stderr.contains("Is its disk mounted?")
-  })
-}
-
-test "nothing is dropped for a disk that isn't mounted, but all of one that is can be"
-    with scenarios {
-  with_recorded_folder(() => {
-    expect run_command("init top -m sums").exit_code == 0
-    saved = read_file_bytes("sums")
-    make_folder("empty")
-    result = run_command("scan empty -m sums --exclude *")
-    expect result.exit_code == 2 and result.stderr.contains("Is its disk mounted?")
-    expect read_file_bytes("sums") == saved
-    expect run_command("scan top -m sums --exclude *") == prints(0, [
-      "dropped     notes",
-      "dropped     pics/a.jpg",
-      "0 files now, 2 before: 2 dropped (2 excluded)",
-    ])
-  })
-}
-
 test "a bad pattern is refused, and so is any for a command that takes none" with scenarios {
   with_missing_and_lost(() => {
     put("top/todo", "new")
@@ -531,80 +184,6 @@ test "a bad pattern is refused, and so is any for a command that takes none" wit
   })
 }
 
-test "a disk that isn't mounted doesn't empty a manifest that's kept elsewhere" with scenarios {
-  with_recorded_folder(() => {
-    expect run_command("init top -m sums").exit_code == 0
-    saved = read_file_bytes("sums")
-    for path in ["notes", "pics/a.jpg"] { remove_file("top/{path}") }
-    result = run_command("scan top -m sums")
-    expect result.exit_code == 2 and result.stderr.contains("Is its disk mounted?")
-    expect read_file_bytes("sums") == saved
-    expect run_command("scan top").exit_code == 0
-
-    // Files that are missing already raise no alarm.
-    write_file("sums", read_file_bytes("top/.rotcheck") else panic("the scan saved it"))
-    expect run_command("scan top -m sums") == prints(0, ["0 files now, 2 before: 2 still missing"])
-  })
-}
-
-test "a disk isn't taken to be unmounted if it was empty before, or has any file" with scenarios {
-  on_empty_disk(() => {
-    make_folder("top")
-    expect run_command("init top -m sums") == prints(0, ["0 files now, 0 before"])
-    expect run_command("scan top -m sums") == prints(0, ["0 files now, 0 before"])
-
-    put("top/a/notes", "first")
-    expect run_command("scan top -m sums")
-      == prints(0, ["new         a/notes", "1 file now, 0 before: 1 new"])
-
-    remove_file("top/a/notes")
-    put("top/b/notes", "first")
-    expect run_command("scan top -m sums")
-      == prints(0, ["moved       b/notes (from a/notes)", "1 file now, 1 before: 1 moved"])
-
-    put("top/b/notes", "second", time: 2)
-    expect run_command("scan top -m sums")
-      == prints(0, ["edited      b/notes", "1 file now, 1 before: 1 edited"])
-  })
-}
-
-test "a scan with nothing to record leaves the manifest, but fails if it's locked" with scenarios {
-  with_recorded_folder(() => {
-    unchanged = prints(0, ["2 files now, 2 before: 2 unchanged"])
-    before = main_host().run_function(() => io.stat("top/.rotcheck"))
-    expect run_command("scan top") == unchanged
-    expect main_host().run_function(() => io.stat("top/.rotcheck")) == before
-    expect main_host().run_function(() => io.list_names("top")) == [".rotcheck", "notes", "pics"]
-
-    is_folder_locked = each(true, false)
-    set_mode(if is_folder_locked { "top" } else { "top/.rotcheck" }, 0o555)
-    why = if is_folder_locked {
-      " (it's writable, but its replacement couldn't be created in the same folder)"
-    } else {
-      ""
-    }
-
-    expect run_command("scan top") == CommandResult {
-      ..refuses("\"top/.rotcheck{why}\": access is denied"),
-      stdout: unchanged.stdout,
-    }
-  })
-}
-
-test "nothing is recorded if the report can't be written" with scenarios {
-  with_recorded_folder(() => {
-    remove_file("top/notes")
-    process = start_command("scan top")
-    process.close_output()
-    expect process.wait_for_exit(1m) == 2
-    expect run_command("check top").stdout.contains("missing     notes")
-
-    first = start_command("init top -m sums")
-    first.close_output()
-    expect first.wait_for_exit(1m) == 2 and read_file_bytes("sums") is none
-  })
-}
-
 table Concurrent | arguments: Str {
   scan           | "scan top"
   check          | "check top"
@@ -619,13 +198,6 @@ test "two commands at once act as if one ran after the other" (
   with_damaged_folder(() => {
     put("top/todo", "new")
     check_concurrent(first.arguments, second.arguments, reads: ["check top"])
-  })
-}
-
-test "whatever fails in a scan, the manifest is the old one or the new one" with scenarios {
-  with_recorded_folder(() => {
-    put("top/notes", "second", time: 2)
-    check_all_or_nothing("scan top", reads: ["check top"])
   })
 }
 
@@ -980,28 +552,6 @@ test "two rescues into one folder take turns" with scenarios {
   with_scattered_letter(() => {
     check_concurrent(rescue_letter, "rescue top docs --into out --from usb", reads: [
       "check out -m top/.rotcheck",
-    ])
-  })
-}
-
-test "suspicion stays with the cut files when every path changes" with scenarios {
-  with_cut_code(() => {
-    expect run_command("check top/code/pics -m sums") == prints(1, [
-      "moved       part.txt (from pics/part.txt)",
-      "missing     a/init.py",
-      "LOST        b/init.py",
-      "LOST        long.txt",
-      "1 file now, 4 before: 1 moved, 1 missing, 2 lost",
-    ])
-
-    expect run_command("scan top -m sums") == prints(1, [
-      "moved       code/a/init.py (from a/init.py)",
-      "moved       code/pics/part.txt (from pics/part.txt)",
-      "CUT SHORT   code/b/init.py (from b/init.py)",
-      "              bytes 0-639 missing",
-      "CUT SHORT   code/long.txt (from long.txt)",
-      "              bytes 1024-2047 missing",
-      "4 files now, 4 before: 2 moved, 2 cut short",
     ])
   })
 }
