@@ -1,6 +1,7 @@
 #!/bin/sh
 # Drops 40,000 entries on a real disk, by a few patterns among a thousand that match nothing.
 set -eu
+. "$(dirname "$0")/helpers.sh"
 
 mkdir -p top/cache top/pics
 seq 20000 | (cd top/cache && split -l 1 -a 4)
@@ -8,7 +9,7 @@ seq 20001 40000 | (cd top/pics && split -l 1 -a 4 --additional-suffix=.tmp)
 seq 40001 45000 | (cd top/pics && split -l 1 -a 4 --additional-suffix=.jpg)
 odd=$(printf 'odd\n\377')
 echo odd > "top/$odd"
-"$PROGRAM" init top > out
+run 0 init top
 
 {
   (cd top && ls -d cache/* | LC_ALL=C sort)
@@ -20,12 +21,10 @@ echo '5,000 files now, 45,001 before: 5,000 unchanged, 40,001 dropped (20,002 ex
 set -f
 set -- $(seq 1000 | sed 's/^/--exclude=*./') --exclude cache --exclude '*.tmp'
 set -- "$@" --exclude "$(printf '*\377')"
-"$PROGRAM" scan top "$@" > out
-cmp expected out
-"$PROGRAM" check top "$@" > out
-grep -qx '5,000 files now, 5,000 before: 5,000 unchanged (20,002 excluded)' out
+run 0 scan top "$@"
+expect_report < expected
+run 0 check top "$@"
+expect_summary '5,000 files now, 5,000 before: 5,000 unchanged (20,002 excluded)'
 
-code=0
-"$PROGRAM" scan top --exclude '' > out 2> /dev/null || code=$?
-[ "$code" = 2 ]
-[ ! -s out ]
+run 2 scan top --exclude '' 2> /dev/null
+expect_report < /dev/null

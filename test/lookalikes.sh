@@ -1,15 +1,7 @@
 #!/bin/sh
 # Renames and copies many files that look alike, on a real disk.
 set -eu
-
-# Runs a scan, and checks that it finds damage, and the last line that it prints.
-scan() {
-  code=0
-  timeout 60 "$PROGRAM" scan "$1" > report || code=$?
-  [ "$code" = 1 ] && [ "$(tail -n 1 report)" = "$2" ] && return
-  echo "scan $1: exited with $code, after: $(tail -n 1 report)"
-  exit 1
-}
+. "$(dirname "$0")/helpers.sh"
 
 # Makes 20,000 files in a folder, each with this text and a time of 10.57 s.
 fill() {
@@ -22,28 +14,32 @@ fill() {
 fill code/old/a ''
 fill code/old/b text
 truncate -s 0 code/old/a/*
-"$PROGRAM" init code > report
+run 0 init code
 truncate -s 0 code/old/b/*
-scan code '40,000 files now, 40,000 before: 20,000 unchanged, 20,000 cut short'
+run 1 scan code
+expect_summary '40,000 files now, 40,000 before: 20,000 unchanged, 20,000 cut short'
 mv code/old code/new
-scan code '40,000 files now, 40,000 before: 20,000 moved, 20,000 cut short'
+run 1 scan code
+expect_summary '40,000 files now, 40,000 before: 20,000 moved, 20,000 cut short'
 [ "$(grep -c '^CUT SHORT   new/b/\(.*\) (from old/b/\1)$' report)" = 20000 ]
 
 # Each emptied file has a twin that has moved and rotted.
 fill twins/album good
 fill twins/spare good
-"$PROGRAM" init twins > report
+run 0 init twins
 truncate -s 0 twins/album/*
 rm -r twins/spare
 fill twins/spare2 gold
-scan twins '40,000 files now, 40,000 before: 20,000 cut short, 20,000 damaged'
+run 1 scan twins
+expect_summary '40,000 files now, 40,000 before: 20,000 cut short, 20,000 damaged'
 [ "$(grep -c '^DAMAGED     spare2/\(.*\) (from spare/\1)$' report)" = 20000 ]
 
 # This copy drops the fractions of a second, and half of its files have rotted.
 fill disk/a good
 fill disk/b good
-"$PROGRAM" init disk > report
+run 0 init disk
 fill disk/b gold
 mkdir copy
 tar --format=ustar -cf - disk | tar -xf - -C copy 2> /dev/null
-scan copy/disk '40,000 files now, 40,000 before: 20,000 touched, 20,000 damaged'
+run 1 scan copy/disk
+expect_summary '40,000 files now, 40,000 before: 20,000 touched, 20,000 damaged'

@@ -1,23 +1,7 @@
 #!/bin/sh
 # Runs the built program, $PROGRAM, on a real disk. It starts in an empty folder.
 set -eu
-
-# Runs the program, and checks its exit code, and that it prints what's on standard input.
-expect() {
-  expected_code=$1
-  shift
-  code=0
-  "$PROGRAM" "$@" > out < /dev/null || code=$?
-  diff - out
-  [ "$code" = "$expected_code" ] || { echo "$*: exited with $code, not $expected_code"; exit 1; }
-}
-
-# Overwrites one byte of a file, and puts its time back.
-rot() {
-  touch -r "$1" stamp
-  printf '!' | dd of="$1" bs=1 seek="$2" conv=notrunc 2> /dev/null
-  touch -r stamp "$1"
-}
+. "$(dirname "$0")/helpers.sh"
 
 mkdir -p top/pics
 seq 100000 > top/pics/a.jpg
@@ -26,28 +10,32 @@ odd=$(printf 'odd\n\377')
 echo odd > "top/$odd"
 mkfifo top/pipe
 ln -s / top/link
-expect 0 init top <<'END'
+run 0 init top
+expect_report <<'END'
 3 files now, 0 before: 3 new (2 not regular, and skipped)
 END
 
 rm top/pipe top/link
 echo again > top/notes
 rot "top/$odd" 1
-expect 1 scan top <<'END'
+run 1 scan top
+expect_report <<'END'
 edited      notes
 DAMAGED     $'odd\x0a\xff'
               bytes 0-3 changed
 3 files now, 3 before: 1 unchanged, 1 edited, 1 damaged
 END
 
-expect 0 accept top "$odd" <<'END'
+run 0 accept top "$odd"
+expect_report <<'END'
 accepted    $'odd\x0a\xff'
 END
 
 cp top/pics/a.jpg top/spare.jpg
 mv top/pics top/album
 rot top/album/a.jpg 300000
-expect 1 scan top <<'END'
+run 1 scan top
+expect_report <<'END'
 copied      spare.jpg (from pics/a.jpg)
 DAMAGED     album/a.jpg (from pics/a.jpg)
               bytes 262144-327679 changed
@@ -56,28 +44,30 @@ DAMAGED     album/a.jpg (from pics/a.jpg)
 END
 
 cp top/spare.jpg top/album/a.jpg
-expect 0 scan top <<'END'
+run 0 scan top
+expect_report <<'END'
 restored    album/a.jpg
 4 files now, 4 before: 3 unchanged, 1 restored
 END
 
 # A manifest can come through a pipe.
-cat top/.rotcheck | "$PROGRAM" check top --manifest /dev/stdin > out
-grep -qx '4 files now, 4 before: 4 unchanged' out
+cat top/.rotcheck | "$PROGRAM" check top --manifest /dev/stdin > report
+expect_summary '4 files now, 4 before: 4 unchanged'
 
 # A file that's rewritten just after a scan has a new time, however quickly that happens.
 for round in 1 2 3 4 5 6 7 8 9; do
   echo "take $round" > top/notes
-  "$PROGRAM" scan top > out
-  grep -qx 'edited      notes' out
+  run 0 scan top
+  grep -qx 'edited      notes' report
 done
 
 # This file is shared among the cores, and has offsets that don't fit in 32 bits. It's sparse.
 mkdir large
 truncate -s 5G large/disk.img
-"$PROGRAM" init large > out
+run 0 init large
 rot large/disk.img 4300000000
-expect 1 check large <<'END'
+run 1 check large
+expect_report <<'END'
 DAMAGED     disk.img
               bytes 4299161600-4300210175 changed
 1 file now, 1 before: 1 damaged
@@ -89,16 +79,16 @@ for folder in $(seq 50); do
   mkdir "many/$folder"
   yes | head -n 1000 | (cd "many/$folder" && split -l 1 -a 3)
 done
-"$PROGRAM" init many > out
+run 0 init many
 for folder in $(seq 50); do mv "many/$folder" "many/$folder-renamed"; done
-"$PROGRAM" scan many > out
-grep -qx '50,000 files now, 50,000 before: 50,000 moved' out
+run 0 scan many
+expect_summary '50,000 files now, 50,000 before: 50,000 moved'
 
 # These files all differ, so their moves are simple. Their manifest and their report are long.
 mkdir -p simple/a simple/m
 seq 20000 | (cd simple/a && split -l 1 -a 4)
 seq 20001 25000 | (cd simple/m && split -l 1 -a 4)
-"$PROGRAM" init simple > out
+run 0 init simple
 mv simple/a simple/z
 rot simple/z/xaaab 0
 {
@@ -107,8 +97,10 @@ rot simple/z/xaaab 0
   echo '              bytes 0-1 changed'
   echo '25,000 files now, 25,000 before: 5,000 unchanged, 19,999 moved, 1 damaged'
 } > expected
-expect 1 scan simple < expected
-expect 1 scan simple <<'END'
+run 1 scan simple
+expect_report < expected
+run 1 scan simple
+expect_report <<'END'
 DAMAGED     z/xaaab
               bytes 0-1 changed
 25,000 files now, 25,000 before: 24,999 unchanged, 1 damaged

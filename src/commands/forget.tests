@@ -27,7 +27,7 @@ test "forget leaves a lost file alone" with scenarios {
   })
 }
 
-test "so do forget and another command" with scenarios {
+test "forget and another command at once act as if one ran after the other" with scenarios {
   with_missing_and_lost(() => {
     put("top/todo", "new")
     other = each("scan top", "accept top notes", "forget top .")
