@@ -1,16 +1,15 @@
 // Changes a folder whose files all have one time, as when they came from an archive. Many also
 // share a name or a size, so the matching has few clues. The test knows what really happened to
 // each file.
-import ../findings
-import ../manifest { Entry }
 import ../reading { File }
-import ../samples { entry, file, flipped, noise }
+import ../samples { file, flipped, noise }
+import ./plots { Plot, Scene }
 
-const places: List<(Text, Text)> = [("x", "a"), ("x", "b"), ("y", "a"), ("y", "b"), ("z", "a")]
+const paths: List<Text> = ["x/a", "x/b", "y/a", "y/b", "z/a"]
 
 type Length = empty | common | own
 
-type Fate =
+type Change =
   | kept
   | removed
   | moved
@@ -25,91 +24,73 @@ type Fate =
   | renamed_and_rotten(offset: u16)
   | emptied(keeps_time: Bool)
 
-// `harmed` has the old and new path of each file that has to be reported as damage.
-data Scene {
-  entries: List<Entry> = [],
-  originals: List<File> = [],
-  files: List<File> = [],
-  harmed: List<(Text, Text)> = [],
+data Lookalike { length: Length, change: Change }
+
+// An empty file can't be harmed, so it's kept instead.
+fn Lookalike.is_harmed(self) -> Bool {
+  @length is not :empty and @change is not :kept | :removed | :moved | :renamed | :copied | :edited
 }
 
-fn Scene.add(edit self, folder: Str, name: Str, length: Length, fate: Fate) {
-  number = @entries.size
-  size = match length {
+fn Lookalike.plot(self, number: Size) -> Plot {
+  size = match @length {
     :empty => 0
     :common => 3_000
     :own => 2_000 + 10 * number
   }
 
-  path = "{folder}/{name}"
+  path = paths[number]
   bytes = noise(size, seed: u64(number + 1))
-  @entries.push(entry(path, bytes))
-  @originals.push(file(path, bytes))
-  match fate {
-    :removed => {}
-    :moved => @files.push(file("new-{path}", bytes))
-    :renamed => @files.push(file("{path}-new", bytes))
-    :edited => @files.push(file(path, concat(["!", bytes]), time: 2))
-    _ if size == 0 => @files.push(file(path, bytes))
-    :kept => @files.push(file(path, bytes))
-    :copied => @files.extend([file(path, bytes), file("new-{path}", bytes)])
-    :cut => @harm(path, file(path, bytes[..1_500]))
-    :grown => @harm(path, file(path, concat([bytes, "!"])))
-    :moved_and_cut => @harm(path, file("new-{path}", bytes[..1_500]))
-    :rotten(offset) => @harm(path, file(path, flipped(bytes, [Int(offset) % size])))
-    :moved_and_rotten(offset) =>
-      @harm(path, file("new-{path}", flipped(bytes, [Int(offset) % size])))
-    :renamed_and_rotten(offset) =>
-      @harm(path, file("{path}-new", flipped(bytes, [Int(offset) % size])))
-    :emptied(keeps_time) => @harm(path, file(path, [], time: if keeps_time { 1 } else { 2 }))
-  }
-}
-
-fn Scene.harm(edit self, from: Str, now: File) {
-  @harmed.push((from, now.path))
-  @files.push(now)
-}
-
-fn Scene.of(plots: [(Length, Fate); 5]) -> Scene {
-  var scene = Scene {}
-  for i, (folder, name) in places { scene.add(folder, name, plots[i].0, plots[i].1) }
-  scene
-}
-
-fn Scene.reported(self) -> List<(Text, Text)> {
-  files = @files.sorted_by(each => each.path[..])
-  var reported = List<(Text, Text)>()
-  for finding in findings.compare(@entries, files) {
-    if finding is :paired(was, now, verdict) and verdict.is_damage {
-      reported.push((@entries[was].path, files[now].path))
-    }
+  files: List<File> = match @change {
+    :removed => []
+    :moved => [file("new-{path}", bytes)]
+    :renamed => [file("{path}-new", bytes)]
+    :edited => [file(path, concat(["!", bytes]), time: 2)]
+    _ if size == 0 => [file(path, bytes)]
+    :kept => [file(path, bytes)]
+    :copied => [file(path, bytes), file("new-{path}", bytes)]
+    :cut => [file(path, bytes[..1_500])]
+    :grown => [file(path, concat([bytes, "!"]))]
+    :moved_and_cut => [file("new-{path}", bytes[..1_500])]
+    :rotten(offset) => [file(path, flipped(bytes, [Int(offset) % size]))]
+    :moved_and_rotten(offset) => [file("new-{path}", flipped(bytes, [Int(offset) % size]))]
+    :renamed_and_rotten(offset) => [file("{path}-new", flipped(bytes, [Int(offset) % size]))]
+    :emptied(keeps_time) => [file(path, [], time: if keeps_time { 1 } else { 2 })]
   }
 
-  reported.sorted()
+  Plot { recorded: file(path, bytes), files }
 }
 
-test "just the harmed files are reported, each against its own sums" (plots: [(Length, Fate); 5]) {
-  scene = Scene.of(plots)
-  expect scene.reported() == scene.harmed
-}
-
-test "so they are if some were away for any number of scans first" (
-  plots: [(Length, Fate); 5],
-  absences: List<[Bool; 5]>,
-) {
+// Each of the `absences` is an earlier scan, and says which files were away for it.
+fn play(lookalikes: [Lookalike; 5], absences: [[Bool; 5]]) {
+  plots = List.filled_by(lookalikes.size, number => lookalikes[number].plot(number))
   var scene = Scene.of(plots)
   for is_away in absences {
     var present = List<File>()
-    for i, original in scene.originals {
+    for i, plot in plots {
       // A file that was away is only known at another path by its contents, or its name and size.
-      if not is_away[i] or plots[i].1 is :moved_and_cut | :renamed_and_rotten(_) {
-        present.push(original)
+      if not is_away[i] or lookalikes[i].change is :moved_and_cut | :renamed_and_rotten(_) {
+        present.push(plot.recorded)
       }
     }
 
-    found = findings.compare(scene.entries, present)
-    scene.entries = findings.next_manifest(scene.entries, present, found)
+    scene.entries = Scene { entries: scene.entries, files: present }.next_manifest()
   }
 
-  expect scene.reported() == scene.harmed
+  var harmed = List<(Text, Text)>()
+  for i, plot in plots {
+    if lookalikes[i].is_harmed() { harmed.push((plot.recorded.path, plot.files[0].path)) }
+  }
+
+  expect scene.damage().map(((entry, path)) => (copy entry.path, copy path)).sorted() == harmed
+}
+
+test "just the harmed files are reported, each against its own sums" (lookalikes: [Lookalike; 5]) {
+  play(lookalikes, absences: [])
+}
+
+test "so they are if some were away for any number of scans first" (
+  lookalikes: [Lookalike; 5],
+  absences: List<[Bool; 5]>,
+) {
+  play(lookalikes, absences)
 }

@@ -1,111 +1,99 @@
 // Renames folders after a scan has put some of their files under suspicion. There are few names,
 // times and contents, so a damaged file is often much like a healthy one.
-import ../blocks { Contents }
-import ../findings
-import ../manifest { Entry, Standing }
 import ../reading { File }
-import ../samples { entry, file }
+import ./plots { Past, Plot, Scene, Version }
 
 type Name = a | b
 type Time = early | late | latest
-
-table Version | text: Str {
-  empty       | ""
-  first       | "good"
-  second      | "gold"
-}
+type Note = Version where it is :empty | :word | :typo
 
 // All that a scan can see of a file, apart from its folder.
-data Look { name: Name, time: Time, version: Version }
+data Look { name: Name, time: Time, version: Note }
 
-// What the last scan found. A damaged file may have been given any time.
-type Past = healthy | away | damaged(Version, Time?)
+// What a damaged file holds, and any new time that it was given.
+data Damage { version: Note, time: Time? }
 
 // A folder's new name begins with the number, so it can sort anywhere. A healthy file that's
 // `replaced` has a new one at its old path.
-type Fate = kept | removed | renamed(u8) | replaced(u8, Version)
+type Change = kept | removed | renamed(u8) | replaced(u8, Note)
 
-data Plot { recorded: Look, past: Past, fate: Fate }
+// A folder that has one file.
+data Folder { recorded: Look, past: Past, damage: Damage, change: Change }
 
-fn Plot.now(self) -> Look {
-  :damaged(version, time) = @past else return @recorded
-  if version == @recorded.version { return @recorded }
-  Look { ..@recorded, version, time: time else @recorded.time }
+fn Folder.is_suspect(self) -> Bool {
+  @past.standing(@recorded.version, @damage.version) is :suspect(_)
 }
 
-fn Plot.is_suspect(self) -> Bool { @now() != @recorded }
-fn Plot.old_path(self, number: Size) -> Text { "old/{number}/{@recorded.name.name}" }
+fn Folder.now(self) -> Look {
+  if not @is_suspect() { return @recorded }
+  Look { ..@recorded, version: @damage.version, time: @damage.time else @recorded.time }
+}
 
-fn Plot.new_path(self, number: Size) -> Text? {
-  match @fate {
+fn Folder.old_path(self, number: Size) -> Text { "old/{number}/{@recorded.name.name}" }
+
+fn Folder.new_path(self, number: Size) -> Text? {
+  match @change {
     :kept => @old_path(number)
     :removed => none
     :renamed(rank) | :replaced(rank, _) => "new/{rank}-{number}/{@recorded.name.name}"
   }
 }
 
-fn Plot.entry(self, number: Size) -> Entry {
-  standing: Standing = if @is_suspect() {
-    :suspect(Contents.of(@now().version.text).fingerprint())
-  } else if @past is :away {
-    :missing
-  } else {
-    :sound
+fn Folder.plot(self, number: Size) -> Plot {
+  var files = List<File>()
+  if @new_path(number) is some(path) { files.push(@now().version.file(path, Int(@now().time))) }
+  if @change is :replaced(_, version) and not @is_suspect() {
+    files.push(version.file(@old_path(number), time: 9))
   }
 
-  Entry { ..entry(@old_path(number), @recorded.version.text, Int(@recorded.time)), standing }
+  Plot {
+    recorded: @recorded.version.file(@old_path(number), Int(@recorded.time)),
+    standing: @past.standing(@recorded.version, @damage.version),
+    files,
+  }
 }
 
-// Returns the path of each file that's reported against a suspect's sums, and that suspect.
-fn blamed(plots: [Plot]) -> Map<Text, Size> {
-  var files = List<File>()
-  for number, plot in plots {
-    path = plot.new_path(number) else continue
-    files.push(file(path, plot.now().version.text, Int(plot.now().time)))
-    if plot.fate is :replaced(_, version) and not plot.is_suspect() {
-      files.push(file(plot.old_path(number), version.text, time: 9))
-    }
-  }
-
-  files.sort_by(each => each.path[..])
-  entries = List.filled_by(plots.size, number => plots[number].entry(number))
-  var suspects = Map<Text, Size>()
-  for finding in findings.compare(entries, files) {
-    if finding is :paired(was, now, verdict) and verdict.is_damage and plots[was].is_suspect() {
-      suspects[files[now].path] = was
-    }
+// Returns the path of each file that's reported against a suspect's sums, and that suspect's.
+fn blamed(folders: [Folder]) -> Map<Text, Text> {
+  scene = Scene.of(List.filled_by(folders.size, number => folders[number].plot(number)))
+  var suspects = Map<Text, Text>()
+  for (entry, path) in scene.damage() {
+    if entry.standing is :suspect(_) { suspects[path] = entry.path }
   }
 
   suspects
 }
 
 test "no suspicion passes to a healthy file, unless a damaged one looks just like it" (
-  plots: [Plot; 6],
+  folders: [Folder; 6],
 ) {
-  suspects = blamed(plots)
-  for number, plot in plots {
-    path = plot.new_path(number) else continue
-    has_double = plots.any(other => {
-      other.is_suspect() and other.fate is not :removed and other.now() == plot.now()
+  suspects = blamed(folders)
+  for number, folder in folders {
+    path = folder.new_path(number) else continue
+    has_double = folders.any(other => {
+      other.is_suspect() and other.change is not :removed and other.now() == folder.now()
     })
 
     if not has_double { expect not suspects.has(path) }
-    if plot.is_suspect() and plot.fate is :kept { expect suspects.get(path) == number }
+    if folder.is_suspect() and folder.change is :kept {
+      expect suspects.get(path) == folder.old_path(number)
+    }
   }
 }
 
 test "a damaged file that kept its time keeps its entry, unless another could look like it" (
-  plots: [Plot; 6],
+  folders: [Folder; 6],
 ) {
-  suspects = blamed(plots)
-  for number, plot in plots {
-    path = plot.new_path(number) else continue
-    doubles = plots.count(other => {
-      other.now() == plot.now() or Look { ..other.now(), time: other.recorded.time } == plot.now()
+  suspects = blamed(folders)
+  for number, folder in folders {
+    path = folder.new_path(number) else continue
+    doubles = folders.count(other => {
+      other.now() == folder.now()
+        or Look { ..other.now(), time: other.recorded.time } == folder.now()
     })
 
-    if plot.is_suspect() and plot.now().time == plot.recorded.time and doubles == 1 {
-      expect suspects.get(path) == number
+    if folder.is_suspect() and folder.now().time == folder.recorded.time and doubles == 1 {
+      expect suspects.get(path) == folder.old_path(number)
     }
   }
 }
@@ -113,17 +101,17 @@ test "a damaged file that kept its time keeps its entry, unless another could lo
 test "files that look just alike keep their entries if they keep their order" (
   looks: [Look; 6],
   position: u8,
-  version: Version,
-  time: Time?,
+  damage: Damage,
 ) {
   damaged: Size = Int(position) % looks.size
-  plots = List.filled_by(looks.size, number => Plot {
+  folders = List.filled_by(looks.size, number => Folder {
     recorded: looks[number],
-    past: if number == damaged { :damaged(version, time) } else { :healthy },
-    fate: :renamed(0),
+    past: if number == damaged { :damaged } else { :healthy },
+    damage,
+    change: :renamed(0),
   })
 
-  if plots[damaged].is_suspect() and plots[damaged].new_path(damaged) is some(path) {
-    expect blamed(plots) == Map.of_pairs([(path, damaged)])
+  if folders[damaged].is_suspect() and folders[damaged].new_path(damaged) is some(path) {
+    expect blamed(folders) == Map.of_pairs([(path, folders[damaged].old_path(damaged))])
   }
 }

@@ -1,103 +1,85 @@
 // Damages files where they lie, while anything at all happens to their twins, and to other files
 // that are like what's left of them.
-import system { FileTime }
-import ../blocks { Contents }
-import ../findings
 import ../manifest { Entry }
-import ../reading { File, Stamp }
-import ../samples { flipped, noise }
-
-const video = noise(66_000)
+import ../reading { File }
+import ./plots { Past, Plot, Scene, Version }
 
 // The video, and what can become of it.
-type Version = good | rotten | grown | empty | stub | one_block | most
-
-const contents: List<Contents> = [
-  Contents.of(video),
-  Contents.of(flipped(video, [0])),
-  Contents.of(concat([video, "!"])),
-  Contents.of(video[..0]),
-  Contents.of(video[..100]),
-  Contents.of(video[..512]),
-  Contents.of(video[..50_000]),
-]
-
-type Past = healthy | away | damaged(Version)
+type Clip = Version where it is not :word | :typo
 
 // What a file holds now, and whether it has a new time.
-data State { version: Version, is_fresh: Bool }
+data State { version: Clip, is_fresh: Bool }
 
 // A file was recorded as the video, unless it was `other`. It may now have a file at its path, and
 // one in a new folder, whose name begins with the number.
-data Plot {
-  other: Version?,
+data Twin {
+  other: Clip?,
   has_other_name: Bool,
   is_late: Bool,
   past: Past,
+  damage: Clip,
   here: State?,
   there: (u8, State)?,
 }
 
-fn Plot.version(self) -> Version { @other else :good }
+fn Twin.version(self) -> Version { @other else :video }
 
-fn Plot.time(self, is_fresh: Bool = false) -> Int {
+fn Twin.time(self, is_fresh: Bool = false) -> Int {
   if is_fresh { 9 } else { Int(@is_late) }
 }
 
-fn Plot.path(self, folder: Str) -> Text { "{folder}/{if @has_other_name { "w" } else { "v" }}" }
+fn Twin.file(self, folder: Str, version: Version, is_fresh: Bool = false) -> File {
+  version.file("{folder}/{if @has_other_name { "w" } else { "v" }}", @time(is_fresh))
+}
 
-fn Plot.entry(self, number: Size) -> Entry {
-  Entry {
-    path: @path("{number}"),
-    modified: FileTime.from_seconds(@time()),
-    contents: contents[Int(@version())],
-    standing: match @past {
-      :away => :missing
-      :damaged(seen) if seen != @version() => :suspect(contents[Int(seen)].fingerprint())
-      else => :sound
-    },
+fn Twin.plot(self, number: Size) -> Plot {
+  var files = List<File>()
+  if @here is some(state) { files.push(@file("{number}", state.version, state.is_fresh)) }
+  if @there is some((rank, state)) {
+    files.push(@file("{rank}-{number}", state.version, state.is_fresh))
+  }
+
+  Plot {
+    recorded: @file("{number}", @version()),
+    standing: @past.standing(@version(), @damage),
+    files,
   }
 }
 
-fn Plot.file(self, folder: Str, state: State) -> File {
-  now = contents[Int(state.version)]
-  stamp = Stamp { size: now.size, modified: FileTime.from_seconds(@time(state.is_fresh)) }
-  File { path: @path(folder), stamp, reading: :summed(now) }
-}
+// Whether a recorded file that's no twin could have been moved onto the video's path, and be what's
+// `left` there. A scan can't tell that from damage in these three cases, so the test excuses them.
+fn could_be_replaced(twins: [Twin], video: Twin, left: State) -> Bool {
+  others = twins.filter(twin => twin.version() is not :video)
+  alike = others.filter(other => other.version() == left.version)
 
-// Whether a file that's no twin could have been moved onto the video's path.
-fn could_be_replaced(plots: [Plot], video_plot: Plot, left: State) -> Bool {
-  has_twin = plots.count(plot => plot.version() is :good) > 1
-  is_elsewhere = plots.any(plot => {
-    [plot.here, plot.there?.1].any(state => state?.version == :good)
-  })
+  // It has just the time and contents of another file, as it would if that had moved intact. This
+  // is no excuse for an empty one, since any file can be cut to nothing.
+  is_known =
+    left.version is not :empty and alike.any(other => other.time() == video.time(left.is_fresh))
 
-  plots.any(plot => {
-    has_time = plot.time() == video_plot.time(left.is_fresh)
-    is_known = left.version is :stub or (has_time and left.version is not :empty)
-    plot.version() is not :good
-      and ((plot.version() == left.version and is_known) or (is_elsewhere and not has_twin))
-  })
+  // It has another file's contents, and is too short to have even one of the video's blocks. So its
+  // sums tie it to that file, and nothing ties it to the video.
+  is_known_stub = left.version is :stub and not alike.is_empty()
+
+  // The video was recorded just once, and is found intact elsewhere. So it may have moved, and then
+  // its sums are safe, whichever file has taken its path.
+  has_moved_away = twins.size - others.size == 1
+    and twins.any(twin => [twin.here, twin.there?.1].any(state => state?.version == :video))
+
+  is_known or is_known_stub or (has_moved_away and not others.is_empty())
 }
 
 test "a file that's damaged where it lies keeps its good sums, whatever happens to its twins" (
-  plots: [Plot; 4],
+  twins: [Twin; 4],
 ) {
-  var entries = List<Entry>(), files = List<File>()
-  for number, plot in plots {
-    entries.push(plot.entry(number))
-    if plot.here is some(state) { files.push(plot.file("{number}", state)) }
-    if plot.there is some((rank, state)) { files.push(plot.file("{rank}-{number}", state)) }
-  }
-
-  files.sort_by(file => file.path[..])
-  next = findings.next_manifest(entries, files, findings.compare(entries, files))
-  for number, plot in plots {
-    left = plot.here else continue
+  plots = List.filled_by(twins.size, number => twins[number].plot(number))
+  next = Scene.of(plots).next_manifest()
+  for number, twin in twins {
+    left = twin.here else continue
     is_edit = left.is_fresh and left.version is :rotten | :grown
-    if plot.version() is not :good or left.version is :good or is_edit { continue }
-    if could_be_replaced(plots, plot, left) { continue }
-    last_seen = contents[Int(left.version)].fingerprint()
-    expect next.has(Entry { ..entries[number], standing: :suspect(last_seen) })
+    if twin.version() is not :video or left.version is :video or is_edit { continue }
+    if could_be_replaced(twins, twin, left) { continue }
+    last_seen = left.version.contents.fingerprint()
+    expect next.has(Entry { ..plots[number].entry(), standing: :suspect(last_seen) })
   }
 }
