@@ -80,8 +80,6 @@ There are none.
   scan that finds a known file moved onto its path counts it as still missing for the last time.
 
 ### The report
-- A shortened file with a new time is an edit if it had under 65,536 bytes and has 1 to 511 left, or
-  if it ends inside a block, lost less than that block's length, and has the same last 32 bytes.
 - At most five healthy duplicates are listed for a file, and the rest are counted.
 - A name with control characters, or that isn't UTF-8, is printed as `$'…'`, to paste into a shell.
 
@@ -99,11 +97,9 @@ There are none.
   while it works. Another run's save doesn't do that.
 - A manifest with missing entries has version 2, which earlier builds refuse as newer. Any other has
   version 1.
-- A manifest that's given as /dev/stdin or a named pipe can be checked against but not saved.
-- Runs on the same folder wait for each other, apart from `check` and `rescue`. Runs on different
-  folders don't, so if they save one `--manifest` at once, the last wins.
-- `accept` reads the files again, and forgets those that are gone. It changes nothing if one can't
-  be read.
+- `check` and `rescue` don't wait for other runs on their folder. Nor do runs on different folders wait
+  for each other, so if they save one `--manifest` at once, the last wins.
+- `accept` reads the files again, and changes nothing if one can't be read.
 - `forget` goes by the manifest alone, so it also drops the entry of a missing file that has come
   back since the last scan.
 
