@@ -51,6 +51,16 @@ pub fn pair_up(entries: [Entry], files: [File]) -> Pairing {
   evidence = Evidence(entries, files, in_place, stayed: settled)
   harmed = owners.find_harmed(settled, evidence)
   spec stayed = settled
+
+  // Step 7 watches over each file that looks harmed, unless it has stayed or is a known file.
+  prove every e, entry in entries {
+    every f, file in files {
+      if entry.path == file.path and verdicts.judge(entry, file).is_damage {
+        stayed.file_of[e] == f or harmed.has((e, f)) or verdicts.is_known(file, entries)
+      }
+    }
+  }
+
   loop {
     invariant settled.extends(stayed)
 
@@ -115,6 +125,7 @@ fn find_occupants(entries: [Entry], files: [File]) -> List<Size?> {
       every f in 0..next { files[f].path < entries[done].path }
     }
 
+    // Each entry that's done has the file at its path, if there is one.
     invariant if are_in_order(entries, files) {
       every e in 0..done {
         every f, file in files { (entries[e].path == file.path) == (occupants[e] == f) }
